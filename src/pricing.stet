@@ -1,0 +1,53 @@
+// What an edit costs. One point is one frame of footage that's rated one step below the best.
+import ./project { Frame, Look, Penalties, Project, Shot, Span, Take, best_rating }
+
+// A cut that keeps the framing is a jump cut, unless the subject moves by more than this.
+pub const jump_distance = 20
+
+// A change of up to this many steps in framing isn't a leap.
+pub const comfortable_steps = 2
+
+pub const max_cut_cost = 30_000
+
+pub type CutCost = Int where 0 <= it <= max_cut_cost
+
+pub fn cut_cost(outgoing: Look, incoming: Look, penalties: Penalties) -> CutCost {
+  steps = (Int(outgoing.framing) - Int(incoming.framing)).abs()
+  distance = (outgoing.x - incoming.x).abs() + (outgoing.y - incoming.y).abs()
+  jump = if steps == 0 and distance <= jump_distance { penalties.jump } else { 0 }
+  leap = penalties.leap * max(steps - comfortable_steps, 0)
+  penalties.cut + jump + leap + penalties.shift * distance
+}
+
+// Prices a cut from one take to another, where `frame` is the first frame after the cut.
+pub fn cut_cost_at(project: Project, frame: Frame, outgoing: Size, incoming: Size) -> CutCost {
+  require frame > 0
+
+  last_look = project.takes[outgoing].look_at(frame - 1)
+  cut_cost(last_look, project.takes[incoming].look_at(frame), project.penalties)
+}
+
+pub fn footage_cost(footage: Take, span: Span) -> Int {
+  var cost = 0, end = span.end, index = footage.mark_index(span.end - 1)
+  loop {
+    mark = footage.marks[index]
+    cost += (best_rating - mark.rating) * (end - max(mark.start, span.start))
+    if mark.start <= span.start { return cost }
+    (end, index) = (mark.start, index - 1)
+  }
+}
+
+// Prices the cut into the shot at `index`. The first shot has none.
+pub fn entry_cost(project: Project, shots: [Shot], index: Size) -> CutCost {
+  if index == 0 { return 0 }
+  cut_cost_at(project, shots[index].span.start, shots[index - 1].source, shots[index].source)
+}
+
+pub fn total_cost(project: Project, shots: [Shot]) -> Int {
+  var total = 0
+  for index, shot in shots {
+    total += entry_cost(project, shots, index) + footage_cost(project.takes[shot.source], shot.span)
+  }
+
+  total
+}

@@ -1,0 +1,74 @@
+// What the director supplies: the beats, the takes and her rules. All times are in frames.
+
+// This is centuries of video, and keeps every sum of costs far inside an Int.
+pub const max_frame = 1 << 40
+
+// Frames are counted from the start of the song, which is frame 0.
+pub type Frame = Int where 0 <= it <= max_frame
+
+// The frames from `start` up to, but not including, `end`.
+pub data Span { start: Frame, end: Frame } where start < end
+
+pub fn Span.length(self) -> Int { @end - @start }
+
+pub fn Span.overlaps(self, other: Span) -> Bool { @start < other.end and other.start < @end }
+
+pub const best_rating = 10
+
+pub type Rating = Int where 0 <= it <= best_rating
+
+// Shot sizes, from the widest to the tightest.
+pub type Framing = wide | full | medium | close | detail
+
+pub type Percent = Int where 0 <= it <= 100
+
+// How a picture is composed. The subject's position is measured from the left and from the top.
+pub data Look { framing: Framing, x: Percent, y: Percent }
+
+// Describes a take from frame `start` until its next mark.
+pub data Mark { start: Frame, rating: Rating, look: Look }
+
+// The marks are in order of time, and the first is at frame 0.
+pub data Take { name: Text, marks: List<Mark> } where marks.size > 0 and marks[0].start == 0
+
+// Returns the position of the mark that describes this frame.
+pub fn Take.mark_index(self, frame: Frame) -> Size {
+  @marks.partition_point(mark => mark.start <= frame) - 1
+}
+
+pub fn Take.look_at(self, frame: Frame) -> Look { @marks[@mark_index(frame)].look }
+
+// Everything that an edit has to obey. A `source` is a position in the project's list of takes, and
+// a minimum that has none applies to every take.
+pub type Rule =
+  | unusable(source: Size, span: Span)
+  | pin(source: Size, span: Span)
+  | minimum(source: Size?, length: Frame)
+
+// With these ranges, the price of any cut fits in 15 bits, so the search can use narrow lanes.
+pub type Penalty = Int where 0 <= it <= 5000
+pub type ShiftPenalty = Int where 0 <= it <= 50
+
+pub data Penalties {
+  cut: Penalty = 20,        // for any cut
+  jump: Penalty = 200,      // for a cut between pictures that are nearly the same
+  leap: Penalty = 60,       // for each step in framing beyond a comfortable change
+  shift: ShiftPenalty = 1,  // for each percent that the subject moves
+}
+
+// `boundaries` are the frames where a shot may start or end, in rising order: frame 0, the beats
+// and the end of the song. Interval n is the frames from boundary n to boundary n + 1.
+pub data Project {
+  boundaries: List<Frame>,
+  takes: List<Take>,
+  rules: List<Rule> = [],
+  penalties: Penalties = Penalties {},
+} where boundaries.size >= 2 and takes.size >= 1
+
+pub fn Project.length(self) -> Frame { @boundaries[@boundaries.size - 1] }
+
+pub fn Project.interval_count(self) -> Size { @boundaries.size - 1 }
+
+// One take, on screen for a span of the song. Takes are synchronized, so the span is the same in
+// both.
+pub data Shot { source: Size, span: Span }
