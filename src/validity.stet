@@ -1,0 +1,105 @@
+// Decides whether a list of shots is an edit that the director may be given. The search is clever
+// and unproved, so every answer goes through this check, which is proved against her rules.
+import ./project { Project, Rule, Shot, Span }
+
+// The promises below are stated a frame at a time, and use none of the check's code.
+pub spec fn keeps_promises(project: Project, shots: [Shot]) -> Bool {
+  covers_every_frame_once(project, shots)
+    and cuts_on_beats(project, shots)
+    and every rule in project.rules { is_honored(rule, shots) }
+}
+
+spec fn has_frame(span: Span, frame: Int) -> Bool { span.start <= frame < span.end }
+
+spec fn covers_every_frame_once(project: Project, shots: [Shot]) -> Bool {
+  length = project.boundaries[project.boundaries.size - 1]
+  every frame: Int {
+    shots.count(shot => has_frame(shot.span, frame)) == if 0 <= frame < length { 1 } else { 0 }
+  }
+}
+
+spec fn cuts_on_beats(project: Project, shots: [Shot]) -> Bool {
+  (every shot in shots {
+    shot.source < project.takes.size and project.boundaries.has(shot.span.end)
+  }) and every i in 1..shots.size { shots[i - 1].source != shots[i].source }
+}
+
+spec fn is_honored(rule: Rule, shots: [Shot]) -> Bool {
+  every shot in shots { is_honored_by(rule, shot) }
+}
+
+spec fn is_honored_by(rule: Rule, shot: Shot) -> Bool {
+  match rule {
+    :unusable(source, span) => every frame in span.start..span.end {
+      if has_frame(shot.span, frame) { shot.source != source }
+    }
+    :pin(source, span) => every frame in span.start..span.end {
+      if has_frame(shot.span, frame) { shot.source == source }
+    }
+    :minimum(source, length) => {
+      if source is none or source == shot.source {
+        shot.span.end - shot.span.start >= length
+      } else {
+        true
+      }
+    }
+  }
+}
+
+pub fn allows(rule: Rule, shot: Shot) -> Bool {
+  claim result == is_honored_by(rule, shot)
+
+  // Two spans that overlap both have the later of their first frames.
+  if rule is :unusable(_, span) | :pin(_, span) {
+    spec first = max(span.start, shot.span.start)
+    prove shot.span.overlaps(span) == (has_frame(span, first) and has_frame(shot.span, first))
+  }
+
+  match rule {
+    :unusable(source, span) => shot.source != source or not shot.span.overlaps(span)
+    :pin(source, span) => shot.source == source or not shot.span.overlaps(span)
+    :minimum(source, length) =>
+      (source is some(only) and only != shot.source) or shot.span.length() >= length
+  }
+}
+
+// Says whether each shot starts where the one before it ends, from frame 0 to the end of the song.
+fn is_continuous(project: Project, shots: [Shot]) -> Bool {
+  claim if result { covers_every_frame_once(project, shots) }
+
+  var covered = 0
+  for at, shot in shots {
+    invariant covered >= 0
+    invariant every frame: Int {
+      shots[..at].count(each => has_frame(each.span, frame))
+        == if 0 <= frame < covered { 1 } else { 0 }
+    }
+
+    if shot.span.start != covered { return false }
+    covered = shot.span.end
+  }
+
+  covered == project.length()
+}
+
+fn has_real_cuts(project: Project, shots: [Shot]) -> Bool {
+  claim result == cuts_on_beats(project, shots)
+
+  for at, shot in shots {
+    if shot.source >= project.takes.size or not project.boundaries.has(shot.span.end) {
+      return false
+    }
+
+    if at > 0 and shots[at - 1].source == shot.source { return false }
+  }
+
+  true
+}
+
+pub fn is_valid(project: Project, shots: [Shot]) -> Bool {
+  claim if result { keeps_promises(project, shots) }
+
+  is_continuous(project, shots)
+    and has_real_cuts(project, shots)
+    and project.rules.all(rule => shots.all(shot => allows(rule, shot)))
+}
