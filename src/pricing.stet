@@ -7,7 +7,8 @@ pub const jump_distance = 20
 // A change of up to this many steps in framing isn't a leap.
 pub const comfortable_steps = 2
 
-pub const max_cut_cost = 30_000
+// This is the longest leap and the furthest shift, at the highest penalties.
+pub const max_cut_cost = 25_000
 
 pub type CutCost = Int where 0 <= it <= max_cut_cost
 
