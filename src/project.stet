@@ -28,7 +28,7 @@ pub data Look { framing: Framing, x: Percent, y: Percent }
 // Describes a take from frame `start` until its next mark.
 pub data Mark { start: Frame, rating: Rating, look: Look }
 
-// The marks are in order of time, and the first is at frame 0.
+// The first mark is at frame 0, and each of the others is later than the one before it.
 pub data Take { name: Text, marks: List<Mark> } where marks.size > 0 and marks[0].start == 0
 
 // Returns the position of the mark that describes this frame.

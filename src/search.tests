@@ -1,0 +1,59 @@
+import ./project { Penalties, Rule, max_frame }
+import ./samples { rated, shot, span, steady }
+
+// The wide take is the better one until frame 20, and the medium one from there on.
+fn duet(rules: List<Rule>) -> Project {
+  Project {
+    boundaries: [0, 10, 20, 30, 40],
+    takes: [rated(:wide, [(0, 10), (20, 4)]), rated(:medium, [(0, 5), (20, 10)])],
+    rules,
+  }
+}
+
+test "it cuts to the better take" {
+  expect cheapest_edit(duet([])) == Edit { shots: [shot(0, 0, 20), shot(1, 20, 40)], cost: 20 }
+}
+
+test "one unusable frame rules a take out from beat to beat" {
+  expect cheapest_edit(duet([:unusable(0, span(19, 20))]))
+    == Edit { shots: [shot(0, 0, 10), shot(1, 10, 40)], cost: 70 }
+}
+
+test "a pin holds, whatever it costs" {
+  expect cheapest_edit(duet([:pin(0, span(25, 26))]))
+    == Edit { shots: [shot(0, 0, 30), shot(1, 30, 40)], cost: 80 }
+}
+
+test "a minimum holds for the first shot and the last" {
+  expect cheapest_edit(duet([:minimum(none, 20)]))?.cost == 20
+  expect cheapest_edit(duet([:minimum(none, 21)])) == Edit { shots: [shot(1, 0, 40)], cost: 100 }
+  expect cheapest_edit(duet([:minimum(0, 21)]))?.shots == [shot(0, 0, 30), shot(1, 30, 40)]
+  expect cheapest_edit(duet([:minimum(1, 21)]))?.shots == [shot(0, 0, 10), shot(1, 10, 40)]
+  expect cheapest_edit(duet([:minimum(none, 41)])) is none
+}
+
+test "it takes a worse take to avoid a jump cut" {
+  project = Project {
+    boundaries: [0, 10, 20],
+    takes: [steady(:close, 10), steady(:close, 9), steady(:medium, 8)],
+    rules: [:pin(0, span(0, 10)), :unusable(0, span(10, 20))],
+  }
+
+  expect cheapest_edit(project) == Edit { shots: [shot(0, 0, 10), shot(2, 10, 20)], cost: 40 }
+}
+
+test "when everything ties, the first take plays with no cut" {
+  project = Project {
+    boundaries: [0, 1, 2, 3],
+    takes: [steady(:close, 10), steady(:close, 10)],
+    penalties: Penalties { cut: 0, jump: 0, leap: 0, shift: 0 },
+  }
+
+  expect cheapest_edit(project) == Edit { shots: [shot(0, 0, 3)], cost: 0 }
+}
+
+test "the longest song at the worst rating doesn't overflow" {
+  length = max_frame
+  longest = Project { boundaries: [0, length - 1, length], takes: [steady(:wide, 0)] }
+  expect cheapest_edit(longest) == Edit { shots: [shot(0, 0, length)], cost: 10 * length }
+}
