@@ -1,6 +1,6 @@
 // Projects for the other tests to use.
 import random
-import ./project { Frame, Framing, Look, Mark, Rating, Shot, Span, Take }
+import ./project { Frame, Framing, Look, Mark, Penalties, Project, Rating, Rule, Shot, Span, Take }
 
 pub fn span(start: Frame, end: Frame) -> Span { Span { start, end } }
 
@@ -20,4 +20,54 @@ pub fn steady(framing: Framing, rating: Rating) -> Take { rated(framing, [(0, ra
 pub fn random_look(edit rng: random.Rng) -> Look {
   (low, count) = if rng.chance(0.5) { (40, 21) } else { (0, 101) }
   Look { framing: Framing.all[rng.below(5)], x: low + rng.below(count), y: low + rng.below(count) }
+}
+
+// Beats are a few frames apart, so marks and rules often land on a beat or just beside one.
+pub fn random_project(seed: u32, max_takes: Int, max_intervals: Int) -> Project {
+  var rng = random.new(seed), boundaries: List<Frame> = [0], length = 0
+  for _ in 0..1 + rng.below(max_intervals) {
+    length += 1 + rng.below(4)
+    boundaries.push(length)
+  }
+
+  takes = List.filled_by(1 + rng.below(max_takes), n => random_take(edit rng, "t{n}", length))
+  rules = List.filled_by(rng.below(takes.size + 5), _ => random_rule(edit rng, takes.size, length))
+  Project { boundaries, takes, rules, penalties: random_penalties(edit rng) }
+}
+
+fn random_take(edit rng: random.Rng, name: Str, length: Int) -> Take {
+  var marks = List<Mark>(), start = 0
+  while start <= length {
+    marks.push(Mark { start, rating: rng.below(11), look: random_look(edit rng) })
+    start += 1 + rng.below(8)
+  }
+
+  Take { name, marks }
+}
+
+fn random_rule(edit rng: random.Rng, take_count: Int, length: Int) -> Rule {
+  source = rng.below(take_count)
+  start = rng.below(length)
+  end = start + 1 + rng.below(5)
+  match rng.below(take_count + 5) {
+    0 | 1 => :pin(source, span(start, min(end, length)))
+    2 => :minimum(none, rng.below(7))
+    3 => :minimum(source, rng.below(10))
+    else => :unusable(source, span(start, end))
+  }
+}
+
+// Most cuts have to be cheap, or these short songs would seldom have any.
+fn random_penalties(edit rng: random.Rng) -> Penalties {
+  match rng.below(6) {
+    0 => Penalties { cut: 0, jump: 0, leap: 0, shift: 0 }
+    1 => Penalties {}
+    2 => Penalties { cut: 5000, jump: 5000, leap: 5000, shift: 50 }
+    else => Penalties {
+      cut: rng.below(4),
+      jump: rng.below(20),
+      leap: rng.below(6),
+      shift: Int(rng.chance(0.2)),
+    }
+  }
 }

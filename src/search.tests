@@ -1,5 +1,6 @@
+import ./model
 import ./project { Penalties, Rule, max_frame }
-import ./samples { rated, shot, span, steady }
+import ./samples { random_project, rated, shot, span, steady }
 
 // The wide take is the better one until frame 20, and the medium one from there on.
 fn duet(rules: List<Rule>) -> Project {
@@ -56,4 +57,31 @@ test "the longest song at the worst rating doesn't overflow" {
   length = max_frame
   longest = Project { boundaries: [0, length - 1, length], takes: [steady(:wide, 0)] }
   expect cheapest_edit(longest) == Edit { shots: [shot(0, 0, length)], cost: 10 * length }
+}
+
+fn expect_lowest_cost(project: Project, lowest: Int?) {
+  found = cheapest_edit(project)
+  expect found?.cost == lowest
+  if found is some(chosen) { expect model.price(project, chosen.shots) == lowest }
+}
+
+test "the cost is that of the plain search" (seed: u32) {
+  project = random_project(seed, max_takes: 5, max_intervals: 14)
+  expect_lowest_cost(project, model.lowest_cost(project))
+}
+
+test "the cost is that of the plain search, with more takes than lanes" (seed: u32) {
+  project = random_project(seed, max_takes: 70, max_intervals: 4)
+  expect_lowest_cost(project, model.lowest_cost(project))
+}
+
+test "no edit at all is cheaper" (seed: u32) {
+  project = random_project(seed, max_takes: 3, max_intervals: 6)
+  expect_lowest_cost(project, model.lowest_cost_of_all_edits(project))
+}
+
+test "the random projects include conflicts, and edits with several cuts" {
+  edits = List.filled_by(200, seed => cheapest_edit(random_project(u32(seed), 5, 14)))
+  expect edits.count(found => found is none) >= 30
+  expect edits.count(found => (found?.shots.size else 0) >= 3) >= 30
 }
