@@ -1,0 +1,59 @@
+import ./model
+import ./project { Rule }
+import ./samples { random_project, span, steady }
+
+fn clash(rules: List<Rule>) -> List<Size> {
+  clashing_rules(Project {
+    boundaries: [0, 10, 20, 30, 40],
+    takes: [steady(:wide, 5), steady(:close, 5)],
+    rules,
+  })
+}
+
+test "a pin on unusable footage" {
+  expect clash([
+    :minimum(none, 10),
+    :unusable(0, span(12, 13)),
+    :pin(1, span(30, 40)),
+    :pin(0, span(10, 20)),
+  ]) == [1, 3]
+}
+
+test "two pins with no beat between them" {
+  expect clash([:pin(0, span(10, 12)), :pin(1, span(18, 20))]) == [0, 1]
+}
+
+test "a moment when no take is usable" {
+  expect clash([:unusable(0, span(0, 1)), :unusable(0, span(20, 30)), :unusable(1, span(25, 26))])
+    == [1, 2]
+}
+
+test "a pin that has too little room for the minimum" {
+  expect clash([
+    :minimum(none, 15),
+    :unusable(1, span(35, 36)),
+    :unusable(0, span(15, 16)),
+    :pin(0, span(0, 5)),
+  ]) == [0, 2, 3]
+}
+
+test "a minimum that's longer than the song" {
+  expect clash([:minimum(0, 50), :minimum(none, 41)]) == [1]
+}
+
+fn model_can_keep(project: Project, chosen: [Size]) -> Bool {
+  model.lowest_cost(Project { ..project, rules: chosen.map(at => project.rules[at]) }) is not none
+}
+
+test "the reported rules do clash, and each of them is needed" (seed: u32) {
+  project = random_project(seed, max_takes: 4, max_intervals: 8)
+  is_possible = model.lowest_cost(project) is not none
+  expect can_keep(project, [], project.rules.size) == is_possible
+  if is_possible { return }
+
+  clashing = clashing_rules(project)
+  expect not model_can_keep(project, clashing)
+  for spared in clashing {
+    expect model_can_keep(project, clashing.filter(at => at != spared))
+  }
+}
