@@ -1,6 +1,6 @@
 // A set of rules, turned into tables that say where each take may be shown, and for how long at
 // least.
-import ./project { Frame, Project, Rule, Span }
+import ./project { Frame, Project, Rule, Shot, Span }
 
 pub type Availability {
   take_count: Size,
@@ -38,6 +38,15 @@ pub fn Availability.new(project: Project, rules: [Rule]) -> Availability {
 // Says, for each take, whether it has to stay off screen in this interval.
 pub fn Availability.barred_in(self, interval: Size) -> [Bool] {
   @barred[interval * @take_count..][..@take_count]
+}
+
+pub fn Availability.has_room_for(self, project: Project, shot: Shot) -> Bool {
+  (first, end) = intervals_touching(project, shot.span)
+  for interval in first..end {
+    if @barred_in(interval)[shot.source] { return false }
+  }
+
+  shot.span.length() >= @minimums[shot.source]
 }
 
 // Returns the first interval that shares a frame with the span, and the one after the last.

@@ -6,7 +6,7 @@ import ./project { Project, Rule, Shot, Span }
 pub spec fn keeps_promises(project: Project, shots: [Shot]) -> Bool {
   covers_every_frame_once(project, shots)
     and cuts_on_beats(project, shots)
-    and every rule in project.rules { is_honored(rule, shots) }
+    and every shot in shots { keeps_rules(project, shot) }
 }
 
 spec fn has_frame(span: Span, frame: Int) -> Bool { span.start <= frame < span.end }
@@ -24,8 +24,8 @@ spec fn cuts_on_beats(project: Project, shots: [Shot]) -> Bool {
   }) and every i in 1..shots.size { shots[i - 1].source != shots[i].source }
 }
 
-spec fn is_honored(rule: Rule, shots: [Shot]) -> Bool {
-  every shot in shots { is_honored_by(rule, shot) }
+pub spec fn keeps_rules(project: Project, shot: Shot) -> Bool {
+  every rule in project.rules { is_honored_by(rule, shot) }
 }
 
 spec fn is_honored_by(rule: Rule, shot: Shot) -> Bool {
@@ -46,7 +46,7 @@ spec fn is_honored_by(rule: Rule, shot: Shot) -> Bool {
   }
 }
 
-pub fn allows(rule: Rule, shot: Shot) -> Bool {
+fn allows(rule: Rule, shot: Shot) -> Bool {
   claim result == is_honored_by(rule, shot)
 
   // Two spans that overlap both have the later of their first frames.
@@ -61,6 +61,12 @@ pub fn allows(rule: Rule, shot: Shot) -> Bool {
     :minimum(source, length) =>
       (source is some(only) and only != shot.source) or shot.span.length() >= length
   }
+}
+
+pub fn is_allowed(project: Project, shot: Shot) -> Bool {
+  claim result == keeps_rules(project, shot)
+
+  project.rules.all(rule => allows(rule, shot))
 }
 
 // Says whether each shot starts where the one before it ends, from frame 0 to the end of the song.
@@ -101,5 +107,5 @@ pub fn is_valid(project: Project, shots: [Shot]) -> Bool {
 
   is_continuous(project, shots)
     and has_real_cuts(project, shots)
-    and project.rules.all(rule => shots.all(shot => allows(rule, shot)))
+    and shots.all(shot => is_allowed(project, shot))
 }

@@ -1,0 +1,56 @@
+import ./model
+import ./project { Rule }
+import ./samples { random_project, shot, span, steady }
+import ./search
+
+fn offered(project: Project, shots: [Shot], index: Size, limit: Size) -> List<(Size, Int)> {
+  options = alternatives(project, Availability.new(project, project.rules), shots, index, limit)
+  options.map(option => (option.source, option.extra_cost))
+}
+
+fn for_first_shot(rules: List<Rule>, limit: Size = 9) -> List<(Size, Int)> {
+  project = Project {
+    boundaries: [0, 10, 20],
+    takes: [
+      steady(:wide, 10),
+      steady(:medium, 10),
+      steady(:medium, 10),
+      steady(:close, 7),
+      steady(:full, 9),
+    ],
+    rules,
+  }
+
+  offered(project, [shot(0, 0, 10), shot(1, 10, 20)], 0, limit)
+}
+
+test "the cheapest come first, and a jump cut to the next shot counts" {
+  expect for_first_shot([]) == [(4, 10), (3, 30), (2, 200)]
+  expect for_first_shot([], limit: 1) == [(4, 10)]
+  expect for_first_shot([], limit: 0).is_empty()
+}
+
+test "none breaks a rule" {
+  expect for_first_shot([:unusable(4, span(9, 10)), :minimum(3, 11)]) == [(2, 200)]
+  expect for_first_shot([:pin(0, span(9, 10))]).is_empty()
+}
+
+test "they are the swaps that the model accepts, at the model's prices" (seed: u32) {
+  project = random_project(seed, max_takes: 7, max_intervals: 10)
+  found = search.cheapest_edit(project) else return
+  for index, chosen in found.shots {
+    var expected = List<(Size, Int)>()
+    for source in 0..project.takes.size {
+      var swapped = copy found.shots
+      swapped[index].source = source
+      cost = model.price(project, swapped) else continue
+      expect cost >= found.cost
+      is_neighbor =
+        found.shots.get(index - 1)?.source == source or found.shots.get(index + 1)?.source == source
+      if source != chosen.source and not is_neighbor { expected.push((source, cost - found.cost)) }
+    }
+
+    expected.sort_by(((source, extra_cost)) => (extra_cost, source))
+    expect offered(project, found.shots, index, 3) == expected.first_items(3)
+  }
+}
