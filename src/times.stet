@@ -1,0 +1,78 @@
+// Converts between frames and times as people write them. Nothing here uses floats, whose error
+// could move a time that's exactly on a frame to the frame beside it.
+import ./project { Frame }
+
+type RateTerm = Int where 1 <= it <= 1_000_000
+
+// This many frames take this many seconds.
+pub data FrameRate { frames: RateTerm, seconds: RateTerm = 1 } where frames >= seconds
+
+// Reads a whole number, a fraction such as 30000/1001, or the usual name of such a fraction.
+pub fn FrameRate.parse(text: Str) -> FrameRate? {
+  (top, bottom) = fraction_named(text).cut('/')
+  frames = try RateTerm.of(try top.parse_digits(10))
+  seconds = try RateTerm.of(try (bottom else "1").parse_digits(10))
+  if frames < seconds { none } else { FrameRate { frames, seconds } }
+}
+
+fn fraction_named(text: Str) -> Str {
+  match text {
+    "23.976" | "23.98" => "24000/1001"
+    "29.97" => "30000/1001"
+    "59.94" => "60000/1001"
+    else => text
+  }
+}
+
+// A time that's halfway between two frames is nearest to the later one.
+pub type Rounding = down | nearest | up
+
+// Reads seconds (83.25), minutes and seconds (1:23.25) or a number of frames (1998f). Returns none
+// if the text is none of those, or the time is too large.
+pub fn FrameRate.parse_time(self, text: Str, rounding: Rounding) -> Frame? {
+  if text.strip_suffix("f") is some(count) { return Frame.of(try count.parse_digits(10)) }
+
+  (whole, fraction) = text.cut('.')
+
+  // Counting in half frames lets one division serve for all three roundings.
+  scale = 2 * @frames
+  (carry, is_whole) = try scale_fraction(fraction else "0", scale)
+  scaled = try (try (try whole_seconds(whole)).checked_mul(scale)).checked_add(carry)
+  halves = scaled / @seconds
+  is_on_frame = is_whole and scaled % (2 * @seconds) == 0
+  Frame.of(
+    halves / 2 + match rounding {
+      :down => 0
+      :nearest => halves % 2
+      :up => Int(not is_on_frame)
+    }
+  )
+}
+
+fn whole_seconds(text: Str) -> Int? {
+  (before, after) = text.cut(':')
+  first = try before.parse_digits(10)
+  digits = after else return first
+  seconds = try digits.parse_digits(10)
+  if digits.size != 2 or seconds >= 60 { return none }
+  (try first.checked_mul(60)).checked_add(seconds)
+}
+
+// Multiplies 0.DIGITS by `scale` as on paper, so there may be any number of digits. Returns the
+// whole part of the product, and whether that's all of it.
+fn scale_fraction(digits: Str, scale: Int) -> (Int, Bool)? {
+  if digits.is_empty() { return none }
+  var carry = 0, is_whole = true
+  for byte in reverse digits.bytes {
+    product = Int(try byte.to_digit(10)) * scale + carry
+    (carry, is_whole) = (product / 10, is_whole and product % 10 == 0)
+  }
+
+  (carry, is_whole)
+}
+
+// Says when a frame starts, to the nearest millisecond, as in 1:23.250.
+pub fn FrameRate.clock(self, frame: Frame) -> Text {
+  ms = frame.mul_div(1000 * @seconds, @frames, :half_up) else panic("a frame is a second at most")
+  "{ms / 60_000}:{(ms / 1000 % 60).zero_pad(2)}.{(ms % 1000).zero_pad(3)}"
+}

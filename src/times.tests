@@ -1,0 +1,48 @@
+const pal = FrameRate { frames: 25 }
+const ntsc = FrameRate { frames: 30_000, seconds: 1001 }
+
+fn roundings(rate: FrameRate, text: Str) -> List<Int> {
+  Rounding.all.filter_map(rounding => rate.parse_time(text, rounding)).map(frame => Int(frame))
+}
+
+test "frame rates" {
+  expect FrameRate.parse("25") == pal
+  expect FrameRate.parse(each("29.97", "30000/1001")) == ntsc
+  expect FrameRate.parse(each("", "0", "-24", "24/0", "24/", "1/2", "24.5", "9999999")) is none
+}
+
+test "a time that's exactly on a frame isn't rounded" {
+  expect roundings(pal, each("0.28", "0:00.280", "7f")) == [7, 7, 7]  // As floats, 0.28 * 25 > 7.
+  expect roundings(pal, "1:23") == [2075, 2075, 2075]
+  expect roundings(ntsc, "1.001") == [30, 30, 30]
+}
+
+test "any other time is rounded by all of its digits" {
+  expect roundings(pal, "0.2800000000000000000000000000000000000000001") == [7, 7, 8]
+  expect roundings(pal, "0.2999999999999999999999999999999999999999999") == [7, 7, 8]
+  expect roundings(pal, "0.3") == [7, 8, 8]
+}
+
+test "what isn't a time is refused" {
+  text =
+    each("", ".", "1.", ".5", "-1", "1e3", "1.2.3", "1:5", "1:60", "1:00:00", "f", "1.5f", "1,5")
+  expect roundings(pal, text).is_empty()
+}
+
+test "a time that's too large is refused" {
+  text = each("1099511627777f", "99999999999", "9223372036854775807", "9223372036854775807:00")
+  expect roundings(pal, text).is_empty()
+}
+
+test "rounding agrees with exact division" (rate: FrameRate, ms: u16) {
+  (top, bottom) = (Int(ms) * rate.frames, 1000 * rate.seconds)
+  expect roundings(rate, "{ms / 1000}.{(ms % 1000).zero_pad(3)}")
+    == [top / bottom, (2 * top + bottom) / (2 * bottom), top.ceil_div(bottom)]
+}
+
+test "a printed time is nearest to its frame" (frame: Frame) {
+  rate = each(pal, ntsc, FrameRate { frames: 1 })
+  expect rate.parse_time(rate.clock(frame), :nearest) == frame
+}
+
+expect ntsc.clock(2500) == "1:23.417"
