@@ -45,9 +45,12 @@ pub type Rule =
   | pin(source: Size, span: Span)
   | minimum(source: Size?, length: Frame)
 
-// With these ranges, the price of any cut fits in 15 bits, so the search can use narrow lanes.
-pub type Penalty = Int where 0 <= it <= 5000
-pub type ShiftPenalty = Int where 0 <= it <= 50
+// With these limits, the price of any cut fits in 15 bits, so the search can use narrow lanes.
+pub const max_penalty = 5000
+pub const max_shift_penalty = 50
+
+pub type Penalty = Int where 0 <= it <= max_penalty
+pub type ShiftPenalty = Int where 0 <= it <= max_shift_penalty
 
 pub data Penalties {
   cut: Penalty = 20,        // for any cut

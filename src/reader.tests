@@ -1,0 +1,102 @@
+const opening = "fps 10\nlength 4\nbeats 1\ntake a\nat 0 rating 5 framing wide subject 50 50\n"
+
+fn with_lines(lines: Str) -> Project { read_project(opening + lines).project }
+
+fn fault(contents: Str) -> Text {
+  _ = read_project(contents) catch e { return "{e.line else 0}: {e.message}" }
+  "no fault"
+}
+
+test "every kind of line" {
+  file = read_project("""
+    # A comment
+    fps 10
+    length 3.91
+    beats 1 2
+    penalty jump 7
+
+    take cam#1  # another comment
+      at 0 rating 5 framing wide subject 40 60
+      at 1.5 subject 0 100 rating 10
+      at 20f framing detail
+    unusable   cam#1 3 end
+    pin cam#1 0 1
+    min-shot 0.51
+    min-shot 2 cam#1
+    """)
+  marks: List<Mark> = [
+    Mark { start: 0, rating: 5, look: Look { framing: :wide, x: 40, y: 60 } },
+    Mark { start: 15, rating: 10, look: Look { framing: :wide, x: 0, y: 100 } },
+    Mark { start: 20, rating: 10, look: Look { framing: :detail, x: 0, y: 100 } },
+  ]
+
+  expect file.project == Project {
+    boundaries: [0, 10, 20, 40],
+    takes: [Take { name: "cam#1", marks }],
+    rules: [:unusable(0, span(30, 40)), :pin(0, span(0, 10)), :minimum(none, 6), :minimum(0, 20)],
+    penalties: Penalties { jump: 7 },
+  }
+
+  expect file.rule_lines.map(line => line.number) == [11, 12, 13, 14]
+  expect file.rule_lines[0].text == "unusable cam#1 3 end"
+}
+
+test "beats may be out of order, repeated, or at either end of the song" {
+  expect with_lines("beats 3 0 1.04 end\r\nbeats 2.05").boundaries == [0, 10, 21, 30, 40]
+}
+
+test "an unusable stretch grows to whole frames, and a pin goes to the nearest ones" {
+  expect with_lines("unusable a 1.09 2.01\npin a 1.09 2.01").rules
+    == [:unusable(0, span(10, 21)), :pin(0, span(11, 20))]
+}
+
+test "each penalty has its own name" {
+  expect with_lines("penalty cut 1\npenalty jump 2\npenalty leap 5000\npenalty shift 50").penalties
+    == Penalties { cut: 1, jump: 2, leap: 5000, shift: 50 }
+}
+
+test "a bad line is refused, by its number" {
+  (line, message) = each(
+    (
+      "pim a 1 2",
+      "`pim` isn't one of fps, length, beats, take, at, unusable, pin, min-shot, penalty",
+    ),
+    ("fps 25", "the frame rate was already given"),
+    ("length 5", "the song's length was already given"),
+    ("beats 4.05", "the beat at 4.05 is after the song ends"),
+    ("beats -1", "`-1` isn't a time, such as 83.25, 1:23.25 or 1998f, or is too large"),
+    ("take a", "there is already a take named `a`"),
+    ("take b c", "expected `take NAME`"),
+    ("take b", "this take has no `at` line"),
+    ("take \u{1b}[2J", "a take's name can't have a control character"),
+    ("at 0.04 rating 1", "this has to be at least a frame later than the `at` before it"),
+    ("at 1 rating 11", "a rating is a whole number from 0 to 10, not `11`"),
+    ("at 1 subject 1 101", "a position is a whole number from 0 to 100, not `101`"),
+    ("at 1 subject 1", "expected `at TIME [rating 0-10] [framing SIZE] [subject X Y]`"),
+    ("at 1 framing huge", "`huge` isn't one of wide, full, medium, close, detail"),
+    ("unusable b 1 2", "no take above this line is named `b`"),
+    ("unusable a 2 1", "TO has to be at least a frame later than FROM"),
+    ("pin a 1 1.04", "TO has to be at least a frame later than FROM"),
+    ("pin a 3 5", "the pin goes on after the song ends"),
+    ("penalty cut 5001", "this penalty is a whole number from 0 to 5000, not `5001`"),
+    ("penalty shift 51", "this penalty is a whole number from 0 to 50, not `51`"),
+    ("penalty wipe 1", "expected `penalty cut|jump|leap|shift POINTS`"),
+  )
+
+  expect fault(opening + line) == "6: {message}"
+}
+
+test "what's missing or out of order is refused" {
+  expect fault("") == "0: there is no `fps` line"
+  expect fault("fps 10") == "0: there is no `length` line"
+  expect fault("fps 10\nlength 4") == "0: there is no `beats` line"
+  expect fault("fps 10\nlength 4\nbeats 1") == "0: there is no `take` line"
+  expect fault("fps 0") == "1: `0` isn't a frame rate, such as 25, 29.97 or 24000/1001"
+  expect fault("length 4") == "1: `fps` has to come before any time"
+  expect fault("fps 10\nlength 0") == "2: the song has to last at least a frame"
+  expect fault("fps 10\nbeats 1") == "2: `length` has to come before this line"
+  expect fault("fps 10\nat 0 rating 1") == "2: `at` has to follow a `take` line"
+  expect fault(opening + "take b\nat 1 rating 1") == "7: a take's first `at` has to be at 0"
+  expect fault(opening + "take b\nat 0 rating 1")
+    == "7: a take's first `at` needs a rating, a framing and a subject"
+}
