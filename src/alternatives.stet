@@ -7,9 +7,14 @@ import ./validity
 // Another take for a shot's frames, and how much more the whole edit would cost with it.
 pub data Alternative { source: Size, extra_cost: Int }
 
+pub fn for_each_shot(project: Project, shots: [Shot], limit: Size) -> List<List<Alternative>> {
+  availability = Availability.new(project, project.rules)
+  List.filled_by(shots.size, index => alternatives(project, availability, shots, index, limit))
+}
+
 // Returns up to `limit` takes that could replace the shot at `index` while every other shot stays
 // as it is, cheapest first. A neighbor's take isn't offered, since that would remove a cut.
-pub fn alternatives(
+fn alternatives(
   project: Project,
   availability: Availability,
   shots: [Shot],

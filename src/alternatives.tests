@@ -4,8 +4,7 @@ import ./samples { random_project, shot, span, steady }
 import ./search
 
 fn offered(project: Project, shots: [Shot], index: Size, limit: Size) -> List<(Size, Int)> {
-  options = alternatives(project, Availability.new(project, project.rules), shots, index, limit)
-  options.map(option => (option.source, option.extra_cost))
+  for_each_shot(project, shots, limit)[index].map(option => (option.source, option.extra_cost))
 }
 
 fn for_first_shot(rules: List<Rule>, limit: Size = 9) -> List<(Size, Int)> {
