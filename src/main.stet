@@ -1,4 +1,4 @@
-// roughcut [FILE]
+// roughcut [--edl] [-a N] [FILE]
 //
 // Reads a project, and prints the cheapest edit of it, or the lines that make an edit impossible.
 import cli
@@ -13,6 +13,7 @@ import ./search { cheapest_edit }
 data Options {
   file: cli.File?,         // the project (standard input if there's none)
   alternatives: Size = 3,  // offer up to N other takes for each shot
+  edl: Bool,               // write a CMX 3600 edit decision list in place of the table
 }
 
 Options is cli.Cli { file as "FILE", alternatives as "-a --alternatives" }
@@ -34,7 +35,12 @@ fn run(options: Options) {
   found = cheapest_edit(file.project)
     else fail Failure.conflict(report.conflict(file, clashing_rules(file.project)))
   offered = for_each_shot(file.project, found.shots, options.alternatives)
-  listing = report.edit_table(file, found, offered)
+  listing = if options.edl {
+    report.edit_decision_list(file, found, offered)
+  } else {
+    report.edit_table(file, found, offered)
+  }
+
   io.with_stdout(printer => printer(listing)) catch e {
     fail Failure.write_failed("the edit list is incomplete: {e.text()}")
   }

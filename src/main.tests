@@ -37,6 +37,41 @@ test "the number of alternatives can be chosen" with scenarios {
   })
 }
 
+test "--edl writes the same edit for a video editor" with scenarios {
+  stdout = """
+    TITLE: ROUGH CUT
+    FCM: NON-DROP FRAME
+
+    001  AX       V     C        00:00:00:00 00:00:02:00 00:00:00:00 00:00:02:00
+    * FROM CLIP NAME: roof
+    * ALTERNATIVES: (pinned)
+
+    002  AX       V     C        00:00:02:00 00:00:06:00 00:00:02:00 00:00:06:00
+    * FROM CLIP NAME: singer
+    * ALTERNATIVES: singer-2 +104
+
+    003  AX       V     C        00:00:06:00 00:00:07:12 00:00:06:00 00:00:07:12
+    * FROM CLIP NAME: band
+    * ALTERNATIVES: drums +138
+
+    004  AX       V     C        00:00:07:12 00:00:09:00 00:00:07:12 00:00:09:00
+    * FROM CLIP NAME: singer
+    * ALTERNATIVES: singer-2 +48
+
+    005  AX       V     C        00:00:09:00 00:00:12:00 00:00:09:00 00:00:12:00
+    * FROM CLIP NAME: drums
+    * ALTERNATIVES: band +124
+
+    006  AX       V     C        00:00:12:00 00:00:16:00 00:00:12:00 00:00:16:00
+    * FROM CLIP NAME: roof
+    * ALTERNATIVES: singer-2 +201
+
+    """
+  with_tool(() => {
+    expect run_command("--edl -a 1 rooftop.txt") == CommandResult { stdout }
+  })
+}
+
 test "a conflict prints its lines, and no edit" with scenarios {
   with_tool(() => {
     expect run_command("", input: concat([rooftop, "pin singer 7 9"])) == refusal(1, """

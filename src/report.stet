@@ -22,7 +22,7 @@ pub fn edit_table(file: ProjectFile, found: Edit, options: [List<Alternative>]) 
       footage.name,
       "{entry_cost(project, found.shots, index)}",
       "{footage_cost(footage, shot.span)}",
-      if is_pinned(project, shot) { "(pinned)" } else { list_options(project, options[index]) },
+      list_options(project, shot, options[index]),
     ])
   }
 
@@ -31,11 +31,23 @@ pub fn edit_table(file: ProjectFile, found: Edit, options: [List<Alternative>]) 
   "{listing}{shots}, {project.length().with_noun("frame", "frames")}, cost {found.cost}\n"
 }
 
-fn is_pinned(project: Project, shot: Shot) -> Bool {
-  project.rules.any(rule => rule is :pin(_, span) and span.overlaps(shot.span))
+// The same edit in the CMX 3600 format, which video editors import. Takes are synchronized, so a
+// shot's source and record times are the same.
+pub fn edit_decision_list(file: ProjectFile, found: Edit, options: [List<Alternative>]) -> Text {
+  var listing = "TITLE: ROUGH CUT\nFCM: NON-DROP FRAME\n"
+  for index, shot in found.shots {
+    times = "{file.rate.timecode(shot.span.start)} {file.rate.timecode(shot.span.end)}"
+    listing.add("\n{(index + 1).zero_pad(3)}  AX       V     C        {times} {times}\n")
+    listing.add("* FROM CLIP NAME: {file.project.takes[shot.source].name}\n")
+    listing.add("* ALTERNATIVES: {list_options(file.project, shot, options[index])}\n")
+  }
+
+  listing
 }
 
-fn list_options(project: Project, options: [Alternative]) -> Text {
+fn list_options(project: Project, shot: Shot, options: [Alternative]) -> Text {
+  is_pinned = project.rules.any(rule => rule is :pin(_, span) and span.overlaps(shot.span))
+  if is_pinned { return "(pinned)" }
   if options.is_empty() { return "-" }
   options.map(option => "{project.takes[option.source].name} +{option.extra_cost}").join(", ")
 }

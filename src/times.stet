@@ -76,3 +76,11 @@ pub fn FrameRate.clock(self, frame: Frame) -> Text {
   ms = frame.mul_div(1000 * @seconds, @frames, :half_up) else panic("a frame is a second at most")
   "{ms / 60_000}:{(ms / 1000 % 60).zero_pad(2)}.{(ms % 1000).zero_pad(3)}"
 }
+
+// Names a frame in non-drop timecode, which counts 29.97 frames a second as 30.
+pub fn FrameRate.timecode(self, frame: Frame) -> Text {
+  nominal = @frames.ceil_div(@seconds)
+  seconds = frame / nominal
+  parts = [seconds / 3600, seconds / 60 % 60, seconds % 60, frame % nominal]
+  parts.map(part => part.zero_pad(2)).join(":")
+}

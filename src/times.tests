@@ -46,3 +46,6 @@ test "a printed time is nearest to its frame" (frame: Frame) {
 }
 
 expect ntsc.clock(2500) == "1:23.417"
+expect pal.timecode(24) == "00:00:00:24"
+expect pal.timecode(25 * 3723 + 4) == "01:02:03:04"
+expect ntsc.timecode(1800) == "00:01:00:00"
