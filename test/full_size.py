@@ -1,0 +1,132 @@
+#!/usr/bin/env python3
+"""Runs the built program on a hundred takes of a four-minute song, checks what it prints a frame at
+a time, and compares its cost with that of a plain search."""
+import os
+import random
+import subprocess
+
+FRAMINGS = ["wide", "full", "medium", "close", "detail"]
+FPS = 25
+MIN_SHOT = 30
+NEVER = float("inf")
+
+
+class Shoot:
+    """A made-up project. Its lists hold a value for each take at each frame."""
+
+    def __init__(self, take_count, seconds):
+        rng = random.Random(1)
+        self.length = seconds * FPS
+        beats = [n * 12 + rng.randrange(2) for n in range(1, self.length // 12)]
+        self.boundaries = [0] + beats + [self.length]
+        self.lines = [f"fps {FPS}", f"length {seconds}", f"min-shot {MIN_SHOT / FPS}"]
+        self.lines.append("beats " + " ".join(str(beat / FPS) for beat in beats))
+        self.looks, self.costs, self.allowed = [], [], []
+        for _ in range(take_count):
+            self.add_take(rng)
+        for start in range(100, self.length - 100, 1000):
+            self.add_pin(rng, start, start + 40)
+
+    def add_take(self, rng):
+        name = f"t{len(self.looks)}"
+        self.lines.append(f"take {name}")
+        looks, costs, allowed = [], [], [True] * self.length
+        while len(looks) < self.length:
+            framing, x, y = rng.randrange(5), rng.randrange(20, 81), rng.randrange(20, 81)
+            rating, frames = rng.randrange(11), rng.randrange(10, 100)
+            details = f"rating {rating} framing {FRAMINGS[framing]} subject {x} {y}"
+            self.lines.append(f"at {len(looks) / FPS} {details}")
+            looks += [(framing, x, y)] * frames
+            costs += [10 - rating] * frames
+        for _ in range(10):
+            start, frames = rng.randrange(self.length - 150), rng.randrange(1, 150)
+            self.lines.append(f"unusable {name} {start / FPS} {(start + frames) / FPS}")
+            allowed[start : start + frames] = [False] * frames
+        self.looks.append(looks)
+        self.costs.append(costs)
+        self.allowed.append(allowed)
+
+    def add_pin(self, rng, start, end):
+        takes = range(len(self.allowed))
+        pinned = rng.choice([t for t in takes if all(self.allowed[t][start - 15 : end + 15])])
+        self.lines.append(f"pin t{pinned} {start}f {end}f")
+        for take in takes:
+            if take != pinned:
+                self.allowed[take][start:end] = [False] * (end - start)
+
+    def cut_cost(self, frame, outgoing, incoming):
+        (a, ax, ay), (b, bx, by) = self.looks[outgoing][frame - 1], self.looks[incoming][frame]
+        moved = abs(ax - bx) + abs(ay - by)
+        return 20 + moved + [200 if moved <= 20 else 0, 0, 0, 60, 120][abs(a - b)]
+
+    def footage_cost(self, take, start, end):
+        return sum(self.costs[take][start:end]) if all(self.allowed[take][start:end]) else NEVER
+
+    def price(self, shots):
+        total = 0
+        for n, (take, start, end) in enumerate(shots):
+            total += self.footage_cost(take, start, end) if end - start >= MIN_SHOT else NEVER
+            if n > 0:
+                total += self.cut_cost(start, shots[n - 1][0], take)
+        return total
+
+    def lowest_cost(self):
+        frames, takes = self.boundaries, range(len(self.looks))
+        intervals = list(zip(frames, frames[1:]))
+        # `ending` has the cheapest edit whose last shot ends at each boundary, for each take.
+        ending = [[NEVER for _ in takes] for _ in frames]
+        footage = [[self.footage_cost(take, *span) for span in intervals] for take in takes]
+        for start, frame in enumerate(frames[:-1]):
+            for take in takes:
+                cost = 0 if start == 0 else min(
+                    ending[start][other] + self.cut_cost(frame, other, take)
+                    for other in takes
+                    if other != take
+                )
+                for end in range(start + 1, len(frames)):
+                    cost += footage[take][end - 1]
+                    if cost == NEVER:
+                        break
+                    if frames[end] - frame >= MIN_SHOT:
+                        ending[end][take] = min(ending[end][take], cost)
+        return min(ending[-1])
+
+
+def run(lines):
+    command = [os.environ["PROGRAM"]]
+    return subprocess.run(command, input="\n".join(lines), capture_output=True, text=True)
+
+
+def check_edit(shoot):
+    result = run(shoot.lines)
+    assert result.returncode == 0, result.stderr
+    _, *rows, summary = [line.replace(",", "").split() for line in result.stdout.splitlines()]
+    shots = [(int(row[4][1:]), int(row[2]), int(row[3])) for row in rows]
+    cost = int(summary[-1])
+
+    assert [f for _, start, end in shots for f in range(start, end)] == list(range(shoot.length))
+    assert all(start in shoot.boundaries for _, start, _ in shots)
+    assert cost == shoot.price(shots) == sum(int(row[5]) + int(row[6]) for row in rows)
+    assert cost == shoot.lowest_cost()
+
+    for n, row in enumerate(rows):
+        options = row[7:]
+        assert options == ["(pinned)"] or len(options) == 6, row
+        for name, extra in zip(options[::2], options[1::2]):
+            swapped = shots[:n] + [(int(name[1:]), *shots[n][1:])] + shots[n + 1 :]
+            assert shoot.price(swapped) == cost + int(extra), row
+
+
+def check_conflict(shoot):
+    """Spoils every take at one frame, which takes a line for each of them to explain."""
+    blackout = [f"unusable t{take} 5800f 5801f" for take in range(len(shoot.looks))]
+    result = run([line for line in shoot.lines if not line.startswith("unusable")] + blackout)
+    assert (result.returncode, result.stdout) == (1, "")
+    reported = [line.split(": ")[1] for line in result.stderr.splitlines()[1:]]
+    assert reported == [f"{line} (5800f to 5801f)" for line in blackout]
+
+
+if __name__ == "__main__":
+    full_size = Shoot(take_count=100, seconds=240)
+    check_edit(full_size)
+    check_conflict(full_size)
