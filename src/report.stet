@@ -28,7 +28,7 @@ pub fn edit_table(file: ProjectFile, found: Edit, options: [List<Alternative>]) 
 
   listing = unicode.format_table(rows, [:right, :right, :right, :right, :left, :right, :right])
   shots = found.shots.size.with_noun("shot", "shots")
-  "{listing}{shots}, {project.length().with_noun("frame", "frames")}, cost {found.cost}\n"
+  "{listing}{shots}, {project.length().with_noun("frame", "frames")}, cost {found.cost.with_commas()}\n"
 }
 
 // The same edit in the CMX 3600 format, which video editors import. Takes are synchronized, so a
