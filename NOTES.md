@@ -17,3 +17,21 @@
 5. No edit that keeps those rules is cheaper, and the cost is the one that a plain search finds.
 6. I'm told of a conflict only when no edit exists, and I'm told which of my lines clash.
 7. Swapping in an alternative breaks none of those rules, and costs just what the list says.
+
+## Other rules
+- Beats, pins and `at` times go to the nearest frame, and a tie goes to the later one. The song's length
+  and minimums round up. An unusable stretch grows outward to whole frames.
+- Beats may be in any order, and two on the same frame count as one.
+- A beat or a pin after the song's end is refused. An unusable stretch or an `at` may lie there.
+- A take's `at` lines have to be in order, and at least a frame apart. Nothing is interpolated between them.
+- With no `min-shot` line, a shot may be as short as the gap between two beats.
+- If a penalty is set twice, the later line counts.
+- Prices are per frame, so at a higher frame rate, ratings weigh more against cuts.
+- The same file always gives the same edit. Among equally cheap ones, working back from the last shot,
+  the take that's declared first wins, and then the longer shot.
+- An alternative is never the take of the shot before or after, since that would remove a cut. Its price
+  assumes that no other shot is swapped.
+- If a project has several conflicts, one is reported at a time.
+- The CMX list uses non-drop timecode, and puts the song's first frame at 00:00:00:00 in the edit and in
+  every take. Past 999 shots its event numbers get a fourth digit, which the format doesn't provide for.
+- A time can't be more than 2^40 frames, and a frame rate's terms can't be more than a million.
