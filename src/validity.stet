@@ -75,7 +75,6 @@ fn is_continuous(project: Project, shots: [Shot]) -> Bool {
 
   var covered = 0
   for at, shot in shots {
-    invariant covered >= 0
     invariant every frame: Int {
       shots[..at].count(each => has_frame(each.span, frame))
         == if 0 <= frame < covered { 1 } else { 0 }
