@@ -57,3 +57,9 @@ test "the reported rules do clash, and each of them is needed" (seed: u32) {
     expect model_can_keep(project, clashing.filter(at => at != spared))
   }
 }
+
+test "of several conflicts, the one that's reported is the plain version's" (seed: u32) {
+  project = random_project(seed, max_takes: 6, max_intervals: 10, extra_rules: 12)
+  if model.can_keep(project, List.filled_by(project.rules.size, at => at)) { return }
+  expect clashing_rules(project) == model.clashing_rules(project)
+}

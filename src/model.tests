@@ -29,20 +29,25 @@ fn may_show(rules: [Rule], source: Size, frame: Int) -> Bool {
   })
 }
 
-// Returns none if the shot breaks a rule.
-fn shot_price(project: Project, source: Size, start: Int, end: Int) -> Int? {
-  for rule in project.rules {
+fn keeps(rules: [Rule], source: Size, start: Int, end: Int) -> Bool {
+  for rule in rules {
     if rule is :minimum(only, length) and (only else source) == source and end - start < length {
-      return none
+      return false
     }
   }
 
-  var price = 0
   for frame in start..end {
-    if not may_show(project.rules, source, frame) { return none }
-    price += 10 - mark_at(project, source, frame).rating
+    if not may_show(rules, source, frame) { return false }
   }
 
+  true
+}
+
+// Returns none if the shot breaks a rule.
+fn shot_price(project: Project, source: Size, start: Int, end: Int) -> Int? {
+  if not keeps(project.rules, source, start, end) { return none }
+  var price = 0
+  for frame in start..end { price += 10 - mark_at(project, source, frame).rating }
   price
 }
 
@@ -61,27 +66,85 @@ pub fn price(project: Project, shots: [Shot]) -> Int? {
 
 fn lower(a: Int?, b: Int) -> Int { min(a else b, b) }
 
+// The cheapest edit up to some boundary whose last shot is of some take. That shot begins at
+// boundary `start`, and follows a shot of the take `previous`.
+data Best { cost: Int, start: Size, previous: Size }
+
+fn offer(edit best: Best?, other: Best) {
+  if best is not some(known) or other.cost < known.cost { best = other }
+}
+
 // The plain search by dynamic programming. best[end][source] is the cheapest edit up to that
 // boundary whose last shot is of that take, over every start of that shot and every take before it.
-pub fn lowest_cost(project: Project) -> Int? {
+fn search(project: Project) -> List<List<Best?>> {
   frames = project.boundaries
-  var best = List.filled(frames.size, List<Int?>.filled(project.takes.size, none))
+  var best = List.filled(frames.size, List<Best?>.filled(project.takes.size, none))
   for end in 1..frames.size {
     for source in 0..project.takes.size {
       for start in 0..end {
         footage = shot_price(project, source, frames[start], frames[end]) else continue
-        if start == 0 { best[end][source] = lower(best[end][source], footage) }
+        if start == 0 {
+          offer(edit best[end][source], Best { cost: footage, start, previous: 0 })
+        }
+
         for previous in 0..project.takes.size {
           if previous == source { continue }
           before = best[start][previous] else continue
-          cost = before + cut_price(project, frames[start], previous, source) + footage
-          best[end][source] = lower(best[end][source], cost)
+          cost = before.cost + cut_price(project, frames[start], previous, source) + footage
+          offer(edit best[end][source], Best { cost, start, previous })
         }
       }
     }
   }
 
-  best[frames.size - 1].filter_map(cost => cost).min()
+  best
+}
+
+pub fn lowest_cost(project: Project) -> Int? {
+  search(project)[project.interval_count()].filter_map(best => best?.cost).min()
+}
+
+// Of the cheapest edits, this is the one that NOTES.md promises.
+pub fn chosen_shots(project: Project) -> List<Shot>? {
+  best = search(project)
+  var end: Size = project.interval_count(), shots = List<Shot>()
+  var source = try best[end].find_min_by(last => last?.cost else Int.max_value())
+  while end > 0 {
+    last = try best[end][source]
+    span = Span { start: project.boundaries[last.start], end: project.boundaries[end] }
+    shots.insert(0, Shot { source, span })
+    (end, source) = (last.start, last.previous)
+  }
+
+  shots
+}
+
+// Says whether some edit keeps the rules at these positions.
+pub fn can_keep(project: Project, chosen: [Size]) -> Bool {
+  rules = chosen.map(at => project.rules[at])
+  frames = project.boundaries
+  var cuts: List<Int> = [0]
+  for end in frames[1..] {
+    for source in 0..project.takes.size {
+      if cuts.any(start => keeps(rules, source, start, end)) {
+        cuts.push(end)
+        break
+      }
+    }
+  }
+
+  cuts.has(project.length())
+}
+
+// Goes from the last rule to the first, and drops each one that the conflict can do without.
+pub fn clashing_rules(project: Project) -> List<Size> {
+  var clashing = List<Size>.filled_by(project.rules.size, at => at)
+  for spared in reverse 0..project.rules.size {
+    others = clashing.filter(at => at != spared)
+    if not can_keep(project, others) { clashing = others }
+  }
+
+  clashing
 }
 
 // Tries every way to give each interval a take.

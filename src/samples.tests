@@ -23,7 +23,12 @@ pub fn random_look(edit rng: random.Rng) -> Look {
 }
 
 // Beats are a few frames apart, so marks and rules often land on a beat or just beside one.
-pub fn random_project(seed: u32, max_takes: Int, max_intervals: Int) -> Project {
+pub fn random_project(
+  seed: u32,
+  max_takes: Int,
+  max_intervals: Int,
+  extra_rules: Int = 0,
+) -> Project {
   var rng = random.new(seed), boundaries: List<Frame> = [0], length = 0
   for _ in 0..1 + rng.below(max_intervals) {
     length += 1 + rng.below(4)
@@ -31,7 +36,8 @@ pub fn random_project(seed: u32, max_takes: Int, max_intervals: Int) -> Project 
   }
 
   takes = List.filled_by(1 + rng.below(max_takes), n => random_take(edit rng, "t{n}", length))
-  rules = List.filled_by(rng.below(takes.size + 5), _ => random_rule(edit rng, takes.size, length))
+  rule_count = rng.below(takes.size + 5) + extra_rules
+  rules = List.filled_by(rule_count, _ => random_rule(edit rng, takes.size, length))
   Project { boundaries, takes, rules, penalties: random_penalties(edit rng) }
 }
 

@@ -75,6 +75,11 @@ test "the cost is that of the plain search, with more takes than lanes" (seed: u
   expect_lowest_cost(project, model.lowest_cost(project))
 }
 
+test "ties are settled as the plain search settles them" (seed: u32) {
+  project = random_project(seed, max_takes: 6, max_intervals: 14)
+  expect cheapest_edit(project)?.shots == model.chosen_shots(project)
+}
+
 test "no edit at all is cheaper" (seed: u32) {
   project = random_project(seed, max_takes: 3, max_intervals: 6)
   expect_lowest_cost(project, model.lowest_cost_of_all_edits(project))
