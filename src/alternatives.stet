@@ -1,5 +1,5 @@
 // Finds other takes for each shot of an edit.
-import ./availability { Availability }
+import ./availability { Availability, in_song_order }
 import ./pricing { cut_cost_at, footage_cost }
 import ./project { Project, Shot }
 import ./validity
@@ -8,8 +8,12 @@ import ./validity
 pub data Alternative { source: Size, extra_cost: Int }
 
 pub fn for_each_shot(project: Project, shots: [Shot], limit: Size) -> List<List<Alternative>> {
-  availability = Availability.new(project, project.rules)
-  List.filled_by(shots.size, index => alternatives(project, availability, shots, index, limit))
+  order = in_song_order(project.rules)
+  var availability = Availability.new(project.takes.size, project.rules, order)
+  List.filled_by(shots.size, index => {
+    availability.advance(shots[index].span.end)
+    alternatives(project, availability, shots, index, limit)
+  })
 }
 
 // Returns up to `limit` takes that could replace the shot at `index` while every other shot stays
@@ -32,7 +36,7 @@ fn alternatives(
   var options = List<Alternative>()
   for source in 0..project.takes.size {
     if nearby.any(shot => shot.source == source) { continue }
-    if not availability.has_room_for(project, Shot { source, span }) { continue }
+    if not availability.has_room_for(Shot { source, span }) { continue }
     extra_cost = cost_in_place(project, shots, index, source) - current_cost
     options.push(Alternative { source, extra_cost })
   }

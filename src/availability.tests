@@ -1,20 +1,19 @@
-import ./project { Take }
-import ./samples { span, steady }
+import ./model
+import ./samples { random_project, span }
 
-fn under(rules: [Rule]) -> Availability {
-  takes: List<Take> = [steady(:wide, 5), steady(:close, 5)]
-  Availability.new(Project { boundaries: [0, 10, 20, 30], takes }, rules)
+fn minimums(rules: [Rule]) -> List<Frame> {
+  Availability.new(2, rules, in_song_order(rules)).minimums
 }
 
-// Draws each interval as a word, with an x for each take that's barred.
+// Draws each ten frames as a word, with an x for each take that's barred.
 fn picture(rules: [Rule]) -> Text {
-  availability = under(rules)
-  rows = List.filled_by(
-    3,
-    interval => availability.barred_in(interval)
-      .map(is_barred => if is_barred { "x" } else { "." })
-      .join(""),
-  )
+  order = in_song_order(rules)
+  var availability = Availability.new(2, rules, order)
+  rows = List.filled_by(3, interval => {
+    availability.advance(10 * interval + 10)
+    availability.usable_from.map(first => if first > 10 * interval { "x" } else { "." }).join("")
+  })
+
   rows.join(" ")
 }
 
@@ -23,4 +22,10 @@ expect picture([:unusable(1, span(9, 21))]) == ".x .x .x"
 expect picture([:unusable(1, span(29, 99)), :unusable(0, span(30, 99))]) == ".. .. .x"
 expect picture([:pin(0, span(19, 21))]) == ".. .x .x"
 expect picture([:unusable(0, span(0, 1)), :pin(0, span(5, 6))]) == "xx .. .."
-expect under([:minimum(0, 7), :minimum(none, 5), :minimum(1, 3)]).minimums == [7, 5]
+expect minimums([:minimum(0, 7), :minimum(none, 5), :minimum(1, 3)]) == [7, 5]
+
+test "there is an edit just when a plain search finds one" (seed: u32) {
+  project = random_project(seed, max_takes: 6, max_intervals: 20)
+  order = in_song_order(project.rules)
+  expect has_edit(project, order) == model.can_keep(project, order)
+}

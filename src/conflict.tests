@@ -48,7 +48,7 @@ fn model_can_keep(project: Project, chosen: [Size]) -> Bool {
 test "the reported rules do clash, and each of them is needed" (seed: u32) {
   project = random_project(seed, max_takes: 4, max_intervals: 8)
   is_possible = model.lowest_cost(project) is not none
-  expect can_keep(project, [], project.rules.size) == is_possible
+  expect has_edit(project, in_song_order(project.rules)) == is_possible
   if is_possible { return }
 
   clashing = clashing_rules(project)

@@ -3,7 +3,7 @@
 // A shot's footage costs the difference of two running totals, so of all the places where a take's
 // shot may have started, only the cheapest has to be kept. That leaves a constant amount of work
 // for each take at each beat, besides pricing the cuts.
-import ./availability { Availability }
+import ./availability { Availability, has_edit, in_song_order }
 import ./cuts { Cost, Outgoing, cheapest_cuts }
 import ./pricing
 import ./project { Frame, Look, Project, Shot, Span, Take, best_rating }
@@ -16,7 +16,9 @@ pub fn cheapest_edit(project: Project) -> Edit? {
   claim if result is some(found) { validity.keeps_promises(project, found.shots) }
   claim if result is some(found) { found.cost == pricing.total_cost(project, found.shots) }
 
-  found = try trace_back(project, find_endings(project))
+  order = in_song_order(project.rules)
+  if not has_edit(project, order) { return none }
+  found = trace_back(project, find_endings(project, order)) else panic("the search missed an edit")
   if not validity.is_valid(project, found.shots) { panic("the search broke a rule") }
   if found.cost != pricing.total_cost(project, found.shots) {
     panic("the search mispriced its edit")
@@ -32,8 +34,8 @@ data Ending { cost: Cost, start: Size }
 // Has a row for each interval, which holds each take's Ending at the end of that interval.
 type Endings = List<List<Ending?>>
 
-fn find_endings(project: Project) -> Endings {
-  availability = Availability.new(project, project.rules)
+fn find_endings(project: Project, order: [Size]) -> Endings {
+  var availability = Availability.new(project.takes.size, project.rules, order)
   var players = project.takes.map(footage => Player { footage })
   var windows = availability.minimums.map(minimum => Window { minimum })
   var endings = Endings(), outgoing = List<Outgoing>()
@@ -54,11 +56,12 @@ fn find_endings(project: Project) -> Endings {
     var row = List<Ending?>()
     row.reserve(players.size)
     outgoing.clear()
-    for source, is_barred in availability.barred_in(interval) {
+    availability.advance(span.end)
+    for source, usable_from in availability.usable_from {
       edit player = players[source]
       edit window = windows[source]
       last_look = player.play(span)
-      if is_barred { window.clear() }
+      if usable_from > span.start { window.clear() }
       if window.cheapest_start(span.end) is some(start) {
         cost = start.base + player.cost
         row.push(Ending { cost, start: start.boundary })
