@@ -1,3 +1,4 @@
+import random
 import ./model
 import ./project { Rule }
 import ./samples { random_project, span, steady }
@@ -61,5 +62,16 @@ test "the reported rules do clash, and each of them is needed" (seed: u32) {
 test "of several conflicts, the one that's reported is the plain version's" (seed: u32) {
   project = random_project(seed, max_takes: 6, max_intervals: 10, extra_rules: 12)
   if model.can_keep(project, List.filled_by(project.rules.size, at => at)) { return }
+  expect clashing_rules(project) == model.clashing_rules(project)
+}
+
+test "so it is when every take is spoiled at about the same moment" (seed: u32) {
+  var rng = random.new(seed), project = random_project(seed, max_takes: 8, max_intervals: 16)
+  moment = rng.below(project.length())
+  for source in 0..project.takes.size {
+    spoiled = span(max(moment - rng.below(6), 0), moment + 1 + rng.below(6))
+    project.rules.insert(rng.below(project.rules.size + 1), :unusable(source, spoiled))
+  }
+
   expect clashing_rules(project) == model.clashing_rules(project)
 }
