@@ -2,7 +2,7 @@
 import ./project { Mark, Project, Rule, Shot, Span }
 
 fn mark_at(project: Project, source: Size, frame: Int) -> Mark {
-  project.takes[source].marks.last_where(mark => mark.start <= frame)
+  project.takes[source].marks.list().last_where(mark => mark.start <= frame)
     else panic("a take has a mark at frame 0")
 }
 

@@ -1,5 +1,6 @@
 // What an edit costs. One point is one frame of footage that's rated one step below the best.
-import ./project { Frame, Look, Penalties, Project, Shot, Span, Take, best_rating }
+import ./marks { Place }
+import ./project { Frame, Look, Penalties, Project, Shot, Span, Take }
 
 // A cut that keeps the framing is a jump cut, unless the subject moves by more than this.
 pub const jump_distance = 20
@@ -29,12 +30,12 @@ pub fn cut_cost_at(project: Project, frame: Frame, outgoing: Size, incoming: Siz
 }
 
 pub fn footage_cost(footage: Take, span: Span) -> Int {
-  var cost = 0, end = span.end, index = footage.mark_index(span.end - 1)
+  var cost = 0, place = footage.marks.place_of(span.start)
   loop {
-    mark = footage.marks[index]
-    cost += (best_rating - mark.rating) * (end - max(mark.start, span.start))
-    if mark.start <= span.start { return cost }
-    (end, index) = (mark.start, index - 1)
+    end = min(footage.marks.end_of(place), span.end)
+    cost += footage.marks.cues[place.index].frame_cost() * (end - max(place.start, span.start))
+    if end == span.end { return cost }
+    place = Place { index: place.index + 1, start: end }
   }
 }
 

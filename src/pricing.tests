@@ -1,3 +1,4 @@
+import ./marks { Marks }
 import ./project { Framing, Mark, Percent }
 
 fn look(framing: Framing, x: Percent = 50, y: Percent = 50) -> Look { Look { framing, x, y } }
@@ -22,19 +23,19 @@ test "a leap costs more for each step beyond two" {
 test "a shot pays for each of its frames, and a cut joins the frames on either side of it" {
   first = Take {
     name: "first",
-    marks: [
+    marks: Marks.of([
       Mark { start: 0, rating: 10, look: look(:detail) },
       Mark { start: 4, rating: 7, look: look(:wide) },
       Mark { start: 10, rating: 0, look: look(:medium) },
-    ],
+    ]),
   }
 
   second = Take {
     name: "second",
-    marks: [
+    marks: Marks.of([
       Mark { start: 0, rating: 0, look: look(:wide) },
       Mark { start: 10, rating: 9, look: look(:medium, 55) },
-    ],
+    ]),
   }
 
   shots = [

@@ -1,4 +1,5 @@
 // What the director supplies: the beats, the takes and her rules. All times are in frames.
+import ./marks { Marks }
 
 // This is centuries of video, and keeps every sum of costs far inside an Int.
 pub const max_frame = 1 << 40
@@ -28,15 +29,9 @@ pub data Look { framing: Framing, x: Percent, y: Percent }
 // Describes a take from frame `start` until its next mark.
 pub data Mark { start: Frame, rating: Rating, look: Look }
 
-// The first mark is at frame 0, and each of the others is later than the one before it.
-pub data Take { name: Text, marks: List<Mark> } where marks.size > 0 and marks[0].start == 0
+pub data Take { name: Text, marks: Marks } where marks.cues.size > 0
 
-// Returns the position of the mark that describes this frame.
-pub fn Take.mark_index(self, frame: Frame) -> Size {
-  @marks.partition_point(mark => mark.start <= frame) - 1
-}
-
-pub fn Take.look_at(self, frame: Frame) -> Look { @marks[@mark_index(frame)].look }
+pub fn Take.look_at(self, frame: Frame) -> Look { @marks.cues[@marks.place_of(frame).index].look() }
 
 // Everything that an edit has to obey. A `source` is a position in the project's list of takes, and
 // a minimum that has none applies to every take.

@@ -1,4 +1,5 @@
 // Reads a project file, whose format README.md describes.
+import ./marks { Cue, Marks }
 import ./project { Frame, Framing, Look, Mark, Penalties, Project, Rule, Span, Take }
 import ./times { FrameRate, Rounding }
 
@@ -28,7 +29,7 @@ pub fn read_project(contents: Str) -> ProjectFile {
 }
 
 // A take whose marks are still being read.
-data Draft { line: Int, marks: List<Mark> = [] }
+data Draft { line: Int, marks: Marks = Marks() }
 
 type Reader {
   rate: FrameRate? = none,
@@ -131,7 +132,8 @@ fn Reader.add_mark(edit self, time: Str, details: [Str]) {
     fail BadLine { message: "a take's first `at` has to be at 0" }
   }
 
-  draft.marks.push(read_mark(start, details, previous))
+  mark = read_mark(start, details, previous)
+  draft.marks.push(start, Cue(mark.rating, mark.look))
 }
 
 // Whatever a mark leaves out stays as it was.
@@ -232,7 +234,7 @@ fn Reader.finish(take self) -> ProjectFile {
   var takes = List<Take>()
   for name, source in @sources {
     draft = @drafts[source]
-    if draft.marks.is_empty() {
+    if draft.marks.cues.is_empty() {
       fail ReadError { line: draft.line, message: "this take has no `at` line" }
     }
 

@@ -32,7 +32,7 @@ test "every kind of line" {
 
   expect file.project == Project {
     boundaries: [0, 10, 20, 40],
-    takes: [Take { name: "cam#1", marks }],
+    takes: [Take { name: "cam#1", marks: Marks.of(marks) }],
     rules: [:unusable(0, span(30, 40)), :pin(0, span(0, 10)), :minimum(none, 6), :minimum(0, 20)],
     penalties: Penalties { jump: 7 },
   }

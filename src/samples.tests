@@ -1,5 +1,6 @@
 // Projects for the other tests to use.
 import random
+import ./marks { Marks }
 import ./project { Frame, Framing, Look, Mark, Penalties, Project, Rating, Rule, Shot, Span, Take }
 
 pub fn span(start: Frame, end: Frame) -> Span { Span { start, end } }
@@ -11,7 +12,8 @@ pub fn shot(source: Size, start: Frame, end: Frame) -> Shot {
 // A take whose subject stays in the middle, and whose rating changes at the given frames.
 pub fn rated(framing: Framing, ratings: [(Frame, Rating)]) -> Take {
   look = Look { framing, x: 50, y: 50 }
-  Take { name: framing.name, marks: ratings.map(((start, rating)) => Mark { start, rating, look }) }
+  marks = ratings.map(((start, rating)) => Mark { start, rating, look })
+  Take { name: framing.name, marks: Marks.of(marks) }
 }
 
 pub fn steady(framing: Framing, rating: Rating) -> Take { rated(framing, [(0, rating)]) }
@@ -48,7 +50,7 @@ fn random_take(edit rng: random.Rng, name: Str, length: Int) -> Take {
     start += 1 + rng.below(8)
   }
 
-  Take { name, marks }
+  Take { name, marks: Marks.of(marks) }
 }
 
 fn random_rule(edit rng: random.Rng, take_count: Int, length: Int) -> Rule {

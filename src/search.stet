@@ -5,8 +5,9 @@
 // for each take at each beat, besides pricing the cuts.
 import ./availability { Availability, has_edit, in_song_order }
 import ./cuts { Cost, Outgoing, cheapest_cuts }
+import ./marks { Place }
 import ./pricing
-import ./project { Frame, Look, Project, Shot, Span, Take, best_rating }
+import ./project { Frame, Look, Project, Shot, Span, Take }
 import ./validity
 
 pub data Edit { shots: List<Shot>, cost: Int }
@@ -79,23 +80,19 @@ fn find_endings(project: Project, order: [Size]) -> Endings {
 
 // Plays a take from the start of the song. `cost` is what its frames have cost so far, and `mark`
 // describes the next one.
-type Player { footage: read Take, mark: Size = 0, cost: Int = 0 }
+type Player { footage: read Take, mark: Place = Place { index: 0, start: 0 }, cost: Int = 0 }
 
-fn Player.next_look(self) -> Look { @footage.marks[@mark].look }
+fn Player.next_look(self) -> Look { @footage.marks.cues[@mark.index].look() }
 
 // Plays the next frames, and returns how the last of them looks.
 fn Player.play(edit self, span: Span) -> Look {
   var frame = span.start
   loop {
-    mark = @footage.marks[@mark]
-    var end = span.end
-    if @footage.marks.get(@mark + 1) is some(next) and next.start <= span.end {
-      end = next.start
-      @mark += 1
-    }
-
-    @cost += (best_rating - mark.rating) * (end - frame)
-    if end == span.end { return mark.look }
+    (cue, next) = (@footage.marks.cues[@mark.index], @footage.marks.end_of(@mark))
+    if next <= span.end { @mark = Place { index: @mark.index + 1, start: next } }
+    end = min(next, span.end)
+    @cost += cue.frame_cost() * (end - frame)
+    if end == span.end { return cue.look() }
     frame = end
   }
 }
