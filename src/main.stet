@@ -5,7 +5,7 @@ import cli
 import io
 import ./alternatives { for_each_shot }
 import ./conflict { clashing_rules }
-import ./reader { read_project }
+import ./reader { ProjectFile, ReadError, Reader }
 import ./report
 import ./search { cheapest_edit }
 
@@ -21,15 +21,29 @@ Options is cli.Cli { file as "FILE", alternatives as "-a --alternatives" }
 // The ways that a run can fail. Each one holds the message for the user.
 type Failure = conflict(Text) | bad_input(Text) | write_failed(Text)
 
-fn read_input(file: cli.File?) -> Text {
-  bytes = io.reader_or_stdin(file?.path()).read_all() catch e { fail Failure.bad_input("{e}") }
-  bytes.into_text() else fail Failure.bad_input("the project isn't UTF-8 text")
+fn read_project(file: cli.File?) -> ProjectFile {
+  var input = io.reader_or_stdin(file?.path()), reader = Reader(), wanted = 1
+  while input.fill(wanted) >= wanted {
+    buffered = input.buffered()
+    whole = (buffered.find_last('\n') else -1) + 1
+    reader.add_lines(buffered[..whole])
+
+    // Doubling keeps a very long line from being searched again for each piece of it.
+    wanted = 2 * (buffered.size - whole) + 1
+    input.skip(whole)
+  }
+
+  reader.add_lines(input.buffered())
+  reader.finish()
 }
 
 fn run(options: Options) {
-  contents = read_input(options.file)
-  file = read_project(contents) catch e {
-    fail Failure.bad_input(if e.line is some(n) { "line {n}: {e.message}" } else { e.message })
+  file = read_project(options.file) catch e {
+    fail Failure.bad_input(match e {
+      io.Error(error) => "{error}"
+      ReadError { line: some(line), message } => "line {line}: {message}"
+      ReadError { line: none, message } => message
+    })
   }
 
   found = cheapest_edit(file.project)

@@ -29,6 +29,14 @@ test "it prints the edit of a file, or of standard input" with scenarios {
   })
 }
 
+test "a line may be longer than the pieces that the file is read in" with scenarios {
+  long_line = "beats" + " ".repeat(150_000) + "3.25\n"
+  with_tool(() => {
+    expect run_command("", input: concat([rooftop, long_line, "min-shot 17"])).stderr
+      .contains("line 26: min-shot 17")
+  })
+}
+
 test "the number of alternatives can be chosen" with scenarios {
   with_tool(() => {
     expect run_command("rooftop.txt -a 1").stdout.contains("72  drums +138\n")

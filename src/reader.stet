@@ -3,10 +3,28 @@ import ./marks { Cue, Marks }
 import ./project { Frame, Framing, Look, Mark, Penalties, Project, Rule, Span, Take }
 import ./times { FrameRate, Rounding }
 
-// `rule_lines` has the line that each of the project's rules came from.
-pub data ProjectFile { project: Project, rate: FrameRate, rule_lines: List<Line> }
+pub data ProjectFile { project: Project, rate: FrameRate, rule_lines: RuleLines }
 
-pub data Line { number: Int, text: Text }
+// The line that each of the project's rules came from. Their texts are stored end to end.
+pub type RuleLines { texts: Text = "", lines: List<StoredLine> = [] }
+
+data StoredLine { number: Int, text_end: Size }
+
+pub data Line { number: Int, text: Str }
+
+pub fn RuleLines.get(self, rule: Size) -> Line {
+  start = @lines.get(rule - 1)?.text_end else 0
+  Line { number: @lines[rule].number, text: @texts[start..@lines[rule].text_end] }
+}
+
+fn RuleLines.push(edit self, number: Int, words: [Str]) {
+  for at, word in words {
+    if at > 0 { @texts.push(' ') }
+    @texts.add(word)
+  }
+
+  @lines.push(StoredLine { number, text_end: @texts.size })
+}
 
 // `line` is none if the fault is something that the whole file lacks.
 pub data ReadError { line: Int?, message: Text }
@@ -14,32 +32,58 @@ pub data ReadError { line: Int?, message: Text }
 // A fault in the line that's being read.
 data BadLine { message: Text }
 
-pub fn read_project(contents: Str) -> ProjectFile {
-  var reader = Reader {}
-  for index, line in contents.lines() {
-    var words = line.words().list()
-    if words.find_where(word => word.starts_with("#")) is some(comment) { words.truncate(comment) }
-    if words.is_empty() { continue }
-    reader.read_line(index + 1, words) catch BadLine(fault) {
-      fail ReadError { line: index + 1, message: fault.message }
-    }
-  }
-
-  reader.finish()
-}
-
-// A take whose marks are still being read.
-data Draft { line: Int, marks: Marks = Marks() }
-
-type Reader {
+// Takes a file a piece at a time, so that it's never all in memory.
+pub type Reader {
+  line_number: Int = 0,
+  fault: ReadError? = none,
   rate: FrameRate? = none,
   length: Frame? = none,
   beats: List<Frame> = [],
-  drafts: List<Draft> = [],
-  sources: Map<Text, Size> = Map(),  // each take's name, and its position in `drafts`
+  takes: List<Take> = [],
+  draft: Draft? = none,
+  marks: Marks = Marks(),            // the draft's
+  bare_take_line: Int? = none,       // the first take that had no marks
+  sources: Map<Text, Size> = Map(),  // each take's name, and its position
   rules: List<Rule> = [],
-  rule_lines: List<Line> = [],
+  rule_lines: RuleLines = RuleLines {},
   penalties: Penalties = Penalties {},
+}
+
+// The take whose marks are being read.
+data Draft { line: Int, name: Text }
+
+pub fn Reader.new() -> Reader { Reader {} }
+
+// Reads some more whole lines. A fault is kept for `finish` to report.
+pub fn Reader.add_lines(edit self, lines: [u8]) {
+  var rest = lines
+  while not rest.is_empty() {
+    (line, after) = rest.cut('\n')
+    @add_line(line)
+    rest = after else return
+  }
+}
+
+fn Reader.add_line(edit self, line: [u8]) {
+  @line_number += 1
+
+  // This outranks a fault in an earlier line, since the file may not be a project at all.
+  text = line.utf8() else {
+    @fault = ReadError { line: none, message: "the project isn't UTF-8 text" }
+    return
+  }
+
+  if @fault is not none { return }
+  var words = List<Str>()
+  for word in (if @line_number == 1 { text.trim_prefix("\u{feff}") } else { text }).words() {
+    if word.starts_with("#") { break }
+    words.push(word)
+  }
+
+  if words.is_empty() { return }
+  @read_words(words) catch BadLine(fault) {
+    @fault = ReadError { line: @line_number, message: fault.message }
+  }
 }
 
 table Keyword | word: Str  | usage: Str {
@@ -54,7 +98,7 @@ table Keyword | word: Str  | usage: Str {
   penalty     | "penalty"  | "penalty cut|jump|leap|shift POINTS"
 }
 
-fn Reader.read_line(edit self, number: Int, words: [Str]) {
+fn Reader.read_words(edit self, words: [Str]) {
   keyword = Keyword.all.first_where(known => known.word == words[0]) else {
     known = Keyword.all.map(known => known.word).join(", ")
     fail BadLine { message: "`{words[0]}` isn't one of {known}" }
@@ -64,7 +108,7 @@ fn Reader.read_line(edit self, number: Int, words: [Str]) {
     (:fps, [rate]) => @set_rate(rate)
     (:length, [length]) => @set_length(length)
     (:beats, [_, ..]) => for beat in words[1..] { @add_beat(beat) }
-    (:new_take, [name]) => @add_take(name, number)
+    (:new_take, [name]) => @add_take(name)
     (:at, [start, _, ..]) => @add_mark(start, words[2..])
     (:unusable, [name, from, to]) => @rules.push(:unusable(@source(name), @unusable_span(from, to)))
     (:pin, [name, from, to]) => @rules.push(:pin(@source(name), @pinned_span(from, to)))
@@ -74,7 +118,7 @@ fn Reader.read_line(edit self, number: Int, words: [Str]) {
     else => fail expected(keyword)
   }
 
-  if @rules.size > @rule_lines.size { @rule_lines.push(Line { number, text: words.join(" ") }) }
+  if @rules.size > @rule_lines.lines.size { @rule_lines.push(@line_number, words) }
 }
 
 fn expected(keyword: Keyword) -> BadLine { BadLine { message: "expected `{keyword.usage}`" } }
@@ -107,7 +151,7 @@ fn Reader.add_beat(edit self, word: Str) {
   @beats.push(beat)
 }
 
-fn Reader.add_take(edit self, name: Str, line: Int) {
+fn Reader.add_take(edit self, name: Str) {
   if name.chars.any(char => char.is_unsafe_to_print()) {
     fail BadLine { message: "a take's name can't have a control character" }
   }
@@ -116,14 +160,26 @@ fn Reader.add_take(edit self, name: Str, line: Int) {
     fail BadLine { message: "there is already a take named `{name}`" }
   }
 
-  @sources[name] = @drafts.size
-  @drafts.push(Draft { line })
+  @finish_take()
+  source = @sources.size
+  @sources[name] = source
+  @draft = Draft { line: @line_number, name }
+}
+
+fn Reader.finish_take(edit self) {
+  Draft { line, name } = @draft.take() else return
+  if @marks.cues.is_empty() {
+    @bare_take_line = @bare_take_line else line
+  } else {
+    @takes.push(Take { name, marks: @marks })  // A copy has no spare room.
+    @marks.clear()
+  }
 }
 
 fn Reader.add_mark(edit self, time: Str, details: [Str]) {
   start = @time(time, :nearest)
-  edit draft = @drafts.last() else fail BadLine { message: "`at` has to follow a `take` line" }
-  previous = draft.marks.last()
+  if @draft is none { fail BadLine { message: "`at` has to follow a `take` line" } }
+  previous = @marks.last()
   if previous is some(mark) and start <= mark.start {
     fail BadLine { message: "this has to be at least a frame later than the `at` before it" }
   }
@@ -133,7 +189,7 @@ fn Reader.add_mark(edit self, time: Str, details: [Str]) {
   }
 
   mark = read_mark(start, details, previous)
-  draft.marks.push(start, Cue(mark.rating, mark.look))
+  @marks.push(start, Cue(mark.rating, mark.look))
 }
 
 // Whatever a mark leaves out stays as it was.
@@ -225,27 +281,22 @@ fn Reader.source(self, name: Str) -> Size {
   @sources.get(name) else fail BadLine { message: "no take above this line is named `{name}`" }
 }
 
-fn Reader.finish(take self) -> ProjectFile {
+pub fn Reader.finish(take self) -> ProjectFile {
+  if @fault is some(fault) { fail fault }
   rate = @rate else fail lacks(:fps)
   length = @length else fail lacks(:length)
   if @beats.is_empty() { fail lacks(:beats) }
-  if @drafts.is_empty() { fail lacks(:new_take) }
-
-  var takes = List<Take>()
-  for name, source in @sources {
-    draft = @drafts[source]
-    if draft.marks.cues.is_empty() {
-      fail ReadError { line: draft.line, message: "this take has no `at` line" }
-    }
-
-    takes.push(Take { name, marks: draft.marks })
+  if @sources.is_empty() { fail lacks(:new_take) }
+  @finish_take()
+  if @bare_take_line is some(line) {
+    fail ReadError { line, message: "this take has no `at` line" }
   }
 
-  var boundaries = @beats + [0, length]
+  var boundaries = [0] + @beats + [length]
   boundaries.sort()
   boundaries.dedup()
   ProjectFile {
-    project: Project { boundaries, takes, rules: @rules, penalties: @penalties },
+    project: Project { boundaries, takes: @takes, rules: @rules, penalties: @penalties },
     rate,
     rule_lines: @rule_lines,
   }

@@ -1,8 +1,14 @@
 const opening = "fps 10\nlength 4\nbeats 1\ntake a\nat 0 rating 5 framing wide subject 50 50\n"
 
+fn read_project(contents: [u8]) -> ProjectFile {
+  var reader = Reader()
+  reader.add_lines(contents)
+  reader.finish()
+}
+
 fn with_lines(lines: Str) -> Project { read_project(opening + lines).project }
 
-fn fault(contents: Str) -> Text {
+fn fault(contents: [u8]) -> Text {
   _ = read_project(contents) catch e { return "{e.line else 0}: {e.message}" }
   "no fault"
 }
@@ -37,8 +43,9 @@ test "every kind of line" {
     penalties: Penalties { jump: 7 },
   }
 
-  expect file.rule_lines.map(line => line.number) == [11, 12, 13, 14]
-  expect file.rule_lines[0].text == "unusable cam#1 3 end"
+  expect List.filled_by(4, rule => file.rule_lines.get(rule).number) == [11, 12, 13, 14]
+  expect file.rule_lines.get(0).text == "unusable cam#1 3 end"
+  expect file.rule_lines.get(3).text == "min-shot 2 cam#1"
 }
 
 test "beats may be out of order, repeated, or at either end of the song" {
@@ -99,4 +106,16 @@ test "what's missing or out of order is refused" {
   expect fault(opening + "take b\nat 1 rating 1") == "7: a take's first `at` has to be at 0"
   expect fault(opening + "take b\nat 0 rating 1")
     == "7: a take's first `at` needs a rating, a framing and a subject"
+}
+
+test "the first fault is reported, unless the file isn't text" {
+  expect fault("fps\nlength") == "1: expected `fps RATE`"
+  expect fault(opening + "take b\ntake c") == "6: this take has no `at` line"
+  expect fault(opening + "take b\ntake c\nfps") == "8: expected `fps RATE`"
+  expect fault(concat(["fps\n# ", [0xff], "\nlength"])) == "0: the project isn't UTF-8 text"
+}
+
+test "a byte order mark is dropped, but only at the start of the file" {
+  expect fault("\u{feff}" + opening) == "no fault"
+  expect fault(opening + "\u{feff}take b").starts_with("6: `\u{feff}take` isn't one of")
 }

@@ -57,7 +57,7 @@ pub fn conflict(file: ProjectFile, clashing: [Size]) -> Text {
   subject = if clashing.size == 1 { "this line" } else { "all of these lines" }
   var report = "no edit that cuts on the beats can keep {subject}:"
   for at in clashing {
-    line = file.rule_lines[at]
+    line = file.rule_lines.get(at)
     report.add("\n  line {line.number}: {line.text} ({in_frames(file.project.rules[at])})")
   }
 
