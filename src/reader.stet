@@ -1,4 +1,5 @@
 // Reads a project file, whose format README.md describes.
+import ./mark_lines { Scanner }
 import ./marks { Cue, Marks }
 import ./project { Frame, Framing, Look, Mark, Penalties, Project, Rule, Span, Take }
 import ./times { FrameRate, Rounding }
@@ -36,6 +37,7 @@ data BadLine { message: Text }
 pub type Reader {
   line_number: Int = 0,
   fault: ReadError? = none,
+  scanner: Scanner = Scanner(),
   rate: FrameRate? = none,
   length: Frame? = none,
   beats: List<Frame> = [],
@@ -57,10 +59,31 @@ pub fn Reader.new() -> Reader { Reader {} }
 // Reads some more whole lines. A fault is kept for `finish` to report.
 pub fn Reader.add_lines(edit self, lines: [u8]) {
   var rest = lines
+  loop {
+    @scanner.scan(rest)
+    if @scanner.count == 0 { break }
+    @add_batch(rest)
+    rest = rest[@scanner.start_of(@scanner.count)..]
+  }
+
   while not rest.is_empty() {
     (line, after) = rest.cut('\n')
     @add_line(line)
     rest = after else return
+  }
+}
+
+fn Reader.add_batch(edit self, text: [u8]) {
+  var line: Size = 0
+  while line < @scanner.count {
+    if @fault is none and @draft is not none and @rate is some(rate) {
+      next = @scanner.add_marks(text, line, rate, edit @marks)
+      (@line_number, line) = (@line_number + next - line, next)
+      if line == @scanner.count { return }
+    }
+
+    @add_line(text[@scanner.start_of(line)..@scanner.start_of(line + 1) - 1])
+    line += 1
   }
 }
 

@@ -1,3 +1,5 @@
+import random
+
 const opening = "fps 10\nlength 4\nbeats 1\ntake a\nat 0 rating 5 framing wide subject 50 50\n"
 
 fn read_project(contents: [u8]) -> ProjectFile {
@@ -118,4 +120,103 @@ test "the first fault is reported, unless the file isn't text" {
 test "a byte order mark is dropped, but only at the start of the file" {
   expect fault("\u{feff}" + opening) == "no fault"
   expect fault(opening + "\u{feff}take b").starts_with("6: `\u{feff}take` isn't one of")
+}
+
+// Each list begins with `usual` choices that are valid.
+fn pick(edit rng: random.Rng, usual: Int, choices: [Str]) -> Text {
+  choices[rng.below(if rng.chance(0.02) { choices.size } else { usual })]
+}
+
+fn random_time(edit rng: random.Rng, second: Int) -> Text {
+  if second == 0 {
+    return pick(edit rng, 4, ["0", "0.00", "0:00.001", "0f", "1", "end"])
+  }
+
+  whole = match rng.below(8) {
+    0 => return "{second * 30}f"
+    1 | 2 => "{second / 60}:{(second % 60).zero_pad(2)}"
+    3 => second.zero_pad(rng.below(7))
+    else => "{second}"
+  }
+
+  fraction = pick(edit rng, 8, [
+    "", ".0", ".5", ".02", ".125", ".0167", ".01668", ".500000001", ".", ":60", ":5", "f", ".1.1",
+  ])
+  whole + fraction
+}
+
+fn random_mark_line(edit rng: random.Rng, second: Int, is_first: Bool) -> List<u8> {
+  var line = pick(edit rng, 5, ["", "  ", "  ", "\t", "            ", "# "])
+  line.add("at {random_time(edit rng, second)}")
+  percents = ["0", "7", "10", "45", "99", "100", "07", "007", "0100", "101", "200", "1100", ""]
+  framings = ["wide", "full", "medium", "close", "detail", "wider", "Wide", "clos", "x"]
+  parts = [
+    " rating " + pick(edit rng, 5, ["0", "3", "9", "10", "05", "11", "100", "010", "", "-1"]),
+    " framing " + pick(edit rng, 5, framings),
+    " subject {pick(edit rng, 7, percents)} {pick(edit rng, 7, percents)}",
+  ]
+  for part in parts {
+    if rng.chance(if is_first { 0.98 } else { 0.85 }) { line.add(part) }
+  }
+
+  line.add(pick(edit rng, 2, [
+    "", "\r", " ", " # note", "#", " rating 2", " subject 1 2", " framing full", "\r\r",
+  ]))
+  var bytes = line.into_bytes()
+  if rng.chance(0.03) {
+    bytes[rng.below(bytes.size)] = concat([" 09:./\n\r\t", [0, 0xb0]])[rng.below(11)]
+  }
+
+  bytes + ['\n']
+}
+
+fn outcome(take reader: Reader) -> (Project?, ReadError?) {
+  file = reader.finish() catch e { return (none, e) }
+  (file.project, none)
+}
+
+fn expect_shortcut_agrees(contents: [u8]) {
+  var quick = Reader(), plain = Reader()
+  quick.add_lines(contents)
+  for line in contents.split('\n') { plain.add_line(line) }
+  expect outcome(quick) == outcome(plain)
+}
+
+// The shortcut leaves the last few lines of a piece to the reader, so these files end with this.
+const padding = "#".repeat(128)
+
+test "the shortcut for `at` lines changes no mark and no fault" (seed: u32) {
+  var rng = random.new(seed)
+  rate = pick(edit rng, 5, ["23.976", "25", "29.97", "30", "1000000/33334"])
+  var contents = concat(["fps {rate}\nlength 4\nbeats 1\n"])
+  for source in 0..2 {
+    contents.extend("take t{source}\n")
+    var second = 0
+    for index in 0..4 {
+      if index > 0 { second += [2, 3, 59, 700, 9990][rng.below(5)] }
+      contents.extend(random_mark_line(edit rng, second, index == 0))
+    }
+  }
+
+  expect_shortcut_agrees(concat([contents, padding]))
+}
+
+test "the shortcut agrees when any one byte of a line is changed" {
+  line = each("  at 1:23.25 rating 10 framing medium subject 100 5\n", "at 7 subject 12 34\r\n")
+  for at in 0..line.size {
+    for byte in concat([" 016:./fw\n", [0, 0xb0]]) {
+      var changed = copy line.bytes
+      changed[at] = byte
+      expect_shortcut_agrees(concat([opening, changed, padding]))
+    }
+  }
+}
+
+test "the shortcut takes the usual forms of a line" {
+  time = each("3", "2.5", "83.2575", "1:23.25", "50f", "1.23456789")
+  parts = each("rating 10 framing detail subject 100 0", "rating 0", "subject 7  45\trating 1\r")
+  text = "  at {time} {parts}\n{padding}"
+  var marks = copy with_lines("").takes[0].marks, scanner = Scanner()
+  scanner.scan(text)
+  expect scanner.add_marks(text, 0, FrameRate { frames: 10 }, edit marks) == 1
 }

@@ -49,6 +49,15 @@ pub fn FrameRate.parse_time(self, text: Str, rounding: Rounding) -> Frame? {
   )
 }
 
+// A time in ten-thousandths of a second. The limit keeps it from overflowing as it's converted.
+pub const ticks_per_second = 10_000
+pub type Ticks = Int where 0 <= it < 1 << 42
+
+pub inline fn FrameRate.nearest_frame(self, ticks: Ticks) -> Frame? {
+  half = @seconds * (ticks_per_second / 2)
+  Frame.of(Int(u64(ticks * @frames + half) / u64(2 * half)))
+}
+
 fn whole_seconds(text: Str) -> Int? {
   (before, after) = text.cut(':')
   first = try before.parse_digits(10)
