@@ -3,11 +3,14 @@
 // A shot's footage costs the difference of two running totals, so of all the places where a take's
 // shot may have started, only the cheapest has to be kept. That leaves a constant amount of work
 // for each take at each beat, besides pricing the cuts.
+import masks
+import cpu/simd512
 import ./availability { Availability, has_edit, in_song_order }
-import ./cuts { Cost, Outgoing, cheapest_cuts }
-import ./marks { Place }
-import ./pricing
-import ./project { Frame, Look, Project, Shot, Span, Take }
+import ./cuts { Handicap, absent, cheapest_cuts }
+import ./player { Player, block, cost_so_far }
+import ./pricing { max_cut_cost }
+import ./project { Frame, Project, Shot, Span }
+import ./trail { Trail }
 import ./validity
 
 pub data Edit { shots: List<Shot>, cost: Int }
@@ -19,7 +22,8 @@ pub fn cheapest_edit(project: Project) -> Edit? {
 
   order = in_song_order(project.rules)
   if not has_edit(project, order) { return none }
-  found = trace_back(project, find_endings(project, order)) else panic("the search missed an edit")
+  var search = Search.new(project, order)
+  found = search.run()
   if not validity.is_valid(project, found.shots) { panic("the search broke a rule") }
   if found.cost != pricing.total_cost(project, found.shots) {
     panic("the search mispriced its edit")
@@ -28,131 +32,233 @@ pub fn cheapest_edit(project: Project) -> Edit? {
   found
 }
 
-// The cheapest edit of the song so far whose last shot is of some take, and ends at some boundary.
-// `start` is the boundary where that shot starts.
-data Ending { cost: Cost, start: Size }
+// Wherever a shot ends, the edit up to there costs the base of that shot plus what its take has
+// cost so far. These are far more than the longest song can cost.
+type Base = Int where -(1 << 60) <= it <= no_shot
+const no_shot = 1 << 62
 
-// Has a row for each interval, which holds each take's Ending at the end of that interval.
-type Endings = List<List<Ending?>>
+// The shots that may start at one boundary. They wait until they would be long enough.
+data Opening { boundary: Size, bases: List<Base> }
 
-fn find_endings(project: Project, order: [Size]) -> Endings {
-  var availability = Availability.new(project.takes.size, project.rules, order)
-  var players = project.takes.map(footage => Player { footage })
-  var windows = availability.minimums.map(minimum => Window { minimum })
-  var endings = Endings(), outgoing = List<Outgoing>()
-  for interval in 0..project.interval_count() {
-    span = Span { start: project.boundaries[interval], end: project.boundaries[interval + 1] }
-    if interval == 0 {
-      for edit window in windows { window.open(Start { boundary: 0, frame: 0, base: 0 }) }
-    } else if not outgoing.is_empty() {
-      // This also prices a cut from a take to itself. That's never cheaper than playing on, and
-      // ties go to the earlier start, so no edit has one.
-      incoming = players.map(player => player.next_look())
-      for source, cost in cheapest_cuts(outgoing, incoming, project.penalties) {
-        base = cost - players[source].cost
-        windows[source].open(Start { boundary: interval, frame: span.start, base })
-      }
+// A take whose minimum is longer than the shortest, so that its shots wait in a line of their own.
+data Straggler { source: Size, waiting: Deque<(Size, Base)> = Deque() }
+
+type Search {
+  project: read Project,
+  availability: Availability,
+  player: Player,
+  scratch: cuts.Scratch,
+  trail: Trail,
+  shortest: Frame,
+  waiting: Deque<Opening> = Deque(),
+  spare: List<List<Base>> = [],
+  stragglers: List<Straggler>,
+
+  // These have an item for each take.
+  bases: List<Base>,  // of the cheapest shot that's long enough
+  played: List<Played>,
+  handicaps: List<Handicap>,
+  entries: List<u16>,  // the cheapest handicap plus cut into it
+}
+
+type Played = Int where -(1 << 50) <= it <= 1 << 50
+
+fn Search.new(project: Project, order: [Size]) -> Search {
+  size = project.takes.size.round_up(block)
+  availability = Availability.new(size, project.rules, order)
+  minimums = availability.minimums[..project.takes.size]
+  shortest = minimums.min() else panic("there is a take")
+  var stragglers = List<Straggler>()
+  for source, minimum in minimums {
+    if minimum > shortest { stragglers.push(Straggler { source }) }
+  }
+
+  Search {
+    project,
+    availability,
+    player: Player(project.takes),
+    scratch: cuts.Scratch(),
+    trail: Trail(project.boundaries.size, size / block),
+    shortest,
+    stragglers,
+    bases: List.filled(size, Base(no_shot)),
+    played: List.filled(size, Played(0)),
+    handicaps: List.filled(size, Handicap(absent)),
+    entries: List.filled(size, u16(0)),
+  }
+}
+
+fn Search.run(edit self) -> Edit {
+  @open(0, 0)
+  last = @project.interval_count()
+  for boundary in 1..last {
+    leader = @reach(boundary) else continue
+
+    // This also prices a cut from a take to itself. That's never cheaper than playing on, and ties
+    // go to the earlier start, so no edit has one.
+    (outgoing, incoming) = (@player.before[..], @player.after[..])
+    cheapest_cuts(@handicaps, outgoing, incoming, @project.penalties, edit @entries, edit @scratch)
+
+    // A shot whose handicap alone makes a cut dearer than all of those isn't where any came from.
+    dearest = highest(@entries[..@project.takes.size])
+    @trail.keep_contenders(boundary, @handicaps, dearest - u16(@project.penalties.cut))
+    @open(boundary, leader)
+  }
+
+  cost = @reach(last) else panic("the search missed an edit")
+  Edit { shots: @trace_back(@handicaps.find(0) else panic("the leader has no handicap")), cost }
+}
+
+simd fn highest(prices: [u16]) -> u16 {
+  var high = u16(0)
+  for price in prices { high = max(high, price) }
+  high
+}
+
+// Moves on to a boundary, and sets the handicaps of the shots that may end there. Returns the cost
+// of the cheapest edit that does, if there is one.
+fn Search.reach(edit self, boundary: Size) -> Int? {
+  (previous, frame) = (@player.frame, @project.boundaries[boundary])
+  @player.advance(frame)
+  @availability.advance(frame)
+  while @waiting.first() is some(first)
+      and frame - @project.boundaries[first.boundary] >= @shortest {
+    Opening { boundary: start, bases } = @waiting.pop_front() else panic("there is an opening")
+    usable_from = @availability.usable_from
+    admit(
+      bases,
+      @project.boundaries[start],
+      usable_from,
+      edit @bases,
+      edit @trail.good_starts_at(start),
+    )
+    @spare.push(bases)
+  }
+
+  @admit_stragglers(frame)
+  leader = end_shots(@player, previous, @availability.usable_from, edit @bases, edit @played)
+  if leader > no_shot / 2 { return none }
+  set_handicaps(@bases, @played, leader, edit @handicaps)
+  leader
+}
+
+// Keeps the shots from `start` that are usable, and cheaper than their takes' earlier ones.
+simd fn admit(
+  opening: [Base],
+  start: Frame,
+  usable_from: [Frame],
+  edit bases: [Base],
+  edit good_starts: [u64],
+) {
+  simd512.enable()
+  for at, edit good in good_starts {
+    (offered, firsts) = (opening[at * block..][..block], usable_from[at * block..][..block])
+    edit kept = bases[at * block..][..block]
+    good |= masks.bitmask_x64(k => (firsts[k] <= start) & (offered[k] < kept[k]))
+    for k in 0..block {
+      kept[k] = if firsts[k] <= start { min(offered[k], kept[k]) } else { kept[k] }
     }
+  }
+}
 
-    var row = List<Ending?>()
-    row.reserve(players.size)
-    outgoing.clear()
-    availability.advance(span.end)
-    for source, usable_from in availability.usable_from {
-      edit player = players[source]
-      edit window = windows[source]
-      last_look = player.play(span)
-      if usable_from > span.start { window.clear() }
-      if window.cheapest_start(span.end) is some(start) {
-        cost = start.base + player.cost
-        row.push(Ending { cost, start: start.boundary })
-        outgoing.push(Outgoing { cost, look: last_look })
-      } else {
-        row.push(none)
+fn Search.admit_stragglers(edit self, frame: Frame) {
+  for edit straggler in @stragglers {
+    source = straggler.source
+    while straggler.waiting.first() is some((boundary, base)) {
+      start = @project.boundaries[boundary]
+      if frame - start < @availability.minimums[source] { break }
+      if @availability.usable_from[source] <= start and base < @bases[source] {
+        @bases[source] = base
+        @trail.good_starts_at(boundary)[source / block] |= u64(1) << (source % block)
       }
+
+      straggler.waiting.pop_front()
     }
-
-    endings.push(row)
   }
-
-  endings
 }
 
-// Plays a take from the start of the song. `cost` is what its frames have cost so far, and `mark`
-// describes the next one.
-type Player { footage: read Take, mark: Place = Place { index: 0, start: 0 }, cost: Int = 0 }
+// Drops the shots of the takes that were barred after frame `previous`, and returns the lowest cost
+// of the others.
+simd fn end_shots(
+  player: Player,
+  previous: Frame,
+  usable_from: [Frame],
+  edit bases: [Base],
+  edit played: [Played],
+) -> Int {
+  require usable_from.size == bases.size, played.size == bases.size
 
-fn Player.next_look(self) -> Look { @footage.marks.cues[@mark.index].look() }
+  simd512.enable()
+  (offsets, cues) = (player.offsets[..bases.size], player.after[..bases.size])
+  var leader = no_shot
+  for source in 0..bases.size {
+    bases[source] = if usable_from[source] > previous { no_shot } else { bases[source] }
+    played[source] = cost_so_far(offsets[source], cues[source], player.frame)
+    leader = min(leader, bases[source] + played[source])
+  }
 
-// Plays the next frames, and returns how the last of them looks.
-fn Player.play(edit self, span: Span) -> Look {
-  var frame = span.start
+  leader
+}
+
+// Totals need 64 bits, but their differences don't. A shot that's behind the leader by the price of
+// the dearest cut can't beat it, so capping its handicap there changes no answer.
+simd fn set_handicaps(bases: [Base], played: [Played], leader: Base, edit handicaps: [Handicap]) {
+  require played.size == bases.size, handicaps.size == bases.size
+
+  simd512.enable()
+  for source, base in bases {
+    behind = min(base + played[source] - leader, max_cut_cost)
+    handicaps[source] = u16(if base == no_shot { absent } else { behind })
+  }
+}
+
+// Starts a shot of each take, after its cheapest cut.
+fn Search.open(edit self, boundary: Size, leader: Int) {
+  var bases = @spare.pop() else List.filled(@bases.size, Base(no_shot))
+  price_starts(leader, @entries, @played, edit bases)
+  bases[@project.takes.size..].fill(no_shot)
+  for edit straggler in @stragglers {
+    straggler.waiting.push_back((boundary, replace(edit bases[straggler.source], no_shot)))
+  }
+
+  @waiting.push_back(Opening { boundary, bases })
+}
+
+simd fn price_starts(leader: Int, entries: [u16], played: [Played], edit bases: [Base]) {
+  require 0 <= leader <= no_shot / 2, entries.size == bases.size, played.size == bases.size
+
+  simd512.enable()
+  for source in 0..bases.size { bases[source] = leader + entries[source] - played[source] }
+}
+
+// Follows the cheapest edit backward from its last take. The vector loop keeps only the lowest cost
+// of a cut and not where it came from, so that's worked out again here, once for each shot.
+fn Search.trace_back(self, last_source: Size) -> List<Shot> {
+  boundaries = @project.boundaries
+  var shots = List<Shot>(), source = last_source, end = @project.length()
   loop {
-    (cue, next) = (@footage.marks.cues[@mark.index], @footage.marks.end_of(@mark))
-    if next <= span.end { @mark = Place { index: @mark.index + 1, start: next } }
-    end = min(next, span.end)
-    @cost += cue.frame_cost() * (end - frame)
-    if end == span.end { return cue.look() }
-    frame = end
-  }
-}
-
-// A place where a shot may start. Wherever the shot ends, the edit up to there costs `base` plus
-// the Player's cost.
-data Start { boundary: Size, frame: Frame, base: Int }
-
-// The starts of one take since it was last barred. Each waits until its shot would be long enough.
-type Window { minimum: Frame, waiting: Deque<Start> = Deque(), cheapest: Start? = none }
-
-fn Window.open(edit self, start: Start) { @waiting.push_back(start) }
-
-fn Window.clear(edit self) {
-  @waiting.clear()
-  @cheapest = none
-}
-
-// Returns the best start for a shot that ends at `end`, which may not be earlier than it last was.
-fn Window.cheapest_start(edit self, end: Frame) -> Start? {
-  while @waiting.first() is some(start) and end - start.frame >= @minimum {
-    if @cheapest is not some(best) or start.base < best.base { @cheapest = start }
-    _ = @waiting.pop_front()
-  }
-
-  @cheapest
-}
-
-// Follows the cheapest edit backward from the end of the song. The vector loop keeps only the
-// lowest cost of a cut and not where it came from, so that's worked out again here, once for each
-// shot.
-fn trace_back(project: Project, endings: Endings) -> Edit? {
-  var end = project.interval_count()
-  var (source, ending) = try cheapest_ending(endings[end - 1], _ => 0)
-  cost = ending.cost
-  var shots = List<Shot>()
-  loop {
-    span = Span { start: project.boundaries[ending.start], end: project.boundaries[end] }
-    shots.push(Shot { source, span })
-    end = ending.start
-    if end == 0 { break }
-    incoming = source
-    (source, ending) = cheapest_ending(endings[end - 1], outgoing => {
-      pricing.cut_cost_at(project, span.start, outgoing, incoming)
-    }) else panic("a shot only starts where another can end")
+    latest = end - @availability.minimums[source]
+    start = @trail.best_start(source, boundaries.partition_point(frame => frame <= latest) - 1)
+    shots.push(Shot { source, span: Span { start: boundaries[start], end } })
+    if start == 0 { break }
+    (source, end) = (@cheapest_before(start, source), boundaries[start])
   }
 
   shots.reverse()
-  Edit { shots, cost }
+  shots
 }
 
-// Returns the take whose Ending is the cheapest once `extra_cost` is added. A tie goes to the
-// first.
-fn cheapest_ending(row: [Ending?], extra_cost: fn(Size) -> Int) -> (Size, Ending)? {
-  var cheapest: (Size, Ending)? = none, lowest = Int.max_value()
-  for source, slot in row {
-    ending = slot else continue
-    cost = ending.cost + extra_cost(source)
-    if cost < lowest { (cheapest, lowest) = ((source, ending), cost) }
-  }
+// Returns the take that it's cheapest to cut from. A tie goes to the first.
+fn Search.cheapest_before(self, boundary: Size, incoming: Size) -> Size {
+  (frame, penalties) = (@project.boundaries[boundary], @project.penalties)
+  look = @project.takes[incoming].look_at(frame)
+  var cheapest: Size? = none, lowest = Int.max_value()
+  @trail.each_contender(boundary, (source, handicap) => {
+    if handicap + penalties.cut < lowest {
+      cost = handicap + pricing.cut_cost(@project.takes[source].look_at(frame - 1), look, penalties)
+      if cost < lowest { (cheapest, lowest) = (source, cost) }
+    }
+  })
 
-  cheapest
+  cheapest else panic("a shot only starts where another can end")
 }

@@ -59,6 +59,19 @@ test "the longest song at the worst rating doesn't overflow" {
   expect cheapest_edit(longest) == Edit { shots: [shot(0, 0, length)], cost: 10 * length }
 }
 
+test "a take that's far behind isn't cut from, however its cost would look in 16 bits" {
+  behind = each(24_999, 25_000, 25_001, 40_536, 65_536, 1 << 38)
+  project = Project {
+    boundaries: [0, behind, behind + 1],
+    takes: [steady(:medium, 9), steady(:wide, 10), steady(:detail, 10)],
+    rules: [:unusable(2, span(0, 1)), :pin(2, span(behind, behind + 1))],
+    penalties: Penalties { cut: 5000, jump: 5000, leap: 5000, shift: 50 },
+  }
+
+  expect cheapest_edit(project)
+    == Edit { shots: [shot(1, 0, behind), shot(2, behind, behind + 1)], cost: 15_000 }
+}
+
 fn expect_lowest_cost(project: Project, lowest: Int?) {
   found = cheapest_edit(project)
   expect found?.cost == lowest
