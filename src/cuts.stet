@@ -1,4 +1,5 @@
 // The hot loop: at one beat, it prices the cut from every outgoing shot to every incoming one.
+import ./byte_cuts
 import ./marks { Cue }
 import ./player { block }
 import ./pricing { comfortable_steps, cut_cost, jump_distance, max_cut_cost }
@@ -10,13 +11,13 @@ pub const absent = max_cut_cost + 1
 pub type Handicap = u16 where it <= absent
 
 // Lists that are used again at each beat.
-pub type Scratch { rows: List<Row> = [] }
+pub type Scratch { bytes: byte_cuts.Rows = byte_cuts.Rows(), rows: List<Row> = [] }
 
 pub fn Scratch.new() -> Scratch { Scratch {} }
 
 // Sets `lowest`, for each incoming cue, to the lowest handicap of an outgoing shot plus the cut
 // from it.
-pub fn cheapest_cuts(
+pub simd fn cheapest_cuts(
   handicaps: [Handicap],
   outgoing: [Cue],
   incoming: [Cue],
@@ -28,21 +29,35 @@ pub fn cheapest_cuts(
   require outgoing.size % block == 0, incoming.size % block == 0
   tested claim same as plain_cheapest_cuts except [scratch]
 
+  // Bytes are nearly always enough at the usual prices. Where they weren't, it's done again.
+  exact_limit = u16(min(penalties.jump, 254))
+  if penalties.shift == 1 and exact_limit >= min_useful_limit {
+    scratch.bytes.set(handicaps, outgoing)
+    scratch.bytes.price(incoming, penalties.leap, edit lowest)
+  } else {
+    lowest.fill(255)
+  }
+
   scratch.rows.clear()
+  for first in 0..incoming.size by lanes {
+    edit prices = lowest[first..][..lanes]
+    if prices.count(price => price > exact_limit) == 0 {
+      for edit price in prices { price += u16(penalties.cut) }
+    } else {
+      if scratch.rows.is_empty() { list_rows(handicaps, outgoing, edit scratch.rows) }
+      prices.copy_from(cheapest_cuts_in_block(scratch.rows, incoming[first..][..lanes], penalties))
+    }
+  }
+}
+
+// With a jump any cheaper than this, too many lanes would have to be done again.
+const min_useful_limit = 60
+
+fn list_rows(handicaps: [Handicap], outgoing: [Cue], edit rows: List<Row>) {
   for source, handicap in handicaps {
     if handicap == absent { continue }
     cue = outgoing[source]
-    scratch.rows.push(Row {
-      handicap,
-      framing: i16(cue.framing()),
-      x: i16(cue.x()),
-      y: i16(cue.y()),
-    })
-  }
-
-  for first in 0..incoming.size by lanes {
-    prices = cheapest_cuts_in_block(scratch.rows, incoming[first..][..lanes], penalties)
-    lowest[first..][..lanes].copy_from(prices)
+    rows.push(Row { handicap, framing: i16(cue.framing()), x: i16(cue.x()), y: i16(cue.y()) })
   }
 }
 

@@ -60,3 +60,34 @@ test "every pair of framings is priced as the plain loop does, on both sides of 
   expect prices([Outgoing { handicap: 0, look: outgoing }], [incoming], Penalties {})
     == [cut_cost(outgoing, incoming, Penalties {})]
 }
+
+// Prices here are on both sides of what a byte holds, and of the penalty for a jump.
+test "bytes agree with the plain loop, however many blocks there are" (seed: u32) {
+  var rng = random.new(seed)
+  penalties = Penalties {
+    cut: [0, 20, 5000][rng.below(3)],
+    jump: [min_useful_limit, 200, 254, 255, 5000][rng.below(5)],
+    leap: [0, 60, 128, 5000][rng.below(4)],
+  }
+
+  (least, spread) = ([0, 0, 100, 230][rng.below(4)], [1, 40, 300][rng.below(3)])
+  outgoing = List.filled_by(1 + rng.below(12), _ => Outgoing {
+    handicap: u16(least + rng.below(spread)),
+    look: random_look(edit rng),
+  })
+
+  incoming = List.filled_by(1 + rng.below(7 * block), _ => random_look(edit rng))
+
+  expect prices(outgoing, incoming, penalties) == plain_prices(outgoing, incoming, penalties)
+}
+
+test "every handicap near the top of a byte is priced exactly, at each extreme of distance" {
+  penalties = Penalties { jump: each(200, 5000) }
+  (x, y) = each((0, 0), (10, 10), (10, 11), (100, 100))
+  incoming = [Look { framing: :wide, x, y }]
+  for handicap in 0..260 {
+    if 60 < handicap < 175 { continue }
+    outgoing = [Outgoing { handicap: u16(handicap), look: Look { framing: :wide, x: 0, y: 0 } }]
+    expect prices(outgoing, incoming, penalties) == plain_prices(outgoing, incoming, penalties)
+  }
+}
