@@ -1,66 +1,126 @@
 // Finds other takes for each shot of an edit.
+import cpu/simd512
 import ./availability { Availability, in_song_order }
-import ./pricing { cut_cost_at, footage_cost }
-import ./project { Project, Shot }
+import ./marks { Cue }
+import ./player { Player, cost_so_far }
+import ./pricing { cue_cut_cost }
+import ./project { Penalties, Project, Shot }
 import ./validity
 
 // Another take for a shot's frames, and how much more the whole edit would cost with it.
 pub data Alternative { source: Size, extra_cost: Int }
 
+// Returns, for each shot, up to `limit` takes that could replace it while every other shot stays as
+// it is, cheapest first. The shots have to cover the song in order.
 pub fn for_each_shot(project: Project, shots: [Shot], limit: Size) -> List<List<Alternative>> {
+  claim result.size == shots.size
+  claim every index in 0..shots.size {
+    every option in result[index] {
+      validity.keeps_rules(project, Shot { source: option.source, span: shots[index].span })
+    }
+  }
+
   order = in_song_order(project.rules)
   var availability = Availability.new(project.takes.size, project.rules, order)
-  List.filled_by(shots.size, index => {
+  var player = Player(project.takes), costs = List.filled(player.after.size, Partial(0))
+  offered = List.filled_by(shots.size, index => {
+    if limit == 0 { return [] }
+    price_in_place(project, shots, index, edit player, edit costs)
     availability.advance(shots[index].span.end)
-    alternatives(project, availability, shots, index, limit)
+    cheapest(availability, shots, index, costs[..project.takes.size], limit)
   })
-}
 
-// Returns up to `limit` takes that could replace the shot at `index` while every other shot stays
-// as it is, cheapest first. A neighbor's take isn't offered, since that would remove a cut.
-fn alternatives(
-  project: Project,
-  availability: Availability,
-  shots: [Shot],
-  index: Size,
-  limit: Size,
-) -> List<Alternative> {
-  require index < shots.size
-  claim every option in result {
-    validity.keeps_rules(project, Shot { source: option.source, span: shots[index].span })
+  var swaps = List<Shot>()
+  for index, options in offered {
+    for option in options {
+      swaps.push(Shot { source: option.source, span: shots[index].span })
+    }
   }
 
-  span = shots[index].span
-  nearby = shots[max(index - 1, 0)..min(index + 2, shots.size)]
-  current_cost = cost_in_place(project, shots, index, shots[index].source)
-  var options = List<Alternative>()
-  for source in 0..project.takes.size {
-    if nearby.any(shot => shot.source == source) { continue }
-    if not availability.has_room_for(Shot { source, span }) { continue }
-    extra_cost = cost_in_place(project, shots, index, source) - current_cost
-    options.push(Alternative { source, extra_cost })
-  }
-
-  options.sort_by(option => option.extra_cost)
-  options.truncate(limit)
-  if not options.all(option => validity.is_allowed(project, Shot { source: option.source, span })) {
+  if not swaps.all(swap => validity.is_allowed(project, swap)) {
     panic("an alternative broke a rule")
   }
 
+  offered
+}
+
+type Partial = Int where -(1 << 50) <= it <= 1 << 50
+
+// Plays the shot at `index`, and sets `costs` to the part of the edit's cost that depends on which
+// take fills it.
+fn price_in_place(
+  project: Project,
+  shots: [Shot],
+  index: Size,
+  edit player: Player,
+  edit costs: [Partial],
+) {
+  span = shots[index].span
+  previous = shots.get(index - 1).map(shot => project.takes[shot.source].cue_at(span.start - 1))
+  next = shots.get(index + 1).map(shot => project.takes[shot.source].cue_at(span.end))
+  price_entries(player, previous, project.penalties, edit costs)
+  player.advance(span.end)
+  add_exits(player, next, project.penalties, edit costs)
+}
+
+// The first shot has no cut into it, and the last has none out of it.
+const free_cuts = Penalties { cut: 0, jump: 0, leap: 0, shift: 0 }
+
+simd fn price_entries(player: Player, previous: Cue?, penalties: Penalties, edit costs: [Partial]) {
+  simd512.enable()
+  (other, prices) = if previous is some(cue) {
+    (cue, penalties)
+  } else {
+    (Cue { bits: 0 }, free_cuts)
+  }
+
+  (offsets, after) = (player.offsets[..costs.size], player.after[..costs.size])
+  for source, cue in after {
+    costs[source] =
+      cue_cut_cost(other, cue, prices) - cost_so_far(offsets[source], cue, player.frame)
+  }
+}
+
+simd fn add_exits(player: Player, next: Cue?, penalties: Penalties, edit costs: [Partial]) {
+  simd512.enable()
+  (other, prices) = if next is some(cue) { (cue, penalties) } else { (Cue { bits: 0 }, free_cuts) }
+  (offsets, before, after) =
+    (player.offsets[..costs.size], player.before[..costs.size], player.after[..costs.size])
+  for source, cue in after {
+    played = cost_so_far(offsets[source], cue, player.frame)
+    costs[source] += played + cue_cut_cost(before[source], other, prices)
+  }
+}
+
+// A neighbor's take isn't offered, since that would remove a cut. A tie goes to the first take.
+fn cheapest(
+  availability: Availability,
+  shots: [Shot],
+  index: Size,
+  costs: [Partial],
+  limit: Size,
+) -> List<Alternative> {
+  require limit > 0
+
+  (span, current_cost) = (shots[index].span, costs[shots[index].source])
+  nearby = shots[max(index - 1, 0)..min(index + 2, shots.size)]
+  var options = List<Alternative>(), too_dear = Int.max_value()
+  for source, cost in costs {
+    if cost >= too_dear { continue }
+    if nearby.any(shot => shot.source == source) { continue }
+    if not availability.has_room_for(Shot { source, span }) { continue }
+    options.push(Alternative { source, extra_cost: cost - current_cost })
+    if options.size == 2 * limit {
+      keep_cheapest(edit options, limit)
+      too_dear = current_cost + options[limit - 1].extra_cost
+    }
+  }
+
+  keep_cheapest(edit options, limit)
   options
 }
 
-// The part of the edit's cost that depends on which take fills the shot at `index`.
-fn cost_in_place(project: Project, shots: [Shot], index: Size, source: Size) -> Int {
-  span = shots[index].span
-  var cost = footage_cost(project.takes[source], span)
-  if index > 0 {
-    cost += cut_cost_at(project, span.start, shots[index - 1].source, source)
-  }
-
-  if shots.get(index + 1) is some(next) {
-    cost += cut_cost_at(project, span.end, source, next.source)
-  }
-
-  cost
+fn keep_cheapest(edit options: List<Alternative>, limit: Size) {
+  options.sort_by(option => option.extra_cost)
+  options.truncate(limit)
 }

@@ -35,7 +35,7 @@ test "none breaks a rule" {
 }
 
 test "they are the swaps that the model accepts, at the model's prices" (seed: u32) {
-  project = random_project(seed, max_takes: 7, max_intervals: 10)
+  project = random_project(seed, max_takes: [7, 16][Int(seed % 2)], max_intervals: 10)
   found = search.cheapest_edit(project) else return
   for index, chosen in found.shots {
     var expected = List<(Size, Int)>()

@@ -1,5 +1,5 @@
 // What an edit costs. One point is one frame of footage that's rated one step below the best.
-import ./marks { Place }
+import ./marks { Cue, Place }
 import ./project { Frame, Look, Penalties, Project, Shot, Span, Take }
 
 // A cut that keeps the framing is a jump cut, unless the subject moves by more than this.
@@ -16,7 +16,19 @@ pub type CutCost = Int where 0 <= it <= max_cut_cost
 pub fn cut_cost(outgoing: Look, incoming: Look, penalties: Penalties) -> CutCost {
   steps = (Int(outgoing.framing) - Int(incoming.framing)).abs()
   distance = (outgoing.x - incoming.x).abs() + (outgoing.y - incoming.y).abs()
-  jump = if steps == 0 and distance <= jump_distance { penalties.jump } else { 0 }
+  change_cost(steps, distance, penalties)
+}
+
+// The same, for vector loops.
+pub inline fn cue_cut_cost(outgoing: Cue, incoming: Cue, penalties: Penalties) -> i32 {
+  steps = (i32(outgoing.framing()) - i32(incoming.framing())).abs()
+  across = (i32(outgoing.x()) - i32(incoming.x())).abs()
+  down = (i32(outgoing.y()) - i32(incoming.y())).abs()
+  i32(change_cost(steps, across + down, penalties))
+}
+
+inline fn change_cost(steps: Int, distance: Int, penalties: Penalties) -> Int {
+  jump = if (steps == 0) & (distance <= jump_distance) { penalties.jump } else { 0 }
   leap = penalties.leap * max(steps - comfortable_steps, 0)
   penalties.cut + jump + leap + penalties.shift * distance
 }

@@ -1,5 +1,5 @@
 // What the director supplies: the beats, the takes and her rules. All times are in frames.
-import ./marks { Marks }
+import ./marks { Cue, Marks }
 
 // This is centuries of video, and keeps every sum of costs far inside an Int.
 pub const max_frame = 1 << 40
@@ -31,7 +31,9 @@ pub data Mark { start: Frame, rating: Rating, look: Look }
 
 pub data Take { name: Text, marks: Marks } where marks.cues.size > 0
 
-pub fn Take.look_at(self, frame: Frame) -> Look { @marks.cues[@marks.place_of(frame).index].look() }
+pub fn Take.cue_at(self, frame: Frame) -> Cue { @marks.cues[@marks.place_of(frame).index] }
+
+pub fn Take.look_at(self, frame: Frame) -> Look { @cue_at(frame).look() }
 
 // Everything that an edit has to obey. A `source` is a position in the project's list of takes, and
 // a minimum that has none applies to every take.
