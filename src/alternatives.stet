@@ -37,9 +37,7 @@ pub fn for_each_shot(project: Project, shots: [Shot], limit: Size) -> List<List<
     }
   }
 
-  if not swaps.all(swap => validity.is_allowed(project, swap)) {
-    panic("an alternative broke a rule")
-  }
+  if not validity.are_allowed(project, swaps) { panic("an alternative broke a rule") }
 
   offered
 }

@@ -63,10 +63,40 @@ fn allows(rule: Rule, shot: Shot) -> Bool {
   }
 }
 
-pub fn is_allowed(project: Project, shot: Shot) -> Bool {
-  claim result == keeps_rules(project, shot)
+// Most rules are about one take, so they're only tried on that take's shots.
+pub fn are_allowed(project: Project, shots: [Shot]) -> Bool {
+  claim if result {
+    every shot in shots { keeps_rules(project, shot) }
+  }
 
-  project.rules.all(rule => allows(rule, shot))
+  var by_take = List.filled(project.takes.size, List<Shot>())
+  for at, shot in shots {
+    invariant by_take.size == project.takes.size
+    invariant every earlier in shots[..at] {
+      earlier.source < by_take.size and by_take[earlier.source].has(earlier)
+    }
+
+    if shot.source >= by_take.size { return false }
+    by_take[shot.source].push(shot)
+  }
+
+  project.rules.all(rule => all_obey(rule, shots, by_take))
+}
+
+fn all_obey(rule: Rule, shots: [Shot], by_take: [List<Shot>]) -> Bool {
+  proved require every shot in shots {
+    shot.source < by_take.size and by_take[shot.source].has(shot)
+  }
+
+  claim if result {
+    every shot in shots { is_honored_by(rule, shot) }
+  }
+
+  match rule {
+    :unusable(source, _) | :minimum(some(source), _) =>
+      source >= by_take.size or by_take[source].all(shot => allows(rule, shot))
+    :pin(_, _) | :minimum(none, _) => shots.all(shot => allows(rule, shot))
+  }
 }
 
 // Says whether each shot starts where the one before it ends, from frame 0 to the end of the song.
@@ -87,13 +117,19 @@ fn is_continuous(project: Project, shots: [Shot]) -> Bool {
   covered == project.length()
 }
 
+// The plain search makes this right even if the boundaries aren't in order.
+fn is_boundary(project: Project, frame: Int) -> Bool {
+  claim result == project.boundaries.has(frame)
+
+  likely = project.boundaries.partition_point(boundary => boundary < frame)
+  project.boundaries.get(likely) == frame or project.boundaries.has(frame)
+}
+
 fn has_real_cuts(project: Project, shots: [Shot]) -> Bool {
   claim result == cuts_on_beats(project, shots)
 
   for at, shot in shots {
-    if shot.source >= project.takes.size or not project.boundaries.has(shot.span.end) {
-      return false
-    }
+    if shot.source >= project.takes.size or not is_boundary(project, shot.span.end) { return false }
 
     if at > 0 and shots[at - 1].source == shot.source { return false }
   }
@@ -104,7 +140,5 @@ fn has_real_cuts(project: Project, shots: [Shot]) -> Bool {
 pub fn is_valid(project: Project, shots: [Shot]) -> Bool {
   claim if result { keeps_promises(project, shots) }
 
-  is_continuous(project, shots)
-    and has_real_cuts(project, shots)
-    and shots.all(shot => is_allowed(project, shot))
+  is_continuous(project, shots) and has_real_cuts(project, shots) and are_allowed(project, shots)
 }
