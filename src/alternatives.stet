@@ -2,7 +2,7 @@
 import cpu/simd512
 import ./availability { Availability, in_song_order }
 import ./marks { Cue }
-import ./player { Player, cost_so_far }
+import ./player { Player }
 import ./pricing { cue_cut_cost }
 import ./project { Penalties, Project, Shot }
 import ./validity
@@ -42,7 +42,7 @@ pub fn for_each_shot(project: Project, shots: [Shot], limit: Size) -> List<List<
   offered
 }
 
-type Partial = Int where -(1 << 50) <= it <= 1 << 50
+type Partial = Int where -(1 << 52) <= it <= 1 << 52
 
 // Plays the shot at `index`, and sets `costs` to the part of the edit's cost that depends on which
 // take fills it.
@@ -72,21 +72,18 @@ simd fn price_entries(player: Player, previous: Cue?, penalties: Penalties, edit
     (Cue { bits: 0 }, free_cuts)
   }
 
-  (offsets, after) = (player.offsets[..costs.size], player.after[..costs.size])
+  (played, after) = (player.played[..costs.size], player.after[..costs.size])
   for source, cue in after {
-    costs[source] =
-      cue_cut_cost(other, cue, prices) - cost_so_far(offsets[source], cue, player.frame)
+    costs[source] = cue_cut_cost(other, cue, prices) - played[source]
   }
 }
 
 simd fn add_exits(player: Player, next: Cue?, penalties: Penalties, edit costs: [Partial]) {
   simd512.enable()
   (other, prices) = if next is some(cue) { (cue, penalties) } else { (Cue { bits: 0 }, free_cuts) }
-  (offsets, before, after) =
-    (player.offsets[..costs.size], player.before[..costs.size], player.after[..costs.size])
-  for source, cue in after {
-    played = cost_so_far(offsets[source], cue, player.frame)
-    costs[source] += played + cue_cut_cost(before[source], other, prices)
+  (played, before) = (player.played[..costs.size], player.before[..costs.size])
+  for source, cue in before {
+    costs[source] += played[source] + cue_cut_cost(cue, other, prices)
   }
 }
 

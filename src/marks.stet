@@ -18,7 +18,7 @@ pub inline fn Cue.framing(self) -> u32 { @bits >> 14 & 7 }
 pub inline fn Cue.rating(self) -> u32 { @bits >> 17 & 15 }
 pub inline fn Cue.length(self) -> u32 { @bits >> length_shift }
 
-pub inline fn Cue.frame_cost(self) -> Int { best_rating - Int(@rating()) }
+pub inline fn Cue.frame_cost(self) -> i32 { best_rating - i32(@rating()) }
 
 pub fn Cue.look(self) -> Look {
   Look { framing: Framing.all[Int(@framing())], x: Int(@x()), y: Int(@y()) }

@@ -6,8 +6,7 @@ fn expect_in_step(player: Player, takes: [Take]) {
   for source, footage in takes {
     expect player.before[source].look() == footage.look_at(player.frame - 1)
     expect player.after[source].look() == footage.look_at(player.frame)
-    expect cost_so_far(player.offsets[source], player.after[source], player.frame)
-      == footage_cost(footage, span(0, player.frame))
+    expect player.played[source] == footage_cost(footage, span(0, player.frame))
   }
 }
 
@@ -21,9 +20,9 @@ test "it has each take's looks and cost, however far it moves at a time" (seed: 
 }
 
 test "a mark may be too long for its cue" {
-  takes = [rated(:wide, [(0, 1), (5000, 2), (5001, 3), (9000, 4), (1 << 39, 5)])]
+  takes = [rated(:wide, [(0, 1), (5000, 2), (5001, 3), (9000, 4), (1 << 30, 5)])]
   var player = Player(takes)
-  for frame in [4999, 5000, 9001, 1 << 39, project.max_frame] {
+  for frame in [4999, 5000, 9001, max_piece, 9000 + max_piece, 1 << 30, 1 << 31] {
     player.advance(frame)
     expect_in_step(player, takes)
   }

@@ -7,8 +7,8 @@ import masks
 import cpu/simd512
 import ./availability { Availability, has_edit, in_song_order }
 import ./cuts { Handicap, absent, cheapest_cuts }
-import ./player { Player, block, cost_so_far }
-import ./pricing { max_cut_cost }
+import ./player { Played, Player, block }
+import ./pricing { cut_cost, max_cut_cost }
 import ./project { Frame, Project, Shot, Span }
 import ./trail { Trail }
 import ./validity
@@ -49,6 +49,7 @@ type Search {
   player: Player,
   scratch: cuts.Scratch,
   trail: Trail,
+  leaders: List<Int>,  // the cost of the cheapest edit up to each boundary
   shortest: Frame,
   waiting: Deque<Opening> = Deque(),
   spare: List<List<Base>> = [],
@@ -56,12 +57,9 @@ type Search {
 
   // These have an item for each take.
   bases: List<Base>,  // of the cheapest shot that's long enough
-  played: List<Played>,
   handicaps: List<Handicap>,
   entries: List<u16>,  // the cheapest handicap plus cut into it
 }
-
-type Played = Int where -(1 << 50) <= it <= 1 << 50
 
 fn Search.new(project: Project, order: [Size]) -> Search {
   size = project.takes.size.round_up(block)
@@ -78,11 +76,11 @@ fn Search.new(project: Project, order: [Size]) -> Search {
     availability,
     player: Player(project.takes),
     scratch: cuts.Scratch(),
-    trail: Trail(project.boundaries.size, size / block),
+    trail: Trail(project.boundaries.size, size),
+    leaders: List.filled(project.boundaries.size, 0),
     shortest,
     stragglers,
     bases: List.filled(size, Base(no_shot)),
-    played: List.filled(size, Played(0)),
     handicaps: List.filled(size, Handicap(absent)),
     entries: List.filled(size, u16(0)),
   }
@@ -102,11 +100,13 @@ fn Search.run(edit self) -> Edit {
     // A shot whose handicap alone makes a cut dearer than all of those isn't where any came from.
     dearest = highest(@entries[..@project.takes.size])
     @trail.keep_contenders(boundary, @handicaps, dearest - u16(@project.penalties.cut))
+    @leaders[boundary] = leader
     @open(boundary, leader)
   }
 
   cost = @reach(last) else panic("the search missed an edit")
-  Edit { shots: @trace_back(@handicaps.find(0) else panic("the leader has no handicap")), cost }
+  last_source = @handicaps.find(0) else panic("the leader has no handicap")
+  Edit { shots: @trace_back(last_source, cost), cost }
 }
 
 simd fn highest(prices: [u16]) -> u16 {
@@ -136,10 +136,7 @@ fn Search.reach(edit self, boundary: Size) -> Int? {
   }
 
   @admit_stragglers(frame)
-  leader = end_shots(@player, previous, @availability.usable_from, edit @bases, edit @played)
-  if leader > no_shot / 2 { return none }
-  set_handicaps(@bases, @played, leader, edit @handicaps)
-  leader
+  end_shots(previous, @availability.usable_from, @player.played, edit @bases, edit @handicaps)
 }
 
 // Keeps the shots from `start` that are usable, and cheaper than their takes' earlier ones.
@@ -148,16 +145,20 @@ simd fn admit(
   start: Frame,
   usable_from: [Frame],
   edit bases: [Base],
-  edit good_starts: [u64],
+  edit good_starts: [u16],
 ) {
   simd512.enable()
+  size = 16 * good_starts.size
+  (offered, firsts) = (opening[..size], usable_from[..size])
+  edit kept = bases[..size]
   for at, edit good in good_starts {
-    (offered, firsts) = (opening[at * block..][..block], usable_from[at * block..][..block])
-    edit kept = bases[at * block..][..block]
-    good |= masks.bitmask_x64(k => (firsts[k] <= start) & (offered[k] < kept[k]))
-    for k in 0..block {
-      kept[k] = if firsts[k] <= start { min(offered[k], kept[k]) } else { kept[k] }
+    var usable = [Base(0); 16]
+    for k in 0..16 {
+      usable[k] = if start < firsts[16 * at + k] { no_shot } else { offered[16 * at + k] }
     }
+
+    good |= masks.bitmask_x16(k => usable[k] < kept[16 * at + k])
+    for k in 0..16 { kept[16 * at + k] = min(usable[k], kept[16 * at + k]) }
   }
 }
 
@@ -169,7 +170,7 @@ fn Search.admit_stragglers(edit self, frame: Frame) {
       if frame - start < @availability.minimums[source] { break }
       if @availability.usable_from[source] <= start and base < @bases[source] {
         @bases[source] = base
-        @trail.good_starts_at(boundary)[source / block] |= u64(1) << (source % block)
+        @trail.good_starts_at(boundary)[source / 16] |= u16(1) << (source % 16)
       }
 
       straggler.waiting.pop_front()
@@ -177,45 +178,43 @@ fn Search.admit_stragglers(edit self, frame: Frame) {
   }
 }
 
-// Drops the shots of the takes that were barred after frame `previous`, and returns the lowest cost
-// of the others.
+// Drops the shots of the takes that were barred after frame `previous`. Returns the lowest cost of
+// the others, and sets their handicaps.
 simd fn end_shots(
-  player: Player,
   previous: Frame,
   usable_from: [Frame],
+  played: [Played],
   edit bases: [Base],
-  edit played: [Played],
-) -> Int {
-  require usable_from.size == bases.size, played.size == bases.size
+  edit handicaps: [Handicap],
+) -> Int? {
+  require usable_from.size == bases.size, played.size == bases.size, handicaps.size == bases.size
 
   simd512.enable()
-  (offsets, cues) = (player.offsets[..bases.size], player.after[..bases.size])
-  var leader = no_shot
+  var leader = Int.max_value()
   for source in 0..bases.size {
+    invariant every other in 0..source { leader <= bases[other] + played[other] }
+    invariant leader >= -(1 << 61)
+
     bases[source] = if usable_from[source] > previous { no_shot } else { bases[source] }
-    played[source] = cost_so_far(offsets[source], cues[source], player.frame)
     leader = min(leader, bases[source] + played[source])
+  }
+
+  if leader > no_shot / 2 { return none }
+
+  // Totals need 64 bits, but their differences don't. A shot that's behind the leader by the price
+  // of the dearest cut can't beat it, so capping its handicap there changes no answer.
+  for source, base in bases {
+    behind = min(base + played[source] - leader, max_cut_cost)
+    handicaps[source] = u16(if base == no_shot { absent } else { behind })
   }
 
   leader
 }
 
-// Totals need 64 bits, but their differences don't. A shot that's behind the leader by the price of
-// the dearest cut can't beat it, so capping its handicap there changes no answer.
-simd fn set_handicaps(bases: [Base], played: [Played], leader: Base, edit handicaps: [Handicap]) {
-  require played.size == bases.size, handicaps.size == bases.size
-
-  simd512.enable()
-  for source, base in bases {
-    behind = min(base + played[source] - leader, max_cut_cost)
-    handicaps[source] = u16(if base == no_shot { absent } else { behind })
-  }
-}
-
 // Starts a shot of each take, after its cheapest cut.
 fn Search.open(edit self, boundary: Size, leader: Int) {
   var bases = @spare.pop() else List.filled(@bases.size, Base(no_shot))
-  price_starts(leader, @entries, @played, edit bases)
+  price_starts(leader, @entries, @player.played, edit bases)
   bases[@project.takes.size..].fill(no_shot)
   for edit straggler in @stragglers {
     straggler.waiting.push_back((boundary, replace(edit bases[straggler.source], no_shot)))
@@ -233,32 +232,32 @@ simd fn price_starts(leader: Int, entries: [u16], played: [Played], edit bases: 
 
 // Follows the cheapest edit backward from its last take. The vector loop keeps only the lowest cost
 // of a cut and not where it came from, so that's worked out again here, once for each shot.
-fn Search.trace_back(self, last_source: Size) -> List<Shot> {
+fn Search.trace_back(self, last_source: Size, total: Int) -> List<Shot> {
   boundaries = @project.boundaries
-  var shots = List<Shot>(), source = last_source, end = @project.length()
+  var shots = List<Shot>(), source = last_source, end = @project.length(), cost = total
   loop {
     latest = end - @availability.minimums[source]
     start = @trail.best_start(source, boundaries.partition_point(frame => frame <= latest) - 1)
-    shots.push(Shot { source, span: Span { start: boundaries[start], end } })
+    span = Span { start: boundaries[start], end }
+    shots.push(Shot { source, span })
     if start == 0 { break }
-    (source, end) = (@cheapest_before(start, source), boundaries[start])
+    entry = cost - pricing.footage_cost(@project.takes[source], span) - @leaders[start]
+    (previous, cut) = @cut_into(source, start, entry)
+    (source, end, cost) = (previous, span.start, @leaders[start] + entry - cut)
   }
 
   shots.reverse()
   shots
 }
 
-// Returns the take that it's cheapest to cut from. A tie goes to the first.
-fn Search.cheapest_before(self, boundary: Size, incoming: Size) -> Size {
+// Returns the first take whose handicap and cut add up to `entry`, and the price of that cut.
+fn Search.cut_into(self, incoming: Size, boundary: Size, entry: Int) -> (Size, Int) {
   (frame, penalties) = (@project.boundaries[boundary], @project.penalties)
   look = @project.takes[incoming].look_at(frame)
-  var cheapest: Size? = none, lowest = Int.max_value()
-  @trail.each_contender(boundary, (source, handicap) => {
-    if handicap + penalties.cut < lowest {
-      cost = handicap + pricing.cut_cost(@project.takes[source].look_at(frame - 1), look, penalties)
-      if cost < lowest { (cheapest, lowest) = (source, cost) }
-    }
-  })
+  outgoing = @trail.find_contender(boundary, (source, handicap) => {
+    handicap + penalties.cut <= entry
+      and handicap + cut_cost(@project.takes[source].look_at(frame - 1), look, penalties) == entry
+  }) else panic("a shot only starts where another can end")
 
-  cheapest else panic("a shot only starts where another can end")
+  (outgoing, pricing.cut_cost_at(@project, frame, outgoing, incoming))
 }
