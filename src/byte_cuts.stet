@@ -14,20 +14,26 @@ import ./player { block }
 import ./pricing { comfortable_steps, jump_distance }
 import ./project { Penalty }
 
-const clearance = jump_distance + 1
-const framing_count = 5
+pub const clearance = jump_distance + 1
+pub const framing_count = 5
 
 // A tile is as many blocks of incoming shots as fit in AVX-512's registers.
-const tile_blocks = 5
+pub const tile_blocks = 5
 
 // A byte four times over, since a u32 is spread across a vector by the load alone.
-inline fn fourfold(byte: u32) -> u32 {
+pub inline fn fourfold(byte: u32) -> u32 {
   require byte < 256
 
   byte * 0x0101_0101
 }
 
-inline fn spread(word: u32, lane: masks.Lane64) -> u8 { u8.wrap(word >> (8 * (lane % 4))) }
+pub inline fn spread(word: u32, lane: masks.Lane64) -> u8 { u8.wrap(word >> (8 * (lane % 4))) }
+
+// Returns the first `size` items of a scratch list, which grows the first time.
+pub inline fn sized<T: Plain>(edit list: List<T>, size: Size, blank: T) -> edit [T] {
+  if list.size < size { list.grow_to(size, blank) }
+  list[..size]
+}
 
 // The outgoing shots. |a - b| is 2 max(a, b) - a - b, which takes one step fewer in each lane.
 pub type Rows {
@@ -35,42 +41,42 @@ pub type Rows {
   twice_y: List<u32> = [],
   minus_both: List<u32> = [],
   handicaps: List<u32> = [],
-  order: List<u32> = [],  // those that aren't absent, by framing
+  groups: List<u16> = [],  // each one's framing, or `framing_count` if it's absent
+  order: List<u16> = [],   // those that aren't absent, by framing
   ends: [Size; framing_count] = [0; framing_count],
 }
 
 pub fn Rows.new() -> Rows { Rows {} }
 
 pub simd fn Rows.set(edit self, handicaps: [Handicap], outgoing: [Cue]) {
-  require outgoing.size == handicaps.size
+  require outgoing.size == handicaps.size, outgoing.size <= 1 << 16
 
   simd512.enable()
   size = outgoing.size
-  @twice_x.grow_to(size, 0)
-  @twice_y.grow_to(size, 0)
-  @minus_both.grow_to(size, 0)
-  @handicaps.grow_to(size, 0)
-  @order.grow_to(size + 16, 0)
-  edit twice_x = @twice_x[..size]
-  edit twice_y = @twice_y[..size]
-  edit minus_both = @minus_both[..size]
-  edit capped = @handicaps[..size]
+  edit twice_x = sized(edit @twice_x, size, u32(0))
+  edit twice_y = sized(edit @twice_y, size, u32(0))
+  edit minus_both = sized(edit @minus_both, size, u32(0))
+  edit capped = sized(edit @handicaps, size, u32(0))
+  edit groups = sized(edit @groups, size, u16(0))
+  edit order = sized(edit @order, size + 32, u16(0))
   for source, cue in outgoing {
     twice_x[source] = fourfold(2 * cue.x())
     twice_y[source] = fourfold(2 * cue.y())
     minus_both[source] = fourfold((0 -% (cue.x() + cue.y())) % 256)
     capped[source] = fourfold(min(u32(handicaps[source]), 255))
+    groups[source] = if handicaps[source] == absent { framing_count } else { u16(cue.framing()) }
   }
 
   var end = 0
   for framing in 0..framing_count {
-    for first in 0..size by 16 {
-      (cues, behind) = (outgoing[first..][..16], handicaps[first..][..16])
-      chosen = masks.bitmask_x16(k => (cues[k].framing() == framing) & (behind[k] != absent))
-      var sources = [u32(0); 16]
-      base = u32(first)
-      for k in 0..16 { sources[k] = base | u32(k) }
-      end = filters.append_selected_u32(sources, chosen, edit @order, end)
+    var first = 0
+    while first + 32 <= size {
+      var sources = [u16(0); 32]
+      (base, wanted) = (u16(first), u16(framing))
+      for k in 0..32 { sources[k] = base | u16(k) }
+      chosen = masks.bitmask_x32(k => groups[first + k] == wanted)
+      end = filters.append_selected_u16(sources, chosen, edit order, end)
+      first += 32
     }
 
     @ends[framing] = end
@@ -95,7 +101,7 @@ pub fn Rows.price(self, incoming: [Cue], leap: Penalty, edit lowest: [u16]) {
 }
 
 // What's added for a cut, by the number of steps that the framing changes.
-fn framing_prices(leap: Penalty) -> [u8; 16] {
+pub fn framing_prices(leap: Penalty) -> [u8; 16] {
   var prices = [u8(0); 16]
   for steps in comfortable_steps..framing_count {
     prices[steps] = u8(min(leap * (steps - comfortable_steps), 255))
@@ -105,7 +111,7 @@ fn framing_prices(leap: Penalty) -> [u8; 16] {
   prices
 }
 
-inline fn apart(a: u8, b: u8) -> u8 { i8.wrap(a -% b).abs() }
+pub inline fn apart(a: u8, b: u8) -> u8 { i8.wrap(a -% b).abs() }
 
 simd fn price_tile<n>(rows: Rows, incoming: [Cue], leap: Penalty, edit lowest: [u16]) {
   require incoming.size == n * block, lowest.size == n * block

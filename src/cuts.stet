@@ -1,5 +1,6 @@
 // The hot loop: at one beat, it prices the cut from every outgoing shot to every incoming one.
 import ./byte_cuts
+import ./grouped_cuts
 import ./marks { Cue }
 import ./player { block }
 import ./pricing { comfortable_steps, cut_cost, jump_distance, max_cut_cost }
@@ -11,7 +12,11 @@ pub const absent = max_cut_cost + 1
 pub type Handicap = u16 where it <= absent
 
 // Lists that are used again at each beat.
-pub type Scratch { bytes: byte_cuts.Rows = byte_cuts.Rows(), rows: List<Row> = [] }
+pub type Scratch {
+  single: byte_cuts.Rows = byte_cuts.Rows(),
+  grouped: grouped_cuts.Rows = grouped_cuts.Rows(),
+  rows: List<Row> = [],
+}
 
 pub fn Scratch.new() -> Scratch { Scratch {} }
 
@@ -25,17 +30,20 @@ pub simd fn cheapest_cuts(
   edit lowest: [u16],
   edit scratch: Scratch,
 ) {
-  require outgoing.size == handicaps.size, lowest.size == incoming.size
-  require outgoing.size % block == 0, incoming.size % block == 0
+  require outgoing.size == handicaps.size, incoming.size == handicaps.size
+  require lowest.size == handicaps.size, handicaps.size % block == 0
   tested claim same as plain_cheapest_cuts except [scratch]
 
   // Bytes are nearly always enough at the usual prices. Where they weren't, it's done again.
   exact_limit = u16(min(penalties.jump, 254))
-  if penalties.shift == 1 and exact_limit >= min_useful_limit {
-    scratch.bytes.set(handicaps, outgoing)
-    scratch.bytes.price(incoming, penalties.leap, edit lowest)
-  } else {
+  if penalties.shift != 1 or exact_limit < min_useful_limit {
     lowest.fill(255)
+  } else if outgoing.size < min_grouped {
+    scratch.single.set(handicaps, outgoing)
+    scratch.single.price(incoming, penalties.leap, edit lowest)
+  } else {
+    scratch.grouped.set(handicaps, outgoing)
+    scratch.grouped.price(incoming, penalties.leap, edit lowest)
   }
 
   scratch.rows.clear()
@@ -53,6 +61,9 @@ pub simd fn cheapest_cuts(
 // With a jump any cheaper than this, too many lanes would have to be done again.
 const min_useful_limit = 60
 
+// With fewer takes than this, sorting them into groups costs more than it saves.
+const min_grouped = 1280
+
 fn list_rows(handicaps: [Handicap], outgoing: [Cue], edit rows: List<Row>) {
   for source, handicap in handicaps {
     if handicap == absent { continue }
@@ -68,8 +79,8 @@ fn plain_cheapest_cuts(
   penalties: Penalties,
   edit lowest: [u16],
 ) {
-  require outgoing.size == handicaps.size, lowest.size == incoming.size
-  require outgoing.size % block == 0, incoming.size % block == 0
+  require outgoing.size == handicaps.size, incoming.size == handicaps.size
+  require lowest.size == handicaps.size, handicaps.size % block == 0
 
   for lane, cue in incoming {
     var totals = List<Int>()

@@ -91,3 +91,12 @@ test "every handicap near the top of a byte is priced exactly, at each extreme o
     expect prices(outgoing, incoming, penalties) == plain_prices(outgoing, incoming, penalties)
   }
 }
+
+test "there may be enough takes to sort them into groups" {
+  var rng = random.new(1)
+  outgoing =
+    List.filled_by(9, at => Outgoing { handicap: u16(40 * at), look: random_look(edit rng) })
+  incoming = List.filled_by(min_grouped + 1, _ => random_look(edit rng))
+
+  expect prices(outgoing, incoming, Penalties {}) == plain_prices(outgoing, incoming, Penalties {})
+}
