@@ -259,7 +259,7 @@ inline fn time_of(form: TimeForm, numbers: Numbers, rate: FrameRate) -> Frame? {
     whole += 60 * Int(numbers[Int(Field.minutes)])
   }
 
-  rate.nearest_frame(whole * ticks_per_second + Int(numbers[Int(Field.fraction)]))
+  rate.frame_at(whole * ticks_per_second + Int(numbers[Int(Field.fraction)]), :nearest)
 }
 
 // Whatever a line leaves out stays as it was.

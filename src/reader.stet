@@ -98,6 +98,7 @@ fn Reader.add_line(edit self, line: [u8]) {
 
   if @fault is not none { return }
   var words = List<Str>()
+  words.reserve(8)
   for word in (if @line_number == 1 { text.trim_prefix("\u{feff}") } else { text }).words() {
     if word.starts_with("#") { break }
     words.push(word)

@@ -2,13 +2,13 @@
 import unicode
 import ./alternatives { Alternative }
 import ./pricing { entry_cost, footage_cost }
-import ./project { Project, Rule, Shot }
+import ./project { Project, Rule, Shot, Span }
 import ./reader { ProjectFile }
 import ./search { Edit }
 
 // `options` has the alternatives for each shot.
 pub fn edit_table(file: ProjectFile, found: Edit, options: [List<Alternative>]) -> Text {
-  project = file.project
+  (project, pins) = (file.project, pinned_spans(file.project))
   var rows: List<List<Text>> = [
     ["shot", "time", "in", "out", "take", "cut", "footage", "alternatives"],
   ]
@@ -22,7 +22,7 @@ pub fn edit_table(file: ProjectFile, found: Edit, options: [List<Alternative>]) 
       footage.name,
       "{entry_cost(project, found.shots, index)}",
       "{footage_cost(footage, shot.span)}",
-      list_options(project, shot, options[index]),
+      list_options(project, pins, shot, options[index]),
     ])
   }
 
@@ -34,20 +34,24 @@ pub fn edit_table(file: ProjectFile, found: Edit, options: [List<Alternative>]) 
 // The same edit in the CMX 3600 format, which video editors import. Takes are synchronized, so a
 // shot's source and record times are the same.
 pub fn edit_decision_list(file: ProjectFile, found: Edit, options: [List<Alternative>]) -> Text {
+  pins = pinned_spans(file.project)
   var listing = "TITLE: ROUGH CUT\nFCM: NON-DROP FRAME\n"
   for index, shot in found.shots {
     times = "{file.rate.timecode(shot.span.start)} {file.rate.timecode(shot.span.end)}"
     listing.add("\n{(index + 1).zero_pad(3)}  AX       V     C        {times} {times}\n")
     listing.add("* FROM CLIP NAME: {file.project.takes[shot.source].name}\n")
-    listing.add("* ALTERNATIVES: {list_options(file.project, shot, options[index])}\n")
+    listing.add("* ALTERNATIVES: {list_options(file.project, pins, shot, options[index])}\n")
   }
 
   listing
 }
 
-fn list_options(project: Project, shot: Shot, options: [Alternative]) -> Text {
-  is_pinned = project.rules.any(rule => rule is :pin(_, span) and span.overlaps(shot.span))
-  if is_pinned { return "(pinned)" }
+fn pinned_spans(project: Project) -> List<Span> {
+  project.rules.filter_map(rule => if rule is :pin(_, span) { span } else { none })
+}
+
+fn list_options(project: Project, pins: [Span], shot: Shot, options: [Alternative]) -> Text {
+  if pins.any(pin => pin.overlaps(shot.span)) { return "(pinned)" }
   if options.is_empty() { return "-" }
   options.map(option => "{project.takes[option.source].name} +{option.extra_cost}").join(", ")
 }

@@ -30,6 +30,30 @@ pub type Rounding = down | nearest | up
 // Reads seconds (83.25), minutes and seconds (1:23.25) or a number of frames (1998f). Returns none
 // if the text is none of those, or the time is too large.
 pub fn FrameRate.parse_time(self, text: Str, rounding: Rounding) -> Frame? {
+  tested claim same as FrameRate.parse_any_time
+
+  ticks = short_seconds(text) else return @parse_any_time(text, rounding)
+  @frame_at(ticks, rounding)
+}
+
+// Reads the usual kind of time, which is seconds with up to four digits on each side of the point.
+fn short_seconds(text: Str) -> Ticks? {
+  var ticks = 0, at = 0
+  while at < min(text.size, 4) and text[at].is_digit() {
+    (ticks, at) = (10 * ticks + ticks_per_second * Int(text[at] - '0'), at + 1)
+  }
+
+  if at == 0 { return none }
+  if at == text.size { return ticks }
+  if text[at] != '.' or not (1 < text.size - at <= 5) { return none }
+  for place, byte in text.bytes[at + 1..] {
+    ticks += [1000, 100, 10, 1][place] * try byte.to_digit(10)
+  }
+
+  ticks
+}
+
+fn FrameRate.parse_any_time(self, text: Str, rounding: Rounding) -> Frame? {
   if text.strip_suffix("f") is some(count) { return Frame.of(try count.parse_digits(10)) }
 
   (whole, fraction) = text.cut('.')
@@ -53,9 +77,15 @@ pub fn FrameRate.parse_time(self, text: Str, rounding: Rounding) -> Frame? {
 pub const ticks_per_second = 10_000
 pub type Ticks = Int where 0 <= it < 1 << 42
 
-pub inline fn FrameRate.nearest_frame(self, ticks: Ticks) -> Frame? {
-  half = @seconds * (ticks_per_second / 2)
-  Frame.of(Int(u64(ticks * @frames + half) / u64(2 * half)))
+pub inline fn FrameRate.frame_at(self, ticks: Ticks, rounding: Rounding) -> Frame? {
+  unit = @seconds * ticks_per_second
+  nudge = match rounding {
+    :down => 0
+    :nearest => unit / 2
+    :up => unit - 1
+  }
+
+  Frame.of(Int(u64(ticks * @frames + nudge) / u64(unit)))
 }
 
 fn whole_seconds(text: Str) -> Int? {

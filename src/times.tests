@@ -49,3 +49,20 @@ expect ntsc.clock(2500) == "1:23.417"
 expect pal.timecode(24) == "00:00:00:24"
 expect pal.timecode(25 * 3723 + 4) == "01:02:03:04"
 expect ntsc.timecode(1800) == "00:01:00:00"
+
+test "short times are read as any other is" (
+  rate: FrameRate,
+  whole: u16,
+  fraction: u16,
+  rounding: Rounding,
+) {
+  (before, after) = ("{whole}", fraction.zero_pad(5))
+  for whole_size in 0..=before.size {
+    for size in 0..=after.size {
+      text = "{before[..whole_size]}.{after[..size]}"
+      expect rate.parse_time(text, rounding) == rate.parse_any_time(text, rounding)
+    }
+  }
+
+  expect rate.parse_time(before, rounding) == rate.parse_any_time(before, rounding)
+}
