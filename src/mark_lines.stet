@@ -145,10 +145,20 @@ pub fn Scanner.start_of(self, line: Size) -> Size { @starts[line] }
 pub simd fn Scanner.scan(edit self, text: [u8]) {
   simd512.enable()
   @find_lines(text)
+
+  // Nearly every line has the shape in its first slot, which this loop tries without a branch.
+  (slots, shapes) = (@slots[..1 << slot_bits], @shapes[..])
+  var misses = [u8(0); max_lines + 1], miss_count = 0
   for line in 0..@count {
-    window = text[@starts[line]..][..width]
-    @line_shapes[line] = @recognize(window, line)
+    (window, in_line) = @window(text, line)
+    index = slots[first_slot(window, in_line)]
+    (fits, numbers) = shapes[Int(index)].read(window, in_line)
+    (@line_shapes[line], @numbers[line]) = (index, numbers)
+    misses[miss_count] = u8(line)
+    miss_count += Int(not fits)
   }
+
+  for line in misses[..miss_count] { @line_shapes[line] = @look_up(text, line) }
 }
 
 inline fn Scanner.find_lines(edit self, text: [u8]) {
@@ -175,30 +185,49 @@ inline fn Scanner.find_lines(edit self, text: [u8]) {
   @count = count
 }
 
-// Returns the shape of the line that `window` begins with, and stores its numbers.
-inline fn Scanner.recognize(edit self, window: [u8], line: Size) -> ShapeIndex {
-  require window.size == width, line < max_lines
+// Returns the vector that a line begins, and a bit for each byte of it that's in the line.
+inline fn Scanner.window(self, text: [u8], line: Size) -> ([u8], u64) {
+  from text
 
-  size = @starts[line + 1] - @starts[line]
-  if not (1 <= size <= width) { return 0 }
-  in_line = u64.max_value() >> (width - size)
+  window = text[@starts[line]..][..width]
+  newlines = masks.bitmask_x64(k => window[k] == '\n')
+  (window, newlines ^ (newlines -% 1))
+}
+
+inline fn first_slot(window: [u8], in_line: u64) -> Size {
+  require window.size == width
 
   // This bit is set in every digit and in no space, and it tells `wide` from `full`.
-  outline = masks.bitmask_x64(k => window[k] & 16 != 0) & in_line
-  var slot = Int((((outline ^ in_line) *% 0x9e37_79b9_7f4a_7c15) >> (64 - slot_bits)))
-  for _ in 0..max_probes {
-    if @slots[slot] == 0 and not @learn(window[..size - 1], slot) { return 0 }
-    index = @slots[slot]
-    shape = @shapes[Int(index)]
-    var digits = [u8(0); width]
-    for k in 0..width { digits[k] = window[k] -% shape.text[k] }
-    misfits = masks.bitmask_x64(k => digits[k] > if shape.text[k] == '0' { 9 } else { 0 })
-    if misfits & in_line == 0 {
-      @numbers[line] = pick_numbers(digits, shape.columns)
-      return index
-    }
+  outline = masks.bitmask_x64(k => window[k] & 16 == 0) & in_line
+  Int((outline *% 0x9e37_79b9_7f4a_7c15) >> (64 - slot_bits))
+}
 
-    slot = (slot + 1) % (1 << slot_bits)
+// Says whether a line has this shape, and returns its numbers if it does.
+inline fn Shape.read(self, window: [u8], in_line: u64) -> (Bool, Numbers) {
+  require window.size == width
+
+  var digits = [u8(0); width], picked = [u8(0); 32], pairs = [u16(0); 16], numbers = [u32(0); 8]
+  for k in 0..width { digits[k] = window[k] -% @text[k] }
+  misfits = masks.bitmask_x64(k => digits[k] > if @text[k] == '0' { 9 } else { 0 })
+  for k in 0..32 { picked[k] = digits[@columns[k]] }
+  for k in 0..16 { pairs[k] = u16(picked[2 * k]) * 10 + u16(picked[2 * k + 1]) }
+  for k in 0..8 { numbers[k] = u32(pairs[2 * k]) * 100 + u32(pairs[2 * k + 1]) }
+  (misfits & in_line == 0, numbers)
+}
+
+// Returns a line's shape, which may be a new one, and stores its numbers.
+inline fn Scanner.look_up(edit self, text: [u8], line: Size) -> ShapeIndex {
+  (window, in_line) = @window(text, line)
+  size = @starts[line + 1] - @starts[line] - 1
+  if size >= width { return 0 }
+  for probe in 0..max_probes {
+    slot = (first_slot(window, in_line) + probe) % (1 << slot_bits)
+    if @slots[slot] == 0 and not @learn(window[..size], slot) { return 0 }
+    (fits, numbers) = @shapes[Int(@slots[slot])].read(window, in_line)
+    if fits {
+      @numbers[line] = numbers
+      return @slots[slot]
+    }
   }
 
   0
@@ -211,14 +240,6 @@ fn Scanner.learn(edit self, line: [u8], slot: Size) -> Bool {
   @slots[slot] = u16(@shapes.size)
   @shapes.push(shape)
   true
-}
-
-inline fn pick_numbers(digits: [u8; width], columns: [Column; 32]) -> Numbers {
-  var picked = [u8(0); 32], pairs = [u16(0); 16], numbers = [u32(0); 8]
-  for k in 0..32 { picked[k] = digits[columns[k]] }
-  for k in 0..16 { pairs[k] = u16(picked[2 * k]) * 10 + u16(picked[2 * k + 1]) }
-  for k in 0..8 { numbers[k] = u32(pairs[2 * k]) * 100 + u32(pairs[2 * k + 1]) }
-  numbers
 }
 
 // Adds the marks of the batch from line `first` on, and returns the first line that it can't take.
