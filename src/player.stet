@@ -40,6 +40,7 @@ pub type Player {
 pub fn Player.new(takes: [Take]) -> Player {
   size = takes.size.round_up(block)
   blank = List.filled(size, Cue { bits: 0 })
+  padding = takes[0].marks.cues.last_items(1)
   var player = Player {
     takes,
     played: List.filled(size, Played(0)),
@@ -50,7 +51,7 @@ pub fn Player.new(takes: [Take]) -> Player {
     spent: List.filled(size, i32(0)),
     next: blank,
     long_lengths: List.filled(size, Piece(0)),
-    unfetched: List.filled_by(size, source => marks_of(takes, source).cues[..]),
+    unfetched: List.filled_by(size, source => takes.get(source)?.marks.cues[..] else padding),
     moved: List.filled_by(size + lanes, source => u32(source)),
   }
 
@@ -59,7 +60,7 @@ pub fn Player.new(takes: [Take]) -> Player {
   player
 }
 
-// The padding plays the first take again, so a cut to it is no dearer than a real one.
+// The padding plays the last mark of the first take, which never ends.
 fn marks_of(takes: [Take], source: Size) -> read Marks {
   takes[if source < takes.size { source } else { 0 }].marks
 }
