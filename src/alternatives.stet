@@ -20,26 +20,49 @@ pub fn for_each_shot(project: Project, shots: [Shot], limit: Size) -> List<List<
     }
   }
 
+  offered = find_all(project, shots, limit)
+  if not validity.are_allowed(project, swaps(shots, offered)) {
+    panic("an alternative broke a rule")
+  }
+
+  offered
+}
+
+// Returns the shot that each alternative would make.
+fn swaps(shots: [Shot], offered: [List<Alternative>]) -> List<Shot> {
+  require offered.size == shots.size
+  claim every index in 0..shots.size {
+    every option in offered[index] {
+      result.has(Shot { source: option.source, span: shots[index].span })
+    }
+  }
+
+  var swapped = List<Shot>()
+  for index, options in offered {
+    invariant every earlier in 0..index {
+      every option in offered[earlier] {
+        swapped.has(Shot { source: option.source, span: shots[earlier].span })
+      }
+    }
+
+    swapped.append(options.map(option => Shot { source: option.source, span: shots[index].span }))
+  }
+
+  swapped
+}
+
+fn find_all(project: Project, shots: [Shot], limit: Size) -> List<List<Alternative>> {
+  claim result.size == shots.size
+
   order = in_song_order(project.rules)
   var availability = Availability.new(project.takes.size, project.rules, order)
   var player = Player(project.takes), costs = List.filled(player.after.size, Partial(0))
-  offered = List.filled_by(shots.size, index => {
+  List.filled_by(shots.size, index => {
     if limit == 0 { return [] }
     price_in_place(project, shots, index, edit player, edit costs)
     availability.advance(shots[index].span.end)
     cheapest(availability, shots, index, costs[..project.takes.size], limit)
   })
-
-  var swaps = List<Shot>()
-  for index, options in offered {
-    for option in options {
-      swaps.push(Shot { source: option.source, span: shots[index].span })
-    }
-  }
-
-  if not validity.are_allowed(project, swaps) { panic("an alternative broke a rule") }
-
-  offered
 }
 
 type Partial = Int where -(1 << 52) <= it <= 1 << 52

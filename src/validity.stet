@@ -1,6 +1,6 @@
 // Decides whether a list of shots is an edit that the director may be given. The search is clever
 // and unproved, so every answer goes through this check, which is proved against her rules.
-import ./project { Project, Rule, Shot, Span }
+import ./project { Frame, Project, Rule, Shot, Span }
 
 // The promises below are stated a frame at a time, and use none of the check's code.
 pub spec fn keeps_promises(project: Project, shots: [Shot]) -> Bool {
@@ -65,8 +65,8 @@ fn allows(rule: Rule, shot: Shot) -> Bool {
 
 // Most rules are about one take, so they're only tried on that take's shots.
 pub fn are_allowed(project: Project, shots: [Shot]) -> Bool {
-  claim if result {
-    every shot in shots { keeps_rules(project, shot) }
+  claim result == every shot in shots {
+    shot.source < project.takes.size and keeps_rules(project, shot)
   }
 
   var by_take = List.filled(project.takes.size, List<Shot>())
@@ -74,6 +74,10 @@ pub fn are_allowed(project: Project, shots: [Shot]) -> Bool {
     invariant by_take.size == project.takes.size
     invariant every earlier in shots[..at] {
       earlier.source < by_take.size and by_take[earlier.source].has(earlier)
+    }
+
+    invariant every source in 0..by_take.size {
+      every listed in by_take[source] { shots.has(listed) }
     }
 
     if shot.source >= by_take.size { return false }
@@ -88,9 +92,11 @@ fn all_obey(rule: Rule, shots: [Shot], by_take: [List<Shot>]) -> Bool {
     shot.source < by_take.size and by_take[shot.source].has(shot)
   }
 
-  claim if result {
-    every shot in shots { is_honored_by(rule, shot) }
+  proved require every source in 0..by_take.size {
+    every listed in by_take[source] { shots.has(listed) }
   }
+
+  claim result == every shot in shots { is_honored_by(rule, shot) }
 
   match rule {
     :unusable(source, _) | :minimum(some(source), _) =>
@@ -118,7 +124,7 @@ fn is_continuous(project: Project, shots: [Shot]) -> Bool {
 }
 
 // The plain search makes this right even if the boundaries aren't in order.
-fn is_boundary(project: Project, frame: Int) -> Bool {
+fn is_boundary(project: Project, frame: Frame) -> Bool {
   claim result == project.boundaries.has(frame)
 
   likely = project.boundaries.partition_point(boundary => boundary < frame)
