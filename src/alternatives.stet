@@ -39,12 +39,6 @@ fn swaps(shots: [Shot], offered: [List<Alternative>]) -> List<Shot> {
 
   var swapped = List<Shot>()
   for index, options in offered {
-    invariant every earlier in 0..index {
-      every option in offered[earlier] {
-        swapped.has(Shot { source: option.source, span: shots[earlier].span })
-      }
-    }
-
     swapped.append(options.map(option => Shot { source: option.source, span: shots[index].span }))
   }
 

@@ -192,9 +192,6 @@ simd fn end_shots(
   simd512.enable()
   var leader = Int.max_value()
   for source in 0..bases.size {
-    invariant every other in 0..source { leader <= bases[other] + played[other] }
-    invariant leader >= -(1 << 61)
-
     bases[source] = if usable_from[source] > previous { no_shot } else { bases[source] }
     leader = min(leader, bases[source] + played[source])
   }

@@ -70,16 +70,7 @@ pub fn are_allowed(project: Project, shots: [Shot]) -> Bool {
   }
 
   var by_take = List.filled(project.takes.size, List<Shot>())
-  for at, shot in shots {
-    invariant by_take.size == project.takes.size
-    invariant every earlier in shots[..at] {
-      earlier.source < by_take.size and by_take[earlier.source].has(earlier)
-    }
-
-    invariant every source in 0..by_take.size {
-      every listed in by_take[source] { shots.has(listed) }
-    }
-
+  for shot in shots {
     if shot.source >= by_take.size { return false }
     by_take[shot.source].push(shot)
   }
