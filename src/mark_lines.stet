@@ -2,7 +2,6 @@
 // they come in a few hundred shapes. Each shape is taken apart once, and from then on, one
 // comparison recognizes a line and one shuffle picks out its numbers. Any other line, and any line
 // with a fault, is left to the reader.
-import hint
 import masks
 import cpu/simd512
 import ./marks { Cue, Marks }
@@ -31,10 +30,10 @@ data Shape {
   has_subject: Bool = false,
 }
 
-// Returns none unless this is an `at` line that names each part at most once, and has no comment.
+// Returns none unless this is a short `at` line that names each part at most once, and has no
+// comment.
 fn Shape.of(line: [u8]) -> Shape? {
-  require line.size < width
-
+  if line.size >= width { return none }
   var words = Words { line }
   if words.next() != "at".bytes { return none }
   var shape = Shape {}
@@ -142,13 +141,19 @@ pub fn Scanner.new() -> Scanner { Scanner {} }
 pub fn Scanner.start_of(self, line: Size) -> Size { @starts[line] }
 
 // Takes a batch of lines from the start of `text`. It stays two vectors short of the end.
-pub simd fn Scanner.scan(edit self, text: [u8]) {
+pub fn Scanner.scan(edit self, text: [u8]) {
+  var misses = [u8(0); max_lines + 1]
+  miss_count = @try_first_slots(text, edit misses)
+  for line in misses[..miss_count] { @line_shapes[line] = @look_up(text, line) }
+}
+
+// Nearly every line has the shape in its first slot, which this tries without a branch. It lists
+// the other lines, and returns how many there are.
+simd fn Scanner.try_first_slots(edit self, text: [u8], edit misses: [u8; max_lines + 1]) -> Size {
   simd512.enable()
   @find_lines(text)
-
-  // Nearly every line has the shape in its first slot, which this loop tries without a branch.
   (slots, shapes) = (@slots[..1 << slot_bits], @shapes[..])
-  var misses = [u8(0); max_lines + 1], miss_count = 0
+  var miss_count = 0
   for line in 0..@count {
     (window, in_line) = @window(text, line)
     index = slots[first_slot(window, in_line)]
@@ -158,7 +163,7 @@ pub simd fn Scanner.scan(edit self, text: [u8]) {
     miss_count += Int(not fits)
   }
 
-  for line in misses[..miss_count] { @line_shapes[line] = @look_up(text, line) }
+  miss_count
 }
 
 inline fn Scanner.find_lines(edit self, text: [u8]) {
@@ -216,30 +221,38 @@ inline fn Shape.read(self, window: [u8], in_line: u64) -> (Bool, Numbers) {
 }
 
 // Returns a line's shape, which may be a new one, and stores its numbers.
-inline fn Scanner.look_up(edit self, text: [u8], line: Size) -> ShapeIndex {
+fn Scanner.look_up(edit self, text: [u8], line: Size) -> ShapeIndex {
+  loop {
+    match @probe(text, line) {
+      :found(index) => return index
+      :crowded => return 0
+      :free(slot) => {
+        if @shapes.size == max_shapes { return 0 }
+        shape = Shape.of(text[@starts[line]..@starts[line + 1] - 1]) else return 0
+        @slots[slot] = u16(@shapes.size)
+        @shapes.push(shape)
+      }
+    }
+  }
+}
+
+type Probe = found(ShapeIndex) | free(slot: Size) | crowded
+
+simd fn Scanner.probe(edit self, text: [u8], line: Size) -> Probe {
+  simd512.enable()
   (window, in_line) = @window(text, line)
-  size = @starts[line + 1] - @starts[line] - 1
-  if size >= width { return 0 }
-  for probe in 0..max_probes {
-    slot = (first_slot(window, in_line) + probe) % (1 << slot_bits)
-    if @slots[slot] == 0 and not @learn(window[..size], slot) { return 0 }
-    (fits, numbers) = @shapes[Int(@slots[slot])].read(window, in_line)
+  for step in 0..max_probes {
+    slot = (first_slot(window, in_line) + step) % (1 << slot_bits)
+    index = @slots[slot]
+    if index == 0 { return :free(slot) }
+    (fits, numbers) = @shapes[Int(index)].read(window, in_line)
     if fits {
       @numbers[line] = numbers
-      return @slots[slot]
+      return :found(index)
     }
   }
 
-  0
-}
-
-fn Scanner.learn(edit self, line: [u8], slot: Size) -> Bool {
-  hint.no_inline()
-  if @shapes.size == max_shapes { return false }
-  shape = Shape.of(line) else return false
-  @slots[slot] = u16(@shapes.size)
-  @shapes.push(shape)
-  true
+  :crowded
 }
 
 // Adds the marks of the batch from line `first` on, and returns the first line that it can't take.

@@ -1,12 +1,11 @@
 // Plays every take at once, and keeps what it knows of them in columns that suit vector code.
-import hint
 import masks
 import cpu/filters
 import cpu/simd512
 import ./marks { Cue, Marks }
 import ./project { Frame, Take }
 
-// Each column is padded to whole blocks, so that a u64 can hold a bit for each take of a block.
+// Each column is padded to whole blocks, which are a vector of bytes long.
 pub const block = 64
 
 // Lanes count frames in 32 bits, so a longer move or a longer mark is played in pieces.
@@ -131,7 +130,6 @@ simd fn Player.round(edit self) -> Bool {
 }
 
 fn Player.fetch(edit self, count: Size) {
-  hint.no_inline()
   edit next = @next[..]
   edit unfetched = @unfetched[..next.size]
   for source in @moved[..count] {
@@ -150,6 +148,5 @@ fn Player.fetch(edit self, count: Size) {
 
 // Returns how long a mark lasts from `start`. It's the first of the last `count` marks.
 fn length_from(marks: Marks, count: Size, start: Int) -> Int {
-  hint.no_inline()
   marks.end_of_long(marks.cues.size - count) - start
 }
