@@ -1,6 +1,10 @@
 # Notes
 
 ## Open questions
+- **May the search skip cuts that can't win?** SPEC.md says that every outgoing shot is compared with
+  every incoming one, so here each pair has a lane. That's about a third of the time with 300 takes,
+  and four fifths with 5,000. Most outgoing shots are too far behind to win, and leaving those out
+  would change no answer.
 - **Does a pin fix a shot's cuts?** Here it doesn't. The pinned take is on screen for all of the
   pinned time, and its shot may begin earlier or end later, so a pin needn't lie on beats.
 - **Should shots have a longest length, or should a take that's been used cost more?** SPEC.md has

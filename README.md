@@ -1,7 +1,7 @@
 # roughcut
 
 Assembles a first edit of a music video from synchronized takes. At every beat it prices the cut from
-every take to every other, 32 at a time in vector lanes, and finds the cheapest sequence through the
+every take to every other, up to 64 at a time in vector lanes, and finds the cheapest sequence through the
 song. It prints an edit list with alternatives for each shot, or the lines that make an edit impossible.
 
     $ stet build -o tmp/roughcut
@@ -28,8 +28,16 @@ table. With no file, it reads standard input.
 Removing any one of the lines settles that conflict. The exit code is 1 for a conflict, 2 for bad input
 and 3 if the list couldn't be written.
 
-A hundred takes of a four-minute song with 500 beats take about 6 ms on one recent x86-64 core. A
-thousand takes with 2,000 beats take 0.3 s, or 12 s to explain a conflict that involves all of them.
+On one recent x86-64 core, with a five-minute song of 1,200 beats and an `at` line every two seconds:
+
+| Takes | File | An edit | A conflict among all the takes | Memory |
+|-:|-:|-:|-:|-:|
+| 300 | 2 MB | 4 ms | 3 ms | 1.6 MB |
+| 5,000 | 37 MB | 0.18 s | 0.03 s | 9 MB |
+
+Without AVX-512, an edit takes up to twice as long. With 300 takes it takes about 9 ms if `shift`
+isn't 1 or `jump` is below 60, since the cuts then need wider lanes, and about 12 ms if every `at`
+line ends with a comment. [bench/load.py](bench/load.py) times a build.
 
 ## The project file
 [examples/rooftop.txt](examples/rooftop.txt) is a small one. Begin with `fps` and `length`, and declare
@@ -71,8 +79,10 @@ again.
 **Only tested.**
 - The cost is the lowest, and equals that of a plain search by dynamic programming. That's tried on
   random small projects and on one of full size. The smallest are also compared with every possible edit.
-- The vector loop gives the same answers as a plain loop.
+- The vector loops that price the cuts give the same answers as a plain loop.
+- Among equally cheap edits, and among several conflicts, the one chosen is a plain version's.
 - A conflict is reported only when there's no edit, its lines do clash, and each of them is needed.
 - The alternatives are the cheapest ones, and their prices are right.
-- The prices above, reading the file, rounding its times to frames, and printing the lists. The CMX list
-  hasn't been tried in a video editor.
+- The shortcuts for `at` lines and for short times read what the general code does.
+- The prices above, packing the `at` lines into memory, reading the file, rounding its times to frames,
+  and printing the lists. The CMX list hasn't been tried in a video editor.
