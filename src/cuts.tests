@@ -92,6 +92,19 @@ test "every handicap near the top of a byte is priced exactly, at each extreme o
   }
 }
 
+// A byte can't hold a jump cut's price, so here it holds the other shot's.
+test "a jump cut wins if every other way in is even a point dearer" {
+  jump = each(min_useful_limit - 1, min_useful_limit, 200, 253, 254, 255)
+  look = Look { framing: :medium, x: 50, y: 50 }
+  other = Outgoing {
+    handicap: u16(jump + each(-1, 0, 1, 2)),
+    look: Look { ..look, framing: :full },
+  }
+
+  expect prices([Outgoing { handicap: 0, look }, other], [look], Penalties { jump })
+    == [20 + min(jump, other.handicap)]
+}
+
 test "there may be enough takes to sort them into groups" {
   var rng = random.new(1)
   outgoing =

@@ -59,6 +59,23 @@ test "an unusable stretch grows to whole frames, and a pin goes to the nearest o
     == [:unusable(0, span(10, 21)), :pin(0, span(11, 20))]
 }
 
+// At 10 frames a second, these are on frame 10, and from just after it to just before frame 11.
+test "each time in each kind of line is rounded its own way" {
+  (part, nearest, up) =
+    each((".0", 10, 10), (".001", 10, 11), (".049", 10, 11), (".05", 11, 11), (".099", 11, 11))
+  (time, later) = ("1{part}", "2{part}")
+
+  expect read_project(opening.replace("length 4", "length {time}")).project.length() == up
+  expect with_lines("beats {later}").boundaries == [0, 10, nearest + 10, 40]
+  expect with_lines("min-shot {time}\nmin-shot {time} a").rules
+    == [:minimum(none, up), :minimum(0, up)]
+  expect with_lines("unusable a {time} {later}\npin a {time} {later}").rules
+    == [:unusable(0, span(10, up + 10)), :pin(0, span(nearest, nearest + 10))]
+  for ending in ["", "\n{padding}", " # a comment\n{padding}"] {
+    expect with_lines("at {time} rating 1{ending}").takes[0].marks.last_start == nearest
+  }
+}
+
 test "each penalty has its own name" {
   expect with_lines("penalty cut 1\npenalty jump 2\npenalty leap 5000\npenalty shift 50").penalties
     == Penalties { cut: 1, jump: 2, leap: 5000, shift: 50 }

@@ -9,11 +9,21 @@ pub fn shot(source: Size, start: Frame, end: Frame) -> Shot {
   Shot { source, span: span(start, end) }
 }
 
+// The model reads a take's marks back out of their packing, so this sees that they're the same.
+fn take_of(name: Str, list: [Mark]) -> Take {
+  marks = Marks.of(list)
+  expect marks.list() == list
+  Take { name, marks }
+}
+
+pub fn still(look: Look, rating: Rating) -> Take {
+  take_of(look.framing.name, [Mark { start: 0, rating, look }])
+}
+
 // A take whose subject stays in the middle, and whose rating changes at the given frames.
 pub fn rated(framing: Framing, ratings: [(Frame, Rating)]) -> Take {
   look = Look { framing, x: 50, y: 50 }
-  marks = ratings.map(((start, rating)) => Mark { start, rating, look })
-  Take { name: framing.name, marks: Marks.of(marks) }
+  take_of(framing.name, ratings.map(((start, rating)) => Mark { start, rating, look }))
 }
 
 pub fn steady(framing: Framing, rating: Rating) -> Take { rated(framing, [(0, rating)]) }
@@ -50,7 +60,7 @@ fn random_take(edit rng: random.Rng, name: Str, length: Int) -> Take {
     start += 1 + rng.below(8)
   }
 
-  Take { name, marks: Marks.of(marks) }
+  take_of(name, marks)
 }
 
 fn random_rule(edit rng: random.Rng, take_count: Int, length: Int) -> Rule {

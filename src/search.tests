@@ -1,6 +1,6 @@
 import ./model
-import ./project { Penalties, Rule, max_frame }
-import ./samples { random_project, rated, shot, span, steady }
+import ./project { Look, Penalties, Rule, max_frame }
+import ./samples { random_project, rated, shot, span, steady, still }
 
 // The wide take is the better one until frame 20, and the medium one from there on.
 fn duet(rules: List<Rule>) -> Project {
@@ -70,6 +70,27 @@ test "a take that's far behind isn't cut from, however its cost would look in 16
 
   expect cheapest_edit(project)
     == Edit { shots: [shot(1, 0, behind), shot(2, behind, behind + 1)], cost: 15_000 }
+}
+
+// The leader's cut is the dearest there is, and the other take's is as cheap as its penalty allows.
+test "a take that's far behind is cut from for just as long as its cut makes up for that" {
+  (cut, behind) = (each(0, 5000), each(255, 256, 15_000, 19_999, 20_000, 20_001, 25_000, 25_001))
+  corner = Look { framing: :detail, x: 100, y: 100 }
+  project = Project {
+    boundaries: [0, behind, behind + 1],
+    takes: [
+      still(Look { ..corner, framing: :close }, 9),
+      still(Look { framing: :wide, x: 0, y: 0 }, 10),
+      still(corner, 10),
+    ],
+    rules: [:unusable(2, span(0, 1)), :pin(2, span(behind, behind + 1))],
+    penalties: Penalties { cut, jump: 5000, leap: 5000, shift: 50 },
+  }
+
+  expect cheapest_edit(project) == Edit {
+    shots: [shot(if behind <= 20_000 { 0 } else { 1 }, 0, behind), shot(2, behind, behind + 1)],
+    cost: cut + min(behind, 20_000),
+  }
 }
 
 fn expect_lowest_cost(project: Project, lowest: Int?) {
