@@ -83,11 +83,7 @@ const free_cuts = Penalties { cut: 0, jump: 0, leap: 0, shift: 0 }
 
 simd fn price_entries(player: Player, previous: Cue?, penalties: Penalties, edit costs: [Partial]) {
   simd512.enable()
-  (other, prices) = if previous is some(cue) {
-    (cue, penalties)
-  } else {
-    (Cue { bits: 0 }, free_cuts)
-  }
+  (other, prices) = if previous is some(cue) { (cue, penalties) } else { (Cue.blank(), free_cuts) }
 
   (played, after) = (player.played[..costs.size], player.after[..costs.size])
   for source, cue in after {
@@ -97,7 +93,7 @@ simd fn price_entries(player: Player, previous: Cue?, penalties: Penalties, edit
 
 simd fn add_exits(player: Player, next: Cue?, penalties: Penalties, edit costs: [Partial]) {
   simd512.enable()
-  (other, prices) = if next is some(cue) { (cue, penalties) } else { (Cue { bits: 0 }, free_cuts) }
+  (other, prices) = if next is some(cue) { (cue, penalties) } else { (Cue.blank(), free_cuts) }
   (played, before) = (player.played[..costs.size], player.before[..costs.size])
   for source, cue in before {
     costs[source] += played[source] + cue_cut_cost(cue, other, prices)

@@ -38,7 +38,7 @@ pub type Player {
 
 pub fn Player.new(takes: [Take]) -> Player {
   size = takes.size.round_up(block)
-  blank = List.filled(size, Cue { bits: 0 })
+  blank = List.filled(size, Cue.blank())
   padding = takes[0].marks.cues.last_items(1)
   var player = Player {
     takes,
@@ -117,9 +117,8 @@ simd fn Player.round(edit self) -> Bool {
     first = min(left, debt)
     second = min(length, debt - first)
     spent[at] = current.frame_cost() * first + following.frame_cost() * second
-    earlier = if first > 0 { current.bits } else { before[at].bits }
-    before[at].bits = if second > 0 { following.bits } else { earlier }
-    after[at].bits = if left <= debt { following.bits } else { current.bits }
+    before[at] = Cue.either(second > 0, following, Cue.either(first > 0, current, before[at]))
+    after[at] = Cue.either(left <= debt, following, current)
     remaining[at] = if left <= debt { length - second } else { left - first }
     owed[at] = debt - first - second
     least = min(least, remaining[at])

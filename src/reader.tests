@@ -10,6 +10,24 @@ fn read_project(contents: [u8]) -> ProjectFile {
 
 fn with_lines(lines: Str) -> Project { read_project(opening + lines).project }
 
+// A project with its marks unpacked, so that it can be compared.
+data Unpacked {
+  boundaries: List<Frame>,
+  takes: List<(Text, List<Mark>)>,
+  rules: List<Rule>,
+  penalties: Penalties,
+}
+
+fn unpacked(project: Project) -> Unpacked {
+  takes = project.takes.map(footage => (footage.name, footage.marks.list()))
+  Unpacked {
+    boundaries: project.boundaries,
+    takes,
+    rules: project.rules,
+    penalties: project.penalties,
+  }
+}
+
 fn fault(contents: [u8]) -> Text {
   _ = read_project(contents) catch e { return "{e.line else 0}: {e.message}" }
   "no fault"
@@ -38,9 +56,9 @@ test "every kind of line" {
     Mark { start: 20, rating: 10, look: Look { framing: :detail, x: 0, y: 100 } },
   ]
 
-  expect file.project == Project {
+  expect unpacked(file.project) == Unpacked {
     boundaries: [0, 10, 20, 40],
-    takes: [Take { name: "cam#1", marks: Marks.of(marks) }],
+    takes: [("cam#1", marks)],
     rules: [:unusable(0, span(30, 40)), :pin(0, span(0, 10)), :minimum(none, 6), :minimum(0, 20)],
     penalties: Penalties { jump: 7 },
   }
@@ -187,9 +205,9 @@ fn random_mark_line(edit rng: random.Rng, second: Int, is_first: Bool) -> List<u
   bytes + ['\n']
 }
 
-fn outcome(take reader: Reader) -> (Project?, ReadError?) {
+fn outcome(take reader: Reader) -> (Unpacked?, ReadError?) {
   file = reader.finish() catch e { return (none, e) }
-  (file.project, none)
+  (unpacked(file.project), none)
 }
 
 fn expect_shortcut_agrees(contents: [u8]) {
