@@ -1,5 +1,5 @@
 // What the director supplies: the beats, the takes and her rules. All times are in frames.
-import ./marks { Cue, Marks }
+import ./marks { Cue, Marks, describes }
 
 // This is centuries of video, and keeps every sum of costs far inside an Int.
 pub const max_frame = 1 << 40
@@ -31,9 +31,28 @@ pub data Mark { start: Frame, rating: Rating, look: Look }
 
 pub data Take { name: Text, marks: Marks } where marks.cues.size > 0
 
-pub fn Take.cue_at(self, frame: Frame) -> Cue { @marks.cues[@marks.place_of(frame).index] }
+// The latest mark that starts by this frame.
+pub spec fn Take.mark_at(self, frame: Int) -> Mark {
+  opaque
 
-pub fn Take.look_at(self, frame: Frame) -> Look { @cue_at(frame).look() }
+  claim every index in 0..@marks.given.size {
+    if describes(@marks.given, index, frame) { result == @marks.given[index] }
+  }
+
+  @marks.given[@marks.given.find_last_where(mark => mark.start <= frame) else 0]
+}
+
+pub fn Take.cue_at(self, frame: Frame) -> Cue {
+  claim result.holds(@mark_at(frame))
+
+  @marks.cues[@marks.place_of(frame).index]
+}
+
+pub fn Take.look_at(self, frame: Frame) -> Look {
+  claim result == @mark_at(frame).look
+
+  @cue_at(frame).look()
+}
 
 // Everything that an edit has to obey. A `source` is a position in the project's list of takes, and
 // a minimum that has none applies to every take.
@@ -66,6 +85,11 @@ pub data Project {
 } where boundaries.size >= 2 and takes.size >= 1
 
 pub fn Project.length(self) -> Frame { @boundaries[@boundaries.size - 1] }
+
+// A spec function needs a value for every input, so a take that doesn't exist is the first.
+pub spec fn Project.footage(self, source: Int) -> Take {
+  @takes[if 0 <= source < @takes.size { source } else { 0 }]
+}
 
 pub fn Project.interval_count(self) -> Size { @boundaries.size - 1 }
 

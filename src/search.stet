@@ -8,6 +8,7 @@ import cpu/simd512
 import ./availability { Availability, has_edit, in_song_order }
 import ./cuts { Handicap, absent, cheapest_cuts }
 import ./player { Played, Player, block }
+import ./prices { edit_price }
 import ./pricing { cut_cost, max_cut_cost }
 import ./project { Frame, Project, Shot, Span }
 import ./trail { Trail }
@@ -18,7 +19,7 @@ pub data Edit { shots: List<Shot>, cost: Int }
 // Returns none if no edit keeps the project's rules.
 pub fn cheapest_edit(project: Project) -> Edit? {
   claim if result is some(found) { validity.keeps_promises(project, found.shots) }
-  claim if result is some(found) { found.cost == pricing.total_cost(project, found.shots) }
+  claim if result is some(found) { found.cost == edit_price(project, found.shots) }
 
   order = in_song_order(project.rules)
   if not has_edit(project, order) { return none }
