@@ -82,7 +82,19 @@ pub data Project {
   takes: List<Take>,
   rules: List<Rule> = [],
   penalties: Penalties = Penalties {},
-} where boundaries.size >= 2 and takes.size >= 1
+}
+  where boundaries.size >= 2
+    and takes.size >= 1
+    and boundaries[0] == 0
+    and every i in 1..boundaries.size { boundaries[i - 1] < boundaries[i] }
+
+pub spec fn are_rising(frames: [Frame]) -> Bool {
+  every j in 0..frames.size {
+    every i in 0..j { frames[i] < frames[j] }
+  }
+}
+
+pub proof fn boundaries_rise(project: Project) { claim are_rising(project.boundaries) }
 
 pub fn Project.length(self) -> Frame { @boundaries[@boundaries.size - 1] }
 

@@ -1,12 +1,24 @@
 // Decides whether a list of shots is an edit that the director may be given. The search is clever
 // and unproved, so every answer goes through this check, which is proved against her rules.
-import ./project { Frame, Project, Rule, Shot, Span }
+import ./project { Frame, Project, Rule, Shot, Span, boundaries_rise }
 
 // The promises below are stated a frame at a time, and use none of the check's code.
 pub spec fn keeps_promises(project: Project, shots: [Shot]) -> Bool {
+  is_an_edit(project, shots) and every shot in shots { keeps_rules(project, shot) }
+}
+
+// This is all that's promised apart from her rules.
+pub spec fn is_an_edit(project: Project, shots: [Shot]) -> Bool {
   covers_every_frame_once(project, shots)
+    and runs_in_order(project, shots)
     and cuts_on_beats(project, shots)
-    and every shot in shots { keeps_rules(project, shot) }
+}
+
+pub spec fn runs_in_order(project: Project, shots: [Shot]) -> Bool {
+  shots.size > 0
+    and shots[0].span.start == 0
+    and shots[shots.size - 1].span.end == project.boundaries[project.boundaries.size - 1]
+    and every i in 1..shots.size { shots[i - 1].span.end == shots[i].span.start }
 }
 
 spec fn has_frame(span: Span, frame: Int) -> Bool { span.start <= frame < span.end }
@@ -28,7 +40,7 @@ pub spec fn keeps_rules(project: Project, shot: Shot) -> Bool {
   every rule in project.rules { is_honored_by(rule, shot) }
 }
 
-spec fn is_honored_by(rule: Rule, shot: Shot) -> Bool {
+pub spec fn is_honored_by(rule: Rule, shot: Shot) -> Bool {
   match rule {
     :unusable(source, span) => every frame in span.start..span.end {
       if has_frame(shot.span, frame) { shot.source != source }
@@ -98,10 +110,14 @@ fn all_obey(rule: Rule, shots: [Shot], by_take: [List<Shot>]) -> Bool {
 
 // Says whether each shot starts where the one before it ends, from frame 0 to the end of the song.
 fn is_continuous(project: Project, shots: [Shot]) -> Bool {
+  claim result == runs_in_order(project, shots)
   claim if result { covers_every_frame_once(project, shots) }
 
   var covered = 0
   for at, shot in shots {
+    invariant covered == if at == 0 { 0 } else { shots[at - 1].span.end }
+    invariant at == 0 or shots[0].span.start == 0
+    invariant every i in 1..at { shots[i - 1].span.end == shots[i].span.start }
     invariant every frame: Int {
       shots[..at].count(each => has_frame(each.span, frame))
         == if 0 <= frame < covered { 1 } else { 0 }
@@ -111,15 +127,15 @@ fn is_continuous(project: Project, shots: [Shot]) -> Bool {
     covered = shot.span.end
   }
 
+  proof boundaries_rise(project)
   covered == project.length()
 }
 
-// The plain search makes this right even if the boundaries aren't in order.
 fn is_boundary(project: Project, frame: Frame) -> Bool {
   claim result == project.boundaries.has(frame)
 
-  likely = project.boundaries.partition_point(boundary => boundary < frame)
-  project.boundaries.get(likely) == frame or project.boundaries.has(frame)
+  proof boundaries_rise(project)
+  project.boundaries.get(project.boundaries.partition_point(boundary => boundary < frame)) == frame
 }
 
 fn has_real_cuts(project: Project, shots: [Shot]) -> Bool {
@@ -135,7 +151,7 @@ fn has_real_cuts(project: Project, shots: [Shot]) -> Bool {
 }
 
 pub fn is_valid(project: Project, shots: [Shot]) -> Bool {
-  claim if result { keeps_promises(project, shots) }
+  claim result == keeps_promises(project, shots)
 
   is_continuous(project, shots) and has_real_cuts(project, shots) and are_allowed(project, shots)
 }

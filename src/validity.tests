@@ -16,6 +16,7 @@ test "an edit has no gap and no overlap, and is as long as the song" {
   expect not accepts([], [shot(0, 0, 20)])
   expect not accepts([], [shot(0, 0, 10), shot(1, 20, 30)])
   expect not accepts([], [shot(0, 0, 20), shot(1, 10, 30)])
+  expect not accepts([], [shot(0, 10, 30), shot(1, 0, 10)])
 }
 
 test "a cut is on a beat, between two takes that exist" {
