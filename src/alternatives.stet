@@ -11,8 +11,9 @@ import ./validity
 pub data Alternative { source: Size, extra_cost: Int }
 
 // Returns, for each shot, up to `limit` takes that could replace it while every other shot stays as
-// it is, cheapest first. The shots have to cover the song in order.
+// it is, cheapest first.
 pub fn for_each_shot(project: Project, shots: [Shot], limit: Size) -> List<List<Alternative>> {
+  proved require validity.is_an_edit(project, shots)
   claim result.size == shots.size
   claim every index in 0..shots.size {
     every option in result[index] {
@@ -46,17 +47,24 @@ fn swaps(shots: [Shot], offered: [List<Alternative>]) -> List<Shot> {
 }
 
 fn find_all(project: Project, shots: [Shot], limit: Size) -> List<List<Alternative>> {
+  proved require validity.is_an_edit(project, shots)
   claim result.size == shots.size
 
+  if limit == 0 { return List.filled(shots.size, List<Alternative>()) }
   order = in_song_order(project.rules)
   var availability = Availability.new(project.takes.size, project.rules, order)
   var player = Player(project.takes), costs = List.filled(player.after.size, Partial(0))
-  List.filled_by(shots.size, index => {
-    if limit == 0 { return [] }
+  var offered = List<List<Alternative>>()
+  for index, shot in shots {
+    invariant offered.size == index,
+      index == shots.size or availability.now == shots[index].span.start
+
     price_in_place(project, shots, index, edit player, edit costs)
-    availability.advance(shots[index].span.end)
-    cheapest(availability, shots, index, costs[..project.takes.size], limit)
-  })
+    availability.advance(shot.span.end)
+    offered.push(cheapest(availability, shots, index, costs[..project.takes.size], limit))
+  }
+
+  offered
 }
 
 type Partial = Int where -(1 << 52) <= it <= 1 << 52
@@ -109,6 +117,7 @@ fn cheapest(
   limit: Size,
 ) -> List<Alternative> {
   require limit > 0
+  proved require index < shots.size, shots[index].span.end == availability.now
 
   (span, current_cost) = (shots[index].span, costs[shots[index].source])
   nearby = shots[max(index - 1, 0)..min(index + 2, shots.size)]

@@ -1,8 +1,46 @@
 // Follows a set of rules through the song, and says which takes may be shown.
-import ./project { Frame, Project, Rule, Shot }
+part proofs/availability
+
+import ./project { Frame, Project, Rule, Shot, are_rising, boundaries_rise }
+import ./validity { is_an_edit, is_honored_by, lets }
+
+// Says whether the rules at the positions in `order` let a take run from `start` to `end`.
+pub spec fn all_let(rules: [Rule], order: [Size], source: Int, start: Int, end: Int) -> Bool {
+  opaque
+
+  every at in order { at < rules.size and lets(rules[at], source, start, end) }
+}
+
+// No edit keeps all of the rules at these positions.
+pub spec fn do_clash(project: Project, positions: [Size]) -> Bool {
+  every shots: List<Shot> {
+    if is_an_edit(project, shots) {
+      any at in positions {
+        at < project.rules.size and any shot in shots { not is_honored_by(project.rules[at], shot) }
+      }
+    }
+  }
+}
+
+// A minimum holds from before the song starts.
+spec fn reached_at(rule: Rule) -> Int {
+  match rule {
+    :unusable(_, span) | :pin(_, span) => span.start
+    :minimum(_, _) => -1
+  }
+}
+
+pub spec fn is_in_song_order(rules: [Rule], order: [Size]) -> Bool {
+  (every at in order { at < rules.size }) and every j in 0..order.size {
+    every i in 0..j { reached_at(rules[order[i]]) <= reached_at(rules[order[j]]) }
+  }
+}
 
 // Returns the positions of the rules, in the order in which the song reaches them.
 pub fn in_song_order(rules: [Rule]) -> List<Size> {
+  claim is_in_song_order(rules, result), result.size == rules.size
+  claim every at in 0..rules.size { result.has(at) }
+
   var order = List<Size>.filled_by(rules.size, at => at)
   order.sort_by_int(at => match rules[at] {
     :unusable(_, span) | :pin(_, span) => span.start
@@ -13,18 +51,34 @@ pub fn in_song_order(rules: [Rule]) -> List<Size> {
 }
 
 pub type Availability {
-  rules: [Rule],
+  pub readonly rules: [Rule],
   upcoming: [Size],  // the rules that the song hasn't reached yet
 
   // For each take, the shortest shot, and the earliest start of a shot that lasts until now.
   pub readonly minimums: List<Frame>,
   pub readonly usable_from: List<Frame>,
-}
 
-// Starts at frame 0. Only the rules in `order` count, which have to be in song order.
+  pub readonly order: ProofOnly<List<Size>>,
+  pub readonly now: ProofOnly<Frame>,
+}
+  claim @minimums.size == @usable_from.size, every minimum in @minimums { minimum >= 1 }
+  claim has_followed(@rules, @order, @upcoming, @now, @minimums, @usable_from)
+
+// Starts at frame 0. Only the rules in `order` count.
 pub fn Availability.new(take_count: Size, rules: [Rule], order: [Size]) -> Availability {
+  proved require is_in_song_order(rules, order)
+  claim result.rules == rules, result.order == order, result.now == 0
+  claim result.minimums.size == take_count, every first in result.usable_from { first == 0 }
+
   var minimums = List.filled(take_count, Frame(1)), upcoming = order
   while upcoming is [at, ..] and rules[at] is :minimum(only, length) {
+    invariant upcoming.size <= order.size, upcoming == order[order.size - upcoming.size..]
+    invariant minimums.size == take_count
+    invariant every i in 0..order.size - upcoming.size { reached_at(rules[order[i]]) < 0 }
+    invariant every source in 0..take_count {
+      minimums[source] == longest_minimum(rules, order, order.size - upcoming.size, source)
+    }
+
     if only is some(source) {
       minimums[source] = max(minimums[source], length)
     } else {
@@ -34,12 +88,34 @@ pub fn Availability.new(take_count: Size, rules: [Rule], order: [Size]) -> Avail
     upcoming = upcoming[1..]
   }
 
-  Availability { rules, upcoming, minimums, usable_from: List.filled(take_count, Frame(0)) }
+  Availability {
+    rules,
+    upcoming,
+    minimums,
+    usable_from: List.filled(take_count, Frame(0)),
+    order: proof_only(order),
+    now: proof_only(0),
+  }
 }
 
 // Moves on to the shots that end at `end`.
 pub fn Availability.advance(edit self, end: Frame) {
+  proved require end >= @now
+  claim @now == end, @rules == old @rules, @order == old @order, @minimums == old @minimums
+  claim every source, first in @usable_from {
+    first == (old @usable_from)[source] or first > max((old @usable_from)[source], old @now)
+  }
+
+  spec earlier = @usable_from
   while @upcoming is [at, ..] {
+    invariant @upcoming.size <= old @upcoming.size, @usable_from.size == earlier.size
+    invariant has_applied(@rules, @order, @upcoming, end, @minimums, @usable_from)
+    invariant every source, first in @usable_from {
+      first == earlier[source] or first > max(earlier[source], @now)
+    }
+
+    prove at == @order[@order.size - @upcoming.size]
+    prove reached_at(@rules[at]) >= @now
     match @rules[at] {
       :unusable(source, span) if span.start < end =>
         @usable_from[source] = max(@usable_from[source], span.end)
@@ -48,26 +124,44 @@ pub fn Availability.advance(edit self, end: Frame) {
         for edit first in @usable_from { first = max(first, span.end) }
         @usable_from[source] = pinned
       }
-      else => return
+      else => break
     }
 
     @upcoming = @upcoming[1..]
   }
+
+  @now = proof_only(end)
 }
 
-// The shot has to end where the last `advance` did.
 pub fn Availability.has_room_for(self, shot: Shot) -> Bool {
+  proved require shot.span.end == @now
+  claim result == all_let(@rules, @order, shot.source, shot.span.start, shot.span.end)
+
+  proof says_what_is_let(self)
   @usable_from[shot.source] <= shot.span.start and shot.span.length() >= @minimums[shot.source]
 }
 
 // Returns the boundaries that some run of shots from frame 0 can end at, beginning with 0 itself.
 pub fn reachable(boundaries: [Frame], take availability: Availability) -> List<Frame> {
+  proved require are_rising(boundaries), boundaries.first() == 0, availability.now == 0
+  claim are_rising(result), result.first() == 0, every frame in result { boundaries.has(frame) }
+  claim is_closed(old availability, boundaries, boundaries.size, result)
+
+  spec initial = availability
   shortest = availability.minimums.min() else panic("there is a take")
   var reached: List<Frame> = [0]
   var ripe: Size = 0    // how many of those are at least the shortest shot ago
   var source: Size = 0  // a take that could end at the last boundary is likely to at the next
-  for end in boundaries[1..] {
+  for at in 1..boundaries.size {
+    invariant availability.rules == initial.rules, availability.order == initial.order
+    invariant availability.minimums == initial.minimums, availability.now == boundaries[at - 1]
+    invariant are_rising(reached), reached.first() == 0, ripe <= reached.size
+    invariant every frame in reached { frame <= boundaries[at - 1] and boundaries.has(frame) }
+    invariant is_closed(initial, boundaries, at, reached)
+
+    end = boundaries[at]
     availability.advance(end)
+    proof says_what_is_let(availability)
     while ripe < reached.size and end - reached[ripe] >= shortest { ripe += 1 }
     starts = reached[..ripe]
     if availability.can_end(source, starts, end) {
@@ -76,6 +170,7 @@ pub fn reachable(boundaries: [Frame], take availability: Availability) -> List<F
       source = other
       reached.push(end)
     } else if availability.usable_from.all(first => first > reached[reached.size - 1]) {
+      proof bars_are_lasting(availability)
       break
     }
   }
@@ -84,6 +179,15 @@ pub fn reachable(boundaries: [Frame], take availability: Availability) -> List<F
 }
 
 fn Availability.find_take(self, starts: [Frame], end: Frame) -> Size? {
+  proved require are_rising(starts)
+  claim if result is none {
+    every source in 0..@usable_from.size {
+      every start in starts {
+        start < @usable_from[source] or end - start < @minimums[source]
+      }
+    }
+  }
+
   for source in 0..@usable_from.size {
     if @can_end(source, starts, end) { return source }
   }
@@ -91,8 +195,13 @@ fn Availability.find_take(self, starts: [Frame], end: Frame) -> Size? {
   none
 }
 
-// Says whether a shot of this take can run from one of `starts`, which are in order, to `end`.
+// Says whether a shot of this take can run from one of `starts` to `end`.
 fn Availability.can_end(self, source: Size, starts: [Frame], end: Frame) -> Bool {
+  proved require are_rising(starts)
+  claim result == any start in starts {
+    start >= @usable_from[source] and end - start >= @minimums[source]
+  }
+
   (first, minimum) = (@usable_from[source], @minimums[source])
   latest = starts.last() else return false
   if latest < first { return false }
@@ -101,6 +210,16 @@ fn Availability.can_end(self, source: Size, starts: [Frame], end: Frame) -> Bool
 
 // Says whether some edit keeps the rules in `order`. Prices don't matter for that.
 pub fn has_edit(project: Project, order: [Size]) -> Bool {
+  proved require is_in_song_order(project.rules, order)
+  claim result or do_clash(project, order)
+
+  proof boundaries_rise(project)
   availability = Availability.new(project.takes.size, project.rules, order)
-  reachable(project.boundaries, availability).last() == project.length()
+  spec terms = availability
+  reached = reachable(project.boundaries, availability)
+  prove if not reached.has(project.length()) { do_clash(project, order) } by {
+    clash_if_unreached(project, terms, reached)
+  }
+
+  reached.last() == project.length()
 }

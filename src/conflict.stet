@@ -2,21 +2,38 @@
 //
 // It goes from the last rule to the first, and drops each one that the conflict can do without. A
 // conflict may take a line for every take, so most lines are judged by looking at just their take.
-import ./availability { Availability, has_edit, in_song_order, reachable }
-import ./project { Frame, Project, Rule, Span, max_frame }
+import ./availability {
+  Availability, do_clash, has_edit, in_song_order, is_in_song_order, more_rules_clash, reachable,
+}
+import ./project { Frame, Project, Rule, Span, are_rising, boundaries_rise, max_frame }
 
 // Returns the positions, in rising order, of some rules that no edit can keep together. None of
 // them is spare: without any one, the others could be kept. The project may have other conflicts
 // too.
 pub fn clashing_rules(project: Project) -> List<Size> {
+  claim do_clash(project, result)
+
   var inquiry = Inquiry.new(project)
   if inquiry.can_keep(inquiry.unjudged) { panic("the search missed an edit") }
   while inquiry.can_keep(0) {
+    invariant identical(inquiry.project, project)
+
     inquiry.find_next_needed()
     inquiry.judge_by_take()
   }
 
-  List<Size>.filled_by(project.rules.size, at => at).into_filtered(at => inquiry.is_needed[at])
+  spec needed = inquiry.needed_and_first(0)
+  var clashing = List<Size>()
+  for at in 0..project.rules.size {
+    invariant every earlier in 0..at {
+      earlier < inquiry.is_needed.size and (not inquiry.is_needed[earlier] or clashing.has(earlier))
+    }
+
+    if inquiry.is_needed[at] { clashing.push(at) }
+  }
+
+  proof more_rules_clash(project, needed, clashing)
+  clashing
 }
 
 // The needed rules and the first `unjudged` rules are the suspects, which can't all be kept.
@@ -28,6 +45,7 @@ type Inquiry {
   unusable: List<List<Size>>,  // the rules of that kind for each take
   pins: List<Size>,
 }
+  claim is_in_song_order(@project.rules, @order)
 
 fn Inquiry.new(project: Project) -> Inquiry {
   order = in_song_order(project.rules)
@@ -46,6 +64,9 @@ fn Inquiry.new(project: Project) -> Inquiry {
 
 // Returns the needed rules and the first `count` rules, in song order.
 fn Inquiry.needed_and_first(self, count: Size) -> List<Size> {
+  claim is_in_song_order(@project.rules, result)
+  claim every at in result { at < count or (at < @is_needed.size and @is_needed[at]) }
+
   @order.filter(at => at < count or @is_needed[at])
 }
 
@@ -110,6 +131,9 @@ data Reach {
 }
 
 fn Reach.new(project: Project, order: [Size]) -> Reach {
+  proved require is_in_song_order(project.rules, order)
+
+  proof boundaries_rise(project)
   (take_count, length) = (project.takes.size, project.length())
   forward = Availability.new(take_count, project.rules, order)
   mirrored = order.filter_map(at => mirror_rule(project.rules[at], length))
@@ -154,6 +178,9 @@ fn between(frames: [Frame], first: Int, last: Int) -> [Frame] {
 
 // These give the frames and the rules of the song played backward.
 fn mirror(frames: [Frame], length: Frame) -> List<Frame> {
+  claim result.size == frames.size
+  claim every at, frame in result { frame == length - frames[frames.size - 1 - at] }
+
   List.filled_by(frames.size, at => length - frames[frames.size - 1 - at])
 }
 

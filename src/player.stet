@@ -37,6 +37,8 @@ pub type Player {
 }
 
 pub fn Player.new(takes: [Take]) -> Player {
+  claim result.frame == 0
+
   size = takes.size.round_up(block)
   blank = List.filled(size, Cue.blank())
   padding = takes[0].marks.cues.last_items(1)
@@ -66,6 +68,7 @@ fn marks_of(takes: [Take], source: Size) -> read Marks {
 
 pub fn Player.advance(edit self, frame: Frame) {
   require frame > @frame
+  claim @frame == frame
 
   while @frame < frame { @play(i32(min(frame - @frame, max_piece))) }
 }

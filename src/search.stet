@@ -5,7 +5,7 @@
 // for each take at each beat, besides pricing the cuts.
 import masks
 import cpu/simd512
-import ./availability { Availability, has_edit, in_song_order }
+import ./availability { Availability, has_edit, in_song_order, is_in_song_order }
 import ./cuts { Handicap, absent, cheapest_cuts }
 import ./player { Played, Player, block }
 import ./prices { edit_price }
@@ -20,6 +20,8 @@ pub data Edit { shots: List<Shot>, cost: Int }
 pub fn cheapest_edit(project: Project) -> Edit? {
   claim if result is some(found) { validity.keeps_promises(project, found.shots) }
   claim if result is some(found) { found.cost == edit_price(project, found.shots) }
+  claim result is not none
+    or every shots: List<Shot> { not validity.keeps_promises(project, shots) }
 
   order = in_song_order(project.rules)
   if not has_edit(project, order) { return none }
@@ -61,8 +63,11 @@ type Search {
   handicaps: List<Handicap>,
   entries: List<u16>,  // the cheapest handicap plus cut into it
 }
+  claim @availability.now == @player.frame
 
 fn Search.new(project: Project, order: [Size]) -> Search {
+  proved require is_in_song_order(project.rules, order)
+
   size = project.takes.size.round_up(block)
   availability = Availability.new(size, project.rules, order)
   minimums = availability.minimums[..project.takes.size]

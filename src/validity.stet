@@ -58,14 +58,28 @@ pub spec fn is_honored_by(rule: Rule, shot: Shot) -> Bool {
   }
 }
 
-fn allows(rule: Rule, shot: Shot) -> Bool {
-  claim result == is_honored_by(rule, shot)
+// The same for a take that runs from `start` to `end`, which suits proofs better than frames do.
+pub spec fn lets(rule: Rule, source: Int, start: Int, end: Int) -> Bool {
+  match rule {
+    :unusable(spoiled, span) => source != spoiled or end <= span.start or span.end <= start
+    :pin(pinned, span) => source == pinned or end <= span.start or span.end <= start
+    :minimum(only, length) => (only is some(other) and other != source) or end - start >= length
+  }
+}
+
+pub proof fn honored_if_let(rule: Rule, shot: Shot) {
+  about is_honored_by(rule, shot)
+  claim is_honored_by(rule, shot) == lets(rule, shot.source, shot.span.start, shot.span.end)
 
   // Two spans that overlap both have the later of their first frames.
   if rule is :unusable(_, span) | :pin(_, span) {
     spec first = max(span.start, shot.span.start)
     prove shot.span.overlaps(span) == (has_frame(span, first) and has_frame(shot.span, first))
   }
+}
+
+fn allows(rule: Rule, shot: Shot) -> Bool {
+  claim result == is_honored_by(rule, shot)
 
   match rule {
     :unusable(source, span) => shot.source != source or not shot.span.overlaps(span)
