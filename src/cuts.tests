@@ -1,4 +1,5 @@
 import random
+import ./pricing { cut_cost }
 import ./project { Framing, Look }
 import ./samples { random_look }
 

@@ -124,6 +124,8 @@ simd fn highest(prices: [u16]) -> u16 {
 // Moves on to a boundary, and sets the handicaps of the shots that may end there. Returns the cost
 // of the cheapest edit that does, if there is one.
 fn Search.reach(edit self, boundary: Size) -> Int? {
+  claim result is none or any handicap in @handicaps { handicap != absent }
+
   (previous, frame) = (@player.frame, @project.boundaries[boundary])
   @player.advance(frame)
   @availability.advance(frame)
@@ -194,10 +196,14 @@ simd fn end_shots(
   edit handicaps: [Handicap],
 ) -> Int? {
   require usable_from.size == bases.size, played.size == bases.size, handicaps.size == bases.size
+  claim result is none or any handicap in handicaps { handicap != absent }
 
   simd512.enable()
   var leader = Int.max_value()
   for source in 0..bases.size {
+    invariant leader == Int.max_value()
+      or any done in 0..source { leader == bases[done] + played[done] }
+
     bases[source] = if usable_from[source] > previous { no_shot } else { bases[source] }
     leader = min(leader, bases[source] + played[source])
   }
