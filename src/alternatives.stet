@@ -56,6 +56,7 @@ fn find_all(project: Project, shots: [Shot], limit: Size) -> List<List<Alternati
   var player = Player(project.takes), costs = List.filled(player.after.size, Partial(0))
   var offered = List<List<Alternative>>()
   for index, shot in shots {
+    invariant player.is_in_step()
     invariant offered.size == index,
       index == shots.size or availability.now == shots[index].span.start
 
@@ -78,6 +79,9 @@ fn price_in_place(
   edit player: Player,
   edit costs: [Partial],
 ) {
+  proved require player.is_in_step()
+  claim player.is_in_step()
+
   span = shots[index].span
   previous = shots.get(index - 1).map(shot => project.takes[shot.source].cue_at(span.start - 1))
   next = shots.get(index + 1).map(shot => project.takes[shot.source].cue_at(span.end))

@@ -63,7 +63,7 @@ type Search {
   handicaps: List<Handicap>,
   entries: List<u16>,  // the cheapest handicap plus cut into it
 }
-  claim @availability.now == @player.frame
+  claim @availability.now == @player.frame, @player.is_in_step()
 
 fn Search.new(project: Project, order: [Size]) -> Search {
   proved require is_in_song_order(project.rules, order)
