@@ -125,17 +125,12 @@ fn all_obey(rule: Rule, shots: [Shot], by_take: [List<Shot>]) -> Bool {
 // Says whether each shot starts where the one before it ends, from frame 0 to the end of the song.
 fn is_continuous(project: Project, shots: [Shot]) -> Bool {
   claim result == runs_in_order(project, shots)
-  claim if result { covers_every_frame_once(project, shots) }
 
   var covered = 0
   for at, shot in shots {
     invariant covered == if at == 0 { 0 } else { shots[at - 1].span.end }
     invariant at == 0 or shots[0].span.start == 0
     invariant every i in 1..at { shots[i - 1].span.end == shots[i].span.start }
-    invariant every frame: Int {
-      shots[..at].count(each => has_frame(each.span, frame))
-        == if 0 <= frame < covered { 1 } else { 0 }
-    }
 
     if shot.span.start != covered { return false }
     covered = shot.span.end
@@ -143,6 +138,24 @@ fn is_continuous(project: Project, shots: [Shot]) -> Bool {
 
   proof boundaries_rise(project)
   covered == project.length()
+}
+
+pub proof fn covers_if_in_order(project: Project, shots: [Shot]) {
+  claim if runs_in_order(project, shots) { covers_every_frame_once(project, shots) }
+
+  if runs_in_order(project, shots) { first_shots_cover(project, shots, shots.size) }
+}
+
+proof fn first_shots_cover(project: Project, shots: [Shot], count: Int) {
+  require runs_in_order(project, shots), 0 <= count <= shots.size
+
+  spec covered = if count == 0 { 0 } else { shots[count - 1].span.end }
+  claim every frame: Int {
+    shots[..count].count(each => has_frame(each.span, frame))
+      == if 0 <= frame < covered { 1 } else { 0 }
+  }
+
+  if count > 0 { first_shots_cover(project, shots, count - 1) }
 }
 
 fn is_boundary(project: Project, frame: Frame) -> Bool {
@@ -167,5 +180,6 @@ fn has_real_cuts(project: Project, shots: [Shot]) -> Bool {
 pub fn is_valid(project: Project, shots: [Shot]) -> Bool {
   claim result == keeps_promises(project, shots)
 
+  proof covers_if_in_order(project, shots)
   is_continuous(project, shots) and has_real_cuts(project, shots) and are_allowed(project, shots)
 }

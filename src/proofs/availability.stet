@@ -203,3 +203,13 @@ pub proof fn more_rules_clash(project: Project, fewer: [Size], more: [Size]) {
   require do_clash(project, fewer), every at in fewer { more.has(at) }
   claim do_clash(project, more)
 }
+
+pub spec fn is_complete(rules: [Rule], order: [Size]) -> Bool {
+  (every at in order { at < rules.size }) and every at in 0..rules.size { order.has(at) }
+}
+
+pub proof fn lets_if_kept(project: Project, order: [Size], shot: Shot) {
+  require is_complete(project.rules, order)
+  claim validity.keeps_rules(project, shot)
+    == all_let(project.rules, order, shot.source, shot.span.start, shot.span.end)
+}
