@@ -72,3 +72,11 @@ pub proof fn price_within_mark(footage: Take, index: Int, start: Int, end: Int) 
     prove footage.mark_at(end - 1) == footage.marks.given[index]
   }
 }
+
+pub proof fn footage_is_in_range(footage: Take, start: Int, end: Int) {
+  require 0 <= start <= end
+  claim 0 <= price_until(footage, end) - price_until(footage, start) <= 10 * (end - start)
+  decreases end
+
+  if start < end { footage_is_in_range(footage, start, end - 1) }
+}
