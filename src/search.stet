@@ -3,14 +3,23 @@
 // A shot's footage costs the difference of two running totals, so of all the places where a take's
 // shot may have started, only the cheapest has to be kept. That leaves a constant amount of work
 // for each take at each beat, besides pricing the cuts.
+part proofs/search
+
 import masks
 import cpu/simd512
-import ./availability { Availability, has_edit, in_song_order, is_in_song_order }
-import ./cuts { Handicap, absent, cheapest_cuts }
+import ./availability {
+  Availability, all_let, has_edit, in_song_order, is_complete, is_in_song_order, says_what_is_let,
+}
+import ./cuts { Handicap, absent, cheapest_cuts, is_lowest, total_of }
+import ./plain_search {
+  begin_is_in_range, begins_cheapest, cost_after, cost_from, cost_to_begin, cost_to_end,
+  end_is_in_range, ends_cheapest, frame_of, impossible, is_cost_until, is_plain_cost, is_unbeaten,
+  may_run, no_edit_is_cheaper,
+}
 import ./player { Played, Player, block }
-import ./prices { edit_price }
+import ./prices { edit_price, price_until }
 import ./pricing { cut_cost, max_cut_cost }
-import ./project { Frame, Project, Shot, Span }
+import ./project { Frame, Project, Shot, Span, boundaries_rise, max_frame }
 import ./trail { Trail }
 import ./validity
 
@@ -20,6 +29,8 @@ pub data Edit { shots: List<Shot>, cost: Int }
 pub fn cheapest_edit(project: Project) -> Edit? {
   claim if result is some(found) { validity.keeps_promises(project, found.shots) }
   claim if result is some(found) { found.cost == edit_price(project, found.shots) }
+  claim if result is some(found) { is_plain_cost(project, found.cost) }
+  claim if result is some(found) { is_unbeaten(project, found.cost) }
   claim result is not none
     or every shots: List<Shot> { not validity.keeps_promises(project, shots) }
 
@@ -27,6 +38,7 @@ pub fn cheapest_edit(project: Project) -> Edit? {
   if not has_edit(project, order) { return none }
   var search = Search.new(project, order)
   found = search.run()
+  proof no_edit_is_cheaper(project, found.cost)
   if not validity.is_valid(project, found.shots) { panic("the search broke a rule") }
   if found.cost != pricing.total_cost(project, found.shots) {
     panic("the search mispriced its edit")
@@ -38,7 +50,7 @@ pub fn cheapest_edit(project: Project) -> Edit? {
 // Wherever a shot ends, the edit up to there costs the base of that shot plus what its take has
 // cost so far. These are far more than the longest song can cost.
 type Base = Int where -(1 << 60) <= it <= no_shot
-const no_shot = 1 << 62
+const no_shot = impossible
 
 // The shots that may start at one boundary. They wait until they would be long enough.
 data Opening { boundary: Size, bases: List<Base> }
@@ -62,11 +74,14 @@ type Search {
   bases: List<Base>,  // of the cheapest shot that's long enough
   handicaps: List<Handicap>,
   entries: List<u16>,  // the cheapest handicap plus cut into it
+
+  opened: ProofOnly<Int> = proof_only(0),  // how many boundaries have had an opening
 }
-  claim @availability.now == @player.frame, @player.is_in_step()
 
 fn Search.new(project: Project, order: [Size]) -> Search {
-  proved require is_in_song_order(project.rules, order)
+  proved require is_in_song_order(project.rules, order), is_complete(project.rules, order)
+  claim identical(result.project, project), result.is_settled(), result.player.frame == 0
+  claim result.opened == 0, every entry in result.entries { entry == 0 }
 
   size = project.takes.size.round_up(block)
   availability = Availability.new(size, project.rules, order)
@@ -74,6 +89,9 @@ fn Search.new(project: Project, order: [Size]) -> Search {
   shortest = minimums.min() else panic("there is a take")
   var stragglers = List<Straggler>()
   for source, minimum in minimums {
+    invariant are_stragglers(stragglers, source, availability.minimums, shortest)
+    invariant every straggler in stragglers { straggler.waiting.items().size == 0 }
+
     if minimum > shortest { stragglers.push(Straggler { source }) }
   }
 
@@ -93,15 +111,32 @@ fn Search.new(project: Project, order: [Size]) -> Search {
 }
 
 fn Search.run(edit self) -> Edit {
+  proved require @is_settled(),
+    @player.frame == 0,
+    @opened == 0,
+    every entry in @entries { entry == 0 }
+  claim is_plain_cost(old @project, result.cost)
+
+  spec project = @project
   @open(0, 0)
   last = @project.interval_count()
   for boundary in 1..last {
+    invariant identical(@project, project),
+      @is_settled(),
+      @player.frame == frame_of(project, boundary - 1)
+    invariant has_opened(project, @opened, boundary)
+
     leader = @reach(boundary) else continue
 
     // This also prices a cut from a take to itself. That's never cheaper than playing on, and ties
     // go to the earlier start, so no edit has one.
     (outgoing, incoming) = (@player.before[..], @player.after[..])
     cheapest_cuts(@handicaps, outgoing, incoming, @project.penalties, edit @entries, edit @scratch)
+    prove every source in 0..project.takes.size {
+      leader + @entries[source] == cost_to_begin(project, boundary, source)
+    } by {
+      entry_is_cheapest(project, boundary, leader, @handicaps, @player, source, @entries[source])
+    }
 
     // A shot whose handicap alone makes a cut dearer than all of those isn't where any came from.
     dearest = highest(@entries[..@project.takes.size])
@@ -124,13 +159,44 @@ simd fn highest(prices: [u16]) -> u16 {
 // Moves on to a boundary, and sets the handicaps of the shots that may end there. Returns the cost
 // of the cheapest edit that does, if there is one.
 fn Search.reach(edit self, boundary: Size) -> Int? {
-  claim result is none or any handicap in @handicaps { handicap != absent }
+  proved require @is_settled(), 0 < boundary < @project.boundaries.size
+  proved require @player.frame == frame_of(@project, boundary - 1),
+    has_opened(@project, @opened, boundary)
+  claim identical(@project, old @project), @opened == old @opened
+  claim @is_settled(), @player.frame == frame_of(@project, boundary)
+  claim (result is not none) == is_open(@project, boundary)
+  claim if result is some(leader) { are_handicaps(@project, boundary, leader, @handicaps) }
 
   (previous, frame) = (@player.frame, @project.boundaries[boundary])
   @player.advance(frame)
   @availability.advance(frame)
+  proof bars_keep_order(old self, @availability)
+  @admit_openings(frame, proof_only(previous))
+  @admit_stragglers(frame, proof_only(previous))
+  spec admitted = self
+  leader =
+    end_shots(previous, @availability.usable_from, @player.played, edit @bases, edit @handicaps)
+  proof dropping_settles(admitted, boundary, @bases)
+  prove every source in 0..@project.takes.size {
+    gives_cost(@bases[source], @player.played[source], cost_to_end(@project, boundary, source))
+  } by {
+    base_gives_cost(self, boundary, source)
+  }
+
+  proof leader_is_cheapest(@project, boundary, @bases, @player.played, leader, @handicaps)
+  leader
+}
+
+// Takes in the shots that have become long enough.
+fn Search.admit_openings(edit self, frame: Frame, previous: ProofOnly<Int>) {
+  proved require @is_in_order(previous), frame == @player.frame
+  claim @is_in_order(previous), @is_line_short()
+
   while @waiting.first() is some(first)
       and frame - @project.boundaries[first.boundary] >= @shortest {
+    invariant @is_in_order(previous)
+
+    spec earlier = self
     Opening { boundary: start, bases } = @waiting.pop_front() else panic("there is an opening")
     usable_from = @availability.usable_from
     admit(
@@ -140,11 +206,15 @@ fn Search.reach(edit self, boundary: Size) -> Int? {
       edit @bases,
       edit @trail.good_starts_at(start),
     )
+    proof opening_is_admitted(
+      earlier,
+      previous,
+      Opening { boundary: start, bases },
+      @waiting.items(),
+      @bases,
+    )
     @spare.push(bases)
   }
-
-  @admit_stragglers(frame)
-  end_shots(previous, @availability.usable_from, @player.played, edit @bases, edit @handicaps)
 }
 
 // Keeps the shots from `start` that are usable, and cheaper than their takes' earlier ones.
@@ -155,11 +225,26 @@ simd fn admit(
   edit bases: [Base],
   edit good_starts: [u16],
 ) {
+  proved require bases.size == 16 * good_starts.size
+  claim opening.size >= bases.size,
+    every source, base in bases {
+      base == lowered((old bases)[source], opening[source], start, usable_from[source])
+    }
+
   simd512.enable()
   size = 16 * good_starts.size
   (offered, firsts) = (opening[..size], usable_from[..size])
   edit kept = bases[..size]
   for at, edit good in good_starts {
+    invariant every source in 0..size {
+      kept[source]
+        == if source < 16 * at {
+          lowered((old bases)[source], offered[source], start, firsts[source])
+        } else {
+          (old bases)[source]
+        }
+    }
+
     var usable = [Base(0); 16]
     for k in 0..16 {
       usable[k] = if start < firsts[16 * at + k] { no_shot } else { offered[16 * at + k] }
@@ -170,19 +255,62 @@ simd fn admit(
   }
 }
 
-fn Search.admit_stragglers(edit self, frame: Frame) {
-  for edit straggler in @stragglers {
-    source = straggler.source
-    while straggler.waiting.first() is some((boundary, base)) {
-      start = @project.boundaries[boundary]
-      if frame - start < @availability.minimums[source] { break }
-      if @availability.usable_from[source] <= start and base < @bases[source] {
-        @bases[source] = base
-        @trail.good_starts_at(boundary)[source / 16] |= u16(1) << (source % 16)
-      }
+fn Search.admit_stragglers(edit self, frame: Frame, previous: ProofOnly<Int>) {
+  proved require @is_in_order(previous), frame == @player.frame
+  claim @is_in_order(previous), @are_own_lines_short()
 
-      straggler.waiting.pop_front()
+  for at in 0..@stragglers.size {
+    invariant @is_in_order(previous)
+    invariant every done in 0..at {
+      is_own_line_short(@project, @availability, @opened, @stragglers[done])
     }
+
+    spec earlier = self
+    source = @stragglers[at].source
+    admit_straggler(
+      @project,
+      @availability,
+      frame,
+      edit @stragglers[at],
+      edit @bases[source],
+      edit @trail,
+      @opened,
+      previous,
+    )
+    proof straggler_is_admitted(earlier, previous, at, @stragglers, @bases)
+  }
+}
+
+inline fn admit_straggler(
+  project: Project,
+  availability: Availability,
+  frame: Frame,
+  edit straggler: Straggler,
+  edit kept: Base,
+  edit trail: Trail,
+  opened: ProofOnly<Int>,
+  previous: ProofOnly<Int>,
+) {
+  proved require frame == availability.now,
+    is_own_line(project, availability, opened, previous, straggler, kept)
+  claim is_own_line(project, availability, opened, previous, straggler, kept)
+  claim is_own_line_short(project, availability, opened, straggler)
+  claim straggler.source == old straggler.source, trail.size == old trail.size
+
+  source = straggler.source
+  while straggler.waiting.first() is some((boundary, base)) {
+    invariant is_own_line(project, availability, opened, previous, straggler, kept)
+
+    start = project.boundaries[boundary]
+    if frame - start < availability.minimums[source] { break }
+    if availability.usable_from[source] <= start and base < kept {
+      kept = base
+      trail.good_starts_at(boundary)[source / 16] |= u16(1) << (source % 16)
+    }
+
+    spec earlier = straggler.waiting.items()
+    straggler.waiting.pop_front()
+    prove every i, item in straggler.waiting.items() { item == earlier[i + 1] }
   }
 }
 
@@ -196,11 +324,21 @@ simd fn end_shots(
   edit handicaps: [Handicap],
 ) -> Int? {
   require usable_from.size == bases.size, played.size == bases.size, handicaps.size == bases.size
-  claim result is none or any handicap in handicaps { handicap != absent }
+  claim every source, base in bases {
+    base == if usable_from[source] > previous { no_shot } else { (old bases)[source] }
+  }
+
+  claim is_leader(result, bases, played, handicaps)
 
   simd512.enable()
   var leader = Int.max_value()
   for source in 0..bases.size {
+    invariant every each, base in bases {
+      base
+        == if each < source and usable_from[each] > previous { no_shot } else { (old bases)[each] }
+    }
+
+    invariant every done in 0..source { leader <= bases[done] + played[done] }
     invariant leader == Int.max_value()
       or any done in 0..source { leader == bases[done] + played[done] }
 
@@ -222,18 +360,87 @@ simd fn end_shots(
 
 // Starts a shot of each take, after its cheapest cut.
 fn Search.open(edit self, boundary: Size, leader: Int) {
+  proved require @is_settled(), boundary < @project.boundaries.size, is_open(@project, boundary)
+  proved require @player.frame == frame_of(@project, boundary),
+    has_opened(@project, @opened, boundary)
+  proved require every source in 0..@project.takes.size {
+    leader + @entries[source] == cost_to_begin(@project, boundary, source)
+  }
+
+  claim @is_settled(), has_opened(@project, @opened, boundary + 1)
+
+  proof opens_next(@project, @opened, boundary)
   var bases = @spare.pop() else List.filled(@bases.size, Base(no_shot))
   price_starts(leader, @entries, @player.played, edit bases)
   bases[@project.takes.size..].fill(no_shot)
-  for edit straggler in @stragglers {
-    straggler.waiting.push_back((boundary, replace(edit bases[straggler.source], no_shot)))
+  prove every source in 0..@project.takes.size {
+    bases[source] == base_from(@project, boundary, source)
+  } by {
+    prove @player.shows(source)
   }
 
+  set_aside(boundary, edit bases, edit @stragglers)
+  spec opening = Opening { boundary, bases }
   @waiting.push_back(Opening { boundary, bases })
+  @opened = proof_only(@opened + 1)
+  proof opening_joins_line(old self, opening, @waiting.items())
+  prove every at, straggler in @stragglers {
+    is_own_line(@project, @availability, @opened, max_frame, straggler, @bases[straggler.source])
+  } by {
+    shot_joins_own_line(old self, at, straggler)
+  }
+}
+
+// Moves each straggler's shot from an opening to its own line.
+inline fn set_aside(boundary: Size, edit bases: [Base], edit stragglers: [Straggler]) {
+  proved require are_in_order(stragglers)
+  claim every at, straggler in stragglers {
+    given = (old stragglers)[at]
+    straggler.source == given.source
+      and given.source < bases.size
+      and straggler.waiting.items()
+        == given.waiting.items() + [(boundary, (old bases)[given.source])]
+  }
+
+  claim every source, base in bases {
+    base
+      == if any straggler in old stragglers { straggler.source == source } {
+        no_shot
+      } else {
+        (old bases)[source]
+      }
+  }
+
+  for at in 0..stragglers.size {
+    invariant every each, straggler in stragglers {
+      given = (old stragglers)[each]
+      straggler.source == given.source
+        and if each < at {
+          given.source < bases.size
+            and straggler.waiting.items()
+              == given.waiting.items() + [(boundary, (old bases)[given.source])]
+        } else {
+          straggler.waiting.items() == given.waiting.items()
+        }
+    }
+
+    invariant every source, base in bases {
+      base
+        == if any done in 0..at { (old stragglers)[done].source == source } {
+          no_shot
+        } else {
+          (old bases)[source]
+        }
+    }
+
+    edit straggler = stragglers[at]
+    straggler.waiting.push_back((boundary, replace(edit bases[straggler.source], no_shot)))
+  }
 }
 
 simd fn price_starts(leader: Int, entries: [u16], played: [Played], edit bases: [Base]) {
   require 0 <= leader <= no_shot / 2, entries.size == bases.size, played.size == bases.size
+  claim every source, base in bases { base == leader + entries[source] - played[source] }
 
   simd512.enable()
   for source in 0..bases.size { bases[source] = leader + entries[source] - played[source] }

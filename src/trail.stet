@@ -1,13 +1,12 @@
 // What the search leaves behind at each boundary, so that the cheapest edit can be followed back
 // from the end. It comes to two bits for each take, and two bytes for each contender.
 import masks
-import masks
 import cpu/filters
 import cpu/simd512
 import ./cuts { Handicap }
 
 pub type Trail {
-  size: Size,  // the number of takes, with their padding
+  pub readonly size: Size,  // the number of takes, with their padding
 
   // A take's bit is set if a shot from this boundary beat all of that take's earlier starts.
   good_starts: List<u16>,

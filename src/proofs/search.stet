@@ -1,0 +1,688 @@
+// Why the search finds the plain search's cost.
+//
+// A take's base is always the lowest of its shots that have left their line and are still usable.
+// A shot leaves its line just when it's long enough, so those are the shots that the plain search
+// tries.
+part of search
+
+// Where shots may start
+
+spec fn is_open(project: Project, boundary: Int) -> Bool {
+  opaque
+
+  boundary == 0
+    or any source in 0..project.takes.size { cost_to_end(project, boundary, source) != impossible }
+}
+
+spec fn open_before(project: Project, end: Int) -> [Int] {
+  opaque
+
+  claim every start in result { 0 <= start < end and is_open(project, start) }
+  claim every j in 0..result.size {
+    every i in 0..j { result[i] < result[j] }
+  }
+
+  claim result.size <= max(end, 0)
+
+  if end <= 0 { return [] }
+  open_before(project, end - 1) + if is_open(project, end - 1) { [end - 1] } else { [] }
+}
+
+spec fn starts(project: Project) -> [Int] { open_before(project, project.boundaries.size) }
+
+proof fn open_is_listed(project: Project, end: Int, boundary: Int) {
+  require 0 <= boundary < end, is_open(project, boundary)
+  claim open_before(project, end).has(boundary)
+
+  if boundary < end - 1 { open_is_listed(project, end - 1, boundary) }
+}
+
+// The first `opened` starts are those before this boundary.
+spec fn has_opened(project: Project, opened: Int, boundary: Int) -> Bool {
+  0 <= opened <= starts(project).size
+    and every at, start in starts(project) { (at < opened) == (start < boundary) }
+}
+
+proof fn opens_next(project: Project, opened: Int, boundary: Int) {
+  require has_opened(project, opened, boundary),
+    0 <= boundary < project.boundaries.size,
+    is_open(project, boundary)
+  claim opened < starts(project).size,
+    starts(project)[opened] == boundary,
+    has_opened(project, opened + 1, boundary + 1)
+
+  open_is_listed(project, project.boundaries.size, boundary)
+}
+
+// Bases
+
+spec fn base_from(project: Project, start: Int, source: Int) -> Int {
+  cost_to_begin(project, start, source)
+    - price_until(project.footage(source), frame_of(project, start))
+}
+
+spec fn lowered(base: Int, offered: Int, start: Int, usable_from: Int) -> Int {
+  if start < usable_from { base } else { min(base, offered) }
+}
+
+// A take's lowest base, among its usable shots from the first `count` starts.
+spec fn lowest_base(project: Project, count: Int, source: Int, usable_from: Int) -> Int {
+  opaque
+
+  claim result <= no_shot
+
+  start = starts(project).get(count - 1) else return no_shot
+  earlier = lowest_base(project, count - 1, source, usable_from)
+  lowered(earlier, base_from(project, start, source), frame_of(project, start), usable_from)
+}
+
+proof fn lowest_base_is_lowest(project: Project, count: Int, source: Int, usable_from: Int) {
+  require 0 <= count <= starts(project).size
+
+  spec lowest = lowest_base(project, count, source, usable_from)
+  claim every at in 0..count {
+    start = starts(project)[at]
+    frame_of(project, start) < usable_from or lowest <= base_from(project, start, source)
+  }
+
+  claim lowest == no_shot or any at in 0..count {
+    start = starts(project)[at]
+    frame_of(project, start) >= usable_from and lowest == base_from(project, start, source)
+  }
+
+  if count > 0 {
+    lowest_base_is_lowest(project, count - 1, source, usable_from)
+  }
+}
+
+// The first `count` starts have left this take's line, and are at least its minimum ago. If it was
+// barred after frame `previous`, its base is about to be dropped, and may be anything.
+spec fn has_admitted(
+  project: Project,
+  availability: Availability,
+  source: Int,
+  count: Int,
+  previous: Int,
+  base: Int,
+) -> Bool {
+  usable_from = availability.usable_from.get(source) else return false
+  0 <= count <= starts(project).size
+    and (count == 0
+      or availability.now - frame_of(project, starts(project)[count - 1])
+        >= availability.minimums[source])
+    and (usable_from > previous or base == lowest_base(project, count, source, usable_from))
+}
+
+// The start after the first `count` is too recent for a shot of this length, or is yet to come.
+spec fn is_too_recent(project: Project, now: Int, count: Int, opened: Int, minimum: Int) -> Bool {
+  start = starts(project).get(count) else return true
+  count == opened or now - frame_of(project, start) < minimum
+}
+
+// The lines
+
+spec fn is_opening(
+  project: Project,
+  minimums: [Frame],
+  shortest: Int,
+  start: Int,
+  opening: Opening,
+) -> Bool {
+  opaque
+
+  claim if result { opening.boundary == start }
+
+  opening.boundary == start
+    and opening.bases.size == minimums.size
+    and every source, base in opening.bases {
+      is_in_line = source < project.takes.size and minimums[source] <= shortest
+      base == if is_in_line { base_from(project, start, source) } else { no_shot }
+    }
+}
+
+// The common line has the latest of the openings, and those before them have been admitted.
+spec fn is_line(
+  project: Project,
+  availability: Availability,
+  shortest: Int,
+  opened: Int,
+  previous: Int,
+  line: [Opening],
+  bases: [Base],
+) -> Bool {
+  opaque
+
+  count = opened - line.size
+  0 <= count
+    and opened <= starts(project).size
+    and bases.size == availability.minimums.size
+    and (every at, opening in line {
+      is_opening(project, availability.minimums, shortest, starts(project)[count + at], opening)
+    })
+    and every source, base in bases {
+      if source >= project.takes.size {
+        base == no_shot
+      } else {
+        availability.minimums[source] > shortest
+          or has_admitted(project, availability, source, count, previous, base)
+      }
+    }
+}
+
+spec fn is_own_line(
+  project: Project,
+  availability: Availability,
+  opened: Int,
+  previous: Int,
+  straggler: Straggler,
+  base: Int,
+) -> Bool {
+  opaque
+
+  line = straggler.waiting.items()
+  count = opened - line.size
+  opened <= starts(project).size
+    and has_admitted(project, availability, straggler.source, count, previous, base)
+    and every at, item in line {
+      item.0 == starts(project)[count + at]
+        and item.1 == base_from(project, item.0, straggler.source)
+    }
+}
+
+spec fn are_own_lines(
+  project: Project,
+  availability: Availability,
+  opened: Int,
+  previous: Int,
+  stragglers: [Straggler],
+  bases: [Base],
+) -> Bool {
+  every straggler in stragglers {
+    straggler.source < bases.size
+      and is_own_line(project, availability, opened, previous, straggler, bases[straggler.source])
+  }
+}
+
+spec fn are_in_order(stragglers: [Straggler]) -> Bool {
+  every j in 0..stragglers.size {
+    every i in 0..j { stragglers[i].source < stragglers[j].source }
+  }
+}
+
+// They're those of the first `count` takes whose minimums are longer than the shortest.
+spec fn are_stragglers(
+  stragglers: [Straggler],
+  count: Int,
+  minimums: [Frame],
+  shortest: Int,
+) -> Bool {
+  count <= minimums.size
+    and are_in_order(stragglers)
+    and (every straggler in stragglers {
+      straggler.source < count and minimums[straggler.source] > shortest
+    })
+    and every source in 0..count {
+      minimums[source] == shortest or any straggler in stragglers { straggler.source == source }
+    }
+}
+
+spec fn is_own_line_short(
+  project: Project,
+  availability: Availability,
+  opened: Int,
+  straggler: Straggler,
+) -> Bool {
+  minimum = availability.minimums.get(straggler.source) else return false
+  is_too_recent(project, availability.now, opened - straggler.waiting.items().size, opened, minimum)
+}
+
+spec fn Search.is_line_short(self) -> Bool {
+  is_too_recent(@project, @availability.now, @opened - @waiting.items().size, @opened, @shortest)
+}
+
+spec fn Search.are_own_lines_short(self) -> Bool {
+  every straggler in @stragglers {
+    is_own_line_short(@project, @availability, @opened, straggler)
+  }
+}
+
+spec fn Search.is_set_up(self) -> Bool {
+  @player.is_in_step()
+    and identical(@player.takes, @project.takes[..])
+    and @availability.now == @player.frame
+    and @availability.rules == @project.rules
+    and is_complete(@project.rules, @availability.order)
+    and @bases.size == @player.after.size
+    and @bases.size == @availability.minimums.size
+    and @bases.size == @trail.size
+    and @bases.size == @entries.size
+    and are_stragglers(@stragglers, @project.takes.size, @availability.minimums, @shortest)
+}
+
+spec fn Search.is_in_order(self, previous: Int) -> Bool {
+  @is_set_up()
+    and is_line(@project, @availability, @shortest, @opened, previous, @waiting.items(), @bases)
+    and are_own_lines(@project, @availability, @opened, previous, @stragglers, @bases)
+}
+
+// No base is waiting to be dropped.
+spec fn Search.is_settled(self) -> Bool { @is_in_order(max_frame) }
+
+// The steps. Each lemma takes the search as it was before its step.
+
+proof fn bars_keep_order(search: Search, after: Availability) {
+  spec before = search.availability
+
+  require search.is_settled(), before.now <= after.now, after.minimums == before.minimums
+  require every source, first in after.usable_from {
+    first == before.usable_from[source] or first > before.now
+  }
+
+  claim is_line(
+    search.project,
+    after,
+    search.shortest,
+    search.opened,
+    before.now,
+    search.waiting.items(),
+    search.bases,
+  )
+  claim are_own_lines(
+    search.project, after, search.opened, before.now, search.stragglers, search.bases,
+  )
+}
+
+proof fn opening_is_admitted(
+  search: Search,
+  previous: Int,
+  opening: Opening,
+  rest: [Opening],
+  bases: [Base],
+) {
+  spec (project, availability, line) = (search.project, search.availability, search.waiting.items())
+  spec start = frame_of(project, opening.boundary)
+
+  require search.is_in_order(previous), line == [opening] + rest
+  require availability.now - start >= search.shortest,
+    bases.size == search.bases.size,
+    opening.bases.size >= bases.size
+  require every source, base in bases {
+    base == lowered(
+      search.bases[source],
+      opening.bases[source],
+      start,
+      availability.usable_from[source],
+    )
+  }
+
+  claim is_line(project, availability, search.shortest, search.opened, previous, rest, bases)
+  claim are_own_lines(project, availability, search.opened, previous, search.stragglers, bases)
+
+  prove line[0] == opening, every at, later in rest { later == line[at + 1] }
+  prove is_opening(
+    project,
+    availability.minimums,
+    search.shortest,
+    starts(project)[search.opened - line.size],
+    opening,
+  )
+  prove every source, base in bases {
+    availability.minimums[source] <= search.shortest or base == search.bases[source]
+  }
+}
+
+proof fn straggler_is_admitted(
+  search: Search,
+  previous: Int,
+  at: Int,
+  later: [Straggler],
+  bases: [Base],
+) {
+  spec (project, availability, earlier) = (search.project, search.availability, search.stragglers)
+
+  require search.is_in_order(previous)
+  require 0 <= at < earlier.size, later.size == earlier.size, bases.size == search.bases.size
+
+  spec source = earlier[at].source
+
+  require later[at].source == source,
+    every each, straggler in later { each == at or identical(straggler, earlier[each]) }
+  require every each, base in bases { each == source or base == search.bases[each] }
+  require is_own_line(project, availability, search.opened, previous, later[at], bases[source])
+
+  claim is_line(
+    project,
+    availability,
+    search.shortest,
+    search.opened,
+    previous,
+    search.waiting.items(),
+    bases,
+  )
+  claim are_own_lines(project, availability, search.opened, previous, later, bases)
+  claim are_stragglers(later, project.takes.size, availability.minimums, search.shortest)
+
+  prove every each, straggler in earlier { later[each].source == straggler.source }
+}
+
+proof fn dropped_base_is_lowest(
+  project: Project,
+  opened: Int,
+  boundary: Int,
+  count: Int,
+  source: Int,
+  usable_from: Int,
+) {
+  require has_opened(project, opened, boundary),
+    0 <= count <= opened,
+    0 < boundary < project.boundaries.size
+  claim usable_from <= frame_of(project, boundary - 1)
+    or lowest_base(project, count, source, usable_from) == no_shot
+
+  boundaries_rise(project)
+  lowest_base_is_lowest(project, count, source, usable_from)
+}
+
+proof fn dropping_settles(search: Search, boundary: Int, bases: [Base]) {
+  spec (project, availability, opened) = (search.project, search.availability, search.opened)
+  spec previous = frame_of(project, boundary - 1)
+
+  require 0 < boundary < project.boundaries.size,
+    search.is_in_order(previous),
+    has_opened(project, opened, boundary)
+  require bases.size == search.bases.size,
+    every source, base in bases {
+      base
+        == if availability.usable_from[source] > previous { no_shot } else { search.bases[source] }
+    }
+
+  claim is_line(
+    project,
+    availability,
+    search.shortest,
+    opened,
+    max_frame,
+    search.waiting.items(),
+    bases,
+  )
+  claim are_own_lines(project, availability, opened, max_frame, search.stragglers, bases)
+
+  count = opened - search.waiting.items().size
+  prove 0 <= count
+  prove every source, first in availability.usable_from {
+    first <= previous or lowest_base(project, count, source, first) == no_shot
+  } by {
+    dropped_base_is_lowest(project, opened, boundary, count, source, first)
+  }
+
+  prove every straggler in search.stragglers {
+    is_own_line(project, availability, opened, max_frame, straggler, bases[straggler.source])
+  } by {
+    source = straggler.source
+    prove is_own_line(project, availability, opened, previous, straggler, search.bases[source])
+    dropped_base_is_lowest(
+      project,
+      opened,
+      boundary,
+      opened - straggler.waiting.items().size,
+      source,
+      availability.usable_from[source],
+    )
+  }
+}
+
+proof fn opening_joins_line(search: Search, opening: Opening, longer: [Opening]) {
+  spec (project, availability, opened) = (search.project, search.availability, search.opened)
+
+  require search.is_settled(),
+    longer == search.waiting.items() + [opening],
+    0 <= opened < starts(project).size
+  require is_opening(
+    project,
+    availability.minimums,
+    search.shortest,
+    starts(project)[opened],
+    opening,
+  )
+
+  claim is_line(project, availability, search.shortest, opened + 1, max_frame, longer, search.bases)
+}
+
+proof fn shot_joins_own_line(search: Search, at: Int, later: Straggler) {
+  spec (project, availability, opened) = (search.project, search.availability, search.opened)
+
+  require search.is_settled(),
+    0 <= at < search.stragglers.size,
+    later.source == search.stragglers[at].source
+  require 0 <= opened < starts(project).size
+
+  spec (line, longer, start) =
+    (search.stragglers[at].waiting.items(), later.waiting.items(), starts(project)[opened])
+
+  require longer.size == line.size + 1, longer[..line.size] == line
+  require longer[line.size].0 == start,
+    longer[line.size].1 == base_from(project, start, later.source)
+
+  claim is_own_line(project, availability, opened + 1, max_frame, later, search.bases[later.source])
+
+  prove is_own_line(
+    project,
+    availability,
+    opened,
+    max_frame,
+    search.stragglers[at],
+    search.bases[later.source],
+  )
+}
+
+// From bases to costs
+
+// No real cost comes near this.
+const far_off = 1 << 56
+
+spec fn gives_cost(base: Int, played: Int, cost: Int) -> Bool {
+  if base == no_shot { cost == impossible } else { cost == base + played and base < far_off }
+}
+
+proof fn begins_if_open(project: Project, start: Int, source: Int) {
+  require 0 <= start < project.boundaries.size
+
+  spec cost = cost_to_begin(project, start, source)
+  claim if is_open(project, start) { 0 <= cost < far_off } else { cost == impossible }
+
+  begin_is_in_range(project, start, source)
+  if start > 0 {
+    begins_cheapest(project, start, source)
+    prove every previous in 0..project.takes.size {
+      cost_to_end(project, start, previous) == impossible
+        or cost_after(project, start, previous, source) < far_off
+    } by {
+      end_is_in_range(project, start, previous)
+    }
+  }
+}
+
+// The search has got to boundary `end`, and this take has admitted just the starts that it should.
+spec fn is_caught_up(search: Search, end: Int, count: Int, source: Int) -> Bool {
+  (project, availability) = (search.project, search.availability)
+  0 < end < project.boundaries.size
+    and availability.now == frame_of(project, end)
+    and availability.rules == project.rules
+    and is_complete(project.rules, availability.order)
+    and has_opened(project, search.opened, end)
+    and count <= search.opened
+    and 0 <= source < search.bases.size
+    and has_admitted(project, availability, source, count, max_frame, search.bases[source])
+    and is_too_recent(
+      project,
+      availability.now,
+      count,
+      search.opened,
+      availability.minimums[source],
+    )
+}
+
+// The shots that may run up to `end` are the usable ones that have been admitted.
+proof fn runs_if_admitted(search: Search, end: Int, count: Int, source: Int, at: Int) {
+  require is_caught_up(search, end, count, source), 0 <= at < search.opened
+
+  spec (project, availability) = (search.project, search.availability)
+  spec start = frame_of(project, starts(project)[at])
+  claim may_run(project, source, starts(project)[at], end)
+    == (at < count and availability.usable_from[source] <= start)
+
+  boundaries_rise(project)
+  says_what_is_let(availability)
+  prove 0 <= start < availability.now
+  prove (at < count) == (availability.now - start >= availability.minimums[source])
+  prove may_run(project, source, starts(project)[at], end)
+    == all_let(project.rules, availability.order, source, start, availability.now)
+}
+
+proof fn lowest_base_gives_cost(search: Search, end: Int, count: Int, source: Int) {
+  require is_caught_up(search, end, count, source)
+
+  spec (project, availability, base) = (search.project, search.availability, search.bases[source])
+  spec played = price_until(project.footage(source), availability.now)
+  claim gives_cost(base, played, cost_to_end(project, end, source))
+
+  usable_from = availability.usable_from[source]
+  cost = if base == no_shot { impossible } else { base + played }
+  boundaries_rise(project)
+  lowest_base_is_lowest(project, count, source, usable_from)
+  ends_cheapest(project, end, source)
+  prove every at in 0..search.opened {
+    start = starts(project)[at]
+    may_run(project, source, start, end) == (at < count and usable_from <= frame_of(project, start))
+      and base_from(project, start, source) < far_off
+      and cost_from(project, start, end, source) == base_from(project, start, source) + played
+  } by {
+    runs_if_admitted(search, end, count, source, at)
+    begins_if_open(project, starts(project)[at], source)
+  }
+
+  prove cost_to_end(project, end, source) <= cost
+  prove every start in 0..end {
+    not may_run(project, source, start, end) or cost <= cost_from(project, start, end, source)
+  } by {
+    begins_if_open(project, start, source)
+    prices.footage_is_in_range(project.footage(source), frame_of(project, start), availability.now)
+    if is_open(project, start) { open_is_listed(project, project.boundaries.size, start) }
+  }
+}
+
+proof fn base_gives_cost(search: Search, end: Int, source: Int) {
+  spec project = search.project
+
+  require 0 < end < project.boundaries.size, search.player.frame == frame_of(project, end)
+  require search.is_settled(), search.is_line_short(), search.are_own_lines_short()
+  require has_opened(project, search.opened, end), 0 <= source < project.takes.size
+
+  claim gives_cost(
+    search.bases[source],
+    search.player.played[source],
+    cost_to_end(project, end, source),
+  )
+
+  prove search.player.shows(source)
+  size = if search.stragglers.first_where(each => each.source == source) is some(straggler) {
+    straggler.waiting.items().size
+  } else {
+    search.waiting.items().size
+  }
+
+  lowest_base_gives_cost(search, end, search.opened - size, source)
+}
+
+// What `end_shots` works out.
+spec fn is_leader(leader: Int?, bases: [Base], played: [Played], handicaps: [Handicap]) -> Bool {
+  if played.size != bases.size or handicaps.size != bases.size { return false }
+  lowest = leader else return every source, base in bases { base + played[source] > no_shot / 2 }
+  lowest <= no_shot / 2
+    and (any source in 0..bases.size { lowest == bases[source] + played[source] })
+    and every source, base in bases {
+      behind = base + played[source] - lowest
+      behind >= 0
+        and handicaps[source] == if base == no_shot { absent } else { min(behind, 25_000) }
+    }
+}
+
+spec fn are_handicaps(project: Project, end: Int, leader: Int, handicaps: [Handicap]) -> Bool {
+  opaque
+
+  claim if result { is_cost_until(project, end, leader) and handicaps.has(0) }
+
+  leader < far_off
+    and project.takes.size <= handicaps.size
+    and is_cost_until(project, end, leader)
+    and every source, handicap in handicaps {
+      cost = if source < project.takes.size {
+        cost_to_end(project, end, source)
+      } else {
+        impossible
+      }
+
+      handicap == if cost == impossible { absent } else { min(cost - leader, 25_000) }
+    }
+}
+
+proof fn leader_is_cheapest(
+  project: Project,
+  end: Int,
+  bases: [Base],
+  played: [Played],
+  leader: Int?,
+  handicaps: [Handicap],
+) {
+  require 0 < end < project.boundaries.size,
+    project.takes.size <= bases.size,
+    is_leader(leader, bases, played, handicaps)
+  require every source in project.takes.size..bases.size { bases[source] == no_shot }
+  require every source in 0..project.takes.size {
+    gives_cost(bases[source], played[source], cost_to_end(project, end, source))
+  }
+
+  claim (leader is not none) == is_open(project, end)
+  claim if leader is some(lowest) { are_handicaps(project, end, lowest, handicaps) }
+
+  prove every source in 0..project.takes.size {
+    cost_to_end(project, end, source) == impossible or cost_to_end(project, end, source) < far_off
+  } by {
+    end_is_in_range(project, end, source)
+  }
+}
+
+// A capped handicap never wins unless the leader's cut ties with it, so the cap changes no entry.
+proof fn entry_is_cheapest(
+  project: Project,
+  start: Int,
+  leader: Int,
+  handicaps: [Handicap],
+  player: Player,
+  source: Int,
+  entry: Int,
+) {
+  require start > 0,
+    player.frame == frame_of(project, start),
+    player.frame > 0,
+    0 <= source < project.takes.size
+  require player.is_in_step(),
+    identical(player.takes, project.takes[..]),
+    are_handicaps(project, start, leader, handicaps)
+  require is_lowest(entry, handicaps, player.before, player.after[source], project.penalties)
+  claim leader + entry == cost_to_begin(project, start, source)
+
+  begins_cheapest(project, start, source)
+  prove player.shows(source)
+  prove every previous in 0..project.takes.size {
+    total_of(handicaps[previous], player.before[previous], player.after[source], project.penalties)
+      == handicaps[previous]
+        + cost_after(project, start, previous, source)
+        - cost_to_end(project, start, previous)
+  } by {
+    prove player.shows(previous)
+  }
+
+  prove entry <= 25_000
+  prove leader + entry <= cost_to_begin(project, start, source)
+}
