@@ -1,6 +1,8 @@
 // Converts between frames and times as people write them. Nothing here uses floats, whose error
 // could move a time that's exactly on a frame to the frame beside it.
-import ./project { Frame }
+part proofs/times
+
+import ./project { Frame, max_frame }
 
 type RateTerm = Int where 1 <= it <= 1_000_000
 
@@ -27,26 +29,82 @@ fn fraction_named(text: Str) -> Str {
 // A time that's halfway between two frames is nearest to the later one.
 pub type Rounding = down | nearest | up
 
+pub spec fn rounded(top: Int, bottom: Int, rounding: Rounding) -> Int {
+  opaque
+
+  if bottom <= 0 { return 0 }
+  match rounding {
+    :down => top / bottom
+    :nearest => (2 * top + bottom) / (2 * bottom)
+    :up => (top + bottom - 1) / bottom
+  }
+}
+
+spec fn number_in(digits: [u8]) -> Int? {
+  if digits.size == 0 or any byte in digits { digit_of(byte) >= 10 } { return none }
+  value_of_digits(digits, 10)
+}
+
+spec fn whole_seconds_in(text: [u8]) -> Int? {
+  (minutes, some(digits)) = text.cut(':') else return number_in(text)
+  seconds = try number_in(digits)
+  if digits.size != 2 or seconds >= 60 { return none }
+  60 * (try number_in(minutes)) + seconds
+}
+
+// The frame that a time names, by exact arithmetic on numbers of any size.
+pub spec fn frame_named(rate: FrameRate, text: [u8], rounding: Rounding) -> Int? {
+  if text.last() == 'f' { return number_in(text[..text.size - 1]) }
+  (whole, fraction) = text.cut('.')
+  digits = fraction else ['0']
+  unit = pow10(digits.size)
+  seconds = (try whole_seconds_in(whole)) * unit + (try number_in(digits))
+  rounded(seconds * rate.frames, unit * rate.seconds, rounding)
+}
+
+pub spec fn is_frame_named(frame: Frame?, rate: FrameRate, text: [u8], rounding: Rounding) -> Bool {
+  if frame_named(rate, text, rounding) is some(named) and named <= max_frame {
+    frame is some(found) and found == named
+  } else {
+    frame is none
+  }
+}
+
 // Reads seconds (83.25), minutes and seconds (1:23.25) or a number of frames (1998f). Returns none
 // if the text is none of those, or the time is too large.
 pub fn FrameRate.parse_time(self, text: Str, rounding: Rounding) -> Frame? {
-  tested claim same as FrameRate.parse_any_time
+  claim is_frame_named(result, self, text, rounding)
+  claim same as FrameRate.parse_any_time
 
   ticks = short_seconds(text) else return @parse_any_time(text, rounding)
+  proof ticks_name_the_frame(self, text, ticks, rounding)
   @frame_at(ticks, rounding)
 }
 
 // Reads the usual kind of time, which is seconds with up to four digits on each side of the point.
 fn short_seconds(text: Str) -> Ticks? {
+  claim if result is some(ticks) { are_ticks_of(text, ticks) }
+
   var ticks = 0, at = 0
   while at < min(text.size, 4) and text[at].is_digit() {
+    invariant 0 <= at <= min(text.size, 4), every byte in text.bytes[..at] { digit_of(byte) < 10 }
+    invariant ticks == ticks_per_second * value_of_digits(text.bytes[..at], 10)
+    invariant 0 <= ticks <= ticks_per_second * [0, 9, 99, 999, 9999][at]
+
     (ticks, at) = (10 * ticks + ticks_per_second * Int(text[at] - '0'), at + 1)
   }
 
   if at == 0 { return none }
+  proof whole_part_is_cut(text, at)
   if at == text.size { return ticks }
   if text[at] != '.' or not (1 < text.size - at <= 5) { return none }
-  for place, byte in text.bytes[at + 1..] {
+  spec whole = ticks
+  digits = text.bytes[at + 1..]
+  for place, byte in digits {
+    invariant every done in digits[..place] { digit_of(done) < 10 }
+    invariant ticks == whole + ticks_of_digits(value_of_digits(digits[..place], 10), place)
+    invariant whole <= ticks <= whole + 9000 * place
+
     ticks += [1000, 100, 10, 1][place] * try byte.to_digit(10)
   }
 
@@ -54,13 +112,35 @@ fn short_seconds(text: Str) -> Ticks? {
 }
 
 fn FrameRate.parse_any_time(self, text: Str, rounding: Rounding) -> Frame? {
+  claim is_frame_named(result, self, text, rounding)
+
   if text.strip_suffix("f") is some(count) { return Frame.of(try count.parse_digits(10)) }
 
   (whole, fraction) = text.cut('.')
 
   // Counting in half frames lets one division serve for all three roundings.
   scale = 2 * @frames
-  (carry, is_whole) = try scale_fraction(fraction else "0", scale)
+  digits = fraction else "0"
+  (carry, is_whole) = try scale_fraction(digits, scale)
+  prove if whole_seconds_in(whole) is some(seconds) {
+    frame_named(self, text, rounding)
+      == some(frame_of_halves(seconds * scale + carry, is_whole, @seconds, rounding))
+  } by {
+    halves_name_the_frame(
+      self,
+      whole_seconds_in(whole) else 0,
+      value_of_digits(digits, 10),
+      pow10(digits.size),
+      carry,
+      is_whole,
+      rounding,
+    )
+  }
+
+  prove if whole_seconds_in(whole) is some(seconds) and seconds * scale + carry > Int.max_value() {
+    frame_of_halves(seconds * scale + carry, is_whole, @seconds, rounding) > max_frame
+  }
+
   scaled = try (try (try whole_seconds(whole)).checked_mul(scale)).checked_add(carry)
   halves = scaled / @seconds
   is_on_frame = is_whole and scaled % (2 * @seconds) == 0
@@ -78,6 +158,9 @@ pub const ticks_per_second = 10_000
 pub type Ticks = Int where 0 <= it < 1 << 42
 
 pub inline fn FrameRate.frame_at(self, ticks: Ticks, rounding: Rounding) -> Frame? {
+  spec frame = rounded(ticks * @frames, @seconds * ticks_per_second, rounding)
+  claim if result is some(found) { found == frame } else { frame > max_frame }
+
   unit = @seconds * ticks_per_second
   nudge = match rounding {
     :down => 0
@@ -89,6 +172,12 @@ pub inline fn FrameRate.frame_at(self, ticks: Ticks, rounding: Rounding) -> Fram
 }
 
 fn whole_seconds(text: Str) -> Int? {
+  claim if whole_seconds_in(text) is some(seconds) and seconds <= Int.max_value() {
+    result is some(found) and found == seconds
+  } else {
+    result is none
+  }
+
   (before, after) = text.cut(':')
   first = try before.parse_digits(10)
   digits = after else return first
@@ -100,9 +189,32 @@ fn whole_seconds(text: Str) -> Int? {
 // Multiplies 0.DIGITS by `scale` as on paper, so there may be any number of digits. Returns the
 // whole part of the product, and whether that's all of it.
 fn scale_fraction(digits: Str, scale: Int) -> (Int, Bool)? {
+  proved require 0 < scale <= 2_000_000
+  claim (result is none) == (number_in(digits) is none)
+  claim if result is some((carry, is_whole)) {
+    is_product(value_of_digits(digits, 10) * scale, pow10(digits.size), carry, is_whole)
+  }
+
   if digits.is_empty() { return none }
   var carry = 0, is_whole = true
-  for byte in reverse digits.bytes {
+  for at, byte in reverse digits.bytes {
+    invariant 0 <= carry < scale, every done in at..digits.size { digit_of(digits[done]) < 10 }
+    invariant is_product(
+      value_of_digits(digits.bytes[at..], 10) * scale,
+      pow10(digits.size - at),
+      carry,
+      is_whole,
+    )
+
+    proof first_digit_counts(digits.bytes[at..])
+    proof product_takes_digit(
+      digit_of(byte),
+      value_of_digits(digits.bytes[at + 1..], 10),
+      pow10(digits.size - at - 1),
+      scale,
+      carry,
+      is_whole,
+    )
     product = Int(try byte.to_digit(10)) * scale + carry
     (carry, is_whole) = (product / 10, is_whole and product % 10 == 0)
   }
