@@ -2,6 +2,7 @@
 part proofs/availability
 
 import ./project { Frame, Project, Rule, Shot, are_rising, boundaries_rise }
+import ./reach { Terms, can_reach, is_keepable, no_clash_if_keepable, shot_reaches }
 import ./validity { is_an_edit, is_honored_by, lets }
 
 // Says whether the rules at the positions in `order` let a take run from `start` to `end`.
@@ -146,6 +147,7 @@ pub fn reachable(boundaries: [Frame], take availability: Availability) -> List<F
   proved require are_rising(boundaries), boundaries.first() == 0, availability.now == 0
   claim are_rising(result), result.first() == 0, every frame in result { boundaries.has(frame) }
   claim is_closed(old availability, boundaries, boundaries.size, result)
+  claim every frame in result { can_reach(terms_on(old availability, boundaries), frame) }
 
   spec initial = availability
   shortest = availability.minimums.min() else panic("there is a take")
@@ -158,6 +160,7 @@ pub fn reachable(boundaries: [Frame], take availability: Availability) -> List<F
     invariant are_rising(reached), reached.first() == 0, ripe <= reached.size
     invariant every frame in reached { frame <= boundaries[at - 1] and boundaries.has(frame) }
     invariant is_closed(initial, boundaries, at, reached)
+    invariant every frame in reached { can_reach(terms_on(initial, boundaries), frame) }
 
     end = boundaries[at]
     availability.advance(end)
@@ -165,9 +168,11 @@ pub fn reachable(boundaries: [Frame], take availability: Availability) -> List<F
     while ripe < reached.size and end - reached[ripe] >= shortest { ripe += 1 }
     starts = reached[..ripe]
     if availability.can_end(source, starts, end) {
+      proof end_is_reached(availability, boundaries, source, starts)
       reached.push(end)
     } else if availability.find_take(starts, end) is some(other) {
       source = other
+      proof end_is_reached(availability, boundaries, source, starts)
       reached.push(end)
     } else if availability.usable_from.all(first => first > reached[reached.size - 1]) {
       proof bars_are_lasting(availability)
@@ -180,6 +185,12 @@ pub fn reachable(boundaries: [Frame], take availability: Availability) -> List<F
 
 fn Availability.find_take(self, starts: [Frame], end: Frame) -> Size? {
   proved require are_rising(starts)
+  claim if result is some(source) {
+    source < @usable_from.size and any start in starts {
+      start >= @usable_from[source] and end - start >= @minimums[source]
+    }
+  }
+
   claim if result is none {
     every source in 0..@usable_from.size {
       every start in starts {
@@ -211,7 +222,7 @@ fn Availability.can_end(self, source: Size, starts: [Frame], end: Frame) -> Bool
 // Says whether some edit keeps the rules in `order`. Prices don't matter for that.
 pub fn has_edit(project: Project, order: [Size]) -> Bool {
   proved require is_in_song_order(project.rules, order)
-  claim result or do_clash(project, order)
+  claim result != do_clash(project, order), not result or is_keepable(project, order)
 
   proof boundaries_rise(project)
   availability = Availability.new(project.takes.size, project.rules, order)
@@ -219,6 +230,10 @@ pub fn has_edit(project: Project, order: [Size]) -> Bool {
   reached = reachable(project.boundaries, availability)
   prove if not reached.has(project.length()) { do_clash(project, order) } by {
     clash_if_unreached(project, terms, reached)
+  }
+
+  prove if is_keepable(project, order) { not do_clash(project, order) } by {
+    no_clash_if_keepable(project, order)
   }
 
   reached.last() == project.length()

@@ -213,3 +213,36 @@ pub proof fn lets_if_kept(project: Project, order: [Size], shot: Shot) {
   claim validity.keeps_rules(project, shot)
     == all_let(project.rules, order, shot.source, shot.span.start, shot.span.end)
 }
+
+pub spec fn terms_on(availability: Availability, boundaries: [Frame]) -> Terms {
+  Terms {
+    boundaries,
+    take_count: availability.minimums.size,
+    rules: availability.rules,
+    order: availability.order,
+  }
+}
+
+proof fn end_is_reached(
+  availability: Availability,
+  boundaries: [Frame],
+  source: Int,
+  starts: [Frame],
+) {
+  spec (terms, end) = (terms_on(availability, boundaries), availability.now)
+
+  require 0 <= source < availability.minimums.size,
+    boundaries.has(end),
+    every start in starts { can_reach(terms, start) }
+
+  spec (first, minimum) = (availability.usable_from[source], availability.minimums[source])
+
+  require any start in starts { start >= first and end - start >= minimum }
+
+  claim can_reach(terms, end)
+
+  if starts.first_where(start => start >= first and end - start >= minimum) is some(start) {
+    says_if_let(availability, source, start, end)
+    shot_reaches(terms, source, start, end)
+  }
+}
