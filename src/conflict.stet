@@ -2,29 +2,39 @@
 //
 // It goes from the last rule to the first, and drops each one that the conflict can do without. A
 // conflict may take a line for every take, so most lines are judged by looking at just their take.
+part proofs/conflict
+
 import ./availability {
-  Availability, do_clash, has_edit, in_song_order, is_in_song_order, more_rules_clash, reachable,
+  Availability, all_let, are_minimums, do_clash, has_edit, in_song_order, is_complete,
+  is_in_song_order, meets_minimums, more_rules_clash, reachable, terms_on,
 }
 import ./project { Frame, Project, Rule, Span, are_rising, boundaries_rise, max_frame }
+import ./reach {
+  Terms, can_finish, can_reach, fewer_rules_reach, has_shot, is_keepable, no_clash_if_keepable,
+  runs_join, shot_reaches, terms_of,
+}
+import ./validity { lets }
 
 // Returns the positions, in rising order, of some rules that no edit can keep together. None of
 // them is spare: without any one, the others could be kept. The project may have other conflicts
 // too.
 pub fn clashing_rules(project: Project) -> List<Size> {
   claim do_clash(project, result)
+  claim every spared in result { not do_clash(project, result.filter(at => at != spared)) }
 
   var inquiry = Inquiry.new(project)
   if inquiry.can_keep(inquiry.unjudged) { panic("the search missed an edit") }
   while inquiry.can_keep(0) {
-    invariant identical(inquiry.project, project)
+    invariant identical(inquiry.project, project), inquiry.is_justified()
 
     inquiry.find_next_needed()
     inquiry.judge_by_take()
   }
 
-  spec needed = inquiry.needed_and_first(0)
+  spec needed = suspects(inquiry.is_needed, 0, -1)
   var clashing = List<Size>()
   for at in 0..project.rules.size {
+    invariant every kept in clashing { kept < at and inquiry.is_needed[kept] }
     invariant every earlier in 0..at {
       earlier < inquiry.is_needed.size and (not inquiry.is_needed[earlier] or clashing.has(earlier))
     }
@@ -33,6 +43,10 @@ pub fn clashing_rules(project: Project) -> List<Size> {
   }
 
   proof more_rules_clash(project, needed, clashing)
+  prove every spared in clashing { not do_clash(project, clashing.filter(at => at != spared)) } by {
+    others_can_be_kept(inquiry, spared, clashing.filter(at => at != spared))
+  }
+
   clashing
 }
 
@@ -45,12 +59,18 @@ type Inquiry {
   unusable: List<List<Size>>,  // the rules of that kind for each take
   pins: List<Size>,
 }
-  claim is_in_song_order(@project.rules, @order)
+  claim is_in_song_order(@project.rules, @order), is_complete(@project.rules, @order)
+  claim @is_needed.size == @project.rules.size, @unjudged <= @is_needed.size
+  claim are_listed(@project.rules, @order, @order.size, @unusable, @pins)
 
 fn Inquiry.new(project: Project) -> Inquiry {
+  claim identical(result.project, project), result.is_justified()
+
   order = in_song_order(project.rules)
   var unusable = List.filled(project.takes.size, List<Size>()), pins = List<Size>()
-  for at in order {
+  for done, at in order {
+    invariant are_listed(project.rules, order, done, unusable, pins)
+
     match project.rules[at] {
       :unusable(source, _) => unusable[source].push(at)
       :pin(_, _) => pins.push(at)
@@ -65,60 +85,128 @@ fn Inquiry.new(project: Project) -> Inquiry {
 // Returns the needed rules and the first `count` rules, in song order.
 fn Inquiry.needed_and_first(self, count: Size) -> List<Size> {
   claim is_in_song_order(@project.rules, result)
-  claim every at in result { at < count or (at < @is_needed.size and @is_needed[at]) }
+  claim every at: Size { result.has(at) == is_suspect(@is_needed, count, at) }
 
   @order.filter(at => at < count or @is_needed[at])
 }
 
-fn Inquiry.can_keep(self, count: Size) -> Bool { has_edit(@project, @needed_and_first(count)) }
+fn Inquiry.can_keep(self, count: Size) -> Bool {
+  claim if result {
+    can_be_kept(@project, @is_needed, count, -1)
+  } else {
+    do_clash(@project, suspects(@is_needed, count, -1))
+  }
+
+  order = @needed_and_first(count)
+  spec same = suspects(@is_needed, count, -1)
+  prove if is_keepable(@project, order) { is_keepable(@project, same) } by {
+    fewer_can_be_kept(@project, order, same)
+  }
+
+  prove if do_clash(@project, order) { do_clash(@project, same) } by {
+    more_rules_clash(@project, order, same)
+  }
+
+  has_edit(@project, order)
+}
 
 // Finds the fewest unjudged rules that still clash with the needed ones. The last of those is
 // needed too.
 fn Inquiry.find_next_needed(edit self) {
+  proved require @is_justified(), can_be_kept(@project, @is_needed, 0, -1)
+  claim @is_justified()
+
   var keepable: Size = 0
   while @unjudged - keepable > 1 {
+    invariant @unjudged <= old @unjudged, keepable == 0 or keepable < @unjudged
+    invariant can_be_kept(@project, @is_needed, keepable, -1)
+
     middle = (keepable + @unjudged) / 2
     if @can_keep(middle) { keepable = middle } else { @unjudged = middle }
   }
 
   @unjudged -= 1
   @is_needed[@unjudged] = true
+  proof verdict_is_justified(old self, self)
 }
 
 // Judges unusable stretches until one is unclear, or so many in a row are spare that halving them
 // would be quicker.
 fn Inquiry.judge_by_take(edit self) {
-  reach = Reach.new(@project, @needed_and_first(@unjudged))
+  proved require @is_justified()
+  claim @is_justified()
+
+  order = @needed_and_first(@unjudged)
+  reach = Reach.new(@project, order)
   var effort = 0, bars = List<Span>()
   while @unjudged > 0 and effort <= @order.size {
+    invariant @is_justified(), every at in suspects(@is_needed, @unjudged, -1) { order.has(at) }
+
+    spec earlier = self
     at = @unjudged - 1
+    spec others = suspects(@is_needed, at, -1)
     :unusable(source, span) = @project.rules[at] else return
     @list_bars(source, at, edit bars)
-    match reach.judge(source, span, bars) {
+    verdict = reach.judge(source, span, bars)
+    prove if verdict is :needed { is_keepable(@project, others) } by {
+      gap_makes_edit(@project, order, others, reach, source, bars)
+    }
+
+    match verdict {
       :needed => (@is_needed[at], effort) = (true, 0)
       :spare => effort += @unusable[source].size + @pins.size
       :unclear => return
     }
 
     @unjudged = at
+    proof verdict_is_justified(earlier, self)
   }
 }
 
 // Lists where the needed rules and the first `count` rules keep a take off screen, in song order.
 fn Inquiry.list_bars(self, source: Size, count: Size, edit bars: List<Span>) {
+  claim are_by_start(bars), has_bars(bars, @project.rules, suspects(@is_needed, count, -1), source)
+
   bars.clear()
-  for positions in [@unusable[source][..], @pins[..]] {
-    for at in positions {
-      if at >= count and not @is_needed[at] { continue }
-      match @project.rules[at] {
-        :unusable(_, span) => bars.push(span)
-        :pin(pinned, span) if pinned != source => bars.push(span)
-        else => {}
-      }
-    }
+  @add_bars(@unusable[source], source, count, edit bars)
+  @add_bars(@pins, source, count, edit bars)
+  prove every at in 0..@project.rules.size {
+    if is_suspect(@is_needed, count, at) { has_bar(bars, @project.rules[at], source) }
+  } by {
+    prove @order.has(at)
   }
 
+  spec unsorted = bars
   bars.sort_by(bar => bar.start)
+  prove every bar in unsorted { bars.has(bar) }
+  prove every at in suspects(@is_needed, count, -1) { is_suspect(@is_needed, count, at) }
+}
+
+inline fn Inquiry.add_bars(
+  self,
+  positions: [Size],
+  source: Size,
+  count: Size,
+  edit bars: List<Span>,
+) {
+  claim every bar in old bars { bars.has(bar) }
+  claim every at in positions {
+    not is_suspect(@is_needed, count, at) or has_bar(bars, @project.rules[at], source)
+  }
+
+  for done, at in positions {
+    invariant every bar in old bars { bars.has(bar) }
+    invariant every each in positions[..done] {
+      not is_suspect(@is_needed, count, each) or has_bar(bars, @project.rules[each], source)
+    }
+
+    if at >= count and not @is_needed[at] { continue }
+    match @project.rules[at] {
+      :unusable(_, span) => bars.push(span)
+      :pin(pinned, span) if pinned != source => bars.push(span)
+      else => {}
+    }
+  }
 }
 
 // Under some rules, the boundaries that shots can get to from the start of the song, and those from
@@ -132,6 +220,7 @@ data Reach {
 
 fn Reach.new(project: Project, order: [Size]) -> Reach {
   proved require is_in_song_order(project.rules, order)
+  claim result.is_within(project, order)
 
   proof boundaries_rise(project)
   (take_count, length) = (project.takes.size, project.length())
@@ -139,11 +228,18 @@ fn Reach.new(project: Project, order: [Size]) -> Reach {
   mirrored = order.filter_map(at => mirror_rule(project.rules[at], length))
   mirrored_order = in_song_order(mirrored)
   backward = Availability.new(take_count, mirrored, mirrored_order)
+  spec terms = terms_on(backward, mirror(project.boundaries, length))
+  proof meets_minimums(forward)
+  from_end = reachable(mirror(project.boundaries, length), backward)
+  prove every frame in from_end { finishes_from(project, order, length - frame) } by {
+    mirror_finishes(project, order, terms, frame)
+  }
+
   Reach {
     boundaries: project.boundaries,
     minimums: forward.minimums,
     from_start: reachable(project.boundaries, forward),
-    to_end: mirror(reachable(mirror(project.boundaries, length), backward), length),
+    to_end: mirror(from_end, length),
   }
 }
 
@@ -152,14 +248,24 @@ type Verdict = needed | spare | unclear
 // Judges an unusable stretch, given the other bars on its take. It's needed if a shot through it
 // joins the start of the song to the end, and spare if no such shot gets anywhere new.
 fn Reach.judge(self, source: Size, stretch: Span, bars: [Span]) -> Verdict {
+  proved require are_by_start(bars), are_rising(@from_start), are_rising(@to_end)
+  claim if result is :needed { @has_gap(source, bars) }
+
   var verdict = Verdict.spare, free_from: Frame = 0
   for next in 0..=bars.size {
+    invariant verdict is not :needed,
+      every done in 0..min(next, bars.size) { bars[done].end <= free_from }
+
     free_until = bars.get(next)?.start else max_frame
     if free_from < stretch.end
         and stretch.start < free_until
         and between(@from_start, free_from, free_until).first() is some(start) {
       soonest = start + @minimums[source]
-      if not between(@to_end, soonest, free_until).is_empty() { return :needed }
+      if between(@to_end, soonest, free_until).first() is some(end) {
+        prove @is_gap(source, bars, start, end)
+        return :needed
+      }
+
       ends = between(@boundaries, soonest, free_until)
       if ends.size > between(@from_start, soonest, free_until).size { verdict = :unclear }
     }
@@ -172,6 +278,10 @@ fn Reach.judge(self, source: Size, stretch: Span, bars: [Span]) -> Verdict {
 
 // Returns the frames from `first` to `last`, both included.
 fn between(frames: [Frame], first: Int, last: Int) -> [Frame] {
+  claim if are_rising(frames) {
+    every frame in result { first <= frame <= last and frames.has(frame) }
+  }
+
   later = frames[frames.partition_point(frame => frame < first)..]
   later[..later.partition_point(frame => frame <= last)]
 }
@@ -185,6 +295,8 @@ fn mirror(frames: [Frame], length: Frame) -> List<Frame> {
 }
 
 fn mirror_rule(rule: Rule, length: Frame) -> Rule? {
+  claim never panics
+
   match rule {
     :unusable(source, span) => :unusable(source, try mirror_span(span, length))
     :pin(source, span) => :pin(source, try mirror_span(span, length))

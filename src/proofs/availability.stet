@@ -246,3 +246,41 @@ proof fn end_is_reached(
     shot_reaches(terms, source, start, end)
   }
 }
+
+// A shot that's as long as its take's minimum keeps every rule about length.
+pub spec fn are_minimums(minimums: [Frame], rules: [Rule], order: [Size]) -> Bool {
+  every source, minimum in minimums {
+    minimum >= 1 and every at in order {
+      at < rules.size and (rules[at] is not :minimum(_, _) or lets(rules[at], source, 0, minimum))
+    }
+  }
+}
+
+proof fn longest_is_enough(rules: [Rule], order: [Size], count: Int, source: Int) {
+  claim every index in 0..count {
+    minimum_of(rules, order, index, source) <= longest_minimum(rules, order, count, source)
+  }
+
+  decreases count
+
+  if count > 0 { longest_is_enough(rules, order, count - 1, source) }
+}
+
+pub proof fn meets_minimums(availability: Availability) {
+  spec (rules, order) = (availability.rules, availability.order)
+  claim are_minimums(availability.minimums, rules, order)
+
+  done = order.size - availability.upcoming.size
+  prove has_applied(
+    rules, order, availability.upcoming, availability.now, availability.minimums,
+    availability.usable_from,
+  )
+  prove every source, minimum in availability.minimums {
+    every index, at in order {
+      minimum_of(rules, order, index, source) <= minimum
+        and (rules[at] is not :minimum(_, _) or lets(rules[at], source, 0, minimum))
+    }
+  } by {
+    longest_is_enough(rules, order, done, source)
+  }
+}

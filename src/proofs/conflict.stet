@@ -1,0 +1,233 @@
+// Why no line of a conflict is spare. When a rule is found to be needed, the other suspects can be
+// kept without it, and from then on there are only fewer of those.
+part of conflict
+
+spec fn is_suspect(is_needed: [Bool], count: Int, at: Int) -> Bool {
+  0 <= at < is_needed.size and (at < count or is_needed[at])
+}
+
+// The needed rules and the first `count` rules, without the one at `spared`.
+spec fn suspects(is_needed: [Bool], count: Int, spared: Int) -> [Size] {
+  opaque
+
+  claim every at: Size {
+    result.has(at) == (at != spared and is_suspect(is_needed, count, at))
+  }
+
+  if is_needed.size == 0 { return [] }
+  last = is_needed.size - 1
+  earlier = suspects(is_needed[..last], count, spared)
+  if last != spared and is_suspect(is_needed, count, last) and Size.of(last) is some(at) {
+    earlier + [at]
+  } else {
+    earlier
+  }
+}
+
+spec fn can_be_kept(project: Project, is_needed: [Bool], count: Int, spared: Int) -> Bool {
+  is_keepable(project, suspects(is_needed, count, spared))
+}
+
+spec fn Inquiry.is_justified(self) -> Bool {
+  every at, is_needed in @is_needed {
+    not is_needed or (at >= @unjudged and can_be_kept(@project, @is_needed, @unjudged, at))
+  }
+}
+
+proof fn fewer_can_be_kept(project: Project, more: [Size], fewer: [Size]) {
+  require is_keepable(project, more), every at in fewer { more.has(at) }
+  claim is_keepable(project, fewer)
+
+  fewer_rules_reach(project, more, fewer, project.boundaries[project.boundaries.size - 1])
+}
+
+// Some rules have been judged, and the first of them may have been found to be needed.
+proof fn verdict_is_justified(earlier: Inquiry, later: Inquiry) {
+  spec (project, first) = (earlier.project, later.unjudged)
+
+  require earlier.is_justified(), identical(later.project, project), first < earlier.unjudged
+  require every at, is_needed in later.is_needed {
+    at == first or is_needed == earlier.is_needed[at]
+  }
+
+  require not later.is_needed[first] or can_be_kept(project, earlier.is_needed, first, -1)
+
+  claim later.is_justified()
+
+  prove every at, is_needed in later.is_needed {
+    if is_needed { can_be_kept(project, later.is_needed, first, at) }
+  } by {
+    more = if at == first {
+      suspects(earlier.is_needed, first, -1)
+    } else {
+      suspects(earlier.is_needed, earlier.unjudged, at)
+    }
+
+    fewer_can_be_kept(project, more, suspects(later.is_needed, first, at))
+  }
+}
+
+proof fn others_can_be_kept(inquiry: Inquiry, spared: Size, others: [Size]) {
+  require inquiry.is_justified(), is_suspect(inquiry.is_needed, 0, spared)
+  require every at in others { at != spared and is_suspect(inquiry.is_needed, 0, at) }
+  claim not do_clash(inquiry.project, others)
+
+  fewer_can_be_kept(inquiry.project, suspects(inquiry.is_needed, inquiry.unjudged, spared), others)
+  no_clash_if_keepable(inquiry.project, others)
+}
+
+// Bars
+
+// Each of the first `count` rules in `order` is in the list for its kind.
+spec fn are_listed(
+  rules: [Rule],
+  order: [Size],
+  count: Int,
+  unusable: [List<Size>],
+  pins: [Size],
+) -> Bool {
+  count <= order.size and every done in 0..count {
+    match rules.get(order[done]) {
+      some(:unusable(source, _)) => source < unusable.size and unusable[source].has(order[done])
+      some(:pin(_, _)) => pins.has(order[done])
+      else => true
+    }
+  }
+}
+
+spec fn are_by_start(bars: [Span]) -> Bool {
+  every j in 0..bars.size {
+    every i in 0..j { bars[i].start <= bars[j].start }
+  }
+}
+
+spec fn has_bar(bars: [Span], rule: Rule, source: Int) -> Bool {
+  match rule {
+    :unusable(spoiled, span) => spoiled != source or bars.has(span)
+    :pin(pinned, span) => pinned == source or bars.has(span)
+    :minimum(_, _) => true
+  }
+}
+
+spec fn has_bars(bars: [Span], rules: [Rule], positions: [Size], source: Int) -> Bool {
+  every at in positions { at < rules.size and has_bar(bars, rules[at], source) }
+}
+
+// Reach
+
+spec fn finishes_from(project: Project, order: [Size], frame: Int) -> Bool {
+  can_finish(terms_of(project, order), frame, project.boundaries[project.boundaries.size - 1])
+}
+
+spec fn Reach.is_within(self, project: Project, order: [Size]) -> Bool {
+  are_rising(@from_start)
+    and are_rising(@to_end)
+    and @minimums.size == project.takes.size
+    and are_minimums(@minimums, project.rules, order)
+    and (every frame in @from_start { can_reach(terms_of(project, order), frame) })
+    and every frame in @to_end {
+      project.boundaries.has(frame) and finishes_from(project, order, frame)
+    }
+}
+
+// A shot of this take misses every bar, and joins the start of the song to its end.
+spec fn Reach.is_gap(self, source: Size, bars: [Span], start: Frame, end: Frame) -> Bool {
+  opaque
+
+  source < @minimums.size
+    and end - start >= @minimums[source]
+    and @from_start.has(start)
+    and @to_end.has(end)
+    and every bar in bars { bar.end <= start or end <= bar.start }
+}
+
+spec fn Reach.has_gap(self, source: Size, bars: [Span]) -> Bool {
+  any start in @from_start {
+    any end in @to_end { @is_gap(source, bars, start, end) }
+  }
+}
+
+proof fn gap_makes_edit(
+  project: Project,
+  order: [Size],
+  fewer: [Size],
+  reach: Reach,
+  source: Size,
+  bars: [Span],
+) {
+  require reach.is_within(project, order), reach.has_gap(source, bars)
+  require has_bars(bars, project.rules, fewer, source), every at in fewer { order.has(at) }
+  claim is_keepable(project, fewer)
+
+  prove every start in reach.from_start {
+    every end in reach.to_end {
+      if reach.is_gap(source, bars, start, end) { is_keepable(project, fewer) }
+    }
+  } by {
+    prove every at in fewer { lets(project.rules[at], source, start, end) }
+    fewer_rules_reach(project, order, fewer, start)
+    shot_reaches(terms_of(project, fewer), source, start, end)
+    runs_join(project, order, fewer, end, project.boundaries[project.boundaries.size - 1])
+  }
+}
+
+// The song played backward
+
+spec fn is_mirror(project: Project, order: [Size], terms: Terms) -> Bool {
+  length = project.boundaries[project.boundaries.size - 1]
+  terms.take_count == project.takes.size
+    and is_complete(terms.rules, terms.order)
+    and (every frame in terms.boundaries {
+      any boundary in project.boundaries { frame == length - boundary }
+    })
+    and every at in order {
+      at < project.rules.size
+        and (mirror_rule(project.rules[at], length) is not some(rule) or terms.rules.has(rule))
+    }
+}
+
+proof fn mirror_lets(
+  project: Project,
+  order: [Size],
+  terms: Terms,
+  source: Int,
+  start: Int,
+  end: Int,
+) {
+  spec length = project.boundaries[project.boundaries.size - 1]
+
+  require is_mirror(project, order, terms),
+    0 <= start < end <= length,
+    all_let(terms.rules, terms.order, source, start, end)
+
+  claim all_let(project.rules, order, source, length - end, length - start)
+
+  prove every rule in terms.rules { lets(rule, source, start, end) }
+  prove every at in order {
+    lets(project.rules[at], source, length - end, length - start)
+  }
+}
+
+proof fn mirror_finishes(project: Project, order: [Size], terms: Terms, frame: Int) {
+  spec length = project.boundaries[project.boundaries.size - 1]
+
+  require is_mirror(project, order, terms), can_reach(terms, frame)
+
+  claim finishes_from(project, order, length - frame)
+  claim any boundary in project.boundaries { boundary == length - frame }
+
+  decreases frame
+
+  prove every start in 0..frame {
+    if has_shot(terms, start, frame) and can_reach(terms, start) {
+      finishes_from(project, order, length - frame)
+    }
+  } by {
+    mirror_finishes(project, order, terms, start)
+    source = range_list(0, terms.take_count)
+        .first_where(each => all_let(terms.rules, terms.order, each, start, frame))
+      else 0
+    mirror_lets(project, order, terms, source, start, frame)
+    prove has_shot(terms_of(project, order), length - frame, length - start)
+  }
+}
