@@ -4,6 +4,7 @@ part proofs/alternatives
 import cpu/simd512
 import ./availability { Availability, all_let, in_song_order, is_complete, lets_if_kept }
 import ./marks { Cue }
+import ./plain_search { is_unbeaten }
 import ./player { Player }
 import ./prices { change_price, cut_price, edit_price, footage_price, price_of_first }
 import ./pricing { cue_cut_cost }

@@ -49,6 +49,7 @@ fn run(options: Options) {
   found = cheapest_edit(file.project)
     else fail Failure.conflict(report.conflict(file, clashing_rules(file.project)))
   offered = for_each_shot(file.project, found.shots, options.alternatives)
+  proof alternatives.none_is_cheaper(file.project, found.shots, options.alternatives, offered)
   listing = if options.edl {
     report.edit_decision_list(file, found, offered)
   } else {

@@ -306,6 +306,13 @@ fn Reader.source(self, name: Str) -> Size {
 }
 
 pub fn Reader.finish(take self) -> ProjectFile {
+  claim if succeeds {
+    every frame: Frame {
+      result.project.boundaries.has(frame)
+        == (frame == 0 or (old @beats).has(frame) or frame == old @length)
+    }
+  }
+
   if @fault is some(fault) { fail fault }
   rate = @rate else fail lacks(:fps)
   length = @length else fail lacks(:length)
@@ -320,6 +327,7 @@ pub fn Reader.finish(take self) -> ProjectFile {
   boundaries.sort()
   boundaries.dedup()
   ProjectFile {
+    // allow(slow-guard): it goes over the beats once in a run
     project: Project { boundaries, takes: @takes, rules: @rules, penalties: @penalties },
     rate,
     rule_lines: @rule_lines,

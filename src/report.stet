@@ -1,13 +1,34 @@
 // Writes out an edit or a conflict for the director to read.
 import unicode
-import ./alternatives { Alternative }
+import ./alternatives { Alternative, is_swap, swap_price }
+import ./availability { do_clash }
+import ./plain_search { is_unbeaten }
+import ./prices { edit_price }
 import ./pricing { entry_cost, footage_cost }
 import ./project { Project, Rule, Shot, Span }
 import ./reader { ProjectFile }
 import ./search { Edit }
+import ./validity { keeps_promises }
+
+// Only such an edit may be printed. No alternative is cheaper than it, so `+` is the right sign.
+spec fn is_answer(project: Project, found: Edit, options: [List<Alternative>]) -> Bool {
+  keeps_promises(project, found.shots)
+    and found.cost == edit_price(project, found.shots)
+    and is_unbeaten(project, found.cost)
+    and options.size == found.shots.size
+    and every index, offered in options {
+      every option in offered {
+        is_swap(project, found.shots, index, option.source)
+          and option.extra_cost == swap_price(project, found.shots, index, option.source)
+          and option.extra_cost >= 0
+      }
+    }
+}
 
 // `options` has the alternatives for each shot.
 pub fn edit_table(file: ProjectFile, found: Edit, options: [List<Alternative>]) -> Text {
+  proved require is_answer(file.project, found, options)
+
   (project, pins) = (file.project, pinned_spans(file.project))
   var rows: List<List<Text>> = [
     ["shot", "time", "in", "out", "take", "cut", "footage", "alternatives"],
@@ -34,6 +55,8 @@ pub fn edit_table(file: ProjectFile, found: Edit, options: [List<Alternative>]) 
 // The same edit in the CMX 3600 format, which video editors import. Takes are synchronized, so a
 // shot's source and record times are the same.
 pub fn edit_decision_list(file: ProjectFile, found: Edit, options: [List<Alternative>]) -> Text {
+  proved require is_answer(file.project, found, options)
+
   pins = pinned_spans(file.project)
   var listing = "TITLE: ROUGH CUT\nFCM: NON-DROP FRAME\n"
   for index, shot in found.shots {
@@ -58,6 +81,11 @@ fn list_options(project: Project, pins: [Span], shot: Shot, options: [Alternativ
 
 // `clashing` has positions in the project's rules.
 pub fn conflict(file: ProjectFile, clashing: [Size]) -> Text {
+  proved require do_clash(file.project, clashing)
+  proved require every spared in clashing {
+    not do_clash(file.project, clashing.filter(at => at != spared))
+  }
+
   subject = if clashing.size == 1 { "this line" } else { "all of these lines" }
   var report = "no edit that cuts on the beats can keep {subject}:"
   for at in clashing {

@@ -134,3 +134,16 @@ proof fn cheapest_are_best(
     swap_changes_its_place(project, shots, index, source, shots.size)
   }
 }
+
+pub proof fn none_is_cheaper(
+  project: Project,
+  shots: [Shot],
+  limit: Int,
+  offered: [List<Alternative>],
+) {
+  require is_unbeaten(project, edit_price(project, shots)), shots.size <= 1 << 48
+  require every index, options in offered { are_best_swaps(project, shots, index, limit, options) }
+  claim every options in offered {
+    every option in options { option.extra_cost >= 0 }
+  }
+}
