@@ -42,6 +42,14 @@ test "a minimum that's longer than the song" {
   expect clash([:minimum(0, 50), :minimum(none, 41)]) == [1]
 }
 
+test "a stretch after the song's end is no part of a conflict" {
+  expect clash([
+    :unusable(0, span(each(40, 41), 50)),
+    :unusable(0, span(39, 99)),
+    :unusable(1, span(0, 99)),
+  ]) == [1, 2]
+}
+
 fn model_can_keep(project: Project, chosen: [Size]) -> Bool {
   model.lowest_cost(Project { ..project, rules: chosen.map(at => project.rules[at]) }) is not none
 }

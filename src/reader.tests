@@ -255,3 +255,32 @@ test "the shortcut takes the usual forms of a line" {
   scanner.scan(text)
   expect scanner.add_marks(text, 0, FrameRate { frames: 10 }, edit marks) == 1
 }
+
+// A line's shape includes its spaces.
+test "the shortcut agrees when there are more shapes than it has room for" {
+  var contents: Text = opening
+  for n in 0..1300 {
+    (first, second, third) =
+      (" ".repeat(1 + n % 12), " ".repeat(1 + n / 12 % 12), " ".repeat(1 + n / 144))
+    contents.add("at{first}{n + 1}f{second}rating{third}{n % 11}\n")
+  }
+
+  expect_shortcut_agrees(contents + padding)
+}
+
+// Shapes that differ only in their tabs want the same slot.
+test "the shortcut agrees when more shapes want a slot than it will try" {
+  var contents: Text = opening
+  for n in 0..24 {
+    gaps = [n % 2, n / 2 % 2, n / 4 % 2].map(bit => [" ", "\t"][bit])
+    contents.add("at{gaps[0]}{n + 10}{gaps[1]}rating{gaps[2]}{n % 10}\n")
+  }
+
+  expect_shortcut_agrees(contents + padding)
+}
+
+test "the shortcut counts lines, however short or long they are" {
+  filler = each("\n", "#\n", "# a line of some twenty\n").repeat(each(63, 96, 97, 200))
+  longest = "at 1 rating 1".pad_end(each(62, 63, 64, 65)) + each("", "1")
+  expect_shortcut_agrees(opening + filler + longest + "\nat 2 rating 11\n" + padding)
+}

@@ -8,6 +8,10 @@ fn roundings(rate: FrameRate, text: Str) -> List<Int> {
 test "frame rates" {
   expect FrameRate.parse("25") == pal
   expect FrameRate.parse(each("29.97", "30000/1001")) == ntsc
+  expect FrameRate.parse(each("23.976", "23.98")) == FrameRate { frames: 24_000, seconds: 1001 }
+  expect FrameRate.parse("59.94") == FrameRate { frames: 60_000, seconds: 1001 }
+  expect FrameRate.parse("1000000/1000000") == FrameRate { frames: 1_000_000, seconds: 1_000_000 }
+  expect FrameRate.parse("1000001") is none
   expect FrameRate.parse(each("", "0", "-24", "24/0", "24/", "1/2", "24.5", "9999999")) is none
 }
 
