@@ -1,4 +1,5 @@
 // These tests run the real main on a simulated machine.
+import tasks
 import server/scenarios { CommandResult, run_command, start_command }
 
 const rooftop: [u8] = embed "../examples/rooftop.txt"
@@ -34,6 +35,21 @@ test "a line may be longer than the pieces that the file is read in" with scenar
   with_tool(() => {
     expect run_command("", input: concat([rooftop, long_line, "min-shot 17"])).stderr
       .contains("line 26: min-shot 17")
+  })
+}
+
+test "standard input may arrive in pieces of any size" with scenarios {
+  size = each(1, 2, 3, 7, 200)
+  with_tool(() => {
+    process = start_command("")
+    for piece in rooftop.chunks(size) {
+      process.type_bytes(piece)
+      _ = tasks.sleep(1ms)
+    }
+
+    process.close_input()
+    expect process.wait_for_exit(1m) == 0
+    expect process.stdout() == run_command("rooftop.txt").stdout
   })
 }
 

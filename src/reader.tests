@@ -94,6 +94,12 @@ test "each time in each kind of line is rounded its own way" {
   }
 }
 
+test "a pin may last to the song's end, and a stretch or a mark may lie beyond it" {
+  expect with_lines("pin a 3 end\nunusable a 5 6").rules
+    == [:pin(0, span(30, 40)), :unusable(0, span(50, 60))]
+  expect with_lines("at 5 rating 1").takes[0].marks.last_start == 50
+}
+
 test "each penalty has its own name" {
   expect with_lines("penalty cut 1\npenalty jump 2\npenalty leap 5000\npenalty shift 50").penalties
     == Penalties { cut: 1, jump: 2, leap: 5000, shift: 50 }
@@ -245,6 +251,32 @@ test "the shortcut agrees when any one byte of a line is changed" {
       expect_shortcut_agrees(concat([opening, changed, padding]))
     }
   }
+}
+
+test "the shortcut agrees about every edge of what a time is" {
+  whole = each(
+    "",
+    "1",
+    "9999",
+    "10000",
+    "1:00",
+    "1:59",
+    "1:60",
+    "1:5",
+    "11:5",
+    "1:005",
+    ":10",
+    "9999:59",
+    "1:1:10",
+  )
+  fraction = each("", ".", ".5", ".0499", ".04999", "f", ".5f")
+  expect_shortcut_agrees(opening + "at {whole}{fraction} rating 1\n" + padding)
+}
+
+test "the shortcut agrees about every edge of a rating and a position" {
+  number = each("0", "10", "11", "100", "101", "128", "256", "0010", "00010", "1010", "10010")
+  parts = each("rating {number}", "subject {number} 1", "subject 1 {number}")
+  expect_shortcut_agrees(opening + "at 1 {parts}\n" + padding)
 }
 
 test "the shortcut takes the usual forms of a line" {

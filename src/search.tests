@@ -1,5 +1,5 @@
 import ./model
-import ./project { Look, Penalties, Rule, max_frame }
+import ./project { Look, Penalties, Rating, Rule, max_frame }
 import ./samples { random_project, rated, shot, span, steady, still }
 
 // The wide take is the better one until frame 20, and the medium one from there on.
@@ -91,6 +91,35 @@ test "a take that's far behind is cut from for just as long as its cut makes up 
     shots: [shot(if behind <= 20_000 { 0 } else { 1 }, 0, behind), shot(2, behind, behind + 1)],
     cost: cut + min(behind, 20_000),
   }
+}
+
+// The trail keeps a bit for each take, in words of 16 and of 32, and lanes come in blocks of 64.
+// The cut into the last take is dearer than any other, and is from a take that isn't the leader.
+test "the edit is followed back through any take, wherever it is in the list" {
+  (first, is_straggler) = (each(1, 15, 16, 31, 32, 63, 64, 127, 128), each(false, true))
+  var takes = List.filled(first + 2, steady(:medium, 0))
+  takes[0] = steady(:full, 10)
+  takes[first] = steady(:close, 9)
+  takes[first + 1] = steady(:detail, 10)
+  var rules: List<Rule> = [:unusable(first + 1, span(0, 1)), :pin(first + 1, span(50, 60))]
+  if is_straggler { rules.push(:minimum(first, 30)) }
+
+  expect cheapest_edit(Project { boundaries: [0, 50, 60], takes, rules })
+    == Edit { shots: [shot(first, 0, 50), shot(first + 1, 50, 60)], cost: 70 }
+}
+
+test "a song may have a cut at each of many beats" {
+  turns = List<Frame>.filled_by(80, beat => 10 * beat)
+  project = Project {
+    boundaries: turns + [800],
+    takes: [
+      rated(:wide, turns.map(frame => (frame, Rating(if frame % 20 == 0 { 10 } else { 0 })))),
+      rated(:full, turns.map(frame => (frame, Rating(if frame % 20 == 0 { 0 } else { 10 })))),
+    ],
+  }
+
+  expect cheapest_edit(project)
+    == Edit { shots: turns.map(frame => shot(frame / 10 % 2, frame, frame + 10)), cost: 79 * 20 }
 }
 
 fn expect_lowest_cost(project: Project, lowest: Int?) {
