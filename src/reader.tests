@@ -216,8 +216,10 @@ fn outcome(take reader: Reader) -> (Unpacked?, ReadError?) {
   (unpacked(file.project), none)
 }
 
-fn expect_shortcut_agrees(contents: [u8]) {
+// The shortcut starts out knowing the shape of the line `known`.
+fn expect_shortcut_agrees(contents: [u8], known: Str = "") {
   var quick = Reader(), plain = Reader()
+  quick.scanner.scan(known + padding)
   quick.add_lines(contents)
   for line in contents.split('\n') { plain.add_line(line) }
   expect outcome(quick) == outcome(plain)
@@ -249,6 +251,7 @@ test "the shortcut agrees when any one byte of a line is changed" {
       var changed = copy line.bytes
       changed[at] = byte
       expect_shortcut_agrees(concat([opening, changed, padding]))
+      expect_shortcut_agrees(concat([opening, changed, "\n", padding]), known: line)
     }
   }
 }
@@ -309,6 +312,12 @@ test "the shortcut agrees when more shapes want a slot than it will try" {
   }
 
   expect_shortcut_agrees(contents + padding)
+}
+
+test "a batch has room for a vector of newlines, however full it already is" {
+  for lead in 0..64 {
+    expect_shortcut_agrees(opening + "#".repeat(lead) + "\n".repeat(300) + "at 1 rating 11")
+  }
 }
 
 test "the shortcut counts lines, however short or long they are" {

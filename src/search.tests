@@ -104,8 +104,12 @@ test "the edit is followed back through any take, wherever it is in the list" {
   var rules: List<Rule> = [:unusable(first + 1, span(0, 1)), :pin(first + 1, span(50, 60))]
   if is_straggler { rules.push(:minimum(first, 30)) }
 
-  expect cheapest_edit(Project { boundaries: [0, 50, 60], takes, rules })
-    == Edit { shots: [shot(first, 0, 50), shot(first + 1, 50, 60)], cost: 70 }
+  expect cheapest_edit(Project {
+    boundaries: [0, 50, 60],
+    takes,
+    rules,
+    penalties: Penalties { jump: 0 },
+  }) == Edit { shots: [shot(first, 0, 50), shot(first + 1, 50, 60)], cost: 70 }
 }
 
 test "a song may have a cut at each of many beats" {
