@@ -117,15 +117,7 @@ fn find_all(project: Project, shots: [Shot], limit: Size) -> List<List<Alternati
   var player = Player(project.takes), costs = List.filled(player.after.size, Partial(0))
   var offered = List<List<Alternative>>()
   for index, shot in shots {
-    invariant player.is_in_step(),
-      identical(player.takes, project.takes[..]),
-      costs.size >= project.takes.size
-    invariant availability.rules == project.rules, availability.order == order
     invariant offered.size == index, player.frame == availability.now
-    invariant index == shots.size or availability.now == shots[index].span.start
-    invariant every done, options in offered {
-      are_best_swaps(project, shots, done, limit, options)
-    }
 
     price_in_place(project, shots, index, edit player, edit costs)
     availability.advance(shot.span.end)
@@ -256,7 +248,6 @@ fn cheapest(
         or any option in options { option.source == done }
     }
 
-    prove nearby.any(shot => shot.source == source) == is_nearby(shots, index, source)
     if cost >= too_dear { continue }
     if nearby.any(shot => shot.source == source) { continue }
     if not availability.has_room_for(Shot { source, span }) { continue }

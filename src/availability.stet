@@ -1,8 +1,8 @@
 // Follows a set of rules through the song, and says which takes may be shown.
 part proofs/availability
 
-import ./project { Frame, Project, Rule, Shot, are_rising, boundaries_rise }
-import ./reach { Terms, can_reach, is_keepable, no_clash_if_keepable, shot_reaches }
+import ./project { Frame, Project, Rule, Shot, are_rising }
+import ./reach { Terms, can_reach, is_keepable, no_clash_if_keepable }
 import ./validity { is_an_edit, is_honored_by, lets }
 
 // Says whether the rules at the positions in `order` let a take run from `start` to `end`.
@@ -73,13 +73,6 @@ pub fn Availability.new(take_count: Size, rules: [Rule], order: [Size]) -> Avail
 
   var minimums = List.filled(take_count, Frame(1)), upcoming = order
   while upcoming is [at, ..] and rules[at] is :minimum(only, length) {
-    invariant upcoming.size <= order.size, upcoming == order[order.size - upcoming.size..]
-    invariant minimums.size == take_count
-    invariant every i in 0..order.size - upcoming.size { reached_at(rules[order[i]]) < 0 }
-    invariant every source in 0..take_count {
-      minimums[source] == longest_minimum(rules, order, order.size - upcoming.size, source)
-    }
-
     if only is some(source) {
       minimums[source] = max(minimums[source], length)
     } else {
@@ -107,16 +100,7 @@ pub fn Availability.advance(edit self, end: Frame) {
     first == (old @usable_from)[source] or first > max((old @usable_from)[source], old @now)
   }
 
-  spec earlier = @usable_from
   while @upcoming is [at, ..] {
-    invariant @upcoming.size <= old @upcoming.size, @usable_from.size == earlier.size
-    invariant has_applied(@rules, @order, @upcoming, end, @minimums, @usable_from)
-    invariant every source, first in @usable_from {
-      first == earlier[source] or first > max(earlier[source], @now)
-    }
-
-    prove at == @order[@order.size - @upcoming.size]
-    prove reached_at(@rules[at]) >= @now
     match @rules[at] {
       :unusable(source, span) if span.start < end =>
         @usable_from[source] = max(@usable_from[source], span.end)
@@ -155,7 +139,6 @@ pub fn reachable(boundaries: [Frame], take availability: Availability) -> List<F
   var ripe: Size = 0    // how many of those are at least the shortest shot ago
   var source: Size = 0  // a take that could end at the last boundary is likely to at the next
   for at in 1..boundaries.size {
-    invariant availability.rules == initial.rules, availability.order == initial.order
     invariant availability.minimums == initial.minimums, availability.now == boundaries[at - 1]
     invariant are_rising(reached), reached.first() == 0, ripe <= reached.size
     invariant every frame in reached { frame <= boundaries[at - 1] and boundaries.has(frame) }
@@ -224,7 +207,6 @@ pub fn has_edit(project: Project, order: [Size]) -> Bool {
   proved require is_in_song_order(project.rules, order)
   claim result != do_clash(project, order), not result or is_keepable(project, order)
 
-  proof boundaries_rise(project)
   availability = Availability.new(project.takes.size, project.rules, order)
   spec terms = availability
   reached = reachable(project.boundaries, availability)

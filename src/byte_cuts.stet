@@ -11,7 +11,7 @@ import masks
 import cpu/filters
 import cpu/simd512
 import ./byte_prices {
-  Departure, extra_can_wait, framing_extra, lane_total, lists_present, lowest_byte, lowest_lane,
+  Departure, extra_can_wait, lane_total, lists_present, lowest_byte, lowest_lane,
 }
 import ./cuts { Handicap, absent }
 import ./marks { Cue }
@@ -135,9 +135,6 @@ inline fn append_framing(groups: [u16], framing: Int, edit order: [u16], start: 
 
   var end = start, first = 0
   while first + 32 <= groups.size {
-    invariant first % 32 == 0, lists_framing(groups, first, framing, order, start, end)
-    invariant every row in 0..start { order[row] == (old order)[row] }
-
     wanted = u16(framing)
     chosen = masks.bitmask_x32(k => groups[first + k] == wanted)
     end = append_sources(u16(first), chosen, edit order, end)
@@ -163,7 +160,6 @@ inline fn append_sources(first: u16, chosen: u32, edit order: [u16], start: Size
 
   var sources = [u16(0); 32]
   for k in 0..32 { sources[k] = first | u16(k) }
-  prove every k in 0..32 { sources[k] == first + k }
   prove every source in first..first + 32 { sources[source - first] == source }
   filters.append_selected_u16(sources, chosen, edit order, start)
 }
@@ -290,8 +286,6 @@ pub inline fn widen<n>(best: [Lanes; n], edit lowest: [u16]) {
   claim every at, price in lowest { price == best[at / block][at % block] }
 
   for b in 0..n {
-    invariant every at in 0..b * block { lowest[at] == best[at / block][at % block] }
-
     for k in 0..block { lowest[b * block + k] = best[b][k] }
   }
 }
@@ -314,7 +308,6 @@ simd fn price_tile<n>(rows: Rows, incoming: [Cue], leap: Penalty, edit lowest: [
       are_unpacked(cues_in(incoming, c), 2, xs[c], ys[c], framings[c])
     }
 
-    prove cues_in(incoming, b) == incoming[b * block..][..block]
     unpack(incoming[b * block..][..block], 2, edit xs[b], edit ys[b], edit framings[b])
   }
 
@@ -352,14 +345,9 @@ simd fn price_tile<n>(rows: Rows, incoming: [Cue], leap: Penalty, edit lowest: [
         handicap: rows.handicaps[source],
       }
 
-      prove are_words_of(shots[start + row], shot.x, shot.y, shot.minus, shot.handicap)
       for b in 0..n {
         invariant every c in 0..b {
           are_lowest_lanes(low[c], shots, start, start + row + 1, cues_in(incoming, c))
-        }
-
-        invariant every c in b..n {
-          are_lowest_lanes(low[c], shots, start, start + row, cues_in(incoming, c))
         }
 
         spec earlier = low[b]
@@ -372,10 +360,6 @@ simd fn price_tile<n>(rows: Rows, incoming: [Cue], leap: Penalty, edit lowest: [
     for b in 0..n {
       invariant every c in 0..b {
         are_lowest_bytes(best[c], shots, end, cues_in(incoming, c), leap)
-      }
-
-      invariant every c in b..n {
-        are_lowest_bytes(best[c], shots, start, cues_in(incoming, c), leap)
       }
 
       spec earlier = best[b]
@@ -397,7 +381,4 @@ simd fn price_tile<n>(rows: Rows, incoming: [Cue], leap: Penalty, edit lowest: [
   }
 
   widen(best, edit lowest)
-  prove every at, cue in incoming { lowest[at] == lowest_byte(shots, shots.size, cue, leap) } by {
-    lane_is_lowest(best[at / block], shots, incoming, at, leap)
-  }
 }

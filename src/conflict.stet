@@ -8,12 +8,12 @@ import ./availability {
   Availability, all_let, are_minimums, do_clash, has_edit, in_song_order, is_complete,
   is_in_song_order, meets_minimums, more_rules_clash, reachable, terms_on,
 }
-import ./project { Frame, Project, Rule, Span, are_rising, boundaries_rise, max_frame }
+import ./project { Frame, Project, Rule, Span, are_rising, max_frame }
 import ./reach {
   Terms, can_finish, can_reach, fewer_rules_reach, has_shot, is_keepable, no_clash_if_keepable,
   runs_join, shot_reaches, terms_of,
 }
-import ./validity { lets }
+import ./validity
 
 // Returns the positions, in rising order, of some rules that no edit can keep together. None of
 // them is spare: without any one, the others could be kept. The project may have other conflicts
@@ -25,8 +25,6 @@ pub fn clashing_rules(project: Project) -> List<Size> {
   var inquiry = Inquiry.new(project)
   if inquiry.can_keep(inquiry.unjudged) { panic("the search missed an edit") }
   while inquiry.can_keep(0) {
-    invariant identical(inquiry.project, project), inquiry.is_justified()
-
     inquiry.find_next_needed()
     inquiry.judge_by_take()
   }
@@ -35,9 +33,6 @@ pub fn clashing_rules(project: Project) -> List<Size> {
   var clashing = List<Size>()
   for at in 0..project.rules.size {
     invariant every kept in clashing { kept < at and inquiry.is_needed[kept] }
-    invariant every earlier in 0..at {
-      earlier < inquiry.is_needed.size and (not inquiry.is_needed[earlier] or clashing.has(earlier))
-    }
 
     if inquiry.is_needed[at] { clashing.push(at) }
   }
@@ -68,9 +63,7 @@ fn Inquiry.new(project: Project) -> Inquiry {
 
   order = in_song_order(project.rules)
   var unusable = List.filled(project.takes.size, List<Size>()), pins = List<Size>()
-  for done, at in order {
-    invariant are_listed(project.rules, order, done, unusable, pins)
-
+  for at in order {
     match project.rules[at] {
       :unusable(source, _) => unusable[source].push(at)
       :pin(_, _) => pins.push(at)
@@ -103,9 +96,7 @@ fn Inquiry.can_keep(self, count: Size) -> Bool {
     fewer_can_be_kept(@project, order, same)
   }
 
-  prove if do_clash(@project, order) { do_clash(@project, same) } by {
-    more_rules_clash(@project, order, same)
-  }
+  prove if do_clash(@project, order) { do_clash(@project, same) }
 
   has_edit(@project, order)
 }
@@ -118,9 +109,6 @@ fn Inquiry.find_next_needed(edit self) {
 
   var keepable: Size = 0
   while @unjudged - keepable > 1 {
-    invariant @unjudged <= old @unjudged, keepable == 0 or keepable < @unjudged
-    invariant can_be_kept(@project, @is_needed, keepable, -1)
-
     middle = (keepable + @unjudged) / 2
     if @can_keep(middle) { keepable = middle } else { @unjudged = middle }
   }
@@ -140,8 +128,6 @@ fn Inquiry.judge_by_take(edit self) {
   reach = Reach.new(@project, order)
   var effort = 0, bars = List<Span>()
   while @unjudged > 0 and effort <= @order.size {
-    invariant @is_justified(), every at in suspects(@is_needed, @unjudged, -1) { order.has(at) }
-
     spec earlier = self
     at = @unjudged - 1
     spec others = suspects(@is_needed, at, -1)
@@ -172,14 +158,9 @@ fn Inquiry.list_bars(self, source: Size, count: Size, edit bars: List<Span>) {
   @add_bars(@pins, source, count, edit bars)
   prove every at in 0..@project.rules.size {
     if is_suspect(@is_needed, count, at) { has_bar(bars, @project.rules[at], source) }
-  } by {
-    prove @order.has(at)
   }
 
-  spec unsorted = bars
   bars.sort_by(bar => bar.start)
-  prove every bar in unsorted { bars.has(bar) }
-  prove every at in suspects(@is_needed, count, -1) { is_suspect(@is_needed, count, at) }
 }
 
 inline fn Inquiry.add_bars(
@@ -194,12 +175,7 @@ inline fn Inquiry.add_bars(
     not is_suspect(@is_needed, count, at) or has_bar(bars, @project.rules[at], source)
   }
 
-  for done, at in positions {
-    invariant every bar in old bars { bars.has(bar) }
-    invariant every each in positions[..done] {
-      not is_suspect(@is_needed, count, each) or has_bar(bars, @project.rules[each], source)
-    }
-
+  for at in positions {
     if at >= count and not @is_needed[at] { continue }
     match @project.rules[at] {
       :unusable(_, span) => bars.push(span)
@@ -222,7 +198,6 @@ fn Reach.new(project: Project, order: [Size]) -> Reach {
   proved require is_in_song_order(project.rules, order)
   claim result.is_within(project, order)
 
-  proof boundaries_rise(project)
   (take_count, length) = (project.takes.size, project.length())
   forward = Availability.new(take_count, project.rules, order)
   mirrored = order.filter_map(at => mirror_rule(project.rules[at], length))

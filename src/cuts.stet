@@ -2,7 +2,7 @@
 part proofs/cuts
 
 import ./byte_cuts
-import ./byte_prices { Departure, byte_total, lists_present, lowest_byte, lowest_byte_is_lowest }
+import ./byte_prices { Departure, lists_present, lowest_byte, lowest_byte_is_lowest }
 import ./grouped_cuts
 import ./marks { Cue }
 import ./player { block }
@@ -74,13 +74,14 @@ pub simd fn cheapest_cuts(
   } else {
     scratch.grouped.set(handicaps, outgoing)
     scratch.grouped.price(incoming, penalties.leap, edit lowest)
+
+    // These bytes are the same ones, so they're exact for the same reason.
     proof bytes_are_exact(scratch.grouped.listed, handicaps, outgoing, incoming, penalties, lowest)
   }
 
   scratch.rows.clear()
   var first: Size = 0
   while first < incoming.size {
-    invariant first % lanes == 0, first <= incoming.size
     invariant scratch.rows.is_empty()
       or are_rows_of(scratch.rows, handicaps, outgoing, handicaps.size)
     invariant every lane in 0..first {
@@ -94,7 +95,6 @@ pub simd fn cheapest_cuts(
 
     edit prices = lowest[first..][..lanes]
     if prices.count(price => price > exact_limit) == 0 {
-      prove every price in prices { price <= exact_limit }
       for edit price in prices { price += u16(penalties.cut) }
     } else {
       if scratch.rows.is_empty() { list_rows(handicaps, outgoing, edit scratch.rows) }
@@ -121,8 +121,6 @@ fn list_rows(handicaps: [Handicap], outgoing: [Cue], edit rows: List<Row>) {
   claim are_rows_of(rows, handicaps, outgoing, handicaps.size)
 
   for source, handicap in handicaps {
-    invariant are_rows_of(rows, handicaps, outgoing, source)
-
     if handicap == absent { continue }
     cue = outgoing[source]
     rows.push(Row { handicap, framing: i16(cue.framing()), x: i16(cue.x()), y: i16(cue.y()) })
@@ -158,10 +156,6 @@ simd fn cheapest_cuts_in_block(rows: [Row], incoming: [Cue], penalties: Penaltie
 
     base = row.handicap + cut
     for lane in 0..lanes {
-      invariant every each, cue in incoming {
-        lowest[each] == lowest_row(rows, if each < lane { at + 1 } else { at }, cue, penalties)
-      }
-
       steps = (row.framing - framings[lane]).abs()
       distance = (row.x - xs[lane]).abs() + (row.y - ys[lane]).abs()
       is_jump = (steps == 0) & (distance <= jump_distance)

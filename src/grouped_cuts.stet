@@ -5,12 +5,11 @@ part proofs/grouped_cuts
 
 import cpu/simd512
 import ./byte_cuts {
-  Lanes, Pass, add_framing, apart, are_framing_prices, are_framings, are_lowest_bytes,
-  are_lowest_lanes, are_positions, are_unpacked, clearance, cues_in, fourfold, framing_count,
-  framing_is_added, framing_prices, is_fourfold, lane_is_lowest, sized, spread, start_of,
-  tile_blocks, unpack, widen,
+  Lanes, Pass, add_framing, apart, are_lowest_bytes, are_lowest_lanes, are_positions, are_unpacked,
+  clearance, cues_in, fourfold, framing_count, framing_is_added, framing_prices, is_fourfold, sized,
+  spread, start_of, tile_blocks, unpack, widen,
 }
-import ./byte_prices { Departure, lane_total, lists_present, lowest_byte, lowest_lane }
+import ./byte_prices { Departure, lists_present, lowest_byte }
 import ./cuts { Handicap, absent }
 import ./marks { Cue }
 import ./player { block }
@@ -64,10 +63,6 @@ pub simd fn Rows.set(edit self, handicaps: [Handicap], outgoing: [Cue]) {
   edit keys = sized(edit @keys, size, Key(0))
   edit unsorted = sized(edit @unsorted, size, u16(0))
   for source, cue in outgoing {
-    invariant every done in 0..source {
-      is_packed(handicaps[done], outgoing[done], keys[done], unsorted[done])
-    }
-
     key = u16(cue.framing() * positions + cue.x())
     keys[source] = if handicaps[source] == absent { absent_key } else { key }
     unsorted[source] = min(handicaps[source], 255) * 256 + u16(cue.y())
@@ -75,18 +70,12 @@ pub simd fn Rows.set(edit self, handicaps: [Handicap], outgoing: [Cue]) {
 
   var places = [0; absent_key + 1]
   count_keys(keys, edit places)
-  spec counts = places
   (@row_keys, @ends) = lay_out_all(edit places, edit @groups)
   edit sorted = sized(edit @sorted, size, u16(0))
   sources = move_to_rows(keys, unsorted, edit places, edit sorted, @row_keys)
   edit sorted_handicaps = sized(edit @handicaps, size, u32(0))
   edit ys = sized(edit @ys, size, Position(0))
   for row, packed in sorted {
-    invariant every done in 0..row {
-      is_fourfold(sorted_handicaps[done], sorted[done] / 256)
-        and ys[done] == sorted[done] % positions
-    }
-
     (sorted_handicaps[row], ys[row]) = (fourfold(packed / 256), u8(packed % positions))
   }
 
@@ -100,11 +89,7 @@ inline fn count_keys(keys: [Key], edit places: Places) {
   proved require every key in 0..absent_key { places[key] == 0 }
   claim every key in 0..absent_key { places[key] == count_of_key(keys, keys.size, key) }
 
-  for source, key in keys {
-    invariant every each in 0..absent_key { places[each] == count_of_key(keys, source, each) }
-
-    places[Int(key)] += 1
-  }
+  for key in keys { places[Int(key)] += 1 }
 }
 
 // Turns each count into the row where its group starts. The absent shots go last.
@@ -121,19 +106,11 @@ inline fn lay_out_all(
   var row_keys: ProofOnly<List<Int>> = proof_only([])
   var ends = [Size(0); framing_count], end: Size = 0
   for framing in 0..framing_count {
-    invariant end == row_keys.size, are_framings_grouped(groups, framing, ends, row_keys)
-    invariant are_laid_out(row_keys, framing * positions, places, counts)
     invariant every key in framing * positions..absent_key { places[key] == counts[key] }
 
-    spec earlier = row_keys
     list_groups(framing, places, edit groups[framing])
     end = lay_out(framing, end, edit places, edit groups[framing], edit row_keys)
     ends[framing] = end
-    prove every done in 0..framing {
-      are_grouped(groups[done], done, start_of(ends, done), ends[done], row_keys)
-    } by {
-      stay_grouped(groups[done], done, start_of(ends, done), ends[done], earlier, row_keys)
-    }
   }
 
   places[absent_key] = end
@@ -147,8 +124,6 @@ fn list_groups(framing: Size, counts: Places, edit groups: List<Group>) {
 
   groups.clear()
   for x in 0..positions {
-    invariant are_groups_of(groups, framing, x, counts)
-
     count = counts[framing * positions + x]
     if count > 0 { groups.push(Group { x: u8(x), size: count }) }
   }
@@ -188,8 +163,6 @@ fn lay_out(
   var end = start
   for at in 0..groups.size {
     invariant end == row_keys.size, (old row_keys).is_prefix_of(row_keys), groups.size == given.size
-    invariant every i, group in groups { group.x == given[i].x and group.size == given[i].size }
-    invariant are_first_grouped(groups, at, framing, start, end, row_keys)
     invariant every row in start..end {
       any i in 0..at { row_keys[row] == base + given[i].x }
     }
@@ -203,8 +176,6 @@ fn lay_out(
     }
 
     (key, size) = (framing * positions + groups[at].x, groups[at].size)
-    spec earlier = row_keys
-    prove not row_keys.has(key)
     groups[at].start = proof_only(end)
     row_keys = proof_only(with_rows(row_keys, key, size))
     (places[key], end) = (end, end + size)
@@ -248,19 +219,11 @@ inline fn move_to_rows(
     }
 
     row = places[Int(key)]
-    proof count_grows(keys, source + 1, keys.size, key)
-    prove if key == absent_key {
-      row >= row_keys.size
-    } else {
-      row < row_keys.size and row_keys[row] == key
-    }
-
     sorted[row] = unsorted[source]
     places[Int(key)] += 1
     spec sources = if key == absent_key { sources } else { sources.with_item_at(row, source) }
   }
 
-  prove every row, key in row_keys { row < places[key] }
   proof_only(sources)
 }
 
@@ -271,11 +234,6 @@ pub simd fn Rows.price(self, incoming: [Cue], leap: Penalty, edit lowest: [u16])
   simd512.enable()
   var down = [[[u8(0); block]; tile_blocks]; positions], done: Size = 0
   while done < incoming.size {
-    invariant done <= incoming.size
-    invariant every at in 0..done {
-      lowest[at] == lowest_byte(@listed, @listed.size, incoming[at], leap)
-    }
-
     first = min(done, incoming.size - tile)  // The last tile may overlap the one before it.
     @price_tile(incoming[first..][..tile], leap, edit down, edit lowest[first..][..tile])
     done = first + tile
@@ -302,7 +260,6 @@ inline fn Rows.price_tile(
   for b in 0..tile_blocks {
     invariant every c in 0..b { are_unpacked(cues_in(cues, c), 1, xs[c], ys[c], framings[c]) }
 
-    prove cues_in(cues, b) == cues[b * block..][..block]
     unpack(cues[b * block..][..block], 1, edit xs[b], edit ys[b], edit framings[b])
   }
 
@@ -320,7 +277,6 @@ inline fn Rows.price_tile(
     }
 
     spec first = start
-    prove are_grouped(groups, framing, first, @ends[framing], @row_keys)
     var kept_clear = [[u8(0); block]; tile_blocks], low = [[u8(255); block]; tile_blocks]
     for b in 0..tile_blocks {
       invariant every c in 0..b { are_clearances(kept_clear[c], cues_in(cues, c), framing) }
@@ -330,10 +286,6 @@ inline fn Rows.price_tile(
 
     for at, group in groups {
       invariant start == end_of_first(groups, at, first), first <= start
-      invariant every row in first..start { shots[row].cue.framing() == framing }
-      invariant every b in 0..tile_blocks {
-        are_lowest_lanes(low[b], shots, first, start, cues_in(cues, b))
-      }
 
       proof group_has_its_shots(self, framing, at)
       var across = [[u8(0); block]; tile_blocks]
@@ -350,21 +302,11 @@ inline fn Rows.price_tile(
         }
 
         (handicap, distances) = (handicaps[row], down[Int(y)][..])
-        spec shot = shots[start + row]
-        prove is_fourfold(handicap, min(shot.handicap, 255)), y == shot.cue.y()
-        prove shot.cue.framing() == framing,
-          shot.cue.x() == group.x,
-          are_distances(down[Int(y)], ys, y)
         var behind = [u8(0); block]
         for k in 0..block { behind[k] = spread(handicap, k) }
-        prove every k in 0..block { behind[k] == min(shot.handicap, 255) }
         for b in 0..tile_blocks {
           invariant every c in 0..b {
             are_lowest_lanes(low[c], shots, first, start + row + 1, cues_in(cues, c))
-          }
-
-          invariant every c in b..tile_blocks {
-            are_lowest_lanes(low[c], shots, first, start + row, cues_in(cues, c))
           }
 
           spec earlier = low[b]
@@ -392,10 +334,6 @@ inline fn Rows.price_tile(
         are_lowest_bytes(best[c], shots, start, cues_in(cues, c), leap)
       }
 
-      invariant every c in b..tile_blocks {
-        are_lowest_bytes(best[c], shots, first, cues_in(cues, c), leap)
-      }
-
       spec earlier = best[b]
       add_framing(edit best[b], low[b], framings[b], u8(framing), for_framing)
       spec pass = Pass { shots, start: first, end: start, cues: cues_in(cues, b) }
@@ -413,19 +351,12 @@ inline fn Rows.price_tile(
   }
 
   widen(best, edit lowest)
-  prove every at, cue in cues { lowest[at] == lowest_byte(shots, shots.size, cue, leap) } by {
-    lane_is_lowest(best[at / block], shots, cues, at, leap)
-  }
 }
 
 inline fn set_distances(edit distances: Tile, ys: Tile, y: u8) {
   claim are_distances(distances, ys, y)
 
-  for b in 0..tile_blocks {
-    invariant every c in 0..b { are_apart(distances[c], ys[c], y) }
-
-    set_apart(edit distances[b], ys[b], y)
-  }
+  for b in 0..tile_blocks { set_apart(edit distances[b], ys[b], y) }
 }
 
 inline fn set_apart(edit distances: Lanes, ys: Lanes, y: u8) {

@@ -123,11 +123,7 @@ pub fn Marks.of(list: [Mark]) -> Marks {
   claim result.given == list
 
   var marks = Marks {}
-  for at, mark in list {
-    invariant marks.given == list[..at]
-
-    marks.push(mark.start, Cue(mark.rating, mark.look))
-  }
+  for mark in list { marks.push(mark.start, Cue(mark.rating, mark.look)) }
 
   marks
 }
@@ -191,7 +187,6 @@ pub fn Marks.place_of(self, frame: Frame) -> Place {
   post = @signposts.partition_point(post => post.start <= frame) - 1
   var place = @signposts[post]
   loop {
-    invariant @signposts[post].index <= place.index < @given.size
     invariant place.start == @given[place.index].start, place.start <= frame
 
     length = Int(@cues[place.index].length())

@@ -192,16 +192,11 @@ proof fn first_shots_cost_no_less(project: Project, shots: [Shot], index: Int, e
   shot = shots[index]
   prove index == 0 or project.boundaries.has(shots[index - 1].span.end)
   start = project.boundaries.find_where(frame => frame == shot.span.start) else 0
-  prove project.boundaries[start] == shot.span.start, start < end
-  prove validity.keeps_rules(project, shot)
   prove may_run(project, shot.source, start, end)
   ends_cheapest(project, end, shot.source)
-  prove cost_to_end(project, end, shot.source) <= cost_from(project, start, end, shot.source)
   if index > 0 {
     first_shots_cost_no_less(project, shots, index - 1, start)
     begins_cheapest(project, start, shot.source)
-    prove cost_to_begin(project, start, shot.source)
-      <= cost_after(project, start, shots[index - 1].source, shot.source)
   }
 }
 

@@ -84,11 +84,6 @@ pub fn Player.new(takes: [Take]) -> Player {
     moved: List.filled_by(size + lanes, source => u32(source)),
   }
 
-  prove every source in 0..takes.size {
-    player.is_fetchable(source) and player.moved[source] == source
-  }
-
-  prove every source in 0..takes.size { player.is_current(source) }
   player.fetch(size)
   player.play(0)
   player
@@ -107,14 +102,7 @@ pub fn Player.advance(edit self, frame: Frame) {
     identical(@takes, old @takes),
     @after.size == old @after.size
 
-  while @frame < frame {
-    invariant @frame <= frame,
-      @is_in_step(),
-      identical(@takes, old @takes),
-      @after.size == old @after.size
-
-    @play(i32(min(frame - @frame, max_piece)))
-  }
+  while @frame < frame { @play(i32(min(frame - @frame, max_piece))) }
 }
 
 fn Player.play(edit self, frames: Piece) {
@@ -128,9 +116,6 @@ fn Player.play(edit self, frames: Piece) {
   @frame += frames
   @owed.fill(frames)
   loop {
-    invariant @frame == old @frame + frames,
-      identical(@takes, old @takes),
-      @after.size == old @after.size
     invariant every source in 0..@takes.size { @is_current(source) and @is_fetched(source) }
 
     count = list_moving(@remaining, @owed, edit @moved)
@@ -284,7 +269,6 @@ fn Player.fetch(edit self, count: Size) {
   edit next = @next[..]
   edit unfetched = @unfetched[..next.size]
   for at, source in @moved[..count] {
-    invariant @long_lengths.size == next.size
     invariant every each in 0..@takes.size {
       start = @frame - @owed[each] + @remaining[each]
       if any i in at..count { @moved[i] == each } {

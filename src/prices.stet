@@ -67,10 +67,7 @@ pub proof fn price_within_mark(footage: Take, index: Int, start: Int, end: Int) 
     == (10 - footage.marks.given[index].rating) * (end - start)
   decreases end - start
 
-  if start < end {
-    price_within_mark(footage, index, start, end - 1)
-    prove footage.mark_at(end - 1) == footage.marks.given[index]
-  }
+  if start < end { price_within_mark(footage, index, start, end - 1) }
 }
 
 pub proof fn footage_is_in_range(footage: Take, start: Int, end: Int) {

@@ -1,8 +1,6 @@
 // What an edit costs. One point is one frame of footage that's rated one step below the best.
 import ./marks { Cue, Place, describes }
-import ./prices {
-  change_price, cut_price, edit_price, price_of_first, price_until, price_within_mark,
-}
+import ./prices { change_price, cut_price, edit_price, price_until, price_within_mark }
 import ./project { Frame, Look, Penalties, Project, Shot, Span, Take }
 
 // A cut that keeps the framing is a jump cut, unless the subject moves by more than this.
@@ -79,8 +77,6 @@ pub fn total_cost(project: Project, shots: [Shot]) -> Int {
 
   var total = 0
   for index, shot in shots {
-    invariant total == price_of_first(project, shots, index)
-
     total += entry_cost(project, shots, index) + footage_cost(project.takes[shot.source], shot.span)
   }
 

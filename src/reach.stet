@@ -1,8 +1,8 @@
 // Where runs of shots can get to under some of a project's rules. This is only for proofs, which
 // use it to show that an edit exists.
 import ./availability { all_let, do_clash }
-import ./project { Frame, Project, Rule, Shot, Span, boundaries_rise }
-import ./validity { covers_if_in_order, is_an_edit, is_honored_by, lets }
+import ./project { Frame, Project, Rule, Shot, Span }
+import ./validity { covers_if_in_order }
 
 // Only the rules at the positions in `order` count.
 pub spec data Terms {
@@ -62,19 +62,6 @@ pub proof fn shot_reaches(terms: Terms, source: Int, start: Int, end: Frame) {
     0 <= source < terms.take_count
   require all_let(terms.rules, terms.order, source, start, end)
   claim can_reach(terms, end)
-
-  prove has_shot(terms, start, end)
-}
-
-proof fn fewer_rules_allow(project: Project, more: [Size], fewer: [Size], start: Int, end: Int) {
-  require has_shot(terms_of(project, more), start, end), every at in fewer { more.has(at) }
-  claim has_shot(terms_of(project, fewer), start, end)
-
-  prove every source in 0..project.takes.size {
-    if all_let(project.rules, more, source, start, end) {
-      all_let(project.rules, fewer, source, start, end)
-    }
-  }
 }
 
 pub proof fn fewer_rules_reach(project: Project, more: [Size], fewer: [Size], frame: Int) {
@@ -89,7 +76,6 @@ pub proof fn fewer_rules_reach(project: Project, more: [Size], fewer: [Size], fr
         and can_reach(terms_of(project, fewer), start)
     }
   } by {
-    fewer_rules_allow(project, more, fewer, start, frame)
     fewer_rules_reach(project, more, fewer, start)
   }
 }
@@ -107,7 +93,6 @@ pub proof fn runs_join(project: Project, more: [Size], fewer: [Size], frame: Int
       can_reach(terms_of(project, fewer), length)
     }
   } by {
-    fewer_rules_allow(project, more, fewer, frame, end)
     runs_join(project, more, fewer, end, length)
   }
 }
@@ -146,8 +131,6 @@ proof fn edit_grows(project: Project, order: [Size], shots: [Shot], shot: Shot) 
 
   if shots.last() is some(last) and last.source == shot.source {
     joined = Shot { source: shot.source, span: Span { start: last.span.start, end: shot.span.end } }
-    prove all_let(project.rules, order, last.source, last.span.start, last.span.end)
-    prove all_let(project.rules, order, shot.source, last.span.start, shot.span.end)
     edit_exists(project, order, shots.with_item_at(shots.size - 1, joined), shot.span.end)
   } else {
     edit_exists(project, order, shots + [shot], shot.span.end)
@@ -183,17 +166,10 @@ pub proof fn no_clash_if_keepable(project: Project, order: [Size]) {
   claim not do_clash(project, order)
 
   length = project.boundaries[project.boundaries.size - 1]
-  boundaries_rise(project)
   run_makes_edit(project, order, length)
   prove every shots: List<Shot> {
     if is_edit_until(project, order, shots, length) { not do_clash(project, order) }
   } by {
     covers_if_in_order(project, shots)
-    prove is_an_edit(project, shots)
-    prove every at in order {
-      every shot in shots {
-        at < project.rules.size and is_honored_by(project.rules[at], shot)
-      }
-    }
   }
 }

@@ -8,13 +8,13 @@ part proofs/search
 import masks
 import cpu/simd512
 import ./availability {
-  Availability, all_let, has_edit, in_song_order, is_complete, is_in_song_order, says_what_is_let,
+  Availability, has_edit, in_song_order, is_complete, is_in_song_order, says_what_is_let,
 }
 import ./cuts { Handicap, absent, cheapest_cuts, is_lowest, total_of }
 import ./plain_search {
-  begin_is_in_range, begins_cheapest, cost_after, cost_from, cost_to_begin, cost_to_end,
-  end_is_in_range, ends_cheapest, frame_of, impossible, is_cost_until, is_plain_cost, is_unbeaten,
-  may_run, no_edit_is_cheaper,
+  begins_cheapest, cost_after, cost_from, cost_to_begin, cost_to_end, end_is_in_range,
+  ends_cheapest, frame_of, impossible, is_cost_until, is_plain_cost, is_unbeaten, may_run,
+  no_edit_is_cheaper,
 }
 import ./player { Played, Player, block }
 import ./prices { edit_price, price_until }
@@ -25,7 +25,8 @@ import ./validity
 
 pub data Edit { shots: List<Shot>, cost: Int }
 
-// Returns none if no edit keeps the project's rules.
+// Returns none if no edit keeps the project's rules. The cost is proved. The shots are found by
+// following the trail back, which isn't, so they're checked.
 pub fn cheapest_edit(project: Project) -> Edit? {
   claim if result is some(found) { validity.keeps_promises(project, found.shots) }
   claim if result is some(found) { found.cost == edit_price(project, found.shots) }
@@ -121,10 +122,8 @@ fn Search.run(edit self) -> Edit {
   @open(0, 0)
   last = @project.interval_count()
   for boundary in 1..last {
-    invariant identical(@project, project),
-      @is_settled(),
-      @player.frame == frame_of(project, boundary - 1)
-    invariant has_opened(project, @opened, boundary)
+    // Each take's base is up to date, and each earlier boundary that an edit gets to was opened.
+    invariant @is_settled(), has_opened(project, @opened, boundary)
 
     leader = @reach(boundary) else continue
 
@@ -170,7 +169,6 @@ fn Search.reach(edit self, boundary: Size) -> Int? {
   (previous, frame) = (@player.frame, @project.boundaries[boundary])
   @player.advance(frame)
   @availability.advance(frame)
-  proof bars_keep_order(old self, @availability)
   @admit_openings(frame, proof_only(previous))
   @admit_stragglers(frame, proof_only(previous))
   spec admitted = self
@@ -194,8 +192,6 @@ fn Search.admit_openings(edit self, frame: Frame, previous: ProofOnly<Int>) {
 
   while @waiting.first() is some(first)
       and frame - @project.boundaries[first.boundary] >= @shortest {
-    invariant @is_in_order(previous)
-
     spec earlier = self
     Opening { boundary: start, bases } = @waiting.pop_front() else panic("there is an opening")
     usable_from = @availability.usable_from
@@ -299,8 +295,6 @@ inline fn admit_straggler(
 
   source = straggler.source
   while straggler.waiting.first() is some((boundary, base)) {
-    invariant is_own_line(project, availability, opened, previous, straggler, kept)
-
     start = project.boundaries[boundary]
     if frame - start < availability.minimums[source] { break }
     if availability.usable_from[source] <= start and base < kept {
@@ -308,9 +302,7 @@ inline fn admit_straggler(
       trail.good_starts_at(boundary)[source / 16] |= u16(1) << (source % 16)
     }
 
-    spec earlier = straggler.waiting.items()
     straggler.waiting.pop_front()
-    prove every i, item in straggler.waiting.items() { item == earlier[i + 1] }
   }
 }
 
@@ -333,15 +325,6 @@ simd fn end_shots(
   simd512.enable()
   var leader = Int.max_value()
   for source in 0..bases.size {
-    invariant every each, base in bases {
-      base
-        == if each < source and usable_from[each] > previous { no_shot } else { (old bases)[each] }
-    }
-
-    invariant every done in 0..source { leader <= bases[done] + played[done] }
-    invariant leader == Int.max_value()
-      or any done in 0..source { leader == bases[done] + played[done] }
-
     bases[source] = if usable_from[source] > previous { no_shot } else { bases[source] }
     leader = min(leader, bases[source] + played[source])
   }
@@ -375,15 +358,11 @@ fn Search.open(edit self, boundary: Size, leader: Int) {
   bases[@project.takes.size..].fill(no_shot)
   prove every source in 0..@project.takes.size {
     bases[source] == base_from(@project, boundary, source)
-  } by {
-    prove @player.shows(source)
   }
 
   set_aside(boundary, edit bases, edit @stragglers)
-  spec opening = Opening { boundary, bases }
   @waiting.push_back(Opening { boundary, bases })
   @opened = proof_only(@opened + 1)
-  proof opening_joins_line(old self, opening, @waiting.items())
   prove every at, straggler in @stragglers {
     is_own_line(@project, @availability, @opened, max_frame, straggler, @bases[straggler.source])
   } by {
@@ -412,18 +391,6 @@ inline fn set_aside(boundary: Size, edit bases: [Base], edit stragglers: [Stragg
   }
 
   for at in 0..stragglers.size {
-    invariant every each, straggler in stragglers {
-      given = (old stragglers)[each]
-      straggler.source == given.source
-        and if each < at {
-          given.source < bases.size
-            and straggler.waiting.items()
-              == given.waiting.items() + [(boundary, (old bases)[given.source])]
-        } else {
-          straggler.waiting.items() == given.waiting.items()
-        }
-    }
-
     invariant every source, base in bases {
       base
         == if any done in 0..at { (old stragglers)[done].source == source } {

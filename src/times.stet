@@ -87,9 +87,7 @@ fn short_seconds(text: Str) -> Ticks? {
 
   var ticks = 0, at = 0
   while at < min(text.size, 4) and text[at].is_digit() {
-    invariant 0 <= at <= min(text.size, 4), every byte in text.bytes[..at] { digit_of(byte) < 10 }
     invariant ticks == ticks_per_second * value_of_digits(text.bytes[..at], 10)
-    invariant 0 <= ticks <= ticks_per_second * [0, 9, 99, 999, 9999][at]
 
     (ticks, at) = (10 * ticks + ticks_per_second * Int(text[at] - '0'), at + 1)
   }
@@ -101,9 +99,7 @@ fn short_seconds(text: Str) -> Ticks? {
   spec whole = ticks
   digits = text.bytes[at + 1..]
   for place, byte in digits {
-    invariant every done in digits[..place] { digit_of(done) < 10 }
     invariant ticks == whole + ticks_of_digits(value_of_digits(digits[..place], 10), place)
-    invariant whole <= ticks <= whole + 9000 * place
 
     ticks += [1000, 100, 10, 1][place] * try byte.to_digit(10)
   }
@@ -198,14 +194,6 @@ fn scale_fraction(digits: Str, scale: Int) -> (Int, Bool)? {
   if digits.is_empty() { return none }
   var carry = 0, is_whole = true
   for at, byte in reverse digits.bytes {
-    invariant 0 <= carry < scale, every done in at..digits.size { digit_of(digits[done]) < 10 }
-    invariant is_product(
-      value_of_digits(digits.bytes[at..], 10) * scale,
-      pow10(digits.size - at),
-      carry,
-      is_whole,
-    )
-
     proof first_digit_counts(digits.bytes[at..])
     proof product_takes_digit(
       digit_of(byte),

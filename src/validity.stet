@@ -1,6 +1,6 @@
-// Decides whether a list of shots is an edit that the director may be given. The search is clever
-// and unproved, so every answer goes through this check, which is proved against her rules.
-import ./project { Frame, Project, Rule, Shot, Span, boundaries_rise }
+// Decides whether a list of shots is an edit that the director may be given. Following the trail
+// back isn't proved, so every answer goes through this check, which is proved against her rules.
+import ./project { Frame, Project, Rule, Shot, Span }
 
 // The promises below are stated a frame at a time, and use none of the check's code.
 pub spec fn keeps_promises(project: Project, shots: [Shot]) -> Bool {
@@ -130,13 +130,11 @@ fn is_continuous(project: Project, shots: [Shot]) -> Bool {
   for at, shot in shots {
     invariant covered == if at == 0 { 0 } else { shots[at - 1].span.end }
     invariant at == 0 or shots[0].span.start == 0
-    invariant every i in 1..at { shots[i - 1].span.end == shots[i].span.start }
 
     if shot.span.start != covered { return false }
     covered = shot.span.end
   }
 
-  proof boundaries_rise(project)
   covered == project.length()
 }
 
@@ -161,7 +159,6 @@ proof fn first_shots_cover(project: Project, shots: [Shot], count: Int) {
 fn is_boundary(project: Project, frame: Frame) -> Bool {
   claim result == project.boundaries.has(frame)
 
-  proof boundaries_rise(project)
   project.boundaries.get(project.boundaries.partition_point(boundary => boundary < frame)) == frame
 }
 

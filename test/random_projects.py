@@ -57,7 +57,7 @@ class Project:
             self.add_rule()
 
     def time(self, frame, rounding):
-        """Returns a time from this frame to just before the next, and the frame that it rounds to."""
+        """Returns a time within this frame, and the frame that it rounds to."""
         rng = self.rng
         unit = 10 ** rng.choice([0, 1, 2, 3, 4, 4, 5, 9])
         ticks = math.ceil((frame + Fraction(rng.randrange(4), 4)) / self.rate * unit)
@@ -72,10 +72,10 @@ class Project:
         rng = self.rng
         chosen = rng.choice([
             {},
-            {"cut": 0, "jump": 0, "leap": 0, "shift": 0},
-            {"cut": rng.choice([0, 5000]), "jump": 5000, "leap": 5000, "shift": 50},
-            {"cut": rng.randrange(4), "jump": rng.randrange(20), "leap": 3, "shift": rng.randrange(3)},
-            {"cut": 0, "jump": rng.choice([59, 60, 254, 255]), "leap": rng.choice([0, 127, 128, 256])},
+            dict(cut=0, jump=0, leap=0, shift=0),
+            dict(cut=rng.choice([0, 5000]), jump=5000, leap=5000, shift=50),
+            dict(cut=rng.randrange(4), jump=rng.randrange(20), leap=3, shift=rng.randrange(3)),
+            dict(cut=0, jump=rng.choice([59, 60, 254, 255]), leap=rng.choice([0, 127, 128, 256])),
         ])
         if chosen and rng.random() < 0.2:
             self.lines.append("penalty jump 77  # The later line counts.")
@@ -105,7 +105,8 @@ class Project:
     def add_rule(self):
         rng = self.rng
         source = rng.randrange(len(self.takes))
-        kind = rng.choices(["unusable", "pin", "min-shot"], [len(self.takes), 1, 2 + source // 4])[0]
+        weights = [len(self.takes), 1, 2 + source // 4]
+        [kind] = rng.choices(["unusable", "pin", "min-shot"], weights)
         if kind == "min-shot":
             source = None if rng.random() < 0.3 else source
             word, length = self.time(rng.randrange(3 * self.gap), math.ceil)
@@ -223,7 +224,8 @@ def alternatives(project, shots, index, limit):
 def table(project, shots, options):
     """The columns' widths are left to src/main.tests."""
     rows = ["shot time in out take cut footage alternatives"]
-    for index, ((source, start, end), (cut, footage)) in enumerate(zip(shots, project.prices(shots))):
+    for index, (cut, footage) in enumerate(project.prices(shots)):
+        source, start, end = shots[index]
         ms = nearest(start * 1000 / project.rate)
         clock = f"{ms // 60_000}:{ms // 1000 % 60:02}.{ms % 1000:03}"
         rows.append(f"{index + 1} {clock} {start} {end} t{source} {cut} {footage} {options[index]}")

@@ -64,17 +64,7 @@ proof fn fills_if_swap(project: Project, shots: [Shot], index: Int, order: [Size
     == may_fill(project.rules, order, shots, index, source)
 
   shot = Shot { source, span: shots[index].span }
-  changed = swapped(shots, index, source)
   lets_if_kept(project, order, shot)
-  prove changed[index] == shot
-  prove validity.runs_in_order(project, changed)
-  validity.covers_if_in_order(project, changed)
-  prove if index > 0 { changed[index - 1] == shots[index - 1] }
-  prove if index + 1 < shots.size { changed[index + 1] == shots[index + 1] }
-  prove if may_fill(project.rules, order, shots, index, source) { keeps_promises(project, changed) }
-  prove if is_swap(project, shots, index, source) {
-    keeps_rules(project, shot) and not is_nearby(shots, index, source)
-  }
 }
 
 spec fn are_distinct(options: [Alternative]) -> Bool {

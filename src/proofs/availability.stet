@@ -76,23 +76,6 @@ proof fn minimums_bar_nothing(rules: [Rule], order: [Size], count: Int, source: 
   claim latest_bar(rules, order, count, source) == 0
 }
 
-proof fn sums_up_rules(
-  rules: [Rule],
-  order: [Size],
-  count: Int,
-  source: Int,
-  start: Int,
-  end: Int,
-) {
-  require 0 <= count <= order.size, 0 <= start < end
-  require every i in 0..count { order[i] < rules.size and reached_at(rules[order[i]]) < end }
-  claim (every i in 0..count { lets(rules[order[i]], source, start, end) })
-    == (latest_bar(rules, order, count, source) <= start
-      and longest_minimum(rules, order, count, source) <= end - start)
-
-  if count > 0 { sums_up_rules(rules, order, count - 1, source, start, end) }
-}
-
 proof fn says_if_let(availability: Availability, source: Int, start: Int, end: Int) {
   require 0 <= source < availability.minimums.size, 0 <= start < end, availability.now <= end
 
@@ -102,9 +85,6 @@ proof fn says_if_let(availability: Availability, source: Int, start: Int, end: I
   claim if has_room and end == availability.now {
     all_let(availability.rules, availability.order, source, start, end)
   }
-
-  done = availability.order.size - availability.upcoming.size
-  sums_up_rules(availability.rules, availability.order, done, source, start, end)
 }
 
 // The two lists say just which shots may end now, and rule some out that end later.
@@ -137,8 +117,6 @@ proof fn bars_are_lasting(availability: Availability) {
         }
       }
     }
-  } by {
-    says_if_let(availability, source, start, end)
   }
 }
 
@@ -173,7 +151,6 @@ proof fn shots_are_reached(
 
   if index > 0 { shots_are_reached(project, terms, reached, shots, index - 1) }
   shot = shots[index]
-  prove reached.has(shot.span.start)
   prove all_let(terms.rules, terms.order, shot.source, shot.span.start, shot.span.end)
 }
 
@@ -183,7 +160,6 @@ proof fn clash_if_unreached(project: Project, terms: Availability, reached: [Fra
   require not reached.has(project.boundaries[project.boundaries.size - 1])
   claim do_clash(project, terms.order)
 
-  prove every at in terms.order { at < project.rules.size }
   prove every shots: List<Shot> {
     if is_an_edit(project, shots) {
       not every at in terms.order {
@@ -243,7 +219,6 @@ proof fn end_is_reached(
 
   if starts.first_where(start => start >= first and end - start >= minimum) is some(start) {
     says_if_let(availability, source, start, end)
-    shot_reaches(terms, source, start, end)
   }
 }
 
@@ -256,31 +231,7 @@ pub spec fn are_minimums(minimums: [Frame], rules: [Rule], order: [Size]) -> Boo
   }
 }
 
-proof fn longest_is_enough(rules: [Rule], order: [Size], count: Int, source: Int) {
-  claim every index in 0..count {
-    minimum_of(rules, order, index, source) <= longest_minimum(rules, order, count, source)
-  }
-
-  decreases count
-
-  if count > 0 { longest_is_enough(rules, order, count - 1, source) }
-}
-
 pub proof fn meets_minimums(availability: Availability) {
   spec (rules, order) = (availability.rules, availability.order)
   claim are_minimums(availability.minimums, rules, order)
-
-  done = order.size - availability.upcoming.size
-  prove has_applied(
-    rules, order, availability.upcoming, availability.now, availability.minimums,
-    availability.usable_from,
-  )
-  prove every source, minimum in availability.minimums {
-    every index, at in order {
-      minimum_of(rules, order, index, source) <= minimum
-        and (rules[at] is not :minimum(_, _) or lets(rules[at], source, 0, minimum))
-    }
-  } by {
-    longest_is_enough(rules, order, done, source)
-  }
 }

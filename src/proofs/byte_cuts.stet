@@ -192,8 +192,6 @@ pub proof fn framing_is_added(
   prove every k in 0..block {
     best[k] == lowest_byte(pass.shots, pass.end, pass.cues[k], leap)
   } by {
-    prove for_framing[apart(framings[k], framing) % 16]
-      == framing_extra(framing, pass.cues[k], leap)
     extra_can_wait(pass.shots, pass.start, pass.end, framing, pass.cues[k], leap)
   }
 }

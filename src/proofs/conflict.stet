@@ -164,7 +164,6 @@ proof fn gap_makes_edit(
       if reach.is_gap(source, bars, start, end) { is_keepable(project, fewer) }
     }
   } by {
-    prove every at in fewer { lets(project.rules[at], source, start, end) }
     fewer_rules_reach(project, order, fewer, start)
     shot_reaches(terms_of(project, fewer), source, start, end)
     runs_join(project, order, fewer, end, project.boundaries[project.boundaries.size - 1])
@@ -201,11 +200,6 @@ proof fn mirror_lets(
     all_let(terms.rules, terms.order, source, start, end)
 
   claim all_let(project.rules, order, source, length - end, length - start)
-
-  prove every rule in terms.rules { lets(rule, source, start, end) }
-  prove every at in order {
-    lets(project.rules[at], source, length - end, length - start)
-  }
 }
 
 proof fn mirror_finishes(project: Project, order: [Size], terms: Terms, frame: Int) {
@@ -228,6 +222,5 @@ proof fn mirror_finishes(project: Project, order: [Size], terms: Terms, frame: I
         .first_where(each => all_let(terms.rules, terms.order, each, start, frame))
       else 0
     mirror_lets(project, order, terms, source, start, frame)
-    prove has_shot(terms_of(project, order), length - frame, length - start)
   }
 }

@@ -1,14 +1,5 @@
 part of cuts
 
-// A byte that's no more than the penalty for a jump, and hasn't saturated, is the real price.
-proof fn byte_is_total(shot: Departure, incoming: Cue, penalties: Penalties) {
-  require penalties.shift == 1
-
-  spec total = total_of(shot.handicap, shot.cue, incoming, penalties) - penalties.cut
-  spec byte = byte_total(shot, incoming, penalties.leap)
-  claim if byte < 255 { total == byte } else { total >= min(penalties.jump, 255) }
-}
-
 proof fn byte_is_exact(
   listed: [Departure],
   handicaps: [Handicap],
@@ -25,13 +16,6 @@ proof fn byte_is_exact(
   claim is_lowest(byte + penalties.cut, handicaps, outgoing, incoming, penalties)
 
   lowest_byte_is_lowest(listed, listed.size, incoming, penalties.leap)
-  prove every shot in listed {
-    byte + penalties.cut <= total_of(shot.handicap, shot.cue, incoming, penalties)
-      and (byte != byte_total(shot, incoming, penalties.leap)
-        or byte + penalties.cut == total_of(shot.handicap, shot.cue, incoming, penalties))
-  } by {
-    byte_is_total(shot, incoming, penalties)
-  }
 }
 
 proof fn bytes_are_exact(

@@ -16,14 +16,6 @@ spec fn count_of_key(keys: [Key], count: Int, key: Int) -> Int {
   count_of_key(keys, count - 1, key) + if keys[count - 1] == key { 1 } else { 0 }
 }
 
-proof fn count_grows(keys: [Key], fewer: Int, more: Int, key: Int) {
-  require 0 <= fewer <= more <= keys.size
-  claim count_of_key(keys, fewer, key) <= count_of_key(keys, more, key)
-  decreases more
-
-  if fewer < more { count_grows(keys, fewer, more - 1, key) }
-}
-
 // There's one group for each x below `limit` that some shot of this framing has.
 spec fn are_groups_of(groups: [Group], framing: Int, limit: Int, counts: Places) -> Bool {
   base = framing * positions
@@ -97,18 +89,6 @@ spec fn are_grouped(groups: [Group], framing: Int, start: Int, end: Int, row_key
   }
 
   are_first_grouped(groups, groups.size, framing, start, end, row_keys)
-}
-
-proof fn stay_grouped(
-  groups: [Group],
-  framing: Int,
-  start: Int,
-  end: Int,
-  fewer: [Int],
-  more: [Int],
-) {
-  require are_grouped(groups, framing, start, end, fewer), fewer.is_prefix_of(more)
-  claim are_grouped(groups, framing, start, end, more)
 }
 
 spec fn are_framings_grouped(
@@ -198,11 +178,6 @@ proof fn rows_are_right(
   spec listed = departures(handicaps, outgoing, sources)
   claim lists_present(listed, handicaps, outgoing),
     are_rows_of(listed, row_keys, sorted_handicaps, ys)
-
-  prove every row, source in sources {
-    is_from(keys, unsorted, sorted, row, row_keys[row], source)
-      and listed[row] == Departure { handicap: handicaps[source], cue: outgoing[source] }
-  }
 }
 
 // The prices
@@ -216,15 +191,6 @@ proof fn group_has_its_shots(rows: Rows, framing: Int, at: Int) {
   claim every row in group.start..group.start + group.size {
     rows.listed[row].cue.framing() == framing and rows.listed[row].cue.x() == group.x
   }
-
-  prove are_first_grouped(
-    rows.groups[framing],
-    rows.groups[framing].size,
-    framing,
-    start_of(rows.ends, framing),
-    rows.ends[framing],
-    rows.row_keys,
-  )
 }
 
 spec fn are_apart(distances: Lanes, ys: Lanes, y: Int) -> Bool {
@@ -278,12 +244,4 @@ proof fn shot_goes_by(
   }
 
   claim are_lowest_lanes(low, pass.shots, pass.start, pass.end + 1, pass.cues)
-
-  prove every k in 0..block {
-    min((across[k] + down[k]) % 256 + behind[k], 255) == lane_total(shot, pass.cues[k])
-  }
-
-  prove every k in 0..block {
-    low[k] == lowest_lane(pass.shots, pass.start, pass.end + 1, pass.cues[k])
-  }
 }

@@ -49,10 +49,7 @@ proof fn steady_price(footage: Take, cue: Cue, start: Int, count: Int) {
     == price_until(footage, start) + (10 - cue.rating()) * count
   decreases count
 
-  if count > 0 {
-    steady_price(footage, cue, start, count - 1)
-    prove cue.holds(footage.mark_at(start + count - 1))
-  }
+  if count > 0 { steady_price(footage, cue, start, count - 1) }
 }
 
 // The lane is right for frame `now`, which is as far as it has got.
@@ -150,15 +147,6 @@ proof fn fetch_keeps_step(footage: Take, start: Int, cues: [Cue], long_length: I
   require rest == if cues[0].length() == 0 and left > max_piece { cues } else { cues[1..] }
 
   claim has_fetched(footage, start, cues[0], length_of(cues[0], long_length), rest)
-
-  index = footage.marks.cues.size - cues.size
-  length = length_of(cues[0], long_length)
-  prove cues[0] == footage.marks.cues[index], 0 < length <= left
-  prove every frame in start..start + length {
-    footage.mark_at(frame) == footage.marks.given[index]
-  }
-
-  prove can_fetch(footage, start + length, rest)
 }
 
 // The first `count` items of `moved` are the lanes below `limit` that will get to the end of their

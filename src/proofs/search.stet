@@ -50,8 +50,6 @@ proof fn opens_next(project: Project, opened: Int, boundary: Int) {
   claim opened < starts(project).size,
     starts(project)[opened] == boundary,
     has_opened(project, opened + 1, boundary + 1)
-
-  open_is_listed(project, project.boundaries.size, boundary)
 }
 
 // Bases
@@ -270,28 +268,6 @@ spec fn Search.is_settled(self) -> Bool { @is_in_order(max_frame) }
 
 // The steps. Each lemma takes the search as it was before its step.
 
-proof fn bars_keep_order(search: Search, after: Availability) {
-  spec before = search.availability
-
-  require search.is_settled(), before.now <= after.now, after.minimums == before.minimums
-  require every source, first in after.usable_from {
-    first == before.usable_from[source] or first > before.now
-  }
-
-  claim is_line(
-    search.project,
-    after,
-    search.shortest,
-    search.opened,
-    before.now,
-    search.waiting.items(),
-    search.bases,
-  )
-  claim are_own_lines(
-    search.project, after, search.opened, before.now, search.stragglers, search.bases,
-  )
-}
-
 proof fn opening_is_admitted(
   search: Search,
   previous: Int,
@@ -317,18 +293,6 @@ proof fn opening_is_admitted(
 
   claim is_line(project, availability, search.shortest, search.opened, previous, rest, bases)
   claim are_own_lines(project, availability, search.opened, previous, search.stragglers, bases)
-
-  prove line[0] == opening, every at, later in rest { later == line[at + 1] }
-  prove is_opening(
-    project,
-    availability.minimums,
-    search.shortest,
-    starts(project)[search.opened - line.size],
-    opening,
-  )
-  prove every source, base in bases {
-    availability.minimums[source] <= search.shortest or base == search.bases[source]
-  }
 }
 
 proof fn straggler_is_admitted(
@@ -361,8 +325,6 @@ proof fn straggler_is_admitted(
   )
   claim are_own_lines(project, availability, search.opened, previous, later, bases)
   claim are_stragglers(later, project.takes.size, availability.minimums, search.shortest)
-
-  prove every each, straggler in earlier { later[each].source == straggler.source }
 }
 
 proof fn dropped_base_is_lowest(
@@ -378,9 +340,6 @@ proof fn dropped_base_is_lowest(
     0 < boundary < project.boundaries.size
   claim usable_from <= frame_of(project, boundary - 1)
     or lowest_base(project, count, source, usable_from) == no_shot
-
-  boundaries_rise(project)
-  lowest_base_is_lowest(project, count, source, usable_from)
 }
 
 proof fn dropping_settles(search: Search, boundary: Int, bases: [Base]) {
@@ -408,7 +367,6 @@ proof fn dropping_settles(search: Search, boundary: Int, bases: [Base]) {
   claim are_own_lines(project, availability, opened, max_frame, search.stragglers, bases)
 
   count = opened - search.waiting.items().size
-  prove 0 <= count
   prove every source, first in availability.usable_from {
     first <= previous or lowest_base(project, count, source, first) == no_shot
   } by {
@@ -419,7 +377,6 @@ proof fn dropping_settles(search: Search, boundary: Int, bases: [Base]) {
     is_own_line(project, availability, opened, max_frame, straggler, bases[straggler.source])
   } by {
     source = straggler.source
-    prove is_own_line(project, availability, opened, previous, straggler, search.bases[source])
     dropped_base_is_lowest(
       project,
       opened,
@@ -429,23 +386,6 @@ proof fn dropping_settles(search: Search, boundary: Int, bases: [Base]) {
       availability.usable_from[source],
     )
   }
-}
-
-proof fn opening_joins_line(search: Search, opening: Opening, longer: [Opening]) {
-  spec (project, availability, opened) = (search.project, search.availability, search.opened)
-
-  require search.is_settled(),
-    longer == search.waiting.items() + [opening],
-    0 <= opened < starts(project).size
-  require is_opening(
-    project,
-    availability.minimums,
-    search.shortest,
-    starts(project)[opened],
-    opening,
-  )
-
-  claim is_line(project, availability, search.shortest, opened + 1, max_frame, longer, search.bases)
 }
 
 proof fn shot_joins_own_line(search: Search, at: Int, later: Straggler) {
@@ -464,15 +404,6 @@ proof fn shot_joins_own_line(search: Search, at: Int, later: Straggler) {
     longer[line.size].1 == base_from(project, start, later.source)
 
   claim is_own_line(project, availability, opened + 1, max_frame, later, search.bases[later.source])
-
-  prove is_own_line(
-    project,
-    availability,
-    opened,
-    max_frame,
-    search.stragglers[at],
-    search.bases[later.source],
-  )
 }
 
 // From bases to costs
@@ -490,7 +421,6 @@ proof fn begins_if_open(project: Project, start: Int, source: Int) {
   spec cost = cost_to_begin(project, start, source)
   claim if is_open(project, start) { 0 <= cost < far_off } else { cost == impossible }
 
-  begin_is_in_range(project, start, source)
   if start > 0 {
     begins_cheapest(project, start, source)
     prove every previous in 0..project.takes.size {
@@ -533,10 +463,7 @@ proof fn runs_if_admitted(search: Search, end: Int, count: Int, source: Int, at:
 
   boundaries_rise(project)
   says_what_is_let(availability)
-  prove 0 <= start < availability.now
   prove (at < count) == (availability.now - start >= availability.minimums[source])
-  prove may_run(project, source, starts(project)[at], end)
-    == all_let(project.rules, availability.order, source, start, availability.now)
 }
 
 proof fn lowest_base_gives_cost(search: Search, end: Int, count: Int, source: Int) {
@@ -561,12 +488,9 @@ proof fn lowest_base_gives_cost(search: Search, end: Int, count: Int, source: In
     begins_if_open(project, starts(project)[at], source)
   }
 
-  prove cost_to_end(project, end, source) <= cost
   prove every start in 0..end {
     not may_run(project, source, start, end) or cost <= cost_from(project, start, end, source)
   } by {
-    begins_if_open(project, start, source)
-    prices.footage_is_in_range(project.footage(source), frame_of(project, start), availability.now)
     if is_open(project, start) { open_is_listed(project, project.boundaries.size, start) }
   }
 }
@@ -584,7 +508,6 @@ proof fn base_gives_cost(search: Search, end: Int, source: Int) {
     cost_to_end(project, end, source),
   )
 
-  prove search.player.shows(source)
   size = if search.stragglers.first_where(each => each.source == source) is some(straggler) {
     straggler.waiting.items().size
   } else {

@@ -22,7 +22,6 @@ proof fn rounds_alike(top: Int, bottom: Int, factor: Int, rounding: Rounding) {
   frame = rounded(top, bottom, rounding)
   rounds_once(frame, top, bottom, rounding)
   prove is_rounded(frame, top * factor, bottom * factor, rounding)
-  rounds_once(frame, top * factor, bottom * factor, rounding)
 }
 
 // Any time
@@ -38,10 +37,7 @@ proof fn first_digit_counts(digits: [u8]) {
     == digit_of(digits[0]) * pow10(digits.size - 1) + value_of_digits(digits[1..], 10)
   decreases digits.size
 
-  if digits.size > 1 {
-    first_digit_counts(digits[..digits.size - 1])
-    prove digits[..digits.size - 1][1..] == digits[1..][..digits.size - 2]
-  }
+  if digits.size > 1 { first_digit_counts(digits[..digits.size - 1]) }
 }
 
 proof fn product_takes_digit(
@@ -61,9 +57,6 @@ proof fn product_takes_digit(
     product / 10,
     is_whole and product % 10 == 0,
   )
-
-  prove product * unit == product / 10 * (10 * unit) + product % 10 * unit
-  prove 0 <= product % 10 * unit <= 9 * unit
 }
 
 // `scaled` is the time in half frames, times the rate's `seconds`, and rounded down.
@@ -89,12 +82,7 @@ proof fn halves_are_rounded(
     == frame_of_halves(scaled, is_whole, seconds, rounding)
 
   (halves, bottom) = (scaled / seconds, unit * seconds)
-  prove scaled * unit == halves * bottom + scaled % seconds * unit
-  prove 0 <= scaled % seconds * unit <= bottom - unit
-  prove halves * bottom <= 2 * top < halves * bottom + bottom
-  prove (2 * top == halves * bottom) == (is_whole and scaled % seconds == 0)
   prove (scaled % (2 * seconds) == 0) == (scaled % seconds == 0 and halves % 2 == 0)
-  prove halves * bottom == 2 * (halves / 2) * bottom + halves % 2 * bottom
   rounds_once(frame_of_halves(scaled, is_whole, seconds, rounding), top, bottom, rounding)
 }
 
@@ -157,7 +145,6 @@ proof fn ticks_name_the_frame(rate: FrameRate, text: [u8], ticks: Int, rounding:
   digits = fraction else ['0']
   (unit, factor) = (pow10(digits.size), ticks_of_digits(1, digits.size))
   seconds = (whole_seconds_in(whole) else 0) * unit + value_of_digits(digits, 10)
-  prove pow10(1) == 10, pow10(2) == 100, pow10(3) == 1000, pow10(4) == 10_000
-  prove unit * factor == ticks_per_second and seconds * factor == ticks by { cases digits.size }
+  prove unit * factor == ticks_per_second and seconds * factor == ticks
   rounds_alike(seconds * rate.frames, unit * rate.seconds, factor, rounding)
 }
