@@ -70,19 +70,38 @@ Each frame costs 10 minus its rating. A cut compares the frame before it with th
 | `leap` | 60 | 5000 | each step in size beyond two, so once from wide to close |
 
 ## What's proved, and what's tested
-**Checked on every run, by a check that's proved** (src/validity.stet). Every frame is in exactly one
-shot, cuts are on beats, no unusable frame is shown, pins hold, and no shot is shorter than its minimum.
-Each alternative keeps the last three too. The search itself isn't proved, so if it broke one of these,
-the program would stop and print no edit. The total is also checked on every run, by pricing the shots
-again.
+The proofs start from the project as it was read, in frames, and end at the edit or the conflict that's
+handed over for printing. They're about the runs that give an answer: nothing proves that the program
+never stops with an internal error, or that it finishes.
 
-**Only tested.**
-- The cost is the lowest, and equals that of a plain search by dynamic programming. That's tried on
-  random small projects and on one of full size. The smallest are also compared with every possible edit.
-- The vector loops that price the cuts give the same answers as a plain loop.
-- Among equally cheap edits, and among several conflicts, the one chosen is a plain version's.
-- A conflict is reported only when there's no edit, its lines do clash, and each of them is needed.
-- The alternatives are the cheapest ones, and their prices are right.
-- The shortcuts for `at` lines and for short times read what the general code does.
-- The prices above, packing the `at` lines into memory, reading the file, rounding its times to frames,
-  and printing the lists. The CMX list hasn't been tried in a video editor.
+**Proved, for every project.**
+- No edit that keeps your rules is cheaper, and the cost equals that of a plain search by dynamic
+  programming (src/plain_search.stet). The prices are those above, stated a frame at a time in
+  src/prices.stet. That covers the vector loops, in bytes and in wider lanes, for any number of takes.
+- A conflict is reported only when there's no edit. No edit keeps all of its lines, and without any one
+  of them, some edit keeps the others.
+- Swapping in an alternative gives an edit that keeps every rule, and adds just the price that's given,
+  which is never below 0. The cheapest come first, and a swap is only left out if the list is full of
+  ones that cost no more.
+- A take's marks come out of their packing as they went in.
+- The code that reads a time such as `83.25` or `1:23.25` rounds it exactly, however many digits it has.
+  Which way each kind of line asks it to round is only tested.
+
+**Checked on every run, by a check that's proved** (src/validity.stet). The shots are in order, every
+frame is in exactly one, cuts are on beats, no unusable frame is shown, pins hold, no shot is shorter
+than its minimum, and the shots add up to that lowest cost. The check accepts just those edits. The shots
+are found by following the search's trail back, which isn't proved, so if that went wrong, the program
+would stop and print no edit.
+
+**Only tested.** [test/random_projects.py](test/random_projects.py) compares all that's printed for 1,000
+random files with a model that shares no code with the program, and the tests in src/ try the edges.
+- A valid file gets an answer, and doesn't stop the program.
+- Among equally cheap edits or alternatives, and among several conflicts, the one chosen is a plain
+  version's.
+- Reading the file: what each line means, which way its times are rounded, and what's refused. The
+  shortcut for `at` lines, which works out most of their times itself, reads what the general code does.
+- Printing: the table and its `cut` and `footage` columns, `(pinned)`, and the text and number of each
+  line of a conflict. The CMX list hasn't been tried in a video editor.
+
+`stet prove --list-claims` lists the claims. The longer proofs are in src/proofs/, and
+`stet doc FILE --code` prints a source file without its proofs.
