@@ -81,8 +81,8 @@ never stops with an internal error, or that it finishes.
 - A conflict is reported only when there's no edit. No edit keeps all of its lines, and without any one
   of them, some edit keeps the others.
 - Swapping in an alternative gives an edit that keeps every rule, and adds just the price that's given,
-  which is never below 0. The cheapest come first, and a swap is only left out if the list is full of
-  ones that cost no more.
+  which is never below 0. The cheapest come first. Apart from the takes of the shots before and after,
+  a valid swap is only left out if the list is full of ones that cost no more.
 - A take's marks come out of their packing as they went in.
 - The code that reads a time such as `83.25` or `1:23.25` rounds it exactly, however many digits it has.
   Which way each kind of line asks it to round is only tested.
