@@ -12,7 +12,8 @@ import load
 
 
 def run(contents):
-    return subprocess.run([os.environ["PROGRAM"]], input=contents, capture_output=True, text=True)
+    command = [os.environ["PROGRAM"]]
+    return subprocess.run(command, input=contents, capture_output=True, text=True, timeout=30)
 
 
 def check(take_count, summary, digest):
@@ -28,6 +29,14 @@ def check(take_count, summary, digest):
     reported = [line.split() for line in result.stderr.splitlines()[1:]]
     spoiled = {words[3] for words in reported if words[2] == "unusable"}
     assert spoiled == {f"take-{take}" for take in range(take_count)}
+
+    # So it does if every take has a minimum of its own that's too long.
+    minimums = "".join(f"min-shot 400 take-{take}\n" for take in range(take_count))
+    result = run(load.shoot(take_count) + minimums)
+    assert (result.returncode, result.stdout) == (1, "")
+    reported = [line.split() for line in result.stderr.splitlines()[1:]]
+    named = {words[3] if words[2] == "unusable" else words[4] for words in reported}
+    assert named == {f"take-{take}" for take in range(take_count)}
 
 
 if __name__ == "__main__":
