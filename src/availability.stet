@@ -71,16 +71,18 @@ pub fn Availability.new(take_count: Size, rules: [Rule], order: [Size]) -> Avail
   claim result.rules == rules, result.order == order, result.now == 0
   claim result.minimums.size == take_count, every first in result.usable_from { first == 0 }
 
-  var minimums = List.filled(take_count, Frame(1)), upcoming = order
+  var minimums = List.filled(take_count, Frame(1)), common: Frame = 1, upcoming = order
   while upcoming is [at, ..] and rules[at] is :minimum(only, length) {
     if only is some(source) {
       minimums[source] = max(minimums[source], length)
     } else {
-      for edit minimum in minimums { minimum = max(minimum, length) }
+      common = max(common, length)
     }
 
     upcoming = upcoming[1..]
   }
+
+  for edit minimum in minimums { minimum = max(minimum, common) }
 
   Availability {
     rules,

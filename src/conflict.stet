@@ -5,8 +5,8 @@
 part proofs/conflict
 
 import ./availability {
-  Availability, all_let, are_minimums, do_clash, has_edit, in_song_order, is_complete,
-  is_in_song_order, meets_minimums, more_rules_clash, reachable, terms_on,
+  Availability, all_let, do_clash, has_edit, in_song_order, is_complete, is_in_song_order,
+  more_rules_clash, reachable, terms_on,
 }
 import ./project { Frame, Project, Rule, Span, are_rising, max_frame }
 import ./reach {
@@ -26,7 +26,7 @@ pub fn clashing_rules(project: Project) -> List<Size> {
   if inquiry.can_keep(inquiry.unjudged) { panic("the search missed an edit") }
   while inquiry.can_keep(0) {
     inquiry.find_next_needed()
-    inquiry.judge_by_take()
+    inquiry.judge_in_turn()
   }
 
   spec needed = suspects(inquiry.is_needed, 0, -1)
@@ -51,28 +51,30 @@ type Inquiry {
   order: List<Size>,
   unjudged: Size,
   is_needed: List<Bool>,
-  unusable: List<List<Size>>,  // the rules of that kind for each take
+  by_take: List<List<Size>>,  // each take's unusable stretches and its own minimums
   pins: List<Size>,
+  unclear_count: Int = 0,  // the needed rules that took a pass through the whole song
 }
   claim is_in_song_order(@project.rules, @order), is_complete(@project.rules, @order)
   claim @is_needed.size == @project.rules.size, @unjudged <= @is_needed.size
-  claim are_listed(@project.rules, @order, @order.size, @unusable, @pins)
+  claim @by_take.size == @project.takes.size
+  claim are_listed(@project.rules, @order, @order.size, @by_take, @pins)
 
 fn Inquiry.new(project: Project) -> Inquiry {
   claim identical(result.project, project), result.is_justified()
 
   order = in_song_order(project.rules)
-  var unusable = List.filled(project.takes.size, List<Size>()), pins = List<Size>()
+  var by_take = List.filled(project.takes.size, List<Size>()), pins = List<Size>()
   for at in order {
     match project.rules[at] {
-      :unusable(source, _) => unusable[source].push(at)
+      :unusable(source, _) | :minimum(some(source), _) => by_take[source].push(at)
       :pin(_, _) => pins.push(at)
-      :minimum(_, _) => {}
+      :minimum(none, _) => {}
     }
   }
 
   is_needed = List.filled(order.size, false)
-  Inquiry { project, unjudged: order.size, order, is_needed, unusable, pins }
+  Inquiry { project, unjudged: order.size, order, is_needed, by_take, pins }
 }
 
 // Returns the needed rules and the first `count` rules, in song order.
@@ -118,35 +120,109 @@ fn Inquiry.find_next_needed(edit self) {
   proof verdict_is_justified(old self, self)
 }
 
-// Judges unusable stretches until one is unclear, or so many in a row are spare that halving them
-// would be quicker.
-fn Inquiry.judge_by_take(edit self) {
+// Judges rules one at a time. It stops at a spare one that `reach` may depend on, or when so many
+// in a row are spare that halving them would be quicker.
+fn Inquiry.judge_in_turn(edit self) {
   proved require @is_justified()
   claim @is_justified()
 
   order = @needed_and_first(@unjudged)
   reach = Reach.new(@project, order)
+  common = longest_common_minimum(@project.rules, order)
   var effort = 0, bars = List<Span>()
   while @unjudged > 0 and effort <= @order.size {
     spec earlier = self
     at = @unjudged - 1
-    spec others = suspects(@is_needed, at, -1)
-    :unusable(source, span) = @project.rules[at] else return
-    @list_bars(source, at, edit bars)
-    verdict = reach.judge(source, span, bars)
-    prove if verdict is :needed { is_keepable(@project, others) } by {
-      gap_makes_edit(@project, order, others, reach, source, bars)
+    verdict = match @project.rules[at] {
+      :unusable(source, _) | :minimum(some(source), _) => {
+        effort += @by_take[source].size + @pins.size
+        @judge_by_take(at, source, reach, common.length, edit bars, proof_only(order))
+      }
+      :minimum(none, _) if at != common.at => Verdict.spare
+      else => Verdict.unclear
     }
 
-    match verdict {
-      :needed => (@is_needed[at], effort) = (true, 0)
-      :spare => effort += @unusable[source].size + @pins.size
-      :unclear => return
-    }
-
+    if verdict is :unclear and not @can_keep(at) { return }
+    if verdict is not :spare { (@is_needed[at], effort) = (true, 0) }
     @unjudged = at
     proof verdict_is_justified(earlier, self)
+
+    // `reach.to_end` falls behind as rules are dropped, which may be all that made this unclear. So
+    // start afresh each time that the count doubles.
+    if verdict is :unclear {
+      @unclear_count += 1
+      if @unclear_count.count_ones() == 1 { return }
+    }
   }
+}
+
+// Judges the rule at `at`, which is about this take alone. `bars` is room to work in.
+fn Inquiry.judge_by_take(
+  self,
+  at: Size,
+  source: Size,
+  reach: Reach,
+  common_minimum: Frame,
+  edit bars: List<Span>,
+  order: ProofOnly<List<Size>>,
+) -> Verdict {
+  spec others = suspects(@is_needed, at, -1)
+  proved require source < @project.takes.size
+  proved require reach.is_within(@project, order), every other in others { order.has(other) }
+  proved require meets_common_minimums(common_minimum, @project.rules, order)
+  claim if result is :needed { is_keepable(@project, others) }
+
+  whole_song = Span { start: 0, end: @project.length() }
+  stretch = if @project.rules[at] is :unusable(_, span) { span } else { whole_song }
+  minimum = max(common_minimum, @own_minimum(source, at))
+  @list_bars(source, at, edit bars)
+  verdict = reach.judge(stretch, bars, minimum)
+  prove if verdict is :needed { is_keepable(@project, others) } by {
+    gap_makes_edit(@project, order, others, reach, source, bars, minimum)
+  }
+
+  verdict
+}
+
+// A minimum for all takes, and the position of the rule that sets it. With no rule, it's one frame.
+data CommonMinimum { length: Frame = 1, at: Size? = none }
+
+// A tie goes to the rule that's first in `order`.
+fn longest_common_minimum(rules: [Rule], order: [Size]) -> CommonMinimum {
+  claim meets_common_minimums(result.length, rules, order)
+
+  var longest = CommonMinimum {}
+  for at in order {
+    if rules[at] is :minimum(none, length) and length > longest.length {
+      longest = CommonMinimum { length, at }
+    }
+  }
+
+  longest
+}
+
+// Returns the longest minimum that names a take, among the needed rules and the first `count`
+// rules.
+fn Inquiry.own_minimum(self, source: Size, count: Size) -> Frame {
+  claim every at in suspects(@is_needed, count, -1) {
+    own_length(@project.rules[at], source) <= result
+  }
+
+  var longest: Frame = 0
+  for index, at in @by_take[source] {
+    invariant every done in @by_take[source][..index] {
+      not is_suspect(@is_needed, count, done) or own_length(@project.rules[done], source) <= longest
+    }
+
+    if at >= count and not @is_needed[at] { continue }
+    if @project.rules[at] is :minimum(_, length) { longest = max(longest, length) }
+  }
+
+  prove every at in 0..@project.rules.size {
+    if is_suspect(@is_needed, count, at) { own_length(@project.rules[at], source) <= longest }
+  }
+
+  longest
 }
 
 // Lists where the needed rules and the first `count` rules keep a take off screen, in song order.
@@ -154,7 +230,7 @@ fn Inquiry.list_bars(self, source: Size, count: Size, edit bars: List<Span>) {
   claim are_by_start(bars), has_bars(bars, @project.rules, suspects(@is_needed, count, -1), source)
 
   bars.clear()
-  @add_bars(@unusable[source], source, count, edit bars)
+  @add_bars(@by_take[source], source, count, edit bars)
   @add_bars(@pins, source, count, edit bars)
   prove every at in 0..@project.rules.size {
     if is_suspect(@is_needed, count, at) { has_bar(bars, @project.rules[at], source) }
@@ -187,12 +263,7 @@ inline fn Inquiry.add_bars(
 
 // Under some rules, the boundaries that shots can get to from the start of the song, and those from
 // which they can get to its end.
-data Reach {
-  boundaries: [Frame],
-  from_start: List<Frame>,
-  to_end: List<Frame>,
-  minimums: List<Frame>,
-}
+data Reach { boundaries: [Frame], from_start: List<Frame>, to_end: List<Frame> }
 
 fn Reach.new(project: Project, order: [Size]) -> Reach {
   proved require is_in_song_order(project.rules, order)
@@ -204,7 +275,6 @@ fn Reach.new(project: Project, order: [Size]) -> Reach {
   mirrored_order = in_song_order(mirrored)
   backward = Availability.new(take_count, mirrored, mirrored_order)
   spec terms = terms_on(backward, mirror(project.boundaries, length))
-  proof meets_minimums(forward)
   from_end = reachable(mirror(project.boundaries, length), backward)
   prove every frame in from_end { finishes_from(project, order, length - frame) } by {
     mirror_finishes(project, order, terms, frame)
@@ -212,7 +282,6 @@ fn Reach.new(project: Project, order: [Size]) -> Reach {
 
   Reach {
     boundaries: project.boundaries,
-    minimums: forward.minimums,
     from_start: reachable(project.boundaries, forward),
     to_end: mirror(from_end, length),
   }
@@ -220,11 +289,12 @@ fn Reach.new(project: Project, order: [Size]) -> Reach {
 
 type Verdict = needed | spare | unclear
 
-// Judges an unusable stretch, given the other bars on its take. It's needed if a shot through it
-// joins the start of the song to the end, and spare if no such shot gets anywhere new.
-fn Reach.judge(self, source: Size, stretch: Span, bars: [Span]) -> Verdict {
+// Judges a rule that limits one take's shots in `stretch`, given the bars and the minimum that the
+// other rules set for that take. It's needed if a shot through the stretch joins the start of the
+// song to the end, and spare if no such shot gets anywhere new.
+fn Reach.judge(self, stretch: Span, bars: [Span], minimum: Frame) -> Verdict {
   proved require are_by_start(bars), are_rising(@from_start), are_rising(@to_end)
-  claim if result is :needed { @has_gap(source, bars) }
+  claim if result is :needed { @has_gap(bars, minimum) }
 
   var verdict = Verdict.spare, free_from: Frame = 0
   for next in 0..=bars.size {
@@ -235,9 +305,9 @@ fn Reach.judge(self, source: Size, stretch: Span, bars: [Span]) -> Verdict {
     if free_from < stretch.end
         and stretch.start < free_until
         and between(@from_start, free_from, free_until).first() is some(start) {
-      soonest = start + @minimums[source]
+      soonest = start + minimum
       if between(@to_end, soonest, free_until).first() is some(end) {
-        prove @is_gap(source, bars, start, end)
+        prove @is_gap(bars, minimum, start, end)
         return :needed
       }
 

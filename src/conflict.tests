@@ -83,3 +83,45 @@ test "so it is when every take is spoiled at about the same moment" (seed: u32) 
 
   expect clashing_rules(project) == model.clashing_rules(project)
 }
+
+// Most verdicts here are about minimums, and those that say "spare" aren't proved.
+test "so it is when every take has minimums, among those for all takes" (seed: u32) {
+  var rng = random.new(seed), project = random_project(seed, max_takes: 8, max_intervals: 16)
+  length = project.length()
+  for source in 0..project.takes.size {
+    moment = rng.below(length)
+    added: List<Rule> = [
+      :unusable(source, span(moment, moment + 1 + rng.below(3))),
+      :minimum(source, length / 2 + rng.below(length + 1)),
+      :minimum(source, rng.below(length)),
+      :minimum(none, rng.below(5)),
+    ]
+    for rule in added {
+      project.rules.insert(rng.below(project.rules.size + 1), rule)
+    }
+  }
+
+  if model.can_keep(project, List.filled_by(project.rules.size, at => at)) { return }
+  expect clashing_rules(project) == model.clashing_rules(project)
+}
+
+test "so it is when any take would have to fill both sides of a pin" (seed: u32) {
+  var rng = random.new(seed), project = random_project(seed, max_takes: 12, max_intervals: 16)
+  (length, moment) = (project.length(), rng.below(project.length()))
+  project.rules = [:pin(0, span(moment, moment + 1)), :unusable(0, span(0, 1))]
+  project.rules.push(:unusable(0, span(length - 1, length)))
+  for source in 1..project.takes.size {
+    project.rules.push(
+      if rng.chance(0.5) { :minimum(source, length) } else { :unusable(source, span(0, length)) }
+    )
+    if rng.chance(0.3) { project.rules.push(:minimum(source, rng.below(length))) }
+  }
+
+  expect clashing_rules(project) == model.clashing_rules(project)
+}
+
+test "of equal minimums, the first is reported" {
+  only: Size? = each(none, some(1))
+  expect clash([:unusable(0, span(0, 40)), :minimum(only, 41), :minimum(only, 41)])
+    == if only is none { [1] } else { [0, 1] }
+}

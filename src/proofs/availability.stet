@@ -221,17 +221,3 @@ proof fn end_is_reached(
     says_if_let(availability, source, start, end)
   }
 }
-
-// A shot that's as long as its take's minimum keeps every rule about length.
-pub spec fn are_minimums(minimums: [Frame], rules: [Rule], order: [Size]) -> Bool {
-  every source, minimum in minimums {
-    minimum >= 1 and every at in order {
-      at < rules.size and (rules[at] is not :minimum(_, _) or lets(rules[at], source, 0, minimum))
-    }
-  }
-}
-
-pub proof fn meets_minimums(availability: Availability) {
-  spec (rules, order) = (availability.rules, availability.order)
-  claim are_minimums(availability.minimums, rules, order)
-}

@@ -83,12 +83,13 @@ spec fn are_listed(
   rules: [Rule],
   order: [Size],
   count: Int,
-  unusable: [List<Size>],
+  by_take: [List<Size>],
   pins: [Size],
 ) -> Bool {
   count <= order.size and every done in 0..count {
     match rules.get(order[done]) {
-      some(:unusable(source, _)) => source < unusable.size and unusable[source].has(order[done])
+      some(:unusable(source, _)) | some(:minimum(some(source), _)) =>
+        source < by_take.size and by_take[source].has(order[done])
       some(:pin(_, _)) => pins.has(order[done])
       else => true
     }
@@ -113,6 +114,27 @@ spec fn has_bars(bars: [Span], rules: [Rule], positions: [Size], source: Int) ->
   every at in positions { at < rules.size and has_bar(bars, rules[at], source) }
 }
 
+// Minimums
+
+spec fn own_length(rule: Rule, source: Int) -> Int {
+  if rule is :minimum(some(only), length) and only == source { length } else { 0 }
+}
+
+// A shot of this take that's this long keeps the minimums at these positions.
+spec fn meets_minimums(minimum: Int, rules: [Rule], positions: [Size], source: Int) -> Bool {
+  minimum >= 1 and every at in positions {
+    rules.get(at) is not some(:minimum(only, length))
+      or (only is some(other) and other != source)
+      or length <= minimum
+  }
+}
+
+spec fn meets_common_minimums(minimum: Int, rules: [Rule], positions: [Size]) -> Bool {
+  minimum >= 1 and every at in positions {
+    rules.get(at) is not some(:minimum(none, length)) or length <= minimum
+  }
+}
+
 // Reach
 
 spec fn finishes_from(project: Project, order: [Size], frame: Int) -> Bool {
@@ -122,28 +144,25 @@ spec fn finishes_from(project: Project, order: [Size], frame: Int) -> Bool {
 spec fn Reach.is_within(self, project: Project, order: [Size]) -> Bool {
   are_rising(@from_start)
     and are_rising(@to_end)
-    and @minimums.size == project.takes.size
-    and are_minimums(@minimums, project.rules, order)
     and (every frame in @from_start { can_reach(terms_of(project, order), frame) })
     and every frame in @to_end {
       project.boundaries.has(frame) and finishes_from(project, order, frame)
     }
 }
 
-// A shot of this take misses every bar, and joins the start of the song to its end.
-spec fn Reach.is_gap(self, source: Size, bars: [Span], start: Frame, end: Frame) -> Bool {
+// A shot is long enough, misses every bar, and joins the start of the song to its end.
+spec fn Reach.is_gap(self, bars: [Span], minimum: Frame, start: Frame, end: Frame) -> Bool {
   opaque
 
-  source < @minimums.size
-    and end - start >= @minimums[source]
+  end - start >= minimum
     and @from_start.has(start)
     and @to_end.has(end)
     and every bar in bars { bar.end <= start or end <= bar.start }
 }
 
-spec fn Reach.has_gap(self, source: Size, bars: [Span]) -> Bool {
+spec fn Reach.has_gap(self, bars: [Span], minimum: Frame) -> Bool {
   any start in @from_start {
-    any end in @to_end { @is_gap(source, bars, start, end) }
+    any end in @to_end { @is_gap(bars, minimum, start, end) }
   }
 }
 
@@ -154,14 +173,16 @@ proof fn gap_makes_edit(
   reach: Reach,
   source: Size,
   bars: [Span],
+  minimum: Frame,
 ) {
-  require reach.is_within(project, order), reach.has_gap(source, bars)
+  require source < project.takes.size, meets_minimums(minimum, project.rules, fewer, source)
+  require reach.is_within(project, order), reach.has_gap(bars, minimum)
   require has_bars(bars, project.rules, fewer, source), every at in fewer { order.has(at) }
   claim is_keepable(project, fewer)
 
   prove every start in reach.from_start {
     every end in reach.to_end {
-      if reach.is_gap(source, bars, start, end) { is_keepable(project, fewer) }
+      if reach.is_gap(bars, minimum, start, end) { is_keepable(project, fewer) }
     }
   } by {
     fewer_rules_reach(project, order, fewer, start)
