@@ -2,8 +2,9 @@
 """Draws conflicts among 5,000 takes, and checks that none takes far longer to explain than an edit
 of the same takes does to find, whatever causes it and however its lines are laid out.
 
-Times are the program's own, on the processor, so a busy machine doesn't change them much. To try
-more, give the first seed and a count."""
+Times are the program's own, on the processor, so a busy machine doesn't change them much. The limit
+only has teeth under `stet test --thorough`, which optimizes the program, since without vectors an
+edit is hundreds of times slower. To try more, give the first seed and a count."""
 import os
 import random
 import resource
@@ -75,11 +76,11 @@ def rules(rng, cause):
     return lines
 
 
-def run(lines):
+def run(lines, timeout=None):
     """Returns the result, and the seconds that it took."""
     before = resource.getrusage(resource.RUSAGE_CHILDREN)
     command, contents = [os.environ["PROGRAM"]], "\n".join(lines)
-    result = subprocess.run(command, input=contents, capture_output=True, text=True, timeout=60)
+    result = subprocess.run(command, input=contents, capture_output=True, text=True, timeout=timeout)
     after = resource.getrusage(resource.RUSAGE_CHILDREN)
     return result, after.ru_utime + after.ru_stime - before.ru_utime - before.ru_stime
 
@@ -87,7 +88,7 @@ def run(lines):
 def check(seed, takes, edit_seconds):
     """Returns whether the conflict had a line for every take."""
     name = list(CAUSES)[seed % len(CAUSES)]
-    result, seconds = run(takes + rules(random.Random(seed), CAUSES[name]))
+    result, seconds = run(takes + rules(random.Random(seed), CAUSES[name]), timeout=60)
     assert (result.returncode, result.stdout) == (1, ""), f"seed {seed}: {result.stderr}"
     assert seconds <= MAX_RATIO * edit_seconds, (
         f"seed {seed} ({name}) took {seconds:.1f} s, and an edit takes {edit_seconds:.2f} s"

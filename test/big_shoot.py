@@ -11,9 +11,9 @@ sys.path.insert(0, os.path.join(os.path.dirname(os.path.abspath(__file__)), ".."
 import load
 
 
-def run(contents):
+def run(contents, timeout=None):
     command = [os.environ["PROGRAM"]]
-    return subprocess.run(command, input=contents, capture_output=True, text=True, timeout=30)
+    return subprocess.run(command, input=contents, capture_output=True, text=True, timeout=timeout)
 
 
 def check(take_count, summary, digest):
@@ -32,7 +32,7 @@ def check(take_count, summary, digest):
 
     # So it does if every take has a minimum of its own that's too long.
     minimums = "".join(f"min-shot 400 take-{take}\n" for take in range(take_count))
-    result = run(load.shoot(take_count) + minimums)
+    result = run(load.shoot(take_count) + minimums, timeout=30)
     assert (result.returncode, result.stdout) == (1, "")
     reported = [line.split() for line in result.stderr.splitlines()[1:]]
     named = {words[3] if words[2] == "unusable" else words[4] for words in reported}
