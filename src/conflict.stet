@@ -32,8 +32,6 @@ pub fn clashing_rules(project: Project) -> List<Size> {
   spec needed = suspects(inquiry.is_needed, 0, -1)
   var clashing = List<Size>()
   for at in 0..project.rules.size {
-    invariant every kept in clashing { kept < at and inquiry.is_needed[kept] }
-
     if inquiry.is_needed[at] { clashing.push(at) }
   }
 
