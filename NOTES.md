@@ -12,6 +12,15 @@
   to one take often.
 - **What is jarring, and how much?** SPEC.md gives no prices. The ones in README.md are a guess,
   which a project can override.
+- **Should a time that equals the song's length mean `end`?** Here it's rounded as any other time is.
+  At 24 fps, `length 16.01` is 385 frames, but a beat, a pin's end or an unusable stretch's start at
+  16.01 is frame 384. So `pin a 0 16.01` leaves the last frame unpinned, `unusable a 16.01 20` spoils
+  it, and with that beat and no `min-shot`, the edit can end on a shot of one frame.
+- **Should a neighbor's take be offered as an alternative?** SPEC.md wants alternatives for each shot.
+  Here a swap never removes a cut, so an edit that cuts between two takes has none.
+- **What should the CMX list do past 999 shots?** The format has no room for them. Here the event
+  numbers get a fourth digit, with no warning, and a video editor may refuse that. The list could be
+  refused, or its numbers could start again.
 
 ## Rules that must always hold
 1. Every frame of my song is in exactly one shot, and every cut is on one of my beats.
@@ -27,9 +36,11 @@
   and minimums round up. An unusable stretch grows outward to whole frames.
 - Beats may be in any order, and two on the same frame count as one.
 - A beat or a pin after the song's end is refused. An unusable stretch or an `at` may lie there.
+- FROM and TO are compared after they're rounded, and TO has to be later. So an unusable stretch that
+  starts at or after the song's end can't run to `end`, and one within a frame may be written backward.
 - A take's `at` lines have to be in order, and at least a frame apart. Nothing is interpolated between them.
 - With no `min-shot` line, a shot may be as short as the gap between two beats.
-- If a penalty is set twice, the later line counts.
+- If a penalty is set twice, or an `at` line gives a part twice, the later one counts.
 - Prices are per frame, so at a higher frame rate, ratings weigh more against cuts.
 - The same file always gives the same edit. Among equally cheap ones, working back from the last shot,
   the take that's declared first wins, and then the longer shot.
@@ -37,5 +48,5 @@
   assumes that no other shot is swapped.
 - If a project has several conflicts, one is reported at a time.
 - The CMX list uses non-drop timecode, and puts the song's first frame at 00:00:00:00 in the edit and in
-  every take. Past 999 shots its event numbers get a fourth digit, which the format doesn't provide for.
+  every take.
 - A time can't be more than 2^40 frames, and a frame rate's terms can't be more than a million.

@@ -37,7 +37,9 @@ On one recent x86-64 core, with a five-minute song of 1,200 beats and an `at` li
 
 Without AVX-512, an edit takes up to twice as long. With 300 takes it takes about 9 ms if `shift`
 isn't 1 or `jump` is below 60, since the cuts then need wider lanes, and about 12 ms if every `at`
-line ends with a comment. [bench/load.py](bench/load.py) times a build.
+line ends with a comment. With 5,000 takes, a conflict that has a `min-shot` line for each of them
+can take half a second, and the most tangled ones that were tried take about 3 s.
+[bench/load.py](bench/load.py) times a build.
 
 ## The project file
 [examples/rooftop.txt](examples/rooftop.txt) is a small one. Begin with `fps` and `length`, and declare
@@ -78,8 +80,8 @@ never stops with an internal error, or that it finishes.
 - No edit that keeps your rules is cheaper, and the cost equals that of a plain search by dynamic
   programming (src/plain_search.stet). The prices are those above, stated a frame at a time in
   src/prices.stet. That covers the vector loops, in bytes and in wider lanes, for any number of takes.
-- A conflict is reported only when there's no edit. No edit keeps all of its lines, and without any one
-  of them, some edit keeps the others.
+- A conflict is reported only when there's no edit. Without any one of its lines, some edit keeps the
+  others.
 - Swapping in an alternative gives an edit that keeps every rule, and adds just the price that's given,
   which is never below 0. The cheapest come first. Apart from the takes of the shots before and after,
   a valid swap is only left out if the list is full of ones that cost no more.
@@ -87,15 +89,18 @@ never stops with an internal error, or that it finishes.
 - The code that reads a time such as `83.25` or `1:23.25` rounds it exactly, however many digits it has.
   Which way each kind of line asks it to round is only tested.
 
-**Checked on every run, by a check that's proved** (src/validity.stet). The shots are in order, every
-frame is in exactly one, cuts are on beats, no unusable frame is shown, pins hold, no shot is shorter
-than its minimum, and the shots add up to that lowest cost. The check accepts just those edits. The shots
-are found by following the search's trail back, which isn't proved, so if that went wrong, the program
-would stop and print no edit.
+**Checked on every run, by checks that are proved.** The code that finds these answers isn't all proved,
+so if it went wrong, the program would stop and print none.
+- The shots are in order, every frame is in exactly one, cuts are on beats, no unusable frame is shown,
+  pins hold, no shot is shorter than its minimum, and the shots add up to that lowest cost. The check
+  (src/validity.stet) accepts just those edits. Following the search's trail back to them isn't proved.
+- No edit keeps all of a conflict's lines. Deciding which lines to leave out of it isn't proved.
 
 **Only tested.** [test/random_projects.py](test/random_projects.py) compares all that's printed for 1,000
 random files with a model that shares no code with the program, and the tests in src/ try the edges.
 - A valid file gets an answer, and doesn't stop the program.
+- A conflict among thousands of takes is explained in seconds at most, however its lines are laid out
+  ([test/big_conflicts.py](test/big_conflicts.py)).
 - Among equally cheap edits or alternatives, and among several conflicts, the one chosen is a plain
   version's.
 - Reading the file: what each line means, which way its times are rounded, and what's refused. The
