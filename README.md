@@ -17,8 +17,11 @@ song. It prints an edit list with alternatives for each shot, or the lines that 
 
 A shot runs from frame `in` up to, but not including, frame `out`. `cut` is the price of the cut into
 it, and `footage` that of its frames. An alternative shows what swapping that one shot would add.
-`-a N` offers up to N of them, and `--edl` writes a CMX 3600 list for a video editor in place of the
-table. With no file, it reads standard input.
+The take of the shot before or after is never an alternative, since that would remove a cut. So a shot
+can have none, and it then shows `-`.
+
+`-a N` offers up to N alternatives, and `--edl` writes a CMX 3600 list for a video editor in place of
+the table. With no file, it reads standard input.
 
     $ (cat examples/rooftop.txt; echo 'pin singer 7 9') | tmp/roughcut
     roughcut: no edit that cuts on the beats can keep all of these lines:
