@@ -110,6 +110,94 @@ test "a conflict prints its lines, and no edit" with scenarios {
   })
 }
 
+// At 24 frames a second, this song ends a quarter of the way through frame 384.
+fn odd_song(lines: Str) -> Text {
+  "fps 24\nlength 16.01\ntake a\nat 0 rating 9 framing wide subject 50 50\n{lines}\n"
+}
+
+const second_take = "take b\nat 0 rating 8 framing medium subject 50 50"
+
+fn one_shot_of_a(alternatives: Str) -> CommandResult {
+  stdout = """
+    shot      time  in  out  take  cut  footage  alternatives
+       1  0:00.000   0  385  a       0      385  {alternatives}
+    1 shot, 385 frames, cost 385
+
+    """
+  CommandResult { stdout }
+}
+
+test "a pin that runs to the song's length holds for the last frame" with scenarios {
+  with_tool(() => {
+    pinned = odd_song("{second_take}\nbeats 8 16.01\npin a 0 16.01\nunusable a 16.01 20")
+    expect run_command("", input: pinned) == one_shot_of_a("(pinned)")
+
+    spoiled = odd_song("{second_take}\nbeats 8\npin a 8 16.01\nunusable a 384f end")
+    expect run_command("", input: spoiled) == refusal(1, """
+      no edit that cuts on the beats can keep all of these lines:
+        line 8: pin a 8 16.01 (192f to 385f)
+        line 9: unusable a 384f end (384f to 385f)
+      """)
+  })
+}
+
+test "a pin that starts at the song's length is empty" with scenarios {
+  with_tool(() => {
+    expect run_command("", input: odd_song("beats 8\npin a 16.01 end"))
+      == refusal(2, "line 6: TO has to be at least a frame later than FROM")
+  })
+}
+
+test "a beat at the song's length is no place to cut" with scenarios {
+  input = odd_song("""
+    take b
+    at 0 rating 0 framing medium subject 50 50
+    at 16 rating 10
+    penalty cut 0
+    beats 8 0:16.010 16.02
+    """)
+  with_tool(() => {
+    expect run_command("", input: input) == one_shot_of_a("b +3455")
+    expect run_command("", input: odd_song("beats 16.07"))
+      == refusal(2, "line 5: the beat at 16.07 is after the song ends")
+  })
+}
+
+test "a stretch that starts once the song is over keeps nothing out" with scenarios {
+  with_tool(() => {
+    both = odd_song("{second_take}\nbeats 8\nunusable a 16.01 20\nunusable b 0:16.010 20")
+    expect run_command("", input: both) == one_shot_of_a("b +385")
+
+    late = odd_song("beats 8\nunusable a 17 end\nunusable a 16.01 end\nunusable a 16.01 16.02")
+    expect run_command("", input: late) == one_shot_of_a("-")
+  })
+}
+
+test "a stretch that starts any earlier spoils the last frame" with scenarios {
+  from = each("16.009", "16.009999999999999999999")
+  with_tool(() => {
+    expect run_command("", input: odd_song("beats 8\nunusable a {from} 20")) == refusal(1, """
+      no edit that cuts on the beats can keep this line:
+        line 6: unusable a {from} 20 (384f to 480f)
+      """)
+  })
+}
+
+test "a stretch or a pin above the song's length is refused" with scenarios {
+  input = """
+    fps 24
+    take a
+    at 0 rating 9 framing wide subject 50 50
+    {each("unusable", "pin")} a 16.01 20
+    length 16.01
+    beats 8
+    """
+  with_tool(() => {
+    expect run_command("", input: input)
+      == refusal(2, "line 4: `length` has to come before this line")
+  })
+}
+
 test "input that can't be used is refused" with scenarios {
   with_tool(() => {
     expect run_command("x") == refusal(2, "\"x\": no such file or folder")
