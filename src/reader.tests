@@ -100,6 +100,67 @@ test "a pin may last to the song's end, and a stretch or a mark may lie beyond i
   expect with_lines("at 5 rating 1").takes[0].marks.last_start == 50
 }
 
+// A time as it's written, and as a number of hundredths of a second.
+data Written { word: Text, hundredths: Int }
+
+// Each way to write each of these times, where a frame lasts 8 hundredths.
+fn spellings(first: Int, last: Int) -> List<Written> {
+  var spelled = List<Written>()
+  for hundredths in first..=last {
+    plain = "{hundredths / 100}.{(hundredths % 100).zero_pad(2)}"
+    var words: List<Text> = [plain.without_trailing_zeros(), "0:0{plain}000"]
+    if hundredths % 8 == 0 { words.push("{hundredths / 8}f") }
+    for word in words { spelled.push(Written { word, hundredths }) }
+  }
+
+  spelled
+}
+
+// The boundaries and the rules of a song with this one line, or none if it's refused.
+fn meaning(length: Written, line: Str) -> (List<Frame>, List<Rule>)? {
+  song = opening.replace("fps 10\nlength 4", "fps 25/2\nlength {length.word}")
+  file = read_project(song + line) catch _ { return none }
+  (file.project.boundaries, file.project.rules)
+}
+
+// These songs end all through frame 62, which runs from 4.96 to 5.04.
+test "a beat or a pin at or after the song's length means `end`, and any other its nearest frame" {
+  length = each(spellings(496, 504))
+  end = length.hundredths.ceil_div(8)
+  for time in spellings(484, 516) {
+    nearest = (time.hundredths + 4) / 8
+    for line in ["beats TIME", "pin a 0 TIME", "pin a TIME end"] {
+      expect meaning(length, line.replace("TIME", time.word))
+        == if nearest > end {
+          none
+        } else if time.hundredths >= length.hundredths {
+          meaning(length, line.replace("TIME", "end"))
+        } else {
+          meaning(length, line.replace("TIME", "{nearest}f"))
+        }
+    }
+  }
+}
+
+test "a stretch counts just if it starts before the song's length" {
+  length = each(spellings(496, 504))
+  end = length.hundredths.ceil_div(8)
+  (boundaries, _) = meaning(length, "") else panic("the song is valid")
+  for from in spellings(484, 516) + [Written { word: "end", hundredths: 8 * end }] {
+    (start, is_over) = (from.hundredths / 8, from.hundredths >= length.hundredths)
+    for (to, last) in [("end", end), ("4.96", 62), ("4.97", 63), ("63f", 63), ("20", 250)] {
+      read = meaning(length, "unusable a {from.word} {to}")
+      if is_over and (start < last or to == "end") {
+        expect read == (boundaries, [])
+      } else if start < last {
+        expect read == (boundaries, [:unusable(0, span(start, last))])
+      } else {
+        expect read is none
+      }
+    }
+  }
+}
+
 test "each penalty has its own name" {
   expect with_lines("penalty cut 1\npenalty jump 2\npenalty leap 5000\npenalty shift 50").penalties
     == Penalties { cut: 1, jump: 2, leap: 5000, shift: 50 }

@@ -41,9 +41,12 @@ class Project:
         self.gap = rng.choice([2, 4, 12, 40, 300, 3000, 20_000])
         take_count = rng.choice([1, 2, 3, 3, 5, 5, 8, 17, 33, 66])
         beat_count = 1 + rng.randrange(12 if take_count < 17 else 5)
-        word, self.length = self.time(self.gap * (beat_count + 1), math.ceil)
+        word, self.exact_length = self.time(self.gap * (beat_count + 1), Fraction)
+        self.length = math.ceil(self.exact_length)
         self.lines.append(f"length {word}")
-        beats = [self.time(rng.randrange(self.length), nearest) for _ in range(beat_count)]
+        beats = [self.time(rng.randrange(self.length), self.as_beat) for _ in range(beat_count)]
+        beats += [self.time_near_end(self.as_beat) for _ in range(rng.randrange(3))]
+        beats = [(word, frame) for word, frame in beats if frame <= self.length]
         self.lines.append("beats " + " ".join(word for word, _ in beats))
         self.boundaries = sorted({0, self.length, *(frame for _, frame in beats)})
         self.add_penalties()
@@ -64,9 +67,26 @@ class Project:
         exact = Fraction(ticks, unit) * self.rate
         if exact >= frame + 1 or rng.random() < 0.2:
             return f"{frame}f", frame
+        return self.spell(ticks, unit), rounding(exact)
+
+    def time_near_end(self, rounding):
+        """Returns the song's length, or a time just beside it, and the frame that it rounds to."""
+        rng = self.rng
+        if rng.random() < 0.2:
+            return rng.choice([("end", self.length), (f"{self.length - 1}f", self.length - 1)])
+        unit = 10 ** rng.choice([2, 4, 9, 25])
+        ticks = math.floor(self.exact_length / self.rate * unit) + rng.choice([-1, 0, 0, 1])
+        return self.spell(ticks, unit), rounding(Fraction(ticks, unit) * self.rate)
+
+    def spell(self, ticks, unit):
         seconds, part = divmod(ticks, unit)
-        word = f"{seconds // 60}:{seconds % 60:02}" if rng.random() < 0.3 else f"{seconds}"
-        return word + ("." + str(unit + part)[1:] if unit > 1 else ""), rounding(exact)
+        word = f"{seconds // 60}:{seconds % 60:02}" if self.rng.random() < 0.3 else f"{seconds}"
+        return word + ("." + str(unit + part)[1:] if unit > 1 else "")
+
+    def as_beat(self, exact):
+        """Rounds a beat, or either end of a pin. The program refuses one that's beyond the end."""
+        means_end = exact >= self.exact_length and nearest(exact) <= self.length
+        return self.length if means_end else nearest(exact)
 
     def add_penalties(self):
         rng = self.rng
@@ -115,14 +135,21 @@ class Project:
         else:
             is_pin = kind == "pin"
             first = rng.choice([rng.randrange(self.length), rng.choice(self.boundaries[:-1])])
-            start_word, start = self.time(first, nearest if is_pin else math.floor)
+            is_late = rng.random() < 0.15
+            start_word, exact = self.time_near_end(Fraction) if is_late else self.time(first, Fraction)
+            start = self.as_beat(exact) if is_pin else math.floor(exact)
             last = start + 1 + rng.randrange(self.gap)
-            end_word, end = self.time(last, nearest if is_pin else math.ceil)
+            rounding = self.as_beat if is_pin else math.ceil
+            is_late = last >= self.length and rng.random() < 0.5
+            end_word, end = self.time_near_end(rounding) if is_late else self.time(last, rounding)
             if is_pin and end > self.length:
                 end_word, end = "end", self.length
+            line = f"{kind} t{source} {start_word} {end_word}"
+            if not is_pin and exact >= self.exact_length and (start < end or end_word == "end"):
+                self.lines.append(line)  # It's accepted, and keeps nothing out.
+                return
             if start >= end:
                 return
-            line = f"{kind} t{source} {start_word} {end_word}"
             frames, shown = (start, end), f"{start}f to {end}f"
         self.lines.append(line)
         self.rules.append((kind, source, frames, f"  line {len(self.lines)}: {line} ({shown})\n"))
