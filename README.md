@@ -64,6 +64,11 @@ A time is a place in the song: `83.25`, `1:23.25`, a frame such as `1998f`, or `
 0 to 10, which is the best. The sizes are `wide`, `full`, `medium`, `close` and `detail`. X and Y are
 whole percents of the picture, from the left and from the top.
 
+A song seldom ends on a whole frame, so times are compared with its length exactly as both are written.
+A beat, or either end of a pin, that's at or after the length means `end`, and is refused if its nearest
+frame is beyond that. An unusable stretch that starts at or after the length keeps nothing out. One
+that starts any earlier, however slightly, spoils the last frame if it reaches that far.
+
 ## Prices
 Each frame costs 10 minus its rating. A cut compares the frame before it with the frame after it.
 

@@ -2,7 +2,7 @@
 import ./mark_lines { Scanner }
 import ./marks { Cue, Marks }
 import ./project { Frame, Framing, Look, Mark, Penalties, Project, Rule, Span, Take }
-import ./times { FrameRate, Rounding }
+import ./times { FrameRate, Rounding, Seconds }
 
 pub data ProjectFile { project: Project, rate: FrameRate, rule_lines: RuleLines }
 
@@ -39,7 +39,7 @@ pub type Reader {
   fault: ReadError? = none,
   scanner: Scanner = Scanner(),
   rate: FrameRate? = none,
-  length: Frame? = none,
+  length: Length? = none,
   beats: List<Frame> = [],
   takes: List<Take> = [],
   draft: Draft? = none,
@@ -50,6 +50,9 @@ pub type Reader {
   rule_lines: RuleLines = RuleLines {},
   penalties: Penalties = Penalties {},
 }
+
+// The song may stop partway through its last frame. `exact` is none if it was given in frames.
+data Length { end: Frame, exact: Seconds? }
 
 // The take whose marks are being read.
 data Draft { line: Int, name: Text }
@@ -134,7 +137,7 @@ fn Reader.read_words(edit self, words: [Str]) {
     (:beats, [_, ..]) => for beat in words[1..] { @add_beat(beat) }
     (:new_take, [name]) => @add_take(name)
     (:at, [start, _, ..]) => @add_mark(start, words[2..])
-    (:unusable, [name, from, to]) => @rules.push(:unusable(@source(name), @unusable_span(from, to)))
+    (:unusable, [name, from, to]) => @add_unusable(@source(name), from, to)
     (:pin, [name, from, to]) => @rules.push(:pin(@source(name), @pinned_span(from, to)))
     (:min_shot, [length]) => @rules.push(:minimum(none, @time(length, :up)))
     (:min_shot, [length, name]) => @rules.push(:minimum(@source(name), @time(length, :up)))
@@ -158,16 +161,16 @@ fn Reader.set_length(edit self, word: Str) {
     fail BadLine { message: "the song's length was already given" }
   }
 
-  length = @time(word, :up)
-  if length == 0 {
+  end = @time(word, :up)
+  if end == 0 {
     fail BadLine { message: "the song has to last at least a frame" }
   }
 
-  @length = length
+  @length = Length { end, exact: Seconds.parse(word) }
 }
 
 fn Reader.add_beat(edit self, word: Str) {
-  beat = @time(word, :nearest)
+  beat = @beat_time(word)
   if beat > @song_end() {
     fail BadLine { message: "the beat at {word} is after the song ends" }
   }
@@ -266,14 +269,19 @@ fn number(word: Str, meaning: Str, highest: Int) -> Int {
   fail BadLine { message: "{meaning} is a whole number from 0 to {highest}, not `{word}`" }
 }
 
-// A frame that's even partly spoiled is unusable.
-fn Reader.unusable_span(self, from: Str, to: Str) -> Span {
-  span(@time(from, :down), @time(to, :up))
+// A frame that's even partly spoiled is unusable. A stretch that starts once the song is over makes
+// no rule, and it may run to `end`.
+fn Reader.add_unusable(edit self, source: Size, from: Str, to: Str) {
+  start = @time(from, :down)
+  is_over = start >= @song_end() or @falls_short(from, start)
+  if is_over and to == "end" { return }
+  spoiled = span(start, @time(to, :up))
+  if not is_over { @rules.push(:unusable(source, spoiled)) }
 }
 
 // These times are rounded as beats are, so that a pin from one beat to another doesn't spill over.
 fn Reader.pinned_span(self, from: Str, to: Str) -> Span {
-  pinned = span(@time(from, :nearest), @time(to, :nearest))
+  pinned = span(@beat_time(from), @beat_time(to))
   if pinned.end > @song_end() {
     fail BadLine { message: "the pin goes on after the song ends" }
   }
@@ -289,6 +297,21 @@ fn span(start: Frame, end: Frame) -> Span {
   Span { start, end }
 }
 
+// The nearest frame, except that a time at or after the song's length never falls short of its end.
+fn Reader.beat_time(self, word: Str) -> Frame {
+  frame = @time(word, :nearest)
+  if @falls_short(word, frame) { @song_end() } else { frame }
+}
+
+// Says whether a time at or after the song's length was rounded back into the song. That can only
+// be into its last frame, and only if the time and the length are both in seconds.
+fn Reader.falls_short(self, word: Str, frame: Frame) -> Bool {
+  frame == @song_end() - 1
+    and @length?.exact is some(length)
+    and Seconds.parse(word) is some(time)
+    and not time.is_before(length)
+}
+
 fn Reader.time(self, word: Str, rounding: Rounding) -> Frame {
   rate = @rate else fail BadLine { message: "`fps` has to come before any time" }
   if word == "end" { return @song_end() }
@@ -298,7 +321,7 @@ fn Reader.time(self, word: Str, rounding: Rounding) -> Frame {
 }
 
 fn Reader.song_end(self) -> Frame {
-  @length else fail BadLine { message: "`length` has to come before this line" }
+  @length?.end else fail BadLine { message: "`length` has to come before this line" }
 }
 
 fn Reader.source(self, name: Str) -> Size {
@@ -309,13 +332,13 @@ pub fn Reader.finish(take self) -> ProjectFile {
   claim if succeeds {
     every frame: Frame {
       result.project.boundaries.has(frame)
-        == (frame == 0 or (old @beats).has(frame) or frame == old @length)
+        == (frame == 0 or (old @beats).has(frame) or frame == (old @length)?.end)
     }
   }
 
   if @fault is some(fault) { fail fault }
   rate = @rate else fail lacks(:fps)
-  length = @length else fail lacks(:length)
+  length = @length?.end else fail lacks(:length)
   if @beats.is_empty() { fail lacks(:beats) }
   if @sources.is_empty() { fail lacks(:new_take) }
   @finish_take()

@@ -95,8 +95,8 @@ test "each time in each kind of line is rounded its own way" {
 }
 
 test "a pin may last to the song's end, and a stretch or a mark may lie beyond it" {
-  expect with_lines("pin a 3 end\nunusable a 5 6").rules
-    == [:pin(0, span(30, 40)), :unusable(0, span(50, 60))]
+  expect with_lines("pin a 3 end\nunusable a 3 6\nunusable a 5 6").rules
+    == [:pin(0, span(30, 40)), :unusable(0, span(30, 60))]
   expect with_lines("at 5 rating 1").takes[0].marks.last_start == 50
 }
 
@@ -159,6 +159,13 @@ test "a stretch counts just if it starts before the song's length" {
       }
     }
   }
+}
+
+test "the song's length is no different from any other time in an `at` or a `min-shot` line" {
+  song = opening.replace("length 4", "length 4.01")
+  file = read_project(song + "at 4.01 rating 1\nmin-shot 4.01\nmin-shot 5")
+  expect file.project.takes[0].marks.last_start == 40
+  expect file.project.rules == [:minimum(none, 41), :minimum(none, 50)]
 }
 
 test "each penalty has its own name" {

@@ -210,6 +210,21 @@ fn scale_fraction(digits: Str, scale: Int) -> (Int, Bool)? {
   (carry, is_whole)
 }
 
+// A time with all of its digits. Zeros at the end are dropped, so fractions sort as their texts do.
+pub type Seconds { whole: Int, fraction: Text }
+
+// Reads a time such as 83.25 or 1:23.25. Returns none for anything else, even a number of frames.
+pub fn Seconds.parse(text: Str) -> Seconds? {
+  (whole, fraction) = text.cut('.')
+  digits = fraction else "0"
+  if digits.is_empty() or not digits.bytes.all(byte => byte.is_digit()) { return none }
+  Seconds { whole: try whole_seconds(whole), fraction: digits.trim_end_chars("0") }
+}
+
+pub fn Seconds.is_before(self, other: Seconds) -> Bool {
+  if @whole == other.whole { @fraction < other.fraction } else { @whole < other.whole }
+}
+
 // Says when a frame starts, to the nearest millisecond, as in 1:23.250.
 pub fn FrameRate.clock(self, frame: Frame) -> Text {
   ms = frame.mul_div(1000 * @seconds, @frames, :half_up) else panic("a frame is a second at most")

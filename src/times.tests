@@ -31,7 +31,18 @@ test "what isn't a time is refused" {
   text =
     each("", ".", "1.", ".5", "-1", "1e3", "1.2.3", "1:5", "1:60", "1:00:00", "f", "1.5f", "1,5")
   expect roundings(pal, text).is_empty()
+  expect Seconds.parse(text) is none
 }
+
+test "times in seconds are compared by all of their digits" {
+  rising = ["0", "0.09", "0.1", "9.5", "16", "16.009999999999999999999", "16.01", "1:00", "60.1"]
+  (first, second) = (each(0..rising.size), each(0..rising.size))
+  (some(time), some(other)) =
+    (Seconds.parse(rising[first]), Seconds.parse(rising[second])) else panic("these are times")
+  expect time.is_before(other) == (first < second)
+}
+
+expect Seconds.parse(each("016.01", "16.010", "0:16.01")) == Seconds { whole: 16, fraction: "01" }
 
 test "a time that's too large is refused" {
   text = each("1099511627777f", "99999999999", "9223372036854775807", "9223372036854775807:00")
