@@ -96,6 +96,41 @@ test "--edl writes the same edit for a video editor" with scenarios {
   })
 }
 
+// Two takes are pinned in turn, for a frame each.
+fn song_of_shots(count: Int) -> Text {
+  var song = "fps 24\nlength {count}f\n"
+  for name in ["t0", "t1"] {
+    song.add("take {name}\nat 0 rating 9 framing wide subject 50 50\n")
+  }
+
+  for frame in 0..count {
+    song.add("beats {frame}f\npin t{frame % 2} {frame}f {frame + 1}f\n")
+  }
+
+  song
+}
+
+test "a CMX list of 1,000 shots is written whole, with a warning" with scenarios {
+  with_tool(() => {
+    listed = run_command("--edl", input: song_of_shots(1000))
+    expect listed.exit_code == 0
+    expect listed.stdout.contains("\n1000  AX       V     C        00:00:41:15 00:00:41:16 ")
+    expect listed.stderr
+      == "roughcut: warning: the list has 1,000 shots, "
+        + "and CMX 3600 allows 999, so a video editor may refuse it\n"
+  })
+}
+
+test "there's no warning for a CMX list of 999 shots, nor for a longer table" with scenarios {
+  with_tool(() => {
+    listed = run_command("--edl", input: song_of_shots(999))
+    expect listed.stdout.contains("\n999  AX") and (listed.exit_code, listed.stderr) == (0, "")
+
+    shown = run_command("", input: song_of_shots(1000))
+    expect shown.stdout.contains("\n1,000 shots") and (shown.exit_code, shown.stderr) == (0, "")
+  })
+}
+
 test "a conflict prints its lines, and no edit" with scenarios {
   with_tool(() => {
     expect run_command("", input: concat([rooftop, "pin singer 7 9"])) == refusal(1, """
