@@ -1,9 +1,9 @@
 # Notes
 
 ## Open questions
-- **What should the CMX list do past 999 shots?** The format has no room for them. Here the event
-  numbers get a fourth digit, with no warning, and a video editor may refuse that. The list could be
-  refused, or its numbers could start again.
+- **Should the CMX list also warn when a timecode doesn't fit?** Here it only warns about the number of
+  shots. Above 100 frames a second, a timecode's frames get a third digit, as in `00:00:00:119`, and its
+  hours go on past 23. A video editor may refuse either.
 
 ## Rules that must always hold
 1. Every frame of my song is in exactly one shot, and every cut is on one of my beats.
@@ -39,4 +39,6 @@
 - If a project has several conflicts, one is reported at a time.
 - The CMX list uses non-drop timecode, and puts the song's first frame at 00:00:00:00 in the edit and in
   every take.
+- Past 999 shots, the list's event numbers get more digits. The warning comes after the list, and not
+  at all if the list couldn't be written.
 - A time can't be more than 2^40 frames, and a frame rate's terms can't be more than a million.

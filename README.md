@@ -21,7 +21,8 @@ The take of the shot before or after is never an alternative, since that would r
 can have none, and it then shows `-`.
 
 `-a N` offers up to N alternatives, and `--edl` writes a CMX 3600 list for a video editor in place of
-the table. With no file, it reads standard input.
+the table. The format allows 999 shots, so a longer list is written with a warning on standard error,
+and the exit code is still 0. With no file, it reads standard input.
 
     $ (cat examples/rooftop.txt; echo 'pin singer 7 9') | tmp/roughcut
     roughcut: no edit that cuts on the beats can keep all of these lines:
@@ -114,7 +115,8 @@ random files with a model that shares no code with the program, and the tests in
 - Reading the file: what each line means, which way its times are rounded, and what's refused. The
   shortcut for `at` lines, which works out most of their times itself, reads what the general code does.
 - Printing: the table and its `cut` and `footage` columns, `(pinned)`, and the text and number of each
-  line of a conflict. The CMX list hasn't been tried in a video editor.
+  line of a conflict, and the warning about a long list ([test/long_lists.py](test/long_lists.py)). The
+  CMX list hasn't been tried in a video editor.
 
 `stet prove --list-claims` lists the claims. The longer proofs are in src/proofs/, and
 `stet doc FILE --code` prints a source file without its proofs.

@@ -59,6 +59,10 @@ fn run(options: Options) {
   io.with_stdout(printer => printer(listing)) catch e {
     fail Failure.write_failed("the edit list is incomplete: {e.text()}")
   }
+
+  if options.edl and report.decision_list_warning(found) is some(warning) {
+    io.print_error("roughcut: warning: {warning}")
+  }
 }
 
 fn main() -> u8 {

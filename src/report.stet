@@ -69,6 +69,15 @@ pub fn edit_decision_list(file: ProjectFile, found: Edit, options: [List<Alterna
   listing
 }
 
+// CMX 3600 has three digits for an event's number.
+const max_events = 999
+
+pub fn decision_list_warning(found: Edit) -> Text? {
+  if found.shots.size <= max_events { return none }
+  count = found.shots.size.with_commas()
+  "the list has {count} shots, and CMX 3600 allows {max_events}, so a video editor may refuse it"
+}
+
 fn pinned_spans(project: Project) -> List<Span> {
   project.rules.filter_map(rule => if rule is :pin(_, span) { span } else { none })
 }
