@@ -97,6 +97,8 @@ never stops with an internal error, or that it finishes.
 - A take's marks come out of their packing as they went in.
 - The code that reads a time such as `83.25` or `1:23.25` rounds it exactly, however many digits it has.
   Which way each kind of line asks it to round is only tested.
+- The code that compares two such times does so exactly. When a line is compared with the song's length,
+  and what it then means, are only tested, as are times and lengths that are given in frames.
 
 **Checked on every run, by checks that are proved.** The code that finds these answers isn't all proved,
 so if it went wrong, the program would stop and print none.
@@ -114,6 +116,8 @@ random files with a model that shares no code with the program, and the tests in
   version's.
 - Reading the file: what each line means, which way its times are rounded, and what's refused. The
   shortcut for `at` lines, which works out most of their times itself, reads what the general code does.
+- The song's length, as a beat or a pin's end, gives the same edit as `end`. A stretch that starts once
+  the song is over changes nothing, and one that starts any earlier counts.
 - Printing: the table and its `cut` and `footage` columns, `(pinned)`, and the text and number of each
   line of a conflict, and the warning about a long list ([test/long_lists.py](test/long_lists.py)). The
   CMX list hasn't been tried in a video editor.

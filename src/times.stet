@@ -212,16 +212,51 @@ fn scale_fraction(digits: Str, scale: Int) -> (Int, Bool)? {
 
 // A time with all of its digits. Zeros at the end are dropped, so fractions sort as their texts do.
 pub type Seconds { whole: Int, fraction: Text }
+  claim is_trimmed_fraction(@fraction)
+
+// A time is `top` / `bottom` seconds.
+spec data Ratio { top: Int, bottom: Int }
+
+spec fn ratio_of(whole: Int, digits: [u8]) -> Ratio {
+  Ratio {
+    top: whole * pow10(digits.size) + value_of_digits(digits, 10),
+    bottom: pow10(digits.size),
+  }
+}
+
+spec fn is_less(a: Ratio, b: Ratio) -> Bool { a.top * b.bottom < b.top * a.bottom }
+
+spec fn is_equal(a: Ratio, b: Ratio) -> Bool { a.top * b.bottom == b.top * a.bottom }
+
+// The time that a text names, by exact arithmetic on all of its digits.
+spec fn seconds_named(text: [u8]) -> Ratio? {
+  (whole, fraction) = text.cut('.')
+  digits = fraction else ['0']
+  seconds = try whole_seconds_in(whole)
+  if number_in(digits) is none or seconds > Int.max_value() { return none }
+  ratio_of(seconds, digits)
+}
 
 // Reads a time such as 83.25 or 1:23.25. Returns none for anything else, even a number of frames.
 pub fn Seconds.parse(text: Str) -> Seconds? {
+  claim if seconds_named(text) is some(named) {
+    result is some(found) and is_equal(ratio_of(found.whole, found.fraction), named)
+  } else {
+    result is none
+  }
+
   (whole, fraction) = text.cut('.')
   digits = fraction else "0"
   if digits.is_empty() or not digits.bytes.all(byte => byte.is_digit()) { return none }
-  Seconds { whole: try whole_seconds(whole), fraction: digits.trim_end_chars("0") }
+  trimmed = digits.trim_end_chars("0")
+  proof zeros_add_nothing(digits, trimmed.size)
+  Seconds { whole: try whole_seconds(whole), fraction: trimmed }
 }
 
 pub fn Seconds.is_before(self, other: Seconds) -> Bool {
+  claim result == is_less(ratio_of(@whole, @fraction), ratio_of(other.whole, other.fraction))
+
+  proof times_sort_by_parts(@whole, @fraction, other.whole, other.fraction)
   if @whole == other.whole { @fraction < other.fraction } else { @whole < other.whole }
 }
 

@@ -148,3 +148,78 @@ proof fn ticks_name_the_frame(rate: FrameRate, text: [u8], ticks: Int, rounding:
   prove unit * factor == ticks_per_second and seconds * factor == ticks
   rounds_alike(seconds * rate.frames, unit * rate.seconds, factor, rounding)
 }
+
+// Comparing times
+
+spec fn is_trimmed_fraction(digits: [u8]) -> Bool {
+  (every byte in digits { digit_of(byte) < 10 }) and digits.last() != '0'
+}
+
+proof fn zeros_add_nothing(digits: [u8], kept: Int) {
+  require 0 <= kept <= digits.size, every at in kept..digits.size { digits[at] == '0' }
+  claim is_equal(ratio_of(0, digits[..kept]), ratio_of(0, digits))
+  decreases digits.size
+
+  if kept < digits.size { zeros_add_nothing(digits[..digits.size - 1], kept) }
+}
+
+proof fn fraction_is_proper(digits: [u8]) {
+  require every byte in digits { digit_of(byte) < 10 }
+  claim value_of_digits(digits, 10) < pow10(digits.size)
+  decreases digits.size
+
+  if digits.size > 0 { fraction_is_proper(digits[..digits.size - 1]) }
+}
+
+proof fn whole_part_decides(
+  whole: Int,
+  top: Int,
+  unit: Int,
+  other: Int,
+  other_top: Int,
+  other_unit: Int,
+) {
+  require 0 <= top < unit, 0 <= other_top < other_unit
+  claim ((whole * unit + top) * other_unit < (other * other_unit + other_top) * unit)
+    == if whole == other { top * other_unit < other_top * unit } else { whole < other }
+}
+
+proof fn fractions_sort_as_texts(a: [u8], b: [u8]) {
+  require is_trimmed_fraction(a), is_trimmed_fraction(b)
+  claim a.less(b) == is_less(ratio_of(0, a), ratio_of(0, b))
+  decreases a.size
+
+  if a.size > 0 and b.size > 0 {
+    first_digit_counts(a)
+    first_digit_counts(b)
+    fractions_sort_as_texts(a[1..], b[1..])
+    fraction_is_proper(a[1..])
+    fraction_is_proper(b[1..])
+    whole_part_decides(
+      digit_of(a[0]),
+      value_of_digits(a[1..], 10),
+      pow10(a.size - 1),
+      digit_of(b[0]),
+      value_of_digits(b[1..], 10),
+      pow10(b.size - 1),
+    )
+  }
+}
+
+proof fn times_sort_by_parts(whole: Int, a: [u8], other: Int, b: [u8]) {
+  require is_trimmed_fraction(a), is_trimmed_fraction(b)
+  claim is_less(ratio_of(whole, a), ratio_of(other, b))
+    == if whole == other { a.less(b) } else { whole < other }
+
+  fractions_sort_as_texts(a, b)
+  fraction_is_proper(a)
+  fraction_is_proper(b)
+  whole_part_decides(
+    whole,
+    value_of_digits(a, 10),
+    pow10(a.size),
+    other,
+    value_of_digits(b, 10),
+    pow10(b.size),
+  )
+}
