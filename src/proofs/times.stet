@@ -194,7 +194,7 @@ proof fn fractions_sort_as_texts(a: [u8], b: [u8]) {
     first_digit_counts(b)
     fractions_sort_as_texts(a[1..], b[1..])
     fraction_is_proper(a[1..])
-    fraction_is_proper(b[1..])
+    fraction_is_proper(b[1..])  // On both sides, the rest is worth less than a first digit of 1.
     whole_part_decides(
       digit_of(a[0]),
       value_of_digits(a[1..], 10),
@@ -213,7 +213,7 @@ proof fn times_sort_by_parts(whole: Int, a: [u8], other: Int, b: [u8]) {
 
   fractions_sort_as_texts(a, b)
   fraction_is_proper(a)
-  fraction_is_proper(b)
+  fraction_is_proper(b)  // Neither fraction can make up a whole second.
   whole_part_decides(
     whole,
     value_of_digits(a, 10),
