@@ -1,36 +1,46 @@
 # Notes
 
 ## Open questions
-- **Should the CMX list also warn when a timecode doesn't fit?** Here it only warns about the number of
-  shots. Above 100 frames a second, a timecode's frames get a third digit, as in `00:00:00:119`, and its
-  hours go on past 23. A video editor may refuse either.
+- **May the last shot be a frame over its longest?** Here it may not. Beats go to the nearest frame, but
+  the song's length rounds up. So at 24 frames a second, a shot from a beat at 14.01 to the end of a song
+  of 16.01 lasts 49 frames, and doesn't fit `max-shot 2`. Between any two other beats, it would.
 
 ## Rules that must always hold
 1. Every frame of my song is in exactly one shot, and every cut is on one of my beats.
 2. I never see a frame that I marked unusable. A stretch that starts once the song is over never changes
    my edit, and one that starts any earlier is never shown.
 3. A take that I pinned is on screen for all of the time that I pinned it.
-4. No shot is shorter than my minimum, not even the first or the last.
+4. No shot is shorter than my minimum or longer than my longest, not even the first or the last, nor a
+   pinned one. No shot breaks the pace of a section, and two shots in a row are never of the same take.
 5. No edit that keeps those rules is cheaper, and the cost is the one that a plain search finds.
-6. I'm told of a conflict only when no edit exists, and I'm told which of my lines clash.
+6. I'm told of a conflict only when no edit exists, and I'm told which of my lines clash. None of
+   those is spare.
 7. Swapping in an alternative breaks none of those rules, and costs just what the list says.
 8. At every beat, every outgoing shot is compared with every incoming one, even if it can't win.
-9. Writing my song's length as a beat, or as a pin's end, gives the same edit as writing `end`.
+9. Writing my song's length as a beat, or as the end of a pin or a section, gives the same edit as writing
+   `end`.
+10. A project with no `max-shot` or `pace` line gets the edit or the conflict that it got before there
+    were such lines, and no slower.
 
 ## Other rules
-- `at` times go to the nearest frame, as do beats and pins before the song's length, and a tie goes to
-  the later one. The length and minimums round up. An unusable stretch grows outward to whole frames.
+- `at` times go to the nearest frame, as do beats, pins and sections before the song's length, and a tie
+  goes to the later one. The song's length and every limit on a shot's length round up. An unusable
+  stretch grows outward to whole frames.
 - Beats may be in any order, and two on the same frame count as one.
 - An unusable stretch or an `at` may lie after the song's end.
-- FROM and TO are compared after they're rounded, and TO has to be later. So a pin that starts at the
-  song's length is refused, and an unusable stretch within a frame may be written backward. The one
-  exception is a stretch that starts once the song is over, even at `end`, and runs to `end`.
-- A `beats`, `pin` or `unusable` line above the `length` line is refused.
+- FROM and TO are compared after they're rounded, and TO has to be later. So a pin or a section that
+  starts at the song's length is refused, and an unusable stretch within a frame may be written backward.
+  The one exception is a stretch that starts once the song is over, even at `end`, and runs to `end`.
+- A `beats`, `pin`, `pace` or `unusable` line above the `length` line is refused.
+- As a limit on a shot, `end` is the song's length, and a conflict shows it in frames. So a SHORTEST that's
+  longer than the song is refused if its LONGEST is `end`.
+- A `max-shot` that's below a `min-shot` isn't refused. It keeps its takes out of the edit, which may be
+  a conflict.
 - A take's `at` lines have to be in order, and at least a frame apart. Nothing is interpolated between them.
 - A pin keeps a take on screen, and doesn't fix its cuts. Its shot may begin earlier or end later, so a
   pin needn't lie on beats.
-- With no `min-shot` line, a shot may be as short as the gap between two beats. There's no longest shot,
-  and a take costs no more for having been used, so one take may play for the whole song.
+- With no `min-shot` line, a shot may be as short as the gap between two beats. A take costs no more
+  for having been used, so with no `max-shot` or `pace` line, one take may play for the whole song.
 - If a penalty is set twice, or an `at` line gives a part twice, the later one counts.
 - Prices are per frame, so at a higher frame rate, ratings weigh more against cuts.
 - The same file always gives the same edit. Among equally cheap ones, working back from the last shot,
