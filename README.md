@@ -22,7 +22,8 @@ can have none, and it then shows `-`.
 
 `-a N` offers up to N alternatives, and `--edl` writes a CMX 3600 list for a video editor in place of
 the table. The format allows 999 shots, so a longer list is written with a warning on standard error,
-and the exit code is still 0. With no file, it reads standard input.
+and the exit code is still 0. Timecodes outgrow the format above 100 frames a second, or past 24 hours,
+and there's no warning about that. With no file, it reads standard input.
 
     $ (cat examples/rooftop.txt; echo 'pin singer 7 9') | tmp/roughcut
     roughcut: no edit that cuts on the beats can keep all of these lines:
