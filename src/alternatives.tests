@@ -1,6 +1,6 @@
 import ./model
 import ./project { Rule }
-import ./samples { random_project, shot, span, steady }
+import ./samples { pace, random_project, shot, span, steady }
 import ./search
 
 fn offered(project: Project, shots: [Shot], index: Size, limit: Size) -> List<(Size, Int)> {
@@ -32,6 +32,11 @@ test "the cheapest come first, and a jump cut to the next shot counts" {
 test "none breaks a rule" {
   expect for_first_shot([:unusable(4, span(9, 10)), :minimum(3, 11)]) == [(2, 200)]
   expect for_first_shot([:pin(0, span(9, 10))]).is_empty()
+}
+
+test "none is longer than its own take's maximum" {
+  expect for_first_shot([:maximum(4, 9), :maximum(3, 10), pace(0, 10, 10, 10)])
+    == [(3, 30), (2, 200)]
 }
 
 test "they are the swaps that the model accepts, at the model's prices" (seed: u32) {

@@ -1,7 +1,8 @@
 // Follows a set of rules through the song, and says which takes may be shown.
 part proofs/availability
 
-import ./project { Frame, Project, Rule, Shot, are_rising }
+import ./pacing { Starts, paced_starts }
+import ./project { Frame, Pace, Project, Rule, Shot, are_rising, max_frame }
 import ./reach { Terms, can_reach, is_keepable, no_clash_if_keepable }
 import ./validity { is_an_edit, is_honored_by, lets }
 
@@ -23,11 +24,11 @@ pub spec fn do_clash(project: Project, positions: [Size]) -> Bool {
   }
 }
 
-// A minimum holds from before the song starts.
+// A limit on a shot's length is known before the song starts.
 spec fn reached_at(rule: Rule) -> Int {
   match rule {
     :unusable(_, span) | :pin(_, span) => span.start
-    :minimum(_, _) => -1
+    :minimum(_, _) | :maximum(_, _) | :pace(_) => -1
   }
 }
 
@@ -45,7 +46,7 @@ pub fn in_song_order(rules: [Rule]) -> List<Size> {
   var order = List<Size>.filled_by(rules.size, at => at)
   order.sort_by_int(at => match rules[at] {
     :unusable(_, span) | :pin(_, span) => span.start
-    :minimum(_, _) => -1
+    :minimum(_, _) | :maximum(_, _) | :pace(_) => -1
   })
 
   order
@@ -55,9 +56,13 @@ pub type Availability {
   pub readonly rules: [Rule],
   upcoming: [Size],  // the rules that the song hasn't reached yet
 
-  // For each take, the shortest shot, and the earliest start of a shot that lasts until now.
+  // For each take, the shortest shot and the longest, and where it was last kept off screen.
   pub readonly minimums: List<Frame>,
+  pub readonly maximums: List<Frame>,
   pub readonly usable_from: List<Frame>,
+
+  pub readonly paces: List<Pace>,
+  paced: Starts,  // where those let a shot start, if it lasts until now
 
   pub readonly order: ProofOnly<List<Size>>,
   pub readonly now: ProofOnly<Frame>,
@@ -71,23 +76,32 @@ pub fn Availability.new(take_count: Size, rules: [Rule], order: [Size]) -> Avail
   claim result.rules == rules, result.order == order, result.now == 0
   claim result.minimums.size == take_count, every first in result.usable_from { first == 0 }
 
-  var minimums = List.filled(take_count, Frame(1)), common: Frame = 1, upcoming = order
-  while upcoming is [at, ..] and rules[at] is :minimum(only, length) {
-    if only is some(source) {
-      minimums[source] = max(minimums[source], length)
-    } else {
-      common = max(common, length)
+  var minimums = List.filled(take_count, Frame(1)), common_minimum: Frame = 1
+  var maximums = List.filled(take_count, Frame(max_frame)), common_maximum: Frame = max_frame
+  var paces = List<Pace>(), upcoming = order
+  while upcoming is [at, ..] {
+    match rules[at] {
+      :minimum(some(source), length) => minimums[source] = max(minimums[source], length)
+      :minimum(none, length) => common_minimum = max(common_minimum, length)
+      :maximum(some(source), length) => maximums[source] = min(maximums[source], length)
+      :maximum(none, length) => common_maximum = min(common_maximum, length)
+      :pace(pace) => paces.push(pace)
+      :unusable(_, _) | :pin(_, _) => break
     }
 
     upcoming = upcoming[1..]
   }
 
-  for edit minimum in minimums { minimum = max(minimum, common) }
+  for edit minimum in minimums { minimum = max(minimum, common_minimum) }
+  for edit maximum in maximums { maximum = min(maximum, common_maximum) }
 
   Availability {
     rules,
     upcoming,
     minimums,
+    maximums,
+    paced: paced_starts(paces, 0),
+    paces,
     usable_from: List.filled(take_count, Frame(0)),
     order: proof_only(order),
     now: proof_only(0),
@@ -117,7 +131,18 @@ pub fn Availability.advance(edit self, end: Frame) {
     @upcoming = @upcoming[1..]
   }
 
+  @paced = paced_starts(@paces, end)
   @now = proof_only(end)
+}
+
+// Returns where a shot of this take may start, if it lasts until now.
+pub inline fn Availability.starts_for(self, source: Size, now: Frame) -> Starts {
+  proved require now == @now
+
+  Starts {
+    first: max(max(@usable_from[source], @paced.first), now - @maximums[source]),
+    last: min(@paced.last, now - @minimums[source]),
+  }
 }
 
 pub fn Availability.has_room_for(self, shot: Shot) -> Bool {
@@ -125,7 +150,8 @@ pub fn Availability.has_room_for(self, shot: Shot) -> Bool {
   claim result == all_let(@rules, @order, shot.source, shot.span.start, shot.span.end)
 
   proof says_what_is_let(self)
-  @usable_from[shot.source] <= shot.span.start and shot.span.length() >= @minimums[shot.source]
+  starts = @starts_for(shot.source, shot.span.end)
+  starts.first <= shot.span.start <= starts.last
 }
 
 // Returns the boundaries that some run of shots from frame 0 can end at, beginning with 0 itself.

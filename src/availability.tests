@@ -1,5 +1,5 @@
 import ./model
-import ./samples { random_project, span }
+import ./samples { paced_project, random_project, shot, span }
 
 fn minimums(rules: [Rule]) -> List<Frame> {
   Availability.new(2, rules, in_song_order(rules)).minimums
@@ -28,4 +28,19 @@ test "there is an edit just when a plain search finds one" (seed: u32) {
   project = random_project(seed, max_takes: 6, max_intervals: 20)
   order = in_song_order(project.rules)
   expect has_edit(project, order) == model.can_keep(project, order)
+}
+
+test "there's room for just the shots that the model allows" (seed: u32) {
+  project = paced_project(seed, max_takes: 3, max_intervals: 10)
+  order = in_song_order(project.rules)
+  var availability = Availability.new(project.takes.size, project.rules, order)
+  for end in project.boundaries[1..] {
+    availability.advance(end)
+    for source in 0..project.takes.size {
+      for start in 0..end {
+        expect availability.has_room_for(shot(source, start, end))
+          == model.keeps(project.rules, source, start, end)
+      }
+    }
+  }
 }

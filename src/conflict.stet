@@ -8,7 +8,7 @@ import ./availability {
   Availability, all_let, do_clash, has_edit, in_song_order, is_complete, is_in_song_order,
   more_rules_clash, reachable, terms_on,
 }
-import ./project { Frame, Project, Rule, Span, are_rising, max_frame }
+import ./project { Frame, Pace, Project, Rule, Span, are_rising, max_frame }
 import ./reach {
   Terms, can_finish, can_reach, fewer_rules_reach, has_shot, is_keepable, no_clash_if_keepable,
   runs_join, shot_reaches, terms_of,
@@ -49,7 +49,7 @@ type Inquiry {
   order: List<Size>,
   unjudged: Size,
   is_needed: List<Bool>,
-  by_take: List<List<Size>>,  // each take's unusable stretches and its own minimums
+  by_take: List<List<Size>>,  // each take's unusable stretches and its own limits
   pins: List<Size>,
   unclear_count: Int = 0,  // the needed rules that took a pass through the whole song
 }
@@ -65,9 +65,10 @@ fn Inquiry.new(project: Project) -> Inquiry {
   var by_take = List.filled(project.takes.size, List<Size>()), pins = List<Size>()
   for at in order {
     match project.rules[at] {
-      :unusable(source, _) | :minimum(some(source), _) => by_take[source].push(at)
+      :unusable(source, _) | :minimum(some(source), _) | :maximum(some(source), _) =>
+        by_take[source].push(at)
       :pin(_, _) => pins.push(at)
-      :minimum(none, _) => {}
+      :minimum(none, _) | :maximum(none, _) | :pace(_) => {}
     }
   }
 
@@ -343,7 +344,8 @@ fn mirror_rule(rule: Rule, length: Frame) -> Rule? {
   match rule {
     :unusable(source, span) => :unusable(source, try mirror_span(span, length))
     :pin(source, span) => :pin(source, try mirror_span(span, length))
-    :minimum(_, _) => rule
+    :minimum(_, _) | :maximum(_, _) => rule
+    :pace(pace) => :pace(Pace { ..pace, span: try mirror_span(pace.span, length) })
   }
 }
 

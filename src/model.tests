@@ -25,17 +25,25 @@ fn may_show(rules: [Rule], source: Size, frame: Int) -> Bool {
   not rules.any(rule => match rule {
     :unusable(spoiled, span) => spoiled == source and span.start <= frame < span.end
     :pin(pinned, span) => pinned != source and span.start <= frame < span.end
-    :minimum(_, _) => false
+    :minimum(_, _) | :maximum(_, _) | :pace(_) => false
   })
 }
 
-fn keeps(rules: [Rule], source: Size, start: Int, end: Int) -> Bool {
-  for rule in rules {
-    if rule is :minimum(only, length) and (only else source) == source and end - start < length {
-      return false
+fn is_wrong_length(rule: Rule, source: Size, start: Int, end: Int) -> Bool {
+  match rule {
+    :unusable(_, _) | :pin(_, _) => false
+    :minimum(only, length) => (only else source) == source and end - start < length
+    :maximum(only, length) => (only else source) == source and end - start > length
+    :pace(pace) => {
+      var shown = 0
+      for frame in start..end { shown += Int(pace.span.start <= frame < pace.span.end) }
+      (shown > 0 and end - start > pace.longest) or (shown == end - start and shown < pace.shortest)
     }
   }
+}
 
+pub fn keeps(rules: [Rule], source: Size, start: Int, end: Int) -> Bool {
+  if rules.any(rule => is_wrong_length(rule, source, start, end)) { return false }
   for frame in start..end {
     if not may_show(rules, source, frame) { return false }
   }

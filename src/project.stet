@@ -14,6 +14,8 @@ pub fn Span.length(self) -> Int { @end - @start }
 
 pub fn Span.overlaps(self, other: Span) -> Bool { @start < other.end and other.start < @end }
 
+pub fn Span.contains(self, other: Span) -> Bool { @start <= other.start and other.end <= @end }
+
 pub const best_rating = 10
 
 pub type Rating = Int where 0 <= it <= best_rating
@@ -54,12 +56,18 @@ pub fn Take.look_at(self, frame: Frame) -> Look {
   @cue_at(frame).look()
 }
 
+// A shot that lies wholly inside the span is no shorter than `shortest`, and one that shows any of
+// its frames is no longer than `longest`.
+pub data Pace { span: Span, shortest: Frame, longest: Frame }
+
 // Everything that an edit has to obey. A `source` is a position in the project's list of takes, and
-// a minimum that has none applies to every take.
+// a minimum or a maximum that has none applies to every take.
 pub type Rule =
   | unusable(source: Size, span: Span)
   | pin(source: Size, span: Span)
   | minimum(source: Size?, length: Frame)
+  | maximum(source: Size?, length: Frame)
+  | pace(Pace)
 
 // With these limits, the price of any cut fits in 15 bits, so the search can use narrow lanes.
 pub const max_penalty = 5000

@@ -5,7 +5,7 @@ import ./availability { do_clash }
 import ./plain_search { is_unbeaten }
 import ./prices { edit_price }
 import ./pricing { entry_cost, footage_cost }
-import ./project { Project, Rule, Shot, Span }
+import ./project { Pace, Project, Rule, Shot, Span }
 import ./reader { ProjectFile }
 import ./search { Edit }
 import ./validity { keeps_promises }
@@ -109,6 +109,8 @@ pub fn conflict(file: ProjectFile, clashing: [Size]) -> Text {
 fn in_frames(rule: Rule) -> Text {
   match rule {
     :unusable(_, span) | :pin(_, span) => "{span.start}f to {span.end}f"
-    :minimum(_, length) => "{length}f"
+    :minimum(_, length) | :maximum(_, length) => "{length}f"
+    :pace(Pace { span, shortest, longest }) =>
+      "{span.start}f to {span.end}f, shots of {shortest}f to {longest}f"
   }
 }

@@ -1,12 +1,18 @@
 // Projects for the other tests to use.
 import random
 import ./marks { Marks }
-import ./project { Frame, Framing, Look, Mark, Penalties, Project, Rating, Rule, Shot, Span, Take }
+import ./project {
+  Frame, Framing, Look, Mark, Pace, Penalties, Project, Rating, Rule, Shot, Span, Take,
+}
 
 pub fn span(start: Frame, end: Frame) -> Span { Span { start, end } }
 
 pub fn shot(source: Size, start: Frame, end: Frame) -> Shot {
   Shot { source, span: span(start, end) }
+}
+
+pub fn pace(start: Frame, end: Frame, shortest: Frame, longest: Frame) -> Rule {
+  :pace(Pace { span: span(start, end), shortest, longest })
 }
 
 // The model reads a take's marks back out of their packing, so this sees that they're the same.
@@ -51,6 +57,33 @@ pub fn random_project(
   rule_count = rng.below(takes.size + 5) + extra_rules
   rules = List.filled_by(rule_count, _ => random_rule(edit rng, takes.size, length))
   Project { boundaries, takes, rules, penalties: random_penalties(edit rng) }
+}
+
+// The same, with a few maximums and paces anywhere among its rules.
+pub fn paced_project(
+  seed: u32,
+  max_takes: Int,
+  max_intervals: Int,
+  extra_rules: Int = 0,
+) -> Project {
+  var project = random_project(seed, max_takes, max_intervals, extra_rules), rng = random.new(~seed)
+  for _ in 0..1 + rng.below(4) {
+    limit = random_limit(edit rng, project.takes.size, project.length())
+    project.rules.insert(rng.below(project.rules.size + 1), limit)
+  }
+
+  project
+}
+
+fn random_limit(edit rng: random.Rng, take_count: Int, length: Int) -> Rule {
+  (start, shortest) = (rng.below(length), rng.below(7))
+  end = start + 1 + rng.below(length - start)
+  match rng.below(5) {
+    0 => :maximum(none, 3 + rng.below(10))
+    1 => :maximum(rng.below(take_count), 1 + rng.below(8))
+    2 => pace(start, end, shortest, max(length, shortest))
+    else => pace(start, end, shortest, shortest + 1 + rng.below(8))
+  }
 }
 
 fn random_take(edit rng: random.Rng, name: Str, length: Int) -> Take {

@@ -1,6 +1,6 @@
 // Decides whether a list of shots is an edit that the director may be given. Following the trail
 // back isn't proved, so every answer goes through this check, which is proved against her rules.
-import ./project { Frame, Project, Rule, Shot, Span }
+import ./project { Frame, Pace, Project, Rule, Shot, Span }
 
 // The promises below are stated a frame at a time, and use none of the check's code.
 pub spec fn keeps_promises(project: Project, shots: [Shot]) -> Bool {
@@ -55,6 +55,19 @@ pub spec fn is_honored_by(rule: Rule, shot: Shot) -> Bool {
         true
       }
     }
+    :maximum(source, length) => {
+      if source is none or source == shot.source {
+        shot.span.end - shot.span.start <= length
+      } else {
+        true
+      }
+    }
+    :pace(pace) => {
+      length = shot.span.end - shot.span.start
+      shows_some = any frame in shot.span.start..shot.span.end { has_frame(pace.span, frame) }
+      is_inside = every frame in shot.span.start..shot.span.end { has_frame(pace.span, frame) }
+      (not shows_some or length <= pace.longest) and (not is_inside or length >= pace.shortest)
+    }
   }
 }
 
@@ -64,7 +77,14 @@ pub spec fn lets(rule: Rule, source: Int, start: Int, end: Int) -> Bool {
     :unusable(spoiled, span) => source != spoiled or end <= span.start or span.end <= start
     :pin(pinned, span) => source == pinned or end <= span.start or span.end <= start
     :minimum(only, length) => (only is some(other) and other != source) or end - start >= length
+    :maximum(only, length) => (only is some(other) and other != source) or end - start <= length
+    :pace(pace) => keeps_pace(pace, start, end)
   }
+}
+
+pub spec fn keeps_pace(pace: Pace, start: Int, end: Int) -> Bool {
+  (end <= pace.span.start or pace.span.end <= start or end - start <= pace.longest)
+    and (start < pace.span.start or pace.span.end < end or end - start >= pace.shortest)
 }
 
 pub proof fn honored_if_let(rule: Rule, shot: Shot) {
@@ -86,6 +106,10 @@ fn allows(rule: Rule, shot: Shot) -> Bool {
     :pin(source, span) => shot.source == source or not shot.span.overlaps(span)
     :minimum(source, length) =>
       (source is some(only) and only != shot.source) or shot.span.length() >= length
+    :maximum(source, length) =>
+      (source is some(only) and only != shot.source) or shot.span.length() <= length
+    :pace(pace) => (shot.span.length() <= pace.longest or not shot.span.overlaps(pace.span))
+      and (shot.span.length() >= pace.shortest or not pace.span.contains(shot.span))
   }
 }
 
@@ -116,9 +140,10 @@ fn all_obey(rule: Rule, shots: [Shot], by_take: [List<Shot>]) -> Bool {
   claim result == every shot in shots { is_honored_by(rule, shot) }
 
   match rule {
-    :unusable(source, _) | :minimum(some(source), _) =>
+    :unusable(source, _) | :minimum(some(source), _) | :maximum(some(source), _) =>
       source >= by_take.size or by_take[source].all(shot => allows(rule, shot))
-    :pin(_, _) | :minimum(none, _) => shots.all(shot => allows(rule, shot))
+    :pin(_, _) | :minimum(none, _) | :maximum(none, _) | :pace(_) =>
+      shots.all(shot => allows(rule, shot))
   }
 }
 

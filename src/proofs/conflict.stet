@@ -106,7 +106,7 @@ spec fn has_bar(bars: [Span], rule: Rule, source: Int) -> Bool {
   match rule {
     :unusable(spoiled, span) => spoiled != source or bars.has(span)
     :pin(pinned, span) => pinned == source or bars.has(span)
-    :minimum(_, _) => true
+    :minimum(_, _) | :maximum(_, _) | :pace(_) => true
   }
 }
 
