@@ -1,9 +1,10 @@
 // Follows a set of rules through the song, and says which takes may be shown.
 part proofs/availability
 
+import ./arrivals { Arrival, are_in_order, has_start }
 import ./pacing { Starts, paced_starts }
-import ./project { Frame, Pace, Project, Rule, Shot, are_rising, max_frame }
-import ./reach { Terms, can_reach, is_keepable, no_clash_if_keepable }
+import ./project { Frame, Pace, Project, Rule, Shot, are_rising, max_frame, sets_pace }
+import ./reach { Terms, can_reach, is_keepable, is_reached, no_clash_if_keepable }
 import ./validity { is_an_edit, is_honored_by, lets }
 
 // Says whether the rules at the positions in `order` let a take run from `start` to `end`.
@@ -22,6 +23,10 @@ pub spec fn do_clash(project: Project, positions: [Size]) -> Bool {
       }
     }
   }
+}
+
+pub spec fn any_sets_pace(rules: [Rule], order: [Size]) -> Bool {
+  any at in order { at < rules.size and sets_pace(rules[at]) }
 }
 
 // A limit on a shot's length is known before the song starts.
@@ -61,6 +66,7 @@ pub type Availability {
   pub readonly maximums: List<Frame>,
   pub readonly usable_from: List<Frame>,
 
+  pub readonly is_paced: Bool,  // whether there's any maximum or pace
   pub readonly paces: List<Pace>,
   paced: Starts,  // where those let a shot start, if it lasts until now
 
@@ -78,7 +84,7 @@ pub fn Availability.new(take_count: Size, rules: [Rule], order: [Size]) -> Avail
 
   var minimums = List.filled(take_count, Frame(1)), common_minimum: Frame = 1
   var maximums = List.filled(take_count, Frame(max_frame)), common_maximum: Frame = max_frame
-  var paces = List<Pace>(), upcoming = order
+  var paces = List<Pace>(), is_paced = false, upcoming = order
   while upcoming is [at, ..] {
     match rules[at] {
       :minimum(some(source), length) => minimums[source] = max(minimums[source], length)
@@ -89,6 +95,7 @@ pub fn Availability.new(take_count: Size, rules: [Rule], order: [Size]) -> Avail
       :unusable(_, _) | :pin(_, _) => break
     }
 
+    if rules[at] is :maximum(_, _) | :pace(_) { is_paced = true }
     upcoming = upcoming[1..]
   }
 
@@ -100,6 +107,7 @@ pub fn Availability.new(take_count: Size, rules: [Rule], order: [Size]) -> Avail
     upcoming,
     minimums,
     maximums,
+    is_paced,
     paced: paced_starts(paces, 0),
     paces,
     usable_from: List.filled(take_count, Frame(0)),
@@ -155,79 +163,78 @@ pub fn Availability.has_room_for(self, shot: Shot) -> Bool {
 }
 
 // Returns the boundaries that some run of shots from frame 0 can end at, beginning with 0 itself.
-pub fn reachable(boundaries: [Frame], take availability: Availability) -> List<Frame> {
+// If `may_repeat`, a run may have two shots in a row of the same take.
+pub fn reachable(
+  boundaries: [Frame],
+  take availability: Availability,
+  may_repeat: Bool,
+) -> List<Arrival> {
   proved require are_rising(boundaries), boundaries.first() == 0, availability.now == 0
-  claim are_rising(result), result.first() == 0, every frame in result { boundaries.has(frame) }
+  claim are_in_order(result), result.first() == Arrival { frame: 0 }
+  claim every arrival in result { boundaries.has(arrival.frame) }
   claim is_closed(old availability, boundaries, boundaries.size, result)
-  claim every frame in result { can_reach(terms_on(old availability, boundaries), frame) }
+  claim every arrival in result {
+    is_reached(terms_on(old availability, boundaries, may_repeat), arrival)
+  }
 
   spec initial = availability
   shortest = availability.minimums.min() else panic("there is a take")
-  var reached: List<Frame> = [0]
-  var ripe: Size = 0    // how many of those are at least the shortest shot ago
-  var source: Size = 0  // a take that could end at the last boundary is likely to at the next
-  for at in 1..boundaries.size {
-    invariant availability.minimums == initial.minimums, availability.now == boundaries[at - 1]
-    invariant are_rising(reached), reached.first() == 0, ripe <= reached.size
-    invariant every frame in reached { frame <= boundaries[at - 1] and boundaries.has(frame) }
-    invariant is_closed(initial, boundaries, at, reached)
-    invariant every frame in reached { can_reach(terms_on(initial, boundaries), frame) }
+  var reached: List<Arrival> = [Arrival { frame: 0 }]
+  var ripe: Size = 0  // how many of those are long enough ago for some take
 
+  // The takes that could end at the last boundary are likely to at the next.
+  var likely: Size = 0, likely_other: Size = 0
+  for at in 1..boundaries.size {
     end = boundaries[at]
     availability.advance(end)
-    proof says_what_is_let(availability)
-    while ripe < reached.size and end - reached[ripe] >= shortest { ripe += 1 }
+    latest = min(end - shortest, availability.paced.last)
+    while ripe < reached.size and reached[ripe].frame <= latest { ripe += 1 }
     starts = reached[..ripe]
-    if availability.can_end(source, starts, end) {
-      proof end_is_reached(availability, boundaries, source, starts)
-      reached.push(end)
-    } else if availability.find_take(starts, end) is some(other) {
-      source = other
-      proof end_is_reached(availability, boundaries, source, starts)
-      reached.push(end)
-    } else if availability.usable_from.all(first => first > reached[reached.size - 1]) {
-      proof bars_are_lasting(availability)
-      break
+    likely = availability.find_take(starts, end, likely, except: none) else {
+      if availability.has_passed(reached[reached.size - 1].frame, end) {
+        proof bars_are_lasting(availability)
+        break
+      }
+
+      continue
+    }
+
+    if may_repeat {
+      reached.push(Arrival { frame: end })
+    } else if availability.find_take(starts, end, likely_other, except: likely) is some(other) {
+      likely_other = other
+      reached.push(Arrival { frame: end })
+    } else {
+      reached.push(Arrival { frame: end, only: likely })
     }
   }
 
   reached
 }
 
-fn Availability.find_take(self, starts: [Frame], end: Frame) -> Size? {
-  proved require are_rising(starts)
-  claim if result is some(source) {
-    source < @usable_from.size and any start in starts {
-      start >= @usable_from[source] and end - start >= @minimums[source]
-    }
-  }
-
-  claim if result is none {
-    every source in 0..@usable_from.size {
-      every start in starts {
-        start < @usable_from[source] or end - start < @minimums[source]
-      }
-    }
-  }
-
+// Says whether it's too late for any shot from this frame, or from an earlier one.
+fn Availability.has_passed(self, frame: Frame, now: Frame) -> Bool {
   for source in 0..@usable_from.size {
-    if @can_end(source, starts, end) { return source }
+    if @starts_for(source, now).first <= frame { return false }
+  }
+
+  true
+}
+
+// Finds a take whose shot can run from one of `starts` to `end`.
+inline fn Availability.find_take(
+  self,
+  starts: [Arrival],
+  end: Frame,
+  likely: Size,
+  except: Size?,
+) -> Size? {
+  if likely != except and has_start(starts, likely, @starts_for(likely, end)) { return likely }
+  for source in 0..@usable_from.size {
+    if has_start(starts, source, @starts_for(source, end)) and source != except { return source }
   }
 
   none
-}
-
-// Says whether a shot of this take can run from one of `starts` to `end`.
-fn Availability.can_end(self, source: Size, starts: [Frame], end: Frame) -> Bool {
-  proved require are_rising(starts)
-  claim result == any start in starts {
-    start >= @usable_from[source] and end - start >= @minimums[source]
-  }
-
-  (first, minimum) = (@usable_from[source], @minimums[source])
-  latest = starts.last() else return false
-  if latest < first { return false }
-  end - latest >= minimum or end - starts[starts.partition_point(start => start < first)] >= minimum
 }
 
 // Says whether some edit keeps the rules in `order`. Prices don't matter for that.
@@ -237,8 +244,9 @@ pub fn has_edit(project: Project, order: [Size]) -> Bool {
 
   availability = Availability.new(project.takes.size, project.rules, order)
   spec terms = availability
-  reached = reachable(project.boundaries, availability)
-  prove if not reached.has(project.length()) { do_clash(project, order) } by {
+  may_repeat = not availability.is_paced
+  reached = reachable(project.boundaries, availability, may_repeat)
+  prove if reached.last()?.frame != project.length() { do_clash(project, order) } by {
     clash_if_unreached(project, terms, reached)
   }
 
@@ -246,5 +254,5 @@ pub fn has_edit(project: Project, order: [Size]) -> Bool {
     no_clash_if_keepable(project, order)
   }
 
-  reached.last() == project.length()
+  reached.last()?.frame == project.length()
 }

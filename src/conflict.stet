@@ -4,6 +4,7 @@
 // conflict may take a line for every take, so most lines are judged by looking at just their take.
 part proofs/conflict
 
+import ./arrivals { Arrival }
 import ./availability {
   Availability, all_let, do_clash, has_edit, in_song_order, is_complete, is_in_song_order,
   more_rules_clash, reachable, terms_on,
@@ -11,7 +12,7 @@ import ./availability {
 import ./project { Frame, Pace, Project, Rule, Span, are_rising, max_frame }
 import ./reach {
   Terms, can_finish, can_reach, fewer_rules_reach, has_shot, is_keepable, no_clash_if_keepable,
-  runs_join, shot_reaches, terms_of,
+  no_take, runs_join, terms_of,
 }
 import ./validity
 
@@ -133,6 +134,7 @@ fn Inquiry.judge_in_turn(edit self) {
     spec earlier = self
     at = @unjudged - 1
     verdict = match @project.rules[at] {
+      _ if reach.is_paced => Verdict.unclear
       :unusable(source, _) | :minimum(some(source), _) => {
         effort += @by_take[source].size + @pins.size
         @judge_by_take(at, source, reach, common.length, edit bars, proof_only(order))
@@ -262,7 +264,7 @@ inline fn Inquiry.add_bars(
 
 // Under some rules, the boundaries that shots can get to from the start of the song, and those from
 // which they can get to its end.
-data Reach { boundaries: [Frame], from_start: List<Frame>, to_end: List<Frame> }
+data Reach { boundaries: [Frame], from_start: List<Frame>, to_end: List<Frame>, is_paced: Bool }
 
 fn Reach.new(project: Project, order: [Size]) -> Reach {
   proved require is_in_song_order(project.rules, order)
@@ -273,16 +275,20 @@ fn Reach.new(project: Project, order: [Size]) -> Reach {
   mirrored = order.filter_map(at => mirror_rule(project.rules[at], length))
   mirrored_order = in_song_order(mirrored)
   backward = Availability.new(take_count, mirrored, mirrored_order)
-  spec terms = terms_on(backward, mirror(project.boundaries, length))
-  from_end = reachable(mirror(project.boundaries, length), backward)
-  prove every frame in from_end { finishes_from(project, order, length - frame) } by {
-    mirror_finishes(project, order, terms, frame)
+  may_repeat = not forward.is_paced
+  spec terms = terms_on(backward, mirror(project.boundaries, length), may_repeat)
+  from_end = reachable(mirror(project.boundaries, length), backward, may_repeat)
+  prove every arrival in from_end {
+    finishes_from(project, order, length - arrival.frame, no_take)
+  } by {
+    mirror_finishes(project, order, terms, arrival.frame, no_take)
   }
 
   Reach {
     boundaries: project.boundaries,
-    from_start: reachable(project.boundaries, forward),
-    to_end: mirror(from_end, length),
+    from_start: reachable(project.boundaries, forward, may_repeat).map(arrival => arrival.frame),
+    to_end: mirror(from_end.map(arrival => arrival.frame), length),
+    is_paced: not may_repeat,
   }
 }
 

@@ -1,7 +1,7 @@
 import random
 import ./model
 import ./project { Rule }
-import ./samples { random_project, span, steady }
+import ./samples { pace, paced_project, random_project, span, steady }
 
 fn clash(rules: List<Rule>) -> List<Size> {
   clashing_rules(Project {
@@ -124,4 +124,22 @@ test "of equal minimums, the first is reported" {
   only: Size? = each(none, some(1))
   expect clash([:unusable(0, span(0, 40)), :minimum(only, 41), :minimum(only, 41)])
     == if only is none { [1] } else { [0, 1] }
+}
+
+test "a pin that's longer than a maximum" {
+  expect clash([:maximum(none, 20), :maximum(1, 10), :pin(0, span(5, 25))]) == [0, 2]
+}
+
+test "a take that's alone for too long, since it can't cut to itself" {
+  expect clash([:unusable(1, span(15, 40)), pace(20, 30, 10, 20)]) == [0, 1]
+}
+
+test "two sections whose paces disagree" {
+  expect clash([pace(0, 30, 20, 40), :minimum(none, 5), pace(15, 16, 0, 10)]) == [0, 2]
+}
+
+test "with maximums and paces, the conflict is the plain version's" (seed: u32) {
+  project = paced_project(seed, max_takes: 5, max_intervals: 10, extra_rules: Int(seed % 12))
+  if model.can_keep(project, List.filled_by(project.rules.size, at => at)) { return }
+  expect clashing_rules(project) == model.clashing_rules(project)
 }

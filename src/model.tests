@@ -131,17 +131,20 @@ pub fn chosen_shots(project: Project) -> List<Shot>? {
 pub fn can_keep(project: Project, chosen: [Size]) -> Bool {
   rules = chosen.map(at => project.rules[at])
   frames = project.boundaries
-  var cuts: List<Int> = [0]
+
+  // Each frame that a shot may end at, with that shot's take. No take comes before the first shot.
+  var cuts: List<(Int, Int)> = [(0, -1)]
   for end in frames[1..] {
     for source in 0..project.takes.size {
-      if cuts.any(start => keeps(rules, source, start, end)) {
-        cuts.push(end)
-        break
+      if cuts.reversed().any(((start, previous)) => {
+        start < end and previous != source and keeps(rules, source, start, end)
+      }) {
+        cuts.push((end, source))
       }
     }
   }
 
-  cuts.has(project.length())
+  cuts.any(((end, _)) => end == project.length())
 }
 
 // Goes from the last rule to the first, and drops each one that the conflict can do without.

@@ -120,13 +120,26 @@ proof fn bars_are_lasting(availability: Availability) {
   }
 }
 
-// No shot runs from a frame in `reached` to one of the first `count` boundaries that isn't in it.
-spec fn is_closed(terms: Availability, boundaries: [Frame], count: Int, reached: [Frame]) -> Bool {
+// This take may be the last of a run that gets to this frame.
+spec fn is_counted(reached: [Arrival], frame: Int, source: Int) -> Bool {
+  any arrival in reached {
+    arrival.frame == frame and (arrival.only is not some(only) or only == source)
+  }
+}
+
+// Each shot that runs from an arrival to one of the first `count` boundaries is counted there.
+spec fn is_closed(
+  terms: Availability,
+  boundaries: [Frame],
+  count: Int,
+  reached: [Arrival],
+) -> Bool {
   every at in 0..min(count, boundaries.size) {
-    reached.has(boundaries[at]) or every source in 0..terms.minimums.size {
-      every start in reached {
-        start >= boundaries[at]
-          or not all_let(terms.rules, terms.order, source, start, boundaries[at])
+    every source in 0..terms.minimums.size {
+      is_counted(reached, boundaries[at], source) or every start in reached {
+        start.frame >= boundaries[at]
+          or start.only == source
+          or not all_let(terms.rules, terms.order, source, start.frame, boundaries[at])
       }
     }
   }
@@ -136,28 +149,33 @@ spec fn is_closed(terms: Availability, boundaries: [Frame], count: Int, reached:
 proof fn shots_are_reached(
   project: Project,
   terms: Availability,
-  reached: [Frame],
+  reached: [Arrival],
   shots: [Shot],
   index: Int,
 ) {
   require terms.rules == project.rules, terms.minimums.size == project.takes.size
-  require is_closed(terms, project.boundaries, project.boundaries.size, reached), reached.has(0)
+  require is_closed(terms, project.boundaries, project.boundaries.size, reached)
+  require reached.has(Arrival { frame: 0 })
   require is_an_edit(project, shots), 0 <= index < shots.size
   require every at in terms.order {
     at < project.rules.size and every shot in shots { is_honored_by(project.rules[at], shot) }
   }
 
-  claim reached.has(shots[index].span.end)
+  claim is_counted(reached, shots[index].span.end, shots[index].source)
 
   if index > 0 { shots_are_reached(project, terms, reached, shots, index - 1) }
   shot = shots[index]
   prove all_let(terms.rules, terms.order, shot.source, shot.span.start, shot.span.end)
 }
 
-proof fn clash_if_unreached(project: Project, terms: Availability, reached: [Frame]) {
+proof fn clash_if_unreached(project: Project, terms: Availability, reached: [Arrival]) {
   require terms.rules == project.rules, terms.minimums.size == project.takes.size
-  require is_closed(terms, project.boundaries, project.boundaries.size, reached), reached.has(0)
-  require not reached.has(project.boundaries[project.boundaries.size - 1])
+  require is_closed(terms, project.boundaries, project.boundaries.size, reached)
+  require reached.has(Arrival { frame: 0 })
+  require every arrival in reached {
+    arrival.frame != project.boundaries[project.boundaries.size - 1]
+  }
+
   claim do_clash(project, terms.order)
 
   prove every shots: List<Shot> {
@@ -190,34 +208,12 @@ pub proof fn lets_if_kept(project: Project, order: [Size], shot: Shot) {
     == all_let(project.rules, order, shot.source, shot.span.start, shot.span.end)
 }
 
-pub spec fn terms_on(availability: Availability, boundaries: [Frame]) -> Terms {
+pub spec fn terms_on(availability: Availability, boundaries: [Frame], may_repeat: Bool) -> Terms {
   Terms {
     boundaries,
     take_count: availability.minimums.size,
     rules: availability.rules,
     order: availability.order,
-  }
-}
-
-proof fn end_is_reached(
-  availability: Availability,
-  boundaries: [Frame],
-  source: Int,
-  starts: [Frame],
-) {
-  spec (terms, end) = (terms_on(availability, boundaries), availability.now)
-
-  require 0 <= source < availability.minimums.size,
-    boundaries.has(end),
-    every start in starts { can_reach(terms, start) }
-
-  spec (first, minimum) = (availability.usable_from[source], availability.minimums[source])
-
-  require any start in starts { start >= first and end - start >= minimum }
-
-  claim can_reach(terms, end)
-
-  if starts.first_where(start => start >= first and end - start >= minimum) is some(start) {
-    says_if_let(availability, source, start, end)
+    may_repeat,
   }
 }

@@ -38,7 +38,7 @@ proof fn fewer_can_be_kept(project: Project, more: [Size], fewer: [Size]) {
   require is_keepable(project, more), every at in fewer { more.has(at) }
   claim is_keepable(project, fewer)
 
-  fewer_rules_reach(project, more, fewer, project.boundaries[project.boundaries.size - 1])
+  fewer_rules_reach(project, more, fewer, project.boundaries[project.boundaries.size - 1], no_take)
 }
 
 // Some rules have been judged, and the first of them may have been found to be needed.
@@ -137,16 +137,17 @@ spec fn meets_common_minimums(minimum: Int, rules: [Rule], positions: [Size]) ->
 
 // Reach
 
-spec fn finishes_from(project: Project, order: [Size], frame: Int) -> Bool {
-  can_finish(terms_of(project, order), frame, project.boundaries[project.boundaries.size - 1])
+spec fn finishes_from(project: Project, order: [Size], frame: Int, previous: Int) -> Bool {
+  length = project.boundaries[project.boundaries.size - 1]
+  can_finish(terms_of(project, order), frame, length, previous)
 }
 
 spec fn Reach.is_within(self, project: Project, order: [Size]) -> Bool {
   are_rising(@from_start)
     and are_rising(@to_end)
-    and (every frame in @from_start { can_reach(terms_of(project, order), frame) })
+    and (every frame in @from_start { can_reach(terms_of(project, order), frame, no_take) })
     and every frame in @to_end {
-      project.boundaries.has(frame) and finishes_from(project, order, frame)
+      project.boundaries.has(frame) and finishes_from(project, order, frame, no_take)
     }
 }
 
@@ -185,9 +186,8 @@ proof fn gap_makes_edit(
       if reach.is_gap(bars, minimum, start, end) { is_keepable(project, fewer) }
     }
   } by {
-    fewer_rules_reach(project, order, fewer, start)
-    shot_reaches(terms_of(project, fewer), source, start, end)
-    runs_join(project, order, fewer, end, project.boundaries[project.boundaries.size - 1])
+    fewer_rules_reach(project, order, fewer, start, source)
+    runs_join(project, order, fewer, source, Span { start, end })
   }
 }
 
@@ -196,6 +196,7 @@ proof fn gap_makes_edit(
 spec fn is_mirror(project: Project, order: [Size], terms: Terms) -> Bool {
   length = project.boundaries[project.boundaries.size - 1]
   terms.take_count == project.takes.size
+    and terms.may_repeat == terms_of(project, order).may_repeat
     and is_complete(terms.rules, terms.order)
     and (every frame in terms.boundaries {
       any boundary in project.boundaries { frame == length - boundary }
@@ -223,25 +224,26 @@ proof fn mirror_lets(
   claim all_let(project.rules, order, source, length - end, length - start)
 }
 
-proof fn mirror_finishes(project: Project, order: [Size], terms: Terms, frame: Int) {
+proof fn mirror_finishes(project: Project, order: [Size], terms: Terms, frame: Int, next: Int) {
   spec length = project.boundaries[project.boundaries.size - 1]
 
-  require is_mirror(project, order, terms), can_reach(terms, frame)
+  require is_mirror(project, order, terms), can_reach(terms, frame, next)
 
-  claim finishes_from(project, order, length - frame)
+  claim finishes_from(project, order, length - frame, next)
   claim any boundary in project.boundaries { boundary == length - frame }
 
   decreases frame
 
-  prove every start in 0..frame {
-    if has_shot(terms, start, frame) and can_reach(terms, start) {
-      finishes_from(project, order, length - frame)
+  prove every source in 0..terms.take_count {
+    every start in 0..frame {
+      if has_shot(terms, source, start, frame)
+          and (terms.may_repeat or source != next)
+          and can_reach(terms, start, source) {
+        finishes_from(project, order, length - frame, next)
+      }
     }
   } by {
-    mirror_finishes(project, order, terms, start)
-    source = range_list(0, terms.take_count)
-        .first_where(each => all_let(terms.rules, terms.order, each, start, frame))
-      else 0
+    mirror_finishes(project, order, terms, start, source)
     mirror_lets(project, order, terms, source, start, frame)
   }
 }
