@@ -27,3 +27,14 @@ pub inline fn has_start(arrivals: [Arrival], source: Size, starts: Starts) -> Bo
 
   false
 }
+
+// Returns the arrivals from frame `first` to frame `last`, both included.
+pub fn between(arrivals: [Arrival], first: Int, last: Int) -> [Arrival] {
+  claim if are_in_order(arrivals) {
+    are_in_order(result)
+      and every arrival in result { first <= arrival.frame <= last and arrivals.has(arrival) }
+  }
+
+  later = arrivals[arrivals.partition_point(arrival => arrival.frame < first)..]
+  later[..later.partition_point(arrival => arrival.frame <= last)]
+}

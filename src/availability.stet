@@ -147,10 +147,8 @@ pub fn Availability.advance(edit self, end: Frame) {
 pub inline fn Availability.starts_for(self, source: Size, now: Frame) -> Starts {
   proved require now == @now
 
-  Starts {
-    first: max(max(@usable_from[source], @paced.first), now - @maximums[source]),
-    last: min(@paced.last, now - @minimums[source]),
-  }
+  usable = Starts { ..@paced, first: max(@paced.first, @usable_from[source]) }
+  usable.narrowed(now, @minimums[source], @maximums[source])
 }
 
 pub fn Availability.has_room_for(self, shot: Shot) -> Bool {

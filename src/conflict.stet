@@ -4,15 +4,16 @@
 // conflict may take a line for every take, so most lines are judged by looking at just their take.
 part proofs/conflict
 
-import ./arrivals { Arrival }
+import ./arrivals { Arrival, are_in_order, between, has_start }
 import ./availability {
   Availability, all_let, do_clash, has_edit, in_song_order, is_complete, is_in_song_order,
   more_rules_clash, reachable, terms_on,
 }
+import ./pacing { paced_starts }
 import ./project { Frame, Pace, Project, Rule, Span, are_rising, max_frame }
 import ./reach {
-  Terms, can_finish, can_reach, fewer_rules_reach, has_shot, is_keepable, no_clash_if_keepable,
-  no_take, runs_join, terms_of,
+  Terms, can_finish, can_reach, fewer_rules_reach, has_shot, is_keepable, is_reached,
+  no_clash_if_keepable, no_take, runs_join, terms_of,
 }
 import ./validity
 
@@ -128,18 +129,18 @@ fn Inquiry.judge_in_turn(edit self) {
 
   order = @needed_and_first(@unjudged)
   reach = Reach.new(@project, order)
-  common = longest_common_minimum(@project.rules, order)
+  common = common_lengths(@project.rules, order)
   var effort = 0, bars = List<Span>()
   while @unjudged > 0 and effort <= @order.size {
     spec earlier = self
     at = @unjudged - 1
     verdict = match @project.rules[at] {
-      _ if reach.is_paced => Verdict.unclear
-      :unusable(source, _) | :minimum(some(source), _) => {
+      :unusable(source, _) | :minimum(some(source), _) | :maximum(some(source), _) => {
         effort += @by_take[source].size + @pins.size
-        @judge_by_take(at, source, reach, common.length, edit bars, proof_only(order))
+        @judge_by_take(at, source, reach, common.lengths, edit bars, proof_only(order))
       }
-      :minimum(none, _) if at != common.at => Verdict.spare
+      :minimum(none, _) if at != common.minimum_at => Verdict.spare
+      :maximum(none, _) if at != common.maximum_at => Verdict.spare
       else => Verdict.unclear
     }
 
@@ -163,67 +164,82 @@ fn Inquiry.judge_by_take(
   at: Size,
   source: Size,
   reach: Reach,
-  common_minimum: Frame,
+  common: Lengths,
   edit bars: List<Span>,
   order: ProofOnly<List<Size>>,
 ) -> Verdict {
   spec others = suspects(@is_needed, at, -1)
   proved require source < @project.takes.size
   proved require reach.is_within(@project, order), every other in others { order.has(other) }
-  proved require meets_common_minimums(common_minimum, @project.rules, order)
+  proved require are_within(common, @project.rules, order, no_take)
   claim if result is :needed { is_keepable(@project, others) }
 
   whole_song = Span { start: 0, end: @project.length() }
   stretch = if @project.rules[at] is :unusable(_, span) { span } else { whole_song }
-  minimum = max(common_minimum, @own_minimum(source, at))
+  lengths = @own_lengths(source, at, common)
   @list_bars(source, at, edit bars)
-  verdict = reach.judge(stretch, bars, minimum)
+  verdict = reach.judge(source, stretch, bars, lengths)
   prove if verdict is :needed { is_keepable(@project, others) } by {
-    gap_makes_edit(@project, order, others, reach, source, bars, minimum)
+    gap_makes_edit(@project, order, others, reach, source, bars, lengths)
   }
 
   verdict
 }
 
-// A minimum for all takes, and the position of the rule that sets it. With no rule, it's one frame.
-data CommonMinimum { length: Frame = 1, at: Size? = none }
+// How long a shot may be.
+data Lengths { minimum: Frame = 1, maximum: Frame = max_frame }
+
+// The limits for all takes, and the positions of the rules that set them.
+data CommonLengths {
+  lengths: Lengths = Lengths {},
+  minimum_at: Size? = none,
+  maximum_at: Size? = none,
+}
 
 // A tie goes to the rule that's first in `order`.
-fn longest_common_minimum(rules: [Rule], order: [Size]) -> CommonMinimum {
-  claim meets_common_minimums(result.length, rules, order)
+fn common_lengths(rules: [Rule], order: [Size]) -> CommonLengths {
+  claim are_within(result.lengths, rules, order, no_take)
 
-  var longest = CommonMinimum {}
+  var lengths = Lengths {}, minimum_at: Size? = none, maximum_at: Size? = none
   for at in order {
-    if rules[at] is :minimum(none, length) and length > longest.length {
-      longest = CommonMinimum { length, at }
+    match rules[at] {
+      :minimum(none, length) if length > lengths.minimum =>
+        (lengths.minimum, minimum_at) = (length, at)
+      :maximum(none, length) if length < lengths.maximum =>
+        (lengths.maximum, maximum_at) = (length, at)
+      else => {}
     }
   }
 
-  longest
+  CommonLengths { lengths, minimum_at, maximum_at }
 }
 
-// Returns the longest minimum that names a take, among the needed rules and the first `count`
+// Narrows `common` by the limits that name a take, among the needed rules and the first `count`
 // rules.
-fn Inquiry.own_minimum(self, source: Size, count: Size) -> Frame {
-  claim every at in suspects(@is_needed, count, -1) {
-    own_length(@project.rules[at], source) <= result
-  }
+fn Inquiry.own_lengths(self, source: Size, count: Size, common: Lengths) -> Lengths {
+  proved require are_within(common, @project.rules, suspects(@is_needed, count, -1), no_take)
+  claim are_within(result, @project.rules, suspects(@is_needed, count, -1), source)
 
-  var longest: Frame = 0
+  var lengths = common
   for index, at in @by_take[source] {
+    invariant common.minimum <= lengths.minimum, lengths.maximum <= common.maximum
     invariant every done in @by_take[source][..index] {
-      not is_suspect(@is_needed, count, done) or own_length(@project.rules[done], source) <= longest
+      not is_suspect(@is_needed, count, done) or is_within(lengths, @project.rules[done], source)
     }
 
     if at >= count and not @is_needed[at] { continue }
-    if @project.rules[at] is :minimum(_, length) { longest = max(longest, length) }
+    match @project.rules[at] {
+      :minimum(_, length) => lengths.minimum = max(lengths.minimum, length)
+      :maximum(_, length) => lengths.maximum = min(lengths.maximum, length)
+      else => {}
+    }
   }
 
   prove every at in 0..@project.rules.size {
-    if is_suspect(@is_needed, count, at) { own_length(@project.rules[at], source) <= longest }
+    if is_suspect(@is_needed, count, at) { is_within(lengths, @project.rules[at], source) }
   }
 
-  longest
+  lengths
 }
 
 // Lists where the needed rules and the first `count` rules keep a take off screen, in song order.
@@ -264,7 +280,12 @@ inline fn Inquiry.add_bars(
 
 // Under some rules, the boundaries that shots can get to from the start of the song, and those from
 // which they can get to its end.
-data Reach { boundaries: [Frame], from_start: List<Frame>, to_end: List<Frame>, is_paced: Bool }
+data Reach {
+  paces: List<Pace>,
+  from_start: List<Arrival>,
+  to_end: List<Arrival>,      // here `only` is the take that has to come next
+  shortfalls: List<Arrival>,  // the boundaries that no more than one take gets to from the start
+}
 
 fn Reach.new(project: Project, order: [Size]) -> Reach {
   proved require is_in_song_order(project.rules, order)
@@ -278,28 +299,35 @@ fn Reach.new(project: Project, order: [Size]) -> Reach {
   may_repeat = not forward.is_paced
   spec terms = terms_on(backward, mirror(project.boundaries, length), may_repeat)
   from_end = reachable(mirror(project.boundaries, length), backward, may_repeat)
-  prove every arrival in from_end {
-    finishes_from(project, order, length - arrival.frame, no_take)
-  } by {
-    mirror_finishes(project, order, terms, arrival.frame, no_take)
+  to_end = mirror_arrivals(from_end, length)
+  proof mirrored_arrivals_finish(project, order, terms, from_end, to_end)
+  paces = copy forward.paces
+  from_start = reachable(project.boundaries, forward, may_repeat)
+  Reach { paces, shortfalls: shortfalls(project.boundaries, from_start), from_start, to_end }
+}
+
+fn shortfalls(boundaries: [Frame], reached: [Arrival]) -> List<Arrival> {
+  var found = List<Arrival>(), rest = reached
+  for frame in boundaries {
+    if rest is [arrival, ..] and arrival.frame == frame {
+      if arrival.only is not none { found.push(arrival) }
+      rest = rest[1..]
+    } else {
+      found.push(Arrival { frame })
+    }
   }
 
-  Reach {
-    boundaries: project.boundaries,
-    from_start: reachable(project.boundaries, forward, may_repeat).map(arrival => arrival.frame),
-    to_end: mirror(from_end.map(arrival => arrival.frame), length),
-    is_paced: not may_repeat,
-  }
+  found
 }
 
 type Verdict = needed | spare | unclear
 
-// Judges a rule that limits one take's shots in `stretch`, given the bars and the minimum that the
+// Judges a rule that limits one take's shots in `stretch`, given the bars and the lengths that the
 // other rules set for that take. It's needed if a shot through the stretch joins the start of the
 // song to the end, and spare if no such shot gets anywhere new.
-fn Reach.judge(self, stretch: Span, bars: [Span], minimum: Frame) -> Verdict {
-  proved require are_by_start(bars), are_rising(@from_start), are_rising(@to_end)
-  claim if result is :needed { @has_gap(bars, minimum) }
+fn Reach.judge(self, source: Size, stretch: Span, bars: [Span], lengths: Lengths) -> Verdict {
+  proved require are_by_start(bars), are_in_order(@from_start), are_in_order(@to_end)
+  claim if result is :needed { @has_gap(source, bars, lengths) }
 
   var verdict = Verdict.spare, free_from: Frame = 0
   for next in 0..=bars.size {
@@ -307,17 +335,15 @@ fn Reach.judge(self, stretch: Span, bars: [Span], minimum: Frame) -> Verdict {
       every done in 0..min(next, bars.size) { bars[done].end <= free_from }
 
     free_until = bars.get(next)?.start else max_frame
-    if free_from < stretch.end
-        and stretch.start < free_until
-        and between(@from_start, free_from, free_until).first() is some(start) {
-      soonest = start + minimum
-      if between(@to_end, soonest, free_until).first() is some(end) {
-        prove @is_gap(bars, minimum, start, end)
+    if free_from < stretch.end and stretch.start < free_until {
+      starts = between(@from_start, free_from, free_until)
+      if @has_shot(source, lengths, starts, between(@to_end, stretch.start + 1, free_until)) {
         return :needed
       }
 
-      ends = between(@boundaries, soonest, free_until)
-      if ends.size > between(@from_start, soonest, free_until).size { verdict = :unclear }
+      if @has_shot(source, lengths, starts, between(@shortfalls, stretch.start + 1, free_until)) {
+        verdict = :unclear
+      }
     }
 
     if bars.get(next) is some(bar) { free_from = max(free_from, bar.end) }
@@ -326,22 +352,41 @@ fn Reach.judge(self, stretch: Span, bars: [Span], minimum: Frame) -> Verdict {
   verdict
 }
 
-// Returns the frames from `first` to `last`, both included.
-fn between(frames: [Frame], first: Int, last: Int) -> [Frame] {
-  claim if are_rising(frames) {
-    every frame in result { first <= frame <= last and frames.has(frame) }
-  }
-
-  later = frames[frames.partition_point(frame => frame < first)..]
-  later[..later.partition_point(frame => frame <= last)]
+// Says whether a shot of this take can run from one of `starts` to one of `ends`, where neither has
+// it as its only take. Bars are left to the caller.
+fn Reach.has_shot(
+  self,
+  source: Size,
+  lengths: Lengths,
+  starts: [Arrival],
+  ends: [Arrival],
+) -> Bool {
+  (some(first), some(last)) = (starts.first(), starts.last()) else return false
+  between(ends, first.frame + lengths.minimum, last.frame + lengths.maximum).any(end => {
+    allowed = paced_starts(@paces, end.frame).narrowed(end.frame, lengths.minimum, lengths.maximum)
+    end.only != source and has_start(starts, source, allowed)
+  })
 }
 
-// These give the frames and the rules of the song played backward.
+// These give the frames, the arrivals and the rules of the song played backward.
 fn mirror(frames: [Frame], length: Frame) -> List<Frame> {
   claim result.size == frames.size
   claim every at, frame in result { frame == length - frames[frames.size - 1 - at] }
 
   List.filled_by(frames.size, at => length - frames[frames.size - 1 - at])
+}
+
+fn mirror_arrivals(arrivals: [Arrival], length: Frame) -> List<Arrival> {
+  claim result.size == arrivals.size
+  claim every at, arrival in result {
+    given = arrivals[arrivals.size - 1 - at]
+    arrival.frame == length - given.frame and arrival.only == given.only
+  }
+
+  List.filled_by(arrivals.size, at => {
+    Arrival { frame, only } = arrivals[arrivals.size - 1 - at]
+    Arrival { frame: length - frame, only }
+  })
 }
 
 fn mirror_rule(rule: Rule, length: Frame) -> Rule? {

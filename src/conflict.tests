@@ -143,3 +143,29 @@ test "with maximums and paces, the conflict is the plain version's" (seed: u32) 
   if model.can_keep(project, List.filled_by(project.rules.size, at => at)) { return }
   expect clashing_rules(project) == model.clashing_rules(project)
 }
+
+// Most verdicts here come from looking at one take, and those that say "spare" aren't proved.
+test "so it is when every take has limits and a spoiled stretch" (seed: u32) {
+  var rng = random.new(seed), project = paced_project(seed, max_takes: 7, max_intervals: 14)
+  (length, moment) = (project.length(), rng.below(project.length()))
+  for source in 0..project.takes.size {
+    added: List<Rule> = [
+      :unusable(source, span(max(moment - rng.below(6), 0), moment + 1 + rng.below(9))),
+      :maximum(source, 1 + rng.below(12)),
+      :minimum(source, rng.below(8)),
+      :maximum(none, 4 + rng.below(length)),
+    ]
+    for rule in added {
+      if rng.chance(0.7) {
+        project.rules.insert(rng.below(project.rules.size + 1), rule)
+      }
+    }
+  }
+
+  if model.can_keep(project, List.filled_by(project.rules.size, at => at)) { return }
+  expect clashing_rules(project) == model.clashing_rules(project)
+}
+
+test "of equal maximums, the first is reported" {
+  expect clash([:maximum(none, 10), :maximum(none, 9), :maximum(none, 9)]) == [1]
+}

@@ -12,6 +12,11 @@ pub spec fn Starts.is_no_later_than(self, other: Starts) -> Bool {
   @first <= other.first and @last <= other.last
 }
 
+// Keeps the starts from which a shot to `end` is within these lengths.
+pub inline fn Starts.narrowed(self, end: Frame, minimum: Frame, maximum: Frame) -> Starts {
+  Starts { first: max(@first, end - maximum), last: min(@last, end - minimum) }
+}
+
 // A shot escapes a section's longest by starting after it, and its shortest by starting before it.
 pub fn paced_starts(paces: [Pace], end: Frame) -> Starts {
   claim 0 <= result.first, result.last < end

@@ -88,7 +88,7 @@ spec fn are_listed(
 ) -> Bool {
   count <= order.size and every done in 0..count {
     match rules.get(order[done]) {
-      some(:unusable(source, _)) | some(:minimum(some(source), _)) =>
+      some(:unusable(source, _) | :minimum(some(source), _) | :maximum(some(source), _)) =>
         source < by_take.size and by_take[source].has(order[done])
       some(:pin(_, _)) => pins.has(order[done])
       else => true
@@ -114,25 +114,20 @@ spec fn has_bars(bars: [Span], rules: [Rule], positions: [Size], source: Int) ->
   every at in positions { at < rules.size and has_bar(bars, rules[at], source) }
 }
 
-// Minimums
+// Lengths
 
-spec fn own_length(rule: Rule, source: Int) -> Int {
-  if rule is :minimum(some(only), length) and only == source { length } else { 0 }
-}
-
-// A shot of this take that's this long keeps the minimums at these positions.
-spec fn meets_minimums(minimum: Int, rules: [Rule], positions: [Size], source: Int) -> Bool {
-  minimum >= 1 and every at in positions {
-    rules.get(at) is not some(:minimum(only, length))
-      or (only is some(other) and other != source)
-      or length <= minimum
+// A shot of this take that's within these lengths keeps the rule, if it's a minimum or a maximum.
+spec fn is_within(lengths: Lengths, rule: Rule, source: Int) -> Bool {
+  match rule {
+    :minimum(only, length) => (only is some(other) and other != source) or length <= lengths.minimum
+    :maximum(only, length) => (only is some(other) and other != source) or length >= lengths.maximum
+    :unusable(_, _) | :pin(_, _) | :pace(_) => true
   }
 }
 
-spec fn meets_common_minimums(minimum: Int, rules: [Rule], positions: [Size]) -> Bool {
-  minimum >= 1 and every at in positions {
-    rules.get(at) is not some(:minimum(none, length)) or length <= minimum
-  }
+spec fn are_within(lengths: Lengths, rules: [Rule], positions: [Size], source: Int) -> Bool {
+  lengths.minimum >= 1
+    and every at in positions { at < rules.size and is_within(lengths, rules[at], source) }
 }
 
 // Reach
@@ -142,28 +137,42 @@ spec fn finishes_from(project: Project, order: [Size], frame: Int, previous: Int
   can_finish(terms_of(project, order), frame, length, previous)
 }
 
+spec fn is_finishing(project: Project, order: [Size], arrival: Arrival) -> Bool {
+  project.boundaries.has(arrival.frame) and every previous in 0..project.takes.size {
+    (arrival.only is some(only) and only == previous)
+      or finishes_from(project, order, arrival.frame, previous)
+  }
+}
+
 spec fn Reach.is_within(self, project: Project, order: [Size]) -> Bool {
-  are_rising(@from_start)
-    and are_rising(@to_end)
-    and (every frame in @from_start { can_reach(terms_of(project, order), frame, no_take) })
-    and every frame in @to_end {
-      project.boundaries.has(frame) and finishes_from(project, order, frame, no_take)
-    }
+  are_in_order(@from_start)
+    and are_in_order(@to_end)
+    and (every at in order {
+      project.rules.get(at) is not some(:pace(pace)) or @paces.has(pace)
+    })
+    and (every arrival in @from_start { is_reached(terms_of(project, order), arrival) })
+    and every arrival in @to_end { is_finishing(project, order, arrival) }
 }
 
-// A shot is long enough, misses every bar, and joins the start of the song to its end.
-spec fn Reach.is_gap(self, bars: [Span], minimum: Frame, start: Frame, end: Frame) -> Bool {
-  opaque
-
-  end - start >= minimum
-    and @from_start.has(start)
-    and @to_end.has(end)
-    and every bar in bars { bar.end <= start or end <= bar.start }
+// A shot of this take may lie between these two, and keeps the lengths and the paces.
+spec fn Reach.fits(self, source: Size, lengths: Lengths, start: Arrival, end: Arrival) -> Bool {
+  start.only != source
+    and end.only != source
+    and start.frame < end.frame
+    and lengths.minimum <= end.frame - start.frame <= lengths.maximum
+    and every pace in @paces { validity.keeps_pace(pace, start.frame, end.frame) }
 }
 
-spec fn Reach.has_gap(self, bars: [Span], minimum: Frame) -> Bool {
+spec fn misses_all(bars: [Span], start: Int, end: Int) -> Bool {
+  every bar in bars { bar.end <= start or end <= bar.start }
+}
+
+// Some such shot misses every bar, and joins the start of the song to its end.
+spec fn Reach.has_gap(self, source: Size, bars: [Span], lengths: Lengths) -> Bool {
   any start in @from_start {
-    any end in @to_end { @is_gap(bars, minimum, start, end) }
+    any end in @to_end {
+      @fits(source, lengths, start, end) and misses_all(bars, start.frame, end.frame)
+    }
   }
 }
 
@@ -174,20 +183,23 @@ proof fn gap_makes_edit(
   reach: Reach,
   source: Size,
   bars: [Span],
-  minimum: Frame,
+  lengths: Lengths,
 ) {
-  require source < project.takes.size, meets_minimums(minimum, project.rules, fewer, source)
-  require reach.is_within(project, order), reach.has_gap(bars, minimum)
+  require source < project.takes.size, are_within(lengths, project.rules, fewer, source)
+  require reach.is_within(project, order), reach.has_gap(source, bars, lengths)
   require has_bars(bars, project.rules, fewer, source), every at in fewer { order.has(at) }
   claim is_keepable(project, fewer)
 
   prove every start in reach.from_start {
     every end in reach.to_end {
-      if reach.is_gap(bars, minimum, start, end) { is_keepable(project, fewer) }
+      if reach.fits(source, lengths, start, end) and misses_all(bars, start.frame, end.frame) {
+        is_keepable(project, fewer)
+      }
     }
   } by {
-    fewer_rules_reach(project, order, fewer, start, source)
-    runs_join(project, order, fewer, source, Span { start, end })
+    fewer_rules_reach(project, order, fewer, start.frame, source)
+    prove all_let(project.rules, fewer, source, start.frame, end.frame)
+    runs_join(project, order, fewer, source, Span { start: start.frame, end: end.frame })
   }
 }
 
@@ -245,5 +257,34 @@ proof fn mirror_finishes(project: Project, order: [Size], terms: Terms, frame: I
   } by {
     mirror_finishes(project, order, terms, start, source)
     mirror_lets(project, order, terms, source, start, frame)
+  }
+}
+
+proof fn mirrored_arrivals_finish(
+  project: Project,
+  order: [Size],
+  terms: Terms,
+  from_end: [Arrival],
+  to_end: [Arrival],
+) {
+  spec length = project.boundaries[project.boundaries.size - 1]
+
+  require is_mirror(project, order, terms), to_end.size == from_end.size
+  require every arrival in from_end { is_reached(terms, arrival) }
+  require every at, arrival in to_end {
+    given = from_end[from_end.size - 1 - at]
+    arrival.frame == length - given.frame and arrival.only == given.only
+  }
+
+  claim every at, arrival in to_end { is_finishing(project, order, arrival) } by {
+    given = from_end[from_end.size - 1 - at]
+    mirror_finishes(project, order, terms, given.frame, no_take)
+    prove every previous in 0..project.takes.size {
+      if can_reach(terms, given.frame, previous) {
+        finishes_from(project, order, arrival.frame, previous)
+      }
+    } by {
+      mirror_finishes(project, order, terms, given.frame, previous)
+    }
   }
 }
