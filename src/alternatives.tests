@@ -1,6 +1,6 @@
 import ./model
 import ./project { Rule }
-import ./samples { pace, random_project, shot, span, steady }
+import ./samples { pace, paced_project, random_project, shot, span, steady }
 import ./search
 
 fn offered(project: Project, shots: [Shot], index: Size, limit: Size) -> List<(Size, Int)> {
@@ -40,14 +40,21 @@ test "none is longer than its own take's maximum" {
 }
 
 test "they are the swaps that the model accepts, at the model's prices" (seed: u32) {
-  project = random_project(seed, max_takes: [7, 16][Int(seed % 2)], max_intervals: 10)
+  expect_model_swaps(random_project(seed, max_takes: [7, 16][Int(seed % 2)], max_intervals: 10))
+}
+
+test "so they are with maximums and paces" (seed: u32) {
+  expect_model_swaps(paced_project(seed, max_takes: 7, max_intervals: 10))
+}
+
+fn expect_model_swaps(project: Project) {
   found = search.cheapest_edit(project) else return
   for index, chosen in found.shots {
     var expected = List<(Size, Int)>()
     for source in 0..project.takes.size {
       var swapped = copy found.shots
       swapped[index].source = source
-      cost = model.price(project, swapped) else continue
+      cost = model.price(project, model.joined(swapped)) else continue
       expect cost >= found.cost
       is_neighbor =
         found.shots.get(index - 1)?.source == source or found.shots.get(index + 1)?.source == source

@@ -72,6 +72,20 @@ pub fn price(project: Project, shots: [Shot]) -> Int? {
   total
 }
 
+// A take that plays on through a beat is one shot.
+pub fn joined(pieces: [Shot]) -> List<Shot> {
+  var shots = List<Shot>()
+  for piece in pieces {
+    if edit shots.last() is some(last) and last.source == piece.source {
+      last.span.end = piece.span.end
+    } else {
+      shots.push(piece)
+    }
+  }
+
+  shots
+}
+
 fn lower(a: Int?, b: Int) -> Int { min(a else b, b) }
 
 // The cheapest edit up to some boundary whose last shot is of some take. That shot begins at
@@ -163,18 +177,14 @@ pub fn lowest_cost_of_all_edits(project: Project) -> Int? {
   frames = project.boundaries
   var lowest: Int? = none
   for choice in 0..project.takes.size.pow(frames.size - 1) {
-    var shots = List<Shot>(), digits = choice
+    var pieces = List<Shot>(), digits = choice
     for end in 1..frames.size {
-      source = digits % project.takes.size
+      span = Span { start: frames[end - 1], end: frames[end] }
+      pieces.push(Shot { source: digits % project.takes.size, span })
       digits /= project.takes.size
-      if edit shots.last() is some(last) and last.source == source {
-        last.span.end = frames[end]
-      } else {
-        shots.push(Shot { source, span: Span { start: frames[end - 1], end: frames[end] } })
-      }
     }
 
-    if price(project, shots) is some(cost) { lowest = lower(lowest, cost) }
+    if price(project, joined(pieces)) is some(cost) { lowest = lower(lowest, cost) }
   }
 
   lowest

@@ -1,7 +1,7 @@
 // The plain search by dynamic programming that SPEC.md asks the cost to equal, and a proof that no
 // edit is cheaper. It's never run. Its `start` and `end` are positions in the list of boundaries.
 import ./prices { cut_price, edit_price, footage_price, price_of_first }
-import ./project { Project, Shot, boundaries_rise }
+import ./project { Project, Shot, boundaries_rise, sets_pace }
 import ./validity { keeps_promises, lets }
 
 // The cost where there's no edit. It's far more than the longest song can cost.
@@ -19,8 +19,19 @@ pub spec fn may_run(project: Project, source: Int, start: Int, end: Int) -> Bool
   }
 }
 
-// The cheapest way to begin a shot of this take: an edit up to `start`, and a cut. That may be a
-// cut from the take to itself, which is never cheaper than playing on.
+pub spec fn is_paced(project: Project) -> Bool {
+  opaque
+
+  any rule in project.rules { sets_pace(rule) }
+}
+
+// With no maximum or pace, a cut from a take to itself is tried too. It's then never cheaper than
+// playing on.
+pub spec fn may_cut(project: Project, previous: Int, source: Int) -> Bool {
+  previous != source or not is_paced(project)
+}
+
+// The cheapest way to begin a shot of this take: an edit up to `start`, and a cut.
 pub spec fn cost_to_begin(project: Project, start: Int, source: Int) -> Int {
   opaque
 
@@ -34,8 +45,10 @@ spec fn cheapest_cut(project: Project, start: Int, source: Int, count: Int) -> I
   decreases (start, 2, count)
 
   if count <= 0 or start <= 0 { return impossible }
+  earlier = cheapest_cut(project, start, source, count - 1)
+  if not may_cut(project, count - 1, source) { return earlier }
   cut = cut_price(project, frame_of(project, start), count - 1, source)
-  min(cheapest_cut(project, start, source, count - 1), cost_to_end(project, start, count - 1) + cut)
+  min(earlier, cost_to_end(project, start, count - 1) + cut)
 }
 
 // The cheapest edit up to `end` whose last shot is of this take.
@@ -69,6 +82,7 @@ pub spec fn is_plain_cost(project: Project, cost: Int) -> Bool {
 }
 
 pub spec fn cost_after(project: Project, start: Int, previous: Int, source: Int) -> Int {
+  if not may_cut(project, previous, source) { return impossible }
   cost_to_end(project, start, previous)
     + cut_price(project, frame_of(project, start), previous, source)
 }

@@ -3,6 +3,9 @@
 // A shot's footage costs the difference of two running totals, so of all the places where a take's
 // shot may have started, only the cheapest has to be kept. That leaves a constant amount of work
 // for each take at each beat, besides pricing the cuts.
+//
+// A maximum or a pace changes two things. The cheapest start can get too old, so each take's starts
+// go through a window. And a take can't always play on, so a cut to itself has to be ruled out.
 part proofs/search
 
 import masks
@@ -11,6 +14,7 @@ import ./availability {
   Availability, has_edit, in_song_order, is_complete, is_in_song_order, says_what_is_let,
 }
 import ./cuts { Handicap, absent, cheapest_cuts, is_lowest, total_of }
+import ./marks { Cue }
 import ./plain_search {
   begins_cheapest, cost_after, cost_from, cost_to_begin, cost_to_end, end_is_in_range,
   ends_cheapest, frame_of, impossible, is_cost_until, is_plain_cost, is_unbeaten, may_run,
@@ -18,10 +22,11 @@ import ./plain_search {
 }
 import ./player { Played, Player, block }
 import ./prices { edit_price, price_until }
-import ./pricing { cut_cost, max_cut_cost }
-import ./project { Frame, Project, Shot, Span, boundaries_rise, max_frame }
+import ./pricing { cue_cut_cost, cut_cost, max_cut_cost }
+import ./project { Frame, Penalties, Project, Shot, Span, boundaries_rise, max_frame }
 import ./trail { Trail }
 import ./validity
+import ./window { Offer, Window }
 
 pub data Edit { shots: List<Shot>, cost: Int }
 
@@ -70,6 +75,7 @@ type Search {
   waiting: Deque<Opening> = Deque(),
   spare: List<List<Base>> = [],
   stragglers: List<Straggler>,
+  windows: List<Window>,  // in a paced project, each take has one in place of those lines
 
   // These have an item for each take.
   bases: List<Base>,  // of the cheapest shot that's long enough
@@ -96,15 +102,17 @@ fn Search.new(project: Project, order: [Size]) -> Search {
     if minimum > shortest { stragglers.push(Straggler { source }) }
   }
 
+  window_count = if availability.is_paced { project.takes.size } else { 0 }
   Search {
     project,
     availability,
     player: Player(project.takes),
     scratch: cuts.Scratch(),
-    trail: Trail(project.boundaries.size, size),
+    trail: Trail(project.boundaries.size, size, window_count),
     leaders: List.filled(project.boundaries.size, 0),
     shortest,
     stragglers,
+    windows: List.filled_by(window_count, _ => Window()),
     bases: List.filled(size, Base(no_shot)),
     handicaps: List.filled(size, Handicap(absent)),
     entries: List.filled(size, u16(0)),
@@ -119,7 +127,7 @@ fn Search.run(edit self) -> Edit {
   claim is_plain_cost(old @project, result.cost)
 
   spec project = @project
-  @open(0, 0)
+  if @availability.is_paced { @open_windows(0, 0) } else { @open(0, 0) }
   last = @project.interval_count()
   for boundary in 1..last {
     // Each take's base is up to date, and each earlier boundary that an edit gets to was opened.
@@ -127,21 +135,26 @@ fn Search.run(edit self) -> Edit {
 
     leader = @reach(boundary) else continue
 
-    // This also prices a cut from a take to itself. That's never cheaper than playing on, and ties
-    // go to the earlier start, so no edit has one.
+    // This also prices a cut from a take to itself. Unless the project is paced, that's never
+    // cheaper than playing on, and ties go to the earlier start, so no edit has one.
     (outgoing, incoming) = (@player.before[..], @player.after[..])
     cheapest_cuts(@handicaps, outgoing, incoming, @project.penalties, edit @entries, edit @scratch)
-    prove every source in 0..project.takes.size {
-      leader + @entries[source] == cost_to_begin(project, boundary, source)
-    } by {
-      entry_is_cheapest(project, boundary, leader, @handicaps, @player, source, @entries[source])
+    if @availability.is_paced {
+      @open_windows(boundary, leader)
+    } else {
+      prove every source in 0..project.takes.size {
+        leader + @entries[source] == cost_to_begin(project, boundary, source)
+      } by {
+        entry_is_cheapest(project, boundary, leader, @handicaps, @player, source, @entries[source])
+      }
+
+      @open(boundary, leader)
     }
 
     // A shot whose handicap alone makes a cut dearer than all of those isn't where any came from.
     dearest = highest(@entries[..@project.takes.size])
     @trail.keep_contenders(boundary, @handicaps, dearest - u16(@project.penalties.cut))
     @leaders[boundary] = leader
-    @open(boundary, leader)
   }
 
   cost = @reach(last) else panic("the search missed an edit")
@@ -169,8 +182,13 @@ fn Search.reach(edit self, boundary: Size) -> Int? {
   (previous, frame) = (@player.frame, @project.boundaries[boundary])
   @player.advance(frame)
   @availability.advance(frame)
-  @admit_openings(frame, proof_only(previous))
-  @admit_stragglers(frame, proof_only(previous))
+  if @availability.is_paced {
+    @slide_windows(boundary, frame)
+  } else {
+    @admit_openings(frame, proof_only(previous))
+    @admit_stragglers(frame, proof_only(previous))
+  }
+
   spec admitted = self
   leader =
     end_shots(previous, @availability.usable_from, @player.played, edit @bases, edit @handicaps)
@@ -306,6 +324,15 @@ inline fn admit_straggler(
   }
 }
 
+// Finds each take's cheapest shot among those that may end here.
+fn Search.slide_windows(edit self, boundary: Size, frame: Frame) {
+  for source in 0..@windows.size {
+    cheapest = @windows[source].slide_to(@availability.starts_for(source, frame))
+    @bases[source] = cheapest?.base else no_shot
+    if cheapest is some(offer) { @trail.set_start(source, boundary, offer.boundary) }
+  }
+}
+
 // Drops the shots of the takes that were barred after frame `previous`. Returns the lowest cost of
 // the others, and sets their handicaps.
 simd fn end_shots(
@@ -413,34 +440,102 @@ simd fn price_starts(leader: Int, entries: [u16], played: [Played], edit bases: 
   for source in 0..bases.size { bases[source] = leader + entries[source] - played[source] }
 }
 
+// Starts a shot of each take, after its cheapest cut from another.
+fn Search.open_windows(edit self, boundary: Size, leader: Int) {
+  for source in 0..@windows.size {
+    cost = if boundary > 0 and @may_be_repeat(source) {
+      @enter_from_another(boundary, leader, source) else continue
+    } else {
+      leader + @entries[source]
+    }
+
+    base = cost - @player.played[source]
+    @windows[source].add(Offer { boundary, start: @player.frame, base })
+  }
+}
+
+// Says whether a take's entry is just what a cut from itself comes to.
+inline fn Search.may_be_repeat(self, source: Size) -> Bool {
+  cut = cue_cut_cost(@player.before[source], @player.after[source], @project.penalties)
+  @entries[source] == Int(@handicaps[source]) + cut
+}
+
+// Works a take's entry out again without it, and returns the cost to begin its shot, if there's any
+// other take to cut from. That one may be too far behind for its handicap to say how far.
+fn Search.enter_from_another(edit self, boundary: Size, leader: Int, source: Size) -> Int? {
+  (played, outgoing, incoming) = (@player.played[..], @player.before[..], @player.after[source])
+  penalties = @project.penalties
+  cost = cheapest_change(@bases, played, outgoing, source, incoming, penalties)
+  if cost > no_shot / 2 { return none }
+  @entries[source] = u16(min(cost - leader, max_cut_cost))
+  if cost - leader >= max_cut_cost {
+    for other, base in @bases {
+      total = base + played[other] + cue_cut_cost(outgoing[other], incoming, penalties)
+      if other != source and total == cost {
+        @trail.distant_cuts[(boundary, source)] = other
+        break
+      }
+    }
+  }
+
+  cost
+}
+
+// Returns the lowest cost of an edit and a cut from it into `incoming`, among the other takes.
+simd fn cheapest_change(
+  bases: [Base],
+  played: [Played],
+  outgoing: [Cue],
+  source: Size,
+  incoming: Cue,
+  penalties: Penalties,
+) -> Int {
+  require played.size == bases.size, outgoing.size == bases.size
+
+  simd512.enable()
+  var lowest = no_shot
+  for other, base in bases {
+    cost = base + played[other] + cue_cut_cost(outgoing[other], incoming, penalties)
+    lowest = min(lowest, if other == source { no_shot } else { cost })
+  }
+
+  lowest
+}
+
 // Follows the cheapest edit backward from its last take. The vector loop keeps only the lowest cost
 // of a cut and not where it came from, so that's worked out again here, once for each shot.
 fn Search.trace_back(self, last_source: Size, total: Int) -> List<Shot> {
   boundaries = @project.boundaries
-  var shots = List<Shot>(), source = last_source, end = @project.length(), cost = total
+  var shots = List<Shot>(), source = last_source, end = @project.interval_count(), cost = total
   loop {
-    latest = end - @availability.minimums[source]
-    start = @trail.best_start(source, boundaries.partition_point(frame => frame <= latest) - 1)
-    span = Span { start: boundaries[start], end }
+    start = @start_of_shot(source, end)
+    span = Span { start: boundaries[start], end: boundaries[end] }
     shots.push(Shot { source, span })
     if start == 0 { break }
     entry = cost - pricing.footage_cost(@project.takes[source], span) - @leaders[start]
-    (previous, cut) = @cut_into(source, start, entry)
-    (source, end, cost) = (previous, span.start, @leaders[start] + entry - cut)
+    previous = @trail.distant_cuts.get((start, source)) else @cut_into(source, start, entry)
+    cut = pricing.cut_cost_at(@project, span.start, previous, source)
+    (source, end, cost) = (previous, start, @leaders[start] + entry - cut)
   }
 
   shots.reverse()
   shots
 }
 
-// Returns the first take whose handicap and cut add up to `entry`, and the price of that cut.
-fn Search.cut_into(self, incoming: Size, boundary: Size, entry: Int) -> (Size, Int) {
+// Returns the boundary where a take's cheapest shot starts, among those that end at boundary `end`.
+fn Search.start_of_shot(self, source: Size, end: Size) -> Size {
+  if @availability.is_paced { return @trail.start_in_window(source, end) }
+  latest = @project.boundaries[end] - @availability.minimums[source]
+  @trail.best_start(source, @project.boundaries.partition_point(frame => frame <= latest) - 1)
+}
+
+// Returns the first other take whose handicap and cut add up to `entry`.
+fn Search.cut_into(self, incoming: Size, boundary: Size, entry: Int) -> Size {
   (frame, penalties) = (@project.boundaries[boundary], @project.penalties)
   look = @project.takes[incoming].look_at(frame)
-  outgoing = @trail.find_contender(boundary, (source, handicap) => {
-    handicap + penalties.cut <= entry
+  @trail.find_contender(boundary, (source, handicap) => {
+    source != incoming
+      and handicap + penalties.cut <= entry
       and handicap + cut_cost(@project.takes[source].look_at(frame - 1), look, penalties) == entry
   }) else panic("a shot only starts where another can end")
-
-  (outgoing, pricing.cut_cost_at(@project, frame, outgoing, incoming))
 }

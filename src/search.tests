@@ -1,6 +1,6 @@
 import ./model
 import ./project { Look, Penalties, Rating, Rule, max_frame }
-import ./samples { random_project, rated, shot, span, steady, still }
+import ./samples { pace, paced_project, random_project, rated, shot, span, steady, still }
 
 // The wide take is the better one until frame 20, and the medium one from there on.
 fn duet(rules: List<Rule>) -> Project {
@@ -126,6 +126,53 @@ test "a song may have a cut at each of many beats" {
     == Edit { shots: turns.map(frame => shot(frame / 10 % 2, frame, frame + 10)), cost: 79 * 20 }
 }
 
+// The wide take is the better one all through.
+fn solo(rules: List<Rule>) -> Project {
+  Project { ..duet(rules), takes: [steady(:wide, 10), steady(:medium, 9)] }
+}
+
+test "a maximum holds for the first shot and the last, and a tie goes to the longer last shot" {
+  expect cheapest_edit(solo([:maximum(none, 40)]))?.shots == [shot(0, 0, 40)]
+  expect cheapest_edit(solo([:maximum(none, 39)]))?.shots == [shot(1, 0, 10), shot(0, 10, 40)]
+  expect cheapest_edit(solo([:maximum(1, 9)]))?.shots == [shot(0, 0, 40)]
+  expect cheapest_edit(solo([:maximum(0, 9)]))?.shots == [shot(1, 0, 40)]
+  expect cheapest_edit(solo([:maximum(none, 9)])) is none
+}
+
+test "a shot that crosses a section's edge is free of its shortest, but not of its longest" {
+  expect cheapest_edit(solo([pace(1, 19, 15, 15)]))?.shots
+    == [shot(0, 0, 10), shot(1, 10, 20), shot(0, 20, 40)]
+  expect cheapest_edit(solo([pace(1, 20, 15, 15)])) is none
+}
+
+test "a cut changes the take, however far behind the others are" {
+  (gap, cut) = (each(1, 2499, 2500, 2501, 6554, 1 << 36), each(0, 20))
+  project = Project {
+    boundaries: [0, gap, 2 * gap, 3 * gap],
+    takes: [steady(:close, 0), steady(:medium, 10), steady(:full, 0), steady(:wide, 0)],
+    rules: [:maximum(none, gap)],
+    penalties: Penalties { cut, jump: 0 },
+  }
+
+  expect cheapest_edit(project) == Edit {
+    shots: [shot(1, 0, gap), shot(0, gap, 2 * gap), shot(1, 2 * gap, 3 * gap)],
+    cost: 10 * gap + 2 * cut,
+  }
+}
+
+test "of the takes that are too far behind for a handicap, the cheapest is cut from" {
+  gap = each(12_499, 12_500, 12_501, 1 << 36)
+  project = Project {
+    boundaries: [0, gap, 2 * gap, 3 * gap],
+    takes: [steady(:close, 0), steady(:medium, 10), steady(:full, 8), steady(:wide, 8)],
+    rules: [:maximum(none, gap)],
+    penalties: Penalties { cut: 0, jump: 0 },
+  }
+
+  expect cheapest_edit(project)?.shots
+    == [shot(1, 0, gap), shot(2, gap, 2 * gap), shot(1, 2 * gap, 3 * gap)]
+}
+
 fn expect_lowest_cost(project: Project, lowest: Int?) {
   found = cheapest_edit(project)
   expect found?.cost == lowest
@@ -154,6 +201,28 @@ test "no edit at all is cheaper" (seed: u32) {
 
 test "the random projects include conflicts, and edits with several cuts" {
   edits = List.filled_by(200, seed => cheapest_edit(random_project(u32(seed), 5, 14)))
+  expect edits.count(found => found is none) >= 30
+  expect edits.count(found => (found?.shots.size else 0) >= 3) >= 30
+}
+
+test "with maximums and paces, the edit is the plain search's" (seed: u32) {
+  project = paced_project(seed, max_takes: 6, max_intervals: 14)
+  expect_lowest_cost(project, model.lowest_cost(project))
+  expect cheapest_edit(project)?.shots == model.chosen_shots(project)
+}
+
+test "so it is with more takes than lanes" (seed: u32) {
+  project = paced_project(seed, max_takes: 70, max_intervals: 4)
+  expect cheapest_edit(project)?.shots == model.chosen_shots(project)
+}
+
+test "with maximums and paces, no edit at all is cheaper" (seed: u32) {
+  project = paced_project(seed, max_takes: 3, max_intervals: 6)
+  expect_lowest_cost(project, model.lowest_cost_of_all_edits(project))
+}
+
+test "the paced projects include conflicts, and edits with several cuts" {
+  edits = List.filled_by(200, seed => cheapest_edit(paced_project(u32(seed), 6, 14)))
   expect edits.count(found => found is none) >= 30
   expect edits.count(found => (found?.shots.size else 0) >= 3) >= 30
 }

@@ -1,5 +1,6 @@
 // What the search leaves behind at each boundary, so that the cheapest edit can be followed back
-// from the end. It comes to two bits for each take, and two bytes for each contender.
+// from the end. It comes to two bits for each take, and two bytes for each contender. A paced
+// project needs four more bytes for each take.
 import masks
 import cpu/filters
 import cpu/simd512
@@ -16,9 +17,17 @@ pub type Trail {
   handicaps: List<u16> = [],  // the contenders', in order
   handicap_starts: List<Size>,
   packed: List<u16>,  // one boundary's
+
+  // For each take that has a window, where its cheapest shot to this boundary starts.
+  window_count: Size,
+  window_starts: List<u32>,
+
+  // By boundary and incoming take, the outgoing take of a cut that's too dear for handicaps to
+  // find.
+  pub distant_cuts: Map<(Size, Size), Size> = Map(),
 }
 
-pub fn Trail.new(boundary_count: Size, size: Size) -> Trail {
+pub fn Trail.new(boundary_count: Size, size: Size, window_count: Size) -> Trail {
   require size % 32 == 0
 
   Trail {
@@ -27,6 +36,8 @@ pub fn Trail.new(boundary_count: Size, size: Size) -> Trail {
     contenders: List.filled(boundary_count * size / 32, u32(0)),
     handicap_starts: List.filled(boundary_count, Size(0)),
     packed: List.filled(size + 32, u16(0)),
+    window_count,
+    window_starts: List.filled(boundary_count * window_count, u32(0)),
   }
 }
 
@@ -39,6 +50,14 @@ pub fn Trail.best_start(self, source: Size, boundary: Size) -> Size {
   var start = boundary
   while (@good_starts_at(start)[source / 16] >> (source % 16)) & 1 == 0 { start -= 1 }
   start
+}
+
+pub inline fn Trail.set_start(edit self, source: Size, end: Size, start: Size) {
+  @window_starts[end * @window_count + source] = u32(start)
+}
+
+pub fn Trail.start_in_window(self, source: Size, end: Size) -> Size {
+  @window_starts[end * @window_count + source]
 }
 
 // Keeps the shots whose handicaps are no more than `limit`.
