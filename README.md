@@ -60,6 +60,8 @@ a take before naming it. A word that starts with `#` begins a comment.
 | `unusable TAKE FROM TO` | Keeps a stretch out of the edit. Use it too where a take starts late or stops early. |
 | `pin TAKE FROM TO` | Keeps a take on screen. |
 | `min-shot TIME [TAKE]` | The shortest shot, of all takes or of one. Every such line holds. |
+| `max-shot TIME [TAKE]` | The longest shot, of all takes or of one. Every such line holds. |
+| `pace FROM TO SHORTEST LONGEST` | Sets the pace of a section, for all takes. Write `0` or `end` for no limit. |
 | `penalty KIND POINTS` | Changes one of the prices below. |
 
 A time is a place in the song: `83.25`, `1:23.25`, a frame such as `1998f`, or `end`. A rating goes from
@@ -67,7 +69,7 @@ A time is a place in the song: `83.25`, `1:23.25`, a frame such as `1998f`, or `
 whole percents of the picture, from the left and from the top.
 
 A song seldom ends on a whole frame, so times are compared with its length exactly as both are written.
-A beat, or either end of a pin, that's at or after the length means `end`, and is refused if its nearest
+A beat, or either end of a pin or a section, that's at or after the length means `end`, and is refused if its nearest
 frame is beyond that. An unusable stretch that starts at or after the length keeps nothing out. One
 that starts any earlier, however slightly, spoils the last frame if it reaches that far.
 

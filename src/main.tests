@@ -233,6 +233,142 @@ test "a stretch or a pin above the song's length is refused" with scenarios {
   })
 }
 
+// A song with a beat every second, and a take for each name, rating and framing.
+fn song(fps: Str, seconds: Int, takes: [(Str, Int, Str)], lines: Str) -> Text {
+  beats = List.filled_by(seconds - 1, beat => "{beat + 1}").join(" ")
+  var text = "fps {fps}\nlength {seconds}\nbeats {beats}\n"
+  for (name, rating, framing) in takes {
+    text.add("take {name}\nat 0 rating {rating} framing {framing} subject 50 50\n")
+  }
+
+  text + lines
+}
+
+const close_pair: [(Str, Int, Str)] = [("a", 9, "wide"), ("b", 8, "medium")]
+
+test "a maximum breaks up the best take" with scenarios {
+  input = song("24", 10, [("a", 9, "wide"), ("b", 5, "medium")], "min-shot 2\nmax-shot 4")
+  stdout = """
+    shot      time   in  out  take  cut  footage  alternatives
+       1  0:00.000    0   96  a       0       96  -
+       2  0:04.000   96  144  b      20      240  -
+       3  0:06.000  144  240  a      20       96  -
+    3 shots, 240 frames, cost 472
+
+    """
+  with_tool(() => {
+    expect run_command("", input: input) == CommandResult { stdout }
+  })
+}
+
+test "a take doesn't play on past a maximum, however dear the others are" with scenarios {
+  input = """
+    fps 50
+    length 6:00
+    beats 2:00 4:00
+    take a
+    at 0 rating 10 framing wide subject 50 50
+    take b
+    at 0 rating 0 framing medium subject 50 50
+    max-shot 2:00
+    """
+  stdout = """
+    shot      time     in    out  take  cut  footage  alternatives
+       1  0:00.000      0   6000  a       0        0  -
+       2  2:00.000   6000  12000  b      20    60000  -
+       3  4:00.000  12000  18000  a      20        0  -
+    3 shots, 18,000 frames, cost 60,040
+
+    """
+  with_tool(() => {
+    expect run_command("", input: input) == CommandResult { stdout }
+  })
+}
+
+test "a take may have a maximum of its own" with scenarios {
+  input = song(
+    "24",
+    8,
+    [("a", 9, "wide"), ("b", 7, "medium"), ("zoom", 8, "close")],
+    "at 4 rating 10\nmax-shot 1 zoom\nmax-shot 5",
+  )
+  stdout = """
+    shot      time  in  out  take  cut  footage  alternatives
+       1  0:00.000   0   48  a       0       48  -
+       2  0:02.000  48   72  b      20       72  zoom +96
+       3  0:03.000  72  192  a      20      120  -
+    3 shots, 192 frames, cost 280
+
+    """
+  with_tool(() => {
+    expect run_command("", input: input) == CommandResult { stdout }
+  })
+}
+
+test "each section has its own pace, and needn't lie on beats" with scenarios {
+  input = song(
+    "24",
+    12,
+    [("a", 9, "wide"), ("b", 8, "medium"), ("c", 6, "full")],
+    "pace 0 7.5 3 4\npace 7.5 end 0 2",
+  )
+  stdout = """
+    shot      time   in  out  take  cut  footage  alternatives
+       1  0:00.000    0   96  a       0       96  c +288
+       2  0:04.000   96  168  b      20      144  c +144
+       3  0:07.000  168  216  a      20       48  c +144
+       4  0:09.000  216  240  b      20       48  c +48
+       5  0:10.000  240  288  a      20       48  c +144
+    5 shots, 288 frames, cost 464
+
+    """
+  with_tool(() => {
+    expect run_command("", input: input) == CommandResult { stdout }
+  })
+}
+
+test "a pace's lengths round up, so that shots between beats fit" with scenarios {
+  input = song("23.976", 8, close_pair, "pace 0 8 2 2")
+  stdout = """
+    shot      time   in  out  take  cut  footage  alternatives
+       1  0:00.000    0   48  b       0       96  -
+       2  0:02.002   48   96  a      20       48  -
+       3  0:04.004   96  144  b      20       96  -
+       4  0:06.006  144  192  a      20       48  -
+    4 shots, 192 frames, cost 348
+
+    """
+  with_tool(() => {
+    expect run_command("", input: input) == CommandResult { stdout }
+  })
+}
+
+test "a conflict shows a maximum or a pace in frames" with scenarios {
+  with_tool(() => {
+    expect run_command("", input: song("24", 8, close_pair, "max-shot 3\npin a 2 6"))
+      == refusal(1, """
+        no edit that cuts on the beats can keep all of these lines:
+          line 8: max-shot 3 (72f)
+          line 9: pin a 2 6 (48f to 144f)
+        """)
+
+    alone = song("24", 8, close_pair, "unusable b 3 end\npace 4 6 1 2")
+    expect run_command("", input: alone) == refusal(1, """
+      no edit that cuts on the beats can keep all of these lines:
+        line 8: unusable b 3 end (72f to 192f)
+        line 9: pace 4 6 1 2 (96f to 144f, shots of 24f to 48f)
+      """)
+  })
+}
+
+test "a pace whose shortest is above its longest is refused" with scenarios {
+  input =
+    "fps 24\nlength 8\nbeats 4\ntake a\nat 0 rating 9 framing wide subject 50 50\npace 0 4 3 2\n"
+  with_tool(() => {
+    expect run_command("", input: input) == refusal(2, "line 6: SHORTEST can't be above LONGEST")
+  })
+}
+
 test "input that can't be used is refused" with scenarios {
   with_tool(() => {
     expect run_command("x") == refusal(2, "\"x\": no such file or folder")

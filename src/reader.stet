@@ -1,7 +1,7 @@
 // Reads a project file, whose format README.md describes.
 import ./mark_lines { Scanner }
 import ./marks { Cue, Marks }
-import ./project { Frame, Framing, Look, Mark, Penalties, Project, Rule, Span, Take }
+import ./project { Frame, Framing, Look, Mark, Pace, Penalties, Project, Rule, Span, Take }
 import ./times { FrameRate, Rounding, Seconds }
 
 pub data ProjectFile { project: Project, rate: FrameRate, rule_lines: RuleLines }
@@ -122,6 +122,8 @@ table Keyword | word: Str  | usage: Str {
   unusable    | "unusable" | "unusable TAKE FROM TO"
   pin         | "pin"      | "pin TAKE FROM TO"
   min_shot    | "min-shot" | "min-shot TIME [TAKE]"
+  max_shot    | "max-shot" | "max-shot TIME [TAKE]"
+  pace        | "pace"     | "pace FROM TO SHORTEST LONGEST"
   penalty     | "penalty"  | "penalty cut|jump|leap|shift POINTS"
 }
 
@@ -138,9 +140,12 @@ fn Reader.read_words(edit self, words: [Str]) {
     (:new_take, [name]) => @add_take(name)
     (:at, [start, _, ..]) => @add_mark(start, words[2..])
     (:unusable, [name, from, to]) => @add_unusable(@source(name), from, to)
-    (:pin, [name, from, to]) => @rules.push(:pin(@source(name), @pinned_span(from, to)))
+    (:pin, [name, from, to]) => @rules.push(:pin(@source(name), @beat_span("pin", from, to)))
     (:min_shot, [length]) => @rules.push(:minimum(none, @time(length, :up)))
     (:min_shot, [length, name]) => @rules.push(:minimum(@source(name), @time(length, :up)))
+    (:max_shot, [length]) => @rules.push(:maximum(none, @longest(length)))
+    (:max_shot, [length, name]) => @rules.push(:maximum(@source(name), @longest(length)))
+    (:pace, [from, to, shortest, longest]) => @add_pace(from, to, shortest, longest)
     (:penalty, [kind, points]) => @set_penalty(kind, points)
     else => fail expected(keyword)
   }
@@ -279,14 +284,35 @@ fn Reader.add_unusable(edit self, source: Size, from: Str, to: Str) {
   if not is_over { @rules.push(:unusable(source, spoiled)) }
 }
 
-// These times are rounded as beats are, so that a pin from one beat to another doesn't spill over.
-fn Reader.pinned_span(self, from: Str, to: Str) -> Span {
-  pinned = span(@beat_time(from), @beat_time(to))
-  if pinned.end > @song_end() {
-    fail BadLine { message: "the pin goes on after the song ends" }
+fn Reader.add_pace(edit self, from: Str, to: Str, shortest: Str, longest: Str) {
+  pace = Pace {
+    span: @beat_span("section", from, to),
+    shortest: @time(shortest, :up),
+    longest: @longest(longest),
   }
 
-  pinned
+  if pace.shortest > pace.longest { fail BadLine { message: "SHORTEST can't be above LONGEST" } }
+  @rules.push(:pace(pace))
+}
+
+fn Reader.longest(self, word: Str) -> Frame {
+  length = @time(word, :up)
+  if length == 0 {
+    fail BadLine { message: "the longest shot has to last at least a frame" }
+  }
+
+  length
+}
+
+// These times are rounded as beats are, so that a pin or a section from one beat to another doesn't
+// spill over.
+fn Reader.beat_span(self, noun: Str, from: Str, to: Str) -> Span {
+  frames = span(@beat_time(from), @beat_time(to))
+  if frames.end > @song_end() {
+    fail BadLine { message: "the {noun} goes on after the song ends" }
+  }
+
+  frames
 }
 
 fn span(start: Frame, end: Frame) -> Span {

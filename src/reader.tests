@@ -1,4 +1,5 @@
 import random
+import ./samples { pace }
 
 const opening = "fps 10\nlength 4\nbeats 1\ntake a\nat 0 rating 5 framing wide subject 50 50\n"
 
@@ -89,6 +90,10 @@ test "each time in each kind of line is rounded its own way" {
     == [:minimum(none, up), :minimum(0, up)]
   expect with_lines("unusable a {time} {later}\npin a {time} {later}").rules
     == [:unusable(0, span(10, up + 10)), :pin(0, span(nearest, nearest + 10))]
+  expect with_lines("max-shot {time}\nmax-shot {time} a").rules
+    == [:maximum(none, up), :maximum(0, up)]
+  expect with_lines("pace {time} {later} {time} {later}").rules
+    == [pace(nearest, nearest + 10, up, up + 10)]
   for ending in ["", "\n{padding}", " # a comment\n{padding}"] {
     expect with_lines("at {time} rating 1{ending}").takes[0].marks.last_start == nearest
   }
@@ -124,12 +129,14 @@ fn meaning(length: Written, line: Str) -> (List<Frame>, List<Rule>)? {
 }
 
 // These songs end all through frame 62, which runs from 4.96 to 5.04.
-test "a beat or a pin at or after the song's length means `end`, and any other its nearest frame" {
+test "a beat, a pin or a section at or after the length means `end`, and any other its nearest frame" {
   length = each(spellings(496, 504))
   end = length.hundredths.ceil_div(8)
   for time in spellings(484, 516) {
     nearest = (time.hundredths + 4) / 8
-    for line in ["beats TIME", "pin a 0 TIME", "pin a TIME end"] {
+    for line in [
+      "beats TIME", "pin a 0 TIME", "pin a TIME end", "pace 0 TIME 1 2", "pace TIME end 1 2",
+    ] {
       expect meaning(length, line.replace("TIME", time.word))
         == if nearest > end {
           none
@@ -168,6 +175,16 @@ test "the song's length is no different from any other time in an `at` or a `min
   expect file.project.rules == [:minimum(none, 41), :minimum(none, 50)]
 }
 
+test "a pace may have no limits, or two that round to the same" {
+  expect with_lines("pace 0 end 0 end\npace 1 2 1.09 1.01\nmax-shot 0.001\nmax-shot 99").rules
+    == [pace(0, 40, 0, 40), pace(10, 20, 11, 11), :maximum(none, 1), :maximum(none, 990)]
+}
+
+test "a pace needs the song's length above it, and a maximum doesn't" {
+  expect fault(opening.replace("length", "max-shot 2\nlength")) == "no fault"
+  expect fault("fps 10\npace 0 1 0 1") == "2: `length` has to come before this line"
+}
+
 test "each penalty has its own name" {
   expect with_lines("penalty cut 1\npenalty jump 2\npenalty leap 5000\npenalty shift 50").penalties
     == Penalties { cut: 1, jump: 2, leap: 5000, shift: 50 }
@@ -177,7 +194,7 @@ test "a bad line is refused, by its number" {
   (line, message) = each(
     (
       "pim a 1 2",
-      "`pim` isn't one of fps, length, beats, take, at, unusable, pin, min-shot, penalty",
+      "`pim` isn't one of fps, length, beats, take, at, unusable, pin, min-shot, max-shot, pace, penalty",
     ),
     ("fps 25", "the frame rate was already given"),
     ("length 5", "the song's length was already given"),
@@ -196,6 +213,16 @@ test "a bad line is refused, by its number" {
     ("unusable a 2 1", "TO has to be at least a frame later than FROM"),
     ("pin a 1 1.04", "TO has to be at least a frame later than FROM"),
     ("pin a 3 5", "the pin goes on after the song ends"),
+    ("max-shot", "expected `max-shot TIME [TAKE]`"),
+    ("max-shot 1 b", "no take above this line is named `b`"),
+    ("max-shot 0", "the longest shot has to last at least a frame"),
+    ("max-shot 0f a", "the longest shot has to last at least a frame"),
+    ("pace 0 1 2", "expected `pace FROM TO SHORTEST LONGEST`"),
+    ("pace 1 1.04 0 1", "TO has to be at least a frame later than FROM"),
+    ("pace 3 5 0 1", "the section goes on after the song ends"),
+    ("pace 0 1 0 0", "the longest shot has to last at least a frame"),
+    ("pace 0 1 1.01 1", "SHORTEST can't be above LONGEST"),
+    ("pace 0 1 4.01 end", "SHORTEST can't be above LONGEST"),
     ("penalty cut 5001", "this penalty is a whole number from 0 to 5000, not `5001`"),
     ("penalty shift 51", "this penalty is a whole number from 0 to 50, not `51`"),
     ("penalty wipe 1", "expected `penalty cut|jump|leap|shift POINTS`"),
