@@ -33,7 +33,7 @@ def nearest(frames):
 class Project:
     """A made-up project, as the lines of its file and as what they mean."""
 
-    def __init__(self, rng):
+    def __init__(self, rng, is_paced):
         self.rng = rng
         name = rng.choice(list(RATES))
         self.rate, self.lines = Fraction(RATES[name]), [f"fps {name}"]
@@ -57,7 +57,12 @@ class Project:
         for _ in range(take_count):
             self.add_take()
         for _ in range(rng.randrange(min(2 * take_count, 30) + 4)):
-            self.add_rule()
+            if is_paced and rng.random() < 0.25:
+                self.add_limit()
+            else:
+                self.add_rule()
+        if is_paced:
+            self.add_limit()
 
     def time(self, frame, rounding):
         """Returns a time within this frame, and the frame that it rounds to."""
@@ -154,6 +159,36 @@ class Project:
         self.lines.append(line)
         self.rules.append((kind, source, frames, f"  line {len(self.lines)}: {line} ({shown})\n"))
 
+    def add_limit(self):
+        """Adds a `max-shot` or a `pace` line, unless it would be refused."""
+        rng = self.rng
+        long_word, longest = self.time(1 + rng.randrange(8 * self.gap), math.ceil)
+        if rng.random() < 0.1:
+            long_word, longest = "end", self.length
+        if rng.random() < 0.4:
+            kind, source = "max-shot", rng.choice([None, rng.randrange(len(self.takes))])
+            line = f"max-shot {long_word}" + ("" if source is None else f" t{source}")
+            frames, shown = longest, f"{longest}f"
+        else:
+            kind, source = "pace", None
+            short_word, shortest = self.time(rng.randrange(min(longest, 3 * self.gap) + 1), math.ceil)
+            edges = [self.section_edge(), self.section_edge()]
+            (start_word, start), (end_word, end) = sorted(edges, key=lambda edge: edge[1])
+            if not start < end <= self.length or shortest > longest:
+                return
+            line = f"pace {start_word} {end_word} {short_word} {long_word}"
+            frames = (start, end, shortest, longest)
+            shown = f"{start}f to {end}f, shots of {shortest}f to {longest}f"
+        self.lines.append(line)
+        self.rules.append((kind, source, frames, f"  line {len(self.lines)}: {line} ({shown})\n"))
+
+    def section_edge(self):
+        rng = self.rng
+        if rng.random() < 0.2:
+            return self.time_near_end(self.as_beat)
+        frame = rng.choice([rng.randrange(self.length), rng.choice(self.boundaries)])
+        return self.time(frame, self.as_beat)
+
     @functools.cache
     def mark_at(self, source, frame):
         return [mark for start, mark in self.takes[source] if start <= frame][-1]
@@ -187,6 +222,12 @@ def breaks(rule, source, start, end):
     kind, named, frames, _ = rule
     if kind == "min-shot":
         return named in (None, source) and end - start < frames
+    if kind == "max-shot":
+        return named in (None, source) and end - start > frames
+    if kind == "pace":
+        first, last, shortest, longest = frames
+        shown = min(end, last) - max(start, first)
+        return (shown > 0 and end - start > longest) or (shown == end - start and shown < shortest)
     return max(start, frames[0]) < min(end, frames[1]) and (named == source) == (kind == "unusable")
 
 
@@ -195,11 +236,20 @@ def keeps(rules, shot):
 
 
 def can_keep(project, rules):
-    reached, sources = [0], range(len(project.takes))
+    # The takes that a shot may be of, from each frame. A cut has to change the take.
+    sources = set(range(len(project.takes)))
+    may_start = {0: sources}
     for end in project.boundaries[1:]:
-        if any(keeps(rules, (source, start, end)) for start in reached[::-1] for source in sources):
-            reached.append(end)
-    return project.length in reached
+        ending = {
+            source
+            for source in sources
+            if any(
+                source in allowed and keeps(rules, (source, start, end))
+                for start, allowed in reversed(may_start.items())
+            )
+        }
+        may_start[end] = {source for source in sources if ending - {source}}
+    return bool(ending)
 
 
 def conflict_report(project):
@@ -273,10 +323,10 @@ def decision_list(project, shots, options):
     return rows
 
 
-def check(seed):
+def check(seed, is_paced):
     """Returns what kind of case it was."""
     rng = random.Random(seed)
-    project = Project(rng)
+    project = Project(rng, is_paced)
     limit, is_edl = rng.choice([0, 1, 2, 3, 100]), rng.random() < 0.25
     contents = "\n".join(project.lines) + rng.choice(["", "\n"])
     command = [os.environ["PROGRAM"], "-a", str(limit)] + ["--edl"] * is_edl
@@ -296,5 +346,6 @@ def check(seed):
 
 if __name__ == "__main__":
     first, count = map(int, sys.argv[1:] or [0, 1000])
-    kinds = Counter(check(seed) for seed in range(first, first + count))
-    assert len(kinds) == 3 and min(kinds.values()) >= count // 10, kinds
+    for is_paced in [False, True]:
+        kinds = Counter(check(seed, is_paced) for seed in range(first, first + count))
+        assert len(kinds) == 3 and min(kinds.values()) >= count // 10, kinds
