@@ -1,6 +1,7 @@
 // Follows a set of rules through the song, and says which takes may be shown.
 part proofs/availability
 
+import cpu/simd512
 import ./arrivals { Arrival, are_in_order, has_start }
 import ./pacing { Starts, paced_starts }
 import ./project { Frame, Pace, Project, Rule, Shot, are_rising, max_frame, sets_pace }
@@ -99,8 +100,13 @@ pub fn Availability.new(take_count: Size, rules: [Rule], order: [Size]) -> Avail
     upcoming = upcoming[1..]
   }
 
-  for edit minimum in minimums { minimum = max(minimum, common_minimum) }
-  for edit maximum in maximums { maximum = min(maximum, common_maximum) }
+  if common_minimum > 1 {
+    for edit minimum in minimums { minimum = max(minimum, common_minimum) }
+  }
+
+  if common_maximum < max_frame {
+    for edit maximum in maximums { maximum = min(maximum, common_maximum) }
+  }
 
   Availability {
     rules,
@@ -124,21 +130,25 @@ pub fn Availability.advance(edit self, end: Frame) {
     first == (old @usable_from)[source] or first > max((old @usable_from)[source], old @now)
   }
 
-  while @upcoming is [at, ..] {
-    match @rules[at] {
+  edit usable_from = @usable_from[..]
+  rules = @rules
+  var upcoming = @upcoming
+  while upcoming is [at, ..] {
+    match rules[at] {
       :unusable(source, span) if span.start < end =>
-        @usable_from[source] = max(@usable_from[source], span.end)
+        usable_from[source] = max(usable_from[source], span.end)
       :pin(source, span) if span.start < end => {
-        pinned = @usable_from[source]
-        for edit first in @usable_from { first = max(first, span.end) }
-        @usable_from[source] = pinned
+        pinned = usable_from[source]
+        for edit first in usable_from { first = max(first, span.end) }
+        usable_from[source] = pinned
       }
       else => break
     }
 
-    @upcoming = @upcoming[1..]
+    upcoming = upcoming[1..]
   }
 
+  @upcoming = upcoming
   @paced = paced_starts(@paces, end)
   @now = proof_only(end)
 }
@@ -178,6 +188,7 @@ pub fn reachable(
   spec initial = availability
   shortest = availability.minimums.min() else panic("there is a take")
   var reached: List<Arrival> = [Arrival { frame: 0 }]
+  reached.reserve(boundaries.size)
   var ripe: Size = 0  // how many of those are long enough ago for some take
 
   // The takes that could end at the last boundary are likely to at the next.
@@ -228,11 +239,38 @@ inline fn Availability.find_take(
   except: Size?,
 ) -> Size? {
   if likely != except and has_start(starts, likely, @starts_for(likely, end)) { return likely }
-  for source in 0..@usable_from.size {
+  first = @first_with_room(try starts.last()?.frame, end, except else -1)
+  for source in first..@usable_from.size {
     if has_start(starts, source, @starts_for(source, end)) and source != except { return source }
   }
 
   none
+}
+
+// Takes are tried this many at a time.
+const batch_size = 256
+
+// Returns the first take whose limits let a shot start by frame `latest`, or else the number of
+// takes. This skips nearly all of those that can't end now, much sooner than trying each one would.
+simd fn Availability.first_with_room(self, latest: Frame, now: Frame, except: Int) -> Int {
+  simd512.enable()
+  size = @usable_from.size
+  (usable_from, minimums, maximums) = (@usable_from[..size], @minimums[..size], @maximums[..size])
+  (first, last) = (@paced.first, min(@paced.last, latest))
+  var found: Int = size, done: Size = 0
+  while done < size and found == size {
+    until = min(done + batch_size, size)
+    for source in done..until {
+      usable = Starts { first: max(first, usable_from[source]), last }
+      starts = usable.narrowed(now, minimums[source], maximums[source])
+      has_room = (starts.first <= starts.last) & (source != except)
+      found = min(found, if has_room { source } else { size })
+    }
+
+    done = until
+  }
+
+  found
 }
 
 // Says whether some edit keeps the rules in `order`. Prices don't matter for that.

@@ -83,7 +83,9 @@ fn Inquiry.needed_and_first(self, count: Size) -> List<Size> {
   claim is_in_song_order(@project.rules, result)
   claim every at: Size { result.has(at) == is_suspect(@is_needed, count, at) }
 
-  @order.filter(at => at < count or @is_needed[at])
+  var chosen = copy @order
+  chosen.retain(at => at < count or @is_needed[at])
+  chosen
 }
 
 fn Inquiry.can_keep(self, count: Size) -> Bool {
@@ -337,12 +339,13 @@ fn Reach.judge(self, source: Size, stretch: Span, bars: [Span], lengths: Lengths
     free_until = bars.get(next)?.start else max_frame
     if free_from < stretch.end and stretch.start < free_until {
       starts = between(@from_start, free_from, free_until)
-      if @has_shot(source, lengths, starts, between(@to_end, stretch.start + 1, free_until)) {
-        return :needed
-      }
-
-      if @has_shot(source, lengths, starts, between(@shortfalls, stretch.start + 1, free_until)) {
-        verdict = :unclear
+      if (starts.first(), starts.last()) is (some(first), some(last)) {
+        soonest = max(first.frame + lengths.minimum, stretch.start + 1)
+        latest = min(last.frame + lengths.maximum, free_until)
+        if @has_shot(source, lengths, starts, between(@to_end, soonest, latest)) { return :needed }
+        if @has_shot(source, lengths, starts, between(@shortfalls, soonest, latest)) {
+          verdict = :unclear
+        }
       }
     }
 
@@ -361,8 +364,7 @@ fn Reach.has_shot(
   starts: [Arrival],
   ends: [Arrival],
 ) -> Bool {
-  (some(first), some(last)) = (starts.first(), starts.last()) else return false
-  between(ends, first.frame + lengths.minimum, last.frame + lengths.maximum).any(end => {
+  ends.any(end => {
     allowed = paced_starts(@paces, end.frame).narrowed(end.frame, lengths.minimum, lengths.maximum)
     end.only != source and has_start(starts, source, allowed)
   })

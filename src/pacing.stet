@@ -1,10 +1,12 @@
 // Where a shot may start, given where it ends. Each limit on a shot's length bounds its start from
 // one side, so the starts that are left have no gaps. Neither bound moves back as the end moves on.
-import ./project { Frame, Pace }
+import ./project { Frame, Pace, max_frame }
 import ./validity { keeps_pace }
 
 // The frames from `first` to `last`, both included. There are none if `last` is the earlier.
-pub data Starts { first: Int, last: Int }
+pub data Starts { first: Frame, last: Bound }
+
+type Bound = Int where -max_frame <= it <= max_frame
 
 pub spec fn Starts.has(self, start: Int) -> Bool { @first <= start <= @last }
 
@@ -19,7 +21,7 @@ pub inline fn Starts.narrowed(self, end: Frame, minimum: Frame, maximum: Frame) 
 
 // A shot escapes a section's longest by starting after it, and its shortest by starting before it.
 pub fn paced_starts(paces: [Pace], end: Frame) -> Starts {
-  claim 0 <= result.first, result.last < end
+  claim result.last < end
   claim every start in 0..end {
     result.has(start) == every pace in paces { keeps_pace(pace, start, end) }
   }
