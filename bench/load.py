@@ -1,8 +1,9 @@
 #!/usr/bin/env python3
 """Times built programs on a big shoot that a director reruns as she works, and on one run of the
-same shoot with 5,000 takes. The programs take turns, and have to print the same.
+same shoot with 5,000 takes. The programs take turns, and have to print the same. With --paced, the
+shoot has a longest shot and a dozen sections.
 
-    python3 bench/load.py tmp/old tmp/main
+    python3 bench/load.py [--paced] tmp/old tmp/main
 """
 import os
 import random
@@ -46,6 +47,12 @@ def pins(run):
     return "".join(f"pin take-{take} {at:.1f} {at + 3:.1f}\n" for take, at in enumerate(starts))
 
 
+def sections():
+    # No pin falls in a chorus, where it would be too long.
+    lengths = ["1 2" if n in (3, 6, 9, 11) else "3 6" for n in range(12)]
+    return "max-shot 8\n" + "".join(f"pace {25 * n} {25 * n + 25} {lengths[n]}\n" for n in range(12))
+
+
 def blackout(take_count):
     return "".join(f"unusable take-{take} 280 280.5\n" for take in range(take_count))
 
@@ -64,17 +71,18 @@ def time_each(programs, path, contents, exit_code):
     return seconds
 
 
-def main(programs):
+def main(programs, pace):
     with tempfile.TemporaryDirectory() as folder:
-        path, usual, reruns = os.path.join(folder, "shoot.txt"), shoot(300), []
+        path, usual, reruns = os.path.join(folder, "shoot.txt"), shoot(300) + pace, []
         for run in range(RERUNS):
             is_conflict = run % 20 == 19
             contents = usual + pins(run) + (blackout(300) if is_conflict else "")
             reruns.append(time_each(programs, path, contents, exit_code=int(is_conflict)))
-        enlarged = time_each(programs, path, shoot(5000) + pins(0), exit_code=0)
+        enlarged = time_each(programs, path, shoot(5000) + pace + pins(0), exit_code=0)
     for program, runs, large in zip(programs, zip(*reruns), enlarged):
         print(f"{program}: {RERUNS} reruns in {sum(runs):.2f} s, 5,000 takes in {large:.3f} s")
 
 
 if __name__ == "__main__":
-    main(sys.argv[1:])
+    is_paced = sys.argv[1] == "--paced"
+    main(sys.argv[1 + is_paced :], sections() if is_paced else "")

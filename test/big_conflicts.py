@@ -54,20 +54,20 @@ BYSTANDERS = [
 ]
 
 
-def footage():
+def footage(take_count=TAKES):
     rng = random.Random(1)
     lines = ["fps 24", "length 300", "beats " + " ".join(str(n / 4) for n in range(1200))]
-    for take in range(TAKES):
+    for take in range(take_count):
         picture = f"framing {rng.choice(FRAMINGS)} subject {rng.randrange(101)} {rng.randrange(101)}"
         lines += [f"take t{take}", f"at 0 rating {rng.randrange(11)} {picture}"]
     return lines
 
 
-def rules(rng, cause):
-    kinds = [cause] + [kind for chance, kind in BYSTANDERS if rng.random() < chance]
+def rules(rng, cause, bystanders=BYSTANDERS, take_count=TAKES):
+    kinds = [cause] + [kind for chance, kind in bystanders if rng.random() < chance]
     rng.shuffle(kinds)
     layout = rng.choice(["by take", "by kind", "shuffled"])
-    pairs = [(kind, take) for kind in kinds for take in range(TAKES)]
+    pairs = [(kind, take) for kind in kinds for take in range(take_count)]
     if layout == "by take":
         pairs.sort(key=lambda pair: pair[1])
     lines = [line for kind, take in pairs for line in kind(rng, take)]

@@ -1,6 +1,6 @@
 #!/usr/bin/env python3
 """Runs the built program on a hundred takes of a four-minute song, checks what it prints a frame at
-a time, and compares its cost with that of a plain search."""
+a time, and compares its cost with that of a plain search. Then it does so again with a pace."""
 import os
 import random
 import subprocess
@@ -22,6 +22,8 @@ class Shoot:
         self.lines = [f"fps {FPS}", f"length {seconds}", f"min-shot {MIN_SHOT / FPS}"]
         self.lines.append("beats " + " ".join(str(beat / FPS) for beat in beats))
         self.looks, self.costs, self.allowed = [], [], []
+        # The longest shot of each take, and the sections, in frames.
+        self.longest, self.sections = [self.length] * take_count, []
         for _ in range(take_count):
             self.add_take(rng)
         for start in range(100, self.length - 100, 1000):
@@ -54,6 +56,24 @@ class Shoot:
             if take != pinned:
                 self.allowed[take][start:end] = [False] * (end - start)
 
+    def set_pace(self):
+        self.longest = [50 if take % 10 == 1 else 125 for take in range(len(self.looks))]
+        self.lines.append("max-shot 5")
+        self.lines += [f"max-shot 2 t{take}" for take in range(1, len(self.looks), 10)]
+        for n, start in enumerate(range(0, self.length - 500, 480)):
+            self.sections.append((start, start + 500, *[(75, 150), (25, 80)][n % 2]))
+            self.lines.append("pace {}f {}f {}f {}f".format(*self.sections[-1]))
+
+    def keeps_pace(self, start, end):
+        return all(
+            (end - start <= longest or end <= first or last <= start)
+            and (end - start >= shortest or not first <= start < end <= last)
+            for first, last, shortest, longest in self.sections
+        )
+
+    def fits(self, take, start, end):
+        return MIN_SHOT <= end - start <= self.longest[take] and self.keeps_pace(start, end)
+
     def cut_cost(self, frame, outgoing, incoming):
         (a, ax, ay), (b, bx, by) = self.looks[outgoing][frame - 1], self.looks[incoming][frame]
         moved = abs(ax - bx) + abs(ay - by)
@@ -65,7 +85,7 @@ class Shoot:
     def price(self, shots):
         total = 0
         for n, (take, start, end) in enumerate(shots):
-            total += self.footage_cost(take, start, end) if end - start >= MIN_SHOT else NEVER
+            total += self.footage_cost(take, start, end) if self.fits(take, start, end) else NEVER
             if n > 0:
                 total += self.cut_cost(start, shots[n - 1][0], take)
         return total
@@ -85,9 +105,9 @@ class Shoot:
                 )
                 for end in range(start + 1, len(frames)):
                     cost += footage[take][end - 1]
-                    if cost == NEVER:
+                    if cost == NEVER or frames[end] - frame > self.longest[take]:
                         break
-                    if frames[end] - frame >= MIN_SHOT:
+                    if self.fits(take, frame, frames[end]):
                         ending[end][take] = min(ending[end][take], cost)
         return min(ending[-1])
 
@@ -106,6 +126,7 @@ def check_edit(shoot):
 
     assert [f for _, start, end in shots for f in range(start, end)] == list(range(shoot.length))
     assert all(start in shoot.boundaries for _, start, _ in shots)
+    assert all(a[0] != b[0] for a, b in zip(shots, shots[1:]))
     assert cost == shoot.price(shots) == sum(int(row[5]) + int(row[6]) for row in rows)
     assert cost == shoot.lowest_cost()
 
@@ -130,3 +151,5 @@ if __name__ == "__main__":
     full_size = Shoot(take_count=100, seconds=240)
     check_edit(full_size)
     check_conflict(full_size)
+    full_size.set_pace()
+    check_edit(full_size)
