@@ -3,9 +3,11 @@ part proofs/availability
 
 import cpu/simd512
 import ./arrivals { Arrival, are_in_order, has_start }
-import ./pacing { Starts, paced_starts }
+import ./pacing { Starts, bounds_keep_paces, bounds_move_on, first_paced, last_paced, paced_starts }
 import ./project { Frame, Pace, Project, Rule, Shot, are_rising, max_frame, sets_pace }
-import ./reach { Terms, can_reach, is_keepable, is_reached, no_clash_if_keepable }
+import ./reach {
+  Terms, can_reach, has_shot, is_keepable, is_reached, no_clash_if_keepable, no_take,
+}
 import ./validity { is_an_edit, is_honored_by, lets }
 
 // Says whether the rules at the positions in `order` let a take run from `start` to `end`.
@@ -76,6 +78,20 @@ pub type Availability {
 }
   claim @minimums.size == @usable_from.size, every minimum in @minimums { minimum >= 1 }
   claim has_followed(@rules, @order, @upcoming, @now, @minimums, @usable_from)
+  claim @maximums.size == @minimums.size, are_maximums(@rules, @order, @maximums)
+  claim @is_paced == any_sets_pace(@rules, @order), are_paces(@rules, @order, @order.size, @paces)
+  claim @paced.first == first_paced(@paces, @paces.size, @now)
+  claim @paced.last == last_paced(@paces, @paces.size, @now)
+
+// The earliest and the latest that a shot of this take may start, if it lasts until now.
+pub spec fn Availability.first_start(self, source: Int) -> Int {
+  usable_from = @usable_from.get(source) else return 0
+  max(max(@paced.first, usable_from), @now - (@maximums.get(source) else 0))
+}
+
+pub spec fn Availability.last_start(self, source: Int) -> Int {
+  min(@paced.last, @now - (@minimums.get(source) else 1))
+}
 
 // Starts at frame 0. Only the rules in `order` count.
 pub fn Availability.new(take_count: Size, rules: [Rule], order: [Size]) -> Availability {
@@ -87,6 +103,22 @@ pub fn Availability.new(take_count: Size, rules: [Rule], order: [Size]) -> Avail
   var maximums = List.filled(take_count, Frame(max_frame)), common_maximum: Frame = max_frame
   var paces = List<Pace>(), is_paced = false, upcoming = order
   while upcoming is [at, ..] {
+    invariant upcoming.size <= order.size, upcoming == order[order.size - upcoming.size..]
+    invariant every i in 0..order.size - upcoming.size { reached_at(rules[order[i]]) < 0 }
+    invariant every source, minimum in minimums {
+      max(minimum, common_minimum)
+        == longest_minimum(rules, order, order.size - upcoming.size, source)
+    }
+
+    invariant every source, maximum in maximums {
+      min(maximum, common_maximum)
+        == shortest_maximum(rules, order, order.size - upcoming.size, source)
+    }
+
+    invariant are_paces(rules, order, order.size - upcoming.size, paces)
+    invariant is_paced == any i in 0..order.size - upcoming.size { sets_pace(rules[order[i]]) }
+    invariant common_minimum >= 1, every minimum in minimums { minimum >= 1 }
+
     match rules[at] {
       :minimum(some(source), length) => minimums[source] = max(minimums[source], length)
       :minimum(none, length) => common_minimum = max(common_minimum, length)
@@ -108,6 +140,7 @@ pub fn Availability.new(take_count: Size, rules: [Rule], order: [Size]) -> Avail
     for edit maximum in maximums { maximum = min(maximum, common_maximum) }
   }
 
+  proof limits_come_first(rules, order, order.size - upcoming.size, maximums, paces, is_paced)
   Availability {
     rules,
     upcoming,
@@ -130,6 +163,13 @@ pub fn Availability.advance(edit self, end: Frame) {
     first == (old @usable_from)[source] or first > max((old @usable_from)[source], old @now)
   }
 
+  claim @is_paced == old @is_paced
+  claim every source in 0..@minimums.size {
+    (old self).first_start(source) <= @first_start(source)
+      and (old self).last_start(source) <= @last_start(source)
+  }
+
+  proof bounds_move_on(@paces, @paces.size, @now, end)
   edit usable_from = @usable_from[..]
   rules = @rules
   var upcoming = @upcoming
@@ -156,6 +196,7 @@ pub fn Availability.advance(edit self, end: Frame) {
 // Returns where a shot of this take may start, if it lasts until now.
 pub inline fn Availability.starts_for(self, source: Size, now: Frame) -> Starts {
   proved require now == @now
+  claim result.first == @first_start(source), result.last == @last_start(source)
 
   usable = Starts { ..@paced, first: max(@paced.first, @usable_from[source]) }
   usable.narrowed(now, @minimums[source], @maximums[source])
@@ -194,28 +235,46 @@ pub fn reachable(
   // The takes that could end at the last boundary are likely to at the next.
   var likely: Size = 0, likely_other: Size = 0
   for at in 1..boundaries.size {
+    invariant availability.minimums == initial.minimums, availability.now == boundaries[at - 1]
+    invariant availability.rules == initial.rules, availability.order == initial.order
+    invariant are_in_order(reached), reached.first() == Arrival { frame: 0 }, ripe <= reached.size
+    invariant every arrival in reached {
+      arrival.frame <= boundaries[at - 1] and boundaries.has(arrival.frame)
+    }
+
+    invariant is_closed(initial, boundaries, at, reached)
+    invariant every arrival in reached {
+      is_reached(terms_on(initial, boundaries, may_repeat), arrival)
+    }
+
     end = boundaries[at]
     availability.advance(end)
     latest = min(end - shortest, availability.paced.last)
     while ripe < reached.size and reached[ripe].frame <= latest { ripe += 1 }
     starts = reached[..ripe]
+    proof ripe_are_enough(availability, reached, ripe)
     likely = availability.find_take(starts, end, likely, except: none) else {
-      if availability.has_passed(reached[reached.size - 1].frame, end) {
-        proof bars_are_lasting(availability)
-        break
+      proof stays_closed(initial, availability, boundaries, at, reached, reached)
+      if not availability.has_passed(reached[reached.size - 1].frame, end) { continue }
+      proof closed_if_passed(initial, availability, boundaries, at, reached)
+      break
+    }
+
+    proof take_reaches(availability, boundaries, may_repeat, reached, likely)
+    var only: Size? = none
+    if not may_repeat {
+      if availability.find_take(starts, end, likely_other, except: likely) is some(other) {
+        proof take_reaches(availability, boundaries, may_repeat, reached, other)
+        likely_other = other
+      } else {
+        only = likely
       }
-
-      continue
     }
 
-    if may_repeat {
-      reached.push(Arrival { frame: end })
-    } else if availability.find_take(starts, end, likely_other, except: likely) is some(other) {
-      likely_other = other
-      reached.push(Arrival { frame: end })
-    } else {
-      reached.push(Arrival { frame: end, only: likely })
-    }
+    spec earlier = reached
+    prove is_reached(terms_on(initial, boundaries, may_repeat), Arrival { frame: end, only })
+    reached.push(Arrival { frame: end, only })
+    proof stays_closed(initial, availability, boundaries, at, earlier, reached)
   }
 
   reached
@@ -223,6 +282,9 @@ pub fn reachable(
 
 // Says whether it's too late for any shot from this frame, or from an earlier one.
 fn Availability.has_passed(self, frame: Frame, now: Frame) -> Bool {
+  proved require now == @now
+  claim result == every source in 0..@usable_from.size { frame < @first_start(source) }
+
   for source in 0..@usable_from.size {
     if @starts_for(source, now).first <= frame { return false }
   }
@@ -238,6 +300,13 @@ inline fn Availability.find_take(
   likely: Size,
   except: Size?,
 ) -> Size? {
+  proved require are_in_order(starts), end == @now
+  claim if result is some(source) {
+    source < @usable_from.size and source != except and @can_end(source, starts)
+  } else {
+    every source in 0..@usable_from.size { source == except or not @can_end(source, starts) }
+  }
+
   if likely != except and has_start(starts, likely, @starts_for(likely, end)) { return likely }
   first = @first_with_room(try starts.last()?.frame, end, except else -1)
   for source in first..@usable_from.size {
@@ -253,14 +322,26 @@ const batch_size = 256
 // Returns the first take whose limits let a shot start by frame `latest`, or else the number of
 // takes. This skips nearly all of those that can't end now, much sooner than trying each one would.
 simd fn Availability.first_with_room(self, latest: Frame, now: Frame, except: Int) -> Int {
+  proved require now == @now
+  claim 0 <= result <= @usable_from.size
+  claim every source in 0..result { source == except or not @has_room_by(source, latest) }
+
   simd512.enable()
   size = @usable_from.size
   (usable_from, minimums, maximums) = (@usable_from[..size], @minimums[..size], @maximums[..size])
   (first, last) = (@paced.first, min(@paced.last, latest))
   var found: Int = size, done: Size = 0
   while done < size and found == size {
+    invariant 0 <= found <= size, done <= size
+    invariant every each in 0..min(found, done) { each == except or not @has_room_by(each, latest) }
+
     until = min(done + batch_size, size)
     for source in done..until {
+      invariant 0 <= found <= size
+      invariant every each in 0..min(found, source) {
+        each == except or not @has_room_by(each, latest)
+      }
+
       usable = Starts { first: max(first, usable_from[source]), last }
       starts = usable.narrowed(now, minimums[source], maximums[source])
       has_room = (starts.first <= starts.last) & (source != except)

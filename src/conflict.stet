@@ -303,6 +303,7 @@ fn Reach.new(project: Project, order: [Size]) -> Reach {
   from_end = reachable(mirror(project.boundaries, length), backward, may_repeat)
   to_end = mirror_arrivals(from_end, length)
   proof mirrored_arrivals_finish(project, order, terms, from_end, to_end)
+  proof availability.has_every_pace(forward)
   paces = copy forward.paces
   from_start = reachable(project.boundaries, forward, may_repeat)
   Reach { paces, shortfalls: shortfalls(project.boundaries, from_start), from_start, to_end }
@@ -329,6 +330,7 @@ type Verdict = needed | spare | unclear
 // song to the end, and spare if no such shot gets anywhere new.
 fn Reach.judge(self, source: Size, stretch: Span, bars: [Span], lengths: Lengths) -> Verdict {
   proved require are_by_start(bars), are_in_order(@from_start), are_in_order(@to_end)
+  proved require lengths.minimum >= 1
   claim if result is :needed { @has_gap(source, bars, lengths) }
 
   var verdict = Verdict.spare, free_from: Frame = 0
@@ -364,6 +366,13 @@ fn Reach.has_shot(
   starts: [Arrival],
   ends: [Arrival],
 ) -> Bool {
+  proved require are_in_order(starts), lengths.minimum >= 1
+  claim if result {
+    any start in starts {
+      any end in ends { @fits(source, lengths, start, end) }
+    }
+  }
+
   ends.any(end => {
     allowed = paced_starts(@paces, end.frame).narrowed(end.frame, lengths.minimum, lengths.maximum)
     end.only != source and has_start(starts, source, allowed)

@@ -6,27 +6,29 @@
 //
 // A maximum or a pace changes two things. The cheapest start can get too old, so each take's starts
 // go through a window. And a take can't always play on, so a cut to itself has to be ruled out.
-part proofs/search
+part proofs/search, proofs/paced_search
 
 import masks
 import cpu/simd512
 import ./availability {
-  Availability, has_edit, in_song_order, is_complete, is_in_song_order, says_what_is_let,
+  Availability, all_let, has_edit, in_song_order, is_complete, is_in_song_order, says_what_is_let,
+  unpaced_bounds,
 }
 import ./cuts { Handicap, absent, cheapest_cuts, is_lowest, total_of }
 import ./marks { Cue }
 import ./plain_search {
   begins_cheapest, cost_after, cost_from, cost_to_begin, cost_to_end, end_is_in_range,
-  ends_cheapest, frame_of, impossible, is_cost_until, is_plain_cost, is_unbeaten, may_run,
+  ends_cheapest, frame_of, impossible, is_cost_until, is_paced, is_plain_cost, is_unbeaten, may_run,
   no_edit_is_cheaper,
 }
 import ./player { Played, Player, block }
+import ./pacing { Starts }
 import ./prices { edit_price, price_until }
 import ./pricing { cue_cut_cost, cut_cost, max_cut_cost }
 import ./project { Frame, Penalties, Project, Shot, Span, boundaries_rise, max_frame }
 import ./trail { Trail }
 import ./validity
-import ./window { Offer, Window }
+import ./window { Offer, Window, is_cheapest }
 
 pub data Edit { shots: List<Shot>, cost: Int }
 
@@ -87,8 +89,8 @@ type Search {
 
 fn Search.new(project: Project, order: [Size]) -> Search {
   proved require is_in_song_order(project.rules, order), is_complete(project.rules, order)
-  claim identical(result.project, project), result.is_settled(), result.player.frame == 0
-  claim result.opened == 0, every entry in result.entries { entry == 0 }
+  claim identical(result.project, project), result.is_ready(0), result.player.frame == 0
+  claim every entry in result.entries { entry == 0 }
 
   size = project.takes.size.round_up(block)
   availability = Availability.new(size, project.rules, order)
@@ -120,10 +122,7 @@ fn Search.new(project: Project, order: [Size]) -> Search {
 }
 
 fn Search.run(edit self) -> Edit {
-  proved require @is_settled(),
-    @player.frame == 0,
-    @opened == 0,
-    every entry in @entries { entry == 0 }
+  proved require @is_ready(0), @player.frame == 0, every entry in @entries { entry == 0 }
   claim is_plain_cost(old @project, result.cost)
 
   spec project = @project
@@ -131,9 +130,12 @@ fn Search.run(edit self) -> Edit {
   last = @project.interval_count()
   for boundary in 1..last {
     // Each take's base is up to date, and each earlier boundary that an edit gets to was opened.
-    invariant @is_settled(), has_opened(project, @opened, boundary)
+    invariant @is_ready(boundary)
 
-    leader = @reach(boundary) else continue
+    leader = @reach(boundary) else {
+      proof skips_closed(self, boundary)
+      continue
+    }
 
     // This also prices a cut from a take to itself. Unless the project is paced, that's never
     // cheaper than playing on, and ties go to the earlier start, so no edit has one.
@@ -171,11 +173,11 @@ simd fn highest(prices: [u16]) -> u16 {
 // Moves on to a boundary, and sets the handicaps of the shots that may end there. Returns the cost
 // of the cheapest edit that does, if there is one.
 fn Search.reach(edit self, boundary: Size) -> Int? {
-  proved require @is_settled(), 0 < boundary < @project.boundaries.size
-  proved require @player.frame == frame_of(@project, boundary - 1),
-    has_opened(@project, @opened, boundary)
-  claim identical(@project, old @project), @opened == old @opened
-  claim @is_settled(), @player.frame == frame_of(@project, boundary)
+  proved require @is_ready(boundary), 0 < boundary < @project.boundaries.size
+  proved require @player.frame == frame_of(@project, boundary - 1)
+  claim identical(@project, old @project), @is_ready(boundary)
+  claim @player.frame == frame_of(@project, boundary)
+  claim give_costs(@project, boundary, @bases, @player.played)
   claim (result is not none) == is_open(@project, boundary)
   claim if result is some(leader) { are_handicaps(@project, boundary, leader, @handicaps) }
 
@@ -192,13 +194,21 @@ fn Search.reach(edit self, boundary: Size) -> Int? {
   spec admitted = self
   leader =
     end_shots(previous, @availability.usable_from, @player.played, edit @bases, edit @handicaps)
-  proof dropping_settles(admitted, boundary, @bases)
-  prove every source in 0..@project.takes.size {
-    gives_cost(@bases[source], @player.played[source], cost_to_end(@project, boundary, source))
-  } by {
-    base_gives_cost(self, boundary, source)
+  prove if not @availability.is_paced { @is_settled() } by {
+    dropping_settles(admitted, boundary, @bases)
   }
 
+  prove if not @availability.is_paced {
+    give_costs(@project, boundary, @bases, @player.played)
+  } by {
+    prove every source in 0..@project.takes.size {
+      gives_cost(@bases[source], @player.played[source], cost_to_end(@project, boundary, source))
+    } by {
+      base_gives_cost(self, boundary, source)
+    }
+  }
+
+  prove if @availability.is_paced { @bases == admitted.bases }
   proof leader_is_cheapest(@project, boundary, @bases, @player.played, leader, @handicaps)
   leader
 }
@@ -326,8 +336,33 @@ inline fn admit_straggler(
 
 // Finds each take's cheapest shot among those that may end here.
 fn Search.slide_windows(edit self, boundary: Size, frame: Frame) {
+  proved require @has_windows(boundary), 0 < boundary < @project.boundaries.size
+  proved require frame == @player.frame, frame == frame_of(@project, boundary)
+  claim @has_windows(boundary), give_costs(@project, boundary, @bases, @player.played)
+  claim every source, base in @bases {
+    base == no_shot or @availability.usable_from[source] <= frame_of(@project, boundary - 1)
+  }
+
   for source in 0..@windows.size {
-    cheapest = @windows[source].slide_to(@availability.starts_for(source, frame))
+    invariant @has_windows(boundary)
+    invariant every done in 0..source {
+      gives_cost(@bases[done], @player.played[done], cost_to_end(@project, boundary, done))
+        and (@bases[done] == no_shot
+          or @availability.usable_from[done] <= frame_of(@project, boundary - 1))
+    }
+
+    starts = @availability.starts_for(source, frame)
+    cheapest = @windows[source].slide_to(starts)
+    prove @player.shows(source)
+    proof cheapest_gives_cost(
+      @project,
+      @availability,
+      boundary,
+      source,
+      @windows[source].given,
+      starts,
+      cheapest,
+    )
     @bases[source] = cheapest?.base else no_shot
     if cheapest is some(offer) { @trail.set_start(source, boundary, offer.boundary) }
   }
@@ -442,14 +477,59 @@ simd fn price_starts(leader: Int, entries: [u16], played: [Played], edit bases: 
 
 // Starts a shot of each take, after its cheapest cut from another.
 fn Search.open_windows(edit self, boundary: Size, leader: Int) {
+  proved require @has_windows(boundary), boundary < @project.boundaries.size
+  proved require @player.frame == frame_of(@project, boundary)
+  proved require if boundary == 0 {
+    leader == 0 and every entry in @entries { entry == 0 }
+  } else {
+    @is_priced(boundary, leader, 0)
+  }
+
+  claim @has_windows(boundary + 1)
+
+  proof boundaries_rise(@project)
   for source in 0..@windows.size {
-    cost = if boundary > 0 and @may_be_repeat(source) {
-      @enter_from_another(boundary, leader, source) else continue
+    invariant @is_set_up(), @windows.size == @project.takes.size
+    invariant if boundary == 0 {
+      every entry in @entries { entry == 0 }
     } else {
+      @is_priced(boundary, leader, source)
+    }
+
+    invariant every each, window in @windows {
+      is_window(
+        @project,
+        @availability,
+        if each < source { boundary + 1 } else { boundary },
+        each,
+        window,
+      )
+    }
+
+    prove @player.shows(source)
+    cost = if boundary > 0 and @may_be_repeat(source) {
+      @enter_from_another(boundary, leader, source) else {
+        proof offers_stay(@project, boundary, source, @windows[source].given)
+        continue
+      }
+    } else {
+      prove if boundary > 0 {
+        leader + @entries[source] == cost_to_begin(@project, boundary, source)
+      } by {
+        entry_is_cheapest(@project, boundary, leader, @handicaps, @player, source, @entries[source])
+      }
+
       leader + @entries[source]
     }
 
     base = cost - @player.played[source]
+    prove cost == cost_to_begin(@project, boundary, source), cost != impossible
+    proof offer_joins(@project, source, @windows[source].given, Offer {
+      boundary,
+      start: @player.frame,
+      base,
+    })
+
     @windows[source].add(Offer { boundary, start: @player.frame, base })
   }
 }
@@ -463,9 +543,18 @@ inline fn Search.may_be_repeat(self, source: Size) -> Bool {
 // Works a take's entry out again without it, and returns the cost to begin its shot, if there's any
 // other take to cut from. That one may be too far behind for its handicap to say how far.
 fn Search.enter_from_another(edit self, boundary: Size, leader: Int, source: Size) -> Int? {
+  proved require @is_set_up(), @availability.is_paced, source < @project.takes.size
+  proved require 0 < boundary < @project.boundaries.size,
+    @player.frame == frame_of(@project, boundary)
+  proved require give_costs(@project, boundary, @bases, @player.played)
+  claim (result else impossible) == cost_to_begin(@project, boundary, source), result != impossible
+  claim @is_set_up(),
+    every each, entry in @entries { each == source or entry == (old @entries)[each] }
+
   (played, outgoing, incoming) = (@player.played[..], @player.before[..], @player.after[source])
   penalties = @project.penalties
   cost = cheapest_change(@bases, played, outgoing, source, incoming, penalties)
+  proof change_is_cheapest(self, boundary, source, cost)
   if cost > no_shot / 2 { return none }
   @entries[source] = u16(min(cost - leader, max_cut_cost))
   if cost - leader >= max_cut_cost {
@@ -491,10 +580,13 @@ simd fn cheapest_change(
   penalties: Penalties,
 ) -> Int {
   require played.size == bases.size, outgoing.size == bases.size
+  claim is_lowest_change(result, bases, played, outgoing, source, incoming, penalties, bases.size)
 
   simd512.enable()
   var lowest = no_shot
   for other, base in bases {
+    invariant is_lowest_change(lowest, bases, played, outgoing, source, incoming, penalties, other)
+
     cost = base + played[other] + cue_cut_cost(outgoing[other], incoming, penalties)
     lowest = min(lowest, if other == source { no_shot } else { cost })
   }

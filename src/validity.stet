@@ -96,6 +96,14 @@ pub proof fn honored_if_let(rule: Rule, shot: Shot) {
     spec first = max(span.start, shot.span.start)
     prove shot.span.overlaps(span) == (has_frame(span, first) and has_frame(shot.span, first))
   }
+
+  // A shot is inside a span if its first frame and its last are.
+  if rule is :pace(Pace { span, .. }) {
+    spec first = max(span.start, shot.span.start)
+    prove shot.span.overlaps(span) == (has_frame(span, first) and has_frame(shot.span, first))
+    prove span.contains(shot.span)
+      == (has_frame(span, shot.span.start) and has_frame(span, shot.span.end - 1))
+  }
 }
 
 fn allows(rule: Rule, shot: Shot) -> Bool {

@@ -14,6 +14,82 @@ spec fn minimum_of(rules: [Rule], order: [Size], index: Int, source: Int) -> Int
   if only is some(other) and other != source { 0 } else { length }
 }
 
+// The shortest maximum that a take has among the first `count` rules in `order`.
+spec fn shortest_maximum(rules: [Rule], order: [Size], count: Int, source: Int) -> Int {
+  if count <= 0 { return max_frame }
+  min(
+    shortest_maximum(rules, order, count - 1, source),
+    maximum_of(rules, order, count - 1, source),
+  )
+}
+
+spec fn maximum_of(rules: [Rule], order: [Size], index: Int, source: Int) -> Int {
+  at = order.get(index) else return max_frame
+  some(:maximum(only, length)) = rules.get(at) else return max_frame
+  if only is some(other) and other != source { max_frame } else { length }
+}
+
+spec fn are_maximums(rules: [Rule], order: [Size], maximums: [Frame]) -> Bool {
+  opaque
+
+  every source, maximum in maximums {
+    maximum == shortest_maximum(rules, order, order.size, source)
+  }
+}
+
+proof fn maximum_is_shortest(rules: [Rule], order: [Size], count: Int, source: Int) {
+  require count >= 0
+
+  spec shortest = shortest_maximum(rules, order, count, source)
+  claim every i in 0..count { shortest <= maximum_of(rules, order, i, source) }
+  claim shortest == max_frame
+    or any i in 0..count { shortest == maximum_of(rules, order, i, source) }
+  claim shortest <= max_frame
+
+  if count > 0 { maximum_is_shortest(rules, order, count - 1, source) }
+}
+
+// They're the paces among the first `count` rules in `order`.
+spec fn are_paces(rules: [Rule], order: [Size], count: Int, paces: [Pace]) -> Bool {
+  opaque
+
+  0 <= count <= order.size
+    and (every i in 0..count {
+      rules.get(order[i]) is not some(:pace(pace)) or paces.has(pace)
+    })
+    and every pace in paces {
+      any i in 0..count {
+        rules.get(order[i]) is some(:pace(listed)) and listed == pace
+      }
+    }
+}
+
+// What's true of the first `count` rules is true of them all, if the others are stretches and pins.
+proof fn limits_come_first(
+  rules: [Rule],
+  order: [Size],
+  count: Int,
+  maximums: [Frame],
+  paces: [Pace],
+  is_paced: Bool,
+) {
+  require 0 <= count <= order.size, every at in order { at < rules.size }
+  require every i in count..order.size { reached_at(rules[order[i]]) >= 0 }
+  require every source, maximum in maximums {
+    maximum == shortest_maximum(rules, order, count, source)
+  }
+
+  require are_paces(rules, order, count, paces)
+  require is_paced == any i in 0..count { sets_pace(rules[order[i]]) }
+  claim are_maximums(rules, order, maximums), are_paces(rules, order, order.size, paces)
+  claim is_paced == any_sets_pace(rules, order)
+  decreases order.size - count
+
+  if count < order.size {
+    limits_come_first(rules, order, count + 1, maximums, paces, is_paced)
+  }
+}
+
 // Where the last of the first `count` rules in `order` stops keeping a take off screen.
 spec fn latest_bar(rules: [Rule], order: [Size], count: Int, source: Int) -> Int {
   claim result >= 0
@@ -77,46 +153,77 @@ proof fn minimums_bar_nothing(rules: [Rule], order: [Size], count: Int, source: 
 }
 
 proof fn says_if_let(availability: Availability, source: Int, start: Int, end: Int) {
-  require 0 <= source < availability.minimums.size, 0 <= start < end, availability.now <= end
+  require 0 <= source < availability.minimums.size,
+    0 <= start < end,
+    availability.now <= end <= max_frame
 
-  spec has_room =
-    availability.usable_from[source] <= start and availability.minimums[source] <= end - start
-  claim if all_let(availability.rules, availability.order, source, start, end) { has_room }
-  claim if has_room and end == availability.now {
-    all_let(availability.rules, availability.order, source, start, end)
+  spec is_let = all_let(availability.rules, availability.order, source, start, end)
+  claim if is_let { availability.first_start(source) <= start }
+  claim if end == availability.now {
+    is_let == (availability.first_start(source) <= start <= availability.last_start(source))
   }
+
+  (rules, order, paces) = (availability.rules, availability.order, availability.paces)
+  maximum_is_shortest(rules, order, order.size, source)
+  bounds_keep_paces(paces, paces.size, start, end)
+  bounds_move_on(paces, paces.size, availability.now, end)
+  is_in_time =
+    availability.usable_from[source] <= start and availability.minimums[source] <= end - start
+  is_short = end - start <= availability.maximums[source]
+  is_in_pace = every pace in paces { validity.keeps_pace(pace, start, end) }
+  prove if is_let { is_in_time }
+  prove if is_let { is_short }
+  prove if is_let { is_in_pace }
+  prove if is_in_time and is_short and is_in_pace and end == availability.now { is_let }
 }
 
-// The two lists say just which shots may end now, and rule some out that end later.
+// The two bounds say just which shots may end now.
 pub proof fn says_what_is_let(availability: Availability) {
   claim every source in 0..availability.minimums.size {
     every start in 0..availability.now {
       all_let(availability.rules, availability.order, source, start, availability.now)
-        == (availability.usable_from[source] <= start
-          and availability.minimums[source] <= availability.now - start)
-    }
-  }
-
-  prove every source in 0..availability.minimums.size {
-    every start in 0..availability.now {
-      all_let(availability.rules, availability.order, source, start, availability.now)
-        == (availability.usable_from[source] <= start
-          and availability.minimums[source] <= availability.now - start)
+        == (availability.first_start(source) <= start <= availability.last_start(source))
     }
   } by {
     says_if_let(availability, source, start, availability.now)
   }
 }
 
-proof fn bars_are_lasting(availability: Availability) {
+pub proof fn unpaced_bounds(availability: Availability, source: Int) {
+  require not availability.is_paced, 0 <= source < availability.minimums.size
+  claim availability.first_start(source) == availability.usable_from[source]
+  claim availability.last_start(source) == availability.now - availability.minimums[source]
+
+  maximum_is_shortest(availability.rules, availability.order, availability.order.size, source)
+  prove availability.paces.first() is none
+}
+
+pub proof fn has_every_pace(availability: Availability) {
+  claim every at in availability.order {
+    availability.rules.get(at) is not some(:pace(pace)) or availability.paces.has(pace)
+  }
+}
+
+spec fn Availability.has_room_by(self, source: Int, latest: Int) -> Bool {
+  @first_start(source) <= min(@last_start(source), latest)
+}
+
+// A shot of this take may run from one of the arrivals until now.
+spec fn Availability.can_end(self, source: Int, arrivals: [Arrival]) -> Bool {
+  any arrival in arrivals {
+    @first_start(source) <= arrival.frame <= @last_start(source) and arrival.only != source
+  }
+}
+
+proof fn ripe_are_enough(availability: Availability, reached: [Arrival], ripe: Int) {
+  require are_in_order(reached), 0 <= ripe <= reached.size
+  require ripe == reached.size or every source in 0..availability.minimums.size {
+    reached[ripe].frame > availability.last_start(source)
+  }
+
+  claim are_in_order(reached[..ripe])
   claim every source in 0..availability.minimums.size {
-    every start in 0..availability.usable_from[source] {
-      every end: Frame {
-        if start < end and availability.now <= end {
-          not all_let(availability.rules, availability.order, source, start, end)
-        }
-      }
-    }
+    availability.can_end(source, reached[..ripe]) == availability.can_end(source, reached)
   }
 }
 
@@ -142,6 +249,60 @@ spec fn is_closed(
           or not all_let(terms.rules, terms.order, source, start.frame, boundaries[at])
       }
     }
+  }
+}
+
+// `later` has an arrival at boundary `at`, if any shot gets there.
+proof fn stays_closed(
+  initial: Availability,
+  availability: Availability,
+  boundaries: [Frame],
+  at: Int,
+  reached: [Arrival],
+  later: [Arrival],
+) {
+  require are_rising(boundaries), 0 <= at < boundaries.size, availability.now == boundaries[at]
+  require availability.rules == initial.rules, availability.order == initial.order
+  require availability.minimums.size == initial.minimums.size
+  require is_closed(initial, boundaries, at, reached),
+    every arrival in reached { later.has(arrival) }
+  require every arrival in later { reached.has(arrival) or arrival.frame == boundaries[at] }
+  require every source in 0..initial.minimums.size {
+    not availability.can_end(source, reached) or is_counted(later, boundaries[at], source)
+  }
+
+  claim is_closed(initial, boundaries, at + 1, later)
+
+  says_what_is_let(availability)
+}
+
+proof fn closed_if_passed(
+  initial: Availability,
+  availability: Availability,
+  boundaries: [Frame],
+  at: Int,
+  reached: [Arrival],
+) {
+  require are_rising(boundaries), 0 <= at < boundaries.size, availability.now == boundaries[at]
+  require availability.rules == initial.rules, availability.order == initial.order
+  require availability.minimums.size == initial.minimums.size
+  require is_closed(initial, boundaries, at, reached)
+  require every source in 0..initial.minimums.size {
+    every arrival in reached { arrival.frame < availability.first_start(source) }
+  }
+
+  claim is_closed(initial, boundaries, boundaries.size, reached)
+
+  prove every later in at..boundaries.size {
+    every source in 0..initial.minimums.size {
+      every start in reached {
+        if start.frame < boundaries[later] {
+          not all_let(initial.rules, initial.order, source, start.frame, boundaries[later])
+        }
+      }
+    }
+  } by {
+    says_if_let(availability, source, start.frame, boundaries[later])
   }
 }
 
@@ -215,5 +376,29 @@ pub spec fn terms_on(availability: Availability, boundaries: [Frame], may_repeat
     rules: availability.rules,
     order: availability.order,
     may_repeat,
+  }
+}
+
+proof fn take_reaches(
+  availability: Availability,
+  boundaries: [Frame],
+  may_repeat: Bool,
+  starts: [Arrival],
+  source: Size,
+) {
+  spec (terms, end) = (terms_on(availability, boundaries, may_repeat), availability.now)
+
+  require source < availability.minimums.size, boundaries.has(end)
+  require availability.can_end(source, starts), every start in starts { is_reached(terms, start) }
+
+  claim every next in no_take..terms.take_count {
+    (next == source and not may_repeat) or can_reach(terms, end, next)
+  }
+
+  (first, last) = (availability.first_start(source), availability.last_start(source))
+  if starts.first_where(each => first <= each.frame <= last and each.only != source)
+      is some(start) {
+    says_if_let(availability, source, start.frame, end)
+    prove has_shot(terms, source, start.frame, end), can_reach(terms, start.frame, source)
   }
 }

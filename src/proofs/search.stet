@@ -250,6 +250,7 @@ spec fn Search.is_set_up(self) -> Bool {
     and @availability.now == @player.frame
     and @availability.rules == @project.rules
     and is_complete(@project.rules, @availability.order)
+    and @availability.is_paced == is_paced(@project)
     and @bases.size == @player.after.size
     and @bases.size == @availability.minimums.size
     and @bases.size == @trail.size
@@ -259,12 +260,22 @@ spec fn Search.is_set_up(self) -> Bool {
 
 spec fn Search.is_in_order(self, previous: Int) -> Bool {
   @is_set_up()
+    and not @availability.is_paced
     and is_line(@project, @availability, @shortest, @opened, previous, @waiting.items(), @bases)
     and are_own_lines(@project, @availability, @opened, previous, @stragglers, @bases)
 }
 
 // No base is waiting to be dropped.
 spec fn Search.is_settled(self) -> Bool { @is_in_order(max_frame) }
+
+// Each shot that may start before this boundary is in a line or a window, or has been through one.
+spec fn Search.is_ready(self, boundary: Int) -> Bool {
+  if @availability.is_paced {
+    @has_windows(boundary)
+  } else {
+    @is_settled() and has_opened(@project, @opened, boundary)
+  }
+}
 
 // The steps. Each lemma takes the search as it was before its step.
 
@@ -415,8 +426,18 @@ spec fn gives_cost(base: Int, played: Int, cost: Int) -> Bool {
   if base == no_shot { cost == impossible } else { cost == base + played and base < far_off }
 }
 
+spec fn give_costs(project: Project, end: Int, bases: [Base], played: [Played]) -> Bool {
+  project.takes.size <= bases.size and played.size == bases.size and every source, base in bases {
+    if source < project.takes.size {
+      gives_cost(base, played[source], cost_to_end(project, end, source))
+    } else {
+      base == no_shot
+    }
+  }
+}
+
 proof fn begins_if_open(project: Project, start: Int, source: Int) {
-  require 0 <= start < project.boundaries.size
+  require 0 <= start < project.boundaries.size, not is_paced(project)
 
   spec cost = cost_to_begin(project, start, source)
   claim if is_open(project, start) { 0 <= cost < far_off } else { cost == impossible }
@@ -436,6 +457,8 @@ proof fn begins_if_open(project: Project, start: Int, source: Int) {
 spec fn is_caught_up(search: Search, end: Int, count: Int, source: Int) -> Bool {
   (project, availability) = (search.project, search.availability)
   0 < end < project.boundaries.size
+    and not is_paced(project)
+    and not availability.is_paced
     and availability.now == frame_of(project, end)
     and availability.rules == project.rules
     and is_complete(project.rules, availability.order)
@@ -463,6 +486,7 @@ proof fn runs_if_admitted(search: Search, end: Int, count: Int, source: Int, at:
 
   boundaries_rise(project)
   says_what_is_let(availability)
+  unpaced_bounds(availability, source)
   prove (at < count) == (availability.now - start >= availability.minimums[source])
 }
 
@@ -557,13 +581,8 @@ proof fn leader_is_cheapest(
   leader: Int?,
   handicaps: [Handicap],
 ) {
-  require 0 < end < project.boundaries.size,
-    project.takes.size <= bases.size,
-    is_leader(leader, bases, played, handicaps)
-  require every source in project.takes.size..bases.size { bases[source] == no_shot }
-  require every source in 0..project.takes.size {
-    gives_cost(bases[source], played[source], cost_to_end(project, end, source))
-  }
+  require 0 < end < project.boundaries.size, is_leader(leader, bases, played, handicaps)
+  require give_costs(project, end, bases, played)
 
   claim (leader is not none) == is_open(project, end)
   claim if leader is some(lowest) { are_handicaps(project, end, lowest, handicaps) }
@@ -593,15 +612,16 @@ proof fn entry_is_cheapest(
     identical(player.takes, project.takes[..]),
     are_handicaps(project, start, leader, handicaps)
   require is_lowest(entry, handicaps, player.before, player.after[source], project.penalties)
+  require not is_paced(project)
+    or entry
+      != total_of(handicaps[source], player.before[source], player.after[source], project.penalties)
   claim leader + entry == cost_to_begin(project, start, source)
 
   begins_cheapest(project, start, source)
   prove player.shows(source)
   prove every previous in 0..project.takes.size {
     total_of(handicaps[previous], player.before[previous], player.after[source], project.penalties)
-      == handicaps[previous]
-        + cost_after(project, start, previous, source)
-        - cost_to_end(project, start, previous)
+      == handicaps[previous] + prices.cut_price(project, frame_of(project, start), previous, source)
   } by {
     prove player.shows(previous)
   }
