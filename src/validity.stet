@@ -71,6 +71,20 @@ pub spec fn is_honored_by(rule: Rule, shot: Shot) -> Bool {
   }
 }
 
+// The harm that a maximum is there to prevent: wherever she starts watching, the take changes
+// within that many frames, unless the song ends first.
+pub proof fn no_take_outstays(project: Project, shots: [Shot], longest: Frame, frame: Frame) {
+  require keeps_promises(project, shots), project.rules.has(:maximum(none, longest))
+  require frame + longest < project.length()
+  claim any i in 1..shots.size {
+    frame < shots[i].span.start <= frame + longest and shots[i].source != shots[i - 1].source
+  }
+
+  at = shots.find_where(shot => shot.span.end > frame) else 0
+  prove shots[at].span.start <= frame < shots[at].span.end <= frame + longest
+  prove shots[at + 1].span.start == shots[at].span.end
+}
+
 // The same for a take that runs from `start` to `end`, which suits proofs better than frames do.
 pub spec fn lets(rule: Rule, source: Int, start: Int, end: Int) -> Bool {
   match rule {
