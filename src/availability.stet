@@ -5,9 +5,7 @@ import cpu/simd512
 import ./arrivals { Arrival, are_in_order, has_start }
 import ./pacing { Starts, bounds_keep_paces, bounds_move_on, first_paced, last_paced, paced_starts }
 import ./project { Frame, Pace, Project, Rule, Shot, are_rising, max_frame, sets_pace }
-import ./reach {
-  Terms, can_reach, has_shot, is_keepable, is_reached, no_clash_if_keepable, no_take,
-}
+import ./reach { Terms, can_reach, is_keepable, is_reached, no_clash_if_keepable, no_take }
 import ./validity { is_an_edit, is_honored_by, lets }
 
 // Says whether the rules at the positions in `order` let a take run from `start` to `end`.
@@ -236,12 +234,11 @@ pub fn reachable(
   var likely: Size = 0, likely_other: Size = 0
   for at in 1..boundaries.size {
     invariant availability.minimums == initial.minimums, availability.now == boundaries[at - 1]
-    invariant availability.rules == initial.rules, availability.order == initial.order
-    invariant are_in_order(reached), reached.first() == Arrival { frame: 0 }, ripe <= reached.size
     invariant every arrival in reached {
       arrival.frame <= boundaries[at - 1] and boundaries.has(arrival.frame)
     }
 
+    // No arrival so far is missing, and none is made up.
     invariant is_closed(initial, boundaries, at, reached)
     invariant every arrival in reached {
       is_reached(terms_on(initial, boundaries, may_repeat), arrival)
@@ -264,6 +261,7 @@ pub fn reachable(
     var only: Size? = none
     if not may_repeat {
       if availability.find_take(starts, end, likely_other, except: likely) is some(other) {
+        // With two takes that can end here, any take can follow one of them.
         proof take_reaches(availability, boundaries, may_repeat, reached, other)
         likely_other = other
       } else {
@@ -272,7 +270,6 @@ pub fn reachable(
     }
 
     spec earlier = reached
-    prove is_reached(terms_on(initial, boundaries, may_repeat), Arrival { frame: end, only })
     reached.push(Arrival { frame: end, only })
     proof stays_closed(initial, availability, boundaries, at, earlier, reached)
   }
@@ -332,15 +329,11 @@ simd fn Availability.first_with_room(self, latest: Frame, now: Frame, except: In
   (first, last) = (@paced.first, min(@paced.last, latest))
   var found: Int = size, done: Size = 0
   while done < size and found == size {
-    invariant 0 <= found <= size, done <= size
     invariant every each in 0..min(found, done) { each == except or not @has_room_by(each, latest) }
 
     until = min(done + batch_size, size)
     for source in done..until {
       invariant 0 <= found <= size
-      invariant every each in 0..min(found, source) {
-        each == except or not @has_room_by(each, latest)
-      }
 
       usable = Starts { first: max(first, usable_from[source]), last }
       starts = usable.narrowed(now, minimums[source], maximums[source])

@@ -303,7 +303,6 @@ fn Reach.new(project: Project, order: [Size]) -> Reach {
   from_end = reachable(mirror(project.boundaries, length), backward, may_repeat)
   to_end = mirror_arrivals(from_end, length)
   proof mirrored_arrivals_finish(project, order, terms, from_end, to_end)
-  proof availability.has_every_pace(forward)
   paces = copy forward.paces
   from_start = reachable(project.boundaries, forward, may_repeat)
   Reach { paces, shortfalls: shortfalls(project.boundaries, from_start), from_start, to_end }

@@ -19,17 +19,13 @@ pub inline fn Starts.narrowed(self, end: Frame, minimum: Frame, maximum: Frame) 
 pub fn paced_starts(paces: [Pace], end: Frame) -> Starts {
   claim every start in result.first..result.last + 1 {
     start < end and every pace in paces { keeps_pace(pace, start, end) }
-  } by {
-    bounds_keep_paces(paces, paces.size, start, end)
   }
 
   claim result.first == first_paced(paces, paces.size, end)
   claim result.last == last_paced(paces, paces.size, end)
 
   var first = 0, last = end - 1
-  for at, Pace { span, shortest, longest } in paces {
-    invariant first == first_paced(paces, at, end), last == last_paced(paces, at, end)
-
+  for Pace { span, shortest, longest } in paces {
     if end > span.start { first = max(first, min(end - longest, span.end)) }
     if end <= span.end { last = min(last, max(end - shortest, span.start - 1)) }
   }

@@ -208,7 +208,6 @@ fn Search.reach(edit self, boundary: Size) -> Int? {
     }
   }
 
-  prove if @availability.is_paced { @bases == admitted.bases }
   proof leader_is_cheapest(@project, boundary, @bases, @player.played, leader, @handicaps)
   leader
 }
@@ -344,7 +343,6 @@ fn Search.slide_windows(edit self, boundary: Size, frame: Frame) {
   }
 
   for source in 0..@windows.size {
-    invariant @has_windows(boundary)
     invariant every done in 0..source {
       gives_cost(@bases[done], @player.played[done], cost_to_end(@project, boundary, done))
         and (@bases[done] == no_shot
@@ -353,7 +351,6 @@ fn Search.slide_windows(edit self, boundary: Size, frame: Frame) {
 
     starts = @availability.starts_for(source, frame)
     cheapest = @windows[source].slide_to(starts)
-    prove @player.shows(source)
     proof cheapest_gives_cost(
       @project,
       @availability,
@@ -487,9 +484,7 @@ fn Search.open_windows(edit self, boundary: Size, leader: Int) {
 
   claim @has_windows(boundary + 1)
 
-  proof boundaries_rise(@project)
   for source in 0..@windows.size {
-    invariant @is_set_up(), @windows.size == @project.takes.size
     invariant if boundary == 0 {
       every entry in @entries { entry == 0 }
     } else {
@@ -523,7 +518,6 @@ fn Search.open_windows(edit self, boundary: Size, leader: Int) {
     }
 
     base = cost - @player.played[source]
-    prove cost == cost_to_begin(@project, boundary, source), cost != impossible
     proof offer_joins(@project, source, @windows[source].given, Offer {
       boundary,
       start: @player.frame,
@@ -585,8 +579,6 @@ simd fn cheapest_change(
   simd512.enable()
   var lowest = no_shot
   for other, base in bases {
-    invariant is_lowest_change(lowest, bases, played, outgoing, source, incoming, penalties, other)
-
     cost = base + played[other] + cue_cut_cost(outgoing[other], incoming, penalties)
     lowest = min(lowest, if other == source { no_shot } else { cost })
   }

@@ -79,10 +79,6 @@ pub proof fn no_take_outstays(project: Project, shots: [Shot], longest: Frame, f
   claim any i in 1..shots.size {
     frame < shots[i].span.start <= frame + longest and shots[i].source != shots[i - 1].source
   }
-
-  at = shots.find_where(shot => shot.span.end > frame) else 0
-  prove shots[at].span.start <= frame < shots[at].span.end <= frame + longest
-  prove shots[at + 1].span.start == shots[at].span.end
 }
 
 // The same for a take that runs from `start` to `end`, which suits proofs better than frames do.

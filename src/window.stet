@@ -48,14 +48,13 @@ pub inline fn Window.slide_to(edit self, starts: Starts) -> Offer? {
   claim is_cheapest(result, @given, starts), @given == old @given, @starts == starts
 
   while @waiting.first() is some(first) and first.start <= starts.last {
-    invariant are_waiting(@given, @waiting.items())
+    // Each offer that has stopped waiting is too old, or else one that's kept is as good.
     invariant are_kept(@given, @given.size - @waiting.items().size, starts, @kept.items())
 
     spec earlier = @kept.items()
     offer = @waiting.pop_front() else panic("there is an offer")
     while @kept.last() is some(last) and last.base > offer.base {
       invariant @kept.items().is_prefix_of(earlier)
-      invariant every at in @kept.items().size..earlier.size { earlier[at].base > offer.base }
 
       @kept.pop_back()
     }
@@ -66,13 +65,10 @@ pub inline fn Window.slide_to(edit self, starts: Starts) -> Offer? {
   }
 
   while @kept.first() is some(first) and first.start < starts.first {
-    invariant are_kept(@given, @given.size - @waiting.items().size, starts, @kept.items())
-
     proof first_is_dropped(@given, @given.size - @waiting.items().size, starts, @kept.items())
     @kept.pop_front()
   }
 
-  proof first_is_cheapest(@given, @given.size - @waiting.items().size, starts, @kept.items())
   @starts = proof_only(starts)
   @kept.first()
 }

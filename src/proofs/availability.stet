@@ -172,8 +172,6 @@ proof fn says_if_let(availability: Availability, source: Int, start: Int, end: I
   is_short = end - start <= availability.maximums[source]
   is_in_pace = every pace in paces { validity.keeps_pace(pace, start, end) }
   prove if is_let { is_in_time }
-  prove if is_let { is_short }
-  prove if is_let { is_in_pace }
   prove if is_in_time and is_short and is_in_pace and end == availability.now { is_let }
 }
 
@@ -193,15 +191,6 @@ pub proof fn unpaced_bounds(availability: Availability, source: Int) {
   require not availability.is_paced, 0 <= source < availability.minimums.size
   claim availability.first_start(source) == availability.usable_from[source]
   claim availability.last_start(source) == availability.now - availability.minimums[source]
-
-  maximum_is_shortest(availability.rules, availability.order, availability.order.size, source)
-  prove availability.paces.first() is none
-}
-
-pub proof fn has_every_pace(availability: Availability) {
-  claim every at in availability.order {
-    availability.rules.get(at) is not some(:pace(pace)) or availability.paces.has(pace)
-  }
 }
 
 spec fn Availability.has_room_by(self, source: Int, latest: Int) -> Bool {
@@ -399,6 +388,5 @@ proof fn take_reaches(
   if starts.first_where(each => first <= each.frame <= last and each.only != source)
       is some(start) {
     says_if_let(availability, source, start.frame, end)
-    prove has_shot(terms, source, start.frame, end), can_reach(terms, start.frame, source)
   }
 }

@@ -198,7 +198,6 @@ proof fn gap_makes_edit(
     }
   } by {
     fewer_rules_reach(project, order, fewer, start.frame, source)
-    prove all_let(project.rules, fewer, source, start.frame, end.frame)
     runs_join(project, order, fewer, source, Span { start: start.frame, end: end.frame })
   }
 }
@@ -278,7 +277,6 @@ proof fn mirrored_arrivals_finish(
 
   claim every at, arrival in to_end { is_finishing(project, order, arrival) } by {
     given = from_end[from_end.size - 1 - at]
-    mirror_finishes(project, order, terms, given.frame, no_take)
     prove every previous in 0..project.takes.size {
       if can_reach(terms, given.frame, previous) {
         finishes_from(project, order, arrival.frame, previous)

@@ -50,8 +50,6 @@ proof fn offer_joins(project: Project, source: Int, offers: [Offer], offer: Offe
   require are_offers(project, offer.boundary, source, offers), is_offer(project, source, offer)
   claim are_offers(project, offer.boundary + 1, source, offers + [offer])
   claim every earlier in offers { earlier.start < offer.start }
-
-  boundaries_rise(project)
 }
 
 proof fn offers_stay(project: Project, end: Int, source: Int, offers: [Offer]) {
@@ -74,7 +72,6 @@ proof fn skips_closed(search: Search, boundary: Int) {
       are_offers(search.project, boundary + 1, source, window.given)
     } by {
       begins_cheapest(search.project, boundary, source)
-      offers_stay(search.project, boundary, source, window.given)
     }
   }
 }
@@ -124,14 +121,10 @@ proof fn cheapest_gives_cost(
       }
   } by {
     plain_search.begin_is_in_range(project, start, source)
-    prices.footage_is_in_range(project.footage(source), frame_of(project, start), availability.now)
   }
 
   cost = if cheapest is some(offer) { offer.base + played } else { impossible }
   prove cost_to_end(project, end, source) <= cost, cost <= impossible
-  prove every start in 0..end {
-    not may_run(project, source, start, end) or cost <= cost_from(project, start, end, source)
-  }
 }
 
 // Cuts from other takes

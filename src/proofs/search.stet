@@ -627,5 +627,4 @@ proof fn entry_is_cheapest(
   }
 
   prove entry <= 25_000
-  prove leader + entry <= cost_to_begin(project, start, source)
 }

@@ -52,20 +52,9 @@ proof fn offer_is_kept(
   require every at in rest.size..earlier.size { earlier[at].base > offer.base }
 
   claim are_kept(given, count, starts, rest + [offer])
-
-  kept = rest + [offer]
-  prove kept[rest.size] == offer, every at in 0..rest.size { kept[at] == earlier[at] }
-  prove every at in 0..count { is_covered(given[at], starts, kept) }
 }
 
 proof fn first_is_dropped(given: [Offer], count: Int, starts: Starts, kept: [Offer]) {
   require are_kept(given, count, starts, kept), kept.size > 0, kept[0].start < starts.first
   claim are_kept(given, count, starts, kept[1..])
-}
-
-proof fn first_is_cheapest(given: [Offer], count: Int, starts: Starts, kept: [Offer]) {
-  require are_by_start(given), 0 <= count <= given.size, are_kept(given, count, starts, kept)
-  require count == given.size or given[count].start > starts.last
-  require kept.size == 0 or kept[0].start >= starts.first
-  claim is_cheapest(kept.first(), given, starts)
 }
