@@ -46,6 +46,42 @@ line ends with a comment. With 5,000 takes, a conflict that has a `min-shot` lin
 can take half a second, and the most tangled ones that were tried take about 3 s.
 [bench/load.py](bench/load.py) times a build.
 
+## Setting the pace
+Left alone, a good take plays for as long as it stays good. `max-shot` limits that, and `pace` gives a
+section its own shortest and longest shots. Here the second half of the song is faster than the first.
+
+    $ (cat examples/rooftop.txt; echo 'pace 0 8 2 4'; echo 'pace 8 end 1.5 2') | tmp/roughcut
+    shot      time   in  out  take    cut  footage  alternatives
+       1  0:00.000    0   48  roof      0      144  (pinned)
+       2  0:02.000   48  144  singer   97       96  singer-2 +104, drums +534
+       3  0:06.000  144  192  band     28       96  drums +174, roof +186, singer-2 +396
+       4  0:08.000  192  240  singer   28       48  singer-2 +60, roof +100
+       5  0:10.000  240  288  drums    43        0  band +76, singer-2 +338
+       6  0:12.000  288  336  roof     40        0  singer-2 +104, singer +232
+       7  0:14.000  336  384  band     35       96  singer-2 +64, singer +176
+    7 shots, 384 frames, cost 751
+
+- A shot that shows any frame of a section is no longer than its LONGEST, and its whole length counts.
+- A shot that lies wholly inside a section, even from edge to edge, is no shorter than its SHORTEST. One
+  that crosses an edge is free of that, so a section needn't lie on beats.
+- Every line holds, for pinned shots and alternatives too. Sections may overlap, and come in any order.
+- A cut always changes the take, so a take can't get around a limit by cutting to itself.
+- These lengths round up to whole frames. A longest of 0 frames is refused, and so is a SHORTEST that's
+  above its own LONGEST.
+
+These times are for the shoot above with `max-shot 8` and a dozen sections (`bench/load.py --paced`).
+They're from a slower core, so the times without those lines are given again.
+
+| Takes | An edit, unpaced | An edit, paced | A conflict among all the takes | Memory |
+|-:|-:|-:|-:|-:|
+| 300 | 8 ms | 22 ms | 5 ms | 3 MB |
+| 5,000 | 0.5 s | 0.9 s | 0.05 s | 36 MB |
+
+The slowest of 950 tangled projects of 300 takes ([test/paced_conflicts.py](test/paced_conflicts.py)) took
+0.14 s, and of 95 with 5,000 takes, 12 s. A paced edit is slower if jump cuts are cheap, since a take's
+best way in is then often from itself, and is priced again. With `penalty jump 0` it takes 40 ms for 300
+takes and 4 s for 5,000. If every take has the same rating too, that's up to 0.2 s and 30 s.
+
 ## The project file
 [examples/rooftop.txt](examples/rooftop.txt) is a small one. Begin with `fps` and `length`, and declare
 a take before naming it. A word that starts with `#` begins a comment.
@@ -88,7 +124,7 @@ The proofs start from the project as it was read, in frames, and end at the edit
 handed over for printing. They're about the runs that give an answer: nothing proves that the program
 never stops with an internal error, or that it finishes.
 
-**Proved, for every project.**
+**Proved, for every project,** with `max-shot` and `pace` lines or without.
 - No edit that keeps your rules is cheaper, and the cost equals that of a plain search by dynamic
   programming (src/plain_search.stet). The prices are those above, stated a frame at a time in
   src/prices.stet. That covers the vector loops, in bytes and in wider lanes, for any number of takes.
@@ -106,15 +142,18 @@ never stops with an internal error, or that it finishes.
 **Checked on every run, by checks that are proved.** The code that finds these answers isn't all proved,
 so if it went wrong, the program would stop and print none.
 - The shots are in order, every frame is in exactly one, cuts are on beats, no unusable frame is shown,
-  pins hold, no shot is shorter than its minimum, and the shots add up to that lowest cost. The check
+  pins hold, no shot is shorter than its minimum or longer than its longest, none breaks a section's
+  pace, two in a row are never of the same take, and the shots add up to that lowest cost. The check
   (src/validity.stet) accepts just those edits. Following the search's trail back to them isn't proved.
 - No edit keeps all of a conflict's lines. Deciding which lines to leave out of it isn't proved.
 
-**Only tested.** [test/random_projects.py](test/random_projects.py) compares all that's printed for 1,000
-random files with a model that shares no code with the program, and the tests in src/ try the edges.
+**Only tested.** [test/random_projects.py](test/random_projects.py) compares all that's printed for 2,000
+random files, half of them paced, with a model that shares no code with the program, and the tests in src/
+try the edges.
 - A valid file gets an answer, and doesn't stop the program.
 - A conflict among thousands of takes is explained in seconds at most, however its lines are laid out
-  ([test/big_conflicts.py](test/big_conflicts.py)).
+  ([test/big_conflicts.py](test/big_conflicts.py)). With a pace, that's tested for 300 takes, which get
+  an edit or a conflict within half a second.
 - Among equally cheap edits or alternatives, and among several conflicts, the one chosen is a plain
   version's.
 - Reading the file: what each line means, which way its times are rounded, and what's refused. The

@@ -343,6 +343,25 @@ test "a pace's lengths round up, so that shots between beats fit" with scenarios
   })
 }
 
+test "the paced example in README.md" with scenarios {
+  input = concat([rooftop, "pace 0 8 2 4\npace 8 end 1.5 2\n"])
+  stdout = """
+    shot      time   in  out  take    cut  footage  alternatives
+       1  0:00.000    0   48  roof      0      144  (pinned)
+       2  0:02.000   48  144  singer   97       96  singer-2 +104, drums +534
+       3  0:06.000  144  192  band     28       96  drums +174, roof +186, singer-2 +396
+       4  0:08.000  192  240  singer   28       48  singer-2 +60, roof +100
+       5  0:10.000  240  288  drums    43        0  band +76, singer-2 +338
+       6  0:12.000  288  336  roof     40        0  singer-2 +104, singer +232
+       7  0:14.000  336  384  band     35       96  singer-2 +64, singer +176
+    7 shots, 384 frames, cost 751
+
+    """
+  with_tool(() => {
+    expect run_command("", input: input) == CommandResult { stdout }
+  })
+}
+
 test "a conflict shows a maximum or a pace in frames" with scenarios {
   with_tool(() => {
     expect run_command("", input: song("24", 8, close_pair, "max-shot 3\npin a 2 6"))
