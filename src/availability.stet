@@ -232,11 +232,16 @@ pub fn reachable(
 
   // The takes that could end at the last boundary are likely to at the next.
   var likely: Size = 0, likely_other: Size = 0
+  var may_play_on = false  // whether `likely` did, and has no limit on how long it goes on
   for at in 1..boundaries.size {
     invariant availability.minimums == initial.minimums, availability.now == boundaries[at - 1]
     invariant every arrival in reached {
       arrival.frame <= boundaries[at - 1] and boundaries.has(arrival.frame)
     }
+
+    invariant not may_play_on
+      or (likely < initial.minimums.size and availability.can_end(likely, reached))
+    invariant not may_play_on or (may_repeat and not availability.is_paced)
 
     // No arrival so far is missing, and none is made up.
     invariant is_closed(initial, boundaries, at, reached)
@@ -244,8 +249,19 @@ pub fn reachable(
       is_reached(terms_on(initial, boundaries, may_repeat), arrival)
     }
 
-    end = boundaries[at]
+    (end, barred_until) = (boundaries[at], availability.usable_from[likely])
+    spec (before, earlier) = (availability, reached)
     availability.advance(end)
+    if may_play_on and availability.usable_from[likely] == barred_until {
+      proof unpaced_bounds(before, likely)
+      proof unpaced_bounds(availability, likely)
+      proof take_reaches(availability, boundaries, may_repeat, reached, likely)
+      reached.push(Arrival { frame: end })
+      proof stays_closed(initial, availability, boundaries, at, earlier, reached)
+      continue
+    }
+
+    may_play_on = false
     latest = min(end - shortest, availability.paced.last)
     while ripe < reached.size and reached[ripe].frame <= latest { ripe += 1 }
     starts = reached[..ripe]
@@ -269,7 +285,7 @@ pub fn reachable(
       }
     }
 
-    spec earlier = reached
+    may_play_on = may_repeat and not availability.is_paced
     reached.push(Arrival { frame: end, only })
     proof stays_closed(initial, availability, boundaries, at, earlier, reached)
   }
