@@ -234,7 +234,6 @@ pub fn reachable(
   var likely: Size = 0, likely_other: Size = 0
   var may_play_on = false  // whether `likely` did, and has no limit on how long it goes on
   for at in 1..boundaries.size {
-    invariant availability.minimums == initial.minimums, availability.now == boundaries[at - 1]
     invariant every arrival in reached {
       arrival.frame <= boundaries[at - 1] and boundaries.has(arrival.frame)
     }
@@ -250,14 +249,12 @@ pub fn reachable(
     }
 
     (end, barred_until) = (boundaries[at], availability.usable_from[likely])
-    spec (before, earlier) = (availability, reached)
+    spec earlier = reached
     availability.advance(end)
     if may_play_on and availability.usable_from[likely] == barred_until {
-      proof unpaced_bounds(before, likely)
       proof unpaced_bounds(availability, likely)
       proof take_reaches(availability, boundaries, may_repeat, reached, likely)
       reached.push(Arrival { frame: end })
-      proof stays_closed(initial, availability, boundaries, at, earlier, reached)
       continue
     }
 

@@ -53,11 +53,7 @@ pub inline fn Window.slide_to(edit self, starts: Starts) -> Offer? {
 
     spec earlier = @kept.items()
     offer = @waiting.pop_front() else panic("there is an offer")
-    while @kept.last() is some(last) and last.base > offer.base {
-      invariant @kept.items().is_prefix_of(earlier)
-
-      @kept.pop_back()
-    }
+    while @kept.last() is some(last) and last.base > offer.base { @kept.pop_back() }
 
     spec count = @given.size - @waiting.items().size
     proof offer_is_kept(@given, count, starts, earlier, @kept.items())
