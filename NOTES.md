@@ -1,12 +1,18 @@
 # Notes
 
 ## Open questions
-- **May the last shot be a frame over its longest?** Here it may not. Beats go to the nearest frame, but
-  the song's length rounds up. So at 24 frames a second, a shot from a beat at 14.01 to the end of a song
-  of 16.01 lasts 49 frames, and doesn't fit `max-shot 2`. Between any two other beats, it would.
+- **Should a cut get its whole `--lead` even if that breaks one of my rules?** Here it doesn't. The ticket
+  moves every cut by N frames, but that could show an unusable frame, leave a pin early, make a shot too
+  short or too long, or leave it no frames. Rules 1 to 4 come first, so such a cut moves only as far as
+  they let it, which may be not at all. Nothing is printed about that.
+- **Should an alternative hold a cut back too?** Here it does, since the list keeps its comments and rule 7
+  has to hold for them. So `-a` can change a cut's lead, and with `-a 0` only the chosen takes count. The
+  other way to keep rule 7 is to leave that alternative out of the list.
 
 ## Rules that must always hold
-1. Every frame of my song is in exactly one shot, and every cut is on one of my beats.
+1. Every frame of my song is in exactly one shot, and every cut is on one of my beats. With `--lead N`,
+   a cut in the CMX list may be up to N frames before its beat, but no more, and never after it. Rules 2
+   to 4 hold for the frames that the list shows.
 2. I never see a frame that I marked unusable. A stretch that starts once the song is over never changes
    my edit, and one that starts any earlier is never shown.
 3. A take that I pinned is on screen for all of the time that I pinned it.
@@ -15,12 +21,15 @@
 5. No edit that keeps those rules is cheaper, and the cost is the one that a plain search finds.
 6. I'm told of a conflict only when no edit exists, and I'm told which of my lines clash. None of
    those is spare.
-7. Swapping in an alternative breaks none of those rules, and costs just what the list says.
+7. Swapping in an alternative breaks none of those rules, and costs just what the list says. That
+   holds with `--lead` too, where prices are still worked out on the beats.
 8. At every beat, every outgoing shot is compared with every incoming one, even if it can't win.
 9. Writing my song's length as a beat, or as the end of a pin or a section, gives the same edit as writing
    `end`.
 10. A project with no `max-shot` or `pace` line gets the edit or the conflict that it got before there
     were such lines, and no slower.
+11. `--lead` changes only the times in the CMX list. Without it, or with `--lead 0`, I get what I got
+    before there was a lead, and without it no slower.
 
 ## Other rules
 - `at` times go to the nearest frame, as do beats, pins and sections before the song's length, and a tie
@@ -49,6 +58,9 @@
 - If a project has several conflicts, one is reported at a time.
 - The CMX list uses non-drop timecode, and puts the song's first frame at 00:00:00:00 in the edit and in
   every take.
+- With `--lead`, each cut is as early as it can be in any list that keeps my rules. If a shot is shorter
+  than the lead, the cut out of it may come before the beat of the cut into it.
+- `--lead 0` is refused without `--edl`, like any other lead.
 - Past 999 shots, the list's event numbers get more digits. The warning comes after the list, and not
   at all if the list couldn't be written.
 - A time can't be more than 2^40 frames, and a frame rate's terms can't be more than a million.
