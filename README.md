@@ -68,6 +68,9 @@ section its own shortest and longest shots. Here the second half of the song is 
 - A cut always changes the take, so a take can't get around a limit by cutting to itself.
 - These lengths round up to whole frames. A longest of 0 frames is refused, and so is a SHORTEST that's
   above its own LONGEST.
+- Beats go to the nearest frame, but the song's length rounds up, so the last shot can come out a frame
+  over its longest. At 24 frames a second, a shot from a beat at 14.01 to the end of a song of 16.01 lasts
+  49 frames, and doesn't fit `max-shot 2`. Between any two other beats, it would.
 
 These times are for the shoot above with `max-shot 8` and a dozen sections (`bench/load.py --paced`).
 They're from a slower core, so the times without those lines are given again.

@@ -380,6 +380,17 @@ test "a conflict shows a maximum or a pace in frames" with scenarios {
   })
 }
 
+test "the last shot may not be a frame over its longest, as README.md says" with scenarios {
+  input = odd_song("{second_take}\nbeats 14.01\npin b 14.01 end\nmax-shot 2 b")
+  with_tool(() => {
+    expect run_command("", input: input) == refusal(1, """
+      no edit that cuts on the beats can keep all of these lines:
+        line 8: pin b 14.01 end (336f to 385f)
+        line 9: max-shot 2 b (48f)
+      """)
+  })
+}
+
 test "a pace whose shortest is above its longest is refused" with scenarios {
   input =
     "fps 24\nlength 8\nbeats 4\ntake a\nat 0 rating 9 framing wide subject 50 50\npace 0 4 3 2\n"
