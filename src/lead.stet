@@ -1,0 +1,93 @@
+// Moves the cuts of an edit ahead of their beats, as far as the director's rules let them go.
+import ./alternatives { Alternative }
+import ./project { Frame, Project, Rule, Shot, Span }
+
+// How many frames before its beat a cut should fall.
+pub type Lead = Int where 0 <= it <= 12
+
+// Returns the same shots with each cut up to `lead` frames sooner. `options` has the alternatives
+// for each shot, which have to fit its new frames too.
+//
+// Every cut starts with the whole lead, and is put off only as far as a rule forces. The edit keeps
+// the rules on the beats, so no cut is ever forced past its beat.
+pub fn ahead_of_beats(
+  project: Project,
+  shots: [Shot],
+  options: [List<Alternative>],
+  lead: Lead,
+) -> List<Shot> {
+  if lead == 0 { return copy shots }
+
+  // Shot n runs from edge n to edge n + 1. No cut can come before the song does.
+  var edges: List<Frame> = shots.map(shot => max(shot.span.start - lead, 0))
+  edges.push(project.length())
+
+  var at = 0
+  while at < shots.size {
+    takes = takes_for(shots[at], options[at])
+    (start, end) = earliest_edges(project.rules, takes, edges[at], edges[at + 1])
+    if start > edges[at] {
+      // That makes the shot before this one longer, so it's looked at again.
+      edges[at] = start
+      at -= 1
+    } else if end > edges[at + 1] {
+      edges[at + 1] = end
+    } else {
+      at += 1
+    }
+  }
+
+  List.filled_by(shots.size, index => {
+    Shot { source: shots[index].source, span: Span { start: edges[index], end: edges[index + 1] } }
+  })
+}
+
+// The takes that the list names for a shot.
+fn takes_for(shot: Shot, options: [Alternative]) -> Set<Size> {
+  var takes = Set.of(options.map(option => option.source))
+  takes.add(shot.source)
+  takes
+}
+
+// Returns `start` and `end` if each of the takes may run between them. Otherwise at least one comes
+// back later, but no later than it has to be.
+fn earliest_edges(rules: [Rule], takes: Set<Size>, start: Frame, end: Frame) -> (Int, Int) {
+  if end <= start { return (start, start + 1) }
+
+  span = Span { start, end }
+  var new_start: Int = start, new_end: Int = end
+  for rule in rules {
+    new_start = max(new_start, earliest_start(rule, takes, span))
+    new_end = max(new_end, earliest_end(rule, takes, span))
+  }
+
+  (new_start, new_end)
+}
+
+// A shot that shows frames that it mustn't, or that's too long, can only be mended by starting
+// later.
+fn earliest_start(rule: Rule, takes: Set<Size>, shot: Span) -> Int {
+  match rule {
+    :unusable(source, span) if shot.overlaps(span) and takes.has(source) => span.end
+    :pin(pinned, span) if shot.overlaps(span) and takes.any(source => source != pinned) => span.end
+    :maximum(only, length) if shot.length() > length and applies(only, takes) => shot.end - length
+    :pace(pace) if shot.length() > pace.longest and shot.overlaps(pace.span) =>
+      min(shot.end - pace.longest, pace.span.end)
+    :unusable(_, _) | :pin(_, _) | :minimum(_, _) | :maximum(_, _) | :pace(_) => shot.start
+  }
+}
+
+// One that's too short can only be mended by ending later.
+fn earliest_end(rule: Rule, takes: Set<Size>, shot: Span) -> Int {
+  match rule {
+    :minimum(only, length) if shot.length() < length and applies(only, takes) => shot.start + length
+    :pace(pace) if shot.length() < pace.shortest and pace.span.contains(shot) =>
+      min(shot.start + pace.shortest, pace.span.end + 1)
+    :unusable(_, _) | :pin(_, _) | :minimum(_, _) | :maximum(_, _) | :pace(_) => shot.end
+  }
+}
+
+// A minimum or a maximum that names no take applies to them all.
+fn applies(only: Size?, takes: Set<Size>) -> Bool {
+  if only is some(source) { takes.has(source) } else { true }
+}
