@@ -23,7 +23,8 @@ can have none, and it then shows `-`.
 `-a N` offers up to N alternatives, and `--edl` writes a CMX 3600 list for a video editor in place of
 the table. The format allows 999 shots, so a longer list is written with a warning on standard error,
 and the exit code is still 0. Timecodes outgrow the format above 100 frames a second, or past 24 hours,
-and there's no warning about that. With no file, it reads standard input.
+and there's no warning about that. `--lead N` moves the list's cuts
+[ahead of the beat](#cutting-ahead-of-the-beat). With no file, it reads standard input.
 
     $ (cat examples/rooftop.txt; echo 'pin singer 7 9') | tmp/roughcut
     roughcut: no edit that cuts on the beats can keep all of these lines:
@@ -84,6 +85,28 @@ The slowest of 950 tangled projects of 300 takes ([test/paced_conflicts.py](test
 0.14 s, and of 95 with 5,000 takes, 12 s. A paced edit is slower if jump cuts are cheap, since a take's
 best way in is then often from itself, and is priced again. With `penalty jump 0` it takes 40 ms for 300
 takes and 4 s for 5,000. If every take has the same rating too, that's up to 0.2 s and 30 s.
+
+## Cutting ahead of the beat
+A cut that's exactly on the beat can feel late. `--edl --lead N` puts each cut in the CMX list N frames
+before its beat, where N is from 0 to 12 at any frame rate. Source and record times move together, and the
+list still runs from the song's first frame to its end. The takes, the comments and the prices are those of
+the edit on the beats. Any other N is refused, and so is `--lead` without `--edl`.
+
+    $ tmp/roughcut --edl --lead 2 -a 1 examples/rooftop.txt | grep AX
+    001  AX       V     C        00:00:00:00 00:00:02:00 00:00:00:00 00:00:02:00
+    002  AX       V     C        00:00:02:00 00:00:05:22 00:00:02:00 00:00:05:22
+    003  AX       V     C        00:00:05:22 00:00:07:10 00:00:05:22 00:00:07:10
+    004  AX       V     C        00:00:07:10 00:00:08:22 00:00:07:10 00:00:08:22
+    005  AX       V     C        00:00:08:22 00:00:11:22 00:00:08:22 00:00:11:22
+    006  AX       V     C        00:00:11:22 00:00:16:00 00:00:11:22 00:00:16:00
+
+Your rules come first, so a cut moves only as far as they let it, and nothing is printed about that. Here
+the first cut stays on its beat, since `roof` is pinned until then. To free it, end the pin two frames sooner.
+- A shot never shows an unusable frame, or one where another take is pinned.
+- Every shot keeps at least a frame, and its `min-shot`, `max-shot` and `pace` lines. So a first shot that's
+  at its shortest, or a last one that's at its longest, keeps its cut on the beat.
+- A shot whose one cut is held back may need its other cut held back too, to keep its length.
+- The alternatives in the list have to fit the moved shots as well. With `-a 0`, only the chosen takes count.
 
 ## The project file
 [examples/rooftop.txt](examples/rooftop.txt) is a small one. Begin with `fps` and `length`, and declare

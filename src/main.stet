@@ -1,10 +1,11 @@
-// roughcut [--edl] [-a N] [FILE]
+// roughcut [--edl [--lead N]] [-a N] [FILE]
 //
 // Reads a project, and prints the cheapest edit of it, or the lines that make an edit impossible.
 import cli
 import io
 import ./alternatives { for_each_shot }
 import ./conflict { clashing_rules }
+import ./lead { Lead, ahead_of_beats }
 import ./reader { ProjectFile, ReadError, Reader }
 import ./report
 import ./search { cheapest_edit }
@@ -14,7 +15,8 @@ data Options {
   file: cli.File?,         // the project (standard input if there's none)
   alternatives: Size = 3,  // offer up to N other takes for each shot
   edl: Bool,               // write a CMX 3600 edit decision list in place of the table
-}
+  lead: Lead?,             // with --edl, cut N frames ahead of the beat, as your rules allow
+} where edl or lead is none, "--lead needs --edl"
 
 Options is cli.Cli { file as "FILE", alternatives as "-a --alternatives" }
 
@@ -51,7 +53,8 @@ fn run(options: Options) {
   offered = for_each_shot(file.project, found.shots, options.alternatives)
   proof alternatives.none_is_cheaper(file.project, found.shots, options.alternatives, offered)
   listing = if options.edl {
-    report.edit_decision_list(file, found, offered)
+    moved = ahead_of_beats(file.project, found.shots, offered, options.lead else 0)
+    report.edit_decision_list(file, found, offered, moved)
   } else {
     report.edit_table(file, found, offered)
   }

@@ -96,6 +96,150 @@ test "--edl writes the same edit for a video editor" with scenarios {
   })
 }
 
+// A CMX list, from each shot's times, take and alternatives.
+fn cmx_list(events: [(Str, Str, Str)]) -> CommandResult {
+  var stdout = "TITLE: ROUGH CUT\nFCM: NON-DROP FRAME\n"
+  for index, (times, name, alternatives) in events {
+    stdout.add("\n00{index + 1}  AX       V     C        {times} {times}\n")
+    stdout.add("* FROM CLIP NAME: {name}\n* ALTERNATIVES: {alternatives}\n")
+  }
+
+  CommandResult { stdout }
+}
+
+const three_shots = """
+  fps 24
+  length 9
+  beats 3 6
+  take a
+  at 0 rating 10 framing wide subject 50 50
+  at 3 rating 4
+  take b
+  at 0 rating 5 framing medium subject 50 50
+  at 3 rating 10
+  at 6 rating 5
+  take c
+  at 0 rating 6 framing full subject 40 50
+  at 6 rating 10
+  """
+
+test "--lead puts each cut before its beat, and --lead 0 on it" with scenarios {
+  with_tool(() => {
+    expect run_command("--edl --lead 2", input: three_shots) == cmx_list([
+      ("00:00:00:00 00:00:02:22", "a", "c +298"),
+      ("00:00:02:22 00:00:05:22", "b", "-"),
+      ("00:00:05:22 00:00:09:00", "c", "a +422"),
+    ])
+    expect run_command("--edl --lead 0", input: three_shots) == cmx_list([
+      ("00:00:00:00 00:00:03:00", "a", "c +298"),
+      ("00:00:03:00 00:00:06:00", "b", "-"),
+      ("00:00:06:00 00:00:09:00", "c", "a +422"),
+    ])
+  })
+}
+
+test "a lead is in frames at any frame rate" with scenarios {
+  input = """
+    fps 29.97
+    length 2000f
+    beats 900f 1805f
+    take a
+    at 0 rating 9 framing medium subject 50 50
+    at 1805f rating 2
+    take b
+    at 0 rating 7 framing close subject 45 40
+    """
+  with_tool(() => {
+    expect run_command("--edl --lead 12", input: input)
+      == cmx_list([("00:00:00:00 00:00:59:23", "a", "-"), ("00:00:59:23 00:01:06:20", "b", "-")])
+  })
+}
+
+test "an edit of one shot has nothing to move" with scenarios {
+  input = """
+    fps 25
+    length 4.01
+    beats 1 2 3 end
+    take a
+    at 0 rating 9 framing wide subject 50 50
+    take b
+    at 0 rating 8 framing medium subject 50 50
+    """
+  with_tool(() => {
+    expect run_command("--edl --lead 3", input: input)
+      == cmx_list([("00:00:00:00 00:00:04:01", "a", "b +101")])
+  })
+}
+
+test "rules that aren't in its way leave a lead whole" with scenarios {
+  input = """
+    fps 25
+    length 8
+    beats 2 4 6
+    take a
+    at 0 rating 10 framing wide subject 50 50
+    take b
+    at 0 rating 9 framing medium subject 50 50
+    at 4 rating 8
+    take c
+    at 0 rating 6 framing full subject 40 50
+    take d
+    at 0 rating 5 framing full subject 60 50
+    pin a 0.5 1
+    unusable a 2.5 3
+    min-shot 1
+    max-shot 5
+    """
+  with_tool(() => {
+    expect run_command("--edl --lead 1 -a 1", input: input) == cmx_list([
+      ("00:00:00:00 00:00:01:24", "a", "(pinned)"),
+      ("00:00:01:24 00:00:03:24", "b", "c +170"),
+      ("00:00:03:24 00:00:08:00", "a", "c +410"),
+    ])
+  })
+}
+
+test "the example of a lead in README.md, where a pin holds the first cut back" with scenarios {
+  with_tool(() => {
+    expect run_command("--edl --lead 2 -a 1 rooftop.txt") == cmx_list([
+      ("00:00:00:00 00:00:02:00", "roof", "(pinned)"),
+      ("00:00:02:00 00:00:05:22", "singer", "singer-2 +104"),
+      ("00:00:05:22 00:00:07:10", "band", "drums +138"),
+      ("00:00:07:10 00:00:08:22", "singer", "singer-2 +48"),
+      ("00:00:08:22 00:00:11:22", "drums", "band +124"),
+      ("00:00:11:22 00:00:16:00", "roof", "singer-2 +201"),
+    ])
+  })
+}
+
+test "an alternative holds a cut back only if it's listed" with scenarios {
+  input = "{three_shots}\nunusable a 5 143f"
+  with_tool(() => {
+    expect run_command("--edl --lead 2", input: input).stdout
+      .ends_with("00:00:05:23 00:00:09:00\n* FROM CLIP NAME: c\n* ALTERNATIVES: a +422\n")
+    expect run_command("--edl --lead 2 -a 0", input: input).stdout
+      .ends_with("00:00:05:22 00:00:09:00\n* FROM CLIP NAME: c\n* ALTERNATIVES: -\n")
+  })
+}
+
+test "a lead has to be from 0 to 12 frames, and needs --edl" with scenarios {
+  arguments = each(
+    "--lead 2",
+    "--lead 0",
+    "--edl --lead 13",
+    "--edl --lead -1",
+    "--edl --lead 1.5",
+    "--edl --lead 2f",
+    "--edl --lead 99999999999999999999",
+    "--edl --lead=",
+    "--edl --lead",
+  )
+  with_tool(() => {
+    refused = run_command(arguments, input: three_shots)
+    expect (refused.exit_code, refused.stdout) == (2, "") and refused.stderr.contains("--lead")
+  })
+}
+
 // Two takes are pinned in turn, for a frame each.
 fn song_of_shots(count: Int) -> Text {
   var song = "fps 24\nlength {count}f\n"

@@ -53,14 +53,21 @@ pub fn edit_table(file: ProjectFile, found: Edit, options: [List<Alternative>]) 
 }
 
 // The same edit in the CMX 3600 format, which video editors import. Takes are synchronized, so a
-// shot's source and record times are the same.
-pub fn edit_decision_list(file: ProjectFile, found: Edit, options: [List<Alternative>]) -> Text {
+// shot's source and record times are the same. They come from `moved`, which has the shots with
+// their lead, while the comments are about the shots on the beats.
+pub fn edit_decision_list(
+  file: ProjectFile,
+  found: Edit,
+  options: [List<Alternative>],
+  moved: [Shot],
+) -> Text {
   proved require is_answer(file.project, found, options)
 
   pins = pinned_spans(file.project)
   var listing = "TITLE: ROUGH CUT\nFCM: NON-DROP FRAME\n"
   for index, shot in found.shots {
-    times = "{file.rate.timecode(shot.span.start)} {file.rate.timecode(shot.span.end)}"
+    span = moved[index].span
+    times = "{file.rate.timecode(span.start)} {file.rate.timecode(span.end)}"
     listing.add("\n{(index + 1).zero_pad(3)}  AX       V     C        {times} {times}\n")
     listing.add("* FROM CLIP NAME: {file.project.takes[shot.source].name}\n")
     listing.add("* ALTERNATIVES: {list_options(file.project, pins, shot, options[index])}\n")
