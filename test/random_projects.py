@@ -8,6 +8,7 @@ import functools
 import math
 import os
 import random
+import re
 import subprocess
 import sys
 from collections import Counter
@@ -298,6 +299,24 @@ def alternatives(project, shots, index, limit):
     return ", ".join(f"t{source} +{total - cost}" for total, source in swaps[:limit]) or "-"
 
 
+def with_lead(project, shots, options, lead):
+    """Of all the ways to move the cuts that keep the rules, returns the one that moves them most."""
+    ways = {0: []}  # The best way for the shots so far to end at each frame.
+    for (source, _, beat), listed in zip(shots, options):
+        takes = [source, *map(int, re.findall(r"t(\d+) ", listed))]
+        longer = {}
+        for end in [beat] if beat == project.length else range(beat - lead, beat + 1):
+            fitting = [
+                way + [(source, start, end)]
+                for start, way in ways.items()
+                if start < end and all(keeps(project.rules, (take, start, end)) for take in takes)
+            ]
+            if fitting:
+                longer[end] = min(fitting, key=lambda way: sum(start for _, start, _ in way))
+        ways = longer
+    return ways[project.length]
+
+
 def table(project, shots, options):
     """The columns' widths are left to src/main.tests."""
     rows = ["shot time in out take cut footage alternatives"]
@@ -323,29 +342,44 @@ def decision_list(project, shots, options):
     return rows
 
 
+def run(contents, *arguments):
+    command = [os.environ["PROGRAM"], *map(str, arguments)]
+    result = subprocess.run(command, input=contents.encode(), capture_output=True)
+    rows = [" ".join(row.split()) for row in result.stdout.decode().splitlines()]
+    return (result.returncode, rows, result.stderr.decode())
+
+
 def check(seed, is_paced):
-    """Returns what kind of case it was."""
+    """Runs a project without a lead and with one. Returns what kinds of case it was."""
     rng = random.Random(seed)
     project = Project(rng, is_paced)
     limit, is_edl = rng.choice([0, 1, 2, 3, 100]), rng.random() < 0.25
     contents = "\n".join(project.lines) + rng.choice(["", "\n"])
-    command = [os.environ["PROGRAM"], "-a", str(limit)] + ["--edl"] * is_edl
-    result = subprocess.run(command, input=contents.encode(), capture_output=True)
-    rows = [" ".join(row.split()) for row in result.stdout.decode().splitlines()]
+    lead = rng.randrange(13)
     if can_keep(project, project.rules):
         shots = cheapest_edit(project)
         options = [alternatives(project, shots, index, limit) for index in range(len(shots))]
         expected = (0, (decision_list if is_edl else table)(project, shots, options), "")
-        kind = "several cuts" if len(shots) >= 3 else "few cuts"
+        moved = with_lead(project, shots, options, lead)
+        expected_with_lead = (0, decision_list(project, moved, options), "")
+        kinds = ["several cuts" if len(shots) >= 3 else "few cuts"]
+        if any(shot[1] - start < lead for shot, (_, start, _) in zip(shots[1:], moved[1:])):
+            kinds.append("a cut held back")
     else:
-        expected, kind = (1, [], conflict_report(project)), "conflict"
-    actual = (result.returncode, rows, result.stderr.decode())
-    assert actual == expected, f"seed {seed}:\n{contents}\nexpected {expected}\nbut got {actual}"
-    return kind
+        expected = expected_with_lead = (1, [], conflict_report(project))
+        kinds = ["conflict"]
+    runs = [(["--edl"] * is_edl, expected), (["--edl", "--lead", lead], expected_with_lead)]
+    for arguments, wanted in runs:
+        actual = run(contents, "-a", limit, *arguments)
+        case = f"seed {seed}, with {arguments}:\n{contents}"
+        assert actual == wanted, f"{case}\nexpected {wanted}\nbut got {actual}"
+    return kinds
 
 
 if __name__ == "__main__":
     first, count = map(int, sys.argv[1:] or [0, 1000])
     for is_paced in [False, True]:
-        kinds = Counter(check(seed, is_paced) for seed in range(first, first + count))
+        seeds = range(first, first + count)
+        kinds = Counter(kind for seed in seeds for kind in check(seed, is_paced))
+        assert kinds.pop("a cut held back") >= count // 20, kinds
         assert len(kinds) == 3 and min(kinds.values()) >= count // 10, kinds
