@@ -1,8 +1,10 @@
 #!/usr/bin/env python3
 """Runs the built program on a hundred takes of a four-minute song, checks what it prints a frame at
-a time, and compares its cost with that of a plain search. Then it does so again with a pace."""
+a time, and compares its cost with that of a plain search. Then it does so again with a pace. The
+CMX list of each edit is checked with the longest lead."""
 import os
 import random
+import re
 import subprocess
 
 FRAMINGS = ["wide", "full", "medium", "close", "detail"]
@@ -112,8 +114,8 @@ class Shoot:
         return min(ending[-1])
 
 
-def run(lines):
-    command = [os.environ["PROGRAM"]]
+def run(lines, *options):
+    command = [os.environ["PROGRAM"], *options]
     return subprocess.run(command, input="\n".join(lines), capture_output=True, text=True)
 
 
@@ -138,6 +140,33 @@ def check_edit(shoot):
             assert shoot.price(swapped) == cost + int(extra), row
 
 
+def read_list(shoot, lead):
+    """Returns the first frame, the end and the comments of each shot in the CMX list."""
+
+    def frame(timecode):
+        hours, minutes, seconds, frames = map(int, timecode.split(":"))
+        return ((hours * 60 + minutes) * 60 + seconds) * FPS + frames
+
+    result = run(shoot.lines, "--edl", "--lead", str(lead))
+    assert (result.returncode, result.stderr) == (0, "")
+    events = re.findall(r" C +(\S+) (\S+) \1 \2\n(.*\n.*)", result.stdout)
+    return [(frame(start), frame(end), comments) for start, end, comments in events]
+
+
+def check_lead(shoot):
+    on_beats, moved = read_list(shoot, 0), read_list(shoot, 12)
+    assert [f for start, end, _ in moved for f in range(start, end)] == list(range(shoot.length))
+    assert [comments for _, _, comments in moved] == [comments for _, _, comments in on_beats]
+
+    # Most cuts get the whole lead, and the rules hold some back.
+    leads = [before[0] - after[0] for before, after in zip(on_beats[1:], moved[1:])]
+    assert all(0 <= lead <= 12 for lead in leads) and len(leads) / 2 < leads.count(12) < len(leads)
+
+    for start, end, comments in moved:
+        for take in map(int, re.findall(r" t(\d+)", comments)):
+            assert shoot.fits(take, start, end) and all(shoot.allowed[take][start:end]), comments
+
+
 def check_conflict(shoot):
     """Spoils every take at one frame, which takes a line for each of them to explain."""
     blackout = [f"unusable t{take} 5800f 5801f" for take in range(len(shoot.looks))]
@@ -150,6 +179,8 @@ def check_conflict(shoot):
 if __name__ == "__main__":
     full_size = Shoot(take_count=100, seconds=240)
     check_edit(full_size)
+    check_lead(full_size)
     check_conflict(full_size)
     full_size.set_pace()
     check_edit(full_size)
+    check_lead(full_size)

@@ -44,6 +44,12 @@ def check(rng, shot_count):
     assert listed.stderr == expected, f"with {shot_count} shots, it said {listed.stderr!r}"
     assert run(contents).stderr == ""
 
+    # These shots are shorter than the lead, and none of them may be lost to it.
+    moved = run(contents, "--edl", "--lead", "12")
+    times = re.findall(r" C +(\S+) (\S+) ", moved.stdout)
+    assert len(times) == shot_count and all(start < end for start, end in times)
+    assert moved.stderr == expected
+
 
 if __name__ == "__main__":
     rng = random.Random(1)
