@@ -108,6 +108,9 @@ the first cut stays on its beat, since `roof` is pinned until then. To free it, 
 - A shot whose one cut is held back may need its other cut held back too, to keep its length.
 - The alternatives in the list have to fit the moved shots as well. With `-a 0`, only the chosen takes count.
 
+For the shoots above, a lead adds too little time to measure. A list of 12,000 shots with as many rules, which
+held every cut back, took 2 s.
+
 ## The project file
 [examples/rooftop.txt](examples/rooftop.txt) is a small one. Begin with `fps` and `length`, and declare
 a take before naming it. A word that starts with `#` begins a comment.
@@ -159,6 +162,9 @@ never stops with an internal error, or that it finishes.
 - Swapping in an alternative gives an edit that keeps every rule, and adds just the price that's given,
   which is never below 0. The cheapest come first. Apart from the takes of the shots before and after,
   a valid swap is only left out if the list is full of ones that cost no more.
+- With a lead, the shots have the same takes in the same order, and every frame is in exactly one. No cut
+  is after its beat, or more than the lead before it. Every shot keeps all of your lines, with its own take
+  or with any alternative that's listed, and no other way to do all that has any cut sooner.
 - A take's marks come out of their packing as they went in.
 - The code that reads a time such as `83.25` or `1:23.25` rounds it exactly, however many digits it has.
   Which way each kind of line asks it to round is only tested.
@@ -170,12 +176,13 @@ so if it went wrong, the program would stop and print none.
 - The shots are in order, every frame is in exactly one, cuts are on beats, no unusable frame is shown,
   pins hold, no shot is shorter than its minimum or longer than its longest, none breaks a section's
   pace, two in a row are never of the same take, and the shots add up to that lowest cost. The check
-  (src/validity.stet) accepts just those edits. Following the search's trail back to them isn't proved.
+  (src/validity.stet) accepts just those edits, and sees them before a lead moves their cuts. Following
+  the search's trail back to them isn't proved.
 - No edit keeps all of a conflict's lines. Deciding which lines to leave out of it isn't proved.
 
 **Only tested.** [test/random_projects.py](test/random_projects.py) compares all that's printed for 2,000
-random files, half of them paced, with a model that shares no code with the program, and the tests in src/
-try the edges.
+random files, half of them paced, with a model that shares no code with the program. Each is run with a lead
+and without, and the tests in src/ try the edges.
 - A valid file gets an answer, and doesn't stop the program.
 - A conflict among thousands of takes is explained in seconds at most, however its lines are laid out
   ([test/big_conflicts.py](test/big_conflicts.py)). With a pace, that's tested for 300 takes, which get
@@ -186,6 +193,7 @@ try the edges.
   shortcut for `at` lines, which works out most of their times itself, reads what the general code does.
 - The song's length, as a beat or a pin's end, gives the same edit as `end`. A stretch that starts once
   the song is over changes nothing, and one that starts any earlier counts.
+- Reading `--lead`, and writing the moved shots' frames as timecodes.
 - Printing: the table and its `cut` and `footage` columns, `(pinned)`, and the text and number of each
   line of a conflict, and the warning about a long list ([test/long_lists.py](test/long_lists.py)). The
   CMX list hasn't been tried in a video editor.

@@ -1,9 +1,61 @@
 // Moves the cuts of an edit ahead of their beats, as far as the director's rules let them go.
+part proofs/lead
+
 import ./alternatives { Alternative }
 import ./project { Frame, Project, Rule, Shot, Span }
+import ./validity { covers_every_frame_once, keeps_rules, lets, runs_in_order }
+
+pub const max_lead = 12
 
 // How many frames before its beat a cut should fall.
-pub type Lead = Int where 0 <= it <= 12
+pub type Lead = Int where 0 <= it <= max_lead
+
+// `moved` has the same takes as `shots`, no cut is after its beat or more than `lead` frames before
+// it, and each shot keeps every rule with its own take or with any of its alternatives.
+pub spec fn is_led(
+  project: Project,
+  shots: [Shot],
+  options: [List<Alternative>],
+  lead: Int,
+  moved: [Shot],
+) -> Bool {
+  moved.size == shots.size
+    and options.size == shots.size
+    and runs_in_order(project, moved)
+    and every index, shot in moved {
+      shot.source == shots[index].source
+        and shots[index].span.start - lead <= shot.span.start <= shots[index].span.start
+        and keeps_rules(project, shot)
+        and every option in options[index] {
+          keeps_rules(project, Shot { source: option.source, span: shot.span })
+        }
+    }
+}
+
+// The harm that a lead could do: a frame that goes black or is shown twice, a spoiled frame that
+// comes on screen, or a pinned take that leaves it.
+pub proof fn no_frame_is_harmed(
+  project: Project,
+  shots: [Shot],
+  options: [List<Alternative>],
+  lead: Int,
+  moved: [Shot],
+  frame: Frame,
+) {
+  require is_led(project, shots, options, lead, moved), frame < project.length()
+  claim covers_every_frame_once(project, moved)
+  claim any shot in moved {
+    shot.span.start <= frame < shot.span.end and every rule in project.rules {
+      match rule {
+        :unusable(source, span) if span.start <= frame < span.end => shot.source != source
+        :pin(source, span) if span.start <= frame < span.end => shot.source == source
+        else => true
+      }
+    }
+  }
+
+  validity.covers_if_in_order(project, moved)
+}
 
 // Returns the same shots with each cut up to `lead` frames sooner. `options` has the alternatives
 // for each shot, which have to fit its new frames too.
@@ -16,6 +68,16 @@ pub fn ahead_of_beats(
   options: [List<Alternative>],
   lead: Lead,
 ) -> List<Shot> {
+  proved require is_led(project, shots, options, 0, shots)
+  claim is_led(project, shots, options, lead, result)
+
+  // A cut is only held back if it has to be, wherever the other cuts go.
+  claim every other: List<Shot> {
+    if is_led(project, shots, options, lead, other) {
+      every index, shot in result { shot.span.start <= other[index].span.start }
+    }
+  }
+
   if lead == 0 { return copy shots }
 
   // Shot n runs from edge n to edge n + 1. No cut can come before the song does.
@@ -24,8 +86,30 @@ pub fn ahead_of_beats(
 
   var at = 0
   while at < shots.size {
+    invariant 0 <= at <= shots.size, edges.size == shots.size + 1
+    invariant edges[0] == 0, edges[shots.size] == project.length()
+    invariant every i in 0..shots.size {
+      shots[i].span.start - lead <= edges[i] <= shots[i].span.start
+    }
+
+    invariant every i in 0..at {
+      fits(project.rules, shots[i], options[i], edges[i], edges[i + 1])
+    }
+
+    invariant every other: List<Shot> {
+      if is_led(project, shots, options, lead, other) { are_no_later(edges, other) }
+    }
+
     takes = takes_for(shots[at], options[at])
     (start, end) = earliest_edges(project.rules, takes, edges[at], edges[at + 1])
+    prove every other: List<Shot> {
+      if is_led(project, shots, options, lead, other) {
+        start <= other[at].span.start and end <= other[at].span.end
+      }
+    } by {
+      all_fit_if_led(project, shots, options, lead, other, at, takes)
+    }
+
     if start > edges[at] {
       // That makes the shot before this one longer, so it's looked at again.
       edges[at] = start
@@ -44,6 +128,8 @@ pub fn ahead_of_beats(
 
 // The takes that the list names for a shot.
 fn takes_for(shot: Shot, options: [Alternative]) -> Set<Size> {
+  claim are_takes_for(shot, options, result)
+
   var takes = Set.of(options.map(option => option.source))
   takes.add(shot.source)
   takes
@@ -52,6 +138,15 @@ fn takes_for(shot: Shot, options: [Alternative]) -> Set<Size> {
 // Returns `start` and `end` if each of the takes may run between them. Otherwise at least one comes
 // back later, but no later than it has to be.
 fn earliest_edges(rules: [Rule], takes: Set<Size>, start: Frame, end: Frame) -> (Int, Int) {
+  proved require not takes.is_empty()
+  claim result.0 >= start, result.1 >= end
+  claim if result == (start, end) { all_fit(rules, takes, start, end) }
+  claim every later: Span {
+    if later.start >= start and later.end >= end and all_fit(rules, takes, later.start, later.end) {
+      result.0 <= later.start and result.1 <= later.end
+    }
+  }
+
   if end <= start { return (start, start + 1) }
 
   span = Span { start, end }

@@ -2,6 +2,7 @@
 import unicode
 import ./alternatives { Alternative, is_swap, swap_price }
 import ./availability { do_clash }
+import ./lead { is_led, max_lead }
 import ./plain_search { is_unbeaten }
 import ./prices { edit_price }
 import ./pricing { entry_cost, footage_cost }
@@ -62,6 +63,7 @@ pub fn edit_decision_list(
   moved: [Shot],
 ) -> Text {
   proved require is_answer(file.project, found, options)
+  proved require is_led(file.project, found.shots, options, max_lead, moved)
 
   pins = pinned_spans(file.project)
   var listing = "TITLE: ROUGH CUT\nFCM: NON-DROP FRAME\n"

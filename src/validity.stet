@@ -23,7 +23,7 @@ pub spec fn runs_in_order(project: Project, shots: [Shot]) -> Bool {
 
 spec fn has_frame(span: Span, frame: Int) -> Bool { span.start <= frame < span.end }
 
-spec fn covers_every_frame_once(project: Project, shots: [Shot]) -> Bool {
+pub spec fn covers_every_frame_once(project: Project, shots: [Shot]) -> Bool {
   length = project.boundaries[project.boundaries.size - 1]
   every frame: Int {
     shots.count(shot => has_frame(shot.span, frame)) == if 0 <= frame < length { 1 } else { 0 }
