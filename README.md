@@ -149,35 +149,36 @@ Each frame costs 10 minus its rating. A cut compares the frame before it with th
 | `leap` | 60 | 5000 | each step in size beyond two, so once from wide to close |
 
 ## What's proved, and what's tested
-The proofs start from the project as it was read, in frames, and end at the edit or the conflict that's
-handed over for printing. They're about the runs that give an answer: nothing proves that the program
+The proofs start from the project as it was read, in frames, and end at the shots or the conflict, before
+they're printed. Of the reading, only the arithmetic on times is proved. None of the printing is, not even
+the CMX list's timecodes. The proofs are about the runs that give an answer: nothing proves that the program
 never stops with an internal error, or that it finishes.
 
-**Proved, for every project,** with `max-shot` and `pace` lines or without.
+**Proved, for every project,** with `max-shot` and `pace` lines or without. An edit here has its cuts on the
+beats, and every price is for that edit, before any lead.
 - No edit that keeps your rules is cheaper, and the cost equals that of a plain search by dynamic
   programming (src/plain_search.stet). The prices are those above, stated a frame at a time in
-  src/prices.stet. That covers the vector loops, in bytes and in wider lanes, for any number of takes.
+  src/prices.stet. That covers the vector code, for any number of takes.
 - A conflict is reported only when there's no edit. Without any one of its lines, some edit keeps the
   others.
-- Swapping in an alternative gives an edit that keeps every rule, and adds just the price that's given,
+- Swapping in one alternative gives an edit that keeps every rule, and adds just the price that's given,
   which is never below 0. The cheapest come first. Apart from the takes of the shots before and after,
   a valid swap is only left out if the list is full of ones that cost no more.
-- With a lead, the shots have the same takes in the same order, and every frame is in exactly one. No cut
-  is after its beat, or more than the lead before it. Every shot keeps all of your lines, with its own take
-  or with any alternative that's listed, and no other way to do all that has any cut sooner.
-- A take's marks come out of their packing as they went in.
-- The code that reads a time such as `83.25` or `1:23.25` rounds it exactly, however many digits it has.
-  Which way each kind of line asks it to round is only tested.
-- The code that compares two such times does so exactly. When a line is compared with the song's length,
-  and what it then means, are only tested, as are times and lengths that are given in frames.
+- A lead keeps the same takes in the same order, and every frame in exactly one shot. Each shot still keeps
+  your rules, and so does each of its listed alternatives.
+- No cut is after its beat, or more than the lead before it. Within that, each cut is as early as your rules
+  and the listed alternatives allow, which may be on the beat. That the lead is the N you gave is only tested.
+- Once an `at` line has been read, its time, rating, framing and subject are stored without loss.
+- A time such as `83.25` or `1:23.25` is rounded to a frame exactly, and two such times are compared exactly,
+  however many digits they have. That leaves out most `at` lines, whose times are read by a shortcut.
 
 **Checked on every run, by checks that are proved.** The code that finds these answers isn't all proved,
 so if it went wrong, the program would stop and print none.
 - The shots are in order, every frame is in exactly one, cuts are on beats, no unusable frame is shown,
   pins hold, no shot is shorter than its minimum or longer than its longest, none breaks a section's
   pace, two in a row are never of the same take, and the shots add up to that lowest cost. The check
-  (src/validity.stet) accepts just those edits, and sees them before a lead moves their cuts. Following
-  the search's trail back to them isn't proved.
+  (src/validity.stet) accepts every edit that keeps your rules and no other, and sees it before a lead moves
+  its cuts. Working out the shots from the lowest cost isn't proved.
 - No edit keeps all of a conflict's lines. Deciding which lines to leave out of it isn't proved.
 
 **Only tested.** [test/random_projects.py](test/random_projects.py) compares all that's printed for 2,000
@@ -189,11 +190,13 @@ and without, and the tests in src/ try the edges.
   an edit or a conflict within half a second.
 - Among equally cheap edits or alternatives, and among several conflicts, the one chosen is a plain
   version's.
-- Reading the file: what each line means, which way its times are rounded, and what's refused. The
-  shortcut for `at` lines, which works out most of their times itself, reads what the general code does.
+- Reading the file: the frame rate, what each line means, which way its times are rounded, and what's
+  refused. The shortcut for `at` lines reads what the general code does.
 - The song's length, as a beat or a pin's end, gives the same edit as `end`. A stretch that starts once
   the song is over changes nothing, and one that starts any earlier counts.
-- Reading `--lead`, and writing the moved shots' frames as timecodes.
+- Reading `--lead` and `-a`.
+- Writing frames as timecodes. They're known to be wrong at a frame rate that's just above a whole number,
+  such as `3001/100` ([REVIEWS.md](REVIEWS.md)).
 - Printing: the table and its `cut` and `footage` columns, `(pinned)`, and the text and number of each
   line of a conflict, and the warning about a long list ([test/long_lists.py](test/long_lists.py)). The
   CMX list hasn't been tried in a video editor.
