@@ -63,3 +63,47 @@ Each of these follows README.md or NOTES.md, but could hurt. Takes `a` and `b` a
 - Odd values of `--lead` and `-a`, songs of 2^40 frames, lists around 999 shots, odd names, other encodings
   and line endings, input a byte at a time, a link, the same file twice, its own output as input, and a full
   or closed output.
+
+## 2027-01-09, a second look, at 28860d4
+I looked where the review above didn't, and found no new bug. Its bug at `fps 3001/100` is still there.
+
+### For the owner to decide
+Takes `a` and `b` are the two above. The numbers go on from that list.
+
+8. **An unusable stretch that ends on a beat can keep its take out until the next beat.** With `fps 23.976`,
+   `length 60`, `beats 10 20 30 40 50` and `unusable a 0 30`, the better take comes in at 0:39.998, with no
+   warning. At 24 it comes in at 0:30. The beat is frame 719, and the stretch grows outward to 720. For the same
+   reason, `pin b 0 10` with `unusable b 10 end` is a conflict. That follows NOTES.md, but a beat's own time is
+   the natural thing to write. Should a stretch's edge that's written as a beat's time mean that beat?
+9. **In a long set with a `pace` line for every bar, a conflict can take minutes.** This one took 3 to 4 minutes:
+
+       { echo fps 24; echo length 3600; echo beats $(seq 0.5 0.5 3600); echo min-shot 2
+         for t in a b c; do echo take $t; echo at 0 rating 9 framing wide subject 50 50; done
+         for s in $(seq 0 2 3598); do echo pace $s $((s + 2)) 0 2; done
+         echo pin a 3595 3597; } | roughcut
+
+   Without the pin, it gets an edit in 0.08 s. The same conflict takes 0.09 s in a song of 5 minutes, 0.7 s in 10
+   and 25 s in 30. I don't count it as a bug, since SPEC.md is about one song, and it took lines that force
+   every shot's length. One `pace 0 end 0 2` is answered at once, and paces that vary by the bar in a second.
+   It's a bug if whole concerts are meant to work.
+10. **`--lead` is slow on a long list with very many rules.** For 90 minutes, 12,638 shots and 300,000 `unusable`
+    lines, `--lead 2` took 37 s, and `--edl` alone 0.4 s. For a song with 167,000 lines, it's 0.5 s against 0.1 s.
+11. **A comment can swallow a rule, with no warning.** If a file's last line has a comment and no newline, then
+    README.md's `(cat FILE; echo 'pin singer 7 9') | roughcut` gives an edit without the pin. A rule is also
+    lost after a comment that ends in a lone carriage return, or in U+2028, which some editors show as a new line.
+12. **A take that starts late may be out of sync in the CMX list.** README.md says to write `unusable a 0 4` for
+    it, and the list then asks for its source from `00:00:04:00`. If the clip's own timecode starts at zero,
+    that's 4 s off. NOTES.md has the assumption, README.md doesn't, and no line gives a take an offset.
+
+### What I tried
+- 9,000 projects against a plain search of my own, for the cost and for which edit wins a tie. They had up to
+  400 beats, or up to 2,049 takes, on each side of the counts where the vector code changes. Four more had about
+  65,536 takes.
+- 900 of those again under valgrind, which has no AVX-512. They printed the same, with no memory error.
+- 60,000 timed projects with a `pace` or a pin for every bar, a beat on every frame, `unusable` lines by the
+  frame, songs of up to 90 minutes, or up to 5,000 takes. None panicked. One ran past a minute, for 4 minutes in
+  all, and led to point 9. A five-minute song with 300 takes took 13 s at worst, with 166,000 `unusable` lines.
+- 600 files with thousands of `at` lines, in many spacings and among long runs of blank lines and comments.
+  A fault or a conflict that I planted always got the right line numbers.
+- A comment line of 64 MB, pipes that don't block, a terminal, input that fails partway, a closed input, odd file
+  names, repeated flags, and takes named in Chinese or by emoji.
