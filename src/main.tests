@@ -107,6 +107,30 @@ fn cmx_list(events: [(Str, Str, Str)]) -> CommandResult {
   CommandResult { stdout }
 }
 
+// A song with two takes, of which `a` is the better. The first of `lines` is line 8.
+fn two_takes(fps: Str, length: Str, beats: Str, lines: Str) -> Text {
+  """
+    fps {fps}
+    length {length}
+    beats {beats}
+    take a
+    at 0 rating 9 framing wide subject 50 50
+    take b
+    at 0 rating 8 framing medium subject 50 50
+    {lines}
+    """
+}
+
+test "a timecode's second has the nearest whole number of frames, and a half goes up"
+    with scenarios {
+  with_tool(() => {
+    expect run_command("--edl", input: two_takes("3001/100", "4:00", "3:00", "unusable a 3:01 end"))
+      == cmx_list([("00:00:00:00 00:03:00:02", "a", "-"), ("00:03:00:02 00:04:00:03", "b", "-")])
+    expect run_command("--edl", input: two_takes("25/2", "8", "4", "unusable a 5 end"))
+      == cmx_list([("00:00:00:00 00:00:03:11", "a", "-"), ("00:00:03:11 00:00:07:09", "b", "-")])
+  })
+}
+
 const three_shots = """
   fps 24
   length 9
