@@ -268,8 +268,17 @@ pub fn FrameRate.clock(self, frame: Frame) -> Text {
 
 // Names a frame in non-drop timecode, which counts 29.97 frames a second as 30.
 pub fn FrameRate.timecode(self, frame: Frame) -> Text {
+  @timecode_parts(frame).map(part => part.zero_pad(2)).join(":")
+}
+
+// Returns the hours, the minutes, the seconds and the frames.
+fn FrameRate.timecode_parts(self, frame: Frame) -> [Int; 4] {
+  // A video editor that reads them at the nearest whole rate finds this frame.
+  spec whole_rate = rounded(@frames, @seconds, :nearest)
+  claim (3600 * result[0] + 60 * result[1] + result[2]) * whole_rate + result[3] == frame
+  claim 0 <= result[0], 0 <= result[1] < 60, 0 <= result[2] < 60, 0 <= result[3] < whole_rate
+
   nominal = @frames.ceil_div(@seconds)
   seconds = frame / nominal
-  parts = [seconds / 3600, seconds / 60 % 60, seconds % 60, frame % nominal]
-  parts.map(part => part.zero_pad(2)).join(":")
+  [seconds / 3600, seconds / 60 % 60, seconds % 60, frame % nominal]
 }

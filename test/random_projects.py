@@ -23,6 +23,8 @@ RATES = {
     "29.97": Fraction(30000, 1001),
     "59.94": Fraction(60000, 1001),
     "25/2": Fraction(25, 2),
+    "49/4": Fraction(49, 4),
+    "3001/100": Fraction(3001, 100),
 }
 USUAL_PENALTIES = {"cut": 20, "jump": 200, "leap": 60, "shift": 1}
 
@@ -331,7 +333,7 @@ def table(project, shots, options):
 
 def decision_list(project, shots, options):
     def timecode(frame):
-        seconds, frames = divmod(frame, math.ceil(project.rate))
+        seconds, frames = divmod(frame, nearest(project.rate))
         return f"{seconds // 3600:02}:{seconds // 60 % 60:02}:{seconds % 60:02}:{frames:02}"
 
     rows = ["TITLE: ROUGH CUT", "FCM: NON-DROP FRAME"]
