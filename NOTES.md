@@ -30,6 +30,7 @@
     were such lines, and no slower.
 11. `--lead` changes only the times in the CMX list. Without it, or with `--lead 0`, I get what I got
     before there was a lead, and without it no slower.
+12. Read at the nearest whole rate, each timecode names its frame.
 
 ## Other rules
 - `at` times go to the nearest frame, as do beats, pins and sections before the song's length, and a tie
@@ -56,8 +57,7 @@
   the take that's declared first wins, and then the longer shot.
 - An alternative's price assumes that no other shot is swapped.
 - If a project has several conflicts, one is reported at a time.
-- The CMX list uses non-drop timecode, and puts the song's first frame at 00:00:00:00 in the edit and in
-  every take.
+- The CMX list puts the song's first frame at 00:00:00:00 in the edit and in every take.
 - With `--lead`, each cut is as early as it can be in any list that keeps my rules. If a shot is shorter
   than the lead, the cut out of it may come before the beat of the cut into it.
 - `--lead 0` is refused without `--edl`, like any other lead.

@@ -22,9 +22,13 @@ can have none, and it then shows `-`.
 
 `-a N` offers up to N alternatives, and `--edl` writes a CMX 3600 list for a video editor in place of
 the table. The format allows 999 shots, so a longer list is written with a warning on standard error,
-and the exit code is still 0. Timecodes outgrow the format above 100 frames a second, or past 24 hours,
-and there's no warning about that. `--lead N` moves the list's cuts
-[ahead of the beat](#cutting-ahead-of-the-beat). With no file, it reads standard input.
+and the exit code is still 0. `--lead N` moves the list's cuts [ahead of the beat](#cutting-ahead-of-the-beat).
+
+The list uses non-drop timecode. A timecode's second has the whole number of frames that's nearest to the
+frame rate, and a half goes up, so it has 30 at `29.97` and at `3001/100`, and 13 at `25/2`. Timecodes outgrow
+the format above 100 frames to a second, or past 24 hours, and there's no warning about that.
+
+With no file, it reads standard input.
 
     $ (cat examples/rooftop.txt; echo 'pin singer 7 9') | tmp/roughcut
     roughcut: no edit that cuts on the beats can keep all of these lines:
@@ -150,8 +154,8 @@ Each frame costs 10 minus its rating. A cut compares the frame before it with th
 
 ## What's proved, and what's tested
 The proofs start from the project as it was read, in frames, and end at the shots or the conflict, before
-they're printed. Of the reading, only the arithmetic on times is proved. None of the printing is, not even
-the CMX list's timecodes. The proofs are about the runs that give an answer: nothing proves that the program
+they're printed. Of the reading, only the arithmetic on times is proved, and of the printing, only the
+arithmetic on timecodes. The proofs are about the runs that give an answer: nothing proves that the program
 never stops with an internal error, or that it finishes.
 
 **Proved, for every project,** with `max-shot` and `pace` lines or without. An edit here has its cuts on the
@@ -171,6 +175,7 @@ beats, and every price is for that edit, before any lead.
 - Once an `at` line has been read, its time, rating, framing and subject are stored without loss.
 - A time such as `83.25` or `1:23.25` is rounded to a frame exactly, and two such times are compared exactly,
   however many digits they have. That leaves out most `at` lines, whose times are read by a shortcut.
+- Read at the nearest whole rate, a timecode's hours, minutes, seconds and frames name its frame.
 
 **Checked on every run, by checks that are proved.** The code that finds these answers isn't all proved,
 so if it went wrong, the program would stop and print none.
@@ -195,8 +200,7 @@ and without, and the tests in src/ try the edges.
 - The song's length, as a beat or a pin's end, gives the same edit as `end`. A stretch that starts once
   the song is over changes nothing, and one that starts any earlier counts.
 - Reading `--lead` and `-a`.
-- Writing frames as timecodes. They're known to be wrong at a frame rate that's just above a whole number,
-  such as `3001/100` ([REVIEWS.md](REVIEWS.md)).
+- Writing a timecode's four numbers as text, and which frames the list gives timecodes for.
 - Printing: the table and its `cut` and `footage` columns, `(pinned)`, and the text and number of each
   line of a conflict, and the warning about a long list ([test/long_lists.py](test/long_lists.py)). The
   CMX list hasn't been tried in a video editor.

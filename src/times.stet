@@ -266,7 +266,7 @@ pub fn FrameRate.clock(self, frame: Frame) -> Text {
   "{ms / 60_000}:{(ms / 1000 % 60).zero_pad(2)}.{(ms % 1000).zero_pad(3)}"
 }
 
-// Names a frame in non-drop timecode, which counts 29.97 frames a second as 30.
+// Names a frame in non-drop timecode, which counts 29.97 or 30.01 frames a second as 30.
 pub fn FrameRate.timecode(self, frame: Frame) -> Text {
   @timecode_parts(frame).map(part => part.zero_pad(2)).join(":")
 }
@@ -278,7 +278,7 @@ fn FrameRate.timecode_parts(self, frame: Frame) -> [Int; 4] {
   claim (3600 * result[0] + 60 * result[1] + result[2]) * whole_rate + result[3] == frame
   claim 0 <= result[0], 0 <= result[1] < 60, 0 <= result[2] < 60, 0 <= result[3] < whole_rate
 
-  nominal = @frames.ceil_div(@seconds)
+  nominal = (2 * @frames + @seconds) / (2 * @seconds)
   seconds = frame / nominal
   [seconds / 3600, seconds / 60 % 60, seconds % 60, frame % nominal]
 }
