@@ -567,6 +567,28 @@ test "a pace whose shortest is above its longest is refused" with scenarios {
   })
 }
 
+test "a comment that runs on past a line break is refused" with scenarios {
+  line = each("# boom\runusable a 0 2\n", "at 1 rating 7 # soft\u{2028}pin b 0 2\n")
+  with_tool(() => {
+    expect run_command("", input: two_takes("24", "4", "2", line))
+      == refusal(2, "line 8: this comment has text after a line break that isn't a newline")
+  })
+}
+
+test "a Windows file may have comments, and line breaks at their ends" with scenarios {
+  input = two_takes("24", "4", "2", "# boom\u{2028} \nunusable a 1.005 1.01 # flash\n")
+  stdout = """
+    shot      time  in  out  take  cut  footage  alternatives
+       1  0:00.000   0   48  b       0       96  -
+       2  0:02.000  48   96  a      20       48  -
+    2 shots, 96 frames, cost 164
+
+    """
+  with_tool(() => {
+    expect run_command("", input: input.replace("\n", "\r\n")) == CommandResult { stdout }
+  })
+}
+
 test "input that can't be used is refused" with scenarios {
   with_tool(() => {
     expect run_command("x") == refusal(2, "\"x\": no such file or folder")
