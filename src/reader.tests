@@ -258,6 +258,55 @@ test "a byte order mark is dropped, but only at the start of the file" {
   expect fault(opening + "\u{feff}take b").starts_with("6: `\u{feff}take` isn't one of")
 }
 
+// An editor may start a new line at any of these.
+const editors_breaks: [Str] = ["\r", "\u{b}", "\u{c}", "\u{85}", "\u{2028}", "\u{2029}"]
+
+// Apart from the first two, these are text. Some are next to a break in Unicode, or end in its
+// byte.
+const comment_pieces: [Str] = [
+  " ",
+  "\t",
+  "pin a 0 1",
+  "#",
+  "\u{e}",
+  "\u{84}",
+  "\u{a0}",
+  "Å",
+  "è",
+  "é",
+  "\u{2027}",
+  "\u{202a}",
+]
+
+test "a comment is refused just if an editor may show some of it as another line" (seed: u32) {
+  code = each("", "  ", "at 1 rating 7 ", "at 1 rating 7\r", "pin a 0 1\t", "beats 2\u{c}")
+  var rng = random.new(seed), comment = "#" + "-".repeat(rng.below(3) * rng.below(50))
+  for _ in 0..rng.below(6) {
+    pieces = [editors_breaks, comment_pieces[..2], comment_pieces][rng.below(3)]
+    comment.add(pieces[rng.below(pieces.size)])
+  }
+
+  var shown = copy comment
+  for line_break in editors_breaks { shown = shown.replace(line_break, "\n") }
+  has_other_line = shown.lines()[1..].any(line => not line.is_blank())
+
+  // With the padding, the shortcut for `at` lines sees the line first.
+  for ending in ["", "\n{padding}"] {
+    if has_other_line {
+      expect fault(opening + code + comment + ending).starts_with("6: this comment")
+    } else {
+      expect unpacked(with_lines(code + comment + ending)) == unpacked(with_lines(code))
+    }
+  }
+}
+
+test "only a comment's own line breaks count" {
+  expect fault(opening + "take cam#1\r# note\nat 0 rating 1\rframing wide subject 1 2")
+    == "no fault"
+  expect fault(opening + "take cam#1 # note\rx").starts_with("6: this comment")
+  expect fault("\u{feff}# note\r" + opening).starts_with("1: this comment")
+}
+
 // Each list begins with `usual` choices that are valid.
 fn pick(edit rng: random.Rng, usual: Int, choices: [Str]) -> Text {
   choices[rng.below(if rng.chance(0.02) { choices.size } else { usual })]
