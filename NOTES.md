@@ -31,11 +31,14 @@
 11. `--lead` changes only the times in the CMX list. Without it, or with `--lead 0`, I get what I got
     before there was a lead, and without it no slower.
 12. Read at the nearest whole rate, each timecode names its frame.
+13. A comment never swallows what my editor shows as the next line. Such a file is refused.
 
 ## Other rules
 - `at` times go to the nearest frame, as do beats, pins and sections before the song's length, and a tie
   goes to the later one. The song's length and every limit on a shot's length round up. An unusable
   stretch grows outward to whole frames.
+- After a line break in a comment, a second `#` is text, and so is any space but the plain one, such as a
+  no-break space. If the words before that comment have a fault too, theirs is the one that's reported.
 - Beats may be in any order, and two on the same frame count as one.
 - An unusable stretch or an `at` may lie after the song's end.
 - FROM and TO are compared after they're rounded, and TO has to be later. So a pin or a section that

@@ -117,7 +117,11 @@ held every cut back, took 2 s.
 
 ## The project file
 [examples/rooftop.txt](examples/rooftop.txt) is a small one. Begin with `fps` and `length`, and declare
-a take before naming it. A word that starts with `#` begins a comment.
+a take before naming it. A word that starts with `#` begins a comment, which runs to the next newline.
+
+An editor may also start a new line at a lone carriage return, a vertical tab, a form feed, U+0085, U+2028 or
+U+2029. So a comment that has text after one of those is refused. Spaces, tabs and more of those characters
+aren't text, so Windows files work.
 
 | Line | Meaning |
 |-|-|

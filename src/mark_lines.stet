@@ -222,13 +222,17 @@ inline fn Shape.read(self, window: [u8], in_line: u64) -> (Bool, Numbers) {
 
 // Returns a line's shape, which may be a new one, and stores its numbers.
 fn Scanner.look_up(edit self, text: [u8], line: Size) -> ShapeIndex {
+  written = text[@starts[line]..@starts[line + 1] - 1]
+
+  // Such a line never has a shape, and a file may have a comment on every line.
+  if written.size >= width or written.has('#') { return 0 }
   loop {
     match @probe(text, line) {
       :found(index) => return index
       :crowded => return 0
       :free(slot) => {
         if @shapes.size == max_shapes { return 0 }
-        shape = Shape.of(text[@starts[line]..@starts[line + 1] - 1]) else return 0
+        shape = Shape.of(written) else return 0
         @slots[slot] = u16(@shapes.size)
         @shapes.push(shape)
       }

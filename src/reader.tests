@@ -288,7 +288,7 @@ test "a comment is refused just if an editor may show some of it as another line
 
   var shown = copy comment
   for line_break in editors_breaks { shown = shown.replace(line_break, "\n") }
-  has_other_line = shown.lines()[1..].any(line => not line.is_blank())
+  has_other_line = shown.lines()[1..].any(line => not line.trim().is_empty())
 
   // With the padding, the shortcut for `at` lines sees the line first.
   for ending in ["", "\n{padding}"] {
