@@ -28,12 +28,13 @@ The list uses non-drop timecode. A timecode's second has the whole number of fra
 frame rate, and a half goes up, so it has 30 at `29.97` and at `3001/100`, and 13 at `25/2`. Timecodes outgrow
 the format above 100 frames to a second, or past 24 hours, and there's no warning about that.
 
-With no file, it reads standard input.
+With no file, it reads standard input. To append a line, put a bare `echo` first, as here. Otherwise, if the
+file ends in a comment with no newline, your line becomes part of that comment, and is lost with no warning.
 
-    $ (cat examples/rooftop.txt; echo 'pin singer 7 9') | tmp/roughcut
+    $ (cat examples/rooftop.txt; echo; echo 'pin singer 7 9') | tmp/roughcut
     roughcut: no edit that cuts on the beats can keep all of these lines:
       line 22: unusable singer 6.2 7.4 (148f to 178f)
-      line 25: pin singer 7 9 (168f to 216f)
+      line 26: pin singer 7 9 (168f to 216f)
 
 Removing any one of the lines settles that conflict. The exit code is 1 for a conflict, 2 for bad input
 and 3 if the list couldn't be written.
@@ -55,7 +56,7 @@ can take half a second, and the most tangled ones that were tried take about 3 s
 Left alone, a good take plays for as long as it stays good. `max-shot` limits that, and `pace` gives a
 section its own shortest and longest shots. Here the second half of the song is faster than the first.
 
-    $ (cat examples/rooftop.txt; echo 'pace 0 8 2 4'; echo 'pace 8 end 1.5 2') | tmp/roughcut
+    $ (cat examples/rooftop.txt; echo; echo 'pace 0 8 2 4'; echo 'pace 8 end 1.5 2') | tmp/roughcut
     shot      time   in  out  take    cut  footage  alternatives
        1  0:00.000    0   48  roof      0      144  (pinned)
        2  0:02.000   48  144  singer   97       96  singer-2 +104, drums +534
