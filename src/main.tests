@@ -224,8 +224,9 @@ test "rules that aren't in its way leave a lead whole" with scenarios {
 }
 
 test "the example of a lead in README.md, where a pin holds the first cut back" with scenarios {
+  stderr = "roughcut: warning: the cut into shot 2 got 0f of its 2f lead\n"
   with_tool(() => {
-    expect run_command("--edl --lead 2 -a 1 rooftop.txt") == cmx_list([
+    listed = cmx_list([
       ("00:00:00:00 00:00:02:00", "roof", "(pinned)"),
       ("00:00:02:00 00:00:05:22", "singer", "singer-2 +104"),
       ("00:00:05:22 00:00:07:10", "band", "drums +138"),
@@ -233,6 +234,45 @@ test "the example of a lead in README.md, where a pin holds the first cut back" 
       ("00:00:08:22 00:00:11:22", "drums", "band +124"),
       ("00:00:11:22 00:00:16:00", "roof", "singer-2 +201"),
     ])
+    expect run_command("--edl --lead 2 -a 1 rooftop.txt") == CommandResult { ..listed, stderr }
+  })
+}
+
+test "a lead that moves no cut leaves the list as it was, and warns of each" with scenarios {
+  input = two_takes("24", "12", "2 4 6 8 10", "max-shot 2")
+  stderr = """
+    roughcut: warning: the cut into shot 2 got 0f of its 2f lead
+    roughcut: warning: the cut into shot 3 got 0f of its 2f lead
+    roughcut: warning: the cut into shot 4 got 0f of its 2f lead
+    roughcut: warning: the cut into shot 5 got 0f of its 2f lead
+    roughcut: warning: the cut into shot 6 got 0f of its 2f lead
+
+    """
+  with_tool(() => {
+    on_beats = cmx_list([
+      ("00:00:00:00 00:00:02:00", "b", "-"),
+      ("00:00:02:00 00:00:04:00", "a", "-"),
+      ("00:00:04:00 00:00:06:00", "b", "-"),
+      ("00:00:06:00 00:00:08:00", "a", "-"),
+      ("00:00:08:00 00:00:10:00", "b", "-"),
+      ("00:00:10:00 00:00:12:00", "a", "-"),
+    ])
+    expect run_command("--edl", input: input) == on_beats
+    expect run_command("--edl --lead 2", input: input) == CommandResult { ..on_beats, stderr }
+  })
+}
+
+test "a cut that gets part of its lead has a warning, and one that gets it all has none"
+    with scenarios {
+  input = two_takes("24", "6", "2 4", "unusable a 2 95f\nunusable b 5 end")
+  stderr = "roughcut: warning: the cut into shot 3 got 1f of its 3f lead\n"
+  with_tool(() => {
+    listed = cmx_list([
+      ("00:00:00:00 00:00:01:21", "a", "-"),
+      ("00:00:01:21 00:00:03:23", "b", "-"),
+      ("00:00:03:23 00:00:06:00", "a", "-"),
+    ])
+    expect run_command("--edl --lead 3", input: input) == CommandResult { ..listed, stderr }
   })
 }
 
