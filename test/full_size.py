@@ -6,6 +6,10 @@ import os
 import random
 import re
 import subprocess
+import sys
+
+sys.dont_write_bytecode = True
+from random_projects import lead_warnings
 
 FRAMINGS = ["wide", "full", "medium", "close", "detail"]
 FPS = 25
@@ -141,20 +145,23 @@ def check_edit(shoot):
 
 
 def read_list(shoot, lead):
-    """Returns the first frame, the end and the comments of each shot in the CMX list."""
+    """Returns the first frame, the end and the comments of each shot in the CMX list, and then the
+    warnings."""
 
     def frame(timecode):
         hours, minutes, seconds, frames = map(int, timecode.split(":"))
         return ((hours * 60 + minutes) * 60 + seconds) * FPS + frames
 
     result = run(shoot.lines, "--edl", "--lead", str(lead))
-    assert (result.returncode, result.stderr) == (0, "")
+    assert result.returncode == 0, result.stderr
     events = re.findall(r" C +(\S+) (\S+) \1 \2\n(.*\n.*)", result.stdout)
-    return [(frame(start), frame(end), comments) for start, end, comments in events]
+    return [(frame(start), frame(end), comments) for start, end, comments in events], result.stderr
 
 
 def check_lead(shoot):
-    on_beats, moved = read_list(shoot, 0), read_list(shoot, 12)
+    (on_beats, no_warnings), (moved, warnings) = read_list(shoot, 0), read_list(shoot, 12)
+    assert no_warnings == ""
+    assert warnings == lead_warnings([shot[0] for shot in on_beats], [shot[0] for shot in moved], 12)
     assert [f for start, end, _ in moved for f in range(start, end)] == list(range(shoot.length))
     assert [comments for _, _, comments in moved] == [comments for _, _, comments in on_beats]
 

@@ -1,10 +1,15 @@
 #!/usr/bin/env python3
 """Runs the built program on edits of many sizes, and checks that it warns just when it has written
-an event number that doesn't fit in the three columns that CMX 3600 has for it."""
+an event number that doesn't fit in the three columns that CMX 3600 has for it. Warnings about a
+lead come after that one."""
 import os
 import random
 import re
 import subprocess
+import sys
+
+sys.dont_write_bytecode = True
+from random_projects import lead_warnings
 
 
 def song(rng, shot_count):
@@ -30,6 +35,11 @@ def run(contents, *options):
     return result
 
 
+def first_frames(listing):
+    parts = re.findall(r" C +(\d+):(\d+):(\d+):(\d+) ", listing)
+    return [((int(h) * 60 + int(m)) * 60 + int(s)) * 24 + int(f) for h, m, s, f in parts]
+
+
 def check(rng, shot_count):
     contents = song(rng, shot_count)
     listed = run(contents, "--edl")
@@ -48,7 +58,8 @@ def check(rng, shot_count):
     moved = run(contents, "--edl", "--lead", "12")
     times = re.findall(r" C +(\S+) (\S+) ", moved.stdout)
     assert len(times) == shot_count and all(start < end for start, end in times)
-    assert moved.stderr == expected
+    warnings = lead_warnings(first_frames(listed.stdout), first_frames(moved.stdout), 12)
+    assert moved.stderr == expected + warnings
 
 
 if __name__ == "__main__":

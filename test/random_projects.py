@@ -319,6 +319,15 @@ def with_lead(project, shots, options, lead):
     return ways[project.length]
 
 
+def lead_warnings(on_beats, moved, lead):
+    """Takes the first frame of each shot, before the lead and after it."""
+    return "".join(
+        f"roughcut: warning: the cut into shot {number} got {beat - cut}f of its {lead}f lead\n"
+        for number, (beat, cut) in enumerate(zip(on_beats[1:], moved[1:]), start=2)
+        if cut != beat - lead
+    )
+
+
 def table(project, shots, options):
     """The columns' widths are left to src/main.tests."""
     rows = ["shot time in out take cut footage alternatives"]
@@ -363,9 +372,10 @@ def check(seed, is_paced):
         options = [alternatives(project, shots, index, limit) for index in range(len(shots))]
         expected = (0, (decision_list if is_edl else table)(project, shots, options), "")
         moved = with_lead(project, shots, options, lead)
-        expected_with_lead = (0, decision_list(project, moved, options), "")
+        warnings = lead_warnings([shot[1] for shot in shots], [shot[1] for shot in moved], lead)
+        expected_with_lead = (0, decision_list(project, moved, options), warnings)
         kinds = ["several cuts" if len(shots) >= 3 else "few cuts"]
-        if any(shot[1] - start < lead for shot, (_, start, _) in zip(shots[1:], moved[1:])):
+        if warnings:
             kinds.append("a cut held back")
     else:
         expected = expected_with_lead = (1, [], conflict_report(project))

@@ -36,7 +36,17 @@ expect_exit 1 "$PROGRAM" clash
 expect_text err 'line 9: pin a 3 4'
 test ! -s out
 
+# A warning about a lead follows the list, and is left out if the list couldn't be written.
+echo 'pin a 0 2' | cat project - > held
+expect_exit 0 sh -c '"$PROGRAM" --edl --lead 2 held 2>&1'
+tail -n 1 out > last
+expect_text last 'roughcut: warning: the cut into shot 2 got 0f of its 2f lead'
+
 if [ -w /dev/full ]; then
+  expect_exit 3 sh -c '"$PROGRAM" --edl --lead 2 held > /dev/full'
+  test "$(wc -l < err)" -eq 1
+  expect_exit 0 sh -c '"$PROGRAM" --edl --lead 2 held 2> /dev/full'
+
   expect_exit 3 sh -c '"$PROGRAM" project > /dev/full'
   expect_text err 'the edit list is incomplete'
 fi
