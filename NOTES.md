@@ -1,13 +1,7 @@
 # Notes
 
 ## Open questions
-- **Should a cut get its whole `--lead` even if that breaks one of my rules?** Here it doesn't. The ticket
-  moves every cut by N frames, but that could show an unusable frame, leave a pin early, make a shot too
-  short or too long, or leave it no frames. Rules 1 to 4 come first, so such a cut moves only as far as
-  they let it, which may be not at all. Nothing is printed about that.
-- **Should an alternative hold a cut back too?** Here it does, since the list keeps its comments and rule 7
-  has to hold for them. So `-a` can change a cut's lead, and with `-a 0` only the chosen takes count. The
-  other way to keep rule 7 is to leave that alternative out of the list.
+None.
 
 ## Rules that must always hold
 1. Every frame of my song is in exactly one shot, and every cut is on one of my beats. With `--lead N`,
@@ -28,10 +22,11 @@
    `end`.
 10. A project with no `max-shot` or `pace` line gets the edit or the conflict that it got before there
     were such lines, and no slower.
-11. `--lead` changes only the times in the CMX list. Without it, or with `--lead 0`, I get what I got
-    before there was a lead, and without it no slower.
+11. `--lead` changes only the times in the CMX list, and adds its warnings. Without it, or with `--lead 0`,
+    I get what I got before there was a lead, and without it no slower.
 12. Read at the nearest whole rate, each timecode names its frame.
 13. A comment never swallows what my editor shows as the next line. Such a file is refused.
+14. I'm told of every cut that gets less than its lead, and of no other.
 
 ## Other rules
 - `at` times go to the nearest frame, as do beats, pins and sections before the song's length, and a tie
@@ -64,6 +59,7 @@
 - With `--lead`, each cut is as early as it can be in any list that keeps my rules. If a shot is shorter
   than the lead, the cut out of it may come before the beat of the cut into it.
 - `--lead 0` is refused without `--edl`, like any other lead.
-- Past 999 shots, the list's event numbers get more digits. The warning comes after the list, and not
-  at all if the list couldn't be written.
+- Past 999 shots, the list's event numbers get more digits.
+- Warnings come after the list, and not at all if the list couldn't be written. A shot's number in a
+  lead's warning has no commas.
 - A time can't be more than 2^40 frames, and a frame rate's terms can't be more than a million.

@@ -97,16 +97,18 @@ before its beat, where N is from 0 to 12 at any frame rate. Source and record ti
 list still runs from the song's first frame to its end. The takes, the comments and the prices are those of
 the edit on the beats. Any other N is refused, and so is `--lead` without `--edl`.
 
-    $ tmp/roughcut --edl --lead 2 -a 1 examples/rooftop.txt | grep AX
+    $ tmp/roughcut --edl --lead 2 -a 1 examples/rooftop.txt 2>&1 | grep -e AX -e warning
     001  AX       V     C        00:00:00:00 00:00:02:00 00:00:00:00 00:00:02:00
     002  AX       V     C        00:00:02:00 00:00:05:22 00:00:02:00 00:00:05:22
     003  AX       V     C        00:00:05:22 00:00:07:10 00:00:05:22 00:00:07:10
     004  AX       V     C        00:00:07:10 00:00:08:22 00:00:07:10 00:00:08:22
     005  AX       V     C        00:00:08:22 00:00:11:22 00:00:08:22 00:00:11:22
     006  AX       V     C        00:00:11:22 00:00:16:00 00:00:11:22 00:00:16:00
+    roughcut: warning: the cut into shot 2 got 0f of its 2f lead
 
-Your rules come first, so a cut moves only as far as they let it, and nothing is printed about that. Here
-the first cut stays on its beat, since `roof` is pinned until then. To free it, end the pin two frames sooner.
+Your rules come first, so a cut moves only as far as they let it. Each cut that gets less than its whole lead
+has a warning on standard error, after the list and any warning about its length, and the exit code is still 0.
+Here the first cut stays on its beat, since `roof` is pinned until then. To free it, end the pin two frames sooner.
 - A shot never shows an unusable frame, or one where another take is pinned.
 - Every shot keeps at least a frame, and its `min-shot`, `max-shot` and `pace` lines. So a first shot that's
   at its shortest, or a last one that's at its longest, keeps its cut on the beat.
@@ -177,6 +179,8 @@ beats, and every price is for that edit, before any lead.
   your rules, and so does each of its listed alternatives.
 - No cut is after its beat, or more than the lead before it. Within that, each cut is as early as your rules
   and the listed alternatives allow, which may be on the beat. That the lead is the N you gave is only tested.
+- The cuts that are picked out for a warning are just those that got less than the lead, in order, each with
+  the frames that it got. Printing the warnings is only tested.
 - Once an `at` line has been read, its time, rating, framing and subject are stored without loss.
 - A time such as `83.25` or `1:23.25` is rounded to a frame exactly, and two such times are compared exactly,
   however many digits they have. That leaves out most `at` lines, whose times are read by a shortcut.
@@ -207,8 +211,8 @@ and without, and the tests in src/ try the edges.
 - Reading `--lead` and `-a`.
 - Writing a timecode's four numbers as text, and which frames the list gives timecodes for.
 - Printing: the table and its `cut` and `footage` columns, `(pinned)`, and the text and number of each
-  line of a conflict, and the warning about a long list ([test/long_lists.py](test/long_lists.py)). The
-  CMX list hasn't been tried in a video editor.
+  line of a conflict, and the warnings about a lead or a long list ([test/long_lists.py](test/long_lists.py)).
+  The CMX list hasn't been tried in a video editor.
 
 `stet prove --list-claims` lists the claims. The longer proofs are in src/proofs/, and
 `stet doc FILE --code` prints a source file without its proofs.

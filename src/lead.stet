@@ -126,6 +126,34 @@ pub fn ahead_of_beats(
   })
 }
 
+// The cut into the shot at `index` is only this many frames before its beat.
+pub data HeldCut { index: Size, lead: Int }
+
+// Returns the cuts that got less than the whole lead, in order.
+pub fn held_cuts(shots: [Shot], moved: [Shot], lead: Lead) -> List<HeldCut> {
+  proved require moved.size == shots.size
+  claim every index in 1..shots.size {
+    moved[index].span.start <= shots[index].span.start - lead
+      or any cut in result { cut.index == index }
+  }
+
+  claim every cut in result {
+    1 <= cut.index < shots.size
+      and cut.lead < lead
+      and moved[cut.index].span.start + cut.lead == shots[cut.index].span.start
+  }
+
+  claim every at in 1..result.size { result[at - 1].index < result[at].index }
+
+  var held = List<HeldCut>()
+  for index in 1..shots.size {
+    got = shots[index].span.start - moved[index].span.start
+    if got < lead { held.push(HeldCut { index, lead: got }) }
+  }
+
+  held
+}
+
 // The takes that the list names for a shot.
 fn takes_for(shot: Shot, options: [Alternative]) -> Set<Size> {
   claim are_takes_for(shot, options, result)

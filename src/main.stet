@@ -52,19 +52,23 @@ fn run(options: Options) {
     else fail Failure.conflict(report.conflict(file, clashing_rules(file.project)))
   offered = for_each_shot(file.project, found.shots, options.alternatives)
   proof alternatives.none_is_cheaper(file.project, found.shots, options.alternatives, offered)
-  listing = if options.edl {
-    moved = ahead_of_beats(file.project, found.shots, offered, options.lead else 0)
-    report.edit_decision_list(file, found, offered, moved)
+  (listing, warnings) = if options.edl {
+    wanted = options.lead else 0
+    moved = ahead_of_beats(file.project, found.shots, offered, wanted)
+    (
+      report.edit_decision_list(file, found, offered, moved),
+      report.decision_list_warnings(found, moved, wanted),
+    )
   } else {
-    report.edit_table(file, found, offered)
+    (report.edit_table(file, found, offered), List<Text>())
   }
 
   io.with_stdout(printer => printer(listing)) catch e {
     fail Failure.write_failed("the edit list is incomplete: {e.text()}")
   }
 
-  if options.edl and report.decision_list_warning(found) is some(warning) {
-    io.print_error("roughcut: warning: {warning}")
+  if not warnings.is_empty() {
+    io.print_error(warnings.map(warning => "roughcut: warning: {warning}").join("\n"))
   }
 }
 

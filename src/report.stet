@@ -2,7 +2,7 @@
 import unicode
 import ./alternatives { Alternative, is_swap, swap_price }
 import ./availability { do_clash }
-import ./lead { is_led, max_lead }
+import ./lead { Lead, held_cuts, is_led, max_lead }
 import ./plain_search { is_unbeaten }
 import ./prices { edit_price }
 import ./pricing { entry_cost, footage_cost }
@@ -81,10 +81,23 @@ pub fn edit_decision_list(
 // CMX 3600 has three digits for an event's number.
 const max_events = 999
 
-pub fn decision_list_warning(found: Edit) -> Text? {
-  if found.shots.size <= max_events { return none }
-  count = found.shots.size.with_commas()
-  "the list has {count} shots, and CMX 3600 allows {max_events}, so a video editor may refuse it"
+// `moved` has the shots with as much of the lead as they got.
+pub fn decision_list_warnings(found: Edit, moved: [Shot], lead: Lead) -> List<Text> {
+  proved require moved.size == found.shots.size
+
+  var warnings = List<Text>()
+  if found.shots.size > max_events {
+    count = found.shots.size.with_commas()
+    warnings.push(
+      "the list has {count} shots, and CMX 3600 allows {max_events}, so a video editor may refuse it"
+    )
+  }
+
+  for cut in held_cuts(found.shots, moved, lead) {
+    warnings.push("the cut into shot {cut.index + 1} got {cut.lead}f of its {lead}f lead")
+  }
+
+  warnings
 }
 
 fn pinned_spans(project: Project) -> List<Span> {
