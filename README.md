@@ -91,6 +91,9 @@ The slowest of 950 tangled projects of 300 takes ([test/paced_conflicts.py](test
 best way in is then often from itself, and is priced again. With `penalty jump 0` it takes 40 ms for 300
 takes and 4 s for 5,000. If every take has the same rating too, that's up to 0.2 s and 30 s.
 
+In an hour-long set of three takes with a `pace` line for every bar, a conflict of 900 lines takes 0.4 s. The
+slowest of 80 tangled ones with up to 300 takes ([test/long_sets.py](test/long_sets.py)) took about 2 s.
+
 ## Cutting ahead of the beat
 A cut that's exactly on the beat can feel late. `--edl --lead N` puts each cut in the CMX list N frames
 before its beat, where N is from 0 to 12 at any frame rate. Source and record times move together, and the
@@ -202,6 +205,8 @@ and without, and the tests in src/ try the edges.
 - A conflict among thousands of takes is explained in seconds at most, however its lines are laid out
   ([test/big_conflicts.py](test/big_conflicts.py)). With a pace, that's tested for 300 takes, which get
   an edit or a conflict within half a second.
+- A conflict in an hour-long set, with lines for every bar, is explained in seconds, and one with three
+  takes and a `pace` line for every bar within five ([test/long_sets.py](test/long_sets.py)).
 - Among equally cheap edits or alternatives, and among several conflicts, the one chosen is a plain
   version's.
 - Reading the file: the frame rate, what each line means, which way its times are rounded, and what's

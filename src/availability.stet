@@ -3,7 +3,7 @@ part proofs/availability
 
 import cpu/simd512
 import ./arrivals { Arrival, are_in_order, has_start }
-import ./pacing { Starts, bounds_keep_paces, bounds_move_on, first_paced, last_paced, paced_starts }
+import ./pacing { Pacer, Starts, bounds_keep_paces, bounds_move_on }
 import ./project { Frame, Pace, Project, Rule, Shot, are_rising, max_frame, sets_pace }
 import ./reach { Terms, can_reach, is_keepable, is_reached, no_clash_if_keepable, no_take }
 import ./validity { is_an_edit, is_honored_by, lets }
@@ -68,8 +68,7 @@ pub type Availability {
   pub readonly usable_from: List<Frame>,
 
   pub readonly is_paced: Bool,  // whether there's any maximum or pace
-  pub readonly paces: List<Pace>,
-  paced: Starts,  // where those let a shot start, if it lasts until now
+  pub readonly pacer: Pacer,
 
   pub readonly order: ProofOnly<List<Size>>,
   pub readonly now: ProofOnly<Frame>,
@@ -77,18 +76,18 @@ pub type Availability {
   claim @minimums.size == @usable_from.size, every minimum in @minimums { minimum >= 1 }
   claim has_followed(@rules, @order, @upcoming, @now, @minimums, @usable_from)
   claim @maximums.size == @minimums.size, are_maximums(@rules, @order, @maximums)
-  claim @is_paced == any_sets_pace(@rules, @order), are_paces(@rules, @order, @order.size, @paces)
-  claim @paced.first == first_paced(@paces, @paces.size, @now)
-  claim @paced.last == last_paced(@paces, @paces.size, @now)
+  claim @is_paced == any_sets_pace(@rules, @order),
+    are_paces(@rules, @order, @order.size, @pacer.paces)
+  claim @pacer.now == @now
 
 // The earliest and the latest that a shot of this take may start, if it lasts until now.
 pub spec fn Availability.first_start(self, source: Int) -> Int {
   usable_from = @usable_from.get(source) else return 0
-  max(max(@paced.first, usable_from), @now - (@maximums.get(source) else 0))
+  max(max(@pacer.starts.first, usable_from), @now - (@maximums.get(source) else 0))
 }
 
 pub spec fn Availability.last_start(self, source: Int) -> Int {
-  min(@paced.last, @now - (@minimums.get(source) else 1))
+  min(@pacer.starts.last, @now - (@minimums.get(source) else 1))
 }
 
 // Starts at frame 0. Only the rules in `order` count.
@@ -145,8 +144,7 @@ pub fn Availability.new(take_count: Size, rules: [Rule], order: [Size]) -> Avail
     minimums,
     maximums,
     is_paced,
-    paced: paced_starts(paces, 0),
-    paces,
+    pacer: Pacer(paces),
     usable_from: List.filled(take_count, Frame(0)),
     order: proof_only(order),
     now: proof_only(0),
@@ -167,7 +165,7 @@ pub fn Availability.advance(edit self, end: Frame) {
       and (old self).last_start(source) <= @last_start(source)
   }
 
-  proof bounds_move_on(@paces, @paces.size, @now, end)
+  proof bounds_move_on(@pacer.paces, @pacer.paces.size, @now, end)
   edit usable_from = @usable_from[..]
   rules = @rules
   var upcoming = @upcoming
@@ -187,7 +185,7 @@ pub fn Availability.advance(edit self, end: Frame) {
   }
 
   @upcoming = upcoming
-  @paced = paced_starts(@paces, end)
+  @pacer.advance(end)
   @now = proof_only(end)
 }
 
@@ -196,7 +194,7 @@ pub inline fn Availability.starts_for(self, source: Size, now: Frame) -> Starts 
   proved require now == @now
   claim result.first == @first_start(source), result.last == @last_start(source)
 
-  usable = Starts { ..@paced, first: max(@paced.first, @usable_from[source]) }
+  usable = Starts { ..@pacer.starts, first: max(@pacer.starts.first, @usable_from[source]) }
   usable.narrowed(now, @minimums[source], @maximums[source])
 }
 
@@ -259,7 +257,7 @@ pub fn reachable(
     }
 
     may_play_on = false
-    latest = min(end - shortest, availability.paced.last)
+    latest = min(end - shortest, availability.pacer.starts.last)
     while ripe < reached.size and reached[ripe].frame <= latest { ripe += 1 }
     starts = reached[..ripe]
     proof ripe_are_enough(availability, reached, ripe)
@@ -339,7 +337,7 @@ simd fn Availability.first_with_room(self, latest: Frame, now: Frame, except: In
   simd512.enable()
   size = @usable_from.size
   (usable_from, minimums, maximums) = (@usable_from[..size], @minimums[..size], @maximums[..size])
-  (first, last) = (@paced.first, min(@paced.last, latest))
+  (first, last) = (@pacer.starts.first, min(@pacer.starts.last, latest))
   var found: Int = size, done: Size = 0
   while done < size and found == size {
     invariant every each in 0..min(found, done) { each == except or not @has_room_by(each, latest) }

@@ -9,7 +9,7 @@ import ./availability {
   Availability, all_let, do_clash, has_edit, in_song_order, is_complete, is_in_song_order,
   more_rules_clash, reachable, terms_on,
 }
-import ./pacing { paced_starts }
+import ./pacing { Pacer, Starts }
 import ./project { Frame, Pace, Project, Rule, Span, are_rising, max_frame }
 import ./reach {
   Terms, can_finish, can_reach, fewer_rules_reach, has_shot, is_keepable, is_reached,
@@ -53,6 +53,7 @@ type Inquiry {
   is_needed: List<Bool>,
   by_take: List<List<Size>>,  // each take's unusable stretches and its own limits
   pins: List<Size>,
+  last_dropped: Size,      // the spare rules that the latest search for a needed one went past
   unclear_count: Int = 0,  // the needed rules that took a pass through the whole song
 }
   claim is_in_song_order(@project.rules, @order), is_complete(@project.rules, @order)
@@ -75,7 +76,15 @@ fn Inquiry.new(project: Project) -> Inquiry {
   }
 
   is_needed = List.filled(order.size, false)
-  Inquiry { project, unjudged: order.size, order, is_needed, by_take, pins }
+  Inquiry {
+    project,
+    unjudged: order.size,
+    last_dropped: order.size,
+    order,
+    is_needed,
+    by_take,
+    pins,
+  }
 }
 
 // Returns the needed rules and the first `count` rules, in song order.
@@ -107,17 +116,20 @@ fn Inquiry.can_keep(self, count: Size) -> Bool {
 }
 
 // Finds the fewest unjudged rules that still clash with the needed ones. The last of those is
-// needed too.
+// needed too. Needed rules often come at a steady distance, as with a line for each bar, so this
+// starts by going back as far as it did last time.
 fn Inquiry.find_next_needed(edit self) {
   proved require @is_justified(), can_be_kept(@project, @is_needed, 0, -1)
   claim @is_justified()
 
-  var keepable: Size = 0
+  var keepable: Size = 0, stride = @last_dropped + 1
+  before = @unjudged
   while @unjudged - keepable > 1 {
-    middle = (keepable + @unjudged) / 2
-    if @can_keep(middle) { keepable = middle } else { @unjudged = middle }
+    middle = max((keepable + @unjudged) / 2, @unjudged - stride)
+    if @can_keep(middle) { keepable = middle } else { (@unjudged, stride) = (middle, 2 * stride) }
   }
 
+  @last_dropped = before - @unjudged
   @unjudged -= 1
   @is_needed[@unjudged] = true
   proof verdict_is_justified(old self, self)
@@ -129,6 +141,8 @@ fn Inquiry.judge_in_turn(edit self) {
   proved require @is_justified()
   claim @is_justified()
 
+  // A pace takes a pass of its own, so it's not worth the two that a `Reach` takes.
+  if @project.rules.get(@unjudged - 1) is some(:pace(_)) { return }
   order = @needed_and_first(@unjudged)
   reach = Reach.new(@project, order)
   common = common_lengths(@project.rules, order)
@@ -283,11 +297,13 @@ inline fn Inquiry.add_bars(
 // Under some rules, the boundaries that shots can get to from the start of the song, and those from
 // which they can get to its end.
 data Reach {
-  paces: List<Pace>,
   from_start: List<Arrival>,
-  to_end: List<Arrival>,      // here `only` is the take that has to come next
-  shortfalls: List<Arrival>,  // the boundaries that no more than one take gets to from the start
+  to_end: List<Ending>,      // here `only` is the take that has to come next
+  shortfalls: List<Ending>,  // the boundaries that no more than one take gets to from the start
 }
+
+// A boundary for a shot to end at, and where the paces let that shot start.
+data Ending { arrival: Arrival, paced: Starts }
 
 fn Reach.new(project: Project, order: [Size]) -> Reach {
   proved require is_in_song_order(project.rules, order)
@@ -303,14 +319,42 @@ fn Reach.new(project: Project, order: [Size]) -> Reach {
   from_end = reachable(mirror(project.boundaries, length), backward, may_repeat)
   to_end = mirror_arrivals(from_end, length)
   proof mirrored_arrivals_finish(project, order, terms, from_end, to_end)
-  paces = copy forward.paces
+  pacer = copy forward.pacer
   from_start = reachable(project.boundaries, forward, may_repeat)
-  Reach { paces, shortfalls: shortfalls(project.boundaries, from_start), from_start, to_end }
+  Reach {
+    to_end: endings(to_end, pacer),
+    shortfalls: endings(shortfalls(project.boundaries, from_start), pacer),
+    from_start,
+  }
+}
+
+fn endings(arrivals: [Arrival], take pacer: Pacer) -> List<Ending> {
+  proved require are_in_order(arrivals), pacer.now == 0
+  claim are_endings_in_order(result)
+  claim every end in result {
+    arrivals.has(end.arrival) and keeps_paces(end, old pacer.paces)
+  }
+
+  var found = List<Ending>()
+  found.reserve(arrivals.size)
+  for arrival in arrivals {
+    pacer.advance(arrival.frame)
+    proof pacing.says_what_is_paced(pacer)
+    found.push(Ending { arrival, paced: pacer.starts })
+  }
+
+  found
 }
 
 fn shortfalls(boundaries: [Frame], reached: [Arrival]) -> List<Arrival> {
+  proved require are_rising(boundaries)
+  claim are_in_order(result)
+
   var found = List<Arrival>(), rest = reached
-  for frame in boundaries {
+  for at, frame in boundaries {
+    invariant are_in_order(found),
+      every done in found { at > 0 and done.frame <= boundaries[at - 1] }
+
     if rest is [arrival, ..] and arrival.frame == frame {
       if arrival.only is not none { found.push(arrival) }
       rest = rest[1..]
@@ -328,7 +372,7 @@ type Verdict = needed | spare | unclear
 // other rules set for that take. It's needed if a shot through the stretch joins the start of the
 // song to the end, and spare if no such shot gets anywhere new.
 fn Reach.judge(self, source: Size, stretch: Span, bars: [Span], lengths: Lengths) -> Verdict {
-  proved require are_by_start(bars), are_in_order(@from_start), are_in_order(@to_end)
+  proved require are_by_start(bars), are_in_order(@from_start), are_endings_in_order(@to_end)
   proved require lengths.minimum >= 1
   claim if result is :needed { @has_gap(source, bars, lengths) }
 
@@ -343,8 +387,11 @@ fn Reach.judge(self, source: Size, stretch: Span, bars: [Span], lengths: Lengths
       if (starts.first(), starts.last()) is (some(first), some(last)) {
         soonest = max(first.frame + lengths.minimum, stretch.start + 1)
         latest = min(last.frame + lengths.maximum, free_until)
-        if @has_shot(source, lengths, starts, between(@to_end, soonest, latest)) { return :needed }
-        if @has_shot(source, lengths, starts, between(@shortfalls, soonest, latest)) {
+        if has_shot_to(ending_between(@to_end, soonest, latest), source, lengths, starts) {
+          return :needed
+        }
+
+        if has_shot_to(ending_between(@shortfalls, soonest, latest), source, lengths, starts) {
           verdict = :unclear
         }
       }
@@ -356,25 +403,28 @@ fn Reach.judge(self, source: Size, stretch: Span, bars: [Span], lengths: Lengths
   verdict
 }
 
+fn ending_between(ends: [Ending], first: Int, last: Int) -> [Ending] {
+  claim if are_endings_in_order(ends) {
+    every end in result { end.arrival.frame <= last and ends.has(end) }
+  }
+
+  later = ends[ends.partition_point(end => end.arrival.frame < first)..]
+  later[..later.partition_point(end => end.arrival.frame <= last)]
+}
+
 // Says whether a shot of this take can run from one of `starts` to one of `ends`, where neither has
 // it as its only take. Bars are left to the caller.
-fn Reach.has_shot(
-  self,
-  source: Size,
-  lengths: Lengths,
-  starts: [Arrival],
-  ends: [Arrival],
-) -> Bool {
+fn has_shot_to(ends: [Ending], source: Size, lengths: Lengths, starts: [Arrival]) -> Bool {
   proved require are_in_order(starts), lengths.minimum >= 1
   claim if result {
     any start in starts {
-      any end in ends { @fits(source, lengths, start, end) }
+      any end in ends { fits(source, lengths, start, end) }
     }
   }
 
   ends.any(end => {
-    allowed = paced_starts(@paces, end.frame).narrowed(end.frame, lengths.minimum, lengths.maximum)
-    end.only != source and has_start(starts, source, allowed)
+    allowed = end.paced.narrowed(end.arrival.frame, lengths.minimum, lengths.maximum)
+    end.arrival.only != source and has_start(starts, source, allowed)
   })
 }
 

@@ -163,7 +163,7 @@ proof fn says_if_let(availability: Availability, source: Int, start: Int, end: I
     is_let == (availability.first_start(source) <= start <= availability.last_start(source))
   }
 
-  (rules, order, paces) = (availability.rules, availability.order, availability.paces)
+  (rules, order, paces) = (availability.rules, availability.order, availability.pacer.paces)
   maximum_is_shortest(rules, order, order.size, source)
   bounds_keep_paces(paces, paces.size, start, end)
   bounds_move_on(paces, paces.size, availability.now, end)

@@ -144,23 +144,43 @@ spec fn is_finishing(project: Project, order: [Size], arrival: Arrival) -> Bool 
   }
 }
 
+spec fn keeps_paces(end: Ending, paces: [Pace]) -> Bool {
+  every start in end.paced.first..end.paced.last + 1 {
+    every pace in paces { validity.keeps_pace(pace, start, end.arrival.frame) }
+  }
+}
+
+// The same for the paces among the rules in `order`.
+spec fn is_paced_by(end: Ending, rules: [Rule], order: [Size]) -> Bool {
+  every start in end.paced.first..end.paced.last + 1 {
+    every at in order {
+      rules.get(at) is not some(:pace(pace)) or validity.keeps_pace(pace, start, end.arrival.frame)
+    }
+  }
+}
+
 spec fn Reach.is_within(self, project: Project, order: [Size]) -> Bool {
   are_in_order(@from_start)
-    and are_in_order(@to_end)
-    and (every at in order {
-      project.rules.get(at) is not some(:pace(pace)) or @paces.has(pace)
-    })
+    and are_endings_in_order(@to_end)
     and (every arrival in @from_start { is_reached(terms_of(project, order), arrival) })
-    and every arrival in @to_end { is_finishing(project, order, arrival) }
+    and every end in @to_end {
+      is_finishing(project, order, end.arrival) and is_paced_by(end, project.rules, order)
+    }
+}
+
+spec fn are_endings_in_order(ends: [Ending]) -> Bool {
+  every j in 0..ends.size {
+    every i in 0..j { ends[i].arrival.frame < ends[j].arrival.frame }
+  }
 }
 
 // A shot of this take may lie between these two, and keeps the lengths and the paces.
-spec fn Reach.fits(self, source: Size, lengths: Lengths, start: Arrival, end: Arrival) -> Bool {
+spec fn fits(source: Size, lengths: Lengths, start: Arrival, end: Ending) -> Bool {
   start.only != source
-    and end.only != source
-    and start.frame < end.frame
-    and lengths.minimum <= end.frame - start.frame <= lengths.maximum
-    and every pace in @paces { validity.keeps_pace(pace, start.frame, end.frame) }
+    and end.arrival.only != source
+    and start.frame < end.arrival.frame
+    and lengths.minimum <= end.arrival.frame - start.frame <= lengths.maximum
+    and end.paced.has(start.frame)
 }
 
 spec fn misses_all(bars: [Span], start: Int, end: Int) -> Bool {
@@ -171,7 +191,7 @@ spec fn misses_all(bars: [Span], start: Int, end: Int) -> Bool {
 spec fn Reach.has_gap(self, source: Size, bars: [Span], lengths: Lengths) -> Bool {
   any start in @from_start {
     any end in @to_end {
-      @fits(source, lengths, start, end) and misses_all(bars, start.frame, end.frame)
+      fits(source, lengths, start, end) and misses_all(bars, start.frame, end.arrival.frame)
     }
   }
 }
@@ -192,13 +212,13 @@ proof fn gap_makes_edit(
 
   prove every start in reach.from_start {
     every end in reach.to_end {
-      if reach.fits(source, lengths, start, end) and misses_all(bars, start.frame, end.frame) {
+      if fits(source, lengths, start, end) and misses_all(bars, start.frame, end.arrival.frame) {
         is_keepable(project, fewer)
       }
     }
   } by {
     fewer_rules_reach(project, order, fewer, start.frame, source)
-    runs_join(project, order, fewer, source, Span { start: start.frame, end: end.frame })
+    runs_join(project, order, fewer, source, Span { start: start.frame, end: end.arrival.frame })
   }
 }
 
