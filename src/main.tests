@@ -426,6 +426,13 @@ test "a stretch that starts any earlier spoils the last frame" with scenarios {
   })
 }
 
+test "a stretch that runs backward within a frame is refused" with scenarios {
+  with_tool(() => {
+    expect run_command("", input: two_takes("24", "4", "2", "unusable a 1.01 1.005\n"))
+      == refusal(2, "line 8: TO can't be before FROM")
+  })
+}
+
 test "a stretch or a pin above the song's length is refused" with scenarios {
   input = """
     fps 24
