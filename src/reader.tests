@@ -155,9 +155,17 @@ test "a stretch counts just if it starts before the song's length" {
   (boundaries, _) = meaning(length, "") else panic("the song is valid")
   for from in spellings(484, 516) + [Written { word: "end", hundredths: 8 * end }] {
     (start, is_over) = (from.hundredths / 8, from.hundredths >= length.hundredths)
-    for (to, last) in [("end", end), ("4.96", 62), ("4.97", 63), ("63f", 63), ("20", 250)] {
-      read = meaning(length, "unusable a {from.word} {to}")
-      if is_over and (start < last or to == "end") {
+    for (to, until) in [
+      ("end", 8 * end),
+      ("4.96", 496),
+      ("4.97", 497),
+      ("63f", 504),
+      ("20", 2000),
+    ] {
+      (read, last) = (meaning(length, "unusable a {from.word} {to}"), until.ceil_div(8))
+      if until < from.hundredths and to != "end" {
+        expect read is none
+      } else if is_over and (start < last or to == "end") {
         expect read == (boundaries, [])
       } else if start < last {
         expect read == (boundaries, [:unusable(0, span(start, last))])
@@ -166,6 +174,29 @@ test "a stretch counts just if it starts before the song's length" {
       }
     }
   }
+}
+
+// These times run from two frames before the song's end to two frames after it.
+test "no line may run backward, however its times are written" {
+  (length, from) = (Written { word: "5", hundredths: 500 }, each(spellings(488, 520)))
+  for to in spellings(488, 520) {
+    times = "{from.word} {to.word}"
+    if to.hundredths < from.hundredths {
+      for line in ["unusable a {times}", "pin a {times}", "pace {times} 1 2"] {
+        expect meaning(length, line) is none
+      }
+    } else {
+      // Any other stretch only has to touch a frame.
+      is_empty = from.hundredths == to.hundredths and to.hundredths % 8 == 0
+      expect (meaning(length, "unusable a {times}") is none) == is_empty
+    }
+  }
+}
+
+test "a stretch's times are compared by all of their digits" {
+  (sooner, later) = ("1.01", "0:01.010000000000000000000000001")
+  expect fault(opening + "unusable a {later} {sooner}") == "6: TO can't be before FROM"
+  expect with_lines("unusable a {sooner} {later}").rules == [:unusable(0, span(10, 11))]
 }
 
 test "the song's length is no different from any other time in an `at` or a `min-shot` line" {

@@ -149,7 +149,10 @@ class Project:
             last = start + 1 + rng.randrange(self.gap)
             rounding = self.as_beat if is_pin else math.ceil
             is_late = last >= self.length and rng.random() < 0.5
-            end_word, end = self.time_near_end(rounding) if is_late else self.time(last, rounding)
+            end_word, exact_end = self.time_near_end(Fraction) if is_late else self.time(last, Fraction)
+            if exact_end < exact and end_word != "end":
+                return  # It would be refused.
+            end = rounding(exact_end)
             if is_pin and end > self.length:
                 end_word, end = "end", self.length
             line = f"{kind} t{source} {start_word} {end_word}"
