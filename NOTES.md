@@ -27,6 +27,7 @@ None.
 12. Read at the nearest whole rate, each timecode names its frame.
 13. A comment never swallows what my editor shows as the next line. Such a file is refused.
 14. I'm told of every cut that gets less than its lead, and of no other.
+15. A stretch whose TO is before its FROM, exactly as I wrote them, is refused, unless that TO is `end`.
 
 ## Other rules
 - `at` times go to the nearest frame, as do beats, pins and sections before the song's length, and a tie
@@ -37,8 +38,9 @@ None.
 - Beats may be in any order, and two on the same frame count as one.
 - An unusable stretch or an `at` may lie after the song's end.
 - FROM and TO are compared after they're rounded, and TO has to be later. So a pin or a section that
-  starts at the song's length is refused, and an unusable stretch within a frame may be written backward.
-  The one exception is a stretch that starts once the song is over, even at `end`, and runs to `end`.
+  starts at the song's length is refused, and an unusable stretch with equal times spoils the frame that
+  they're inside, or is refused if they're on a frame's edge. The one exception is a stretch that starts
+  once the song is over, even at `end`, and runs to `end`.
 - A `beats`, `pin`, `pace` or `unusable` line above the `length` line is refused.
 - As a limit on a shot, `end` is the song's length, and a conflict shows it in frames. So a SHORTEST that's
   longer than the song is refused if its LONGEST is `end`.

@@ -150,7 +150,8 @@ whole percents of the picture, from the left and from the top.
 A song seldom ends on a whole frame, so times are compared with its length exactly as both are written.
 A beat, or either end of a pin or a section, that's at or after the length means `end`, and is refused if its nearest
 frame is beyond that. An unusable stretch that starts at or after the length keeps nothing out. One
-that starts any earlier, however slightly, spoils the last frame if it reaches that far.
+that starts any earlier, however slightly, spoils the last frame if it reaches that far. A stretch whose
+TO is before its FROM, however slightly, is refused, even after the song's end, unless that TO is `end`.
 
 ## Prices
 Each frame costs 10 minus its rating. A cut compares the frame before it with the frame after it.
@@ -212,7 +213,8 @@ and without, and the tests in src/ try the edges.
 - Reading the file: the frame rate, what each line means, which way its times are rounded, and what's
   refused. The shortcut for `at` lines reads what the general code does.
 - The song's length, as a beat or a pin's end, gives the same edit as `end`. A stretch that starts once
-  the song is over changes nothing, and one that starts any earlier counts.
+  the song is over changes nothing, and one that starts any earlier counts. One that runs backward is refused.
+- A comment is refused just if it has text after a line break.
 - Reading `--lead` and `-a`.
 - Writing a timecode's four numbers as text, and which frames the list gives timecodes for.
 - Printing: the table and its `cut` and `footage` columns, `(pinned)`, and the text and number of each

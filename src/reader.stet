@@ -2,7 +2,7 @@
 import ./mark_lines { Scanner }
 import ./marks { Cue, Marks }
 import ./project { Frame, Framing, Look, Mark, Pace, Penalties, Project, Rule, Span, Take }
-import ./times { FrameRate, Rounding, Seconds }
+import ./times { FrameRate, Rounding, Seconds, is_backward }
 
 pub data ProjectFile { project: Project, rate: FrameRate, rule_lines: RuleLines }
 
@@ -317,6 +317,13 @@ fn Reader.add_unusable(edit self, source: Size, from: Str, to: Str) {
   is_over = start >= @song_end() or @falls_short(from, start)
   if is_over and to == "end" { return }
   spoiled = span(start, @time(to, :up))
+
+  // Rounding outward only hides the order of two times that are inside the same frame, and so are
+  // both in seconds.
+  if spoiled.length() == 1 and is_backward(from, to) {
+    fail BadLine { message: "TO can't be before FROM" }
+  }
+
   if not is_over { @rules.push(:unusable(source, spoiled)) }
 }
 

@@ -260,6 +260,30 @@ pub fn Seconds.is_before(self, other: Seconds) -> Bool {
   if @whole == other.whole { @fraction < other.fraction } else { @whole < other.whole }
 }
 
+// Says whether these are both times such as 83.25 or 1:23.25, and `to` is the earlier.
+pub fn is_backward(from: Str, to: Str) -> Bool {
+  claim result
+    == (seconds_named(from) is some(start)
+      and seconds_named(to) is some(end)
+      and is_less(end, start))
+
+  if short_seconds(from) is some(start) and short_seconds(to) is some(end) {
+    proof ticks_name_the_time(from, start)
+    proof ticks_name_the_time(to, end)
+    proof equals_sort_alike(ratio_of_ticks(end), ratio_of_ticks(start), to, from)
+    return end < start
+  }
+
+  (some(start), some(end)) = (Seconds.parse(from), Seconds.parse(to)) else return false
+  proof equals_sort_alike(
+    ratio_of(end.whole, end.fraction),
+    ratio_of(start.whole, start.fraction),
+    to,
+    from,
+  )
+  end.is_before(start)
+}
+
 // Says when a frame starts, to the nearest millisecond, as in 1:23.250.
 pub fn FrameRate.clock(self, frame: Frame) -> Text {
   ms = frame.mul_div(1000 * @seconds, @frames, :half_up) else panic("a frame is a second at most")
