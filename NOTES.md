@@ -57,7 +57,7 @@ None.
   the take that's declared first wins, and then the longer shot.
 - An alternative's price assumes that no other shot is swapped.
 - If a project has several conflicts, one is reported at a time.
-- The CMX list puts the song's first frame at 00:00:00:00 in the edit and in every take.
+- The CMX list puts the song's first frame at 00:00:00:00 in the edit.
 - With `--lead`, each cut is as early as it can be in any list that keeps my rules. If a shot is shorter
   than the lead, the cut out of it may come before the beat of the cut into it.
 - `--lead 0` is refused without `--edl`, like any other lead.

@@ -28,6 +28,9 @@ The list uses non-drop timecode. A timecode's second has the whole number of fra
 frame rate, and a half goes up, so it has 30 at `29.97` and at `3001/100`, and 13 at `25/2`. Timecodes outgrow
 the format above 100 frames to a second, or past 24 hours, and there's no warning about that.
 
+The list assumes that every take's timecode is zero at the song's first frame, even if the take starts late.
+A clip whose own timecode starts anywhere else will be out of sync until you set it to match.
+
 With no file, it reads standard input. To append a line, put a bare `echo` first, as here. Otherwise, if the
 file ends in a comment with no newline, your line becomes part of that comment, and is lost with no warning.
 
@@ -118,6 +121,9 @@ Here the first cut stays on its beat, since `roof` is pinned until then. To free
 - A shot whose one cut is held back may need its other cut held back too, to keep its length.
 - The alternatives in the list have to fit the moved shots as well. With `-a 0`, only the chosen takes count.
 
+A lead shows frames that weren't priced. If the incoming take is rated 0 until the beat, you see those frames at
+no extra cost, so mark them `unusable` to keep them out.
+
 For the shoots above, a lead adds too little time to measure. A list of 12,000 shots with as many rules, which
 held every cut back, took 2 s.
 
@@ -152,6 +158,14 @@ A beat, or either end of a pin or a section, that's at or after the length means
 frame is beyond that. An unusable stretch that starts at or after the length keeps nothing out. One
 that starts any earlier, however slightly, spoils the last frame if it reaches that far. A stretch whose
 TO is before its FROM, however slightly, is refused, even after the song's end, unless that TO is `end`.
+
+Beats go to the nearest frame, and other times may round another way, so take care where they meet.
+- A shortest shot that equals the gap between beats may rule that gap out, so leave a frame of slack. At 25
+  frames a second, beats half a second apart are 12 or 13 frames apart, and `min-shot 0.5` asks for 13. Write
+  `min-shot 12f`. The same goes for a pace's SHORTEST.
+- An unusable stretch whose edge is a beat's time may spill over that beat, so write the beat's frame. At
+  `23.976`, a beat at 30 is frame 719, and `unusable a 0 30` runs to 720, which keeps `a` out until the next
+  beat. Write `unusable a 0 719f`.
 
 ## Prices
 Each frame costs 10 minus its rating. A cut compares the frame before it with the frame after it.

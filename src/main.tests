@@ -606,6 +606,24 @@ test "the last shot may not be a frame over its longest, as README.md says" with
   })
 }
 
+test "a minimum that equals the gap between beats needs a frame of slack, as README.md says"
+    with scenarios {
+  input = two_takes("25", "1", "0.5", "unusable a 0 13f\nunusable b 13f end\nmin-shot ")
+  with_tool(() => {
+    expect run_command("", input: input + "0.5").stderr.contains("min-shot 0.5 (13f)")
+    expect run_command("", input: input + "12f").stdout.contains("\n2 shots")
+  })
+}
+
+test "a stretch spills over a beat at its own time, but not at its frame, as README.md says"
+    with scenarios {
+  input = two_takes("23.976", "60", "10 20 30 40 50", "unusable a 0 ")
+  with_tool(() => {
+    expect run_command("", input: input + "30").stdout.contains("0:39.998  959  1439  a")
+    expect run_command("", input: input + "719f").stdout.contains("0:29.988  719  1439  a")
+  })
+}
+
 test "a pace whose shortest is above its longest is refused" with scenarios {
   input =
     "fps 24\nlength 8\nbeats 4\ntake a\nat 0 rating 9 framing wide subject 50 50\npace 0 4 3 2\n"
