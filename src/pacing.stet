@@ -75,11 +75,8 @@ fn Queue.first_start(
   proved require earlier == first_paced(paces, paces.size, now), @has_longest(paces, earlier, now)
   claim result == first_paced(paces, paces.size, end), @has_longest(paces, result, end)
 
-  proof bounds_move_on(paces, paces.size, now, end)
   proof bounds_are_tightest(paces, paces.size, end)
   while paces.get(@count) is some(pace) and pace.span.start < end {
-    invariant @has_longest(paces, earlier, end)
-
     @heap.push(pace, has_lower_longest)
     @count += 1
   }
@@ -93,7 +90,6 @@ fn Queue.first_start(
     @heap.pop(has_lower_longest)
   }
 
-  proof heap_root_is_minimum(@heap.items(), has_lower_longest)
   first
 }
 
@@ -110,7 +106,6 @@ fn Queue.last_start(
   proved require earlier == last_paced(paces, paces.size, now), @has_shortest(paces, earlier, now)
   claim result == last_paced(paces, paces.size, end), @has_shortest(paces, result, end)
 
-  proof bounds_move_on(paces, paces.size, now, end)
   proof bounds_are_tightest(paces, paces.size, end)
   var last = earlier
   loop {
@@ -160,8 +155,6 @@ pub proof fn bounds_keep_paces(paces: [Pace], count: Int, start: Int, end: Int) 
 pub proof fn says_what_is_paced(pacer: Pacer) {
   claim every start in pacer.starts.first..pacer.starts.last + 1 {
     start < pacer.now and every pace in pacer.paces { keeps_pace(pace, start, pacer.now) }
-  } by {
-    bounds_keep_paces(pacer.paces, pacer.paces.size, start, pacer.now)
   }
 }
 

@@ -267,20 +267,9 @@ pub fn is_backward(from: Str, to: Str) -> Bool {
       and seconds_named(to) is some(end)
       and is_less(end, start))
 
-  if short_seconds(from) is some(start) and short_seconds(to) is some(end) {
-    proof ticks_name_the_time(from, start)
-    proof ticks_name_the_time(to, end)
-    proof equals_sort_alike(ratio_of_ticks(end), ratio_of_ticks(start), to, from)
-    return end < start
-  }
+  if short_seconds(from) is some(start) and short_seconds(to) is some(end) { return end < start }
 
   (some(start), some(end)) = (Seconds.parse(from), Seconds.parse(to)) else return false
-  proof equals_sort_alike(
-    ratio_of(end.whole, end.fraction),
-    ratio_of(start.whole, start.fraction),
-    to,
-    from,
-  )
   end.is_before(start)
 }
 

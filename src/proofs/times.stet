@@ -223,31 +223,3 @@ proof fn times_sort_by_parts(whole: Int, a: [u8], other: Int, b: [u8]) {
     pow10(b.size),
   )
 }
-
-spec fn ratio_of_ticks(ticks: Int) -> Ratio { Ratio { top: ticks, bottom: ticks_per_second } }
-
-spec fn is_named(time: Ratio, text: [u8]) -> Bool {
-  time.bottom > 0 and seconds_named(text) is some(named) and is_equal(time, named)
-}
-
-proof fn ticks_name_the_time(text: [u8], ticks: Ticks) {
-  require are_ticks_of(text, ticks)
-  claim is_named(ratio_of_ticks(ticks), text)
-}
-
-proof fn equals_sort_alike(a: Ratio, b: Ratio, a_text: [u8], b_text: [u8]) {
-  require is_named(a, a_text), is_named(b, b_text)
-  claim seconds_named(a_text) is some(c)
-    and seconds_named(b_text) is some(d)
-    and is_less(a, b) == is_less(c, d)
-
-  if seconds_named(a_text) is some(c) and seconds_named(b_text) is some(d) {
-    equal_is_as_less(a, c, b)
-    equal_is_as_less(b, d, c)
-  }
-}
-
-proof fn equal_is_as_less(a: Ratio, b: Ratio, other: Ratio) {
-  require a.bottom > 0, b.bottom > 0, other.bottom > 0, is_equal(a, b)
-  claim is_less(a, other) == is_less(b, other), is_less(other, a) == is_less(other, b)
-}
