@@ -5,13 +5,12 @@ of the same takes does to find, whatever causes it and however its lines are lai
 Times are the program's own, on the processor, so a busy machine doesn't change them much. The limit
 only has teeth under `stet test --thorough`, which optimizes the program, since without vectors an
 edit is hundreds of times slower. To try more, give the first seed and a count."""
-import os
 import random
-import resource
-import subprocess
 import sys
 
-FRAMINGS = ["wide", "full", "medium", "close", "detail"]
+sys.dont_write_bytecode = True
+from helpers import FRAMINGS, run
+
 TAKES = 5000
 
 # Most take less time than the edit. The slowest that's known takes about 25 times as long.
@@ -76,22 +75,13 @@ def rules(rng, cause, bystanders=BYSTANDERS, take_count=TAKES):
     return lines
 
 
-def run(lines, timeout=None):
-    """Returns the result, and the seconds that it took."""
-    before = resource.getrusage(resource.RUSAGE_CHILDREN)
-    command, contents = [os.environ["PROGRAM"]], "\n".join(lines)
-    result = subprocess.run(command, input=contents, capture_output=True, text=True, timeout=timeout)
-    after = resource.getrusage(resource.RUSAGE_CHILDREN)
-    return result, after.ru_utime + after.ru_stime - before.ru_utime - before.ru_stime
-
-
 def check(seed, takes, edit_seconds):
     """Returns whether the conflict had a line for every take."""
     name = list(CAUSES)[seed % len(CAUSES)]
-    result, seconds = run(takes + rules(random.Random(seed), CAUSES[name]), timeout=60)
-    assert (result.returncode, result.stdout) == (1, ""), f"seed {seed}: {result.stderr}"
-    assert seconds <= MAX_RATIO * edit_seconds, (
-        f"seed {seed} ({name}) took {seconds:.1f} s, and an edit takes {edit_seconds:.2f} s"
+    result = run(takes + rules(random.Random(seed), CAUSES[name]), timeout=60)
+    assert (result.exit_code, result.stdout) == (1, ""), f"seed {seed}: {result.stderr}"
+    assert result.seconds <= MAX_RATIO * edit_seconds, (
+        f"seed {seed} ({name}) took {result.seconds:.1f} s, and an edit takes {edit_seconds:.2f} s"
     )
     return result.stderr.count("\n") > TAKES
 
@@ -99,7 +89,7 @@ def check(seed, takes, edit_seconds):
 if __name__ == "__main__":
     first, count = map(int, sys.argv[1:] or [0, 40])
     takes = footage()
-    edit, edit_seconds = run(takes)
-    assert edit.returncode == 0, edit.stderr
-    long_reports = sum(check(seed, takes, edit_seconds) for seed in range(first, first + count))
+    edit = run(takes)
+    assert edit.exit_code == 0, edit.stderr
+    long_reports = sum(check(seed, takes, edit.seconds) for seed in range(first, first + count))
     assert long_reports >= count // 2, long_reports

@@ -2,16 +2,13 @@
 """Runs the built program on a hundred takes of a four-minute song, checks what it prints a frame at
 a time, and compares its cost with that of a plain search. Then it does so again with a pace. The
 CMX list of each edit is checked with the longest lead."""
-import os
 import random
 import re
-import subprocess
 import sys
 
 sys.dont_write_bytecode = True
-from random_projects import lead_warnings
+from helpers import FRAMINGS, lead_warnings, read_events, run
 
-FRAMINGS = ["wide", "full", "medium", "close", "detail"]
 FPS = 25
 MIN_SHOT = 30
 NEVER = float("inf")
@@ -118,14 +115,9 @@ class Shoot:
         return min(ending[-1])
 
 
-def run(lines, *options):
-    command = [os.environ["PROGRAM"], *options]
-    return subprocess.run(command, input="\n".join(lines), capture_output=True, text=True)
-
-
 def check_edit(shoot):
     result = run(shoot.lines)
-    assert result.returncode == 0, result.stderr
+    assert result.exit_code == 0, result.stderr
     _, *rows, summary = [line.replace(",", "").split() for line in result.stdout.splitlines()]
     shots = [(int(row[4][1:]), int(row[2]), int(row[3])) for row in rows]
     cost = int(summary[-1])
@@ -145,28 +137,21 @@ def check_edit(shoot):
 
 
 def read_list(shoot, lead):
-    """Returns the first frame, the end and the comments of each shot in the CMX list, and then the
-    warnings."""
-
-    def frame(timecode):
-        hours, minutes, seconds, frames = map(int, timecode.split(":"))
-        return ((hours * 60 + minutes) * 60 + seconds) * FPS + frames
-
-    result = run(shoot.lines, "--edl", "--lead", str(lead))
-    assert result.returncode == 0, result.stderr
-    events = re.findall(r" C +(\S+) (\S+) \1 \2\n(.*\n.*)", result.stdout)
-    return [(frame(start), frame(end), comments) for start, end, comments in events], result.stderr
+    """Returns the shots in the CMX list, and the warnings."""
+    result = run(shoot.lines, "--edl", "--lead", lead)
+    assert result.exit_code == 0, result.stderr
+    return read_events(result.stdout, FPS), result.stderr
 
 
 def check_lead(shoot):
     (on_beats, no_warnings), (moved, warnings) = read_list(shoot, 0), read_list(shoot, 12)
     assert no_warnings == ""
-    assert warnings == lead_warnings([shot[0] for shot in on_beats], [shot[0] for shot in moved], 12)
+    assert warnings == lead_warnings([shot.start for shot in on_beats], [shot.start for shot in moved], 12)
     assert [f for start, end, _ in moved for f in range(start, end)] == list(range(shoot.length))
     assert [comments for _, _, comments in moved] == [comments for _, _, comments in on_beats]
 
     # Most cuts get the whole lead, and the rules hold some back.
-    leads = [before[0] - after[0] for before, after in zip(on_beats[1:], moved[1:])]
+    leads = [before.start - after.start for before, after in zip(on_beats[1:], moved[1:])]
     assert all(0 <= lead <= 12 for lead in leads) and len(leads) / 2 < leads.count(12) < len(leads)
 
     for start, end, comments in moved:
@@ -178,7 +163,7 @@ def check_conflict(shoot):
     """Spoils every take at one frame, which takes a line for each of them to explain."""
     blackout = [f"unusable t{take} 5800f 5801f" for take in range(len(shoot.looks))]
     result = run([line for line in shoot.lines if not line.startswith("unusable")] + blackout)
-    assert (result.returncode, result.stdout) == (1, "")
+    assert (result.exit_code, result.stdout) == (1, "")
     reported = [line.split(": ")[1] for line in result.stderr.splitlines()[1:]]
     assert reported == [f"{line} (5800f to 5801f)" for line in blackout]
 

@@ -2,14 +2,14 @@
 """Runs the built program on edits of many sizes, and checks that it warns just when it has written
 an event number that doesn't fit in the three columns that CMX 3600 has for it. Warnings about a
 lead come after that one."""
-import os
 import random
 import re
-import subprocess
 import sys
 
 sys.dont_write_bytecode = True
-from random_projects import lead_warnings
+from helpers import lead_warnings, read_events, run
+
+FPS = 24
 
 
 def song(rng, shot_count):
@@ -18,31 +18,22 @@ def song(rng, shot_count):
     for _ in range(shot_count):
         starts.append(starts[-1] + rng.randrange(1, 4))
     length = starts.pop()
-    lines = ["fps 24", f"length {length}f", "penalty cut 0", "penalty jump 0"]
+    lines = [f"fps {FPS}", f"length {length}f", "penalty cut 0", "penalty jump 0"]
     lines += [f"beats {frame}f" for frame in range(length)]
     for take in range(2):
         lines.append(f"take t{take}")
         for shot, start in enumerate(starts):
             rating = 10 if shot % 2 == take else 0
             lines.append(f"at {start}f rating {rating} framing wide subject 50 50")
-    return "\n".join(lines)
-
-
-def run(contents, *options):
-    command = [os.environ["PROGRAM"], *options]
-    result = subprocess.run(command, input=contents, capture_output=True, text=True)
-    assert result.returncode == 0, result.stderr
-    return result
-
-
-def first_frames(listing):
-    parts = re.findall(r" C +(\d+):(\d+):(\d+):(\d+) ", listing)
-    return [((int(h) * 60 + int(m)) * 60 + int(s)) * 24 + int(f) for h, m, s, f in parts]
+    return lines
 
 
 def check(rng, shot_count):
-    contents = song(rng, shot_count)
-    listed = run(contents, "--edl")
+    lines = song(rng, shot_count)
+    shown, listed, moved = run(lines), run(lines, "--edl"), run(lines, "--edl", "--lead", 12)
+    for result in [shown, listed, moved]:
+        assert result.exit_code == 0, result.stderr
+
     events = re.findall(r"^(\d+)  AX ", listed.stdout, re.MULTILINE)
     assert events == [f"{n + 1:03}" for n in range(shot_count)]
     assert len(listed.stdout.splitlines()) == 2 + 4 * shot_count
@@ -52,13 +43,12 @@ def check(rng, shot_count):
     )
     expected = warning if any(len(event) > 3 for event in events) else ""
     assert listed.stderr == expected, f"with {shot_count} shots, it said {listed.stderr!r}"
-    assert run(contents).stderr == ""
+    assert shown.stderr == ""
 
     # These shots are shorter than the lead, and none of them may be lost to it.
-    moved = run(contents, "--edl", "--lead", "12")
-    times = re.findall(r" C +(\S+) (\S+) ", moved.stdout)
-    assert len(times) == shot_count and all(start < end for start, end in times)
-    warnings = lead_warnings(first_frames(listed.stdout), first_frames(moved.stdout), 12)
+    before, after = read_events(listed.stdout, FPS), read_events(moved.stdout, FPS)
+    assert len(after) == shot_count and all(shot.start < shot.end for shot in after)
+    warnings = lead_warnings([shot.start for shot in before], [shot.start for shot in after], 12)
     assert moved.stderr == expected + warnings
 
 

@@ -7,7 +7,8 @@ import random
 import sys
 
 sys.dont_write_bytecode = True
-from big_conflicts import rules, run, spoil
+from big_conflicts import rules, spoil
+from helpers import run
 
 SECONDS = 3600
 BARS = range(0, SECONDS, 2)
@@ -68,10 +69,10 @@ def footage(take_count):
 
 def report(lines, case, limit):
     """Returns the lines of the conflict, without their frames, and the seconds that it took."""
-    result, seconds = run(lines, timeout=60)
-    assert (result.returncode, result.stdout) == (1, ""), f"{case}: {result.stderr}"
-    assert seconds <= limit, f"{case} took {seconds:.1f} s"
-    return [row.split(" (")[0].strip() for row in result.stderr.splitlines()[1:]], seconds
+    result = run(lines, timeout=60)
+    assert (result.exit_code, result.stdout) == (1, ""), f"{case}: {result.stderr}"
+    assert result.seconds <= limit, f"{case} took {result.seconds:.1f} s"
+    return [row.split(" (")[0].strip() for row in result.stderr.splitlines()[1:]], result.seconds
 
 
 def check_pin_across_a_bar():

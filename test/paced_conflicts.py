@@ -9,7 +9,8 @@ import sys
 
 sys.dont_write_bytecode = True
 import big_conflicts
-from big_conflicts import footage, rules, run, spoil
+from big_conflicts import footage, rules, spoil
+from helpers import run
 
 TAKES = 300
 MAX_SECONDS = 0.5
@@ -55,12 +56,12 @@ def paced_rules(rng, cause, take_count):
 
 def main(first=0, count=5 * len(CAUSES), take_count=TAKES):
     takes, long_reports, times = footage(take_count), 0, []
-    limit = max(MAX_SECONDS, MAX_RATIO * run(takes)[1])
+    limit = max(MAX_SECONDS, MAX_RATIO * run(takes).seconds)
     for seed in range(first, first + count):
         name = list(CAUSES)[seed % len(CAUSES)]
-        result, seconds = run(takes + paced_rules(random.Random(seed), CAUSES[name], take_count))
-        is_edit = result.stdout != ""
-        assert result.returncode == (0 if is_edit else 1), f"seed {seed}: {result.stderr}"
+        result = run(takes + paced_rules(random.Random(seed), CAUSES[name], take_count))
+        is_edit, seconds = result.stdout != "", result.seconds
+        assert result.exit_code == (0 if is_edit else 1), f"seed {seed}: {result.stderr}"
         assert seconds <= limit or take_count != TAKES, f"seed {seed} ({name}) took {seconds:.1f} s"
         long_reports += result.stderr.count("\n") >= take_count
         times.append(seconds)

@@ -6,15 +6,15 @@ This covers what the proofs stop short of: reading the file, following the edit 
 settling ties, and printing. To try more, give the first seed and a count."""
 import functools
 import math
-import os
 import random
 import re
-import subprocess
 import sys
 from collections import Counter
 from fractions import Fraction
 
-FRAMINGS = ["wide", "full", "medium", "close", "detail"]
+sys.dont_write_bytecode = True
+from helpers import FRAMINGS, lead_warnings, run
+
 RATES = {
     "1": 1,
     "24": 24,
@@ -322,15 +322,6 @@ def with_lead(project, shots, options, lead):
     return ways[project.length]
 
 
-def lead_warnings(on_beats, moved, lead):
-    """Takes the first frame of each shot, before the lead and after it."""
-    return "".join(
-        f"roughcut: warning: the cut into shot {number} got {beat - cut}f of its {lead}f lead\n"
-        for number, (beat, cut) in enumerate(zip(on_beats[1:], moved[1:]), start=2)
-        if cut != beat - lead
-    )
-
-
 def table(project, shots, options):
     """The columns' widths are left to src/main.tests."""
     rows = ["shot time in out take cut footage alternatives"]
@@ -356,13 +347,6 @@ def decision_list(project, shots, options):
     return rows
 
 
-def run(contents, *arguments):
-    command = [os.environ["PROGRAM"], *map(str, arguments)]
-    result = subprocess.run(command, input=contents.encode(), capture_output=True)
-    rows = [" ".join(row.split()) for row in result.stdout.decode().splitlines()]
-    return (result.returncode, rows, result.stderr.decode())
-
-
 def check(seed, is_paced):
     """Runs a project without a lead and with one. Returns what kinds of case it was."""
     rng = random.Random(seed)
@@ -385,7 +369,9 @@ def check(seed, is_paced):
         kinds = ["conflict"]
     runs = [(["--edl"] * is_edl, expected), (["--edl", "--lead", lead], expected_with_lead)]
     for arguments, wanted in runs:
-        actual = run(contents, "-a", limit, *arguments)
+        result = run(contents, "-a", limit, *arguments)
+        rows = [" ".join(row.split()) for row in result.stdout.splitlines()]
+        actual = (result.exit_code, rows, result.stderr)
         case = f"seed {seed}, with {arguments}:\n{contents}"
         assert actual == wanted, f"{case}\nexpected {wanted}\nbut got {actual}"
     return kinds
