@@ -2,24 +2,22 @@
 """Runs the built program on the shoot that bench/load.py times, with 300 takes and with 5,000. The
 digests are of what was printed before the program was tuned, when it priced each cut in 16 bits."""
 import hashlib
-import os
 import sys
 
 sys.dont_write_bytecode = True
-sys.path.insert(0, os.path.join(os.path.dirname(os.path.abspath(__file__)), "..", "bench"))
-import load
+import shoots
 from helpers import run
 
 
 def check(take_count, summary, digest):
-    shoot = load.shoot(take_count) + load.pins(0)
+    shoot = shoots.shoot(take_count) + shoots.pins(0)
     result = run(shoot)
     assert result.exit_code == 0, result.stderr
     assert result.stdout.splitlines()[-1] == summary
     assert hashlib.sha256(result.stdout.encode()).hexdigest().startswith(digest)
 
     # It takes a line about each take to explain a moment when none is usable.
-    result = run(shoot + load.blackout(take_count))
+    result = run(shoot + shoots.blackout(take_count))
     assert (result.exit_code, result.stdout) == (1, "")
     reported = [line.split() for line in result.stderr.splitlines()[1:]]
     spoiled = {words[3] for words in reported if words[2] == "unusable"}
@@ -27,7 +25,7 @@ def check(take_count, summary, digest):
 
     # So it does if every take has a minimum of its own that's too long.
     minimums = "".join(f"min-shot 400 take-{take}\n" for take in range(take_count))
-    result = run(load.shoot(take_count) + minimums, timeout=30)
+    result = run(shoots.shoot(take_count) + minimums, timeout=30)
     assert (result.exit_code, result.stdout) == (1, "")
     reported = [line.split() for line in result.stderr.splitlines()[1:]]
     named = {words[3] if words[2] == "unusable" else words[4] for words in reported}

@@ -7,8 +7,8 @@ import random
 import sys
 
 sys.dont_write_bytecode = True
-from big_conflicts import rules, spoil
 from helpers import run
+from tangles import rules, spoil
 
 SECONDS = 3600
 BARS = range(0, SECONDS, 2)

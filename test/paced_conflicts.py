@@ -8,9 +8,9 @@ import random
 import sys
 
 sys.dont_write_bytecode = True
-import big_conflicts
-from big_conflicts import footage, rules, spoil
+import tangles
 from helpers import run
+from tangles import footage, rules, spoil
 
 TAKES = 300
 MAX_SECONDS = 0.5
@@ -25,7 +25,7 @@ def lengths(take, shortest, longest):
 
 # Each gives one take's lines. Beats are six frames apart.
 CAUSES = {
-    **big_conflicts.CAUSES,
+    **tangles.CAUSES,
     "long blackout": lambda rng, t: [spoil(t, 100, 150)],
     "one take left": lambda rng, t: [spoil(t, rng.uniform(20, 280), 300)] if t else [],
     "short maximum": lambda rng, t: [f"max-shot 0.1 t{t}"],
@@ -37,7 +37,7 @@ CAUSES = {
     "long pin": lambda rng, t: [] if t else ["pin t0 2 290"],
 }
 
-BYSTANDERS = big_conflicts.BYSTANDERS + [
+BYSTANDERS = tangles.BYSTANDERS + [
     (0.5, lambda rng, t: [f"max-shot {rng.uniform(2, 9):.1f} t{t}"]),
     (0.2, lambda rng, t: [f"max-shot {rng.uniform(7, 20):.1f}"]),
 ]
