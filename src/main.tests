@@ -107,26 +107,39 @@ fn cmx_list(events: [(Str, Str, Str)]) -> CommandResult {
   CommandResult { stdout }
 }
 
-// A song with two takes, of which `a` is the better. The first of `lines` is line 8.
-fn two_takes(fps: Str, length: Str, beats: Str, lines: Str) -> Text {
-  """
-    fps {fps}
-    length {length}
-    beats {beats}
-    take a
-    at 0 rating 9 framing wide subject 50 50
-    take b
-    at 0 rating 8 framing medium subject 50 50
-    {lines}
-    """
+// A take's name, and the rating and the framing that it starts with.
+data Footage { name: Str, rating: Int, framing: Str }
+
+const take_a = Footage { name: "a", rating: 9, framing: "wide" }
+const take_b = Footage { name: "b", rating: 8, framing: "medium" }
+const take_c = Footage { name: "c", rating: 6, framing: "full" }
+
+// A project whose subjects are all in the middle of the picture. With the usual two takes, the
+// first of `lines` is line 8.
+fn song(
+  fps: Str,
+  length: Str,
+  beats: Str,
+  lines: Str = "",
+  takes: [Footage] = [take_a, take_b],
+) -> Text {
+  var text = "fps {fps}\nlength {length}\nbeats {beats}\n"
+  for Footage { name, rating, framing } in takes {
+    text.add("take {name}\nat 0 rating {rating} framing {framing} subject 50 50\n")
+  }
+
+  text + lines
 }
+
+// The beats of a song that has one every second.
+fn every_second(length: Int) -> Text { List.filled_by(length - 1, beat => "{beat + 1}").join(" ") }
 
 test "a timecode's second has the nearest whole number of frames, and a half goes up"
     with scenarios {
   with_tool(() => {
-    expect run_command("--edl", input: two_takes("3001/100", "4:00", "3:00", "unusable a 3:01 end"))
+    expect run_command("--edl", input: song("3001/100", "4:00", "3:00", "unusable a 3:01 end"))
       == cmx_list([("00:00:00:00 00:03:00:02", "a", "-"), ("00:03:00:02 00:04:00:03", "b", "-")])
-    expect run_command("--edl", input: two_takes("25/2", "8", "4", "unusable a 5 end"))
+    expect run_command("--edl", input: song("25/2", "8", "4", "unusable a 5 end"))
       == cmx_list([("00:00:00:00 00:00:03:11", "a", "-"), ("00:00:03:11 00:00:07:09", "b", "-")])
   })
 }
@@ -180,15 +193,7 @@ test "a lead is in frames at any frame rate" with scenarios {
 }
 
 test "an edit of one shot has nothing to move" with scenarios {
-  input = """
-    fps 25
-    length 4.01
-    beats 1 2 3 end
-    take a
-    at 0 rating 9 framing wide subject 50 50
-    take b
-    at 0 rating 8 framing medium subject 50 50
-    """
+  input = song("25", "4.01", "1 2 3 end")
   with_tool(() => {
     expect run_command("--edl --lead 3", input: input)
       == cmx_list([("00:00:00:00 00:00:04:01", "a", "b +101")])
@@ -239,7 +244,7 @@ test "the example of a lead in README.md, where a pin holds the first cut back" 
 }
 
 test "a lead that moves no cut leaves the list as it was, and warns of each" with scenarios {
-  input = two_takes("24", "12", "2 4 6 8 10", "max-shot 2")
+  input = song("24", "12", "2 4 6 8 10", "max-shot 2")
   stderr = """
     roughcut: warning: the cut into shot 2 got 0f of its 2f lead
     roughcut: warning: the cut into shot 3 got 0f of its 2f lead
@@ -264,7 +269,7 @@ test "a lead that moves no cut leaves the list as it was, and warns of each" wit
 
 test "a cut that gets part of its lead has a warning, and one that gets it all has none"
     with scenarios {
-  input = two_takes("24", "6", "2 4", "unusable a 2 95f\nunusable b 5 end")
+  input = song("24", "6", "2 4", "unusable a 2 95f\nunusable b 5 end")
   stderr = "roughcut: warning: the cut into shot 3 got 1f of its 3f lead\n"
   with_tool(() => {
     listed = cmx_list([
@@ -306,16 +311,11 @@ test "a lead has to be from 0 to 12 frames, and needs --edl" with scenarios {
 
 // Two takes are pinned in turn, for a frame each.
 fn song_of_shots(count: Int) -> Text {
-  var song = "fps 24\nlength {count}f\n"
-  for name in ["t0", "t1"] {
-    song.add("take {name}\nat 0 rating 9 framing wide subject 50 50\n")
-  }
+  lines = List.filled_by(count, frame => {
+    "beats {frame}f\npin {["a", "b"][frame % 2]} {frame}f {frame + 1}f"
+  })
 
-  for frame in 0..count {
-    song.add("beats {frame}f\npin t{frame % 2} {frame}f {frame + 1}f\n")
-  }
-
-  song
+  song("24", "{count}f", "0", lines.join("\n"))
 }
 
 test "a CMX list of 1,000 shots is written whole, with a warning" with scenarios {
@@ -353,13 +353,6 @@ test "a conflict prints its lines, and no edit" with scenarios {
   })
 }
 
-// At 24 frames a second, this song ends a quarter of the way through frame 384.
-fn odd_song(lines: Str) -> Text {
-  "fps 24\nlength 16.01\ntake a\nat 0 rating 9 framing wide subject 50 50\n{lines}\n"
-}
-
-const second_take = "take b\nat 0 rating 8 framing medium subject 50 50"
-
 fn one_shot_of_a(alternatives: Str) -> CommandResult {
   stdout = """
     shot      time  in  out  take  cut  footage  alternatives
@@ -372,10 +365,10 @@ fn one_shot_of_a(alternatives: Str) -> CommandResult {
 
 test "a pin that runs to the song's length holds for the last frame" with scenarios {
   with_tool(() => {
-    pinned = odd_song("{second_take}\nbeats 8 16.01\npin a 0 16.01\nunusable a 16.01 20")
+    pinned = song("24", "16.01", "8 16.01", "pin a 0 16.01\nunusable a 16.01 20")
     expect run_command("", input: pinned) == one_shot_of_a("(pinned)")
 
-    spoiled = odd_song("{second_take}\nbeats 8\npin a 8 16.01\nunusable a 384f end")
+    spoiled = song("24", "16.01", "8", "pin a 8 16.01\nunusable a 384f end")
     expect run_command("", input: spoiled) == refusal(1, """
       no edit that cuts on the beats can keep all of these lines:
         line 8: pin a 8 16.01 (192f to 385f)
@@ -386,32 +379,33 @@ test "a pin that runs to the song's length holds for the last frame" with scenar
 
 test "a pin that starts at the song's length is empty" with scenarios {
   with_tool(() => {
-    expect run_command("", input: odd_song("beats 8\npin a 16.01 end"))
+    expect run_command("", input: song("24", "16.01", "8", "pin a 16.01 end", [take_a]))
       == refusal(2, "line 6: TO has to be at least a frame later than FROM")
   })
 }
 
 test "a beat at the song's length is no place to cut" with scenarios {
-  input = odd_song("""
-    take b
-    at 0 rating 0 framing medium subject 50 50
-    at 16 rating 10
-    penalty cut 0
-    beats 8 0:16.010 16.02
-    """)
+  lines = "at 16 rating 10\npenalty cut 0"
+  input = song("24", "16.01", "8 0:16.010 16.02", lines, [take_a, Footage { ..take_b, rating: 0 }])
   with_tool(() => {
     expect run_command("", input: input) == one_shot_of_a("b +3455")
-    expect run_command("", input: odd_song("beats 16.07"))
-      == refusal(2, "line 5: the beat at 16.07 is after the song ends")
+    expect run_command("", input: song("24", "16.01", "16.07"))
+      == refusal(2, "line 3: the beat at 16.07 is after the song ends")
   })
 }
 
 test "a stretch that starts once the song is over keeps nothing out" with scenarios {
   with_tool(() => {
-    both = odd_song("{second_take}\nbeats 8\nunusable a 16.01 20\nunusable b 0:16.010 20")
+    both = song("24", "16.01", "8", "unusable a 16.01 20\nunusable b 0:16.010 20")
     expect run_command("", input: both) == one_shot_of_a("b +385")
 
-    late = odd_song("beats 8\nunusable a 17 end\nunusable a 16.01 end\nunusable a 16.01 16.02")
+    late = song(
+      "24",
+      "16.01",
+      "8",
+      "unusable a 17 end\nunusable a 16.01 end\nunusable a 16.01 16.02",
+      [take_a],
+    )
     expect run_command("", input: late) == one_shot_of_a("-")
   })
 }
@@ -419,16 +413,17 @@ test "a stretch that starts once the song is over keeps nothing out" with scenar
 test "a stretch that starts any earlier spoils the last frame" with scenarios {
   from = each("16.009", "16.009999999999999999999")
   with_tool(() => {
-    expect run_command("", input: odd_song("beats 8\nunusable a {from} 20")) == refusal(1, """
-      no edit that cuts on the beats can keep this line:
-        line 6: unusable a {from} 20 (384f to 480f)
-      """)
+    expect run_command("", input: song("24", "16.01", "8", "unusable a {from} 20", [take_a]))
+      == refusal(1, """
+        no edit that cuts on the beats can keep this line:
+          line 6: unusable a {from} 20 (384f to 480f)
+        """)
   })
 }
 
 test "a stretch that runs backward within a frame is refused" with scenarios {
   with_tool(() => {
-    expect run_command("", input: two_takes("24", "4", "2", "unusable a 1.01 1.005\n"))
+    expect run_command("", input: song("24", "4", "2", "unusable a 1.01 1.005\n"))
       == refusal(2, "line 8: TO can't be before FROM")
   })
 }
@@ -448,21 +443,9 @@ test "a stretch or a pin above the song's length is refused" with scenarios {
   })
 }
 
-// A song with a beat every second, and a take for each name, rating and framing.
-fn song(fps: Str, seconds: Int, takes: [(Str, Int, Str)], lines: Str) -> Text {
-  beats = List.filled_by(seconds - 1, beat => "{beat + 1}").join(" ")
-  var text = "fps {fps}\nlength {seconds}\nbeats {beats}\n"
-  for (name, rating, framing) in takes {
-    text.add("take {name}\nat 0 rating {rating} framing {framing} subject 50 50\n")
-  }
-
-  text + lines
-}
-
-const close_pair: [(Str, Int, Str)] = [("a", 9, "wide"), ("b", 8, "medium")]
-
 test "a maximum breaks up the best take" with scenarios {
-  input = song("24", 10, [("a", 9, "wide"), ("b", 5, "medium")], "min-shot 2\nmax-shot 4")
+  takes = [take_a, Footage { ..take_b, rating: 5 }]
+  input = song("24", "10", every_second(10), "min-shot 2\nmax-shot 4", takes)
   stdout = """
     shot      time   in  out  take  cut  footage  alternatives
        1  0:00.000    0   96  a       0       96  -
@@ -477,16 +460,8 @@ test "a maximum breaks up the best take" with scenarios {
 }
 
 test "a take doesn't play on past a maximum, however dear the others are" with scenarios {
-  input = """
-    fps 50
-    length 6:00
-    beats 2:00 4:00
-    take a
-    at 0 rating 10 framing wide subject 50 50
-    take b
-    at 0 rating 0 framing medium subject 50 50
-    max-shot 2:00
-    """
+  takes = [Footage { ..take_a, rating: 10 }, Footage { ..take_b, rating: 0 }]
+  input = song("50", "6:00", "2:00 4:00", "max-shot 2:00", takes)
   stdout = """
     shot      time     in    out  take  cut  footage  alternatives
        1  0:00.000      0   6000  a       0        0  -
@@ -501,12 +476,9 @@ test "a take doesn't play on past a maximum, however dear the others are" with s
 }
 
 test "a take may have a maximum of its own" with scenarios {
-  input = song(
-    "24",
-    8,
-    [("a", 9, "wide"), ("b", 7, "medium"), ("zoom", 8, "close")],
-    "at 4 rating 10\nmax-shot 1 zoom\nmax-shot 5",
-  )
+  zoom = Footage { name: "zoom", rating: 8, framing: "close" }
+  lines = "at 4 rating 10\nmax-shot 1 zoom\nmax-shot 5"
+  input = song("24", "8", every_second(8), lines, [take_a, Footage { ..take_b, rating: 7 }, zoom])
   stdout = """
     shot      time  in  out  take  cut  footage  alternatives
        1  0:00.000   0   48  a       0       48  -
@@ -521,12 +493,8 @@ test "a take may have a maximum of its own" with scenarios {
 }
 
 test "each section has its own pace, and needn't lie on beats" with scenarios {
-  input = song(
-    "24",
-    12,
-    [("a", 9, "wide"), ("b", 8, "medium"), ("c", 6, "full")],
-    "pace 0 7.5 3 4\npace 7.5 end 0 2",
-  )
+  lines = "pace 0 7.5 3 4\npace 7.5 end 0 2"
+  input = song("24", "12", every_second(12), lines, [take_a, take_b, take_c])
   stdout = """
     shot      time   in  out  take  cut  footage  alternatives
        1  0:00.000    0   96  a       0       96  c +288
@@ -543,7 +511,7 @@ test "each section has its own pace, and needn't lie on beats" with scenarios {
 }
 
 test "a pace's lengths round up, so that shots between beats fit" with scenarios {
-  input = song("23.976", 8, close_pair, "pace 0 8 2 2")
+  input = song("23.976", "8", every_second(8), "pace 0 8 2 2")
   stdout = """
     shot      time   in  out  take  cut  footage  alternatives
        1  0:00.000    0   48  b       0       96  -
@@ -579,14 +547,14 @@ test "the paced example in README.md" with scenarios {
 
 test "a conflict shows a maximum or a pace in frames" with scenarios {
   with_tool(() => {
-    expect run_command("", input: song("24", 8, close_pair, "max-shot 3\npin a 2 6"))
+    expect run_command("", input: song("24", "8", every_second(8), "max-shot 3\npin a 2 6"))
       == refusal(1, """
         no edit that cuts on the beats can keep all of these lines:
           line 8: max-shot 3 (72f)
           line 9: pin a 2 6 (48f to 144f)
         """)
 
-    alone = song("24", 8, close_pair, "unusable b 3 end\npace 4 6 1 2")
+    alone = song("24", "8", every_second(8), "unusable b 3 end\npace 4 6 1 2")
     expect run_command("", input: alone) == refusal(1, """
       no edit that cuts on the beats can keep all of these lines:
         line 8: unusable b 3 end (72f to 192f)
@@ -596,7 +564,7 @@ test "a conflict shows a maximum or a pace in frames" with scenarios {
 }
 
 test "the last shot may not be a frame over its longest, as README.md says" with scenarios {
-  input = odd_song("{second_take}\nbeats 14.01\npin b 14.01 end\nmax-shot 2 b")
+  input = song("24", "16.01", "14.01", "pin b 14.01 end\nmax-shot 2 b")
   with_tool(() => {
     expect run_command("", input: input) == refusal(1, """
       no edit that cuts on the beats can keep all of these lines:
@@ -608,7 +576,7 @@ test "the last shot may not be a frame over its longest, as README.md says" with
 
 test "a minimum that equals the gap between beats needs a frame of slack, as README.md says"
     with scenarios {
-  input = two_takes("25", "1", "0.5", "unusable a 0 13f\nunusable b 13f end\nmin-shot ")
+  input = song("25", "1", "0.5", "unusable a 0 13f\nunusable b 13f end\nmin-shot ")
   with_tool(() => {
     expect run_command("", input: input + "0.5").stderr.contains("min-shot 0.5 (13f)")
     expect run_command("", input: input + "12f").stdout.contains("\n2 shots")
@@ -617,7 +585,7 @@ test "a minimum that equals the gap between beats needs a frame of slack, as REA
 
 test "a stretch spills over a beat at its own time, but not at its frame, as README.md says"
     with scenarios {
-  input = two_takes("23.976", "60", "10 20 30 40 50", "unusable a 0 ")
+  input = song("23.976", "60", "10 20 30 40 50", "unusable a 0 ")
   with_tool(() => {
     expect run_command("", input: input + "30").stdout.contains("0:39.998  959  1439  a")
     expect run_command("", input: input + "719f").stdout.contains("0:29.988  719  1439  a")
@@ -625,8 +593,7 @@ test "a stretch spills over a beat at its own time, but not at its frame, as REA
 }
 
 test "a pace whose shortest is above its longest is refused" with scenarios {
-  input =
-    "fps 24\nlength 8\nbeats 4\ntake a\nat 0 rating 9 framing wide subject 50 50\npace 0 4 3 2\n"
+  input = song("24", "8", "4", "pace 0 4 3 2", [take_a])
   with_tool(() => {
     expect run_command("", input: input) == refusal(2, "line 6: SHORTEST can't be above LONGEST")
   })
@@ -635,13 +602,13 @@ test "a pace whose shortest is above its longest is refused" with scenarios {
 test "a comment that runs on past a line break is refused" with scenarios {
   line = each("# boom\runusable a 0 2\n", "at 1 rating 7 # soft\u{2028}pin b 0 2\n")
   with_tool(() => {
-    expect run_command("", input: two_takes("24", "4", "2", line))
+    expect run_command("", input: song("24", "4", "2", line))
       == refusal(2, "line 8: this comment has text after a line break that isn't a newline")
   })
 }
 
 test "a Windows file may have comments, and line breaks at their ends" with scenarios {
-  input = two_takes("24", "4", "2", "# boom\u{2028} \nunusable a 1.005 1.01 # flash\n")
+  input = song("24", "4", "2", "# boom\u{2028} \nunusable a 1.005 1.01 # flash\n")
   stdout = """
     shot      time  in  out  take  cut  footage  alternatives
        1  0:00.000   0   48  b       0       96  -
