@@ -1,6 +1,7 @@
 #!/usr/bin/env python3
-"""Runs the commands in README.md, and checks that each prints what's shown. The project that they
-read may end in a comment with no newline, and a line that's appended to it mustn't be lost."""
+"""Runs the commands in README.md, and checks that each prints what's shown, on the right stream and
+with the right exit code. The project that they read may end in a comment with no newline, and a line
+that's appended to it mustn't be lost."""
 import re
 import subprocess
 import textwrap
@@ -14,8 +15,10 @@ def check(command, shown, ending):
     Path("rooftop.txt").write_text((ROOT / "examples/rooftop.txt").read_text() + ending)
     script = command.replace("tmp/roughcut", '"$PROGRAM"').replace("examples/", "")
     result = subprocess.run(script, shell=True, capture_output=True, text=True)
-    printed = result.stdout + result.stderr
-    assert printed == textwrap.dedent(shown), f"{command}, after {ending!r}, printed:\n{printed}"
+    printed = (result.returncode, result.stdout, result.stderr)
+    is_conflict = shown.startswith("roughcut: no edit")
+    expected = (1, "", shown) if is_conflict else (0, shown, "")
+    assert printed == expected, f"{command}, after {ending!r}, gave {printed}"
 
 
 if __name__ == "__main__":
@@ -23,4 +26,4 @@ if __name__ == "__main__":
     assert len(examples) >= 4, examples
     for command, shown in examples:
         for ending in ["", "# a last comment"]:
-            check(command, shown, ending)
+            check(command, textwrap.dedent(shown), ending)
