@@ -174,6 +174,38 @@ test "the number of alternatives can be chosen" with scenarios {
   })
 }
 
+test "an alternative is priced by its cuts too, under the later of two penalties" with scenarios {
+  input = """
+    fps 24
+    length 8
+    beats 4
+    take a
+    at 0 rating 10 framing wide subject 50 50
+    take near
+    at 0 rating 10 framing wide subject 60 60
+    take moved
+    at 0 rating 10 framing wide subject 60 61
+    take face
+    at 0 rating 10 framing close subject 50 50
+    take hands
+    at 0 rating 10 framing detail subject 55 50
+    pin a 0 4
+    unusable a 4 end
+    penalty shift 9
+    penalty shift 2
+    """
+  stdout = """
+    shot      time  in  out  take   cut  footage  alternatives
+       1  0:00.000   0   96  a        0        0  (pinned)
+       2  0:04.000  96  192  moved   62        0  face +18, hands +88, near +198
+    2 shots, 192 frames, cost 62
+
+    """
+  with_tool(() => {
+    expect run_command("-a 4", input: input) == CommandResult { stdout }
+  })
+}
+
 // Conflicts
 
 test "a conflict of one line prints it, and no edit" with scenarios {
@@ -181,6 +213,17 @@ test "a conflict of one line prints it, and no edit" with scenarios {
     expect run_command("", input: concat([rooftop, "min-shot 17"])) == refusal(1, """
       no edit that cuts on the beats can keep this line:
         line 25: min-shot 17 (408f)
+      """)
+  })
+}
+
+test "of two conflicts, one is reported" with scenarios {
+  lines = "min-shot 1\npin a 4 4.5\npin b 5.5 6\nunusable a 0 1\nunusable b 0 1"
+  with_tool(() => {
+    expect run_command("", input: song("24", "8", "2 4 6", lines)) == refusal(1, """
+      no edit that cuts on the beats can keep all of these lines:
+        line 9: pin a 4 4.5 (96f to 108f)
+        line 10: pin b 5.5 6 (132f to 144f)
       """)
   })
 }
@@ -216,6 +259,21 @@ test "a pin that runs to the song's length holds for the last frame" with scenar
         line 8: pin a 8 16.01 (192f to 385f)
         line 9: unusable a 384f end (384f to 385f)
       """)
+  })
+}
+
+test "a section that runs to the song's length holds for the last frame" with scenarios {
+  input = song("24", "8.01", "2 4 6", "pace 4 0:08.010 0 3")
+  stdout = """
+    shot      time   in  out  take  cut  footage  alternatives
+       1  0:00.000    0   96  a       0       96  -
+       2  0:04.000   96  144  b      20       96  -
+       3  0:06.000  144  193  a      20       49  -
+    3 shots, 193 frames, cost 281
+
+    """
+  with_tool(() => {
+    expect run_command("", input: input) == CommandResult { stdout }
   })
 }
 
@@ -280,10 +338,34 @@ test "a stretch or a pin above the song's length is refused" with scenarios {
 
 // Times that fall between frames
 
+test "beats may be in any order, and two on one frame count as one" with scenarios {
+  takes = [take_a, Footage { ..take_b, rating: 9 }, Footage { ..take_c, rating: 9 }]
+  lines = "unusable a 0 1\nunusable b 7 end\nunusable c 7 end"
+  input = song("24", "8", "6 2 4 2.01", lines, takes)
+  stdout = """
+    shot      time  in  out  take  cut  footage  alternatives
+       1  0:00.000   0   48  b       0       48  c +0
+       2  0:02.000  48  192  a      20      144  -
+    2 shots, 192 frames, cost 212
+
+    """
+  with_tool(() => {
+    expect run_command("", input: input) == CommandResult { stdout }
+  })
+}
+
 test "a stretch that runs backward within a frame is refused" with scenarios {
   with_tool(() => {
     expect run_command("", input: song("24", "4", "2", "unusable a 1.01 1.005\n"))
       == refusal(2, "line 8: TO can't be before FROM")
+  })
+}
+
+test "two `at` lines on one frame are refused" with scenarios {
+  input = song("24", "8", "4", "at 1 rating 8\nat 1.02 rating 7\n", [take_a])
+  with_tool(() => {
+    expect run_command("", input: input)
+      == refusal(2, "line 7: this has to be at least a frame later than the `at` before it")
   })
 }
 
@@ -334,6 +416,36 @@ test "the last shot may not be a frame over its longest, as README.md says" with
 
 // Limits on the length of a shot
 
+test "a take may have a minimum of its own" with scenarios {
+  input = """
+    fps 24
+    length 8
+    beats 1 2 3 4 5 6 7
+    take a
+    at 0 rating 9 framing wide subject 50 50
+    take b
+    at 0 rating 7 framing medium subject 50 50
+    at 3 rating 10
+    at 5 rating 6
+    take c
+    at 0 rating 5 framing full subject 50 50
+    min-shot 1
+    min-shot 3 b
+    unusable a 4 4.5
+    """
+  stdout = """
+    shot      time   in  out  take  cut  footage  alternatives
+       1  0:00.000    0   48  a       0       48  c +192
+       2  0:02.000   48  120  b      20       72  c +288
+       3  0:05.000  120  192  a      20       72  c +288
+    3 shots, 192 frames, cost 232
+
+    """
+  with_tool(() => {
+    expect run_command("", input: input) == CommandResult { stdout }
+  })
+}
+
 test "a maximum breaks up the best take" with scenarios {
   takes = [take_a, Footage { ..take_b, rating: 5 }]
   input = song("24", "10", every_second(10), "min-shot 2\nmax-shot 4", takes)
@@ -376,6 +488,21 @@ test "a take may have a maximum of its own" with scenarios {
        2  0:02.000  48   72  b      20       72  zoom +96
        3  0:03.000  72  192  a      20      120  -
     3 shots, 192 frames, cost 280
+
+    """
+  with_tool(() => {
+    expect run_command("", input: input) == CommandResult { stdout }
+  })
+}
+
+test "a maximum that's below a minimum keeps its take out" with scenarios {
+  lines = "min-shot 2\nmax-shot 1 a\nmax-shot 6"
+  input = song("24", "8", "2 4 6", lines, [take_a, take_b, take_c])
+  stdout = """
+    shot      time  in  out  take  cut  footage  alternatives
+       1  0:00.000   0   48  c       0      192  -
+       2  0:02.000  48  192  b      20      288  -
+    2 shots, 192 frames, cost 500
 
     """
   with_tool(() => {
@@ -597,9 +724,14 @@ test "a cut that gets part of its lead has a warning, and one that gets it all h
 
 test "an alternative holds a cut back only if it's listed" with scenarios {
   input = "{three_shots}\nunusable a 5 143f"
+  stderr = "roughcut: warning: the cut into shot 3 got 1f of its 2f lead\n"
   with_tool(() => {
-    expect run_command("--edl --lead 2", input: input).stdout
-      .ends_with("00:00:05:23 00:00:09:00\n* FROM CLIP NAME: c\n* ALTERNATIVES: a +422\n")
+    listed = cmx_list([
+      ("00:00:00:00 00:00:02:22", "a", "c +298"),
+      ("00:00:02:22 00:00:05:23", "b", "-"),
+      ("00:00:05:23 00:00:09:00", "c", "a +422"),
+    ])
+    expect run_command("--edl --lead 2", input: input) == CommandResult { ..listed, stderr }
     expect run_command("--edl --lead 2 -a 0", input: input).stdout
       .ends_with("00:00:05:22 00:00:09:00\n* FROM CLIP NAME: c\n* ALTERNATIVES: -\n")
   })
