@@ -23,27 +23,27 @@ fn for_first_shot(rules: List<Rule>, limit: Size = 9) -> List<(Size, Int)> {
   offered(project, [shot(0, 0, 10), shot(1, 10, 20)], 0, limit)
 }
 
-test "the cheapest come first, and a jump cut to the next shot counts" {
+test "the cheapest alternatives come first, and a jump cut to the next shot counts" {
   expect for_first_shot([]) == [(4, 10), (3, 30), (2, 200)]
   expect for_first_shot([], limit: 1) == [(4, 10)]
   expect for_first_shot([], limit: 0).is_empty()
 }
 
-test "none breaks a rule" {
+test "no alternative breaks a rule" {
   expect for_first_shot([:unusable(4, span(9, 10)), :minimum(3, 11)]) == [(2, 200)]
   expect for_first_shot([:pin(0, span(9, 10))]).is_empty()
 }
 
-test "none is longer than its own take's maximum" {
+test "no alternative is longer than its own take's maximum" {
   expect for_first_shot([:maximum(4, 9), :maximum(3, 10), pace(0, 10, 10, 10)])
     == [(3, 30), (2, 200)]
 }
 
-test "they are the swaps that the model accepts, at the model's prices" (seed: u32) {
+test "the alternatives are the swaps that the model accepts, at the model's prices" (seed: u32) {
   expect_model_swaps(random_project(seed, max_takes: [7, 16][Int(seed % 2)], max_intervals: 10))
 }
 
-test "so they are with maximums and paces" (seed: u32) {
+test "with maximums and paces, the alternatives are the model's swaps, at its prices" (seed: u32) {
   expect_model_swaps(paced_project(seed, max_takes: 7, max_intervals: 10))
 }
 

@@ -30,7 +30,7 @@ test "there is an edit just when a plain search finds one" (seed: u32) {
   expect has_edit(project, order) == model.can_keep(project, order)
 }
 
-test "so there is with maximums and paces" (seed: u32) {
+test "with maximums and paces, there is an edit just when a plain search finds one" (seed: u32) {
   project = paced_project(seed, max_takes: 4, max_intervals: 20)
   order = in_song_order(project.rules)
   expect has_edit(project, order) == model.can_keep(project, order)

@@ -11,6 +11,15 @@ fn clash(rules: List<Rule>) -> List<Size> {
   })
 }
 
+fn model_can_keep(project: Project, chosen: [Size]) -> Bool {
+  model.lowest_cost(Project { ..project, rules: chosen.map(at => project.rules[at]) }) is not none
+}
+
+fn expect_plain_conflict_if_any(project: Project) {
+  if model.can_keep(project, List.filled_by(project.rules.size, at => at)) { return }
+  expect clashing_rules(project) == model.clashing_rules(project)
+}
+
 test "a pin on unusable footage" {
   expect clash([
     :minimum(none, 10),
@@ -50,10 +59,6 @@ test "a stretch after the song's end is no part of a conflict" {
   ]) == [1, 2]
 }
 
-fn model_can_keep(project: Project, chosen: [Size]) -> Bool {
-  model.lowest_cost(Project { ..project, rules: chosen.map(at => project.rules[at]) }) is not none
-}
-
 test "the reported rules do clash, and each of them is needed" (seed: u32) {
   project = random_project(seed, max_takes: 4, max_intervals: 8)
   is_possible = model.lowest_cost(project) is not none
@@ -69,11 +74,12 @@ test "the reported rules do clash, and each of them is needed" (seed: u32) {
 
 test "of several conflicts, the one that's reported is the plain version's" (seed: u32) {
   project = random_project(seed, max_takes: 6, max_intervals: 10, extra_rules: 12)
-  if model.can_keep(project, List.filled_by(project.rules.size, at => at)) { return }
-  expect clashing_rules(project) == model.clashing_rules(project)
+  expect_plain_conflict_if_any(project)
 }
 
-test "so it is when every take is spoiled at about the same moment" (seed: u32) {
+test "the conflict is the plain version's when every take is spoiled at about the same moment" (
+  seed: u32,
+) {
   var rng = random.new(seed), project = random_project(seed, max_takes: 8, max_intervals: 16)
   moment = rng.below(project.length())
   for source in 0..project.takes.size {
@@ -85,7 +91,9 @@ test "so it is when every take is spoiled at about the same moment" (seed: u32) 
 }
 
 // Most verdicts here are about minimums, and those that say "spare" aren't proved.
-test "so it is when every take has minimums, among those for all takes" (seed: u32) {
+test "the conflict is the plain version's when every take has minimums, among those for all takes" (
+  seed: u32,
+) {
   var rng = random.new(seed), project = random_project(seed, max_takes: 8, max_intervals: 16)
   length = project.length()
   for source in 0..project.takes.size {
@@ -101,11 +109,12 @@ test "so it is when every take has minimums, among those for all takes" (seed: u
     }
   }
 
-  if model.can_keep(project, List.filled_by(project.rules.size, at => at)) { return }
-  expect clashing_rules(project) == model.clashing_rules(project)
+  expect_plain_conflict_if_any(project)
 }
 
-test "so it is when any take would have to fill both sides of a pin" (seed: u32) {
+test "the conflict is the plain version's when any take would have to fill both sides of a pin" (
+  seed: u32,
+) {
   var rng = random.new(seed), project = random_project(seed, max_takes: 12, max_intervals: 16)
   (length, moment) = (project.length(), rng.below(project.length()))
   project.rules = [:pin(0, span(moment, moment + 1)), :unusable(0, span(0, 1))]
@@ -140,12 +149,13 @@ test "two sections whose paces disagree" {
 
 test "with maximums and paces, the conflict is the plain version's" (seed: u32) {
   project = paced_project(seed, max_takes: 5, max_intervals: 10, extra_rules: Int(seed % 12))
-  if model.can_keep(project, List.filled_by(project.rules.size, at => at)) { return }
-  expect clashing_rules(project) == model.clashing_rules(project)
+  expect_plain_conflict_if_any(project)
 }
 
 // Most verdicts here come from looking at one take, and those that say "spare" aren't proved.
-test "so it is when every take has limits and a spoiled stretch" (seed: u32) {
+test "the conflict is the plain version's when every take has limits and a spoiled stretch" (
+  seed: u32,
+) {
   var rng = random.new(seed), project = paced_project(seed, max_takes: 7, max_intervals: 14)
   (length, moment) = (project.length(), rng.below(project.length()))
   for source in 0..project.takes.size {
@@ -162,8 +172,7 @@ test "so it is when every take has limits and a spoiled stretch" (seed: u32) {
     }
   }
 
-  if model.can_keep(project, List.filled_by(project.rules.size, at => at)) { return }
-  expect clashing_rules(project) == model.clashing_rules(project)
+  expect_plain_conflict_if_any(project)
 }
 
 test "of equal maximums, the first is reported" {

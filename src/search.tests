@@ -211,7 +211,7 @@ test "with maximums and paces, the edit is the plain search's" (seed: u32) {
   expect cheapest_edit(project)?.shots == model.chosen_shots(project)
 }
 
-test "so it is with more takes than lanes" (seed: u32) {
+test "with maximums, paces and more takes than lanes, the edit is the plain search's" (seed: u32) {
   project = paced_project(seed, max_takes: 70, max_intervals: 4)
   expect cheapest_edit(project)?.shots == model.chosen_shots(project)
 }
