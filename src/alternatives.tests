@@ -1,6 +1,6 @@
 import ./model
 import ./project { Rule }
-import ./samples { pace, paced_project, random_project, shot, span, steady }
+import ./samples { pace, capped_project, random_project, shot, span, steady }
 import ./search
 
 fn offered(project: Project, shots: [Shot], index: Size, limit: Size) -> List<(Size, Int)> {
@@ -44,7 +44,7 @@ test "the alternatives are the swaps that the model accepts, at the model's pric
 }
 
 test "with maximums and paces, the alternatives are the model's swaps, at its prices" (seed: u32) {
-  expect_model_swaps(paced_project(seed, max_takes: 7, max_intervals: 10))
+  expect_model_swaps(capped_project(seed, max_takes: 7, max_intervals: 10))
 }
 
 fn expect_model_swaps(project: Project) {

@@ -4,7 +4,7 @@ part proofs/availability
 import cpu/simd512
 import ./arrivals { Arrival, are_in_order, has_start }
 import ./pacing { Pacer, Starts, bounds_keep_paces, bounds_move_on }
-import ./project { Frame, Pace, Project, Rule, Shot, are_rising, max_frame, sets_pace }
+import ./project { Frame, Pace, Project, Rule, Shot, are_rising, max_frame, caps_length }
 import ./reach { Terms, can_reach, is_keepable, is_reached, no_clash_if_keepable, no_take }
 import ./validity { is_an_edit, is_honored_by, lets }
 
@@ -26,8 +26,8 @@ pub spec fn do_clash(project: Project, positions: [Size]) -> Bool {
   }
 }
 
-pub spec fn any_sets_pace(rules: [Rule], order: [Size]) -> Bool {
-  any at in order { at < rules.size and sets_pace(rules[at]) }
+pub spec fn any_caps_length(rules: [Rule], order: [Size]) -> Bool {
+  any at in order { at < rules.size and caps_length(rules[at]) }
 }
 
 // A limit on a shot's length is known before the song starts.
@@ -67,7 +67,7 @@ pub type Availability {
   pub readonly maximums: List<Frame>,
   pub readonly usable_from: List<Frame>,
 
-  pub readonly is_paced: Bool,  // whether there's any maximum or pace
+  pub readonly is_capped: Bool,  // whether there's any maximum or pace
   pub readonly pacer: Pacer,
 
   pub readonly order: ProofOnly<List<Size>>,
@@ -76,7 +76,7 @@ pub type Availability {
   claim @minimums.size == @usable_from.size, every minimum in @minimums { minimum >= 1 }
   claim has_followed(@rules, @order, @upcoming, @now, @minimums, @usable_from)
   claim @maximums.size == @minimums.size, are_maximums(@rules, @order, @maximums)
-  claim @is_paced == any_sets_pace(@rules, @order),
+  claim @is_capped == any_caps_length(@rules, @order),
     are_paces(@rules, @order, @order.size, @pacer.paces)
   claim @pacer.now == @now
 
@@ -98,7 +98,7 @@ pub fn Availability.new(take_count: Size, rules: [Rule], order: [Size]) -> Avail
 
   var minimums = List.filled(take_count, Frame(1)), common_minimum: Frame = 1
   var maximums = List.filled(take_count, Frame(max_frame)), common_maximum: Frame = max_frame
-  var paces = List<Pace>(), is_paced = false, upcoming = order
+  var paces = List<Pace>(), is_capped = false, upcoming = order
   while upcoming is [at, ..] {
     invariant upcoming.size <= order.size, upcoming == order[order.size - upcoming.size..]
     invariant every i in 0..order.size - upcoming.size { reached_at(rules[order[i]]) < 0 }
@@ -113,7 +113,7 @@ pub fn Availability.new(take_count: Size, rules: [Rule], order: [Size]) -> Avail
     }
 
     invariant are_paces(rules, order, order.size - upcoming.size, paces)
-    invariant is_paced == any i in 0..order.size - upcoming.size { sets_pace(rules[order[i]]) }
+    invariant is_capped == any i in 0..order.size - upcoming.size { caps_length(rules[order[i]]) }
     invariant common_minimum >= 1, every minimum in minimums { minimum >= 1 }
 
     match rules[at] {
@@ -125,7 +125,7 @@ pub fn Availability.new(take_count: Size, rules: [Rule], order: [Size]) -> Avail
       :unusable(_, _) | :pin(_, _) => break
     }
 
-    if rules[at] is :maximum(_, _) | :pace(_) { is_paced = true }
+    if rules[at] is :maximum(_, _) | :pace(_) { is_capped = true }
     upcoming = upcoming[1..]
   }
 
@@ -137,13 +137,13 @@ pub fn Availability.new(take_count: Size, rules: [Rule], order: [Size]) -> Avail
     for edit maximum in maximums { maximum = min(maximum, common_maximum) }
   }
 
-  proof limits_come_first(rules, order, order.size - upcoming.size, maximums, paces, is_paced)
+  proof limits_come_first(rules, order, order.size - upcoming.size, maximums, paces, is_capped)
   Availability {
     rules,
     upcoming,
     minimums,
     maximums,
-    is_paced,
+    is_capped,
     pacer: Pacer(paces),
     usable_from: List.filled(take_count, Frame(0)),
     order: proof_only(order),
@@ -159,7 +159,7 @@ pub fn Availability.advance(edit self, end: Frame) {
     first == (old @usable_from)[source] or first > max((old @usable_from)[source], old @now)
   }
 
-  claim @is_paced == old @is_paced
+  claim @is_capped == old @is_capped
   claim every source in 0..@minimums.size {
     (old self).first_start(source) <= @first_start(source)
       and (old self).last_start(source) <= @last_start(source)
@@ -238,7 +238,7 @@ pub fn reachable(
 
     invariant not may_play_on
       or (likely < initial.minimums.size and availability.can_end(likely, reached))
-    invariant not may_play_on or (may_repeat and not availability.is_paced)
+    invariant not may_play_on or (may_repeat and not availability.is_capped)
 
     // No arrival so far is missing, and none is made up.
     invariant is_closed(initial, boundaries, at, reached)
@@ -250,7 +250,7 @@ pub fn reachable(
     spec earlier = reached
     availability.advance(end)
     if may_play_on and availability.usable_from[likely] == barred_until {
-      proof unpaced_bounds(availability, likely)
+      proof uncapped_bounds(availability, likely)
       proof take_reaches(availability, boundaries, may_repeat, reached, likely)
       reached.push(Arrival { frame: end })
       continue
@@ -280,7 +280,7 @@ pub fn reachable(
       }
     }
 
-    may_play_on = may_repeat and not availability.is_paced
+    may_play_on = may_repeat and not availability.is_capped
     reached.push(Arrival { frame: end, only })
     proof stays_closed(initial, availability, boundaries, at, earlier, reached)
   }
@@ -365,7 +365,7 @@ pub fn has_edit(project: Project, order: [Size]) -> Bool {
 
   availability = Availability.new(project.takes.size, project.rules, order)
   spec terms = availability
-  may_repeat = not availability.is_paced
+  may_repeat = not availability.is_capped
   reached = reachable(project.boundaries, availability, may_repeat)
   prove if reached.last()?.frame != project.length() { do_clash(project, order) } by {
     clash_if_unreached(project, terms, reached)

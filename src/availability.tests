@@ -1,5 +1,5 @@
 import ./model
-import ./samples { paced_project, random_project, shot, span }
+import ./samples { capped_project, random_project, shot, span }
 
 fn minimums(rules: [Rule]) -> List<Frame> {
   Availability.new(2, rules, in_song_order(rules)).minimums
@@ -31,13 +31,13 @@ test "there is an edit just when a plain search finds one" (seed: u32) {
 }
 
 test "with maximums and paces, there is an edit just when a plain search finds one" (seed: u32) {
-  project = paced_project(seed, max_takes: 4, max_intervals: 20)
+  project = capped_project(seed, max_takes: 4, max_intervals: 20)
   order = in_song_order(project.rules)
   expect has_edit(project, order) == model.can_keep(project, order)
 }
 
 test "there's room for just the shots that the model allows" (seed: u32) {
-  project = paced_project(seed, max_takes: 3, max_intervals: 10)
+  project = capped_project(seed, max_takes: 3, max_intervals: 10)
   order = in_song_order(project.rules)
   var availability = Availability.new(project.takes.size, project.rules, order)
   for end in project.boundaries[1..] {

@@ -314,7 +314,7 @@ fn Reach.new(project: Project, order: [Size]) -> Reach {
   mirrored = order.filter_map(at => mirror_rule(project.rules[at], length))
   mirrored_order = in_song_order(mirrored)
   backward = Availability.new(take_count, mirrored, mirrored_order)
-  may_repeat = not forward.is_paced
+  may_repeat = not forward.is_capped
   spec terms = terms_on(backward, mirror(project.boundaries, length), may_repeat)
   from_end = reachable(mirror(project.boundaries, length), backward, may_repeat)
   to_end = mirror_arrivals(from_end, length)

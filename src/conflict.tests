@@ -1,7 +1,7 @@
 import random
 import ./model
 import ./project { Rule }
-import ./samples { pace, paced_project, random_project, span, steady }
+import ./samples { pace, capped_project, random_project, span, steady }
 
 fn clash(rules: List<Rule>) -> List<Size> {
   clashing_rules(Project {
@@ -148,7 +148,7 @@ test "two sections whose paces disagree" {
 }
 
 test "with maximums and paces, the conflict is the plain version's" (seed: u32) {
-  project = paced_project(seed, max_takes: 5, max_intervals: 10, extra_rules: Int(seed % 12))
+  project = capped_project(seed, max_takes: 5, max_intervals: 10, extra_rules: Int(seed % 12))
   expect_plain_conflict_if_any(project)
 }
 
@@ -156,7 +156,7 @@ test "with maximums and paces, the conflict is the plain version's" (seed: u32) 
 test "the conflict is the plain version's when every take has limits and a spoiled stretch" (
   seed: u32,
 ) {
-  var rng = random.new(seed), project = paced_project(seed, max_takes: 7, max_intervals: 14)
+  var rng = random.new(seed), project = capped_project(seed, max_takes: 7, max_intervals: 14)
   (length, moment) = (project.length(), rng.below(project.length()))
   for source in 0..project.takes.size {
     added: List<Rule> = [

@@ -1,6 +1,6 @@
 import ./alternatives { for_each_shot }
 import ./model
-import ./samples { pace, paced_project, random_project, shot, span, steady }
+import ./samples { pace, capped_project, random_project, shot, span, steady }
 import ./search
 
 // Takes 0, 1 and 2 play in turn, and take 3 is the alternative for the second of them.
@@ -90,7 +90,7 @@ fn valid_edges(
 }
 
 test "the cuts keep the rules, and no way that does has one sooner" (seed: u32, lead: Lead) {
-  project = each(random_project(seed, 5, max_intervals: 8), paced_project(seed, 5, 8))
+  project = each(random_project(seed, 5, max_intervals: 8), capped_project(seed, 5, 8))
   found = search.cheapest_edit(project) else return
   options = for_each_shot(project, found.shots, Int(seed % 3))
   moved = ahead_of_beats(project, found.shots, options, lead)

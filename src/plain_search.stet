@@ -1,7 +1,7 @@
 // The plain search by dynamic programming that SPEC.md asks the cost to equal, and a proof that no
 // edit is cheaper. It's never run. Its `start` and `end` are positions in the list of boundaries.
 import ./prices { cut_price, edit_price, footage_price, price_of_first }
-import ./project { Project, Shot, boundaries_rise, sets_pace }
+import ./project { Project, Shot, boundaries_rise, caps_length }
 import ./validity { keeps_promises, lets }
 
 // The cost where there's no edit. It's far more than the longest song can cost.
@@ -19,16 +19,16 @@ pub spec fn may_run(project: Project, source: Int, start: Int, end: Int) -> Bool
   }
 }
 
-pub spec fn is_paced(project: Project) -> Bool {
+pub spec fn is_capped(project: Project) -> Bool {
   opaque
 
-  any rule in project.rules { sets_pace(rule) }
+  any rule in project.rules { caps_length(rule) }
 }
 
 // With no maximum or pace, a cut from a take to itself is tried too. It's then never cheaper than
 // playing on.
 pub spec fn may_cut(project: Project, previous: Int, source: Int) -> Bool {
-  previous != source or not is_paced(project)
+  previous != source or not is_capped(project)
 }
 
 // The cheapest way to begin a shot of this take: an edit up to `start`, and a cut.

@@ -69,8 +69,9 @@ pub type Rule =
   | maximum(source: Size?, length: Frame)
   | pace(Pace)
 
-// Without such a rule a take may always play on, so two of its shots in a row are as good as one.
-pub spec fn sets_pace(rule: Rule) -> Bool { rule is :maximum(_, _) | :pace(_) }
+// A project is capped if it has a rule that says how long a shot may be at most. Otherwise a take
+// may always play on, so two of its shots in a row are as good as one.
+pub spec fn caps_length(rule: Rule) -> Bool { rule is :maximum(_, _) | :pace(_) }
 
 // With these limits, the price of any cut fits in 15 bits, so the search can use narrow lanes.
 pub const max_penalty = 5000

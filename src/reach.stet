@@ -1,7 +1,7 @@
 // Where runs of shots can get to under some of a project's rules. This is only for proofs, which
 // use it to show that an edit exists.
 import ./arrivals { Arrival }
-import ./availability { all_let, any_sets_pace, do_clash }
+import ./availability { all_let, any_caps_length, do_clash }
 import ./project { Frame, Project, Rule, Shot, Span, max_frame }
 import ./validity { covers_if_in_order }
 
@@ -20,7 +20,7 @@ pub spec fn terms_of(project: Project, order: [Size]) -> Terms {
     take_count: project.takes.size,
     rules: project.rules,
     order,
-    may_repeat: not any_sets_pace(project.rules, order),
+    may_repeat: not any_caps_length(project.rules, order),
   }
 }
 
@@ -146,7 +146,9 @@ spec fn is_edit_until(project: Project, order: [Size], shots: [Shot], frame: Int
 }
 
 spec fn may_follow(project: Project, order: [Size], shots: [Shot], next: Int) -> Bool {
-  not any_sets_pace(project.rules, order) or shots.size == 0 or shots[shots.size - 1].source != next
+  not any_caps_length(project.rules, order)
+    or shots.size == 0
+    or shots[shots.size - 1].source != next
 }
 
 spec fn has_edit_until(project: Project, order: [Size], frame: Int, next: Int) -> Bool {
@@ -160,13 +162,13 @@ proof fn edit_exists(project: Project, order: [Size], shots: [Shot], frame: Fram
   claim has_edit_until(project, order, frame, next)
 }
 
-// Two shots in a row of the same take become one, which no rule forbids unless it sets the pace.
+// Two shots in a row of the same take become one, which no rule forbids unless it caps lengths.
 proof fn edit_grows(project: Project, order: [Size], shots: [Shot], shot: Shot, next: Int) {
   require is_edit_until(project, order, shots, shot.span.start)
   require may_follow(project, order, shots, shot.source)
   require shot.source < project.takes.size, project.boundaries.has(shot.span.end)
   require all_let(project.rules, order, shot.source, shot.span.start, shot.span.end)
-  require not any_sets_pace(project.rules, order) or shot.source != next
+  require not any_caps_length(project.rules, order) or shot.source != next
   claim has_edit_until(project, order, shot.span.end, next)
 
   if shots.last() is some(last) and last.source == shot.source {

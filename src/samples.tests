@@ -60,7 +60,7 @@ pub fn random_project(
 }
 
 // The same, with a few maximums and paces anywhere among its rules.
-pub fn paced_project(
+pub fn capped_project(
   seed: u32,
   max_takes: Int,
   max_intervals: Int,

@@ -6,20 +6,20 @@
 //
 // A maximum or a pace changes two things. The cheapest start can get too old, so each take's starts
 // go through a window. And a take can't always play on, so a cut to itself has to be ruled out.
-part proofs/search, proofs/paced_search
+part proofs/search, proofs/capped_search
 
 import masks
 import cpu/simd512
 import ./availability {
   Availability, all_let, has_edit, in_song_order, is_complete, is_in_song_order, says_what_is_let,
-  unpaced_bounds,
+  uncapped_bounds,
 }
 import ./cuts { Handicap, absent, cheapest_cuts, is_lowest, total_of }
 import ./marks { Cue }
 import ./plain_search {
   begins_cheapest, cost_after, cost_from, cost_to_begin, cost_to_end, end_is_in_range,
-  ends_cheapest, frame_of, impossible, is_cost_until, is_paced, is_plain_cost, is_unbeaten, may_run,
-  no_edit_is_cheaper,
+  ends_cheapest, frame_of, impossible, is_cost_until, is_capped, is_plain_cost, is_unbeaten,
+  may_run, no_edit_is_cheaper,
 }
 import ./player { Played, Player, block }
 import ./pacing { Starts }
@@ -77,7 +77,7 @@ type Search {
   waiting: Deque<Opening> = Deque(),
   spare: List<List<Base>> = [],
   stragglers: List<Straggler>,
-  windows: List<Window>,  // in a paced project, each take has one in place of those lines
+  windows: List<Window>,  // in a capped project, each take has one in place of those lines
 
   // These have an item for each take.
   bases: List<Base>,  // of the cheapest shot that's long enough
@@ -104,7 +104,7 @@ fn Search.new(project: Project, order: [Size]) -> Search {
     if minimum > shortest { stragglers.push(Straggler { source }) }
   }
 
-  window_count = if availability.is_paced { project.takes.size } else { 0 }
+  window_count = if availability.is_capped { project.takes.size } else { 0 }
   Search {
     project,
     availability,
@@ -126,7 +126,7 @@ fn Search.run(edit self) -> Edit {
   claim is_plain_cost(old @project, result.cost)
 
   spec project = @project
-  if @availability.is_paced { @open_windows(0, 0) } else { @open(0, 0) }
+  if @availability.is_capped { @open_windows(0, 0) } else { @open(0, 0) }
   last = @project.interval_count()
   for boundary in 1..last {
     // Each take's base is up to date, and each earlier boundary that an edit gets to was opened.
@@ -137,11 +137,11 @@ fn Search.run(edit self) -> Edit {
       continue
     }
 
-    // This also prices a cut from a take to itself. Unless the project is paced, that's never
+    // This also prices a cut from a take to itself. Unless the project is capped, that's never
     // cheaper than playing on, and ties go to the earlier start, so no edit has one.
     (outgoing, incoming) = (@player.before[..], @player.after[..])
     cheapest_cuts(@handicaps, outgoing, incoming, @project.penalties, edit @entries, edit @scratch)
-    if @availability.is_paced {
+    if @availability.is_capped {
       @open_windows(boundary, leader)
     } else {
       prove every source in 0..project.takes.size {
@@ -184,7 +184,7 @@ fn Search.reach(edit self, boundary: Size) -> Int? {
   (previous, frame) = (@player.frame, @project.boundaries[boundary])
   @player.advance(frame)
   @availability.advance(frame)
-  if @availability.is_paced {
+  if @availability.is_capped {
     @slide_windows(boundary, frame)
   } else {
     @admit_openings(frame, proof_only(previous))
@@ -194,11 +194,11 @@ fn Search.reach(edit self, boundary: Size) -> Int? {
   spec admitted = self
   leader =
     end_shots(previous, @availability.usable_from, @player.played, edit @bases, edit @handicaps)
-  prove if not @availability.is_paced { @is_settled() } by {
+  prove if not @availability.is_capped { @is_settled() } by {
     dropping_settles(admitted, boundary, @bases)
   }
 
-  prove if not @availability.is_paced {
+  prove if not @availability.is_capped {
     give_costs(@project, boundary, @bases, @player.played)
   } by {
     prove every source in 0..@project.takes.size {
@@ -391,7 +391,7 @@ simd fn end_shots(
   if leader > no_shot / 2 { return none }
 
   // Totals need 64 bits, but their differences don't. A shot that's behind the leader by the price
-  // of the dearest cut can't beat it, so capping its handicap there changes no answer.
+  // of the dearest cut can't beat it, so holding its handicap there changes no answer.
   for source, base in bases {
     behind = min(base + played[source] - leader, max_cut_cost)
     handicaps[source] = u16(if base == no_shot { absent } else { behind })
@@ -537,7 +537,7 @@ inline fn Search.may_be_repeat(self, source: Size) -> Bool {
 // Works a take's entry out again without it, and returns the cost to begin its shot, if there's any
 // other take to cut from. That one may be too far behind for its handicap to say how far.
 fn Search.enter_from_another(edit self, boundary: Size, leader: Int, source: Size) -> Int? {
-  proved require @is_set_up(), @availability.is_paced, source < @project.takes.size
+  proved require @is_set_up(), @availability.is_capped, source < @project.takes.size
   proved require 0 < boundary < @project.boundaries.size,
     @player.frame == frame_of(@project, boundary)
   proved require give_costs(@project, boundary, @bases, @player.played)
@@ -608,7 +608,7 @@ fn Search.trace_back(self, last_source: Size, total: Int) -> List<Shot> {
 
 // Returns the boundary where a take's cheapest shot starts, among those that end at boundary `end`.
 fn Search.start_of_shot(self, source: Size, end: Size) -> Size {
-  if @availability.is_paced { return @trail.start_in_window(source, end) }
+  if @availability.is_capped { return @trail.start_in_window(source, end) }
   latest = @project.boundaries[end] - @availability.minimums[source]
   @trail.best_start(source, @project.boundaries.partition_point(frame => frame <= latest) - 1)
 }

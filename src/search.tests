@@ -1,6 +1,6 @@
 import ./model
 import ./project { Look, Penalties, Rating, Rule, max_frame }
-import ./samples { pace, paced_project, random_project, rated, shot, span, steady, still }
+import ./samples { pace, capped_project, random_project, rated, shot, span, steady, still }
 
 // The wide take is the better one until frame 20, and the medium one from there on.
 fn duet(rules: List<Rule>) -> Project {
@@ -206,23 +206,23 @@ test "the random projects include conflicts, and edits with several cuts" {
 }
 
 test "with maximums and paces, the edit is the plain search's" (seed: u32) {
-  project = paced_project(seed, max_takes: 6, max_intervals: 14)
+  project = capped_project(seed, max_takes: 6, max_intervals: 14)
   expect_lowest_cost(project, model.lowest_cost(project))
   expect cheapest_edit(project)?.shots == model.chosen_shots(project)
 }
 
 test "with maximums, paces and more takes than lanes, the edit is the plain search's" (seed: u32) {
-  project = paced_project(seed, max_takes: 70, max_intervals: 4)
+  project = capped_project(seed, max_takes: 70, max_intervals: 4)
   expect cheapest_edit(project)?.shots == model.chosen_shots(project)
 }
 
 test "with maximums and paces, no edit at all is cheaper" (seed: u32) {
-  project = paced_project(seed, max_takes: 3, max_intervals: 6)
+  project = capped_project(seed, max_takes: 3, max_intervals: 6)
   expect_lowest_cost(project, model.lowest_cost_of_all_edits(project))
 }
 
-test "the paced projects include conflicts, and edits with several cuts" {
-  edits = List.filled_by(200, seed => cheapest_edit(paced_project(u32(seed), 6, 14)))
+test "the capped projects include conflicts, and edits with several cuts" {
+  edits = List.filled_by(200, seed => cheapest_edit(capped_project(u32(seed), 6, 14)))
   expect edits.count(found => found is none) >= 30
   expect edits.count(found => (found?.shots.size else 0) >= 3) >= 30
 }

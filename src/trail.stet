@@ -1,5 +1,5 @@
 // What the search leaves behind at each boundary, so that the cheapest edit can be followed back
-// from the end. It comes to two bits for each take, and two bytes for each contender. A paced
+// from the end. It comes to two bits for each take, and two bytes for each contender. A capped
 // project needs four more bytes for each take.
 import masks
 import cpu/filters

@@ -36,7 +36,7 @@ def nearest(frames):
 class Project:
     """A made-up project, as the lines of its file and as what they mean."""
 
-    def __init__(self, rng, is_paced):
+    def __init__(self, rng, is_capped):
         self.rng = rng
         name = rng.choice(list(RATES))
         self.rate, self.lines = Fraction(RATES[name]), [f"fps {name}"]
@@ -60,11 +60,11 @@ class Project:
         for _ in range(take_count):
             self.add_take()
         for _ in range(rng.randrange(min(2 * take_count, 30) + 4)):
-            if is_paced and rng.random() < 0.25:
+            if is_capped and rng.random() < 0.25:
                 self.add_limit()
             else:
                 self.add_rule()
-        if is_paced:
+        if is_capped:
             self.add_limit()
 
     def time(self, frame, rounding):
@@ -347,10 +347,10 @@ def decision_list(project, shots, options):
     return rows
 
 
-def check(seed, is_paced):
+def check(seed, is_capped):
     """Runs a project without a lead and with one. Returns what kinds of case it was."""
     rng = random.Random(seed)
-    project = Project(rng, is_paced)
+    project = Project(rng, is_capped)
     limit, is_edl = rng.choice([0, 1, 2, 3, 100]), rng.random() < 0.25
     contents = "\n".join(project.lines) + rng.choice(["", "\n"])
     lead = rng.randrange(13)
@@ -379,8 +379,8 @@ def check(seed, is_paced):
 
 if __name__ == "__main__":
     first, count = map(int, sys.argv[1:] or [0, 1000])
-    for is_paced in [False, True]:
+    for is_capped in [False, True]:
         seeds = range(first, first + count)
-        kinds = Counter(kind for seed in seeds for kind in check(seed, is_paced))
+        kinds = Counter(kind for seed in seeds for kind in check(seed, is_capped))
         assert kinds.pop("a cut held back") >= count // 20, kinds
         assert len(kinds) == 3 and min(kinds.values()) >= count // 10, kinds

@@ -71,7 +71,7 @@ proof fn limits_come_first(
   count: Int,
   maximums: [Frame],
   paces: [Pace],
-  is_paced: Bool,
+  is_capped: Bool,
 ) {
   require 0 <= count <= order.size, every at in order { at < rules.size }
   require every i in count..order.size { reached_at(rules[order[i]]) >= 0 }
@@ -80,13 +80,13 @@ proof fn limits_come_first(
   }
 
   require are_paces(rules, order, count, paces)
-  require is_paced == any i in 0..count { sets_pace(rules[order[i]]) }
+  require is_capped == any i in 0..count { caps_length(rules[order[i]]) }
   claim are_maximums(rules, order, maximums), are_paces(rules, order, order.size, paces)
-  claim is_paced == any_sets_pace(rules, order)
+  claim is_capped == any_caps_length(rules, order)
   decreases order.size - count
 
   if count < order.size {
-    limits_come_first(rules, order, count + 1, maximums, paces, is_paced)
+    limits_come_first(rules, order, count + 1, maximums, paces, is_capped)
   }
 }
 
@@ -187,8 +187,8 @@ pub proof fn says_what_is_let(availability: Availability) {
   }
 }
 
-pub proof fn unpaced_bounds(availability: Availability, source: Int) {
-  require not availability.is_paced, 0 <= source < availability.minimums.size
+pub proof fn uncapped_bounds(availability: Availability, source: Int) {
+  require not availability.is_capped, 0 <= source < availability.minimums.size
   claim availability.first_start(source) == availability.usable_from[source]
   claim availability.last_start(source) == availability.now - availability.minimums[source]
 }

@@ -250,7 +250,7 @@ spec fn Search.is_set_up(self) -> Bool {
     and @availability.now == @player.frame
     and @availability.rules == @project.rules
     and is_complete(@project.rules, @availability.order)
-    and @availability.is_paced == is_paced(@project)
+    and @availability.is_capped == is_capped(@project)
     and @bases.size == @player.after.size
     and @bases.size == @availability.minimums.size
     and @bases.size == @trail.size
@@ -260,7 +260,7 @@ spec fn Search.is_set_up(self) -> Bool {
 
 spec fn Search.is_in_order(self, previous: Int) -> Bool {
   @is_set_up()
-    and not @availability.is_paced
+    and not @availability.is_capped
     and is_line(@project, @availability, @shortest, @opened, previous, @waiting.items(), @bases)
     and are_own_lines(@project, @availability, @opened, previous, @stragglers, @bases)
 }
@@ -270,7 +270,7 @@ spec fn Search.is_settled(self) -> Bool { @is_in_order(max_frame) }
 
 // Each shot that may start before this boundary is in a line or a window, or has been through one.
 spec fn Search.is_ready(self, boundary: Int) -> Bool {
-  if @availability.is_paced {
+  if @availability.is_capped {
     @has_windows(boundary)
   } else {
     @is_settled() and has_opened(@project, @opened, boundary)
@@ -437,7 +437,7 @@ spec fn give_costs(project: Project, end: Int, bases: [Base], played: [Played]) 
 }
 
 proof fn begins_if_open(project: Project, start: Int, source: Int) {
-  require 0 <= start < project.boundaries.size, not is_paced(project)
+  require 0 <= start < project.boundaries.size, not is_capped(project)
 
   spec cost = cost_to_begin(project, start, source)
   claim if is_open(project, start) { 0 <= cost < far_off } else { cost == impossible }
@@ -457,8 +457,8 @@ proof fn begins_if_open(project: Project, start: Int, source: Int) {
 spec fn is_caught_up(search: Search, end: Int, count: Int, source: Int) -> Bool {
   (project, availability) = (search.project, search.availability)
   0 < end < project.boundaries.size
-    and not is_paced(project)
-    and not availability.is_paced
+    and not is_capped(project)
+    and not availability.is_capped
     and availability.now == frame_of(project, end)
     and availability.rules == project.rules
     and is_complete(project.rules, availability.order)
@@ -486,7 +486,7 @@ proof fn runs_if_admitted(search: Search, end: Int, count: Int, source: Int, at:
 
   boundaries_rise(project)
   says_what_is_let(availability)
-  unpaced_bounds(availability, source)
+  uncapped_bounds(availability, source)
   prove (at < count) == (availability.now - start >= availability.minimums[source])
 }
 
@@ -594,7 +594,8 @@ proof fn leader_is_cheapest(
   }
 }
 
-// A capped handicap never wins unless the leader's cut ties with it, so the cap changes no entry.
+// A handicap at its limit never wins unless the leader's cut ties with it, so that changes no
+// entry.
 proof fn entry_is_cheapest(
   project: Project,
   start: Int,
@@ -612,7 +613,7 @@ proof fn entry_is_cheapest(
     identical(player.takes, project.takes[..]),
     are_handicaps(project, start, leader, handicaps)
   require is_lowest(entry, handicaps, player.before, player.after[source], project.penalties)
-  require not is_paced(project)
+  require not is_capped(project)
     or entry
       != total_of(handicaps[source], player.before[source], player.after[source], project.penalties)
   claim leader + entry == cost_to_begin(project, start, source)

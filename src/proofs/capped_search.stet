@@ -1,4 +1,4 @@
-// Why the search finds the plain search's cost in a paced project.
+// Why the search finds the plain search's cost in a capped project.
 //
 // A take's window is offered just the shots that the plain search can begin, and slides to just the
 // starts that the rules allow. So its cheapest offer is the plain search's cheapest shot.
@@ -38,7 +38,7 @@ spec fn is_window(
 
 spec fn Search.has_windows(self, end: Int) -> Bool {
   @is_set_up()
-    and @availability.is_paced
+    and @availability.is_capped
     and @windows.size == @project.takes.size
     and (every source, window in @windows {
       is_window(@project, @availability, end, source, window)
@@ -63,7 +63,7 @@ proof fn skips_closed(search: Search, boundary: Int) {
   require search.is_ready(boundary), boundary > 0, not is_open(search.project, boundary)
   claim search.is_ready(boundary + 1)
 
-  prove if search.availability.is_paced {
+  prove if search.availability.is_capped {
     every source, window in search.windows {
       are_offers(search.project, boundary + 1, source, window.given)
     }
@@ -169,7 +169,7 @@ spec fn is_lowest_change(
 proof fn change_is_cheapest(search: Search, start: Int, source: Int, cost: Int) {
   spec (project, player, bases) = (search.project, search.player, search.bases)
 
-  require search.is_set_up(), is_paced(project), 0 <= source < project.takes.size
+  require search.is_set_up(), is_capped(project), 0 <= source < project.takes.size
   require 0 < start < project.boundaries.size, player.frame == frame_of(project, start)
   require give_costs(project, start, bases, player.played)
   require is_lowest_change(
