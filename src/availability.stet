@@ -246,10 +246,10 @@ pub fn reachable(
       is_reached(terms_on(initial, boundaries, may_repeat), arrival)
     }
 
-    (end, barred_until) = (boundaries[at], availability.usable_from[likely])
+    (end, excluded_until) = (boundaries[at], availability.usable_from[likely])
     spec earlier = reached
     availability.advance(end)
-    if may_play_on and availability.usable_from[likely] == barred_until {
+    if may_play_on and availability.usable_from[likely] == excluded_until {
       proof uncapped_bounds(availability, likely)
       proof take_reaches(availability, boundaries, may_repeat, reached, likely)
       reached.push(Arrival { frame: end })

@@ -5,7 +5,7 @@ fn minimums(rules: [Rule]) -> List<Frame> {
   Availability.new(2, rules, in_song_order(rules)).minimums
 }
 
-// Draws each ten frames as a word, with an x for each take that's barred.
+// Draws each ten frames as a word, with an x for each take that's excluded.
 fn picture(rules: [Rule]) -> Text {
   order = in_song_order(rules)
   var availability = Availability.new(2, rules, order)

@@ -116,8 +116,8 @@ fn Inquiry.can_keep(self, count: Size) -> Bool {
 }
 
 // Finds the fewest unjudged rules that still clash with the needed ones. The last of those is
-// needed too. Needed rules often come at a steady distance, as with a line for each bar, so this
-// starts by going back as far as it did last time.
+// needed too. Needed rules often come at a steady distance, as with a line for each bar of music,
+// so this starts by going back as far as it did last time.
 fn Inquiry.find_next_needed(edit self) {
   proved require @is_justified(), can_be_kept(@project, @is_needed, 0, -1)
   claim @is_justified()
@@ -146,14 +146,14 @@ fn Inquiry.judge_in_turn(edit self) {
   order = @needed_and_first(@unjudged)
   reach = Reach.new(@project, order)
   common = common_lengths(@project.rules, order)
-  var effort = 0, bars = List<Span>()
+  var effort = 0, exclusions = List<Span>()
   while @unjudged > 0 and effort <= @order.size {
     spec earlier = self
     at = @unjudged - 1
     verdict = match @project.rules[at] {
       :unusable(source, _) | :minimum(some(source), _) | :maximum(some(source), _) => {
         effort += @by_take[source].size + @pins.size
-        @judge_by_take(at, source, reach, common.lengths, edit bars, proof_only(order))
+        @judge_by_take(at, source, reach, common.lengths, edit exclusions, proof_only(order))
       }
       :minimum(none, _) if at != common.minimum_at => Verdict.spare
       :maximum(none, _) if at != common.maximum_at => Verdict.spare
@@ -174,14 +174,14 @@ fn Inquiry.judge_in_turn(edit self) {
   }
 }
 
-// Judges the rule at `at`, which is about this take alone. `bars` is room to work in.
+// Judges the rule at `at`, which is about this take alone. `exclusions` is room to work in.
 fn Inquiry.judge_by_take(
   self,
   at: Size,
   source: Size,
   reach: Reach,
   common: Lengths,
-  edit bars: List<Span>,
+  edit exclusions: List<Span>,
   order: ProofOnly<List<Size>>,
 ) -> Verdict {
   spec others = suspects(@is_needed, at, -1)
@@ -193,10 +193,10 @@ fn Inquiry.judge_by_take(
   whole_song = Span { start: 0, end: @project.length() }
   stretch = if @project.rules[at] is :unusable(_, span) { span } else { whole_song }
   lengths = @own_lengths(source, at, common)
-  @list_bars(source, at, edit bars)
-  verdict = reach.judge(source, stretch, bars, lengths)
+  @list_exclusions(source, at, edit exclusions)
+  verdict = reach.judge(source, stretch, exclusions, lengths)
   prove if verdict is :needed { is_keepable(@project, others) } by {
-    gap_makes_edit(@project, order, others, reach, source, bars, lengths)
+    gap_makes_edit(@project, order, others, reach, source, exclusions, lengths)
   }
 
   verdict
@@ -259,36 +259,37 @@ fn Inquiry.own_lengths(self, source: Size, count: Size, common: Lengths) -> Leng
 }
 
 // Lists where the needed rules and the first `count` rules keep a take off screen, in song order.
-fn Inquiry.list_bars(self, source: Size, count: Size, edit bars: List<Span>) {
-  claim are_by_start(bars), has_bars(bars, @project.rules, suspects(@is_needed, count, -1), source)
+fn Inquiry.list_exclusions(self, source: Size, count: Size, edit exclusions: List<Span>) {
+  claim are_by_start(exclusions),
+    has_exclusions(exclusions, @project.rules, suspects(@is_needed, count, -1), source)
 
-  bars.clear()
-  @add_bars(@by_take[source], source, count, edit bars)
-  @add_bars(@pins, source, count, edit bars)
+  exclusions.clear()
+  @add_exclusions(@by_take[source], source, count, edit exclusions)
+  @add_exclusions(@pins, source, count, edit exclusions)
   prove every at in 0..@project.rules.size {
-    if is_suspect(@is_needed, count, at) { has_bar(bars, @project.rules[at], source) }
+    if is_suspect(@is_needed, count, at) { has_exclusion(exclusions, @project.rules[at], source) }
   }
 
-  bars.sort_by(bar => bar.start)
+  exclusions.sort_by(exclusion => exclusion.start)
 }
 
-inline fn Inquiry.add_bars(
+inline fn Inquiry.add_exclusions(
   self,
   positions: [Size],
   source: Size,
   count: Size,
-  edit bars: List<Span>,
+  edit exclusions: List<Span>,
 ) {
-  claim every bar in old bars { bars.has(bar) }
+  claim every exclusion in old exclusions { exclusions.has(exclusion) }
   claim every at in positions {
-    not is_suspect(@is_needed, count, at) or has_bar(bars, @project.rules[at], source)
+    not is_suspect(@is_needed, count, at) or has_exclusion(exclusions, @project.rules[at], source)
   }
 
   for at in positions {
     if at >= count and not @is_needed[at] { continue }
     match @project.rules[at] {
-      :unusable(_, span) => bars.push(span)
-      :pin(pinned, span) if pinned != source => bars.push(span)
+      :unusable(_, span) => exclusions.push(span)
+      :pin(pinned, span) if pinned != source => exclusions.push(span)
       else => {}
     }
   }
@@ -368,20 +369,20 @@ fn shortfalls(boundaries: [Frame], reached: [Arrival]) -> List<Arrival> {
 
 type Verdict = needed | spare | unclear
 
-// Judges a rule that limits one take's shots in `stretch`, given the bars and the lengths that the
-// other rules set for that take. It's needed if a shot through the stretch joins the start of the
-// song to the end, and spare if no such shot gets anywhere new.
-fn Reach.judge(self, source: Size, stretch: Span, bars: [Span], lengths: Lengths) -> Verdict {
-  proved require are_by_start(bars), are_in_order(@from_start), are_endings_in_order(@to_end)
+// Judges a rule that limits one take's shots in `stretch`, given the exclusions and the lengths
+// that the other rules set for that take. It's needed if a shot through the stretch joins the start
+// of the song to the end, and spare if no such shot gets anywhere new.
+fn Reach.judge(self, source: Size, stretch: Span, exclusions: [Span], lengths: Lengths) -> Verdict {
+  proved require are_by_start(exclusions), are_in_order(@from_start), are_endings_in_order(@to_end)
   proved require lengths.minimum >= 1
-  claim if result is :needed { @has_gap(source, bars, lengths) }
+  claim if result is :needed { @has_gap(source, exclusions, lengths) }
 
   var verdict = Verdict.spare, free_from: Frame = 0
-  for next in 0..=bars.size {
+  for next in 0..=exclusions.size {
     invariant verdict is not :needed,
-      every done in 0..min(next, bars.size) { bars[done].end <= free_from }
+      every done in 0..min(next, exclusions.size) { exclusions[done].end <= free_from }
 
-    free_until = bars.get(next)?.start else max_frame
+    free_until = exclusions.get(next)?.start else max_frame
     if free_from < stretch.end and stretch.start < free_until {
       starts = between(@from_start, free_from, free_until)
       if (starts.first(), starts.last()) is (some(first), some(last)) {
@@ -397,7 +398,7 @@ fn Reach.judge(self, source: Size, stretch: Span, bars: [Span], lengths: Lengths
       }
     }
 
-    if bars.get(next) is some(bar) { free_from = max(free_from, bar.end) }
+    if exclusions.get(next) is some(exclusion) { free_from = max(free_from, exclusion.end) }
   }
 
   verdict
@@ -413,7 +414,7 @@ fn ending_between(ends: [Ending], first: Int, last: Int) -> [Ending] {
 }
 
 // Says whether a shot of this take can run from one of `starts` to one of `ends`, where neither has
-// it as its only take. Bars are left to the caller.
+// it as its only take. Exclusions are left to the caller.
 fn has_shot_to(ends: [Ending], source: Size, lengths: Lengths, starts: [Arrival]) -> Bool {
   proved require are_in_order(starts), lengths.minimum >= 1
   claim if result {

@@ -365,8 +365,8 @@ fn Search.slide_windows(edit self, boundary: Size, frame: Frame) {
   }
 }
 
-// Drops the shots of the takes that were barred after frame `previous`. Returns the lowest cost of
-// the others, and sets their handicaps.
+// Drops the shots of the takes that were excluded after frame `previous`. Returns the lowest cost
+// of the others, and sets their handicaps.
 simd fn end_shots(
   previous: Frame,
   usable_from: [Frame],

@@ -91,14 +91,17 @@ proof fn limits_come_first(
 }
 
 // Where the last of the first `count` rules in `order` stops keeping a take off screen.
-spec fn latest_bar(rules: [Rule], order: [Size], count: Int, source: Int) -> Int {
+spec fn latest_exclusion(rules: [Rule], order: [Size], count: Int, source: Int) -> Int {
   claim result >= 0
 
   if count <= 0 { return 0 }
-  max(latest_bar(rules, order, count - 1, source), bar_of(rules, order, count - 1, source))
+  max(
+    latest_exclusion(rules, order, count - 1, source),
+    exclusion_of(rules, order, count - 1, source),
+  )
 }
 
-spec fn bar_of(rules: [Rule], order: [Size], index: Int, source: Int) -> Int {
+spec fn exclusion_of(rules: [Rule], order: [Size], index: Int, source: Int) -> Int {
   at = order.get(index) else return 0
   match rules.get(at) {
     some(:unusable(spoiled, span)) if spoiled == source => span.end
@@ -125,7 +128,7 @@ spec fn has_applied(
     and (every source, minimum in minimums {
       minimum == longest_minimum(rules, order, done, source)
     })
-    and every source, first in usable_from { first == latest_bar(rules, order, done, source) }
+    and every source, first in usable_from { first == latest_exclusion(rules, order, done, source) }
 }
 
 // And no others are.
@@ -143,13 +146,13 @@ spec fn has_followed(
     and every i in order.size - upcoming.size..order.size { reached_at(rules[order[i]]) >= now }
 }
 
-proof fn minimums_bar_nothing(rules: [Rule], order: [Size], count: Int, source: Int) {
-  about latest_bar(rules, order, count, source)
+proof fn limits_exclude_nothing(rules: [Rule], order: [Size], count: Int, source: Int) {
+  about latest_exclusion(rules, order, count, source)
 
   require count <= order.size
   require every i in 0..count { order[i] < rules.size and reached_at(rules[order[i]]) < 0 }
 
-  claim latest_bar(rules, order, count, source) == 0
+  claim latest_exclusion(rules, order, count, source) == 0
 }
 
 proof fn says_if_let(availability: Availability, source: Int, start: Int, end: Int) {

@@ -76,7 +76,7 @@ proof fn others_can_be_kept(inquiry: Inquiry, spared: Size, others: [Size]) {
   no_clash_if_keepable(inquiry.project, others)
 }
 
-// Bars
+// Exclusions
 
 // Each of the first `count` rules in `order` is in the list for its kind.
 spec fn are_listed(
@@ -96,22 +96,24 @@ spec fn are_listed(
   }
 }
 
-spec fn are_by_start(bars: [Span]) -> Bool {
-  every j in 0..bars.size {
-    every i in 0..j { bars[i].start <= bars[j].start }
+spec fn are_by_start(exclusions: [Span]) -> Bool {
+  every j in 0..exclusions.size {
+    every i in 0..j { exclusions[i].start <= exclusions[j].start }
   }
 }
 
-spec fn has_bar(bars: [Span], rule: Rule, source: Int) -> Bool {
+spec fn has_exclusion(exclusions: [Span], rule: Rule, source: Int) -> Bool {
   match rule {
-    :unusable(spoiled, span) => spoiled != source or bars.has(span)
-    :pin(pinned, span) => pinned == source or bars.has(span)
+    :unusable(spoiled, span) => spoiled != source or exclusions.has(span)
+    :pin(pinned, span) => pinned == source or exclusions.has(span)
     :minimum(_, _) | :maximum(_, _) | :pace(_) => true
   }
 }
 
-spec fn has_bars(bars: [Span], rules: [Rule], positions: [Size], source: Int) -> Bool {
-  every at in positions { at < rules.size and has_bar(bars, rules[at], source) }
+spec fn has_exclusions(exclusions: [Span], rules: [Rule], positions: [Size], source: Int) -> Bool {
+  every at in positions {
+    at < rules.size and has_exclusion(exclusions, rules[at], source)
+  }
 }
 
 // Lengths
@@ -183,15 +185,15 @@ spec fn fits(source: Size, lengths: Lengths, start: Arrival, end: Ending) -> Boo
     and end.paced.has(start.frame)
 }
 
-spec fn misses_all(bars: [Span], start: Int, end: Int) -> Bool {
-  every bar in bars { bar.end <= start or end <= bar.start }
+spec fn misses_all(exclusions: [Span], start: Int, end: Int) -> Bool {
+  every exclusion in exclusions { exclusion.end <= start or end <= exclusion.start }
 }
 
-// Some such shot misses every bar, and joins the start of the song to its end.
-spec fn Reach.has_gap(self, source: Size, bars: [Span], lengths: Lengths) -> Bool {
+// Some such shot misses every exclusion, and joins the start of the song to its end.
+spec fn Reach.has_gap(self, source: Size, exclusions: [Span], lengths: Lengths) -> Bool {
   any start in @from_start {
     any end in @to_end {
-      fits(source, lengths, start, end) and misses_all(bars, start.frame, end.arrival.frame)
+      fits(source, lengths, start, end) and misses_all(exclusions, start.frame, end.arrival.frame)
     }
   }
 }
@@ -202,17 +204,19 @@ proof fn gap_makes_edit(
   fewer: [Size],
   reach: Reach,
   source: Size,
-  bars: [Span],
+  exclusions: [Span],
   lengths: Lengths,
 ) {
   require source < project.takes.size, are_within(lengths, project.rules, fewer, source)
-  require reach.is_within(project, order), reach.has_gap(source, bars, lengths)
-  require has_bars(bars, project.rules, fewer, source), every at in fewer { order.has(at) }
+  require reach.is_within(project, order), reach.has_gap(source, exclusions, lengths)
+  require has_exclusions(exclusions, project.rules, fewer, source),
+    every at in fewer { order.has(at) }
   claim is_keepable(project, fewer)
 
   prove every start in reach.from_start {
     every end in reach.to_end {
-      if fits(source, lengths, start, end) and misses_all(bars, start.frame, end.arrival.frame) {
+      if fits(source, lengths, start, end)
+          and misses_all(exclusions, start.frame, end.arrival.frame) {
         is_keepable(project, fewer)
       }
     }

@@ -94,7 +94,7 @@ proof fn lowest_base_is_lowest(project: Project, count: Int, source: Int, usable
 }
 
 // The first `count` starts have left this take's line, and are at least its minimum ago. If it was
-// barred after frame `previous`, its base is about to be dropped, and may be anything.
+// excluded after frame `previous`, its base is about to be dropped, and may be anything.
 spec fn has_admitted(
   project: Project,
   availability: Availability,
