@@ -5,7 +5,7 @@ import cpu/simd512
 import ./arrivals { Arrival, are_in_order, has_start }
 import ./pacing { Pacer, Starts, bounds_keep_paces, bounds_move_on }
 import ./project { Frame, Pace, Project, Rule, Shot, are_rising, max_frame, caps_length }
-import ./reach { Terms, can_reach, is_keepable, is_reached, no_clash_if_keepable, no_take }
+import ./runs { Terms, can_reach, is_keepable, is_reached, no_clash_if_keepable, no_take }
 import ./validity { is_an_edit, is_honored_by, lets }
 
 // Says whether the rules at the positions in `order` let a take run from `start` to `end`.

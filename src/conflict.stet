@@ -11,7 +11,7 @@ import ./availability {
 }
 import ./pacing { Pacer, Starts }
 import ./project { Frame, Pace, Project, Rule, Span, are_rising, max_frame }
-import ./reach {
+import ./runs {
   Terms, can_finish, can_reach, fewer_rules_reach, has_shot, is_keepable, is_reached,
   no_clash_if_keepable, no_take, runs_join, terms_of,
 }
@@ -135,16 +135,16 @@ fn Inquiry.find_next_needed(edit self) {
   proof verdict_is_justified(old self, self)
 }
 
-// Judges rules one at a time. It stops at a spare one that `reach` may depend on, or when so many
+// Judges rules one at a time. It stops at a spare one that `routes` may depend on, or when so many
 // in a row are spare that halving them would be quicker.
 fn Inquiry.judge_in_turn(edit self) {
   proved require @is_justified()
   claim @is_justified()
 
-  // A pace takes a pass of its own, so it's not worth the two that a `Reach` takes.
+  // A pace takes a pass of its own, so it's not worth the two that a `Routes` takes.
   if @project.rules.get(@unjudged - 1) is some(:pace(_)) { return }
   order = @needed_and_first(@unjudged)
-  reach = Reach.new(@project, order)
+  routes = Routes.new(@project, order)
   common = common_lengths(@project.rules, order)
   var effort = 0, exclusions = List<Span>()
   while @unjudged > 0 and effort <= @order.size {
@@ -153,7 +153,7 @@ fn Inquiry.judge_in_turn(edit self) {
     verdict = match @project.rules[at] {
       :unusable(source, _) | :minimum(some(source), _) | :maximum(some(source), _) => {
         effort += @by_take[source].size + @pins.size
-        @judge_by_take(at, source, reach, common.lengths, edit exclusions, proof_only(order))
+        @judge_by_take(at, source, routes, common.lengths, edit exclusions, proof_only(order))
       }
       :minimum(none, _) if at != common.minimum_at => Verdict.spare
       :maximum(none, _) if at != common.maximum_at => Verdict.spare
@@ -165,8 +165,8 @@ fn Inquiry.judge_in_turn(edit self) {
     @unjudged = at
     proof verdict_is_justified(earlier, self)
 
-    // `reach.to_end` falls behind as rules are dropped, which may be all that made this unclear. So
-    // start afresh each time that the count doubles.
+    // `routes.to_end` falls behind as rules are dropped, which may be all that made this unclear.
+    // So start afresh each time that the count doubles.
     if verdict is :unclear {
       @unclear_count += 1
       if @unclear_count.count_ones() == 1 { return }
@@ -179,14 +179,14 @@ fn Inquiry.judge_by_take(
   self,
   at: Size,
   source: Size,
-  reach: Reach,
+  routes: Routes,
   common: Lengths,
   edit exclusions: List<Span>,
   order: ProofOnly<List<Size>>,
 ) -> Verdict {
   spec others = suspects(@is_needed, at, -1)
   proved require source < @project.takes.size
-  proved require reach.is_within(@project, order), every other in others { order.has(other) }
+  proved require routes.is_within(@project, order), every other in others { order.has(other) }
   proved require are_within(common, @project.rules, order, no_take)
   claim if result is :needed { is_keepable(@project, others) }
 
@@ -194,9 +194,9 @@ fn Inquiry.judge_by_take(
   stretch = if @project.rules[at] is :unusable(_, span) { span } else { whole_song }
   lengths = @own_lengths(source, at, common)
   @list_exclusions(source, at, edit exclusions)
-  verdict = reach.judge(source, stretch, exclusions, lengths)
+  verdict = routes.judge(source, stretch, exclusions, lengths)
   prove if verdict is :needed { is_keepable(@project, others) } by {
-    gap_makes_edit(@project, order, others, reach, source, exclusions, lengths)
+    gap_makes_edit(@project, order, others, routes, source, exclusions, lengths)
   }
 
   verdict
@@ -297,7 +297,7 @@ inline fn Inquiry.add_exclusions(
 
 // Under some rules, the boundaries that shots can get to from the start of the song, and those from
 // which they can get to its end.
-data Reach {
+data Routes {
   from_start: List<Arrival>,
   to_end: List<Ending>,      // here `only` is the take that has to come next
   shortfalls: List<Ending>,  // the boundaries that no more than one take gets to from the start
@@ -306,7 +306,7 @@ data Reach {
 // A boundary for a shot to end at, and where the paces let that shot start.
 data Ending { arrival: Arrival, paced: Starts }
 
-fn Reach.new(project: Project, order: [Size]) -> Reach {
+fn Routes.new(project: Project, order: [Size]) -> Routes {
   proved require is_in_song_order(project.rules, order)
   claim result.is_within(project, order)
 
@@ -322,7 +322,7 @@ fn Reach.new(project: Project, order: [Size]) -> Reach {
   proof mirrored_arrivals_finish(project, order, terms, from_end, to_end)
   pacer = copy forward.pacer
   from_start = reachable(project.boundaries, forward, may_repeat)
-  Reach {
+  Routes {
     to_end: endings(to_end, pacer),
     shortfalls: endings(shortfalls(project.boundaries, from_start), pacer),
     from_start,
@@ -372,7 +372,13 @@ type Verdict = needed | spare | unclear
 // Judges a rule that limits one take's shots in `stretch`, given the exclusions and the lengths
 // that the other rules set for that take. It's needed if a shot through the stretch joins the start
 // of the song to the end, and spare if no such shot gets anywhere new.
-fn Reach.judge(self, source: Size, stretch: Span, exclusions: [Span], lengths: Lengths) -> Verdict {
+fn Routes.judge(
+  self,
+  source: Size,
+  stretch: Span,
+  exclusions: [Span],
+  lengths: Lengths,
+) -> Verdict {
   proved require are_by_start(exclusions), are_in_order(@from_start), are_endings_in_order(@to_end)
   proved require lengths.minimum >= 1
   claim if result is :needed { @has_gap(source, exclusions, lengths) }

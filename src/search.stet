@@ -132,7 +132,7 @@ fn Search.run(edit self) -> Edit {
     // Each take's base is up to date, and each earlier boundary that an edit gets to was opened.
     invariant @is_ready(boundary)
 
-    leader = @reach(boundary) else {
+    leader = @move_to(boundary) else {
       proof skips_closed(self, boundary)
       continue
     }
@@ -159,7 +159,7 @@ fn Search.run(edit self) -> Edit {
     @leaders[boundary] = leader
   }
 
-  cost = @reach(last) else panic("the search missed an edit")
+  cost = @move_to(last) else panic("the search missed an edit")
   last_source = @handicaps.find(0) else panic("the leader has no handicap")
   Edit { shots: @trace_back(last_source, cost), cost }
 }
@@ -172,7 +172,7 @@ simd fn highest(prices: [u16]) -> u16 {
 
 // Moves on to a boundary, and sets the handicaps of the shots that may end there. Returns the cost
 // of the cheapest edit that does, if there is one.
-fn Search.reach(edit self, boundary: Size) -> Int? {
+fn Search.move_to(edit self, boundary: Size) -> Int? {
   proved require @is_ready(boundary), 0 < boundary < @project.boundaries.size
   proved require @player.frame == frame_of(@project, boundary - 1)
   claim identical(@project, old @project), @is_ready(boundary)

@@ -132,7 +132,7 @@ spec fn are_within(lengths: Lengths, rules: [Rule], positions: [Size], source: I
     and every at in positions { at < rules.size and is_within(lengths, rules[at], source) }
 }
 
-// Reach
+// Routes
 
 spec fn finishes_from(project: Project, order: [Size], frame: Int, previous: Int) -> Bool {
   length = project.boundaries[project.boundaries.size - 1]
@@ -161,7 +161,7 @@ spec fn is_paced_by(end: Ending, rules: [Rule], order: [Size]) -> Bool {
   }
 }
 
-spec fn Reach.is_within(self, project: Project, order: [Size]) -> Bool {
+spec fn Routes.is_within(self, project: Project, order: [Size]) -> Bool {
   are_in_order(@from_start)
     and are_endings_in_order(@to_end)
     and (every arrival in @from_start { is_reached(terms_of(project, order), arrival) })
@@ -190,7 +190,7 @@ spec fn misses_all(exclusions: [Span], start: Int, end: Int) -> Bool {
 }
 
 // Some such shot misses every exclusion, and joins the start of the song to its end.
-spec fn Reach.has_gap(self, source: Size, exclusions: [Span], lengths: Lengths) -> Bool {
+spec fn Routes.has_gap(self, source: Size, exclusions: [Span], lengths: Lengths) -> Bool {
   any start in @from_start {
     any end in @to_end {
       fits(source, lengths, start, end) and misses_all(exclusions, start.frame, end.arrival.frame)
@@ -202,19 +202,19 @@ proof fn gap_makes_edit(
   project: Project,
   order: [Size],
   fewer: [Size],
-  reach: Reach,
+  routes: Routes,
   source: Size,
   exclusions: [Span],
   lengths: Lengths,
 ) {
   require source < project.takes.size, are_within(lengths, project.rules, fewer, source)
-  require reach.is_within(project, order), reach.has_gap(source, exclusions, lengths)
+  require routes.is_within(project, order), routes.has_gap(source, exclusions, lengths)
   require has_exclusions(exclusions, project.rules, fewer, source),
     every at in fewer { order.has(at) }
   claim is_keepable(project, fewer)
 
-  prove every start in reach.from_start {
-    every end in reach.to_end {
+  prove every start in routes.from_start {
+    every end in routes.to_end {
       if fits(source, lengths, start, end)
           and misses_all(exclusions, start.frame, end.arrival.frame) {
         is_keepable(project, fewer)
