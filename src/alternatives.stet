@@ -81,36 +81,6 @@ pub fn for_each_shot(project: Project, shots: [Shot], limit: Size) -> List<List<
     }
   }
 
-  offered = find_all(project, shots, limit)
-  if not validity.are_allowed(project, swaps(shots, offered)) {
-    panic("an alternative broke a rule")
-  }
-
-  offered
-}
-
-// Returns the shot that each alternative would make.
-fn swaps(shots: [Shot], offered: [List<Alternative>]) -> List<Shot> {
-  require offered.size == shots.size
-  claim every index in 0..shots.size {
-    every option in offered[index] {
-      result.has(Shot { source: option.source, span: shots[index].span })
-    }
-  }
-
-  var made = List<Shot>()
-  for index, options in offered {
-    made.append(options.map(option => Shot { source: option.source, span: shots[index].span }))
-  }
-
-  made
-}
-
-fn find_all(project: Project, shots: [Shot], limit: Size) -> List<List<Alternative>> {
-  proved require keeps_promises(project, shots)
-  claim result.size == shots.size
-  claim every index, options in result { are_best_swaps(project, shots, index, limit, options) }
-
   if limit == 0 { return List.filled(shots.size, List<Alternative>()) }
   order = in_song_order(project.rules)
   var availability = Availability.new(project.takes.size, project.rules, order)

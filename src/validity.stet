@@ -132,7 +132,7 @@ fn allows(rule: Rule, shot: Shot) -> Bool {
 }
 
 // Most rules are about one take, so they're only tried on that take's shots.
-pub fn are_allowed(project: Project, shots: [Shot]) -> Bool {
+fn are_allowed(project: Project, shots: [Shot]) -> Bool {
   claim result == every shot in shots {
     shot.source < project.takes.size and keeps_rules(project, shot)
   }
