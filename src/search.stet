@@ -15,6 +15,7 @@ import ./availability {
   uncapped_bounds,
 }
 import ./cuts { Handicap, absent, cheapest_cuts, is_lowest, total_of }
+import ./good_starts { GoodStarts }
 import ./marks { Cue }
 import ./plain_search {
   begins_cheapest, cost_after, cost_from, cost_to_begin, cost_to_end, end_is_in_range,
@@ -26,9 +27,10 @@ import ./pacing { Starts }
 import ./prices { edit_price, price_until }
 import ./pricing { cue_cut_cost, cut_cost, max_cut_cost }
 import ./project { Frame, Penalties, Project, Shot, Span, boundaries_rise, max_frame }
-import ./trail { Trail }
+import ./trail { DistantCuts, Trail }
 import ./validity
 import ./window { Offer, Window, is_cheapest }
+import ./window_starts { WindowStarts }
 
 pub data Edit { shots: List<Shot>, cost: Int }
 
@@ -72,12 +74,14 @@ type Search {
   player: Player,
   scratch: cuts.Scratch,
   trail: Trail,
-  leaders: List<Int>,  // the cost of the cheapest edit up to each boundary
   shortest: Frame,
   waiting: Deque<Opening> = Deque(),
   spare: List<List<Base>> = [],
   stragglers: List<Straggler>,
+  good_starts: GoodStarts,
   windows: List<Window>,  // in a capped project, each take has one in place of those lines
+  window_starts: WindowStarts,
+  distant_cuts: DistantCuts = Map(),
 
   // These have an item for each take.
   bases: List<Base>,  // of the cheapest shot that's long enough
@@ -110,11 +114,12 @@ fn Search.new(project: Project, order: [Size]) -> Search {
     availability,
     player: Player(project.takes),
     scratch: cuts.Scratch(),
-    trail: Trail(project.boundaries.size, size, window_count),
-    leaders: List.filled(project.boundaries.size, 0),
+    trail: Trail(project, size),
     shortest,
     stragglers,
+    good_starts: GoodStarts(project.boundaries.size, size),
     windows: List.filled_by(window_count, _ => Window()),
+    window_starts: WindowStarts(project.boundaries.size, window_count),
     bases: List.filled(size, Base(no_shot)),
     handicaps: List.filled(size, Handicap(absent)),
     entries: List.filled(size, u16(0)),
@@ -155,13 +160,18 @@ fn Search.run(edit self) -> Edit {
 
     // A shot whose handicap alone makes a cut dearer than all of those isn't where any came from.
     dearest = highest(@entries[..@project.takes.size])
-    @trail.keep_contenders(boundary, @handicaps, dearest - u16(@project.penalties.cut))
-    @leaders[boundary] = leader
+    @trail.keep(boundary, leader, @handicaps, dearest - u16(@project.penalties.cut))
   }
 
   cost = @move_to(last) else panic("the search missed an edit")
   last_source = @handicaps.find(0) else panic("the leader has no handicap")
-  Edit { shots: @trace_back(last_source, cost), cost }
+  shots = @trail.trace_back(
+    last_source,
+    cost,
+    (source, end) => @start_of_shot(source, end),
+    @distant_cuts,
+  )
+  Edit { shots, cost }
 }
 
 simd fn highest(prices: [u16]) -> u16 {
@@ -222,13 +232,7 @@ fn Search.admit_openings(edit self, frame: Frame, previous: ProofOnly<Int>) {
     spec earlier = self
     Opening { boundary: start, bases } = @waiting.pop_front() else panic("there is an opening")
     usable_from = @availability.usable_from
-    admit(
-      bases,
-      @project.boundaries[start],
-      usable_from,
-      edit @bases,
-      edit @trail.good_starts_at(start),
-    )
+    admit(bases, @project.boundaries[start], usable_from, edit @bases, edit @good_starts.row(start))
     proof opening_is_admitted(
       earlier,
       previous,
@@ -296,7 +300,7 @@ fn Search.admit_stragglers(edit self, frame: Frame, previous: ProofOnly<Int>) {
       frame,
       edit @stragglers[at],
       edit @bases[source],
-      edit @trail,
+      edit @good_starts,
       @opened,
       previous,
     )
@@ -310,7 +314,7 @@ inline fn admit_straggler(
   frame: Frame,
   edit straggler: Straggler,
   edit kept: Base,
-  edit trail: Trail,
+  edit good_starts: GoodStarts,
   opened: ProofOnly<Int>,
   previous: ProofOnly<Int>,
 ) {
@@ -318,7 +322,7 @@ inline fn admit_straggler(
     is_own_line(project, availability, opened, previous, straggler, kept)
   claim is_own_line(project, availability, opened, previous, straggler, kept)
   claim is_own_line_short(project, availability, opened, straggler)
-  claim straggler.source == old straggler.source, trail.size == old trail.size
+  claim straggler.source == old straggler.source, good_starts.size == old good_starts.size
 
   source = straggler.source
   while straggler.waiting.first() is some((boundary, base)) {
@@ -326,7 +330,7 @@ inline fn admit_straggler(
     if frame - start < availability.minimums[source] { break }
     if availability.usable_from[source] <= start and base < kept {
       kept = base
-      trail.good_starts_at(boundary)[source / 16] |= u16(1) << (source % 16)
+      good_starts.add(source, boundary)
     }
 
     straggler.waiting.pop_front()
@@ -361,7 +365,7 @@ fn Search.slide_windows(edit self, boundary: Size, frame: Frame) {
       cheapest,
     )
     @bases[source] = cheapest?.base else no_shot
-    if cheapest is some(offer) { @trail.set_start(source, boundary, offer.boundary) }
+    if cheapest is some(offer) { @window_starts.set(source, boundary, offer.boundary) }
   }
 }
 
@@ -555,7 +559,7 @@ fn Search.enter_from_another(edit self, boundary: Size, leader: Int, source: Siz
     for other, base in @bases {
       total = base + played[other] + cue_cut_cost(outgoing[other], incoming, penalties)
       if other != source and total == cost {
-        @trail.distant_cuts[(boundary, source)] = other
+        @distant_cuts[(boundary, source)] = other
         break
       }
     }
@@ -586,40 +590,9 @@ simd fn cheapest_change(
   lowest
 }
 
-// Follows the cheapest edit backward from its last take. The vector loop keeps only the lowest cost
-// of a cut and not where it came from, so that's worked out again here, once for each shot.
-fn Search.trace_back(self, last_source: Size, total: Int) -> List<Shot> {
-  boundaries = @project.boundaries
-  var shots = List<Shot>(), source = last_source, end = @project.interval_count(), cost = total
-  loop {
-    start = @start_of_shot(source, end)
-    span = Span { start: boundaries[start], end: boundaries[end] }
-    shots.push(Shot { source, span })
-    if start == 0 { break }
-    entry = cost - pricing.footage_cost(@project.takes[source], span) - @leaders[start]
-    previous = @trail.distant_cuts.get((start, source)) else @cut_into(source, start, entry)
-    cut = pricing.cut_cost_at(@project, span.start, previous, source)
-    (source, end, cost) = (previous, start, @leaders[start] + entry - cut)
-  }
-
-  shots.reverse()
-  shots
-}
-
 // Returns the boundary where a take's cheapest shot starts, among those that end at boundary `end`.
 fn Search.start_of_shot(self, source: Size, end: Size) -> Size {
-  if @availability.is_capped { return @trail.start_in_window(source, end) }
+  if @availability.is_capped { return @window_starts.get(source, end) }
   latest = @project.boundaries[end] - @availability.minimums[source]
-  @trail.best_start(source, @project.boundaries.partition_point(frame => frame <= latest) - 1)
-}
-
-// Returns the first other take whose handicap and cut add up to `entry`.
-fn Search.cut_into(self, incoming: Size, boundary: Size, entry: Int) -> Size {
-  (frame, penalties) = (@project.boundaries[boundary], @project.penalties)
-  look = @project.takes[incoming].look_at(frame)
-  @trail.find_contender(boundary, (source, handicap) => {
-    source != incoming
-      and handicap + penalties.cut <= entry
-      and handicap + cut_cost(@project.takes[source].look_at(frame - 1), look, penalties) == entry
-  }) else panic("a shot only starts where another can end")
+  @good_starts.best(source, @project.boundaries.partition_point(frame => frame <= latest) - 1)
 }

@@ -253,7 +253,7 @@ spec fn Search.is_set_up(self) -> Bool {
     and @availability.is_capped == is_capped(@project)
     and @bases.size == @player.after.size
     and @bases.size == @availability.minimums.size
-    and @bases.size == @trail.size
+    and @bases.size == @good_starts.size
     and @bases.size == @entries.size
     and are_stragglers(@stragglers, @project.takes.size, @availability.minimums, @shortest)
 }
