@@ -27,7 +27,11 @@ import ./pacing { Starts }
 import ./prices { edit_price, price_until }
 import ./pricing { cue_cut_cost, cut_cost, max_cut_cost }
 import ./project { Frame, Penalties, Project, Shot, Span, boundaries_rise, max_frame }
-import ./trail { DistantCuts, Trail }
+import ./sweep {
+  Base, Sweep, are_handicaps, base_from, entry_is_cheapest, far_off, give_costs, gives_cost,
+  is_open, no_shot,
+}
+import ./trail { DistantCuts }
 import ./validity
 import ./window { Offer, Window, is_cheapest }
 import ./window_starts { WindowStarts }
@@ -46,7 +50,7 @@ pub fn cheapest_edit(project: Project) -> Edit? {
 
   order = in_song_order(project.rules)
   if not has_edit(project, order) { return none }
-  var search = Search.new(project, order)
+  var search = Search.new(Sweep(project, order))
   found = search.run()
   proof no_edit_is_cheaper(project, found.cost)
   if not validity.is_valid(project, found.shots) { panic("the search broke a rule") }
@@ -57,11 +61,6 @@ pub fn cheapest_edit(project: Project) -> Edit? {
   found
 }
 
-// Wherever a shot ends, the edit up to there costs the base of that shot plus what its take has
-// cost so far. These are far more than the longest song can cost.
-type Base = Int where -(1 << 60) <= it <= no_shot
-const no_shot = impossible
-
 // The shots that may start at one boundary. They wait until they would be long enough.
 data Opening { boundary: Size, bases: List<Base> }
 
@@ -69,11 +68,7 @@ data Opening { boundary: Size, bases: List<Base> }
 data Straggler { source: Size, waiting: Deque<(Size, Base)> = Deque() }
 
 type Search {
-  project: read Project,
-  availability: Availability,
-  player: Player,
-  scratch: cuts.Scratch,
-  trail: Trail,
+  sweep: Sweep,
   shortest: Frame,
   waiting: Deque<Opening> = Deque(),
   spare: List<List<Base>> = [],
@@ -83,21 +78,16 @@ type Search {
   window_starts: WindowStarts,
   distant_cuts: DistantCuts = Map(),
 
-  // These have an item for each take.
-  bases: List<Base>,  // of the cheapest shot that's long enough
-  handicaps: List<Handicap>,
-  entries: List<u16>,  // the cheapest handicap plus cut into it
+  bases: List<Base>,  // of each take's cheapest shot that's long enough
 
   opened: ProofOnly<Int> = proof_only(0),  // how many boundaries have had an opening
 }
 
-fn Search.new(project: Project, order: [Size]) -> Search {
-  proved require is_in_song_order(project.rules, order), is_complete(project.rules, order)
-  claim identical(result.project, project), result.is_ready(0), result.player.frame == 0
-  claim every entry in result.entries { entry == 0 }
+fn Search.new(take sweep: Sweep) -> Search {
+  proved require sweep.is_at_start()
+  claim identical(result.sweep, old sweep), result.is_ready(0)
 
-  size = project.takes.size.round_up(block)
-  availability = Availability.new(size, project.rules, order)
+  (project, availability, size) = (sweep.project, sweep.availability, sweep.size())
   minimums = availability.minimums[..project.takes.size]
   shortest = minimums.min() else panic("there is a take")
   var stragglers = List<Straggler>()
@@ -110,29 +100,23 @@ fn Search.new(project: Project, order: [Size]) -> Search {
 
   window_count = if availability.is_capped { project.takes.size } else { 0 }
   Search {
-    project,
-    availability,
-    player: Player(project.takes),
-    scratch: cuts.Scratch(),
-    trail: Trail(project, size),
     shortest,
     stragglers,
     good_starts: GoodStarts(project.boundaries.size, size),
     windows: List.filled_by(window_count, _ => Window()),
     window_starts: WindowStarts(project.boundaries.size, window_count),
     bases: List.filled(size, Base(no_shot)),
-    handicaps: List.filled(size, Handicap(absent)),
-    entries: List.filled(size, u16(0)),
+    sweep,
   }
 }
 
 fn Search.run(edit self) -> Edit {
-  proved require @is_ready(0), @player.frame == 0, every entry in @entries { entry == 0 }
-  claim is_plain_cost(old @project, result.cost)
+  proved require @is_ready(0), @sweep.is_at_start()
+  claim is_plain_cost(old @sweep.project, result.cost)
 
-  spec project = @project
-  if @availability.is_capped { @open_windows(0, 0) } else { @open(0, 0) }
-  last = @project.interval_count()
+  spec project = @sweep.project
+  if @sweep.availability.is_capped { @open_windows(0, 0) } else { @open(0, 0) }
+  last = @sweep.project.interval_count()
   for boundary in 1..last {
     // Each take's base is up to date, and each earlier boundary that an edit gets to was opened.
     invariant @is_ready(boundary)
@@ -144,28 +128,25 @@ fn Search.run(edit self) -> Edit {
 
     // This also prices a cut from a take to itself. Unless the project is capped, that's never
     // cheaper than playing on, and ties go to the earlier start, so no edit has one.
-    (outgoing, incoming) = (@player.before[..], @player.after[..])
-    cheapest_cuts(@handicaps, outgoing, incoming, @project.penalties, edit @entries, edit @scratch)
-    if @availability.is_capped {
+    @sweep.price_cuts()
+    if @sweep.availability.is_capped {
       @open_windows(boundary, leader)
     } else {
       prove every source in 0..project.takes.size {
-        leader + @entries[source] == cost_to_begin(project, boundary, source)
+        leader + @sweep.entries[source] == cost_to_begin(project, boundary, source)
       } by {
-        entry_is_cheapest(project, boundary, leader, @handicaps, @player, source, @entries[source])
+        entry_is_cheapest(@sweep, boundary, leader, source)
       }
 
       @open(boundary, leader)
     }
 
-    // A shot whose handicap alone makes a cut dearer than all of those isn't where any came from.
-    dearest = highest(@entries[..@project.takes.size])
-    @trail.keep(boundary, leader, @handicaps, dearest - u16(@project.penalties.cut))
+    @sweep.leave_trail(boundary, leader)
   }
 
   cost = @move_to(last) else panic("the search missed an edit")
-  last_source = @handicaps.find(0) else panic("the leader has no handicap")
-  shots = @trail.trace_back(
+  last_source = @sweep.leading_take()
+  shots = @sweep.trail.trace_back(
     last_source,
     cost,
     (source, end) => @start_of_shot(source, end),
@@ -174,27 +155,22 @@ fn Search.run(edit self) -> Edit {
   Edit { shots, cost }
 }
 
-simd fn highest(prices: [u16]) -> u16 {
-  var high = u16(0)
-  for price in prices { high = max(high, price) }
-  high
-}
-
 // Moves on to a boundary, and sets the handicaps of the shots that may end there. Returns the cost
 // of the cheapest edit that does, if there is one.
 fn Search.move_to(edit self, boundary: Size) -> Int? {
-  proved require @is_ready(boundary), 0 < boundary < @project.boundaries.size
-  proved require @player.frame == frame_of(@project, boundary - 1)
-  claim identical(@project, old @project), @is_ready(boundary)
-  claim @player.frame == frame_of(@project, boundary)
-  claim give_costs(@project, boundary, @bases, @player.played)
-  claim (result is not none) == is_open(@project, boundary)
-  claim if result is some(leader) { are_handicaps(@project, boundary, leader, @handicaps) }
+  proved require @is_ready(boundary), 0 < boundary < @sweep.project.boundaries.size
+  proved require @sweep.player.frame == frame_of(@sweep.project, boundary - 1)
+  claim identical(@sweep.project, old @sweep.project), @is_ready(boundary)
+  claim @sweep.player.frame == frame_of(@sweep.project, boundary)
+  claim give_costs(@sweep.project, boundary, @bases, @sweep.player.played)
+  claim (result is not none) == is_open(@sweep.project, boundary)
+  claim if result is some(leader) {
+    are_handicaps(@sweep.project, boundary, leader, @sweep.handicaps)
+  }
 
-  (previous, frame) = (@player.frame, @project.boundaries[boundary])
-  @player.advance(frame)
-  @availability.advance(frame)
-  if @availability.is_capped {
+  (previous, frame) = (@sweep.player.frame, @sweep.project.boundaries[boundary])
+  @sweep.advance(frame)
+  if @sweep.availability.is_capped {
     @slide_windows(boundary, frame)
   } else {
     @admit_openings(frame, proof_only(previous))
@@ -202,37 +178,45 @@ fn Search.move_to(edit self, boundary: Size) -> Int? {
   }
 
   spec admitted = self
-  leader =
-    end_shots(previous, @availability.usable_from, @player.played, edit @bases, edit @handicaps)
-  prove if not @availability.is_capped { @is_settled() } by {
+  leader = @sweep.end_shots(boundary, edit @bases)
+  prove if not @sweep.availability.is_capped { @is_settled() } by {
     dropping_settles(admitted, boundary, @bases)
   }
 
-  prove if not @availability.is_capped {
-    give_costs(@project, boundary, @bases, @player.played)
+  prove if not @sweep.availability.is_capped {
+    give_costs(@sweep.project, boundary, @bases, @sweep.player.played)
   } by {
-    prove every source in 0..@project.takes.size {
-      gives_cost(@bases[source], @player.played[source], cost_to_end(@project, boundary, source))
+    prove every source in 0..@sweep.project.takes.size {
+      gives_cost(
+        @bases[source],
+        @sweep.player.played[source],
+        cost_to_end(@sweep.project, boundary, source),
+      )
     } by {
       base_gives_cost(self, boundary, source)
     }
   }
 
-  proof leader_is_cheapest(@project, boundary, @bases, @player.played, leader, @handicaps)
   leader
 }
 
 // Takes in the shots that have become long enough.
 fn Search.admit_openings(edit self, frame: Frame, previous: ProofOnly<Int>) {
-  proved require @is_in_order(previous), frame == @player.frame
+  proved require @is_in_order(previous), frame == @sweep.player.frame
   claim @is_in_order(previous), @is_line_short()
 
   while @waiting.first() is some(first)
-      and frame - @project.boundaries[first.boundary] >= @shortest {
+      and frame - @sweep.project.boundaries[first.boundary] >= @shortest {
     spec earlier = self
     Opening { boundary: start, bases } = @waiting.pop_front() else panic("there is an opening")
-    usable_from = @availability.usable_from
-    admit(bases, @project.boundaries[start], usable_from, edit @bases, edit @good_starts.row(start))
+    usable_from = @sweep.availability.usable_from
+    admit(
+      bases,
+      @sweep.project.boundaries[start],
+      usable_from,
+      edit @bases,
+      edit @good_starts.row(start),
+    )
     proof opening_is_admitted(
       earlier,
       previous,
@@ -283,20 +267,20 @@ simd fn admit(
 }
 
 fn Search.admit_stragglers(edit self, frame: Frame, previous: ProofOnly<Int>) {
-  proved require @is_in_order(previous), frame == @player.frame
+  proved require @is_in_order(previous), frame == @sweep.player.frame
   claim @is_in_order(previous), @are_own_lines_short()
 
   for at in 0..@stragglers.size {
     invariant @is_in_order(previous)
     invariant every done in 0..at {
-      is_own_line_short(@project, @availability, @opened, @stragglers[done])
+      is_own_line_short(@sweep.project, @sweep.availability, @opened, @stragglers[done])
     }
 
     spec earlier = self
     source = @stragglers[at].source
     admit_straggler(
-      @project,
-      @availability,
+      @sweep.project,
+      @sweep.availability,
       frame,
       edit @stragglers[at],
       edit @bases[source],
@@ -339,25 +323,30 @@ inline fn admit_straggler(
 
 // Finds each take's cheapest shot among those that may end here.
 fn Search.slide_windows(edit self, boundary: Size, frame: Frame) {
-  proved require @has_windows(boundary), 0 < boundary < @project.boundaries.size
-  proved require frame == @player.frame, frame == frame_of(@project, boundary)
-  claim @has_windows(boundary), give_costs(@project, boundary, @bases, @player.played)
+  proved require @has_windows(boundary), 0 < boundary < @sweep.project.boundaries.size
+  proved require frame == @sweep.player.frame, frame == frame_of(@sweep.project, boundary)
+  claim @has_windows(boundary), give_costs(@sweep.project, boundary, @bases, @sweep.player.played)
   claim every source, base in @bases {
-    base == no_shot or @availability.usable_from[source] <= frame_of(@project, boundary - 1)
+    base == no_shot
+      or @sweep.availability.usable_from[source] <= frame_of(@sweep.project, boundary - 1)
   }
 
   for source in 0..@windows.size {
     invariant every done in 0..source {
-      gives_cost(@bases[done], @player.played[done], cost_to_end(@project, boundary, done))
+      gives_cost(
+        @bases[done],
+        @sweep.player.played[done],
+        cost_to_end(@sweep.project, boundary, done),
+      )
         and (@bases[done] == no_shot
-          or @availability.usable_from[done] <= frame_of(@project, boundary - 1))
+          or @sweep.availability.usable_from[done] <= frame_of(@sweep.project, boundary - 1))
     }
 
-    starts = @availability.starts_for(source, frame)
+    starts = @sweep.availability.starts_for(source, frame)
     cheapest = @windows[source].slide_to(starts)
     proof cheapest_gives_cost(
-      @project,
-      @availability,
+      @sweep.project,
+      @sweep.availability,
       boundary,
       source,
       @windows[source].given,
@@ -369,65 +358,39 @@ fn Search.slide_windows(edit self, boundary: Size, frame: Frame) {
   }
 }
 
-// Drops the shots of the takes that were excluded after frame `previous`. Returns the lowest cost
-// of the others, and sets their handicaps.
-simd fn end_shots(
-  previous: Frame,
-  usable_from: [Frame],
-  played: [Played],
-  edit bases: [Base],
-  edit handicaps: [Handicap],
-) -> Int? {
-  require usable_from.size == bases.size, played.size == bases.size, handicaps.size == bases.size
-  claim every source, base in bases {
-    base == if usable_from[source] > previous { no_shot } else { (old bases)[source] }
-  }
-
-  claim is_leader(result, bases, played, handicaps)
-
-  simd512.enable()
-  var leader = Int.max_value()
-  for source in 0..bases.size {
-    bases[source] = if usable_from[source] > previous { no_shot } else { bases[source] }
-    leader = min(leader, bases[source] + played[source])
-  }
-
-  if leader > no_shot / 2 { return none }
-
-  // Totals need 64 bits, but their differences don't. A shot that's behind the leader by the price
-  // of the dearest cut can't beat it, so holding its handicap there changes no answer.
-  for source, base in bases {
-    behind = min(base + played[source] - leader, max_cut_cost)
-    handicaps[source] = u16(if base == no_shot { absent } else { behind })
-  }
-
-  leader
-}
-
 // Starts a shot of each take, after its cheapest cut.
 fn Search.open(edit self, boundary: Size, leader: Int) {
-  proved require @is_settled(), boundary < @project.boundaries.size, is_open(@project, boundary)
-  proved require @player.frame == frame_of(@project, boundary),
-    has_opened(@project, @opened, boundary)
-  proved require every source in 0..@project.takes.size {
-    leader + @entries[source] == cost_to_begin(@project, boundary, source)
+  proved require @is_settled(),
+    boundary < @sweep.project.boundaries.size,
+    is_open(@sweep.project, boundary)
+  proved require @sweep.player.frame == frame_of(@sweep.project, boundary),
+    has_opened(@sweep.project, @opened, boundary)
+  proved require every source in 0..@sweep.project.takes.size {
+    leader + @sweep.entries[source] == cost_to_begin(@sweep.project, boundary, source)
   }
 
-  claim @is_settled(), has_opened(@project, @opened, boundary + 1)
+  claim @is_settled(), has_opened(@sweep.project, @opened, boundary + 1)
 
-  proof opens_next(@project, @opened, boundary)
+  proof opens_next(@sweep.project, @opened, boundary)
   var bases = @spare.pop() else List.filled(@bases.size, Base(no_shot))
-  price_starts(leader, @entries, @player.played, edit bases)
-  bases[@project.takes.size..].fill(no_shot)
-  prove every source in 0..@project.takes.size {
-    bases[source] == base_from(@project, boundary, source)
+  price_starts(leader, @sweep.entries, @sweep.player.played, edit bases)
+  bases[@sweep.project.takes.size..].fill(no_shot)
+  prove every source in 0..@sweep.project.takes.size {
+    bases[source] == base_from(@sweep.project, boundary, source)
   }
 
   set_aside(boundary, edit bases, edit @stragglers)
   @waiting.push_back(Opening { boundary, bases })
   @opened = proof_only(@opened + 1)
   prove every at, straggler in @stragglers {
-    is_own_line(@project, @availability, @opened, max_frame, straggler, @bases[straggler.source])
+    is_own_line(
+      @sweep.project,
+      @sweep.availability,
+      @opened,
+      max_frame,
+      straggler,
+      @bases[straggler.source],
+    )
   } by {
     shot_joins_own_line(old self, at, straggler)
   }
@@ -478,10 +441,10 @@ simd fn price_starts(leader: Int, entries: [u16], played: [Played], edit bases: 
 
 // Starts a shot of each take, after its cheapest cut from another.
 fn Search.open_windows(edit self, boundary: Size, leader: Int) {
-  proved require @has_windows(boundary), boundary < @project.boundaries.size
-  proved require @player.frame == frame_of(@project, boundary)
+  proved require @has_windows(boundary), boundary < @sweep.project.boundaries.size
+  proved require @sweep.player.frame == frame_of(@sweep.project, boundary)
   proved require if boundary == 0 {
-    leader == 0 and every entry in @entries { entry == 0 }
+    leader == 0 and every entry in @sweep.entries { entry == 0 }
   } else {
     @is_priced(boundary, leader, 0)
   }
@@ -490,71 +453,76 @@ fn Search.open_windows(edit self, boundary: Size, leader: Int) {
 
   for source in 0..@windows.size {
     invariant if boundary == 0 {
-      every entry in @entries { entry == 0 }
+      every entry in @sweep.entries { entry == 0 }
     } else {
       @is_priced(boundary, leader, source)
     }
 
     invariant every each, window in @windows {
       is_window(
-        @project,
-        @availability,
+        @sweep.project,
+        @sweep.availability,
         if each < source { boundary + 1 } else { boundary },
         each,
         window,
       )
     }
 
-    prove @player.shows(source)
+    prove @sweep.player.shows(source)
     cost = if boundary > 0 and @may_be_repeat(source) {
       @enter_from_another(boundary, leader, source) else {
-        proof offers_stay(@project, boundary, source, @windows[source].given)
+        proof offers_stay(@sweep.project, boundary, source, @windows[source].given)
         continue
       }
     } else {
       prove if boundary > 0 {
-        leader + @entries[source] == cost_to_begin(@project, boundary, source)
+        leader + @sweep.entries[source] == cost_to_begin(@sweep.project, boundary, source)
       } by {
-        entry_is_cheapest(@project, boundary, leader, @handicaps, @player, source, @entries[source])
+        entry_is_cheapest(@sweep, boundary, leader, source)
       }
 
-      leader + @entries[source]
+      leader + @sweep.entries[source]
     }
 
-    base = cost - @player.played[source]
-    proof offer_joins(@project, source, @windows[source].given, Offer {
+    base = cost - @sweep.player.played[source]
+    proof offer_joins(@sweep.project, source, @windows[source].given, Offer {
       boundary,
-      start: @player.frame,
+      start: @sweep.player.frame,
       base,
     })
 
-    @windows[source].add(Offer { boundary, start: @player.frame, base })
+    @windows[source].add(Offer { boundary, start: @sweep.player.frame, base })
   }
 }
 
 // Says whether a take's entry is just what a cut from itself comes to.
 inline fn Search.may_be_repeat(self, source: Size) -> Bool {
-  cut = cue_cut_cost(@player.before[source], @player.after[source], @project.penalties)
-  @entries[source] == Int(@handicaps[source]) + cut
+  cut = cue_cut_cost(
+    @sweep.player.before[source],
+    @sweep.player.after[source],
+    @sweep.project.penalties,
+  )
+  @sweep.entries[source] == Int(@sweep.handicaps[source]) + cut
 }
 
 // Works a take's entry out again without it, and returns the cost to begin its shot, if there's any
 // other take to cut from. That one may be too far behind for its handicap to say how far.
 fn Search.enter_from_another(edit self, boundary: Size, leader: Int, source: Size) -> Int? {
-  proved require @is_set_up(), @availability.is_capped, source < @project.takes.size
-  proved require 0 < boundary < @project.boundaries.size,
-    @player.frame == frame_of(@project, boundary)
-  proved require give_costs(@project, boundary, @bases, @player.played)
-  claim (result else impossible) == cost_to_begin(@project, boundary, source), result != impossible
+  proved require @is_set_up(), @sweep.availability.is_capped, source < @sweep.project.takes.size
+  proved require 0 < boundary < @sweep.project.boundaries.size,
+    @sweep.player.frame == frame_of(@sweep.project, boundary)
+  proved require give_costs(@sweep.project, boundary, @bases, @sweep.player.played)
+  claim (result else impossible) == cost_to_begin(@sweep.project, boundary, source),
+    result != impossible
   claim @is_set_up(),
-    every each, entry in @entries { each == source or entry == (old @entries)[each] }
+    every each, entry in @sweep.entries { each == source or entry == (old @sweep.entries)[each] }
 
-  (played, outgoing, incoming) = (@player.played[..], @player.before[..], @player.after[source])
-  penalties = @project.penalties
+  (played, outgoing, incoming) =
+    (@sweep.player.played[..], @sweep.player.before[..], @sweep.player.after[source])
+  penalties = @sweep.project.penalties
   cost = cheapest_change(@bases, played, outgoing, source, incoming, penalties)
   proof change_is_cheapest(self, boundary, source, cost)
   if cost > no_shot / 2 { return none }
-  @entries[source] = u16(min(cost - leader, max_cut_cost))
   if cost - leader >= max_cut_cost {
     for other, base in @bases {
       total = base + played[other] + cue_cut_cost(outgoing[other], incoming, penalties)
@@ -565,6 +533,7 @@ fn Search.enter_from_another(edit self, boundary: Size, leader: Int, source: Siz
     }
   }
 
+  @sweep.set_entry(source, u16(min(cost - leader, max_cut_cost)))
   cost
 }
 
@@ -592,7 +561,7 @@ simd fn cheapest_change(
 
 // Returns the boundary where a take's cheapest shot starts, among those that end at boundary `end`.
 fn Search.start_of_shot(self, source: Size, end: Size) -> Size {
-  if @availability.is_capped { return @window_starts.get(source, end) }
-  latest = @project.boundaries[end] - @availability.minimums[source]
-  @good_starts.best(source, @project.boundaries.partition_point(frame => frame <= latest) - 1)
+  if @sweep.availability.is_capped { return @window_starts.get(source, end) }
+  latest = @sweep.project.boundaries[end] - @sweep.availability.minimums[source]
+  @good_starts.best(source, @sweep.project.boundaries.partition_point(frame => frame <= latest) - 1)
 }

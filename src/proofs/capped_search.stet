@@ -38,12 +38,12 @@ spec fn is_window(
 
 spec fn Search.has_windows(self, end: Int) -> Bool {
   @is_set_up()
-    and @availability.is_capped
-    and @windows.size == @project.takes.size
+    and @sweep.availability.is_capped
+    and @windows.size == @sweep.project.takes.size
     and (every source, window in @windows {
-      is_window(@project, @availability, end, source, window)
+      is_window(@sweep.project, @sweep.availability, end, source, window)
     })
-    and every source in @project.takes.size..@bases.size { @bases[source] == no_shot }
+    and every source in @sweep.project.takes.size..@bases.size { @bases[source] == no_shot }
 }
 
 proof fn offer_joins(project: Project, source: Int, offers: [Offer], offer: Offer) {
@@ -60,18 +60,18 @@ proof fn offers_stay(project: Project, end: Int, source: Int, offers: [Offer]) {
 
 // Nothing begins at a boundary that no edit gets to.
 proof fn skips_closed(search: Search, boundary: Int) {
-  require search.is_ready(boundary), boundary > 0, not is_open(search.project, boundary)
+  require search.is_ready(boundary), boundary > 0, not is_open(search.sweep.project, boundary)
   claim search.is_ready(boundary + 1)
 
-  prove if search.availability.is_capped {
+  prove if search.sweep.availability.is_capped {
     every source, window in search.windows {
-      are_offers(search.project, boundary + 1, source, window.given)
+      are_offers(search.sweep.project, boundary + 1, source, window.given)
     }
   } by {
     prove every source, window in search.windows {
-      are_offers(search.project, boundary + 1, source, window.given)
+      are_offers(search.sweep.project, boundary + 1, source, window.given)
     } by {
-      begins_cheapest(search.project, boundary, source)
+      begins_cheapest(search.sweep.project, boundary, source)
     }
   }
 }
@@ -132,13 +132,9 @@ proof fn cheapest_gives_cost(
 // The vector loop has priced this boundary's cuts, and the entries from `first` on are as it left
 // them.
 spec fn Search.is_priced(self, boundary: Int, leader: Int, first: Int) -> Bool {
-  are_handicaps(@project, boundary, leader, @handicaps)
-    and give_costs(@project, boundary, @bases, @player.played)
-    and @entries.size == @player.after.size
-    and every source, entry in @entries {
-      source < first
-        or is_lowest(entry, @handicaps, @player.before, @player.after[source], @project.penalties)
-    }
+  are_handicaps(@sweep.project, boundary, leader, @sweep.handicaps)
+    and give_costs(@sweep.project, boundary, @bases, @sweep.player.played)
+    and @sweep.is_priced_from(first)
 }
 
 // What `cheapest_change` works out, from the first `count` takes.
@@ -167,7 +163,7 @@ spec fn is_lowest_change(
 }
 
 proof fn change_is_cheapest(search: Search, start: Int, source: Int, cost: Int) {
-  spec (project, player, bases) = (search.project, search.player, search.bases)
+  spec (project, player, bases) = (search.sweep.project, search.sweep.player, search.bases)
 
   require search.is_set_up(), is_capped(project), 0 <= source < project.takes.size
   require 0 < start < project.boundaries.size, player.frame == frame_of(project, start)

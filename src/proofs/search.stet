@@ -7,13 +7,6 @@ part of search
 
 // Where shots may start
 
-spec fn is_open(project: Project, boundary: Int) -> Bool {
-  opaque
-
-  boundary == 0
-    or any source in 0..project.takes.size { cost_to_end(project, boundary, source) != impossible }
-}
-
 spec fn open_before(project: Project, end: Int) -> [Int] {
   opaque
 
@@ -53,11 +46,6 @@ proof fn opens_next(project: Project, opened: Int, boundary: Int) {
 }
 
 // Bases
-
-spec fn base_from(project: Project, start: Int, source: Int) -> Int {
-  cost_to_begin(project, start, source)
-    - price_until(project.footage(source), frame_of(project, start))
-}
 
 spec fn lowered(base: Int, offered: Int, start: Int, usable_from: Int) -> Int {
   if start < usable_from { base } else { min(base, offered) }
@@ -235,34 +223,42 @@ spec fn is_own_line_short(
 }
 
 spec fn Search.is_line_short(self) -> Bool {
-  is_too_recent(@project, @availability.now, @opened - @waiting.items().size, @opened, @shortest)
+  is_too_recent(
+    @sweep.project,
+    @sweep.availability.now,
+    @opened - @waiting.items().size,
+    @opened,
+    @shortest,
+  )
 }
 
 spec fn Search.are_own_lines_short(self) -> Bool {
   every straggler in @stragglers {
-    is_own_line_short(@project, @availability, @opened, straggler)
+    is_own_line_short(@sweep.project, @sweep.availability, @opened, straggler)
   }
 }
 
 spec fn Search.is_set_up(self) -> Bool {
-  @player.is_in_step()
-    and identical(@player.takes, @project.takes[..])
-    and @availability.now == @player.frame
-    and @availability.rules == @project.rules
-    and is_complete(@project.rules, @availability.order)
-    and @availability.is_capped == is_capped(@project)
-    and @bases.size == @player.after.size
-    and @bases.size == @availability.minimums.size
+  @bases.size == @sweep.size()
     and @bases.size == @good_starts.size
-    and @bases.size == @entries.size
-    and are_stragglers(@stragglers, @project.takes.size, @availability.minimums, @shortest)
+    and are_stragglers(
+      @stragglers, @sweep.project.takes.size, @sweep.availability.minimums, @shortest,
+    )
 }
 
 spec fn Search.is_in_order(self, previous: Int) -> Bool {
   @is_set_up()
-    and not @availability.is_capped
-    and is_line(@project, @availability, @shortest, @opened, previous, @waiting.items(), @bases)
-    and are_own_lines(@project, @availability, @opened, previous, @stragglers, @bases)
+    and not @sweep.availability.is_capped
+    and is_line(
+      @sweep.project,
+      @sweep.availability,
+      @shortest,
+      @opened,
+      previous,
+      @waiting.items(),
+      @bases,
+    )
+    and are_own_lines(@sweep.project, @sweep.availability, @opened, previous, @stragglers, @bases)
 }
 
 // No base is waiting to be dropped.
@@ -270,10 +266,10 @@ spec fn Search.is_settled(self) -> Bool { @is_in_order(max_frame) }
 
 // Each shot that may start before this boundary is in a line or a window, or has been through one.
 spec fn Search.is_ready(self, boundary: Int) -> Bool {
-  if @availability.is_capped {
+  if @sweep.availability.is_capped {
     @has_windows(boundary)
   } else {
-    @is_settled() and has_opened(@project, @opened, boundary)
+    @is_settled() and has_opened(@sweep.project, @opened, boundary)
   }
 }
 
@@ -286,7 +282,8 @@ proof fn opening_is_admitted(
   rest: [Opening],
   bases: [Base],
 ) {
-  spec (project, availability, line) = (search.project, search.availability, search.waiting.items())
+  spec (project, availability, line) =
+    (search.sweep.project, search.sweep.availability, search.waiting.items())
   spec start = frame_of(project, opening.boundary)
 
   require search.is_in_order(previous), line == [opening] + rest
@@ -313,7 +310,8 @@ proof fn straggler_is_admitted(
   later: [Straggler],
   bases: [Base],
 ) {
-  spec (project, availability, earlier) = (search.project, search.availability, search.stragglers)
+  spec (project, availability, earlier) =
+    (search.sweep.project, search.sweep.availability, search.stragglers)
 
   require search.is_in_order(previous)
   require 0 <= at < earlier.size, later.size == earlier.size, bases.size == search.bases.size
@@ -354,7 +352,8 @@ proof fn dropped_base_is_lowest(
 }
 
 proof fn dropping_settles(search: Search, boundary: Int, bases: [Base]) {
-  spec (project, availability, opened) = (search.project, search.availability, search.opened)
+  spec (project, availability, opened) =
+    (search.sweep.project, search.sweep.availability, search.opened)
   spec previous = frame_of(project, boundary - 1)
 
   require 0 < boundary < project.boundaries.size,
@@ -400,7 +399,8 @@ proof fn dropping_settles(search: Search, boundary: Int, bases: [Base]) {
 }
 
 proof fn shot_joins_own_line(search: Search, at: Int, later: Straggler) {
-  spec (project, availability, opened) = (search.project, search.availability, search.opened)
+  spec (project, availability, opened) =
+    (search.sweep.project, search.sweep.availability, search.opened)
 
   require search.is_settled(),
     0 <= at < search.stragglers.size,
@@ -418,23 +418,6 @@ proof fn shot_joins_own_line(search: Search, at: Int, later: Straggler) {
 }
 
 // From bases to costs
-
-// No real cost comes near this.
-const far_off = 1 << 56
-
-spec fn gives_cost(base: Int, played: Int, cost: Int) -> Bool {
-  if base == no_shot { cost == impossible } else { cost == base + played and base < far_off }
-}
-
-spec fn give_costs(project: Project, end: Int, bases: [Base], played: [Played]) -> Bool {
-  project.takes.size <= bases.size and played.size == bases.size and every source, base in bases {
-    if source < project.takes.size {
-      gives_cost(base, played[source], cost_to_end(project, end, source))
-    } else {
-      base == no_shot
-    }
-  }
-}
 
 proof fn begins_if_open(project: Project, start: Int, source: Int) {
   require 0 <= start < project.boundaries.size, not is_capped(project)
@@ -455,7 +438,7 @@ proof fn begins_if_open(project: Project, start: Int, source: Int) {
 
 // The search has got to boundary `end`, and this take has admitted just the starts that it should.
 spec fn is_caught_up(search: Search, end: Int, count: Int, source: Int) -> Bool {
-  (project, availability) = (search.project, search.availability)
+  (project, availability) = (search.sweep.project, search.sweep.availability)
   0 < end < project.boundaries.size
     and not is_capped(project)
     and not availability.is_capped
@@ -479,7 +462,7 @@ spec fn is_caught_up(search: Search, end: Int, count: Int, source: Int) -> Bool 
 proof fn runs_if_admitted(search: Search, end: Int, count: Int, source: Int, at: Int) {
   require is_caught_up(search, end, count, source), 0 <= at < search.opened
 
-  spec (project, availability) = (search.project, search.availability)
+  spec (project, availability) = (search.sweep.project, search.sweep.availability)
   spec start = frame_of(project, starts(project)[at])
   claim may_run(project, source, starts(project)[at], end)
     == (at < count and availability.usable_from[source] <= start)
@@ -493,7 +476,8 @@ proof fn runs_if_admitted(search: Search, end: Int, count: Int, source: Int, at:
 proof fn lowest_base_gives_cost(search: Search, end: Int, count: Int, source: Int) {
   require is_caught_up(search, end, count, source)
 
-  spec (project, availability, base) = (search.project, search.availability, search.bases[source])
+  spec (project, availability, base) =
+    (search.sweep.project, search.sweep.availability, search.bases[source])
   spec played = price_until(project.footage(source), availability.now)
   claim gives_cost(base, played, cost_to_end(project, end, source))
 
@@ -520,15 +504,15 @@ proof fn lowest_base_gives_cost(search: Search, end: Int, count: Int, source: In
 }
 
 proof fn base_gives_cost(search: Search, end: Int, source: Int) {
-  spec project = search.project
+  spec project = search.sweep.project
 
-  require 0 < end < project.boundaries.size, search.player.frame == frame_of(project, end)
+  require 0 < end < project.boundaries.size, search.sweep.player.frame == frame_of(project, end)
   require search.is_settled(), search.is_line_short(), search.are_own_lines_short()
   require has_opened(project, search.opened, end), 0 <= source < project.takes.size
 
   claim gives_cost(
     search.bases[source],
-    search.player.played[source],
+    search.sweep.player.played[source],
     cost_to_end(project, end, source),
   )
 
@@ -539,93 +523,4 @@ proof fn base_gives_cost(search: Search, end: Int, source: Int) {
   }
 
   lowest_base_gives_cost(search, end, search.opened - size, source)
-}
-
-// What `end_shots` works out.
-spec fn is_leader(leader: Int?, bases: [Base], played: [Played], handicaps: [Handicap]) -> Bool {
-  if played.size != bases.size or handicaps.size != bases.size { return false }
-  lowest = leader else return every source, base in bases { base + played[source] > no_shot / 2 }
-  lowest <= no_shot / 2
-    and (any source in 0..bases.size { lowest == bases[source] + played[source] })
-    and every source, base in bases {
-      behind = base + played[source] - lowest
-      behind >= 0
-        and handicaps[source] == if base == no_shot { absent } else { min(behind, 25_000) }
-    }
-}
-
-spec fn are_handicaps(project: Project, end: Int, leader: Int, handicaps: [Handicap]) -> Bool {
-  opaque
-
-  claim if result { is_cost_until(project, end, leader) and handicaps.has(0) }
-
-  leader < far_off
-    and project.takes.size <= handicaps.size
-    and is_cost_until(project, end, leader)
-    and every source, handicap in handicaps {
-      cost = if source < project.takes.size {
-        cost_to_end(project, end, source)
-      } else {
-        impossible
-      }
-
-      handicap == if cost == impossible { absent } else { min(cost - leader, 25_000) }
-    }
-}
-
-proof fn leader_is_cheapest(
-  project: Project,
-  end: Int,
-  bases: [Base],
-  played: [Played],
-  leader: Int?,
-  handicaps: [Handicap],
-) {
-  require 0 < end < project.boundaries.size, is_leader(leader, bases, played, handicaps)
-  require give_costs(project, end, bases, played)
-
-  claim (leader is not none) == is_open(project, end)
-  claim if leader is some(lowest) { are_handicaps(project, end, lowest, handicaps) }
-
-  prove every source in 0..project.takes.size {
-    cost_to_end(project, end, source) == impossible or cost_to_end(project, end, source) < far_off
-  } by {
-    end_is_in_range(project, end, source)
-  }
-}
-
-// A handicap at its limit never wins unless the leader's cut ties with it, so that changes no
-// entry.
-proof fn entry_is_cheapest(
-  project: Project,
-  start: Int,
-  leader: Int,
-  handicaps: [Handicap],
-  player: Player,
-  source: Int,
-  entry: Int,
-) {
-  require start > 0,
-    player.frame == frame_of(project, start),
-    player.frame > 0,
-    0 <= source < project.takes.size
-  require player.is_in_step(),
-    identical(player.takes, project.takes[..]),
-    are_handicaps(project, start, leader, handicaps)
-  require is_lowest(entry, handicaps, player.before, player.after[source], project.penalties)
-  require not is_capped(project)
-    or entry
-      != total_of(handicaps[source], player.before[source], player.after[source], project.penalties)
-  claim leader + entry == cost_to_begin(project, start, source)
-
-  begins_cheapest(project, start, source)
-  prove player.shows(source)
-  prove every previous in 0..project.takes.size {
-    total_of(handicaps[previous], player.before[previous], player.after[source], project.penalties)
-      == handicaps[previous] + prices.cut_price(project, frame_of(project, start), previous, source)
-  } by {
-    prove player.shows(previous)
-  }
-
-  prove entry <= 25_000
 }
