@@ -120,3 +120,5 @@ pub fn Project.interval_count(self) -> Size { @boundaries.size - 1 }
 // One take, on screen for a span of the song. Takes are synchronized, so the span is the same in
 // both.
 pub data Shot { source: Size, span: Span }
+
+pub data Edit { shots: List<Shot>, cost: Int }

@@ -6,9 +6,8 @@ import ./lead { Lead, held_cuts, is_led, max_lead }
 import ./plain_search { is_unbeaten }
 import ./prices { edit_price }
 import ./pricing { entry_cost, footage_cost }
-import ./project { Pace, Project, Rule, Shot, Span }
+import ./project { Edit, Pace, Project, Rule, Shot, Span }
 import ./reader { ProjectFile }
-import ./search { Edit }
 import ./validity { keeps_promises }
 
 // Only such an edit may be printed. No alternative is cheaper than it, so `+` is the right sign.

@@ -1,5 +1,5 @@
 import ./model
-import ./project { Look, Penalties, Rating, Rule, max_frame }
+import ./project { Frame, Look, Penalties, Rating, Rule, max_frame }
 import ./samples { pace, capped_project, random_project, rated, shot, span, steady, still }
 
 // The wide take is the better one until frame 20, and the medium one from there on.

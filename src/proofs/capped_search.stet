@@ -1,8 +1,8 @@
-// Why the search finds the plain search's cost in a capped project.
+// Why the capped search finds the plain search's cost.
 //
 // A take's window is offered just the shots that the plain search can begin, and slides to just the
 // starts that the rules allow. So its cheapest offer is the plain search's cheapest shot.
-part of search
+part of capped_search
 
 // Windows
 
@@ -36,9 +36,12 @@ spec fn is_window(
     and window.starts.last <= availability.last_start(source)
 }
 
+spec fn Search.is_set_up(self) -> Bool {
+  is_capped(@sweep.project) and @bases.size == @sweep.size()
+}
+
 spec fn Search.has_windows(self, end: Int) -> Bool {
   @is_set_up()
-    and @sweep.availability.is_capped
     and @windows.size == @sweep.project.takes.size
     and (every source, window in @windows {
       is_window(@sweep.project, @sweep.availability, end, source, window)
@@ -60,19 +63,13 @@ proof fn offers_stay(project: Project, end: Int, source: Int, offers: [Offer]) {
 
 // Nothing begins at a boundary that no edit gets to.
 proof fn skips_closed(search: Search, boundary: Int) {
-  require search.is_ready(boundary), boundary > 0, not is_open(search.sweep.project, boundary)
-  claim search.is_ready(boundary + 1)
+  require search.has_windows(boundary), boundary > 0, not is_open(search.sweep.project, boundary)
+  claim search.has_windows(boundary + 1)
 
-  prove if search.sweep.availability.is_capped {
-    every source, window in search.windows {
-      are_offers(search.sweep.project, boundary + 1, source, window.given)
-    }
+  prove every source, window in search.windows {
+    are_offers(search.sweep.project, boundary + 1, source, window.given)
   } by {
-    prove every source, window in search.windows {
-      are_offers(search.sweep.project, boundary + 1, source, window.given)
-    } by {
-      begins_cheapest(search.sweep.project, boundary, source)
-    }
+    begins_cheapest(search.sweep.project, boundary, source)
   }
 }
 
@@ -165,7 +162,7 @@ spec fn is_lowest_change(
 proof fn change_is_cheapest(search: Search, start: Int, source: Int, cost: Int) {
   spec (project, player, bases) = (search.sweep.project, search.sweep.player, search.bases)
 
-  require search.is_set_up(), is_capped(project), 0 <= source < project.takes.size
+  require search.is_set_up(), 0 <= source < project.takes.size
   require 0 < start < project.boundaries.size, player.frame == frame_of(project, start)
   require give_costs(project, start, bases, player.played)
   require is_lowest_change(

@@ -2,6 +2,10 @@
 // search's costs.
 part of sweep
 
+pub spec fn Sweep.is_at(self, boundary: Int) -> Bool {
+  0 <= boundary < @project.boundaries.size and @player.frame == frame_of(@project, boundary)
+}
+
 // The first shot has no cut into it.
 pub spec fn Sweep.is_at_start(self) -> Bool {
   @player.frame == 0 and every entry in @entries { entry == 0 }

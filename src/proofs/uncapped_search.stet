@@ -1,9 +1,9 @@
-// Why the search finds the plain search's cost.
+// Why the uncapped search finds the plain search's cost.
 //
 // A take's base is always the lowest of its shots that have left their line and are still usable.
 // A shot leaves its line just when it's long enough, so those are the shots that the plain search
 // tries.
-part of search
+part of uncapped_search
 
 // Where shots may start
 
@@ -223,13 +223,8 @@ spec fn is_own_line_short(
 }
 
 spec fn Search.is_line_short(self) -> Bool {
-  is_too_recent(
-    @sweep.project,
-    @sweep.availability.now,
-    @opened - @waiting.items().size,
-    @opened,
-    @shortest,
-  )
+  count = @opened - @waiting.items().size
+  is_too_recent(@sweep.project, @sweep.availability.now, count, @opened, @shortest)
 }
 
 spec fn Search.are_own_lines_short(self) -> Bool {
@@ -238,39 +233,22 @@ spec fn Search.are_own_lines_short(self) -> Bool {
   }
 }
 
-spec fn Search.is_set_up(self) -> Bool {
-  @bases.size == @sweep.size()
-    and @bases.size == @good_starts.size
-    and are_stragglers(
-      @stragglers, @sweep.project.takes.size, @sweep.availability.minimums, @shortest,
-    )
-}
-
 spec fn Search.is_in_order(self, previous: Int) -> Bool {
-  @is_set_up()
-    and not @sweep.availability.is_capped
-    and is_line(
-      @sweep.project,
-      @sweep.availability,
-      @shortest,
-      @opened,
-      previous,
-      @waiting.items(),
-      @bases,
-    )
-    and are_own_lines(@sweep.project, @sweep.availability, @opened, previous, @stragglers, @bases)
+  (project, availability) = (@sweep.project, @sweep.availability)
+  not is_capped(project)
+    and @bases.size == @sweep.size()
+    and @bases.size == @good_starts.size
+    and are_stragglers(@stragglers, project.takes.size, availability.minimums, @shortest)
+    and is_line(project, availability, @shortest, @opened, previous, @waiting.items(), @bases)
+    and are_own_lines(project, availability, @opened, previous, @stragglers, @bases)
 }
 
 // No base is waiting to be dropped.
 spec fn Search.is_settled(self) -> Bool { @is_in_order(max_frame) }
 
-// Each shot that may start before this boundary is in a line or a window, or has been through one.
+// Each shot that may start before this boundary is in a line, or has been through one.
 spec fn Search.is_ready(self, boundary: Int) -> Bool {
-  if @sweep.availability.is_capped {
-    @has_windows(boundary)
-  } else {
-    @is_settled() and has_opened(@sweep.project, @opened, boundary)
-  }
+  @is_settled() and has_opened(@sweep.project, @opened, boundary)
 }
 
 // The steps. Each lemma takes the search as it was before its step.
