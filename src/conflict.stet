@@ -15,6 +15,10 @@ import ./runs {
   Terms, can_finish, can_reach, fewer_rules_reach, has_shot, is_keepable, is_reached,
   no_clash_if_keepable, no_take, runs_join, terms_of,
 }
+import ./suspects { Suspects, is_suspect, suspects }
+import ./take_limits {
+  Lengths, RuleIndex, are_by_start, are_within, common_lengths, has_exclusions,
+}
 import ./validity
 
 // Returns the positions, in rising order, of some rules that no edit can keep together. None of
@@ -51,39 +55,26 @@ type Inquiry {
   order: List<Size>,
   unjudged: Size,
   is_needed: List<Bool>,
-  by_take: List<List<Size>>,  // each take's unusable stretches and its own limits
-  pins: List<Size>,
+  index: RuleIndex,
   last_dropped: Size,      // the spare rules that the latest search for a needed one went past
   unclear_count: Int = 0,  // the needed rules that took a pass through the whole song
 }
   claim is_in_song_order(@project.rules, @order), is_complete(@project.rules, @order)
   claim @is_needed.size == @project.rules.size, @unjudged <= @is_needed.size
-  claim @by_take.size == @project.takes.size
-  claim are_listed(@project.rules, @order, @order.size, @by_take, @pins)
+  claim @index.rules == @project.rules, @index.by_take.size == @project.takes.size
 
 fn Inquiry.new(project: Project) -> Inquiry {
   claim identical(result.project, project), result.is_justified()
 
   order = in_song_order(project.rules)
-  var by_take = List.filled(project.takes.size, List<Size>()), pins = List<Size>()
-  for at in order {
-    match project.rules[at] {
-      :unusable(source, _) | :minimum(some(source), _) | :maximum(some(source), _) =>
-        by_take[source].push(at)
-      :pin(_, _) => pins.push(at)
-      :minimum(none, _) | :maximum(none, _) | :pace(_) => {}
-    }
-  }
-
   is_needed = List.filled(order.size, false)
   Inquiry {
     project,
     unjudged: order.size,
     last_dropped: order.size,
+    index: RuleIndex(project, order),
     order,
     is_needed,
-    by_take,
-    pins,
   }
 }
 
@@ -152,7 +143,7 @@ fn Inquiry.judge_in_turn(edit self) {
     at = @unjudged - 1
     verdict = match @project.rules[at] {
       :unusable(source, _) | :minimum(some(source), _) | :maximum(some(source), _) => {
-        effort += @by_take[source].size + @pins.size
+        effort += @index.effort_for(source)
         @judge_by_take(at, source, routes, common.lengths, edit exclusions, proof_only(order))
       }
       :minimum(none, _) if at != common.minimum_at => Verdict.spare
@@ -192,107 +183,15 @@ fn Inquiry.judge_by_take(
 
   whole_song = Span { start: 0, end: @project.length() }
   stretch = if @project.rules[at] is :unusable(_, span) { span } else { whole_song }
-  lengths = @own_lengths(source, at, common)
-  @list_exclusions(source, at, edit exclusions)
+  chosen = Suspects { is_needed: @is_needed, count: at }
+  lengths = @index.lengths_of(source, chosen, common)
+  @index.list_exclusions(source, chosen, edit exclusions)
   verdict = routes.judge(source, stretch, exclusions, lengths)
   prove if verdict is :needed { is_keepable(@project, others) } by {
     gap_makes_edit(@project, order, others, routes, source, exclusions, lengths)
   }
 
   verdict
-}
-
-// How long a shot may be.
-data Lengths { minimum: Frame = 1, maximum: Frame = max_frame }
-
-// The limits for all takes, and the positions of the rules that set them.
-data CommonLengths {
-  lengths: Lengths = Lengths {},
-  minimum_at: Size? = none,
-  maximum_at: Size? = none,
-}
-
-// A tie goes to the rule that's first in `order`.
-fn common_lengths(rules: [Rule], order: [Size]) -> CommonLengths {
-  claim are_within(result.lengths, rules, order, no_take)
-
-  var lengths = Lengths {}, minimum_at: Size? = none, maximum_at: Size? = none
-  for at in order {
-    match rules[at] {
-      :minimum(none, length) if length > lengths.minimum =>
-        (lengths.minimum, minimum_at) = (length, at)
-      :maximum(none, length) if length < lengths.maximum =>
-        (lengths.maximum, maximum_at) = (length, at)
-      else => {}
-    }
-  }
-
-  CommonLengths { lengths, minimum_at, maximum_at }
-}
-
-// Narrows `common` by the limits that name a take, among the needed rules and the first `count`
-// rules.
-fn Inquiry.own_lengths(self, source: Size, count: Size, common: Lengths) -> Lengths {
-  proved require are_within(common, @project.rules, suspects(@is_needed, count, -1), no_take)
-  claim are_within(result, @project.rules, suspects(@is_needed, count, -1), source)
-
-  var lengths = common
-  for index, at in @by_take[source] {
-    invariant common.minimum <= lengths.minimum, lengths.maximum <= common.maximum
-    invariant every done in @by_take[source][..index] {
-      not is_suspect(@is_needed, count, done) or is_within(lengths, @project.rules[done], source)
-    }
-
-    if at >= count and not @is_needed[at] { continue }
-    match @project.rules[at] {
-      :minimum(_, length) => lengths.minimum = max(lengths.minimum, length)
-      :maximum(_, length) => lengths.maximum = min(lengths.maximum, length)
-      else => {}
-    }
-  }
-
-  prove every at in 0..@project.rules.size {
-    if is_suspect(@is_needed, count, at) { is_within(lengths, @project.rules[at], source) }
-  }
-
-  lengths
-}
-
-// Lists where the needed rules and the first `count` rules keep a take off screen, in song order.
-fn Inquiry.list_exclusions(self, source: Size, count: Size, edit exclusions: List<Span>) {
-  claim are_by_start(exclusions),
-    has_exclusions(exclusions, @project.rules, suspects(@is_needed, count, -1), source)
-
-  exclusions.clear()
-  @add_exclusions(@by_take[source], source, count, edit exclusions)
-  @add_exclusions(@pins, source, count, edit exclusions)
-  prove every at in 0..@project.rules.size {
-    if is_suspect(@is_needed, count, at) { has_exclusion(exclusions, @project.rules[at], source) }
-  }
-
-  exclusions.sort_by(exclusion => exclusion.start)
-}
-
-inline fn Inquiry.add_exclusions(
-  self,
-  positions: [Size],
-  source: Size,
-  count: Size,
-  edit exclusions: List<Span>,
-) {
-  claim every exclusion in old exclusions { exclusions.has(exclusion) }
-  claim every at in positions {
-    not is_suspect(@is_needed, count, at) or has_exclusion(exclusions, @project.rules[at], source)
-  }
-
-  for at in positions {
-    if at >= count and not @is_needed[at] { continue }
-    match @project.rules[at] {
-      :unusable(_, span) => exclusions.push(span)
-      :pin(pinned, span) if pinned != source => exclusions.push(span)
-      else => {}
-    }
-  }
 }
 
 // Under some rules, the boundaries that shots can get to from the start of the song, and those from

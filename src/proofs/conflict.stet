@@ -2,28 +2,6 @@
 // kept without it, and from then on there are only fewer of those.
 part of conflict
 
-spec fn is_suspect(is_needed: [Bool], count: Int, at: Int) -> Bool {
-  0 <= at < is_needed.size and (at < count or is_needed[at])
-}
-
-// The needed rules and the first `count` rules, without the one at `spared`.
-spec fn suspects(is_needed: [Bool], count: Int, spared: Int) -> [Size] {
-  opaque
-
-  claim every at: Size {
-    result.has(at) == (at != spared and is_suspect(is_needed, count, at))
-  }
-
-  if is_needed.size == 0 { return [] }
-  last = is_needed.size - 1
-  earlier = suspects(is_needed[..last], count, spared)
-  if last != spared and is_suspect(is_needed, count, last) and Size.of(last) is some(at) {
-    earlier + [at]
-  } else {
-    earlier
-  }
-}
-
 spec fn can_be_kept(project: Project, is_needed: [Bool], count: Int, spared: Int) -> Bool {
   is_keepable(project, suspects(is_needed, count, spared))
 }
@@ -74,62 +52,6 @@ proof fn others_can_be_kept(inquiry: Inquiry, spared: Size, others: [Size]) {
 
   fewer_can_be_kept(inquiry.project, suspects(inquiry.is_needed, inquiry.unjudged, spared), others)
   no_clash_if_keepable(inquiry.project, others)
-}
-
-// Exclusions
-
-// Each of the first `count` rules in `order` is in the list for its kind.
-spec fn are_listed(
-  rules: [Rule],
-  order: [Size],
-  count: Int,
-  by_take: [List<Size>],
-  pins: [Size],
-) -> Bool {
-  count <= order.size and every done in 0..count {
-    match rules.get(order[done]) {
-      some(:unusable(source, _) | :minimum(some(source), _) | :maximum(some(source), _)) =>
-        source < by_take.size and by_take[source].has(order[done])
-      some(:pin(_, _)) => pins.has(order[done])
-      else => true
-    }
-  }
-}
-
-spec fn are_by_start(exclusions: [Span]) -> Bool {
-  every j in 0..exclusions.size {
-    every i in 0..j { exclusions[i].start <= exclusions[j].start }
-  }
-}
-
-spec fn has_exclusion(exclusions: [Span], rule: Rule, source: Int) -> Bool {
-  match rule {
-    :unusable(spoiled, span) => spoiled != source or exclusions.has(span)
-    :pin(pinned, span) => pinned == source or exclusions.has(span)
-    :minimum(_, _) | :maximum(_, _) | :pace(_) => true
-  }
-}
-
-spec fn has_exclusions(exclusions: [Span], rules: [Rule], positions: [Size], source: Int) -> Bool {
-  every at in positions {
-    at < rules.size and has_exclusion(exclusions, rules[at], source)
-  }
-}
-
-// Lengths
-
-// A shot of this take that's within these lengths keeps the rule, if it's a minimum or a maximum.
-spec fn is_within(lengths: Lengths, rule: Rule, source: Int) -> Bool {
-  match rule {
-    :minimum(only, length) => (only is some(other) and other != source) or length <= lengths.minimum
-    :maximum(only, length) => (only is some(other) and other != source) or length >= lengths.maximum
-    :unusable(_, _) | :pin(_, _) | :pace(_) => true
-  }
-}
-
-spec fn are_within(lengths: Lengths, rules: [Rule], positions: [Size], source: Int) -> Bool {
-  lengths.minimum >= 1
-    and every at in positions { at < rules.size and is_within(lengths, rules[at], source) }
 }
 
 // Routes
