@@ -6,9 +6,16 @@ import ./project { Frame }
 // `only` is the take that every such run ends with, and so the one that can't start here.
 pub data Arrival { frame: Frame, only: Size? = none }
 
-pub spec fn are_in_order(arrivals: [Arrival]) -> Bool {
-  every j in 0..arrivals.size {
-    every i in 0..j { arrivals[i].frame < arrivals[j].frame }
+// Something that's at one frame of the song.
+pub trait Placed { place(self) -> Frame }
+
+pub Arrival is Placed {
+  fn place(self) -> Frame { @frame }
+}
+
+pub spec fn are_in_order<T: Placed>(items: [T]) -> Bool {
+  every j in 0..items.size {
+    every i in 0..j { items[i].place() < items[j].place() }
   }
 }
 
@@ -28,13 +35,13 @@ pub inline fn has_start(arrivals: [Arrival], source: Size, starts: Starts) -> Bo
   false
 }
 
-// Returns the arrivals from frame `first` to frame `last`, both included.
-pub fn between(arrivals: [Arrival], first: Int, last: Int) -> [Arrival] {
-  claim if are_in_order(arrivals) {
+// Returns the items from frame `first` to frame `last`, both included.
+pub fn between<T: Placed + Equal>(items: [T], first: Int, last: Int) -> [T] {
+  claim if are_in_order(items) {
     are_in_order(result)
-      and every arrival in result { first <= arrival.frame <= last and arrivals.has(arrival) }
+      and every item in result { first <= item.place() <= last and items.has(item) }
   }
 
-  later = arrivals[arrivals.partition_point(arrival => arrival.frame < first)..]
-  later[..later.partition_point(arrival => arrival.frame <= last)]
+  later = items[items.partition_point(item => item.place() < first)..]
+  later[..later.partition_point(item => item.place() <= last)]
 }
