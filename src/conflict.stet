@@ -1,13 +1,15 @@
 // Explains why a project has no edit.
 //
 // It goes from the last rule to the first, and drops each one that the conflict can do without. A
-// conflict may take a line for every take, so most lines are judged by looking at just their take.
+// conflict may take a line for every take, so most lines are judged by looking at just their take:
+// take_limits.stet sums up its other rules, and routes.stet says whether the line makes a
+// difference.
 part proofs/conflict
 
 import ./availability {
   do_clash, has_edit, in_song_order, is_complete, is_in_song_order, more_rules_clash,
 }
-import ./project { Project, Span }
+import ./project { Project, Rule, Span }
 import ./routes { Routes, Verdict, gap_makes_edit }
 import ./runs { fewer_rules_reach, is_keepable, no_clash_if_keepable, no_take }
 import ./suspects { Suspects, is_suspect, suspects }
@@ -24,7 +26,9 @@ pub fn clashing_rules(project: Project) -> List<Size> {
   if inquiry.can_keep(inquiry.unjudged) { panic("the search missed an edit") }
   while inquiry.can_keep(0) {
     inquiry.find_next_needed()
-    inquiry.judge_in_turn()
+
+    // A pace takes a pass through the song to judge, so it's not worth the two that routes take.
+    if inquiry.next_rule() is not some(:pace(_)) { inquiry.judge_in_turn() }
   }
 
   spec needed = suspects(inquiry.is_needed, 0, -1)
@@ -69,6 +73,9 @@ fn Inquiry.new(project: Project) -> Inquiry {
     is_needed,
   }
 }
+
+// Returns the rule that's next to be judged.
+fn Inquiry.next_rule(self) -> Rule? { @project.rules.get(@unjudged - 1) }
 
 // Returns the needed rules and the first `count` rules, in song order.
 fn Inquiry.needed_and_first(self, count: Size) -> List<Size> {
@@ -118,19 +125,22 @@ fn Inquiry.find_next_needed(edit self) {
   proof verdict_is_justified(old self, self)
 }
 
-// Judges rules one at a time. It stops at a spare one that `routes` may depend on, or when so many
-// in a row are spare that halving them would be quicker.
+// Judges rules one at a time, by routes that it works out once. It leaves the rest to
+// `find_next_needed` as soon as one of these happens:
+// 1. So many rules in a row are spare that halving them would be quicker.
+// 2. An unclear rule turns out to be spare, and the routes may depend on it.
+// 3. The count of unclear rules that were needed doubles. `routes.to_end` falls behind as rules are
+//    dropped, which may be all that made them unclear, so it's time for new routes.
 fn Inquiry.judge_in_turn(edit self) {
   proved require @is_justified()
   claim @is_justified()
 
-  // A pace takes a pass of its own, so it's not worth the two that a `Routes` takes.
-  if @project.rules.get(@unjudged - 1) is some(:pace(_)) { return }
   order = @needed_and_first(@unjudged)
   routes = Routes.new(@project, order)
   common = common_lengths(@project.rules, order)
   var effort = 0, exclusions = List<Span>()
-  while @unjudged > 0 and effort <= @order.size {
+  while @unjudged > 0 {
+    if effort > @order.size { return }  // 1
     spec earlier = self
     at = @unjudged - 1
     verdict = match @project.rules[at] {
@@ -143,16 +153,14 @@ fn Inquiry.judge_in_turn(edit self) {
       else => Verdict.unclear
     }
 
-    if verdict is :unclear and not @can_keep(at) { return }
+    if verdict is :unclear and not @can_keep(at) { return }  // 2
     if verdict is not :spare { (@is_needed[at], effort) = (true, 0) }
     @unjudged = at
     proof verdict_is_justified(earlier, self)
 
-    // `routes.to_end` falls behind as rules are dropped, which may be all that made this unclear.
-    // So start afresh each time that the count doubles.
     if verdict is :unclear {
       @unclear_count += 1
-      if @unclear_count.count_ones() == 1 { return }
+      if @unclear_count.count_ones() == 1 { return }  // 3
     }
   }
 }
