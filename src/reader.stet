@@ -1,4 +1,5 @@
 // Reads a project file, whose format README.md describes.
+import ./comments { comment_start, hides_a_line }
 import ./mark_lines { Scanner }
 import ./marks { Cue, Marks }
 import ./project { Frame, Framing, Look, Mark, Pace, Penalties, Project, Rule, Span, Take }
@@ -118,35 +119,6 @@ fn Reader.read_line(edit self, line: Str) {
   if comment_at < line.size and hides_a_line(line[comment_at..]) {
     fail BadLine { message: "this comment has text after a line break that isn't a newline" }
   }
-}
-
-// Finds the first word that starts with `#`, or else the end of the line.
-fn comment_start(line: Str) -> Size {
-  var at = line.find_or_end('#')
-  while 0 < at < line.size and not line[at - 1].is_space() {
-    at += 1 + line[at + 1..].find_or_end('#')
-  }
-
-  at
-}
-
-// An editor may show what follows one of these breaks as a line of its own.
-fn hides_a_line(comment: Str) -> Bool {
-  var is_past_break = false
-  for char in comment[skip_to_break(comment)..].chars {
-    match char {
-      '\r' | '\u{b}' | '\u{c}' | '\u{85}' | '\u{2028}' | '\u{2029}' => is_past_break = true
-      ' ' | '\t' => {}
-      else => if is_past_break { return true }
-    }
-  }
-
-  false
-}
-
-// Finds the first byte that may begin such a break, much sooner than decoding the text would.
-simd fn skip_to_break(comment: [u8]) -> Size {
-  comment.find_where(byte => byte is 0x0b..=0x0d | 0xc2 | 0xe2) else comment.size
 }
 
 table Keyword | word: Str  | usage: Str {
