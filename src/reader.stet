@@ -147,18 +147,25 @@ fn Reader.read_words(edit self, words: [Str]) {
     (:beats, [_, ..]) => for beat in words[1..] { @add_beat(beat) }
     (:new_take, [name]) => @add_take(name)
     (:at, [start, _, ..]) => @add_mark(start, words[2..])
-    (:unusable, [name, from, to]) => @add_unusable(@source(name), from, to)
-    (:pin, [name, from, to]) => @rules.push(:pin(@source(name), @beat_span("pin", from, to)))
-    (:min_shot, [length]) => @rules.push(:minimum(none, @time(length, :up)))
-    (:min_shot, [length, name]) => @rules.push(:minimum(@source(name), @time(length, :up)))
-    (:max_shot, [length]) => @rules.push(:maximum(none, @longest(length)))
-    (:max_shot, [length, name]) => @rules.push(:maximum(@source(name), @longest(length)))
-    (:pace, [from, to, shortest, longest]) => @add_pace(from, to, shortest, longest)
+    (:unusable, [name, from, to]) => {
+      source = @source(name)
+      if @stretch(from, to) is some(spoiled) { @add_rule(words, :unusable(source, spoiled)) }
+    }
+    (:pin, [name, from, to]) => @add_rule(words, :pin(@source(name), @beat_span("pin", from, to)))
+    (:min_shot, [length]) => @add_rule(words, :minimum(none, @time(length, :up)))
+    (:min_shot, [length, name]) => @add_rule(words, :minimum(@source(name), @time(length, :up)))
+    (:max_shot, [length]) => @add_rule(words, :maximum(none, @longest(length)))
+    (:max_shot, [length, name]) => @add_rule(words, :maximum(@source(name), @longest(length)))
+    (:pace, [from, to, shortest, longest]) =>
+      @add_rule(words, :pace(@pace(from, to, shortest, longest)))
     (:penalty, [kind, points]) => @set_penalty(kind, points)
     else => fail expected(keyword)
   }
+}
 
-  if @rules.size > @rule_lines.lines.size { @rule_lines.push(@line_number, words) }
+fn Reader.add_rule(edit self, words: [Str], rule: Rule) {
+  @rules.push(rule)
+  @rule_lines.push(@line_number, words)
 }
 
 fn expected(keyword: Keyword) -> BadLine { BadLine { message: "expected `{keyword.usage}`" } }
@@ -284,10 +291,10 @@ fn number(word: Str, meaning: Str, highest: Int) -> Int {
 
 // A frame that's even partly spoiled is unusable. A stretch that starts once the song is over makes
 // no rule, and it may run to `end`.
-fn Reader.add_unusable(edit self, source: Size, from: Str, to: Str) {
+fn Reader.stretch(self, from: Str, to: Str) -> Span? {
   start = @time(from, :down)
   is_over = start >= @song_end() or @falls_short(from, start)
-  if is_over and to == "end" { return }
+  if is_over and to == "end" { return none }
   spoiled = span(start, @time(to, :up))
 
   // Rounding outward only hides the order of two times that are inside the same frame, and so are
@@ -296,10 +303,10 @@ fn Reader.add_unusable(edit self, source: Size, from: Str, to: Str) {
     fail BadLine { message: "TO can't be before FROM" }
   }
 
-  if not is_over { @rules.push(:unusable(source, spoiled)) }
+  if is_over { none } else { spoiled }
 }
 
-fn Reader.add_pace(edit self, from: Str, to: Str, shortest: Str, longest: Str) {
+fn Reader.pace(self, from: Str, to: Str, shortest: Str, longest: Str) -> Pace {
   pace = Pace {
     span: @beat_span("section", from, to),
     shortest: @time(shortest, :up),
@@ -307,7 +314,7 @@ fn Reader.add_pace(edit self, from: Str, to: Str, shortest: Str, longest: Str) {
   }
 
   if pace.shortest > pace.longest { fail BadLine { message: "SHORTEST can't be above LONGEST" } }
-  @rules.push(:pace(pace))
+  pace
 }
 
 fn Reader.longest(self, word: Str) -> Frame {
