@@ -2,8 +2,9 @@
 import ./comments { comment_start, hides_a_line }
 import ./mark_lines { Scanner }
 import ./marks { Cue, Marks }
-import ./project { Frame, Framing, Look, Mark, Pace, Penalties, Project, Rule, Span, Take }
-import ./times { FrameRate, Rounding, Seconds, is_backward }
+import ./project { Frame, Framing, Look, Mark, Pace, Penalties, Project, Rule, Take }
+import ./timeline { Timeline }
+import ./times { FrameRate }
 
 pub data ProjectFile { project: Project, rate: FrameRate, rule_lines: RuleLines }
 
@@ -32,15 +33,14 @@ fn RuleLines.push(edit self, number: Int, words: [Str]) {
 pub data ReadError { line: Int?, message: Text }
 
 // A fault in the line that's being read.
-data BadLine { message: Text }
+pub data BadLine { message: Text }
 
 // Takes a file a piece at a time, so that it's never all in memory.
 pub type Reader {
   line_number: Int = 0,
   fault: ReadError? = none,
   scanner: Scanner = Scanner(),
-  rate: FrameRate? = none,
-  length: Length? = none,
+  timeline: Timeline = Timeline(),
   beats: List<Frame> = [],
   takes: List<Take> = [],
   draft: Draft? = none,
@@ -51,9 +51,6 @@ pub type Reader {
   rule_lines: RuleLines = RuleLines {},
   penalties: Penalties = Penalties {},
 }
-
-// The song may stop partway through its last frame. `exact` is none if it was given in frames.
-data Length { end: Frame, exact: Seconds? }
 
 // The take whose marks are being read.
 data Draft { line: Int, name: Text }
@@ -80,7 +77,7 @@ pub fn Reader.add_lines(edit self, lines: [u8]) {
 fn Reader.add_batch(edit self, text: [u8]) {
   var line: Size = 0
   while line < @scanner.count {
-    if @fault is none and @draft is not none and @rate is some(rate) {
+    if @fault is none and @draft is not none and @timeline.rate is some(rate) {
       next = @scanner.add_marks(text, line, rate, edit @marks)
       (@line_number, line) = (@line_number + next - line, next)
       if line == @scanner.count { return }
@@ -142,20 +139,25 @@ fn Reader.read_words(edit self, words: [Str]) {
   }
 
   match (keyword, words[1..]) {
-    (:fps, [rate]) => @set_rate(rate)
-    (:length, [length]) => @set_length(length)
-    (:beats, [_, ..]) => for beat in words[1..] { @add_beat(beat) }
+    (:fps, [rate]) => @timeline.set_rate(rate)
+    (:length, [length]) => @timeline.set_length(length)
+    (:beats, [_, ..]) => for beat in words[1..] { @beats.push(@timeline.beat(beat)) }
     (:new_take, [name]) => @add_take(name)
     (:at, [start, _, ..]) => @add_mark(start, words[2..])
     (:unusable, [name, from, to]) => {
       source = @source(name)
-      if @stretch(from, to) is some(spoiled) { @add_rule(words, :unusable(source, spoiled)) }
+      if @timeline.stretch(from, to) is some(spoiled) {
+        @add_rule(words, :unusable(source, spoiled))
+      }
     }
-    (:pin, [name, from, to]) => @add_rule(words, :pin(@source(name), @beat_span("pin", from, to)))
-    (:min_shot, [length]) => @add_rule(words, :minimum(none, @time(length, :up)))
-    (:min_shot, [length, name]) => @add_rule(words, :minimum(@source(name), @time(length, :up)))
-    (:max_shot, [length]) => @add_rule(words, :maximum(none, @longest(length)))
-    (:max_shot, [length, name]) => @add_rule(words, :maximum(@source(name), @longest(length)))
+    (:pin, [name, from, to]) =>
+      @add_rule(words, :pin(@source(name), @timeline.beat_span("pin", from, to)))
+    (:min_shot, [length]) => @add_rule(words, :minimum(none, @timeline.shortest(length)))
+    (:min_shot, [length, name]) =>
+      @add_rule(words, :minimum(@source(name), @timeline.shortest(length)))
+    (:max_shot, [length]) => @add_rule(words, :maximum(none, @timeline.longest(length)))
+    (:max_shot, [length, name]) =>
+      @add_rule(words, :maximum(@source(name), @timeline.longest(length)))
     (:pace, [from, to, shortest, longest]) =>
       @add_rule(words, :pace(@pace(from, to, shortest, longest)))
     (:penalty, [kind, points]) => @set_penalty(kind, points)
@@ -169,34 +171,6 @@ fn Reader.add_rule(edit self, words: [Str], rule: Rule) {
 }
 
 fn expected(keyword: Keyword) -> BadLine { BadLine { message: "expected `{keyword.usage}`" } }
-
-fn Reader.set_rate(edit self, word: Str) {
-  if @rate is not none { fail BadLine { message: "the frame rate was already given" } }
-  @rate = FrameRate.parse(word)
-    else fail BadLine { message: "`{word}` isn't a frame rate, such as 25, 29.97 or 24000/1001" }
-}
-
-fn Reader.set_length(edit self, word: Str) {
-  if @length is not none {
-    fail BadLine { message: "the song's length was already given" }
-  }
-
-  end = @time(word, :up)
-  if end == 0 {
-    fail BadLine { message: "the song has to last at least a frame" }
-  }
-
-  @length = Length { end, exact: Seconds.parse(word) }
-}
-
-fn Reader.add_beat(edit self, word: Str) {
-  beat = @beat_time(word)
-  if beat > @song_end() {
-    fail BadLine { message: "the beat at {word} is after the song ends" }
-  }
-
-  @beats.push(beat)
-}
 
 fn Reader.add_take(edit self, name: Str) {
   if name.chars.any(char => char.is_unsafe_to_print()) {
@@ -224,7 +198,7 @@ fn Reader.finish_take(edit self) {
 }
 
 fn Reader.add_mark(edit self, time: Str, details: [Str]) {
-  start = @time(time, :nearest)
+  start = @timeline.nearest(time)
   if @draft is none { fail BadLine { message: "`at` has to follow a `take` line" } }
   previous = @marks.last()
   if previous is some(mark) and start <= mark.start {
@@ -289,87 +263,15 @@ fn number(word: Str, meaning: Str, highest: Int) -> Int {
   fail BadLine { message: "{meaning} is a whole number from 0 to {highest}, not `{word}`" }
 }
 
-// A frame that's even partly spoiled is unusable. A stretch that starts once the song is over makes
-// no rule, and it may run to `end`.
-fn Reader.stretch(self, from: Str, to: Str) -> Span? {
-  start = @time(from, :down)
-  is_over = start >= @song_end() or @falls_short(from, start)
-  if is_over and to == "end" { return none }
-  spoiled = span(start, @time(to, :up))
-
-  // Rounding outward only hides the order of two times that are inside the same frame, and so are
-  // both in seconds.
-  if spoiled.length() == 1 and is_backward(from, to) {
-    fail BadLine { message: "TO can't be before FROM" }
-  }
-
-  if is_over { none } else { spoiled }
-}
-
 fn Reader.pace(self, from: Str, to: Str, shortest: Str, longest: Str) -> Pace {
   pace = Pace {
-    span: @beat_span("section", from, to),
-    shortest: @time(shortest, :up),
-    longest: @longest(longest),
+    span: @timeline.beat_span("section", from, to),
+    shortest: @timeline.shortest(shortest),
+    longest: @timeline.longest(longest),
   }
 
   if pace.shortest > pace.longest { fail BadLine { message: "SHORTEST can't be above LONGEST" } }
   pace
-}
-
-fn Reader.longest(self, word: Str) -> Frame {
-  length = @time(word, :up)
-  if length == 0 {
-    fail BadLine { message: "the longest shot has to last at least a frame" }
-  }
-
-  length
-}
-
-// These times are rounded as beats are, so that a pin or a section from one beat to another doesn't
-// spill over.
-fn Reader.beat_span(self, noun: Str, from: Str, to: Str) -> Span {
-  frames = span(@beat_time(from), @beat_time(to))
-  if frames.end > @song_end() {
-    fail BadLine { message: "the {noun} goes on after the song ends" }
-  }
-
-  frames
-}
-
-fn span(start: Frame, end: Frame) -> Span {
-  if end <= start {
-    fail BadLine { message: "TO has to be at least a frame later than FROM" }
-  }
-
-  Span { start, end }
-}
-
-// The nearest frame, except that a time at or after the song's length never falls short of its end.
-fn Reader.beat_time(self, word: Str) -> Frame {
-  frame = @time(word, :nearest)
-  if @falls_short(word, frame) { @song_end() } else { frame }
-}
-
-// Says whether a time at or after the song's length was rounded back into the song. That can only
-// be into its last frame, and only if the time and the length are both in seconds.
-fn Reader.falls_short(self, word: Str, frame: Frame) -> Bool {
-  frame == @song_end() - 1
-    and @length?.exact is some(length)
-    and Seconds.parse(word) is some(time)
-    and not time.is_before(length)
-}
-
-fn Reader.time(self, word: Str, rounding: Rounding) -> Frame {
-  rate = @rate else fail BadLine { message: "`fps` has to come before any time" }
-  if word == "end" { return @song_end() }
-  rate.parse_time(word, rounding) else fail BadLine {
-    message: "`{word}` isn't a time, such as 83.25, 1:23.25 or 1998f, or is too large",
-  }
-}
-
-fn Reader.song_end(self) -> Frame {
-  @length?.end else fail BadLine { message: "`length` has to come before this line" }
 }
 
 fn Reader.source(self, name: Str) -> Size {
@@ -380,13 +282,13 @@ pub fn Reader.finish(take self) -> ProjectFile {
   claim if succeeds {
     every frame: Frame {
       result.project.boundaries.has(frame)
-        == (frame == 0 or (old @beats).has(frame) or frame == (old @length)?.end)
+        == (frame == 0 or (old @beats).has(frame) or frame == (old @timeline.length)?.end)
     }
   }
 
   if @fault is some(fault) { fail fault }
-  rate = @rate else fail lacks(:fps)
-  length = @length?.end else fail lacks(:length)
+  rate = @timeline.rate else fail lacks(:fps)
+  length = @timeline.length?.end else fail lacks(:length)
   if @beats.is_empty() { fail lacks(:beats) }
   if @sources.is_empty() { fail lacks(:new_take) }
   @finish_take()

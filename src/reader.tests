@@ -1,5 +1,5 @@
 import random
-import ./samples { pace }
+import ./samples { pace, span }
 
 const opening = "fps 10\nlength 4\nbeats 1\ntake a\nat 0 rating 5 framing wide subject 50 50\n"
 

@@ -211,7 +211,7 @@ fn scale_fraction(digits: Str, scale: Int) -> (Int, Bool)? {
 }
 
 // A time with all of its digits. Zeros at the end are dropped, so fractions sort as their texts do.
-pub type Seconds { whole: Int, fraction: Text }
+type Seconds { whole: Int, fraction: Str }
   claim is_trimmed_fraction(@fraction)
 
 // A time is `top` / `bottom` seconds.
@@ -238,7 +238,7 @@ spec fn seconds_named(text: [u8]) -> Ratio? {
 }
 
 // Reads a time such as 83.25 or 1:23.25. Returns none for anything else, even a number of frames.
-pub fn Seconds.parse(text: Str) -> Seconds? {
+fn Seconds.parse(text: Str) -> Seconds? {
   claim if seconds_named(text) is some(named) {
     result is some(found) and is_equal(ratio_of(found.whole, found.fraction), named)
   } else {
@@ -253,7 +253,7 @@ pub fn Seconds.parse(text: Str) -> Seconds? {
   Seconds { whole: try whole_seconds(whole), fraction: trimmed }
 }
 
-pub fn Seconds.is_before(self, other: Seconds) -> Bool {
+fn Seconds.is_before(self, other: Seconds) -> Bool {
   claim result == is_less(ratio_of(@whole, @fraction), ratio_of(other.whole, other.fraction))
 
   proof times_sort_by_parts(@whole, @fraction, other.whole, other.fraction)
