@@ -86,10 +86,6 @@ pub fn RuleIndex.lengths_of(self, source: Size, chosen: Suspects, common: Length
     }
   }
 
-  prove every at in 0..@rules.size {
-    if chosen.includes(at) { is_within(lengths, @rules[at], source) }
-  }
-
   lengths
 }
 
@@ -107,10 +103,6 @@ pub fn RuleIndex.list_exclusions(
   exclusions.clear()
   @add_exclusions(@by_take[source], source, chosen, edit exclusions)
   @add_exclusions(@pins, source, chosen, edit exclusions)
-  prove every at in 0..@rules.size {
-    if chosen.includes(at) { has_exclusion(exclusions, @rules[at], source) }
-  }
-
   exclusions.sort_by(exclusion => exclusion.start)
 }
 

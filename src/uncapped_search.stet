@@ -191,6 +191,7 @@ fn Search.admit_stragglers(edit self, frame: Frame, previous: ProofOnly<Int>) {
   claim @is_in_order(previous), @are_own_lines_short()
 
   for at in 0..@stragglers.size {
+    // Every line stays in order, and those that are done hold no shot that's long enough.
     invariant @is_in_order(previous)
     invariant every done in 0..at {
       is_own_line_short(@sweep.project, @sweep.availability, @opened, @stragglers[done])
