@@ -80,19 +80,20 @@ pub fn Sweep.end_shots(edit self, boundary: Size, edit bases: [Base]) -> Int? {
     base == if is_excluded { no_shot } else { (old bases)[source] }
   }
 
+  // Each search proves that its bases are right, once those of excluded takes are dropped.
   claim if give_costs(@project, boundary, bases, @player.played) {
     (result is not none) == is_open(@project, boundary)
-      and if result is some(leader) {
-        are_handicaps(@project, boundary, leader, @handicaps)
-      } else {
-        true
-      }
-  } by {
-    leader_is_cheapest(@project, boundary, bases, @player.played, result, @handicaps)
+  }
+
+  claim if give_costs(@project, boundary, bases, @player.played) and result is some(lowest) {
+    are_handicaps(@project, boundary, lowest, @handicaps)
   }
 
   previous = @project.boundaries[boundary - 1]
-  rank_shots(previous, @availability.usable_from, @player.played, edit bases, edit @handicaps)
+  leader =
+    rank_shots(previous, @availability.usable_from, @player.played, edit bases, edit @handicaps)
+  proof leader_is_cheapest(@project, boundary, bases, @player.played, leader, @handicaps)
+  leader
 }
 
 // Drops the shots of the takes that were excluded after frame `previous`. Returns the lowest cost

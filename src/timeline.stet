@@ -70,8 +70,8 @@ pub fn Timeline.beat_span(self, noun: Str, from: Str, to: Str) -> Span {
   frames
 }
 
-// A time at or after the song's length means `end`, and any other goes to its nearest frame. So
-// does one whose nearest frame is beyond `end`, for the callers to refuse.
+// A time before the song's length goes to its nearest frame. One at or after it means `end`, unless
+// its nearest frame is beyond that, which is returned for the callers to refuse.
 inline fn Timeline.as_beat(self, word: Str) -> Frame {
   (time, length) = (@time(word, :nearest), @song_length())
   if time.frame >= length.frame or @is_before(time, length) { time.frame } else { length.frame }

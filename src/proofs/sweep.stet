@@ -86,10 +86,10 @@ proof fn leader_is_cheapest(
   handicaps: [Handicap],
 ) {
   require 0 < end < project.boundaries.size, is_leader(leader, bases, played, handicaps)
-  require give_costs(project, end, bases, played)
 
-  claim (leader is not none) == is_open(project, end)
-  claim if leader is some(lowest) { are_handicaps(project, end, lowest, handicaps) }
+  spec are_right = give_costs(project, end, bases, played)
+  claim if are_right { (leader is not none) == is_open(project, end) }
+  claim if are_right and leader is some(lowest) { are_handicaps(project, end, lowest, handicaps) }
 
   prove every source in 0..project.takes.size {
     cost_to_end(project, end, source) == impossible or cost_to_end(project, end, source) < far_off
